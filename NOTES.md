@@ -1,0 +1,16 @@
+# Notes
+
+## Open questions about the spec
+- **Is a car that's already under its reserve offered a plan?** Only if it's standing at a charger, and then the plan charges first. Otherwise the stretch that it's on can't be crossed, even downhill, and the driver has to choose a lower reserve.
+- **How long is a call open?** Until its last reply. That's its first answer, unless the panel asks to follow the trip, and then it's open until it's canceled or the car arrives.
+- **Which plan is offered?** The quickest whose stops each charge to a whole percent, as a driver would set in the car.
+- **Who may connect?** Anyone who can reach the port. Connections share nothing and nothing is saved, so there's no sign-in.
+
+## Rules that must always hold
+1. No plan takes me below my reserve, even at the top of a climb that the descent would pay back.
+2. My battery never holds more than its capacity, whether from a charger, a descent or a reading.
+3. I'm told that a trip is impossible only if it is, and then I'm told the first stretch that can't be crossed.
+4. Every answer uses my latest battery reading, even one that came after I asked.
+5. A long call never holds up a range question, and a stream of readings never holds up a plan.
+6. Each panel gets its own answers, and one panel's refused request doesn't disturb the others.
+7. A plan's minutes count the slower charging of a fuller battery, and no other plan is quicker.
