@@ -1,0 +1,3 @@
+# Dashboard Charging Planner
+
+A TCP server that plans an electric car's charging stops along a route.

@@ -1,0 +1,56 @@
+import json
+import ./samples { car_request, hatchback, reading, request }
+
+// Returns what the panels get back at once.
+fn Dashboard.ask(edit self, line: Str) -> Text {
+  replies = @receive(line.trim()) else return "closed"
+  replies.map(reply => json.encode(reply)).join("\n")
+}
+
+fn Dashboard.refusal(edit self, line: Str) -> Text { json.parse(@ask(line)).at("code").text() }
+
+fn with_car() -> Dashboard {
+  var dashboard = Dashboard.new()
+  expect dashboard.ask(car_request("c")) == `{"type":"ok","id":"c"}`
+  dashboard
+}
+
+test "panels may repeat the car, but not change it" {
+  var dashboard = with_car()
+  expect dashboard.ask(car_request("again")) == `{"type":"ok","id":"again"}`
+  expect dashboard.refusal(car_request("c", Car { ..hatchback(), mass_kg: 9 })) == "different_car"
+}
+
+test "a curve has to cover the whole battery, in order" {
+  var dashboard = Dashboard.new()
+  (good, bad) = each((":100,", ":99,"), (":80,", ":50,"), (":50,", ":0,"), (`"kw":30`, `"kw":0`))
+  expect dashboard.refusal(car_request("c").replace(good, bad)) == "bad_request"
+}
+
+test "a reading needs a car" {
+  var dashboard = Dashboard.new()
+  expect dashboard.refusal(reading("b", 1)) == "no_car"
+}
+
+test "readings are numbered, and those that can't be true are refused" {
+  var dashboard = with_car()
+  expect dashboard.ask(reading("b", 60_000, 500)) == `{"type":"accepted","id":"b","reading":1}`
+  expect dashboard.refusal(reading("b", 60_001, 500)) == "over_capacity"
+  expect dashboard.refusal(reading("b", -1, 500)) == "bad_request"
+  expect dashboard.refusal(reading("b", 100, 499)) == "stale_reading"
+  expect dashboard.ask(reading("b", 0, 500)) == `{"type":"accepted","id":"b","reading":2}`
+}
+
+test "a bad request is answered by its id, and says what's wrong" {
+  var dashboard = with_car()
+  reply = json.parse(dashboard.ask(request("b", "reading", `"battery_wh":1,"odometer_m":1,"x":1`)))
+  expect reply.at("id").text() == "b" and reply.at("code").text() == "bad_request"
+  expect reply.at("message").text().contains(`"x"`)
+  expect dashboard.refusal(`{"id":"a","type":"fly"}`) == "bad_request"
+}
+
+test "a line with no id ends the connection" {
+  var dashboard = with_car()
+  line = each("", "hello", "[]", `{"type":"car"}`, `{"id":7}`, `{"id":""}`, `{"id":"a"`)
+  expect dashboard.ask(line) == "closed"
+}

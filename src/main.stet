@@ -1,0 +1,33 @@
+// planner --listen HOST:PORT
+//
+// Plans an electric car's charging stops for the panels of its dashboard. README.md has the
+// protocol.
+
+import cli
+import cores
+import net
+import tasks
+import server/listener
+import ./talk
+
+data Options is cli.Cli {
+  listen: net.Address,  // where dashboards connect
+}
+
+// The exit code is 2 for a bad option, and 1 for any other failure.
+fn main() {
+  Options { listen: address } = cli.read<Options>("planner")
+
+  // Connections share nothing, so each core serves its own.
+  cores.each(cores.count(), _ => {
+    has_listened = listener.serve(
+      address.host,
+      address.port,
+      talk.options,
+      port => Console.line("listening on {address.line_with_port(port)}"),
+      connection => talk.handle_connection(edit connection),
+      talk.send_goodbye,
+    )
+    if not has_listened { tasks.quit(1) }
+  })
+}

@@ -1,0 +1,34 @@
+// Sample values and request lines, for the other tests.
+import json
+import ./cars { Band, Car }
+
+// A family car with a 60 kWh battery.
+pub fn hatchback() -> Car {
+  Car {
+    capacity_wh: 60_000,
+    mass_kg: 2_000,
+    drag_area_cm2: 6_480,
+    rolling_n_per_t: 90,
+    drive_percent: 90,
+    regen_percent: 60,
+    accessories_w: 500,
+    curve: [
+      Band { up_to_percent: 50, kw: 120 },
+      Band { up_to_percent: 80, kw: 60 },
+      Band { up_to_percent: 100, kw: 30 },
+    ],
+  }
+}
+
+// `fields` is the rest of the object, as in `"speed_kmh":100`.
+pub fn request(id: Str, kind: Str, fields: Str) -> Text {
+  "\{\"id\":\"{id}\",\"type\":\"{kind}\",{fields}}\n"
+}
+
+pub fn car_request(id: Str, car: Car = hatchback()) -> Text {
+  request(id, "car", json.encode(car).trim_prefix("\{").trim_suffix("}"))
+}
+
+pub fn reading(id: Str, battery_wh: Int, odometer_m: Int = 0) -> Text {
+  request(id, "reading", "\"battery_wh\":{battery_wh},\"odometer_m\":{odometer_m}")
+}
