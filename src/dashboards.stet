@@ -1,6 +1,8 @@
 // What the server knows about one dashboard, and how it answers that dashboard's panels.
+import ./batteries { Battery }
 import ./cars { Car }
-import ./protocol { Accepted, Answer, Command, Id, Reading, Refusal, Reply }
+import ./driving
+import ./protocol { Accepted, Answer, Command, Id, Range, RangeQuestion, Reading, Refusal, Reply }
 
 pub type Dashboard { car: Car? = none, latest: Reading? = none, reading_count: Int = 0 }
   // No reading that's kept says that the battery holds more than it can.
@@ -37,6 +39,7 @@ fn Dashboard.run(edit self, id: Id, command: Command) -> List<Reply> {
       @take_reading(reading)
       :accepted(Accepted { reading: @reading_count })
     }
+    :range(question) => :range(@range(question))
   }
 
   [protocol.reply(id, answer)]
@@ -55,6 +58,10 @@ fn Dashboard.known_car(self) -> read Car {
   @car else fail Refusal { code: :no_car, message: "describe the car first" }
 }
 
+fn Dashboard.latest_reading(self) -> Reading {
+  @latest else fail Refusal { code: :no_reading, message: "send a battery reading first" }
+}
+
 fn Dashboard.take_reading(edit self, reading: Reading) {
   capacity_wh = @known_car().capacity_wh
   if reading.battery_wh > capacity_wh {
@@ -67,4 +74,12 @@ fn Dashboard.take_reading(edit self, reading: Reading) {
 
   @latest = reading
   @reading_count += 1
+}
+
+fn Dashboard.range(self, question: RangeQuestion) -> Range {
+  car = @known_car()
+  level = batteries.from_watt_hours(@latest_reading().battery_wh)
+  battery = Battery { capacity_wh: car.capacity_wh, reserve_percent: question.reserve_percent }
+  meters = driving.range(car, battery, level, question.route, question.speed_kmh)
+  Range { reading: @reading_count, meters }
 }

@@ -1,5 +1,5 @@
 import json
-import ./samples { car_request, hatchback, reading, request }
+import ./samples { car_request, hatchback, range, reading, request }
 
 // Returns what the panels get back at once.
 fn Dashboard.ask(edit self, line: Str) -> Text {
@@ -39,6 +39,23 @@ test "readings are numbered, and those that can't be true are refused" {
   expect dashboard.refusal(reading("b", -1, 500)) == "bad_request"
   expect dashboard.refusal(reading("b", 100, 499)) == "stale_reading"
   expect dashboard.ask(reading("b", 0, 500)) == `{"type":"accepted","id":"b","reading":2}`
+}
+
+test "a range question uses the latest reading" {
+  var dashboard = with_car()
+  expect dashboard.refusal(range("r")) == "no_reading"
+  _ = dashboard.ask(reading("b", 60_000))
+  expect dashboard.ask(range("r")) == `{"type":"range","id":"r","reading":1,"meters":352599}`
+  _ = dashboard.ask(reading("b", 12_000))
+  expect dashboard.ask(range("r")) == `{"type":"range","id":"r","reading":2,"meters":39177}`
+}
+
+test "a range question may give the road ahead, which can't be steeper than a wall" {
+  var dashboard = with_car()
+  _ = dashboard.ask(reading("b", 12_000))
+  hill = range("r").replace("}", `,"route":[{"meters":10000,"rise_m":1000,"speed_kmh":100}]}`)
+  expect dashboard.ask(hill) == `{"type":"range","id":"r","reading":1,"meters":7908}`
+  expect dashboard.refusal(hill.replace("10000", "999")) == "bad_request"
 }
 
 test "a bad request is answered by its id, and says what's wrong" {

@@ -1,7 +1,8 @@
 // The messages on the wire. Each is one line of JSON.
 import format
 import json { Json }
-import ./cars { Car, WattHours }
+import ./cars { Car, Percent, WattHours }
+import ./routes { Route, Speed }
 
 // A panel picks an id for each request, and the replies carry it back.
 pub type Id = Text where 1 <= it.size <= 64
@@ -10,19 +11,25 @@ pub type Odometer = Int where 0 <= it <= 1_000_000_000_000
 
 pub data Request is Json { id: Id, command: format.Flat<Command> }
 
-pub type Command = car(Car) | reading(Reading)
+pub type Command = car(Car) | reading(Reading) | range(RangeQuestion)
 pub Command is Json { tag = :member("type") }
 
 pub data Reading { battery_wh: WattHours, odometer_m: Odometer }
 
+// `speed_kmh` is for the level road that's assumed beyond the route.
+pub data RangeQuestion { reserve_percent: Percent, speed_kmh: Speed, route: Route = [] }
+
 // `id` is none in a message about the whole connection, which then closes.
 pub data Reply is Json { id: Id?, answer: format.Flat<Answer> }
 
-pub type Answer = ok | accepted(Accepted) | error(Refusal)
+pub type Answer = ok | accepted(Accepted) | range(Range) | error(Refusal)
 pub Answer is Json { tag = :member("type") }
 
 // A connection's readings are numbered from 1.
 pub data Accepted { reading: Int }
+
+// In each answer, `reading` is the number of the reading that it was worked out from.
+pub data Range { reading: Int, meters: Int }
 
 pub data Refusal { code: Code, message: Text }
 
@@ -35,6 +42,7 @@ pub type Code =
   | bad_request
   | no_car
   | different_car
+  | no_reading
   | over_capacity
   | stale_reading
 

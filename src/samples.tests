@@ -1,6 +1,7 @@
 // Sample values and request lines, for the other tests.
 import json
 import ./cars { Band, Car }
+import ./routes { Stretch }
 
 // A family car with a 60 kWh battery.
 pub fn hatchback() -> Car {
@@ -20,6 +21,11 @@ pub fn hatchback() -> Car {
   }
 }
 
+// A stretch that's driven at 100 km/h.
+pub fn road(km: Int, rise_m: Int = 0, charger_kw: cars.Kilowatts? = none) -> Stretch {
+  Stretch { meters: km * 1000, rise_m, speed_kmh: 100, charger_kw }
+}
+
 // `fields` is the rest of the object, as in `"speed_kmh":100`.
 pub fn request(id: Str, kind: Str, fields: Str) -> Text {
   "\{\"id\":\"{id}\",\"type\":\"{kind}\",{fields}}\n"
@@ -32,3 +38,5 @@ pub fn car_request(id: Str, car: Car = hatchback()) -> Text {
 pub fn reading(id: Str, battery_wh: Int, odometer_m: Int = 0) -> Text {
   request(id, "reading", "\"battery_wh\":{battery_wh},\"odometer_m\":{odometer_m}")
 }
+
+pub fn range(id: Str) -> Text { request(id, "range", `"reserve_percent":10,"speed_kmh":100`) }

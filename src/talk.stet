@@ -5,13 +5,13 @@ import server/listener
 import ./dashboards { Dashboard }
 import ./protocol
 
-const max_line_size = 64 << 10
+const max_line_size = 2 << 20  // The longest route fits, with a name on each stretch.
 
 pub const options: listener.Options = listener.Options {
   shutdown_timeout: 4s,
   files_per_connection: 0,
   memory_per_connection: 4 * max_line_size,
-  limits: tasks.Limits { cpu: :per_slice(10s), memory: 64 * max_line_size },
+  limits: tasks.Limits { cpu: :per_slice(10s), memory: 32 * max_line_size },
 }
 
 pub fn handle_connection(edit connection: listener.Connection) {

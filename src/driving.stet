@@ -1,0 +1,48 @@
+// What driving takes from the battery. Forces are in millinewtons, which are millijoules per meter.
+// Every division rounds toward using more energy.
+import ./batteries { Battery, Drain, Energy }
+import ./cars { Car }
+import ./routes { Speed, Stretch }
+
+const gravity = 9_810  // mN per kg
+
+// Drag is half of the air's density (1.2 kg/m³), times the drag area, times the speed squared.
+// With the area in cm² and the speed in km/h, that comes to one mN for each 216.
+const drag_divisor = 216
+
+// A watt is 3,600 mJ for each meter at 1 km/h.
+const accessories_factor = 3_600
+
+pub fn drain_per_meter(car: Car, stretch: Stretch) -> Int {
+  // Only a descent gives energy back, and never more than its height is worth.
+  claim if stretch.rise_m >= 0 { result > 0 }
+  claim result * stretch.meters >= car.mass_kg * gravity * stretch.rise_m
+
+  rolling = car.mass_kg * car.rolling_n_per_t
+  drag = (car.drag_area_cm2 * stretch.speed_kmh * stretch.speed_kmh).ceil_div(drag_divisor)
+  slope = (car.mass_kg * gravity * stretch.rise_m).ceil_div(stretch.meters)
+  at_wheels = rolling + drag + slope
+  motor = if at_wheels >= 0 {
+    (at_wheels * 100).ceil_div(car.drive_percent)
+  } else {
+    (at_wheels * car.regen_percent).ceil_div(100)
+  }
+
+  motor + (car.accessories_w * accessories_factor).ceil_div(stretch.speed_kmh)
+}
+
+// Returns how many meters the car can go without charging before it reaches the reserve: first
+// along the road `ahead`, and after that on level road at `speed_kmh`.
+pub fn range(car: Car, battery: Battery, start: Energy, ahead: [Stretch], speed_kmh: Speed) -> Int {
+  if start < battery.reserve() { return 0 }
+  var level = start, meters = 0
+  for stretch in ahead {
+    per_meter = drain_per_meter(car, stretch)
+    level = battery.cross(level, per_meter * stretch.meters)
+      else return meters + (level - battery.reserve()) / per_meter
+
+    meters += stretch.meters
+  }
+
+  meters + (level - battery.reserve()) / drain_per_meter(car, Stretch { meters: 1, speed_kmh })
+}

@@ -1,0 +1,58 @@
+import ./batteries { from_watt_hours }
+import ./samples { hatchback, road }
+
+// The textbook formula, in joules per meter.
+fn textbook(car: Car, stretch: Stretch) -> F64 {
+  speed = F64(stretch.speed_kmh) / 3.6
+  mass = F64(car.mass_kg)
+  force = mass / 1000.0 * F64(car.rolling_n_per_t)
+    + 0.5 * 1.2 * F64(car.drag_area_cm2) / 10_000.0 * speed * speed
+    + mass * 9.81 * F64(stretch.rise_m) / F64(stretch.meters)
+  share = if force > 0.0 { 100.0 / F64(car.drive_percent) } else { F64(car.regen_percent) / 100.0 }
+  force * share + F64(car.accessories_w) / speed
+}
+
+test "the drain is the textbook's, rounded up" (
+  mass: cars.Mass,
+  drag: cars.DragArea,
+  drive: cars.Efficiency,
+  regen: cars.Percent,
+  stretch: Stretch,
+) {
+  car = Car {
+    ..hatchback(),
+    mass_kg: mass,
+    drag_area_cm2: drag,
+    drive_percent: drive,
+    regen_percent: regen,
+  }
+
+  // Two forces and two results are each rounded up by less than 1 mN.
+  excess = F64(drain_per_meter(car, stretch)) - textbook(car, stretch) * 1000.0
+  expect -0.001 < excess < 2.0 * 100.0 / F64(drive) + 2.0
+}
+
+// 180 N of rolling and 300 N of drag at 90%, and 18 N's worth of accessories.
+expect drain_per_meter(hatchback(), road(1)) == 551_334
+
+fn range_of(watt_hours: cars.WattHours, ahead: [Stretch], speed_kmh: Speed = 100) -> Int {
+  battery = Battery { capacity_wh: 60_000, reserve_percent: 10 }
+  range(hatchback(), battery, from_watt_hours(watt_hours), ahead, speed_kmh)
+}
+
+test "the range ends at the reserve, and is longer at a lower speed" {
+  expect range_of(60_000, []) == 352_599
+  expect range_of(60_000, [road(100), road(900)]) == 352_599
+  expect range_of(60_000, [], 80) == 446_041
+  expect range_of(each(0, 5_999, 6_000), []) == 0
+}
+
+test "the range can end on a climb that the descent would pay back" {
+  expect range_of(12_000, []) == 39_177
+  expect range_of(12_000, [road(10, 1_000), road(10, -1_000)]) == 7_908
+}
+
+test "a descent adds range, but not beyond a full battery" {
+  expect range_of(6_000, [road(10, -1_000)]) > 20_000
+  expect range_of(60_000, [road(10, -1_000)]) == 10_000 + 352_599
+}
