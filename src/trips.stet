@@ -1,0 +1,148 @@
+// Decides what's safe. Only this module can make an `Itinerary`, so whatever chooses the stops,
+// they're driven through the model here before anyone is offered them.
+import ./batteries { Battery, Drain, Energy }
+import ./cars { Kilowatts, Percent }
+
+// A stretch, or what's left of the one that the car is on. A charger is at its start.
+pub data Leg { drain: Drain, charger_kw: Kilowatts? = none }
+
+pub data Trip { battery: Battery, start: Energy, legs: List<Leg> } where start <= battery.capacity()
+
+// The model. `targets[n]` is the percent to charge to before leg n, if it has a charger.
+
+spec fn after_charging(trip: Trip, targets: [Percent], n: Int, level: Int) -> Int {
+  if trip.legs.get(n)?.charger_kw is none { return level }
+  max(level, trip.battery.at_percent(targets.get(n) else 0))
+}
+
+pub spec fn on_arriving(trip: Trip, targets: [Percent], n: Int) -> Int {
+  // The battery never holds more than its capacity.
+  claim result <= trip.battery.capacity()
+
+  if n <= 0 or n > trip.legs.size { return trip.start }
+  left_with = after_charging(trip, targets, n - 1, on_arriving(trip, targets, n - 1))
+  min(left_with - trip.legs[n - 1].drain, trip.battery.capacity())
+}
+
+pub spec fn on_leaving(trip: Trip, targets: [Percent], n: Int) -> Int {
+  after_charging(trip, targets, n, on_arriving(trip, targets, n))
+}
+
+pub spec fn crosses(trip: Trip, targets: [Percent], n: Int) -> Bool {
+  reserve = trip.battery.reserve()
+  on_leaving(trip, targets, n) >= reserve and on_arriving(trip, targets, n + 1) >= reserve
+}
+
+// `shortfall` is how far below the reserve the car would get on that leg, at best.
+pub data Blocked { leg: Size, shortfall: Int }
+
+spec fn filling_up(trip: Trip) -> [Percent] { trip.legs.map(_ => Percent(100)) }
+
+proof fn filling_up_is_best(trip: Trip, targets: [Percent], n: Int) {
+  require 0 <= n <= trip.legs.size
+  claim on_arriving(trip, targets, n) <= on_arriving(trip, filling_up(trip), n)
+  claim on_leaving(trip, targets, n) <= on_leaving(trip, filling_up(trip), n)
+
+  if n > 0 { filling_up_is_best(trip, targets, n - 1) }
+}
+
+// Returns the first leg that can't be crossed, or none if the trip is possible.
+pub fn Trip.first_blocked(self) -> Blocked? {
+  // The legs before it can be crossed, and it can't be, whatever the driver does at the chargers.
+  claim every n in 0..(result?.leg else @legs.size) { crosses(self, filling_up(self), n) }
+  claim if result is some(blocked) {
+    blocked.leg < @legs.size
+      and every targets: [Percent] { not crosses(self, targets, blocked.leg) }
+  }
+
+  var level = @start
+  for n, leg in @legs {
+    invariant level == on_arriving(self, filling_up(self), n)
+    invariant every done in 0..n { crosses(self, filling_up(self), done) }
+
+    if leg.charger_kw is not none { level = @battery.capacity() }
+    level = @battery.cross(level, leg.drain) else {
+      prove every targets: [Percent] { not crosses(self, targets, n) } by {
+        filling_up_is_best(self, targets, n)
+      }
+
+      return Blocked { leg: n, shortfall: @battery.reserve() - min(level, level - leg.drain) }
+    }
+  }
+
+  none
+}
+
+pub data Stop { leg: Size, from: Energy, to_percent: Percent }
+
+// `lowest` is the lowest level while driving. It leaves out a start that's topped up on the spot.
+pub type Itinerary {
+  pub readonly stops: List<Stop>,
+  pub readonly lowest: Energy,
+  pub readonly end: Energy,
+}
+
+// Drives the trip, and returns none if these targets would take the car below its reserve.
+pub fn Trip.drive(self, targets: [Percent]) -> Itinerary? {
+  require targets.size == @legs.size
+
+  claim (result is not none) == every n in 0..@legs.size { crosses(self, targets, n) }
+  claim if result is some(itinerary) { lists_stops(self, targets, itinerary.stops, @legs.size) }
+  claim if result is some(itinerary) { itinerary.end == on_arriving(self, targets, @legs.size) }
+  claim if result is some(itinerary) {
+    itinerary.lowest >= @battery.reserve()
+      and every n in 1..=@legs.size { itinerary.lowest <= on_arriving(self, targets, n) }
+  }
+
+  // Nobody is stranded: by the end of each leg, the energy that the car started with and has taken
+  // on covers the road so far and the reserve. So a climb can't borrow from a later descent.
+  claim if result is some(itinerary) {
+    every n in 1..=@legs.size { balance(self, itinerary.stops, n) >= @battery.reserve() }
+  }
+
+  var stops = List<Stop>(), level = @start, lowest = @battery.capacity()
+  for n, leg in @legs {
+    invariant level == on_arriving(self, targets, n)
+    invariant every done in 0..n { crosses(self, targets, done) }
+    invariant lists_stops(self, targets, stops, n)
+    invariant level <= balance(self, stops, n)
+    invariant every done in 1..=n { balance(self, stops, done) >= @battery.reserve() }
+
+    target = @battery.at_percent(targets[n])
+    if leg.charger_kw is not none and target > level {
+      stops.push(Stop { leg: n, from: level, to_percent: targets[n] })
+      level = target
+    }
+
+    after = try @battery.cross(level, leg.drain)
+    lowest = min(lowest, min(level, after))
+    level = after
+  }
+
+  Itinerary { stops, lowest, end: level }
+}
+
+// Whether `stops` has just the charges that the model makes before the first `count` legs, in
+// order.
+spec fn lists_stops(trip: Trip, targets: [Percent], stops: [Stop], count: Int) -> Bool {
+  (every stop in stops {
+    stop.leg < count
+      and stop.from == on_arriving(trip, targets, stop.leg)
+      and stop.from < on_leaving(trip, targets, stop.leg)
+      and trip.battery.at_percent(stop.to_percent) == on_leaving(trip, targets, stop.leg)
+  })
+    and (every i in 1..stops.size { stops[i - 1].leg < stops[i].leg })
+    and every n in 0..count {
+      on_leaving(trip, targets, n) == on_arriving(trip, targets, n)
+        or any stop in stops { stop.leg == n }
+    }
+}
+
+// The energy that has gone into the battery, less what has come out, over the first `count` legs.
+spec fn balance(trip: Trip, stops: [Stop], count: Int) -> Int {
+  charged = stops.sum(stop => {
+    if stop.leg < count { trip.battery.at_percent(stop.to_percent) - stop.from } else { 0 }
+  })
+
+  trip.start + charged - range_list(0, count).sum(n => trip.legs.get(n)?.drain else 0)
+}
