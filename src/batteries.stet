@@ -19,6 +19,13 @@ pub fn Battery.at_percent(self, percent: Percent) -> Energy {
   @capacity_wh * (per_watt_hour / 100) * percent
 }
 
+// Rounds down.
+pub fn Battery.percent_of(self, level: Energy) -> Percent {
+  require level <= @capacity()
+
+  level / @at_percent(1)
+}
+
 pub fn Battery.capacity(self) -> Energy { from_watt_hours(@capacity_wh) }
 
 pub fn Battery.reserve(self) -> Energy { @at_percent(@reserve_percent) }

@@ -1,0 +1,110 @@
+// Finds the quickest stops. It works back from the end of the route, one charger at a time, and
+// records how soon the trip can be finished from each percent at each charger.
+//
+// None of that depends on where the car is or how full its battery is. So a fresh reading never
+// sets a search back, and a finished search answers for any reading at once.
+import ./batteries { Energy }
+import ./cars { Percent }
+import ./charging { Charging }
+import ./trips { Leg }
+
+// The best that a car can do once it's plugged in: charge until `until`, and spend `time` in all at
+// this and later stops.
+data Plugged { time: Duration, until: Percent }
+
+// An entry for each percent from 0 to 100, which is none if the trip can't be finished from there.
+// The row of a leg with no charger is empty.
+type Row = List<Plugged?>
+
+pub type Search {
+  charging: Charging,
+  stop_time: Duration,  // what each stop costs besides charging
+  legs: List<Leg>,
+  rows: List<Row>,  // one for each leg
+  unsolved: Size,   // how many legs at the start have yet to get their rows
+}
+
+pub fn Search.new(take charging: Charging, stop_time: Duration, take legs: List<Leg>) -> Search {
+  unsolved = legs.size
+  Search { charging, stop_time, legs, rows: List.filled(unsolved, []), unsolved }
+}
+
+pub fn Search.is_done(self) -> Bool { @unsolved == 0 }
+
+// Solves one more charger.
+pub fn Search.advance(edit self) {
+  leg = @legs[..@unsolved].find_last_where(leg => leg.charger_kw is not none) else {
+    @unsolved = 0
+    return
+  }
+
+  @rows[leg] = @solve(leg)
+  @unsolved = leg
+}
+
+fn Search.solve(self, leg: Size) -> Row {
+  charger_kw = @legs[leg].charger_kw else panic("only a charger has a row")
+  var row: Row = List.filled(101, none)
+  for percent in reverse 0..=100 {
+    level = @charging.battery.at_percent(percent)
+    if percent < 100 and row[percent + 1] is some(fuller) {
+      time = @charging.time_to_next_percent(charger_kw, level) + fuller.time
+      row[percent] = Plugged { ..fuller, time }
+    }
+
+    // On a tie it stays plugged in, since charge that's in hand is worth more than charge to come.
+    after = @charging.battery.cross(level, @legs[leg].drain) else continue
+    way = @best_way(@legs[leg + 1..], after) else continue
+    if row[percent] is some(staying) and staying.time <= way.time { continue }
+    row[percent] = Plugged { time: way.time, until: percent }
+  }
+
+  row
+}
+
+// `leg` counts from the start of the legs that were looked at.
+data NextStop { leg: Size, until: Percent }
+
+// `time` is all that's spent at stops, and `next` is none if the car needn't stop again.
+data Way { time: Duration, next: NextStop? }
+
+// Returns the quickest way to finish, for a car that comes to the last legs of the route, `ahead`,
+// with `start` in its battery.
+fn Search.best_way(self, ahead: [Leg], start: Energy) -> Way? {
+  battery = @charging.battery
+  rows = @rows.last_items(ahead.size)
+  var level = start, best: Way? = none
+  for n, leg in ahead {
+    if leg.charger_kw is some(charger_kw)
+        and level < battery.capacity()
+        and rows[n][battery.percent_of(level) + 1] is some(plugged) {
+      time = @stop_time + @charging.time_to_next_percent(charger_kw, level) + plugged.time
+      if time < (best?.time else forever) {
+        best = Way { time, next: NextStop { leg: n, until: plugged.until } }
+      }
+    }
+
+    level = battery.cross(level, leg.drain) else return best
+  }
+
+  Way { time: 0s, next: none }
+}
+
+// Returns the percent to charge to before each leg of `ahead`, with 0 for no stop, or none if
+// there's no way to finish. `ahead` is the end of the route, and its first leg may be partly
+// driven.
+pub fn Search.targets(self, ahead: [Leg], start: Energy) -> List<Percent>? {
+  require @is_done(), ahead.size <= @legs.size
+
+  battery = @charging.battery
+  var targets = List<Percent>.filled(ahead.size, 0), passed = 0, level = start
+  while (try @best_way(ahead[passed..], level)).next is some(stop) {
+    leg = passed + stop.leg
+    targets[leg] = stop.until
+    level = battery.cross(battery.at_percent(stop.until), ahead[leg].drain)
+      else panic("a row only leaves a charger with enough for its leg")
+    passed = leg + 1
+  }
+
+  targets
+}

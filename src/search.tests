@@ -1,0 +1,103 @@
+import ./batteries { Battery }
+import ./cars { Band, Kilowatts }
+import ./samples { hatchback }
+import ./trips { Trip }
+
+const battery: Battery = Battery { capacity_wh: 60_000, reserve_percent: 10 }
+const one_percent = 600 * 3_600_000
+
+fn finished(charging: Charging, stop_time: Duration, legs: [Leg]) -> Search {
+  var search = Search(charging, stop_time, legs)
+  while not search.is_done() { search.advance() }
+  search
+}
+
+// Each leg is the percent that it uses, and its charger's power, or 0 for none.
+fn targets_for(start: Int, stop_time: Duration, route: [(Int, Int)]) -> List<Percent>? {
+  legs = route.map(((used, kw)) => Leg { drain: used * one_percent, charger_kw: Kilowatts.of(kw) })
+  finished(Charging(battery, hatchback().curve), stop_time, legs).targets(legs, start * one_percent)
+}
+
+test "it doesn't stop without need, or charge more than it has to" {
+  expect targets_for(90, 5m, [(40, 150), (40, 150)]) == [0, 0]
+  expect targets_for(60, 5m, [(40, 0), (40, 150)]) == [0, 50]
+  expect targets_for(60, 5m, [(40, 0), (91, 150)]) is none
+}
+
+test "two short stops beat filling up, unless stopping is slow" {
+  expect targets_for(10, 5m, [(40, 150), (40, 150)]) == [50, 50]
+  expect targets_for(10, 30m, [(40, 150), (40, 150)]) == [90, 0]
+}
+
+test "it takes just enough at a weak charger to reach a strong one" {
+  expect targets_for(10, 5m, [(5, 11), (40, 150)]) == [15, 50]
+}
+
+test "it leaves room for a descent" { expect targets_for(10, 5m, [(-30, 150), (90, 0)]) == [70, 0] }
+
+type SmallDrain = Int where -400 <= it <= 950  // in tenths of a percent
+type Power = Int where 1 <= it <= 200
+type Tenths = Int where 0 <= it <= 1000
+type Reserve = Int where 0 <= it <= 30
+type SmallRoute = List<(SmallDrain, Power?)> where it.size <= 8
+
+const tenth = one_percent / 10
+
+// A plain model, which calls nothing of the planner's. It keeps the least time for every level that
+// the car could have, in tenths of a percent, and tries every target at every charger.
+fn least_seconds(route: SmallRoute, start: Int, reserve: Int, powers: [Power], stop: F64) -> F64? {
+  var times = Map.of_pairs([(start, 0.0)])
+  for (drain, charger) in route {
+    var leaving = List<(Int, F64)>()
+    for level, time in times {
+      leaving.push((level, time))
+      kw = charger else continue
+      var charged = time + stop
+      for filled in level..1000 {
+        charged += 0.06 * 3600.0 / F64(min(kw, powers[filled / 250]))
+        if (filled + 1) % 10 == 0 { leaving.push((filled + 1, charged)) }
+      }
+    }
+
+    times = Map()
+    for (level, time) in leaving {
+      if min(level, level - drain) < reserve * 10 { continue }
+      after = min(level - drain, 1000)
+      if time < (times.get(after) else F64.infinity()) { times[after] = time }
+    }
+  }
+
+  times.values().min_by(time => time)
+}
+
+test "the stops are safe, and as quick as any others" (
+  route: SmallRoute,
+  start: Tenths,
+  reserve: Reserve,
+  powers: [Power; 4],
+  stop_minutes: Reserve,
+) {
+  curve = List.filled_by(4, i => Band { up_to_percent: 25 * (i + 1), kw: powers[i] })
+  charging = Charging(Battery { ..battery, reserve_percent: reserve }, curve)
+  legs = route.map(((drain, kw)) => Leg { drain: drain * tenth, charger_kw: kw })
+  search = finished(charging, stop_minutes * 1m, legs)
+
+  // The one search has to serve wherever the car has got to.
+  for passed in 0..=legs.size {
+    trip = Trip { battery: charging.battery, start: start * tenth, legs: legs[passed..] }
+    least = least_seconds(route[passed..], start, reserve, powers, F64(stop_minutes * 60))
+    targets = search.targets(trip.legs, trip.start)
+    expect (targets is none) == (least is none)
+    expect (targets is none) == (trip.first_blocked() is not none)
+
+    itinerary = trip.drive(targets else continue) else panic("the targets aren't safe")
+    var time = 0s
+    for stop in itinerary.stops {
+      kw = trip.legs[stop.leg].charger_kw else panic("there's no charger")
+      time += stop_minutes * 1m + charging.time(kw, stop.from, stop.to_percent)
+    }
+
+    // Each percent's time is rounded up to a microsecond.
+    expect (time.float_seconds() - (least else panic("it was compared"))).abs() < 0.001
+  }
+}
