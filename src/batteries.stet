@@ -11,6 +11,8 @@ pub type Drain = Int where -(1 << 60) <= it <= 1 << 60
 
 pub fn from_watt_hours(watt_hours: WattHours) -> Energy { watt_hours * per_watt_hour }
 
+pub fn watt_hours_up(energy: Int) -> Int { energy.ceil_div(per_watt_hour) }
+
 pub data Battery { capacity_wh: Capacity, reserve_percent: Percent }
 
 pub fn Battery.at_percent(self, percent: Percent) -> Energy {

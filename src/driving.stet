@@ -2,7 +2,7 @@
 // Every division rounds toward using more energy.
 import ./batteries { Battery, Drain, Energy }
 import ./cars { Car }
-import ./routes { Speed, Stretch }
+import ./routes { Meters, Speed, Stretch }
 
 const gravity = 9_810  // mN per kg
 
@@ -30,6 +30,8 @@ pub fn drain_per_meter(car: Car, stretch: Stretch) -> Int {
 
   motor + (car.accessories_w * accessories_factor).ceil_div(stretch.speed_kmh)
 }
+
+pub fn time(meters: Meters, speed_kmh: Speed) -> Duration { 1h * meters / (speed_kmh * 1000) }
 
 // Returns how many meters the car can go without charging before it reaches the reserve: first
 // along the road `ahead`, and after that on level road at `speed_kmh`.

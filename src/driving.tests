@@ -1,16 +1,5 @@
 import ./batteries { from_watt_hours }
-import ./samples { hatchback, road }
-
-// The textbook formula, in joules per meter.
-fn textbook(car: Car, stretch: Stretch) -> F64 {
-  speed = F64(stretch.speed_kmh) / 3.6
-  mass = F64(car.mass_kg)
-  force = mass / 1000.0 * F64(car.rolling_n_per_t)
-    + 0.5 * 1.2 * F64(car.drag_area_cm2) / 10_000.0 * speed * speed
-    + mass * 9.81 * F64(stretch.rise_m) / F64(stretch.meters)
-  share = if force > 0.0 { 100.0 / F64(car.drive_percent) } else { F64(car.regen_percent) / 100.0 }
-  force * share + F64(car.accessories_w) / speed
-}
+import ./samples { hatchback, road, textbook_drain }
 
 test "the drain is the textbook's, rounded up" (
   mass: cars.Mass,
@@ -28,7 +17,7 @@ test "the drain is the textbook's, rounded up" (
   }
 
   // Two forces and two results are each rounded up by less than 1 mN.
-  excess = F64(drain_per_meter(car, stretch)) - textbook(car, stretch) * 1000.0
+  excess = F64(drain_per_meter(car, stretch)) - textbook_drain(car, stretch) * 1000.0
   expect -0.001 < excess < 2.0 * 100.0 / F64(drive) + 2.0
 }
 

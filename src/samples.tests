@@ -26,6 +26,17 @@ pub fn road(km: Int, rise_m: Int = 0, charger_kw: cars.Kilowatts? = none) -> Str
   Stretch { meters: km * 1000, rise_m, speed_kmh: 100, charger_kw }
 }
 
+// The textbook formula, in joules per meter.
+pub fn textbook_drain(car: Car, stretch: Stretch) -> F64 {
+  speed = F64(stretch.speed_kmh) / 3.6
+  mass = F64(car.mass_kg)
+  force = mass / 1000.0 * F64(car.rolling_n_per_t)
+    + 0.5 * 1.2 * F64(car.drag_area_cm2) / 10_000.0 * speed * speed
+    + mass * 9.81 * F64(stretch.rise_m) / F64(stretch.meters)
+  share = if force > 0.0 { 100.0 / F64(car.drive_percent) } else { F64(car.regen_percent) / 100.0 }
+  force * share + F64(car.accessories_w) / speed
+}
+
 // `fields` is the rest of the object, as in `"speed_kmh":100`.
 pub fn request(id: Str, kind: Str, fields: Str) -> Text {
   "\{\"id\":\"{id}\",\"type\":\"{kind}\",{fields}}\n"

@@ -1,0 +1,134 @@
+// Turns a route and a reading into what the driver is told.
+import json { Json }
+import ./batteries { Battery, Energy }
+import ./cars { Car, Percent }
+import ./charging { Charging }
+import ./driving
+import ./routes { Meters, Name, Route }
+import ./search { Search }
+import ./trips { Itinerary, Leg, Trip }
+
+pub type Outcome = plan(Plan) | impossible(Impossible)
+pub Outcome is Json { tag = :member("type") }
+
+// Levels are rounded down, and minutes and energy are rounded up.
+pub data Plan {
+  minutes: Int,  // the driving and all the stops
+  driving_minutes: Int,
+  used_wh: Int,
+  lowest_percent: Percent,
+  arrive_percent: Percent,
+  stops: List<Stop>,
+}
+
+pub data Stop {
+  stretch: Size,  // its position in the route, from 0
+  name: Name?,
+  in_meters: Int,  // how far it is from the car
+  arrive_percent: Percent,
+  leave_percent: Percent,
+  minutes: Int,
+}
+
+// `short_wh` is how far below the reserve the car would get on that stretch, at best.
+pub data Impossible { stretch: Size, name: Name?, short_wh: Int }
+
+// Plans one route for one car, from anywhere along it.
+pub type Planner { car: Car, route: Route, charging: Charging, stop_time: Duration, search: Search }
+
+pub fn Planner.new(
+  car: Car,
+  route: Route,
+  reserve_percent: Percent,
+  stop_time: Duration,
+) -> Planner {
+  charging = Charging(Battery { capacity_wh: car.capacity_wh, reserve_percent }, car.curve)
+  search = Search(charging, stop_time, legs_of(car, route, parts_left(route, 0)))
+  Planner { car, route, charging, stop_time, search }
+}
+
+pub fn Planner.is_ready(self) -> Bool { @search.is_done() }
+
+// Does a small piece of the work that has to come before the first outcome.
+pub fn Planner.prepare(edit self) { @search.advance() }
+
+// What's left to drive of one stretch.
+data Part { stretch: Size, meters: Meters }
+
+fn parts_left(route: Route, driven_m: Int) -> List<Part> {
+  var parts = List<Part>(), end = 0
+  for index, stretch in route {
+    end += stretch.meters
+    if end <= driven_m { continue }
+    parts.push(Part { stretch: index, meters: min(stretch.meters, end - driven_m) })
+  }
+
+  parts
+}
+
+fn legs_of(car: Car, route: Route, parts: [Part]) -> List<Leg> {
+  parts.map(part => {
+    stretch = route[part.stretch]
+    has_passed_start = part.meters < stretch.meters
+    Leg {
+      drain: driving.drain_per_meter(car, stretch) * part.meters,
+      charger_kw: if has_passed_start { none } else { stretch.charger_kw },
+    }
+  })
+}
+
+// The outcome for a car that has driven `driven_m` of the route, and has `level` in its battery.
+pub fn Planner.outcome(self, driven_m: Int, level: Energy) -> Outcome {
+  require @is_ready()
+
+  // Whatever the search proposes, a plan is offered only once the model has driven it safely.
+  claim if result is :plan(_) { Trip.drive returned some(_) }
+  claim if result is :plan(plan) { plan.lowest_percent >= @charging.battery.reserve_percent }
+  claim if result is :impossible(_) { Trip.first_blocked returned some(_) }
+
+  parts = parts_left(@route, driven_m)
+  trip = Trip { battery: @charging.battery, start: level, legs: legs_of(@car, @route, parts) }
+  if trip.first_blocked() is some(blocked) {
+    stretch = parts[blocked.leg].stretch
+    short_wh = batteries.watt_hours_up(blocked.shortfall)
+    return :impossible(Impossible { stretch, name: @route[stretch].name, short_wh })
+  }
+
+  targets = @search.targets(trip.legs, level) else panic("the search missed a possible trip")
+  itinerary = trip.drive(targets) else panic("the search's stops go below the reserve")
+  :plan(@describe(parts, trip, itinerary))
+}
+
+fn Planner.describe(self, parts: [Part], trip: Trip, itinerary: Itinerary) -> Plan {
+  battery = trip.battery
+  stops = itinerary.stops.map(stop => {
+    stretch = parts[stop.leg].stretch
+    charger_kw = @route[stretch].charger_kw else panic("a stop is at a charger")
+    Stop {
+      stretch,
+      name: @route[stretch].name,
+      in_meters: parts[..stop.leg].sum(part => part.meters),
+      arrive_percent: battery.percent_of(stop.from),
+      leave_percent: stop.to_percent,
+      minutes: minutes_up(@stop_time + @charging.time(charger_kw, stop.from, stop.to_percent)),
+    }
+  })
+
+  var driving_time = 0s
+  for part in parts {
+    driving_time += driving.time(part.meters, @route[part.stretch].speed_kmh)
+  }
+
+  driving_minutes = minutes_up(driving_time)
+  charged = itinerary.stops.sum(stop => battery.at_percent(stop.to_percent) - stop.from)
+  Plan {
+    minutes: driving_minutes + stops.sum(stop => stop.minutes),
+    driving_minutes,
+    used_wh: batteries.watt_hours_up(trip.start + charged - itinerary.end),
+    lowest_percent: battery.percent_of(itinerary.lowest),
+    arrive_percent: battery.percent_of(itinerary.end),
+    stops,
+  }
+}
+
+fn minutes_up(time: Duration) -> Int { time.round_up(1m) / 1m }

@@ -1,0 +1,111 @@
+import ./routes { Stretch }
+import ./samples { hatchback, road }
+
+fn outcome(route: Route, battery_wh: cars.WattHours, driven_m: Int = 0) -> Outcome {
+  var planner = Planner(hatchback(), route, 10, 5m)
+  while not planner.is_ready() { planner.prepare() }
+  planner.outcome(driven_m, batteries.from_watt_hours(battery_wh))
+}
+
+fn named(name: Str, stretch: Stretch) -> Stretch { Stretch { ..stretch, name } }
+
+// The hatchback uses 15,315 Wh, or 25.5%, for each level 100 km.
+fn two_halves() -> Route { [road(200), named("Halfway", road(200, charger_kw: 150))] }
+
+test "a plan has its stops and minutes" {
+  stop = Stop {
+    stretch: 1,
+    name: "Halfway",
+    in_meters: 200_000,
+    arrive_percent: 15,
+    leave_percent: 62,
+    minutes: 23,  // 5 to stop, 10.3 up to half full at 120 kW, and 7.2 more at 60 kW
+  }
+
+  expect outcome(two_halves(), 40_000) == :plan(Plan {
+    minutes: 263,
+    driving_minutes: 240,
+    used_wh: 61_260,
+    lowest_percent: 10,
+    arrive_percent: 10,
+    stops: [stop],
+  })
+}
+
+test "a plan from partway along covers just what's left" {
+  expect outcome(two_halves(), 30_000, 150_000) is :plan(Plan {
+    driving_minutes: 150,
+    stops: [Stop { stretch: 1, in_meters: 50_000, arrive_percent: 37, .. }],
+    ..,
+  })
+}
+
+test "a charger can be used until the car has passed it" {
+  expect outcome(two_halves(), 9_000, 200_000)
+    is :plan(Plan { stops: [Stop { in_meters: 0, .. }], .. })
+  expect outcome(two_halves(), 9_000, 200_001)
+    == :impossible(Impossible { stretch: 1, name: "Halfway", short_wh: 27_630 })
+}
+
+test "a pass needs a stop that the same distance and net height wouldn't" {
+  expect outcome([road(20, charger_kw: 50), road(20)], 16_000) is :plan(Plan { stops: [], .. })
+  expect outcome([road(20, 1_500, 50), road(20, -1_500)], 16_000) is :plan(Plan {
+    stops: [Stop { leave_percent: 31, .. }],
+    lowest_percent: 10,
+    arrive_percent: 16,
+    ..,
+  })
+
+  expect outcome([road(1), named("Pass", road(20, 1_500)), road(20, -1_500)], 16_000)
+    == :impossible(Impossible { stretch: 1, name: "Pass", short_wh: 2_300 })
+}
+
+test "a long descent fills the battery and no more" {
+  expect outcome([road(30, -3_000)], 59_000)
+    is :plan(Plan { arrive_percent: 100, used_wh: -1_000, .. })
+}
+
+type Km = Int where 1 <= it <= 150
+type Climb = Int where -1_000 <= it <= 1_000
+type Pace = Int where 30 <= it <= 130
+type Pieces = List<(Km, Climb, Pace, cars.Kilowatts?)> where 1 <= it.size <= 12
+type Level = Int where 0 <= it <= 60_000
+type Permille = Int where 0 <= it < 1000
+
+// Follows the plan as it's written, with the textbook's physics and none of the planner's code.
+test "a driver who follows a plan sees what it promised" (
+  pieces: Pieces,
+  start_wh: Level,
+  driven: Permille,
+) {
+  route = pieces.map(((km, rise_m, speed_kmh, charger_kw)) => {
+    Stretch { meters: km * 1000, rise_m, speed_kmh, charger_kw }
+  })
+
+  driven_m = route.sum(stretch => stretch.meters) * driven / 1000
+  :plan(plan) = outcome(route, start_wh, driven_m) else return
+
+  var percent = F64(start_wh) / 600.0, position = 0, hours = 0.0, stops_made = 0
+  for index, stretch in route {
+    if plan.stops.first_where(stop => stop.stretch == index) is some(stop) {
+      expect stretch.charger_kw is not none and stop.in_meters == position - driven_m >= 0
+      expect F64(stop.arrive_percent) <= percent + 0.000_001
+        and percent < F64(stop.leave_percent) + 0.01
+      percent = F64(stop.leave_percent)
+      stops_made += 1
+    }
+
+    position += stretch.meters
+    meters = F64(min(stretch.meters, position - driven_m))
+    if meters <= 0.0 { continue }
+    expect percent >= 10.0
+    percent =
+      min(percent - samples.textbook_drain(hatchback(), stretch) * meters / 2_160_000.0, 100.0)
+    expect percent >= 10.0 and percent >= F64(plan.lowest_percent)
+    hours += meters / 1000.0 / F64(stretch.speed_kmh)
+  }
+
+  expect stops_made == plan.stops.size
+  expect -0.000_001 <= percent - F64(plan.arrive_percent) < 1.01
+  expect -0.000_001 <= F64(plan.driving_minutes) - hours * 60.0 < 1.0
+}
