@@ -1,12 +1,25 @@
-// What the server knows about one dashboard, and how it answers that dashboard's panels.
+// What the server knows about one dashboard, and how it answers that dashboard's panels. Nothing
+// here waits: `receive` takes one line, and `work` does a small piece of one open call.
+import format
 import ./batteries { Battery }
+import ./calls { Call }
 import ./cars { Car }
 import ./driving
-import ./protocol { Accepted, Answer, Command, Id, Range, RangeQuestion, Reading, Refusal, Reply }
+import ./protocol {
+  Answer, Command, Id, PlanQuestion, Range, RangeQuestion, Reading, Refusal, Reply,
+}
 
-pub type Dashboard { car: Car? = none, latest: Reading? = none, reading_count: Int = 0 }
+const max_open_calls = 16
+
+pub type Dashboard {
+  car: Car? = none,
+  latest: Reading? = none,
+  reading_count: Int = 0,
+  calls: List<Call> = [],  // the open ones, in the order that they get their turns
+}
   // No reading that's kept says that the battery holds more than it can.
   claim if @latest is some(reading) { @car is some(car) and reading.battery_wh <= car.capacity_wh }
+  claim @calls.size <= max_open_calls
 
 pub fn Dashboard.new() -> Dashboard { Dashboard {} }
 
@@ -15,34 +28,60 @@ pub fn Dashboard.new() -> Dashboard { Dashboard {} }
 pub fn Dashboard.receive(edit self, line: [u8]) -> List<Reply>? {
   match protocol.parse(line) {
     :request(request) => @handle(request.id, request.command.value)
-    :bad_request(id, message) => [refuse(id, Refusal { code: :bad_request, message })]
+    :bad_request(id, message) => [@refuse(id, Refusal { code: :bad_request, message })]
     :bad_line => none
   }
 }
 
-fn Dashboard.handle(edit self, id: Id, command: Command) -> List<Reply> {
-  @run(id, command) catch refusal { [refuse(id, refusal)] }
+pub fn Dashboard.has_work(self) -> Bool { not @calls.is_empty() }
+
+// Gives the next call its turn, and returns its reply if that's ready.
+pub fn Dashboard.work(edit self) -> Reply? {
+  // A call holds no reading of its own, so its answer is for the latest, whenever that came.
+  claim before Call.work(_, used) { old @latest == used }
+
+  if @calls.is_empty() { return none }
+  reading = @latest else panic("a call needs a reading to open")
+  var call = @calls.remove(0)
+  answer = call.work(reading) else {
+    @calls.push(call)
+    return none
+  }
+
+  @reply(call.id, answer)
 }
 
-fn refuse(id: Id, refusal: Refusal) -> Reply { protocol.reply(id, :error(refusal)) }
+fn Dashboard.is_open(self, id: Id) -> Bool { @calls.any(call => call.id == id) }
+
+fn Dashboard.reply(self, id: Id, take answer: Answer) -> Reply {
+  Reply { id, open: @is_open(id), reading: @reading_count, answer: format.Flat(answer) }
+}
+
+fn Dashboard.refuse(self, id: Id, refusal: Refusal) -> Reply { @reply(id, :error(refusal)) }
+
+fn Dashboard.handle(edit self, id: Id, command: Command) -> List<Reply> {
+  @run(id, command) catch refusal { [@refuse(id, refusal)] }
+}
 
 fn Dashboard.run(edit self, id: Id, command: Command) -> List<Reply> {
   // A refused request changes nothing.
   claim if fails { identical(self, old self) }
 
-  answer: Answer = match command {
-    :car(car) => {
-      @set_car(car)
-      :ok
-    }
-    :reading(reading) => {
-      @take_reading(reading)
-      :accepted(Accepted { reading: @reading_count })
-    }
-    :range(question) => :range(@range(question))
+  if @is_open(id) {
+    fail Refusal { code: :id_in_use, message: "an open call has this id" }
   }
 
-  [protocol.reply(id, answer)]
+  match command {
+    :car(car) => @set_car(car)
+    :reading(reading) => @take_reading(reading)
+    :range(question) => return [@reply(id, :range(@range(question)))]
+    :plan(question) => {
+      @open(id, question)
+      return []
+    }
+  }
+
+  [@reply(id, :ok)]
 }
 
 // Each panel may describe the car, as long as they agree.
@@ -81,5 +120,20 @@ fn Dashboard.range(self, question: RangeQuestion) -> Range {
   level = batteries.from_watt_hours(@latest_reading().battery_wh)
   battery = Battery { capacity_wh: car.capacity_wh, reserve_percent: question.reserve_percent }
   meters = driving.range(car, battery, level, question.route, question.speed_kmh)
-  Range { reading: @reading_count, meters }
+  Range { meters }
+}
+
+fn Dashboard.open(edit self, id: Id, question: PlanQuestion) {
+  car = @known_car()
+  odometer_m = @latest_reading().odometer_m
+  start_odometer_m = question.start_odometer_m else odometer_m
+  if start_odometer_m > odometer_m {
+    fail Refusal { code: :not_on_route, message: "the odometer has only reached {odometer_m} m" }
+  }
+
+  if @calls.size >= max_open_calls {
+    fail Refusal { code: :too_many_calls, message: "at most {max_open_calls} calls may be open" }
+  }
+
+  @calls.push(Call(id, car, question, start_odometer_m))
 }

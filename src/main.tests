@@ -1,8 +1,7 @@
 // These tests run the real main on a simulated network and clock.
-import json
 import tasks
 import server/scenarios { checkpoint, send_sigterm, wait, write_bytes }
-import ./samples { car_request, reading }
+import ./samples { car_request, motorway, outline, plan, range, reading }
 
 with scenarios
 
@@ -15,34 +14,68 @@ fn send(connection: Str, text: Str) -> Text {
   write_bytes(connection, text, 1s).bytes().utf8_lossy()
 }
 
-// Shortens each reply to its id, its type or error code, and the reading that it used.
-fn outline(replies: Str) -> List<Text> {
-  replies.lines().map(line => {
-    reply = json.parse(line)
-    id = reply.at("id").opt_text() else "-"
-    kind = reply.at("code").opt_text() else reply.at("type").text()
-    if reply.at("reading").opt_int() is some(n) { "{id} {kind} {n}" } else { "{id} {kind}" }
+fn set_off(connection: Str, battery_wh: Int) {
+  expect outline(send(connection, car_request("c") + reading("b", battery_wh)))
+    == ["c ok 0", "b ok 1"]
+}
+
+test "a range question passes a plan, which takes in a reading that came after it" {
+  with_server(() => {
+    set_off("a", 60_000)
+    replies = send("a", plan("p", motorway(300)) + range("r") + reading("b", 20_000))
+    expect outline(replies) == ["r range 1", "b ok 2", "p plan 2"]
+    expect replies.contains(`"stops":[{`)  // The first reading needed none.
+  })
+}
+
+test "a flood of readings doesn't hold up a plan" {
+  with_server(() => {
+    set_off("a", 60_000)
+    flood = reading("b", 50_000).repeat(400)
+    replies = outline(send("a", plan("p", motorway(50)) + flood))
+    expect replies.size == 401 and replies.last() == "b ok 401"
+  })
+}
+
+test "half a line doesn't hold up a plan" {
+  with_server(() => {
+    set_off("a", 60_000)
+    expect outline(send("a", plan("p", motorway(300)) + range("r")[..20])) == ["p plan 1"]
+    expect outline(send("a", range("r")[20..])) == ["r range 1"]
+  })
+}
+
+test "dashboards that plan at once each get the plan for their own battery" {
+  with_server(() => {
+    levels = [60_000, 20_000, 5_000]
+    route = [samples.road(10)] + motorway(290)
+    replies = simulate(only: [], () => tasks.map_index(3, i => {
+      send("car-{i}", car_request("c") + reading("b", levels[i]) + plan("p", route))
+    }))
+
+    expect replies[0].contains(`"stops":[]`) and replies[1].contains(`"stops":[{`)
+    expect outline(replies[2]) == ["c ok 0", "b ok 1", "p impossible 1"]
   })
 }
 
 test "a refused request leaves the connection open" {
   with_server(() => {
     replies = send("a", car_request("c") + reading("b1", 70_000) + reading("b2", 50_000))
-    expect outline(replies) == ["c ok", "b1 over_capacity", "b2 accepted 1"]
+    expect outline(replies) == ["c ok 0", "b1 over_capacity 0", "b2 ok 1"]
   })
 }
 
 test "dashboards don't share a car" {
   with_server(() => {
-    expect outline(send("a", car_request("c"))) == ["c ok"]
-    expect outline(send("b", reading("b", 1))) == ["b no_car"]
+    expect outline(send("a", car_request("c"))) == ["c ok 0"]
+    expect outline(send("b", reading("b", 1))) == ["b no_car 0"]
   })
 }
 
 test "a line that isn't a request closes the connection" {
   with_server(() => {
     reply = write_bytes("a", "hello\n" + car_request("c"), 1s)
-    expect outline(reply.bytes().utf8_lossy()) == ["- bad_line"]
+    expect outline(reply.bytes().utf8_lossy()) == ["bad_line"]
     expect reply.is_closed()
   })
 }
@@ -53,7 +86,7 @@ test "a silent dashboard is dropped after a minute" {
     wait(55s)
     expect send("a", "") == ""
     wait(5s)
-    expect outline(send("a", "")) == ["- idle"]
+    expect outline(send("a", "")) == ["idle"]
   })
 }
 
@@ -64,6 +97,6 @@ test "a shutdown doesn't wait for an idle dashboard" {
     send_sigterm()
     expect since.exit_codes() == [0]
     expect checkpoint().at - since.at < 1000
-    expect outline(send("a", "")) == ["- shutting_down"]
+    expect outline(send("a", "")) == ["shutting_down"]
   })
 }

@@ -2,16 +2,18 @@
 import format
 import json { Json }
 import ./cars { Car, Percent, WattHours }
+import ./plans { Impossible, Plan }
 import ./routes { Route, Speed }
 
 // A panel picks an id for each request, and the replies carry it back.
 pub type Id = Text where 1 <= it.size <= 64
 
 pub type Odometer = Int where 0 <= it <= 1_000_000_000_000
+pub type StopMinutes = Int where 0 <= it <= 24 * 60
 
 pub data Request is Json { id: Id, command: format.Flat<Command> }
 
-pub type Command = car(Car) | reading(Reading) | range(RangeQuestion)
+pub type Command = car(Car) | reading(Reading) | range(RangeQuestion) | plan(PlanQuestion)
 pub Command is Json { tag = :member("type") }
 
 pub data Reading { battery_wh: WattHours, odometer_m: Odometer }
@@ -19,17 +21,24 @@ pub data Reading { battery_wh: WattHours, odometer_m: Odometer }
 // `speed_kmh` is for the level road that's assumed beyond the route.
 pub data RangeQuestion { reserve_percent: Percent, speed_kmh: Speed, route: Route = [] }
 
-// `id` is none in a message about the whole connection, which then closes.
-pub data Reply is Json { id: Id?, answer: format.Flat<Answer> }
+pub data PlanQuestion {
+  reserve_percent: Percent,
+  route: Route,
+  stop_minutes: StopMinutes = 5,       // what each stop costs besides charging
+  start_odometer_m: Odometer? = none,  // where the route began, if not at the latest reading
+}
 
-pub type Answer = ok | accepted(Accepted) | range(Range) | error(Refusal)
+pub data Reply is Json {
+  id: Id?,        // none in a message about the whole connection, which then closes
+  open: Bool,     // whether a call with this id is still open
+  reading: Int?,  // the number of the latest reading, counting from 1, which any answer is for
+  answer: format.Flat<Answer>,
+}
+
+pub type Answer = ok | range(Range) | plan(Plan) | impossible(Impossible) | arrived | error(Refusal)
 pub Answer is Json { tag = :member("type") }
 
-// A connection's readings are numbered from 1.
-pub data Accepted { reading: Int }
-
-// In each answer, `reading` is the number of the reading that it was worked out from.
-pub data Range { reading: Int, meters: Int }
+pub data Range { meters: Int }
 
 pub data Refusal { code: Code, message: Text }
 
@@ -45,6 +54,9 @@ pub type Code =
   | no_reading
   | over_capacity
   | stale_reading
+  | id_in_use
+  | too_many_calls
+  | not_on_route
 
 // What a line turned out to be.
 pub type Line = request(Request) | bad_request(id: Id, reason: Text) | bad_line
@@ -61,11 +73,10 @@ fn id_in(line: [u8]) -> Id? {
   Id.of(try document.at("id").as_text())
 }
 
-pub fn reply(id: Id?, answer: Answer) -> Reply { Reply { id, answer: format.Flat(answer) } }
-
 pub fn Reply.line(self) -> Text { "{json.encode(self)}\n" }
 
 // The last line on a connection that the server closes.
 pub fn goodbye(code: Code, message: Str) -> Text {
-  reply(none, :error(Refusal { code, message })).line()
+  answer: Answer = :error(Refusal { code, message })
+  Reply { id: none, open: false, reading: none, answer: format.Flat(answer) }.line()
 }

@@ -1,4 +1,5 @@
 // A route, as a panel describes it.
+import json { Json }
 import ./cars
 
 pub const max_stretches = 10_000
@@ -10,7 +11,7 @@ pub type Speed = Int where 1 <= it <= 400
 pub type Name = Text where it.size <= 100
 
 // A piece of road with one slope and one speed. A hill is two stretches, one up and one down.
-pub data Stretch {
+pub data Stretch is Json {
   name: Name? = none,
   meters: Meters,
   rise_m: Rise = 0,  // negative for a descent

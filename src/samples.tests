@@ -51,3 +51,22 @@ pub fn reading(id: Str, battery_wh: Int, odometer_m: Int = 0) -> Text {
 }
 
 pub fn range(id: Str) -> Text { request(id, "range", `"reserve_percent":10,"speed_kmh":100`) }
+
+// A level route with a charger every 10 km. Planning it takes a turn for each.
+pub fn motorway(km: Int) -> List<Stretch> { List.filled(km / 10, road(10, charger_kw: 150)) }
+
+// `more` is any other fields, each after a comma.
+pub fn plan(id: Str, route: [Stretch], more: Str = "") -> Text {
+  request(id, "plan", "\"reserve_percent\":10,\"route\":{json.encode(route)}{more}")
+}
+
+// Shortens each line of replies to its id, its type or error code, the reading that it's for, and
+// whether its call is still open.
+pub fn outline(replies: Str) -> List<Text> {
+  replies.lines().map(line => {
+    reply = json.parse(line)
+    kind = reply.at("code").opt_text() else reply.at("type").text()
+    id = reply.at("id").opt_text() else return kind
+    "{id} {kind} {reply.at("reading").int()}{if reply.at("open").bool() { " open" } else { "" }}"
+  })
+}

@@ -6,23 +6,64 @@ import ./dashboards { Dashboard }
 import ./protocol
 
 const max_line_size = 2 << 20  // The longest route fits, with a name on each stretch.
+const lines_per_turn = 32
+const never_woken = tasks.Notify.new()
 
 pub const options: listener.Options = listener.Options {
   shutdown_timeout: 4s,
   files_per_connection: 0,
-  memory_per_connection: 4 * max_line_size,
-  limits: tasks.Limits { cpu: :per_slice(10s), memory: 32 * max_line_size },
+  memory_per_connection: 64 << 20,
+  limits: tasks.Limits { cpu: :per_slice(10s), memory: 256 << 20 },
 }
 
 pub fn handle_connection(edit connection: listener.Connection) {
   var dashboard = Dashboard.new()
-  loop {
-    connection.mark_idle()
-    replies = dashboard.receive(connection.read_line(max_line_size))
-      else return connection.send(protocol.goodbye(:bad_line, "expected a JSON object with an id"))
+  converse(edit connection, edit dashboard) catch reason {
+    // No more lines will be read, but the dashboard may still be waiting for its answers.
+    if reason is :closed | :draining | :idle {
+      while dashboard.has_work() { work(edit connection, edit dashboard) }
+      connection.mark_idle()
+    }
 
-    for reply in replies { connection.send(reply.line()) }
+    fail reason
   }
+
+  connection.send(protocol.goodbye(:bad_line, "expected a JSON object with an id"))
+}
+
+// Takes turns between the lines that have arrived and the open calls, so that neither can hold up
+// the other. It returns at a line that isn't a request.
+fn converse(edit connection: listener.Connection, edit dashboard: Dashboard) {
+  loop {
+    for _ in 0..lines_per_turn {
+      line = next_line(edit connection, may_wait: not dashboard.has_work()) else break
+      replies = dashboard.receive(line) else return
+      for reply in replies { connection.send(reply.line()) }
+    }
+
+    work(edit connection, edit dashboard)
+  }
+}
+
+fn next_line(edit connection: listener.Connection, may_wait: Bool) -> List<u8>? {
+  if may_wait {
+    connection.mark_idle()
+    return connection.read_line(max_line_size)
+  }
+
+  // Its condition is already met, so this only takes a line that has arrived.
+  connection.read_line_or(max_line_size, never_woken, () => true)
+}
+
+fn work(edit connection: listener.Connection, edit dashboard: Dashboard) {
+  connection.flush()
+  if dashboard.work() is some(reply) {
+    connection.send(reply.line())
+    connection.flush()
+  }
+
+  // Other dashboards get their turns here. Only the end of a shutdown's time cancels this task.
+  if not tasks.yield_now() { fail listener.EndReason.draining }
 }
 
 // The listener calls this whenever a connection ends, unless handle_connection returned normally.
