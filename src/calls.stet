@@ -1,4 +1,5 @@
-// A question about a route, which stays open while its answer is worked out.
+// A question about a route, which stays open while its answer is worked out. One that follows the
+// trip stays open after that too.
 import ./batteries
 import ./cars { Car }
 import ./plans { Planner }
@@ -8,6 +9,7 @@ pub type Call {
   pub readonly id: Id,
   start_odometer_m: Odometer,  // what the odometer showed at the start of the route
   length_m: Int,
+  follows: Bool,
   planner: Planner,
 }
 
@@ -16,6 +18,7 @@ pub fn Call.new(id: Id, car: Car, question: PlanQuestion, start_odometer_m: Odom
     id,
     start_odometer_m,
     length_m: question.route.sum(stretch => stretch.meters),
+    follows: question.follow,
     planner: Planner(car, question.route, question.reserve_percent, question.stop_minutes * 1m),
   }
 }
@@ -34,3 +37,5 @@ pub fn Call.work(edit self, reading: Reading) -> Answer? {
     :impossible(impossible) => :impossible(impossible)
   }
 }
+
+pub fn Call.ends_with(self, answer: Answer) -> Bool { not @follows or answer is :arrived }

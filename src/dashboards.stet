@@ -11,15 +11,19 @@ import ./protocol {
 
 const max_open_calls = 16
 
+// `answered` is the number of the reading that the call last answered for, or 0 if it hasn't yet.
+data OpenCall { call: Call, answered: Int = 0 }
+
 pub type Dashboard {
   car: Car? = none,
   latest: Reading? = none,
-  reading_count: Int = 0,
-  calls: List<Call> = [],  // the open ones, in the order that they get their turns
+  reading_count: Size = 0,
+  calls: List<OpenCall> = [],  // the open ones, in the order that they get their turns
 }
   // No reading that's kept says that the battery holds more than it can.
   claim if @latest is some(reading) { @car is some(car) and reading.battery_wh <= car.capacity_wh }
   claim @calls.size <= max_open_calls
+  claim every open in @calls { open.answered <= @reading_count }
 
 pub fn Dashboard.new() -> Dashboard { Dashboard {} }
 
@@ -33,25 +37,35 @@ pub fn Dashboard.receive(edit self, line: [u8]) -> List<Reply>? {
   }
 }
 
-pub fn Dashboard.has_work(self) -> Bool { not @calls.is_empty() }
+fn Dashboard.is_owed(self, open: OpenCall) -> Bool { open.answered < @reading_count }
 
-// Gives the next call its turn, and returns its reply if that's ready.
+pub fn Dashboard.has_work(self) -> Bool { @calls.any(open => @is_owed(open)) }
+
+// Gives a turn to the next call that's owed an answer, and returns its reply if that's ready.
 pub fn Dashboard.work(edit self) -> Reply? {
   // A call holds no reading of its own, so its answer is for the latest, whenever that came.
   claim before Call.work(_, used) { old @latest == used }
 
-  if @calls.is_empty() { return none }
+  next = try @calls.find_where(open => @is_owed(open))
   reading = @latest else panic("a call needs a reading to open")
-  var call = @calls.remove(0)
-  answer = call.work(reading) else {
-    @calls.push(call)
+  var open = @calls.remove(next)
+  answer = open.call.work(reading) else {
+    @calls.push(open)
     return none
   }
 
-  @reply(call.id, answer)
+  id = open.call.id
+  if not open.call.ends_with(answer) {
+    open.answered = @reading_count
+    @calls.push(take open)
+  }
+
+  @reply(id, answer)
 }
 
-fn Dashboard.is_open(self, id: Id) -> Bool { @calls.any(call => call.id == id) }
+fn Dashboard.find_call(self, id: Id) -> Size? { @calls.find_where(open => open.call.id == id) }
+
+fn Dashboard.is_open(self, id: Id) -> Bool { @find_call(id) is not none }
 
 fn Dashboard.reply(self, id: Id, take answer: Answer) -> Reply {
   Reply { id, open: @is_open(id), reading: @reading_count, answer: format.Flat(answer) }
@@ -79,6 +93,10 @@ fn Dashboard.run(edit self, id: Id, command: Command) -> List<Reply> {
       @open(id, question)
       return []
     }
+    :cancel(cancel) => {
+      @cancel(cancel.call)
+      return [@reply(cancel.call, :canceled), @reply(id, :ok)]
+    }
   }
 
   [@reply(id, :ok)]
@@ -102,6 +120,11 @@ fn Dashboard.latest_reading(self) -> Reading {
 }
 
 fn Dashboard.take_reading(edit self, reading: Reading) {
+  // Each open call is then owed an answer for this reading.
+  claim if succeeds {
+    @latest == reading and every open in @calls { @is_owed(open) }
+  }
+
   capacity_wh = @known_car().capacity_wh
   if reading.battery_wh > capacity_wh {
     fail Refusal { code: :over_capacity, message: "the battery holds at most {capacity_wh} Wh" }
@@ -135,5 +158,10 @@ fn Dashboard.open(edit self, id: Id, question: PlanQuestion) {
     fail Refusal { code: :too_many_calls, message: "at most {max_open_calls} calls may be open" }
   }
 
-  @calls.push(Call(id, car, question, start_odometer_m))
+  @calls.push(OpenCall { call: Call(id, car, question, start_odometer_m) })
+}
+
+fn Dashboard.cancel(edit self, id: Id) {
+  index = @find_call(id) else fail Refusal { code: :no_such_call, message: "that call isn't open" }
+  _ = @calls.remove(index)
 }

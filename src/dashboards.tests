@@ -1,5 +1,8 @@
 import json
-import ./samples { car_request, hatchback, motorway, outline, plan, range, reading, request, road }
+import ./samples {
+  cancel, car_request, follow, hatchback, motorway, outline, plan, range, reading, request, road,
+}
+import ./routes
 
 // Returns what the panels get back at once.
 fn Dashboard.ask(edit self, line: Str) -> Text {
@@ -150,4 +153,101 @@ test "a route may have 10,000 stretches and 1,000 chargers" {
   expect dashboard.ask(plan("p", motorway(10_000) + List.filled(9_000, road(1)))) == ""
   expect dashboard.refusal(plan("q", motorway(10_010))) == "bad_request"
   expect dashboard.refusal(plan("q", List.filled(10_001, road(1)))) == "bad_request"
+}
+
+test "a call that follows is answered again for each reading, until the car arrives" {
+  var dashboard = with_reading(40_000)
+  _ = dashboard.ask(follow("nav", [road(200), road(200, charger_kw: 150)]))
+  expect outline(dashboard.finish()) == ["nav plan 1 open"]
+  expect dashboard.finish() == ""
+
+  // A headwind has cost more than the model said.
+  _ = dashboard.ask(reading("b", 20_000, 100_000))
+  expect outline(dashboard.finish()) == ["nav impossible 2 open"]
+
+  _ = dashboard.ask(reading("b", 4_000, 200_000))
+  _ = dashboard.ask(reading("b", 37_200, 200_000))
+  revised = dashboard.finish()
+  expect outline(revised) == ["nav plan 4 open"] and revised.contains(`"stops":[]`)
+
+  _ = dashboard.ask(reading("b", 6_500, 400_000))
+  expect outline(dashboard.finish()) == ["nav arrived 5"]
+}
+
+test "a canceled call gets its last reply at once, and the others go on" {
+  var dashboard = with_reading(60_000)
+  _ = dashboard.ask(plan("p", motorway(100)))
+  _ = dashboard.ask(plan("q", motorway(100)))
+  expect outline(dashboard.ask(cancel("x", "p"))) == ["p canceled 1", "x ok 1"]
+  expect dashboard.refusal(cancel("x", "p")) == "no_such_call"
+  expect outline(dashboard.finish()) == ["q plan 1"]
+}
+
+type Panel = nav | eco | gauge
+type Level = Int where 0 <= it <= 61_000
+type Km = Int where 0 <= it <= 40
+type Step = ask(Panel, follows: Bool) | ask_range(Panel) | stop(Panel) | drive(Level, Km) | turn
+
+fn hilly() -> List<routes.Stretch> { [road(30, 900, 50), road(30, -900), road(40, 0, 150)] }
+
+// What a dashboard that had only this reading would say, apart from the envelope.
+fn fresh_answer(start_m: Int, battery_wh: Int, odometer_m: Int) -> Answer {
+  var fresh = with_reading(battery_wh, odometer_m)
+  _ = fresh.ask(plan("p", hilly(), ",\"start_odometer_m\":{start_m}"))
+  loop {
+    if fresh.work() is some(reply) { return reply.answer.value }
+  }
+}
+
+data Asked { start_m: Int, follows: Bool, answered: Int = 0 }
+
+test "however the panels take turns, each gets its own answers, for the latest reading" (
+  steps: List<Step>,
+) {
+  var dashboard = with_reading(20_000), asked = Map<Text, Asked>()
+  var battery_wh = 20_000, odometer_m = 0, readings = 1
+
+  // Three calls with two chargers each need twelve turns at most.
+  for step in steps + List.filled(12, Step.turn) {
+    match step {
+      :ask(panel, follows) => {
+        replies = outline(dashboard.ask(plan(panel.name, hilly(), ",\"follow\":{follows}")))
+        expect replies
+          == if asked.has(panel.name) { ["{panel.name} id_in_use {readings} open"] } else { [] }
+        _ = asked.get_or_insert(panel.name, Asked { start_m: odometer_m, follows })
+      }
+      :ask_range(panel) => {
+        expect outline(dashboard.ask(range("{panel.name}?"))) == ["{panel.name}? range {readings}"]
+      }
+      :stop(panel) => {
+        replies = outline(dashboard.ask(cancel("x", panel.name)))
+        expect replies
+          == if asked.swap_remove(panel.name) is none {
+            ["x no_such_call {readings}"]
+          } else {
+            ["{panel.name} canceled {readings}", "x ok {readings}"]
+          }
+      }
+      :drive(level, km) => {
+        _ = dashboard.ask(reading("b", level, odometer_m + km * 1000))
+        if level > 60_000 { continue }
+        battery_wh = level
+        odometer_m += km * 1000
+        readings += 1
+      }
+      :turn => {
+        reply = dashboard.work() else continue
+        id = reply.id else panic("a call's reply has its id")
+        edit call = asked.get(id) else panic("nobody is waiting for this reply")
+        expect reply.reading == readings and call.answered < readings
+        expect reply.answer.value == fresh_answer(call.start_m, battery_wh, odometer_m)
+        expect reply.open == (call.follows and odometer_m - call.start_m < 100_000)
+        call.answered = readings
+        if not reply.open { asked.swap_remove(id) }
+      }
+    }
+  }
+
+  expect not dashboard.has_work()
+  expect asked.all((_, call) => call.follows and call.answered == readings)
 }

@@ -1,7 +1,7 @@
 // These tests run the real main on a simulated network and clock.
 import tasks
 import server/scenarios { checkpoint, send_sigterm, wait, write_bytes }
-import ./samples { car_request, motorway, outline, plan, range, reading }
+import ./samples { cancel, car_request, follow, motorway, outline, plan, range, reading }
 
 with scenarios
 
@@ -25,6 +25,17 @@ test "a range question passes a plan, which takes in a reading that came after i
     replies = send("a", plan("p", motorway(300)) + range("r") + reading("b", 20_000))
     expect outline(replies) == ["r range 1", "b ok 2", "p plan 2"]
     expect replies.contains(`"stops":[{`)  // The first reading needed none.
+  })
+}
+
+test "a followed plan is revised when another panel sends a reading, until it's canceled" {
+  with_server(() => {
+    set_off("a", 60_000)
+    expect outline(send("a", follow("nav", motorway(300)))) == ["nav plan 1 open"]
+    wait(30s)
+    expect outline(send("a", reading("b", 30_000, 5_000))) == ["b ok 2", "nav plan 2 open"]
+    expect outline(send("a", cancel("x", "nav"))) == ["nav canceled 2", "x ok 2"]
+    expect outline(send("a", reading("b", 29_000, 9_000))) == ["b ok 3"]
   })
 }
 
@@ -90,9 +101,10 @@ test "a silent dashboard is dropped after a minute" {
   })
 }
 
-test "a shutdown doesn't wait for an idle dashboard" {
+test "a shutdown doesn't wait for an idle dashboard, even one that follows a plan" {
   with_server(() => {
-    _ = send("a", car_request("c"))
+    set_off("a", 60_000)
+    _ = send("a", follow("nav", motorway(300)))
     since = checkpoint()
     send_sigterm()
     expect since.exit_codes() == [0]

@@ -13,7 +13,13 @@ pub type StopMinutes = Int where 0 <= it <= 24 * 60
 
 pub data Request is Json { id: Id, command: format.Flat<Command> }
 
-pub type Command = car(Car) | reading(Reading) | range(RangeQuestion) | plan(PlanQuestion)
+pub type Command =
+  | car(Car)
+  | reading(Reading)
+  | range(RangeQuestion)
+  | plan(PlanQuestion)
+  | cancel(Cancel)
+
 pub Command is Json { tag = :member("type") }
 
 pub data Reading { battery_wh: WattHours, odometer_m: Odometer }
@@ -26,7 +32,10 @@ pub data PlanQuestion {
   route: Route,
   stop_minutes: StopMinutes = 5,       // what each stop costs besides charging
   start_odometer_m: Odometer? = none,  // where the route began, if not at the latest reading
+  follow: Bool = false,                // whether to answer again after each reading
 }
+
+pub data Cancel { call: Id }
 
 pub data Reply is Json {
   id: Id?,        // none in a message about the whole connection, which then closes
@@ -35,7 +44,15 @@ pub data Reply is Json {
   answer: format.Flat<Answer>,
 }
 
-pub type Answer = ok | range(Range) | plan(Plan) | impossible(Impossible) | arrived | error(Refusal)
+pub type Answer =
+  | ok
+  | range(Range)
+  | plan(Plan)
+  | impossible(Impossible)
+  | arrived
+  | canceled
+  | error(Refusal)
+
 pub Answer is Json { tag = :member("type") }
 
 pub data Range { meters: Int }
@@ -57,6 +74,7 @@ pub type Code =
   | id_in_use
   | too_many_calls
   | not_on_route
+  | no_such_call
 
 // What a line turned out to be.
 pub type Line = request(Request) | bad_request(id: Id, reason: Text) | bad_line

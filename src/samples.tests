@@ -70,3 +70,7 @@ pub fn outline(replies: Str) -> List<Text> {
     "{id} {kind} {reply.at("reading").int()}{if reply.at("open").bool() { " open" } else { "" }}"
   })
 }
+
+pub fn follow(id: Str, route: [Stretch]) -> Text { plan(id, route, `,"follow":true`) }
+
+pub fn cancel(id: Str, call: Str) -> Text { request(id, "cancel", "\"call\":\"{call}\"") }
