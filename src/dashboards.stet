@@ -8,6 +8,7 @@ import ./driving
 import ./protocol {
   Answer, Command, Id, PlanQuestion, Range, RangeQuestion, Reading, Refusal, Reply,
 }
+import ./routes { Speed }
 
 const max_open_calls = 16
 
@@ -93,6 +94,10 @@ fn Dashboard.run(edit self, id: Id, command: Command) -> List<Reply> {
       @open(id, question)
       return []
     }
+    :slower(question) => {
+      @open(id, question.trip.value, question.max_speed_kmh)
+      return []
+    }
     :cancel(cancel) => {
       @cancel(cancel.call)
       return [@reply(cancel.call, :canceled), @reply(id, :ok)]
@@ -146,7 +151,7 @@ fn Dashboard.range(self, question: RangeQuestion) -> Range {
   Range { meters }
 }
 
-fn Dashboard.open(edit self, id: Id, question: PlanQuestion) {
+fn Dashboard.open(edit self, id: Id, question: PlanQuestion, max_speed_kmh: Speed? = none) {
   car = @known_car()
   odometer_m = @latest_reading().odometer_m
   start_odometer_m = question.start_odometer_m else odometer_m
@@ -158,7 +163,7 @@ fn Dashboard.open(edit self, id: Id, question: PlanQuestion) {
     fail Refusal { code: :too_many_calls, message: "at most {max_open_calls} calls may be open" }
   }
 
-  @calls.push(OpenCall { call: Call(id, car, question, start_odometer_m) })
+  @calls.push(OpenCall { call: Call(id, car, question, start_odometer_m, max_speed_kmh) })
 }
 
 fn Dashboard.cancel(edit self, id: Id) {

@@ -1,8 +1,10 @@
 import json
 import ./samples {
   cancel, car_request, follow, hatchback, motorway, outline, plan, range, reading, request, road,
+  slower,
 }
 import ./routes
+import ./plans
 
 // Returns what the panels get back at once.
 fn Dashboard.ask(edit self, line: Str) -> Text {
@@ -181,6 +183,48 @@ test "a canceled call gets its last reply at once, and the others go on" {
   expect outline(dashboard.ask(cancel("x", "p"))) == ["p canceled 1", "x ok 1"]
   expect dashboard.refusal(cancel("x", "p")) == "no_such_call"
   expect outline(dashboard.finish()) == ["q plan 1"]
+}
+
+fn Dashboard.compare(edit self, route: [routes.Stretch], max_speed_kmh: Int) -> plans.Comparison {
+  expect @ask(slower("eco", route, max_speed_kmh)) == ""
+  :comparison(comparison) = json.decode<Reply>(@finish()).answer.value else panic("no comparison")
+  comparison
+}
+
+test "driving slower takes longer and saves energy" {
+  var dashboard = with_reading(60_000)
+  expect dashboard.compare([road(200)], 80)
+    is plans.Comparison { extra_minutes: some(30), saved_wh: some(6_417), .. }
+}
+
+test "driving slower can be quicker, if it saves a stop at a weak charger" {
+  var dashboard = with_reading(31_000)
+  comparison = dashboard.compare([road(100), road(100, charger_kw: 7)], 80)
+  expect comparison.usual is :plan(plans.Plan { stops: [_], minutes: 176, .. })
+  expect comparison.slower is :plan(plans.Plan { stops: [], minutes: 150, .. })
+  expect comparison.extra_minutes == -26
+}
+
+test "driving slower can make a trip possible" {
+  var dashboard = with_reading(31_000)
+  expect dashboard.compare([road(200)], 80) is plans.Comparison {
+    usual: :impossible(_),
+    slower: :plan(_),
+    extra_minutes: none,
+    saved_wh: none,
+  }
+}
+
+test "a stretch that's already slower keeps its speed" {
+  var dashboard = with_reading(31_000)
+  comparison = dashboard.compare(motorway(300), 120)
+  expect comparison.usual == comparison.slower and comparison.extra_minutes == 0
+}
+
+test "a misspelled field of a comparison is refused" {
+  var dashboard = with_reading(31_000)
+  (good, bad) = each(("rise_m", "rise"), ("\"route", `"folow":true,"route`))
+  expect dashboard.refusal(slower("eco", [road(9, 900)], 80).replace(good, bad)) == "bad_request"
 }
 
 type Panel = nav | eco | gauge

@@ -1,7 +1,7 @@
 // These tests run the real main on a simulated network and clock.
 import tasks
 import server/scenarios { checkpoint, send_sigterm, wait, write_bytes }
-import ./samples { cancel, car_request, follow, motorway, outline, plan, range, reading }
+import ./samples { cancel, car_request, follow, motorway, outline, plan, range, reading, slower }
 
 with scenarios
 
@@ -25,6 +25,15 @@ test "a range question passes a plan, which takes in a reading that came after i
     replies = send("a", plan("p", motorway(300)) + range("r") + reading("b", 20_000))
     expect outline(replies) == ["r range 1", "b ok 2", "p plan 2"]
     expect replies.contains(`"stops":[{`)  // The first reading needed none.
+  })
+}
+
+test "three panels share a connection, and one reading amends both open calls" {
+  with_server(() => {
+    set_off("a", 60_000)
+    questions = slower("eco", motorway(300), 80) + plan("nav", motorway(300)) + range("gauge")
+    expect outline(send("a", questions + reading("b", 20_000)))
+      == ["gauge range 1", "b ok 2", "nav plan 2", "eco comparison 2"]
   })
 }
 

@@ -33,6 +33,25 @@ pub data Stop {
 // `short_wh` is how far below the reserve the car would get on that stretch, at best.
 pub data Impossible { stretch: Size, name: Name?, short_wh: Int }
 
+// The effect of driving slower. The differences are given only if both trips are possible, and they
+// may be negative, as when the slower trip saves a long stop.
+pub data Comparison {
+  extra_minutes: Int? = none,
+  saved_wh: Int? = none,
+  usual: Outcome,
+  slower: Outcome,
+}
+
+pub fn compare(usual: Outcome, slower: Outcome) -> Comparison {
+  var comparison = Comparison { usual, slower }
+  if usual is :plan(usual_plan) and slower is :plan(slower_plan) {
+    comparison.extra_minutes = slower_plan.minutes - usual_plan.minutes
+    comparison.saved_wh = usual_plan.used_wh - slower_plan.used_wh
+  }
+
+  comparison
+}
+
 // Plans one route for one car, from anywhere along it.
 pub type Planner { car: Car, route: Route, charging: Charging, stop_time: Duration, search: Search }
 

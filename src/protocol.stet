@@ -2,7 +2,7 @@
 import format
 import json { Json }
 import ./cars { Car, Percent, WattHours }
-import ./plans { Impossible, Plan }
+import ./plans { Comparison, Impossible, Plan }
 import ./routes { Route, Speed }
 
 // A panel picks an id for each request, and the replies carry it back.
@@ -18,6 +18,7 @@ pub type Command =
   | reading(Reading)
   | range(RangeQuestion)
   | plan(PlanQuestion)
+  | slower(SlowerQuestion)
   | cancel(Cancel)
 
 pub Command is Json { tag = :member("type") }
@@ -35,6 +36,8 @@ pub data PlanQuestion {
   follow: Bool = false,                // whether to answer again after each reading
 }
 
+pub data SlowerQuestion { max_speed_kmh: Speed, trip: format.Flat<PlanQuestion> }
+
 pub data Cancel { call: Id }
 
 pub data Reply is Json {
@@ -49,6 +52,7 @@ pub type Answer =
   | range(Range)
   | plan(Plan)
   | impossible(Impossible)
+  | comparison(Comparison)
   | arrived
   | canceled
   | error(Refusal)

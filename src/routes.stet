@@ -26,3 +26,7 @@ fn is_within_limits(route: [Stretch]) -> Bool {
   route.size <= max_stretches
     and route.count(stretch => stretch.charger_kw is not none) <= max_chargers
 }
+
+pub fn slowed(route: Route, max_speed_kmh: Speed) -> Route {
+  route.map(stretch => Stretch { ..stretch, speed_kmh: min(stretch.speed_kmh, max_speed_kmh) })
+}

@@ -74,3 +74,7 @@ pub fn outline(replies: Str) -> List<Text> {
 pub fn follow(id: Str, route: [Stretch]) -> Text { plan(id, route, `,"follow":true`) }
 
 pub fn cancel(id: Str, call: Str) -> Text { request(id, "cancel", "\"call\":\"{call}\"") }
+
+pub fn slower(id: Str, route: [Stretch], max_speed_kmh: Int) -> Text {
+  plan(id, route, ",\"max_speed_kmh\":{max_speed_kmh}").replace(`"plan"`, `"slower"`)
+}
