@@ -10,7 +10,7 @@ import ./protocol {
 }
 import ./routes { Speed }
 
-const max_open_calls = 16
+pub const max_open_calls = 8
 
 // `answered` is the number of the reading that the call last answered for, or 0 if it hasn't yet.
 data OpenCall { call: Call, answered: Int = 0 }

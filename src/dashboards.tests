@@ -142,12 +142,12 @@ test "an open call's id can't be taken, and is free once it's answered" {
   expect outline(dashboard.ask(range("p"))) == ["p range 1"]
 }
 
-test "sixteen calls may be open, and range questions still pass" {
+test "eight calls may be open, and range questions still pass" {
   var dashboard = with_reading(60_000)
-  for n in 0..16 { expect dashboard.ask(plan("p{n}", motorway(20))) == "" }
+  for n in 0..8 { expect dashboard.ask(plan("p{n}", motorway(20))) == "" }
   expect dashboard.refusal(plan("extra", motorway(20))) == "too_many_calls"
   expect outline(dashboard.ask(range("r"))) == ["r range 1"]
-  expect outline(dashboard.finish()).size == 16
+  expect outline(dashboard.finish()).size == 8
 }
 
 test "a route may have 10,000 stretches and 1,000 chargers" {

@@ -12,7 +12,7 @@ const never_woken = tasks.Notify.new()
 pub const options: listener.Options = listener.Options {
   shutdown_timeout: 4s,
   files_per_connection: 0,
-  memory_per_connection: 64 << 20,
+  memory_per_connection: 100 << 20,  // with every call comparing the longest route
   limits: tasks.Limits { cpu: :per_slice(10s), memory: 256 << 20 },
 }
 
@@ -28,7 +28,7 @@ pub fn handle_connection(edit connection: listener.Connection) {
     fail reason
   }
 
-  connection.send(protocol.goodbye(:bad_line, "expected a JSON object with an id"))
+  send(edit connection, protocol.goodbye(:bad_line, "expected a JSON object with an id"))
 }
 
 // Takes turns between the lines that have arrived and the open calls, so that neither can hold up
@@ -38,7 +38,7 @@ fn converse(edit connection: listener.Connection, edit dashboard: Dashboard) {
     for _ in 0..lines_per_turn {
       line = next_line(edit connection, may_wait: not dashboard.has_work()) else break
       replies = dashboard.receive(line) else return
-      for reply in replies { connection.send(reply.line()) }
+      for reply in replies { send(edit connection, reply.line()) }
     }
 
     work(edit connection, edit dashboard)
@@ -56,14 +56,16 @@ fn next_line(edit connection: listener.Connection, may_wait: Bool) -> List<u8>? 
 }
 
 fn work(edit connection: listener.Connection, edit dashboard: Dashboard) {
-  connection.flush()
-  if dashboard.work() is some(reply) {
-    connection.send(reply.line())
-    connection.flush()
-  }
+  if dashboard.work() is some(reply) { send(edit connection, reply.line()) }
 
   // Other dashboards get their turns here. Only the end of a shutdown's time cancels this task.
   if not tasks.yield_now() { fail listener.EndReason.draining }
+}
+
+// A dashboard may send all of its questions before it reads any reply. If this didn't read while it
+// waits to write, each side would wait for the other.
+fn send(edit connection: listener.Connection, line: Str) {
+  connection.send_while_reading(line, dashboards.max_open_calls * max_line_size)
 }
 
 // The listener calls this whenever a connection ends, unless handle_connection returned normally.

@@ -1,0 +1,136 @@
+// Checks the built server for what a simulation can't show: real sockets, and the largest requests.
+//
+// It's run with the program's path in PROGRAM and a free port in PORT.
+import exec
+import json
+import net
+import settings
+import streams
+import tasks
+
+const car = `{"id":"car","type":"car","capacity_wh":60000,"mass_kg":2000,"drag_area_cm2":6480,`
+  + `"rolling_n_per_t":90,"drive_percent":90,"regen_percent":60,"accessories_w":500,`
+  + `"curve":[{"up_to_percent":50,"kw":120},{"up_to_percent":100,"kw":30}]}`
+
+const range = `{"id":"gauge","type":"range","reserve_percent":10,"speed_kmh":100}`
+
+fn reading(battery_wh: Int) -> Text {
+  "\{\"id\":\"battery\",\"type\":\"reading\",\"battery_wh\":{battery_wh},\"odometer_m\":0}"
+}
+
+// A route at all of its limits: 10,000 stretches with the longest names, and 1,000 chargers.
+fn largest_route(meters: Int) -> Text {
+  stretches = List.filled_by(10_000, i => {
+    charger = if i % 10 == 0 { ",\"charger_kw\":{50 + i % 70}" } else { "" }
+    "\{\"name\":\"{"n".repeat(100)}\",\"meters\":{meters},\"speed_kmh\":100{charger}}"
+  })
+
+  "\"reserve_percent\":10,\"route\":[{stretches.join(",")}]"
+}
+
+// It's only 400 km long, so nearly every charger is within reach of every other.
+fn slow_plan() -> Text { "\{\"id\":\"nav\",\"type\":\"plan\",{largest_route(40)}}" }
+
+type Client { socket: net.Conn, lines: streams.LineReader }
+
+fn Client.new(port: net.Port) -> Client {
+  var client = Client {
+    socket: net.connect("127.0.0.1", port),
+    lines: streams.LineReader.new_fail_fast(4 << 20),
+  }
+
+  client.send(car)
+  client.send(reading(60_000))
+  client.expect_replies(["car ok 0", "battery ok 1"])
+  client
+}
+
+fn Client.send(self, line: Str) { @socket.add("{line}\n".bytes) }
+
+// Returns the next reply's id, type and reading, or just the code of a last message.
+fn Client.receive(edit self) -> Text {
+  if not @socket.next_line(edit @lines) { return "closed" }
+  reply = json.parse(@lines.line())
+  id = reply.at("id").opt_text() else return reply.at("code").text()
+  "{id} {reply.at("type").text()} {reply.at("reading").int()}"
+}
+
+fn Client.expect_replies(edit self, replies: [Str]) {
+  for expected in replies {
+    found = @receive()
+    if found != expected { panic("expected {expected}, but found {found}") }
+  }
+}
+
+fn questions_pass_a_slow_plan(port: net.Port) {
+  var client = Client(port)
+  client.send(slow_plan())
+  _ = tasks.sleep(30ms)  // The plan is under way by now, so the rest isn't read along with it.
+  client.send(range)
+  client.expect_replies(["gauge range 1"])
+
+  var other = Client(port)
+  other.send(range)
+  other.expect_replies(["gauge range 1"])
+
+  // A dashboard that has finished sending still gets its answers.
+  client.send(reading(20_000))
+  Net.shutdown(client.socket)
+  client.expect_replies(["battery ok 2", "nav plan 2", "closed"])
+}
+
+// Each reply has some 2,000 stops, so those that aren't read fill the socket.
+fn everything_is_sent_before_anything_is_read(port: net.Port) {
+  var client = Client(port)
+  route = largest_route(30_000)
+  for n in 0..8 {
+    client.send(
+      "\{\"id\":\"{n}\",\"type\":\"slower\",\"max_speed_kmh\":90,\"follow\":true,{route}}"
+    )
+  }
+
+  for _ in 0..8 {
+    _ = tasks.sleep(100ms)
+    client.send(reading(50_000))
+  }
+
+  for _ in 0..6 {
+    client.send(range.replace("}", ",{route.cut(',').1 else panic("no route")}}"))
+  }
+
+  var waiting = Set.of(List.filled_by(8, n => "{n} comparison 9"))
+  while not waiting.is_empty() {
+    reply = client.receive()
+    if reply == "closed" or reply.contains("error") { panic("found {reply}") }
+    waiting.swap_remove(reply)
+  }
+}
+
+fn a_line_has_a_limit(port: net.Port) {
+  var client = Client(port)
+  client.send(range.pad_end(2 << 20))
+  client.expect_replies(["gauge range 1"])
+  client.send(range.pad_end((2 << 20) + 1))
+  client.expect_replies(["line_too_long", "closed"])
+}
+
+fn main() {
+  program = Env.get("PROGRAM") else panic("PROGRAM isn't set")
+  port = settings.port("PORT") else panic("PORT isn't set")
+  command = exec.any_program(program, ["--listen", "127.0.0.1:{port}"])
+  :started(server) = exec.start(command, exec.Start { output: :pipe, error: :inherit })
+    else panic("the server didn't start")
+  if Exec.stream(server, :output)?.next() is none { panic("the server didn't start") }
+
+  questions_pass_a_slow_plan(port)
+  everything_is_sent_before_anything_is_read(port)
+  a_line_has_a_limit(port)
+
+  // A shutdown finishes the answer that's being worked out.
+  var client = Client(port)
+  client.send("\{\"id\":\"nav\",\"type\":\"plan\",{largest_route(400)}}")
+  client.send(range)
+  client.expect_replies(["gauge range 1"])
+  if exec.stop(server, :term, 10s) is not :exited(0) { panic("the server didn't stop cleanly") }
+  client.expect_replies(["nav plan 1", "shutting_down", "closed"])
+}
