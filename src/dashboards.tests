@@ -295,3 +295,43 @@ test "however the panels take turns, each gets its own answers, for the latest r
   expect not dashboard.has_work()
   expect asked.all((_, call) => call.follows and call.answered == readings)
 }
+
+fn Dashboard.expect_answers(edit self, car: Car, route: [routes.Stretch], battery_wh: Int) {
+  expect outline(@ask(car_request("c", car))) == ["c ok 0"]
+  expect outline(@ask(reading("b", battery_wh))) == ["b ok 1"]
+  ahead = range("r").replace("}", ",\"route\":{json.encode(route)}}")
+  expect outline(@ask(ahead)) == ["r range 1"]
+  _ = @ask(slower("eco", route, 1))
+  expect outline(@finish()) == [if route.is_empty() { "eco arrived 1" } else { "eco comparison 1" }]
+}
+
+test "any car on any route gets its answers" (
+  car: Car,
+  route: routes.Route,
+  percent: cars.Percent,
+) {
+  var dashboard = Dashboard.new()
+  dashboard.expect_answers(car, route, car.capacity_wh * percent / 100)
+}
+
+test "cars and roads at the ends of their ranges get their answers" {
+  (mass_kg, drag_area_cm2, rolling_n_per_t, drive_percent, accessories_w) =
+    each((1, 0, 1, 100, 0), (100_000, 200_000, 1_000, 1, 100_000))
+  capacity_wh = each(1, 2_000_000)
+  car = Car {
+    capacity_wh,
+    mass_kg,
+    drag_area_cm2,
+    rolling_n_per_t,
+    drive_percent,
+    regen_percent: 100,
+    accessories_w,
+    curve: [cars.Band { up_to_percent: 100, kw: 1 }],
+  }
+
+  (meters, rise_m) = each((1, 1), (10_000, -10_000), (1_000_000, 10_000))
+  stretch = routes.Stretch { meters, rise_m, speed_kmh: each(1, 400) }
+  route = [routes.Stretch { ..stretch, charger_kw: 1 }] + List.filled(200, stretch)
+  var dashboard = Dashboard.new()
+  dashboard.expect_answers(car, route, 0)
+}

@@ -109,3 +109,19 @@ test "a driver who follows a plan sees what it promised" (
   expect -0.000_001 <= percent - F64(plan.arrive_percent) < 1.01
   expect -0.000_001 <= F64(plan.driving_minutes) - hours * 60.0 < 1.0
 }
+
+test "with no chargers, the range runs out on the stretch that can't be crossed" (
+  pieces: Pieces,
+  start_wh: Level,
+) {
+  route =
+    pieces.map(((km, rise_m, speed_kmh, _)) => Stretch { meters: km * 1000, rise_m, speed_kmh })
+  battery = Battery { capacity_wh: 60_000, reserve_percent: 10 }
+  range = driving.range(hatchback(), battery, batteries.from_watt_hours(start_wh), route, 100)
+  match outcome(route, start_wh) {
+    :plan(_) => expect range >= route.sum(stretch => stretch.meters)
+    :impossible(Impossible { stretch, .. }) => {
+      expect 0 <= range - route[..stretch].sum(each => each.meters) < route[stretch].meters
+    }
+  }
+}
