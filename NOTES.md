@@ -14,3 +14,15 @@
 5. A long call never holds up a range question, and a stream of readings never holds up a plan.
 6. Each panel gets its own answers, and one panel's refused request doesn't disturb the others.
 7. A plan's minutes count the slower charging of a fuller battery, and no other plan is quicker.
+
+## Other rules
+- A connection has one car. Any panel may describe it again, but not differently.
+- A charger can be used from exactly the start of its stretch. A meter further on, it's been passed.
+- A plan never changes the route's speeds. A comparison only lowers those above `max_speed_kmh`.
+- A curve may rise as well as fall, as real ones do near empty. Charging has no losses, and the accessories use nothing during a stop.
+- Percents are rounded down, and minutes and energy up. A plan's `minutes` is the sum of its rounded parts, and the quickest plan is chosen before rounding.
+- `lowest_percent` is the lowest while driving, so it leaves out a start that's topped up on the spot. `used_wh` is negative if the trip gains energy.
+- A car that's under its reserve has a range of 0.
+- A range question's route begins where the car is, and its chargers are ignored.
+- An impossible trip doesn't end a call that follows it, since a later reading may make it possible.
+- A dashboard that closes its sending side still gets the answers that it's owed. So does one whose server is stopping, for about three seconds.

@@ -25,6 +25,8 @@ pub spec fn on_arriving(trip: Trip, targets: [Percent], n: Int) -> Int {
 }
 
 pub spec fn on_leaving(trip: Trip, targets: [Percent], n: Int) -> Int {
+  claim result <= trip.battery.capacity()
+
   after_charging(trip, targets, n, on_arriving(trip, targets, n))
 }
 
