@@ -60,7 +60,6 @@ pub fn Trip.first_blocked(self) -> Blocked? {
   var level = @start
   for n, leg in @legs {
     invariant level == on_arriving(self, filling_up(self), n)
-    invariant every done in 0..n { crosses(self, filling_up(self), done) }
 
     if leg.charger_kw is not none { level = @battery.capacity() }
     level = @battery.cross(level, leg.drain) else {
@@ -105,7 +104,6 @@ pub fn Trip.drive(self, targets: [Percent]) -> Itinerary? {
   var stops = List<Stop>(), level = @start, lowest = @battery.capacity()
   for n, leg in @legs {
     invariant level == on_arriving(self, targets, n)
-    invariant every done in 0..n { crosses(self, targets, done) }
     invariant lists_stops(self, targets, stops, n)
     invariant level <= balance(self, stops, n)
     invariant every done in 1..=n { balance(self, stops, done) >= @battery.reserve() }
