@@ -78,6 +78,18 @@ test "dashboards that plan at once each get the plan for their own battery" {
   })
 }
 
+// This is shorter than the last test, so that it's run in more orders.
+test "a reading amends only its own dashboard's call" {
+  with_server(() => {
+    set_off("car-0", 60_000)
+    set_off("car-1", 60_000)
+    lines = [plan("p", motorway(10)) + reading("b", 50_000), plan("p", motorway(10))]
+    replies = simulate(only: [], () => tasks.map_index(2, i => send("car-{i}", lines[i])))
+    expect outline(replies[0]) == ["b ok 2", "p plan 2"]
+    expect outline(replies[1]) == ["p plan 1"]
+  })
+}
+
 test "a refused request leaves the connection open" {
   with_server(() => {
     replies = send("a", car_request("c") + reading("b1", 70_000) + reading("b2", 50_000))
