@@ -75,6 +75,32 @@ test "a bad request is answered by its id, and says what's wrong" {
   expect dashboard.refusal(`{"id":"a","type":"fly"}`) == "bad_request"
 }
 
+test "an object with an id is answered by that id, whatever else is wrong with it" {
+  var dashboard = with_reading(60_000)
+  flaw = each(
+    `"speed_kmh":90`,
+    `"speed_kmh":100`,
+    `"type":"range"`,
+    `"id":"gauge"`,
+    `"id":"nav"`,
+    `"id":7`,
+    `"route":[{"meters":1,"meters":1,"speed_kmh":1}]`,
+    `"route":[{"name":"\ud83d","meters":1,"speed_kmh":1}]`,
+    `"x":{"a":1,"a":2}`,
+    `"x":1e999999`,
+    "\"x\":{"[".repeat(20_000)}{"]".repeat(20_000)}",
+  )
+
+  expect outline(dashboard.ask(range("gauge").replace("}", ",{flaw}}"))) == ["gauge bad_request 1"]
+}
+
+test "a name that's cut in the middle of a character is a bad request" {
+  var dashboard = with_reading(60_000)
+  line = plan("p", [routes.Stretch { ..road(1), name: "é" }]).trim().bytes.replace("é", [0xc3])
+  replies = dashboard.receive(line) else panic("the line has an id")
+  expect replies.map(reply => outline(reply.line())) == [["p bad_request 1"]]
+}
+
 test "a line with no id ends the connection" {
   var dashboard = with_car()
   line = each("", "hello", "[]", `{"type":"car"}`, `{"id":7}`, `{"id":""}`, `{"id":"a"`)

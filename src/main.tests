@@ -97,6 +97,16 @@ test "a refused request leaves the connection open" {
   })
 }
 
+test "one panel's repeated field doesn't cost another its plan" {
+  with_server(() => {
+    set_off("a", 60_000)
+    repeated = `{"id":"gauge","type":"range","reserve_percent":10,"speed_kmh":100,"speed_kmh":90}`
+    expect outline(send("a", plan("nav", motorway(300)) + "{repeated}\n"))
+      == ["gauge bad_request 1", "nav plan 1"]
+    expect outline(send("a", range("gauge"))) == ["gauge range 1"]
+  })
+}
+
 test "dashboards don't share a car" {
   with_server(() => {
     expect outline(send("a", car_request("c"))) == ["c ok 0"]

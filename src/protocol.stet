@@ -90,9 +90,16 @@ pub fn parse(line: [u8]) -> Line {
   })
 }
 
+// A line with no id closes the connection for every panel, so this overlooks all that it can:
+// repeated fields, deep nesting and bytes that aren't UTF-8. Of several ids, it takes the first.
 fn id_in(line: [u8]) -> Id? {
-  document = json.parse(line) catch _ { return none }
-  Id.of(try document.at("id").as_text())
+  lenient = json.Options { allow_duplicates: true, keep_deeper_raw: true }
+  document = json.parse_with(line.utf8_lossy(), lenient) catch _ { return none }
+  for member in try document.root().as_object() {
+    if member.name == "id" { return Id.of(try member.value.as_text()) }
+  }
+
+  none
 }
 
 pub fn Reply.line(self) -> Text { "{json.encode(self)}\n" }
