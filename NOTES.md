@@ -26,4 +26,4 @@
 - A car that's under its reserve has a range of 0.
 - A range question's route begins where the car is, and its chargers are ignored.
 - An impossible trip doesn't end a call that follows it, since a later reading may make it possible.
-- A dashboard that closes its sending side still gets the answers that it's owed. So does one whose server is stopping, for about three seconds.
+- A dashboard that closes its sending side still gets the answers that it's owed, and so does one that's closed for a bad or overlong line. If the server is stopping, it gets them for about three seconds.

@@ -122,6 +122,15 @@ test "a line that isn't a request closes the connection" {
   })
 }
 
+test "a line that closes the connection doesn't cost another panel the plan that it's owed" {
+  with_server(() => {
+    set_off("a", 60_000)
+    reply = write_bytes("a", plan("nav", motorway(300)) + "hello\n" + reading("b", 1), 1s)
+    expect outline(reply.bytes().utf8_lossy()) == ["nav plan 1", "bad_line"]
+    expect reply.is_closed()
+  })
+}
+
 test "a silent dashboard is dropped after a minute" {
   with_server(() => {
     _ = send("a", car_request("c"))

@@ -19,16 +19,21 @@ pub const options: listener.Options = listener.Options {
 pub fn handle_connection(edit connection: listener.Connection) {
   var dashboard = Dashboard.new()
   converse(edit connection, edit dashboard) catch reason {
-    // No more lines will be read, but the dashboard may still be waiting for its answers.
-    if reason is :closed | :draining | :idle {
-      while dashboard.has_work() { work(edit connection, edit dashboard) }
+    if reason is :closed | :draining | :idle | :too_long {
+      finish_work(edit connection, edit dashboard)
       connection.mark_idle()
     }
 
     fail reason
   }
 
+  finish_work(edit connection, edit dashboard)
   send(edit connection, protocol.goodbye(:bad_line, "expected a JSON object with an id"))
+}
+
+// No more lines will be read, but the panels may still be waiting for their answers.
+fn finish_work(edit connection: listener.Connection, edit dashboard: Dashboard) {
+  while dashboard.has_work() { work(edit connection, edit dashboard) }
 }
 
 // Takes turns between the lines that have arrived and the open calls, so that neither can hold up

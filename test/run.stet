@@ -110,8 +110,11 @@ fn a_line_has_a_limit(port: net.Port) {
   var client = Client(port)
   client.send(range.pad_end(2 << 20))
   client.expect_replies(["gauge range 1"])
+
+  // The plan takes far longer than the next line does to arrive, and is still answered.
+  client.send("\{\"id\":\"nav\",\"type\":\"plan\",{largest_route(400)}}")
   client.send(range.pad_end((2 << 20) + 1))
-  client.expect_replies(["line_too_long", "closed"])
+  client.expect_replies(["nav plan 1", "line_too_long", "closed"])
 }
 
 fn main() {
