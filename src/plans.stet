@@ -1,12 +1,16 @@
 // Turns a route and a reading into what the driver is told.
+part proofs/plans
+
 import json { Json }
 import ./batteries { Battery, Energy }
 import ./cars { Car, Percent }
 import ./charging { Charging }
 import ./driving
-import ./routes { Meters, Name, Route }
+import ./journeys { Journey, start_m }
+import ./promises
+import ./routes { Meters, Name, Route, Stretch }
 import ./search { Search }
-import ./trips { Itinerary, Leg, Trip }
+import ./trips { Blocked, Itinerary, Leg, Trip }
 
 pub type Outcome = plan(Plan) | impossible(Impossible)
 pub Outcome is Json { tag = :member("type") }
@@ -54,6 +58,13 @@ pub fn compare(usual: Outcome, slower: Outcome) -> Comparison {
 
 // Plans one route for one car, from anywhere along it.
 pub type Planner { car: Car, route: Route, charging: Charging, stop_time: Duration, search: Search }
+  claim @charging.battery.capacity_wh == @car.capacity_wh
+
+// The journey that a planner's outcome has to be true of.
+pub spec fn Planner.journey(self, driven_m: Int, level: Int) -> Journey {
+  reserve_percent = @charging.battery.reserve_percent
+  Journey { car: @car, route: @route, reserve_percent, driven_m, level }
+}
 
 pub fn Planner.new(
   car: Car,
@@ -75,8 +86,14 @@ pub fn Planner.prepare(edit self) { @search.advance() }
 data Part { stretch: Size, meters: Meters }
 
 fn parts_left(route: Route, driven_m: Int) -> List<Part> {
+  claim are_parts_left(route, driven_m, result, route.size)
+
   var parts = List<Part>(), end = 0
   for index, stretch in route {
+    invariant end == start_m(route, index)
+    invariant parts.is_empty() or end > driven_m
+    invariant are_parts_left(route, driven_m, parts, index)
+
     end += stretch.meters
     if end <= driven_m { continue }
     parts.push(Part { stretch: index, meters: min(stretch.meters, end - driven_m) })
@@ -103,14 +120,20 @@ pub fn Planner.outcome(self, driven_m: Int, level: Energy) -> Outcome {
   // Whatever the search proposes, a plan is offered only once the model has driven it safely.
   claim if result is :plan(_) { Trip.drive returned some(_) }
   claim if result is :plan(plan) { plan.lowest_percent >= @charging.battery.reserve_percent }
-  claim if result is :impossible(_) { Trip.first_blocked returned some(_) }
+  claim if result is :impossible(impossible) {
+    promises.is_true_impossible(@journey(driven_m, level), impossible)
+  }
 
+  spec journey = @journey(driven_m, level)
   parts = parts_left(@route, driven_m)
   trip = Trip { battery: @charging.battery, start: level, legs: legs_of(@car, @route, parts) }
+  prove is_trip_of(journey, trip)
   if trip.first_blocked() is some(blocked) {
     stretch = parts[blocked.leg].stretch
     short_wh = batteries.watt_hours_up(blocked.shortfall)
-    return :impossible(Impossible { stretch, name: @route[stretch].name, short_wh })
+    impossible = Impossible { stretch, name: @route[stretch].name, short_wh }
+    proof is_blocked_there(journey, trip, blocked, impossible)
+    return :impossible(impossible)
   }
 
   targets = @search.targets(trip.legs, level) else panic("the search missed a possible trip")

@@ -38,7 +38,7 @@ pub spec fn crosses(trip: Trip, targets: [Percent], n: Int) -> Bool {
 // `shortfall` is how far below the reserve the car would get on that leg, at best.
 pub data Blocked { leg: Size, shortfall: Int }
 
-spec fn filling_up(trip: Trip) -> [Percent] { trip.legs.map(_ => Percent(100)) }
+pub spec fn filling_up(trip: Trip) -> [Percent] { trip.legs.map(_ => Percent(100)) }
 
 proof fn filling_up_is_best(trip: Trip, targets: [Percent], n: Int) {
   require 0 <= n <= trip.legs.size
@@ -48,14 +48,20 @@ proof fn filling_up_is_best(trip: Trip, targets: [Percent], n: Int) {
   if n > 0 { filling_up_is_best(trip, targets, n - 1) }
 }
 
+// The legs before it can be crossed, and it can't be, whatever the driver does at the chargers.
+pub spec fn is_first_blocked(trip: Trip, blocked: Blocked) -> Bool {
+  full = filling_up(trip)
+  lowest = min(on_leaving(trip, full, blocked.leg), on_arriving(trip, full, blocked.leg + 1))
+  blocked.leg < trip.legs.size
+    and (every n in 0..blocked.leg { crosses(trip, full, n) })
+    and (every targets: [Percent] { not crosses(trip, targets, blocked.leg) })
+    and blocked.shortfall == trip.battery.reserve() - lowest
+}
+
 // Returns the first leg that can't be crossed, or none if the trip is possible.
 pub fn Trip.first_blocked(self) -> Blocked? {
-  // The legs before it can be crossed, and it can't be, whatever the driver does at the chargers.
   claim every n in 0..(result?.leg else @legs.size) { crosses(self, filling_up(self), n) }
-  claim if result is some(blocked) {
-    blocked.leg < @legs.size
-      and every targets: [Percent] { not crosses(self, targets, blocked.leg) }
-  }
+  claim if result is some(blocked) { is_first_blocked(self, blocked) }
 
   var level = @start
   for n, leg in @legs {

@@ -1,0 +1,65 @@
+// The model that the claims about answers are written in. It speaks of what a panel sent: a route's
+// stretches, the meters driven and the battery's level. None of it is built, and it shares just one
+// function with the code that it judges, `driving.drain_per_meter`.
+import ./cars { Car, Percent }
+import ./driving
+import ./routes { Stretch }
+
+// A car that's `driven_m` along its route, with `level` millijoules in its battery.
+pub spec data Journey {
+  car: Car,
+  route: [Stretch],
+  reserve_percent: Int,
+  driven_m: Int,
+  level: Int,
+}
+
+// How far it is from the start of the route to the start of stretch n.
+pub spec fn start_m(route: [Stretch], n: Int) -> Int {
+  if n <= 0 or n > route.size { 0 } else { start_m(route, n - 1) + route[n - 1].meters }
+}
+
+pub spec fn Journey.at_percent(self, percent: Int) -> Int { @car.capacity_wh * 36_000 * percent }
+
+pub spec fn Journey.capacity(self) -> Int { @at_percent(100) }
+
+pub spec fn Journey.reserve(self) -> Int { @at_percent(@reserve_percent) }
+
+// How much of stretch n the car has yet to drive.
+pub spec fn Journey.meters_left(self, n: Int) -> Int {
+  stretch = @route.get(n) else return 0
+  max(min(start_m(@route, n + 1) - @driven_m, stretch.meters), 0)
+}
+
+// Whether stretch n has a charger that the car hasn't passed.
+pub spec fn Journey.can_charge(self, n: Int) -> Bool {
+  @route.get(n)?.charger_kw is not none and start_m(@route, n) >= @driven_m
+}
+
+pub spec fn Journey.drain(self, n: Int, meters: Int) -> Int {
+  stretch = @route.get(n) else return 0
+  driving.drain_per_meter(@car, stretch) * meters
+}
+
+// In all that follows, `targets[n]` is the percent that the driver charges to before stretch n.
+
+spec fn Journey.after_charging(self, targets: [Percent], n: Int, level: Int) -> Int {
+  if @can_charge(n) { max(level, @at_percent(targets.get(n) else 0)) } else { level }
+}
+
+pub spec fn Journey.on_arriving(self, targets: [Percent], n: Int) -> Int {
+  if n <= 0 or n > @route.size { return @level }
+  left_with = @after_charging(targets, n - 1, @on_arriving(targets, n - 1))
+  min(left_with - @drain(n - 1, @meters_left(n - 1)), @capacity())
+}
+
+pub spec fn Journey.on_leaving(self, targets: [Percent], n: Int) -> Int {
+  @after_charging(targets, n, @on_arriving(targets, n))
+}
+
+// Whether the car is at or above its reserve at both ends of what's left of stretch n.
+pub spec fn Journey.crosses(self, targets: [Percent], n: Int) -> Bool {
+  @meters_left(n) == 0 or min(@on_leaving(targets, n), @on_arriving(targets, n + 1)) >= @reserve()
+}
+
+pub spec fn Journey.filling_up(self) -> [Percent] { @route.map(_ => Percent(100)) }
