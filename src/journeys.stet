@@ -63,3 +63,21 @@ pub spec fn Journey.crosses(self, targets: [Percent], n: Int) -> Bool {
 }
 
 pub spec fn Journey.filling_up(self) -> [Percent] { @route.map(_ => Percent(100)) }
+
+// The level when the car has driven `meters` of what's left of stretch n.
+pub spec fn Journey.partway(self, targets: [Percent], n: Int, meters: Int) -> Int {
+  min(@on_leaving(targets, n) - @drain(n, meters), @capacity())
+}
+
+// Checking the ends of a stretch is enough for every meter of it.
+pub proof fn no_dip_between_ends(journey: Journey, targets: [Percent], n: Int, meters: Int) {
+  require 0 < journey.meters_left(n), journey.crosses(targets, n)
+  require 0 <= meters <= journey.meters_left(n)
+  claim journey.partway(targets, n, meters) >= journey.reserve()
+}
+
+// Neither a charger nor a descent fills the battery beyond its capacity.
+pub proof fn never_overfull(journey: Journey, targets: [Percent], n: Int) {
+  require journey.level <= journey.capacity()
+  claim journey.on_arriving(targets, n) <= journey.on_leaving(targets, n) <= journey.capacity()
+}

@@ -114,11 +114,12 @@ fn legs_of(car: Car, route: Route, parts: [Part]) -> List<Leg> {
 }
 
 // The outcome for a car that has driven `driven_m` of the route, and has `level` in its battery.
-pub fn Planner.outcome(self, driven_m: Int, level: Energy) -> Outcome {
+pub fn Planner.outcome(self, driven_m: Size, level: Energy) -> Outcome {
   require @is_ready()
 
   // Whatever the search proposes, a plan is offered only once the model has driven it safely.
-  claim if result is :plan(_) { Trip.drive returned some(_) }
+  claim if result is :plan(plan) { promises.is_safe(@journey(driven_m, level), plan) }
+  claim if result is :plan(plan) { promises.has_true_stops(@journey(driven_m, level), plan) }
   claim if result is :plan(plan) { plan.lowest_percent >= @charging.battery.reserve_percent }
   claim if result is :impossible(impossible) {
     promises.is_true_impossible(@journey(driven_m, level), impossible)
@@ -138,10 +139,14 @@ pub fn Planner.outcome(self, driven_m: Int, level: Energy) -> Outcome {
 
   targets = @search.targets(trip.legs, level) else panic("the search missed a possible trip")
   itinerary = trip.drive(targets) else panic("the search's stops go below the reserve")
-  :plan(@describe(parts, trip, itinerary))
+  plan = @describe(parts, trip, itinerary)
+  proof is_the_checked_plan(journey, parts, trip, targets, itinerary.stops, plan)
+  :plan(plan)
 }
 
 fn Planner.describe(self, parts: [Part], trip: Trip, itinerary: Itinerary) -> Plan {
+  claim describes_stops(@route, parts, trip.battery, itinerary.stops, result.stops)
+
   battery = trip.battery
   stops = itinerary.stops.map(stop => {
     stretch = parts[stop.leg].stretch

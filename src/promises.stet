@@ -1,7 +1,7 @@
 // What each answer promises the driver. The code that answers is proved to keep these promises.
 import ./cars { Percent }
-import ./journeys { Journey }
-import ./plans { Impossible }
+import ./journeys { Journey, start_m }
+import ./plans { Impossible, Plan, Stop }
 
 // The stretch that's named is ahead, and no charging gets the car across it. Filling up at every
 // charger crosses all those before it, and then falls short by the amount that's given.
@@ -14,4 +14,30 @@ pub spec fn is_true_impossible(journey: Journey, impossible: Impossible) -> Bool
     and (every targets: [Percent] { not journey.crosses(targets, n) })
     and (every earlier in 0..n { journey.crosses(full, earlier) })
     and impossible.short_wh == (journey.reserve() - lowest).ceil_div(3_600_000)
+}
+
+// What a driver who makes just these stops charges to before each stretch.
+pub spec fn targets_of(journey: Journey, stops: [Stop]) -> [Percent] {
+  range_list(0, journey.route.size).map(n => {
+    stops.first_where(stop => stop.stretch == n)?.leave_percent else 0
+  })
+}
+
+// A driver who makes just the plan's stops never goes below the reserve.
+pub spec fn is_safe(journey: Journey, plan: Plan) -> Bool {
+  every n in 0..journey.route.size { journey.crosses(targets_of(journey, plan.stops), n) }
+}
+
+// The stops are in order. Each is at a charger that the car hasn't passed, is where it's said to
+// be, and adds something to the level that the car comes with.
+pub spec fn has_true_stops(journey: Journey, plan: Plan) -> Bool {
+  (every i in 1..plan.stops.size { plan.stops[i - 1].stretch < plan.stops[i].stretch })
+    and every stop in plan.stops {
+      level = journey.on_arriving(targets_of(journey, plan.stops), stop.stretch)
+      journey.can_charge(stop.stretch)
+        and stop.name == journey.route[stop.stretch].name
+        and stop.in_meters == start_m(journey.route, stop.stretch) - journey.driven_m
+        and stop.arrive_percent == level / journey.at_percent(1)
+        and level < journey.at_percent(stop.leave_percent)
+    }
 }

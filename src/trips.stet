@@ -130,7 +130,7 @@ pub fn Trip.drive(self, targets: [Percent]) -> Itinerary? {
 
 // Whether `stops` has just the charges that the model makes before the first `count` legs, in
 // order.
-spec fn lists_stops(trip: Trip, targets: [Percent], stops: [Stop], count: Int) -> Bool {
+pub spec fn lists_stops(trip: Trip, targets: [Percent], stops: [Stop], count: Int) -> Bool {
   (every stop in stops {
     stop.leg < count
       and stop.from == on_arriving(trip, targets, stop.leg)

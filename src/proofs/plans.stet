@@ -41,6 +41,19 @@ spec fn are_same_targets(
   }
 }
 
+// Whether the two models have the same levels at the start of stretch n.
+spec fn have_same_levels(
+  journey: Journey,
+  by_stretch: [Percent],
+  trip: Trip,
+  by_leg: [Percent],
+  n: Int,
+) -> Bool {
+  leg = n - (journey.route.size - trip.legs.size)
+  journey.on_arriving(by_stretch, n) == trips.on_arriving(trip, by_leg, max(leg, 0))
+    and (leg < 0 or journey.on_leaving(by_stretch, n) == trips.on_leaving(trip, by_leg, leg))
+}
+
 proof fn levels_agree(
   journey: Journey,
   by_stretch: [Percent],
@@ -53,10 +66,7 @@ proof fn levels_agree(
   require is_trip_of(journey, trip), are_same_targets(trip, by_leg, passed, by_stretch)
   require 0 <= n <= journey.route.size
 
-  claim journey.on_arriving(by_stretch, n) == trips.on_arriving(trip, by_leg, max(n - passed, 0))
-  claim if n >= passed {
-    journey.on_leaving(by_stretch, n) == trips.on_leaving(trip, by_leg, n - passed)
-  }
+  claim have_same_levels(journey, by_stretch, trip, by_leg, n)
 
   if n > 0 { levels_agree(journey, by_stretch, trip, by_leg, n - 1) }
 }
@@ -101,4 +111,93 @@ proof fn is_blocked_there(journey: Journey, trip: Trip, blocked: Blocked, imposs
 
   levels_agree(journey, full, trip, trips.filling_up(trip), n)
   levels_agree(journey, full, trip, trips.filling_up(trip), n + 1)
+}
+
+// Whether these are the itinerary's stops, one for one.
+spec fn are_same_stops(passed: Int, checked: [trips.Stop], offered: [Stop]) -> Bool {
+  offered.size == checked.size and every i, stop in checked {
+    offered[i].stretch == passed + stop.leg and offered[i].leave_percent == stop.to_percent
+  }
+}
+
+// A driver who makes the stops that are offered has the levels that were checked.
+proof fn offered_as_checked(
+  journey: Journey,
+  trip: Trip,
+  by_leg: [Percent],
+  checked: [trips.Stop],
+  offered: [Stop],
+  n: Int,
+) {
+  spec passed = journey.route.size - trip.legs.size
+  spec by_stretch = promises.targets_of(journey, offered)
+
+  require is_trip_of(journey, trip), trips.lists_stops(trip, by_leg, checked, trip.legs.size)
+  require are_same_stops(passed, checked, offered), 0 <= n <= journey.route.size
+
+  claim have_same_levels(journey, by_stretch, trip, by_leg, n)
+
+  if n > 0 {
+    offered_as_checked(journey, trip, by_leg, checked, offered, n - 1)
+  }
+}
+
+proof fn meters_before(route: [Stretch], driven_m: Int, parts: [Part], i: Int) {
+  spec passed = route.size - parts.size
+
+  require are_parts_left(route, driven_m, parts, route.size), 0 <= i <= parts.size
+
+  claim parts[..i].sum(each => each.meters)
+    == if i == 0 { 0 } else { start_m(route, passed + i) - max(driven_m, 0) }
+
+  if i > 0 { meters_before(route, driven_m, parts, i - 1) }
+}
+
+spec fn describes_stops(
+  route: [Stretch],
+  parts: [Part],
+  battery: Battery,
+  checked: [trips.Stop],
+  offered: [Stop],
+) -> Bool {
+  offered.size == checked.size and every i, stop in checked {
+    stop.leg < parts.size
+      and offered[i].stretch == parts[stop.leg].stretch < route.size
+      and offered[i].name == route[offered[i].stretch].name
+      and offered[i].in_meters == parts[..stop.leg].sum(each => each.meters)
+      and offered[i].arrive_percent == stop.from / battery.at_percent(1)
+      and offered[i].leave_percent == stop.to_percent
+  }
+}
+
+proof fn is_the_checked_plan(
+  journey: Journey,
+  parts: [Part],
+  trip: Trip,
+  by_leg: [Percent],
+  checked: [trips.Stop],
+  plan: Plan,
+) {
+  require journey.driven_m >= 0, is_trip_of(journey, trip), parts.size == trip.legs.size
+  require are_parts_left(journey.route, journey.driven_m, parts, journey.route.size)
+  require every n in 0..trip.legs.size { trips.crosses(trip, by_leg, n) }
+  require trips.lists_stops(trip, by_leg, checked, trip.legs.size)
+  require describes_stops(journey.route, parts, trip.battery, checked, plan.stops)
+  claim promises.is_safe(journey, plan)
+  claim promises.has_true_stops(journey, plan)
+
+  spec passed = journey.route.size - parts.size
+  spec by_stretch = promises.targets_of(journey, plan.stops)
+  prove are_same_stops(passed, checked, plan.stops)
+  prove every n in 0..=journey.route.size {
+    have_same_levels(journey, by_stretch, trip, by_leg, n)
+  } by {
+    offered_as_checked(journey, trip, by_leg, checked, plan.stops, n)
+  }
+
+  prove every i in 1..=parts.size {
+    parts[..i].sum(each => each.meters) == start_m(journey.route, passed + i) - journey.driven_m
+  } by {
+    meters_before(journey.route, journey.driven_m, parts, i)
+  }
 }
