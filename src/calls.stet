@@ -24,15 +24,14 @@ pub fn Call.new(
   max_speed_kmh: Speed?,
 ) -> Call {
   PlanQuestion { route, reserve_percent, stop_minutes, follow, .. } = question
-  stop_time = stop_minutes * 1m
   Call {
     id,
     start_odometer_m,
     length_m: route.sum(stretch => stretch.meters),
     follows: follow,
-    usual: Planner(car, route, reserve_percent, stop_time),
+    usual: Planner(car, route, reserve_percent, stop_minutes),
     slower: max_speed_kmh.map(
-      speed => Planner(car, routes.slowed(route, speed), reserve_percent, stop_time)
+      speed => Planner(car, routes.slowed(route, speed), reserve_percent, stop_minutes)
     ),
   }
 }

@@ -1,7 +1,7 @@
 // The model that the claims about answers are written in. It speaks of what a panel sent: a route's
 // stretches, the meters driven and the battery's level. None of it is built, and it shares just one
 // function with the code that it judges, `driving.drain_per_meter`.
-import ./cars { Car, Percent }
+import ./cars { Band, Car, Kilowatts, Percent }
 import ./driving
 import ./routes { Stretch }
 
@@ -10,6 +10,7 @@ pub spec data Journey {
   car: Car,
   route: [Stretch],
   reserve_percent: Int,
+  stop_minutes: Int,
   driven_m: Int,
   level: Int,
 }
@@ -39,6 +40,29 @@ pub spec fn Journey.can_charge(self, n: Int) -> Bool {
 pub spec fn Journey.drain(self, n: Int, meters: Int) -> Int {
   stretch = @route.get(n) else return 0
   driving.drain_per_meter(@car, stretch) * meters
+}
+
+// The microseconds that it takes to drive what's left of the first `count` stretches.
+pub spec fn Journey.driving_us(self, count: Int) -> Int {
+  stretch = @route.get(count - 1) else return 0
+  @driving_us(count - 1) + @meters_left(count - 1) * 3_600_000 / stretch.speed_kmh
+}
+
+// The most power that the battery takes while it goes from this percent to the next.
+pub spec fn curve_kw(curve: [Band], percent: Int) -> Int {
+  claim result >= 1
+
+  curve.first_where(band => percent < band.up_to_percent)?.kw else 1
+}
+
+// The microseconds that it takes to charge from a level to a percent. Each percent goes in at the
+// curve's power or the charger's, whichever is less, and a kilowatt is a millijoule a microsecond.
+pub spec fn charging_us(car: Car, charger_kw: Kilowatts, from: Int, to_percent: Int) -> Int {
+  one_percent = car.capacity_wh * 36_000
+  missing = min(one_percent * to_percent - from, one_percent)
+  if to_percent <= 0 or missing <= 0 { return 0 }
+  kw = min(charger_kw, curve_kw(car.curve, to_percent - 1))
+  charging_us(car, charger_kw, from, to_percent - 1) + missing.ceil_div(kw)
 }
 
 // In all that follows, `targets[n]` is the percent that the driver charges to before stretch n.

@@ -6,11 +6,13 @@ import ./batteries { Battery, Energy }
 import ./cars { Car, Percent }
 import ./charging { Charging }
 import ./driving
-import ./journeys { Journey, start_m }
+import ./journeys { Journey, charging_us, start_m }
 import ./promises
 import ./routes { Meters, Name, Route, Stretch }
 import ./search { Search }
 import ./trips { Blocked, Itinerary, Leg, Trip }
+
+pub type StopMinutes = Int where 0 <= it <= 24 * 60
 
 pub type Outcome = plan(Plan) | impossible(Impossible)
 pub Outcome is Json { tag = :member("type") }
@@ -57,24 +59,37 @@ pub fn compare(usual: Outcome, slower: Outcome) -> Comparison {
 }
 
 // Plans one route for one car, from anywhere along it.
-pub type Planner { car: Car, route: Route, charging: Charging, stop_time: Duration, search: Search }
-  claim @charging.battery.capacity_wh == @car.capacity_wh
+pub type Planner {
+  car: Car,
+  route: Route,
+  charging: Charging,
+  stop_minutes: StopMinutes,
+  search: Search,
+}
+  claim @charging.is_for(@car)
 
 // The journey that a planner's outcome has to be true of.
 pub spec fn Planner.journey(self, driven_m: Int, level: Int) -> Journey {
   reserve_percent = @charging.battery.reserve_percent
-  Journey { car: @car, route: @route, reserve_percent, driven_m, level }
+  Journey {
+    car: @car,
+    route: @route,
+    reserve_percent,
+    stop_minutes: @stop_minutes,
+    driven_m,
+    level,
+  }
 }
 
 pub fn Planner.new(
   car: Car,
   route: Route,
   reserve_percent: Percent,
-  stop_time: Duration,
+  stop_minutes: StopMinutes,
 ) -> Planner {
   charging = Charging(Battery { capacity_wh: car.capacity_wh, reserve_percent }, car.curve)
-  search = Search(charging, stop_time, legs_of(car, route, parts_left(route, 0)))
-  Planner { car, route, charging, stop_time, search }
+  search = Search(charging, stop_minutes * 1m, legs_of(car, route, parts_left(route, 0)))
+  Planner { car, route, charging, stop_minutes, search }
 }
 
 pub fn Planner.is_ready(self) -> Bool { @search.is_done() }
@@ -120,6 +135,7 @@ pub fn Planner.outcome(self, driven_m: Size, level: Energy) -> Outcome {
   // Whatever the search proposes, a plan is offered only once the model has driven it safely.
   claim if result is :plan(plan) { promises.is_safe(@journey(driven_m, level), plan) }
   claim if result is :plan(plan) { promises.has_true_stops(@journey(driven_m, level), plan) }
+  claim if result is :plan(plan) { promises.has_true_minutes(@journey(driven_m, level), plan) }
   claim if result is :plan(plan) { plan.lowest_percent >= @charging.battery.reserve_percent }
   claim if result is :impossible(impossible) {
     promises.is_true_impossible(@journey(driven_m, level), impossible)
@@ -145,7 +161,10 @@ pub fn Planner.outcome(self, driven_m: Size, level: Energy) -> Outcome {
 }
 
 fn Planner.describe(self, parts: [Part], trip: Trip, itinerary: Itinerary) -> Plan {
-  claim describes_stops(@route, parts, trip.battery, itinerary.stops, result.stops)
+  proved require trip.battery == @charging.battery, parts.size <= routes.max_stretches
+  claim describes_stops(@car, @route, @stop_minutes, parts, itinerary.stops, result.stops)
+  claim result.driving_minutes == parts_us(@route, parts).ceil_div(60_000_000)
+  claim result.minutes == result.driving_minutes + result.stops.sum(stop => stop.minutes)
 
   battery = trip.battery
   stops = itinerary.stops.map(stop => {
@@ -157,12 +176,15 @@ fn Planner.describe(self, parts: [Part], trip: Trip, itinerary: Itinerary) -> Pl
       in_meters: parts[..stop.leg].sum(part => part.meters),
       arrive_percent: battery.percent_of(stop.from),
       leave_percent: stop.to_percent,
-      minutes: minutes_up(@stop_time + @charging.time(charger_kw, stop.from, stop.to_percent)),
+      minutes: @stop_minutes + minutes_up(@charging.time(charger_kw, stop.from, stop.to_percent)),
     }
   })
 
   var driving_time = 0s
-  for part in parts {
+  for i, part in parts {
+    invariant driving_time.micros() == parts_us(@route, parts[..i])
+    invariant 0 <= driving_time.micros() <= i * 3_600_000_000_000
+
     driving_time += driving.time(part.meters, @route[part.stretch].speed_kmh)
   }
 
@@ -178,4 +200,4 @@ fn Planner.describe(self, parts: [Part], trip: Trip, itinerary: Itinerary) -> Pl
   }
 }
 
-fn minutes_up(time: Duration) -> Int { time.round_up(1m) / 1m }
+fn minutes_up(time: Duration) -> Int { time.micros().ceil_div(1m.micros()) }

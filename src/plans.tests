@@ -2,7 +2,7 @@ import ./routes { Stretch }
 import ./samples { hatchback, road }
 
 fn outcome(route: Route, battery_wh: cars.WattHours, driven_m: Int = 0) -> Outcome {
-  var planner = Planner(hatchback(), route, 10, 5m)
+  var planner = Planner(hatchback(), route, 10, 5)
   while not planner.is_ready() { planner.prepare() }
   planner.outcome(driven_m, batteries.from_watt_hours(battery_wh))
 }

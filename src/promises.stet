@@ -1,6 +1,6 @@
 // What each answer promises the driver. The code that answers is proved to keep these promises.
 import ./cars { Percent }
-import ./journeys { Journey, start_m }
+import ./journeys { Journey, charging_us, start_m }
 import ./plans { Impossible, Plan, Stop }
 
 // The stretch that's named is ahead, and no charging gets the car across it. Filling up at every
@@ -39,5 +39,18 @@ pub spec fn has_true_stops(journey: Journey, plan: Plan) -> Bool {
         and stop.in_meters == start_m(journey.route, stop.stretch) - journey.driven_m
         and stop.arrive_percent == level / journey.at_percent(1)
         and level < journey.at_percent(stop.leave_percent)
+    }
+}
+
+// The minutes are those of the route's speeds and the car's charging curve, each part rounded up.
+pub spec fn has_true_minutes(journey: Journey, plan: Plan) -> Bool {
+  plan.driving_minutes == journey.driving_us(journey.route.size).ceil_div(60_000_000)
+    and plan.minutes == plan.driving_minutes + plan.stops.sum(stop => stop.minutes)
+    and every stop in plan.stops {
+      level = journey.on_arriving(targets_of(journey, plan.stops), stop.stretch)
+      journey.route.get(stop.stretch)?.charger_kw is some(kw)
+        and stop.minutes
+          == journey.stop_minutes
+            + charging_us(journey.car, kw, level, stop.leave_percent).ceil_div(60_000_000)
     }
 }

@@ -2,14 +2,13 @@
 import format
 import json { Json }
 import ./cars { Car, Percent, WattHours }
-import ./plans { Comparison, Impossible, Plan }
+import ./plans { Comparison, Impossible, Plan, StopMinutes }
 import ./routes { Route, Speed }
 
 // A panel picks an id for each request, and the replies carry it back.
 pub type Id = Text where 1 <= it.size <= 64
 
 pub type Odometer = Int where 0 <= it <= 1_000_000_000_000
-pub type StopMinutes = Int where 0 <= it <= 24 * 60
 
 pub data Request is Json { id: Id, command: format.Flat<Command> }
 

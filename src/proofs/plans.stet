@@ -153,20 +153,40 @@ proof fn meters_before(route: [Stretch], driven_m: Int, parts: [Part], i: Int) {
   if i > 0 { meters_before(route, driven_m, parts, i - 1) }
 }
 
+spec fn parts_us(route: [Stretch], parts: [Part]) -> Int {
+  parts.sum(each => each.meters * 3_600_000 / (route.get(each.stretch)?.speed_kmh else 1))
+}
+
+proof fn driving_times_agree(journey: Journey, parts: [Part], count: Int) {
+  spec passed = journey.route.size - parts.size
+
+  require are_parts_left(journey.route, journey.driven_m, parts, journey.route.size)
+  require 0 <= count <= journey.route.size
+
+  claim journey.driving_us(count) == parts_us(journey.route, parts[..max(count - passed, 0)])
+
+  if count > 0 { driving_times_agree(journey, parts, count - 1) }
+}
+
+// Whether each offered stop puts a checked one in the route's terms.
 spec fn describes_stops(
+  car: Car,
   route: [Stretch],
+  stop_minutes: Int,
   parts: [Part],
-  battery: Battery,
   checked: [trips.Stop],
   offered: [Stop],
 ) -> Bool {
   offered.size == checked.size and every i, stop in checked {
-    stop.leg < parts.size
-      and offered[i].stretch == parts[stop.leg].stretch < route.size
-      and offered[i].name == route[offered[i].stretch].name
+    parts.get(stop.leg)?.stretch == offered[i].stretch
+      and route.get(offered[i].stretch) is some(stretch)
+      and stretch.charger_kw is some(kw)
+      and offered[i].name == stretch.name
       and offered[i].in_meters == parts[..stop.leg].sum(each => each.meters)
-      and offered[i].arrive_percent == stop.from / battery.at_percent(1)
+      and offered[i].arrive_percent == stop.from / (car.capacity_wh * 36_000)
       and offered[i].leave_percent == stop.to_percent
+      and offered[i].minutes
+        == stop_minutes + charging_us(car, kw, stop.from, stop.to_percent).ceil_div(60_000_000)
   }
 }
 
@@ -182,12 +202,18 @@ proof fn is_the_checked_plan(
   require are_parts_left(journey.route, journey.driven_m, parts, journey.route.size)
   require every n in 0..trip.legs.size { trips.crosses(trip, by_leg, n) }
   require trips.lists_stops(trip, by_leg, checked, trip.legs.size)
-  require describes_stops(journey.route, parts, trip.battery, checked, plan.stops)
+  require describes_stops(
+    journey.car, journey.route, journey.stop_minutes, parts, checked, plan.stops,
+  )
+  require plan.driving_minutes == parts_us(journey.route, parts).ceil_div(60_000_000)
+  require plan.minutes == plan.driving_minutes + plan.stops.sum(stop => stop.minutes)
   claim promises.is_safe(journey, plan)
   claim promises.has_true_stops(journey, plan)
+  claim promises.has_true_minutes(journey, plan)
 
   spec passed = journey.route.size - parts.size
   spec by_stretch = promises.targets_of(journey, plan.stops)
+  driving_times_agree(journey, parts, journey.route.size)
   prove are_same_stops(passed, checked, plan.stops)
   prove every n in 0..=journey.route.size {
     have_same_levels(journey, by_stretch, trip, by_leg, n)
