@@ -86,6 +86,14 @@ pub spec fn Journey.crosses(self, targets: [Percent], n: Int) -> Bool {
   @meters_left(n) == 0 or min(@on_leaving(targets, n), @on_arriving(targets, n + 1)) >= @reserve()
 }
 
+// The lowest level while driving what's left of the first `count` stretches.
+pub spec fn Journey.lowest(self, targets: [Percent], count: Int) -> Int {
+  if count <= 0 { return @capacity() }
+  so_far = @lowest(targets, count - 1)
+  if @meters_left(count - 1) == 0 { return so_far }
+  min(so_far, min(@on_leaving(targets, count - 1), @on_arriving(targets, count)))
+}
+
 pub spec fn Journey.filling_up(self) -> [Percent] { @route.map(_ => Percent(100)) }
 
 // The level when the car has driven `meters` of what's left of stretch n.

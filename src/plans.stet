@@ -136,6 +136,7 @@ pub fn Planner.outcome(self, driven_m: Size, level: Energy) -> Outcome {
   claim if result is :plan(plan) { promises.is_safe(@journey(driven_m, level), plan) }
   claim if result is :plan(plan) { promises.has_true_stops(@journey(driven_m, level), plan) }
   claim if result is :plan(plan) { promises.has_true_minutes(@journey(driven_m, level), plan) }
+  claim if result is :plan(plan) { promises.has_true_energy(@journey(driven_m, level), plan) }
   claim if result is :plan(plan) { plan.lowest_percent >= @charging.battery.reserve_percent }
   claim if result is :impossible(impossible) {
     promises.is_true_impossible(@journey(driven_m, level), impossible)
@@ -157,12 +158,14 @@ pub fn Planner.outcome(self, driven_m: Size, level: Energy) -> Outcome {
   itinerary = trip.drive(targets) else panic("the search's stops go below the reserve")
   plan = @describe(parts, trip, itinerary)
   proof is_the_checked_plan(journey, parts, trip, targets, itinerary.stops, plan)
+  proof has_the_checked_energy(journey, trip, targets, itinerary, plan)
   :plan(plan)
 }
 
 fn Planner.describe(self, parts: [Part], trip: Trip, itinerary: Itinerary) -> Plan {
   proved require trip.battery == @charging.battery, parts.size <= routes.max_stretches
   claim describes_stops(@car, @route, @stop_minutes, parts, itinerary.stops, result.stops)
+  claim describes_energy(trip, itinerary, result)
   claim result.driving_minutes == parts_us(@route, parts).ceil_div(60_000_000)
   claim result.minutes == result.driving_minutes + result.stops.sum(stop => stop.minutes)
 

@@ -54,3 +54,17 @@ pub spec fn has_true_minutes(journey: Journey, plan: Plan) -> Bool {
             + charging_us(journey.car, kw, level, stop.leave_percent).ceil_div(60_000_000)
     }
 }
+
+// The levels are rounded down. The energy that's used is all that the battery loses, counting what
+// the stops put in, rounded up.
+pub spec fn has_true_energy(journey: Journey, plan: Plan) -> Bool {
+  targets = targets_of(journey, plan.stops)
+  end = journey.on_arriving(targets, journey.route.size)
+  charged = plan.stops.sum(stop => {
+    journey.at_percent(stop.leave_percent) - journey.on_arriving(targets, stop.stretch)
+  })
+
+  plan.arrive_percent == end / journey.at_percent(1)
+    and plan.lowest_percent == journey.lowest(targets, journey.route.size) / journey.at_percent(1)
+    and plan.used_wh == (journey.level + charged - end).ceil_div(3_600_000)
+}

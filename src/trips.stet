@@ -35,6 +35,13 @@ pub spec fn crosses(trip: Trip, targets: [Percent], n: Int) -> Bool {
   on_leaving(trip, targets, n) >= reserve and on_arriving(trip, targets, n + 1) >= reserve
 }
 
+// The lowest level while driving the first `count` legs.
+pub spec fn lowest_over(trip: Trip, targets: [Percent], count: Int) -> Int {
+  if count <= 0 { return trip.battery.capacity() }
+  on_last = min(on_leaving(trip, targets, count - 1), on_arriving(trip, targets, count))
+  min(lowest_over(trip, targets, count - 1), on_last)
+}
+
 // `shortfall` is how far below the reserve the car would get on that leg, at best.
 pub data Blocked { leg: Size, shortfall: Int }
 
@@ -96,6 +103,7 @@ pub fn Trip.drive(self, targets: [Percent]) -> Itinerary? {
   claim (result is not none) == every n in 0..@legs.size { crosses(self, targets, n) }
   claim if result is some(itinerary) { lists_stops(self, targets, itinerary.stops, @legs.size) }
   claim if result is some(itinerary) { itinerary.end == on_arriving(self, targets, @legs.size) }
+  claim if result is some(itinerary) { itinerary.lowest == lowest_over(self, targets, @legs.size) }
   claim if result is some(itinerary) {
     itinerary.lowest >= @battery.reserve()
       and every n in 1..=@legs.size { itinerary.lowest <= on_arriving(self, targets, n) }
@@ -110,6 +118,7 @@ pub fn Trip.drive(self, targets: [Percent]) -> Itinerary? {
   var stops = List<Stop>(), level = @start, lowest = @battery.capacity()
   for n, leg in @legs {
     invariant level == on_arriving(self, targets, n)
+    invariant lowest == lowest_over(self, targets, n)
     invariant lists_stops(self, targets, stops, n)
     invariant level <= balance(self, stops, n)
     invariant every done in 1..=n { balance(self, stops, done) >= @battery.reserve() }

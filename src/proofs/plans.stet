@@ -227,3 +227,60 @@ proof fn is_the_checked_plan(
     meters_before(journey.route, journey.driven_m, parts, i)
   }
 }
+
+spec fn describes_energy(trip: Trip, itinerary: Itinerary, plan: Plan) -> Bool {
+  charged = itinerary.stops.sum(stop => trip.battery.at_percent(stop.to_percent) - stop.from)
+  plan.arrive_percent == itinerary.end / trip.battery.at_percent(1)
+    and plan.lowest_percent == itinerary.lowest / trip.battery.at_percent(1)
+    and plan.used_wh == (trip.start + charged - itinerary.end).ceil_div(3_600_000)
+}
+
+proof fn lowest_levels_agree(
+  journey: Journey,
+  by_stretch: [Percent],
+  trip: Trip,
+  by_leg: [Percent],
+  count: Int,
+) {
+  spec passed = journey.route.size - trip.legs.size
+
+  require is_trip_of(journey, trip), 0 <= count <= journey.route.size
+  require every n in 0..=journey.route.size {
+    have_same_levels(journey, by_stretch, trip, by_leg, n)
+  }
+
+  claim journey.lowest(by_stretch, count) == trips.lowest_over(trip, by_leg, max(count - passed, 0))
+
+  if count > 0 {
+    lowest_levels_agree(journey, by_stretch, trip, by_leg, count - 1)
+  }
+}
+
+proof fn has_the_checked_energy(
+  journey: Journey,
+  trip: Trip,
+  by_leg: [Percent],
+  itinerary: Itinerary,
+  plan: Plan,
+) {
+  require is_trip_of(journey, trip), describes_energy(trip, itinerary, plan)
+  require trips.lists_stops(trip, by_leg, itinerary.stops, trip.legs.size)
+  require are_same_stops(journey.route.size - trip.legs.size, itinerary.stops, plan.stops)
+  require itinerary.end == trips.on_arriving(trip, by_leg, trip.legs.size)
+  require itinerary.lowest == trips.lowest_over(trip, by_leg, trip.legs.size)
+  claim promises.has_true_energy(journey, plan)
+
+  spec by_stretch = promises.targets_of(journey, plan.stops)
+  prove every n in 0..=journey.route.size {
+    have_same_levels(journey, by_stretch, trip, by_leg, n)
+  } by {
+    offered_as_checked(journey, trip, by_leg, itinerary.stops, plan.stops, n)
+  }
+
+  lowest_levels_agree(journey, by_stretch, trip, by_leg, journey.route.size)
+  prove every count in 0..=plan.stops.size {
+    plan.stops[..count].sum(
+      stop => journey.at_percent(stop.leave_percent) - journey.on_arriving(by_stretch, stop.stretch)
+    ) == itinerary.stops[..count].sum(stop => trip.battery.at_percent(stop.to_percent) - stop.from)
+  }
+}
