@@ -1,7 +1,7 @@
 // What the server knows about one dashboard, and how it answers that dashboard's panels. Nothing
 // here waits: `receive` takes one line, and `work` does a small piece of one open call.
 import format
-import ./batteries { Battery }
+import ./batteries
 import ./calls { Call }
 import ./cars { Car }
 import ./driving
@@ -146,8 +146,7 @@ fn Dashboard.take_reading(edit self, reading: Reading) {
 fn Dashboard.range(self, question: RangeQuestion) -> Range {
   car = @known_car()
   level = batteries.from_watt_hours(@latest_reading().battery_wh)
-  battery = Battery { capacity_wh: car.capacity_wh, reserve_percent: question.reserve_percent }
-  meters = driving.range(car, battery, level, question.route, question.speed_kmh)
+  meters = driving.range(car, question.reserve_percent, level, question.route, question.speed_kmh)
   Range { meters }
 }
 

@@ -1,7 +1,9 @@
 // What driving takes from the battery. Forces are in millinewtons, which are millijoules per meter.
 // Every division rounds toward using more energy.
 import ./batteries { Battery, Drain, Energy }
-import ./cars { Car }
+import ./cars { Car, Percent }
+import ./journeys { Journey }
+import ./promises
 import ./routes { Meters, Speed, Stretch }
 
 const gravity = 9_810  // mN per kg
@@ -35,10 +37,32 @@ pub fn time(meters: Meters, speed_kmh: Speed) -> Duration { 1h * meters / (speed
 
 // Returns how many meters the car can go without charging before it reaches the reserve: first
 // along the road `ahead`, and after that on level road at `speed_kmh`.
-pub fn range(car: Car, battery: Battery, start: Energy, ahead: [Stretch], speed_kmh: Speed) -> Int {
+pub fn range(
+  car: Car,
+  reserve_percent: Percent,
+  start: Energy,
+  ahead: [Stretch],
+  speed_kmh: Speed,
+) -> Int {
+  spec journey = Journey {
+    car,
+    route: ahead,
+    reserve_percent,
+    stop_minutes: 0,
+    driven_m: 0,
+    level: start,
+  }
+
+  claim promises.is_true_range(journey, speed_kmh, result)
+
+  battery = Battery { capacity_wh: car.capacity_wh, reserve_percent }
   if start < battery.reserve() { return 0 }
   var level = start, meters = 0
-  for stretch in ahead {
+  for n, stretch in ahead {
+    invariant level == journey.on_arriving([], n) and meters == journeys.start_m(ahead, n)
+    invariant level >= journey.reserve() and meters >= 0
+    invariant every earlier in 0..n { journey.crosses([], earlier) }
+
     per_meter = drain_per_meter(car, stretch)
     level = battery.cross(level, per_meter * stretch.meters)
       else return meters + (level - battery.reserve()) / per_meter

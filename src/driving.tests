@@ -25,8 +25,7 @@ test "the drain is the textbook's, rounded up" (
 expect drain_per_meter(hatchback(), road(1)) == 551_334
 
 fn range_of(watt_hours: cars.WattHours, ahead: [Stretch], speed_kmh: Speed = 100) -> Int {
-  battery = Battery { capacity_wh: 60_000, reserve_percent: 10 }
-  range(hatchback(), battery, from_watt_hours(watt_hours), ahead, speed_kmh)
+  range(hatchback(), 10, from_watt_hours(watt_hours), ahead, speed_kmh)
 }
 
 test "the range ends at the reserve, and is longer at a lower speed" {

@@ -116,8 +116,7 @@ test "with no chargers, the range runs out on the stretch that can't be crossed"
 ) {
   route =
     pieces.map(((km, rise_m, speed_kmh, _)) => Stretch { meters: km * 1000, rise_m, speed_kmh })
-  battery = Battery { capacity_wh: 60_000, reserve_percent: 10 }
-  range = driving.range(hatchback(), battery, batteries.from_watt_hours(start_wh), route, 100)
+  range = driving.range(hatchback(), 10, batteries.from_watt_hours(start_wh), route, 100)
   match outcome(route, start_wh) {
     :plan(_) => expect range >= route.sum(stretch => stretch.meters)
     :impossible(Impossible { stretch, .. }) => {

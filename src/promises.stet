@@ -1,7 +1,9 @@
 // What each answer promises the driver. The code that answers is proved to keep these promises.
 import ./cars { Percent }
+import ./driving
 import ./journeys { Journey, charging_us, start_m }
 import ./plans { Impossible, Plan, Stop }
+import ./routes { Speed, Stretch }
 
 // The stretch that's named is ahead, and no charging gets the car across it. Filling up at every
 // charger crosses all those before it, and then falls short by the amount that's given.
@@ -67,4 +69,22 @@ pub spec fn has_true_energy(journey: Journey, plan: Plan) -> Bool {
   plan.arrive_percent == end / journey.at_percent(1)
     and plan.lowest_percent == journey.lowest(targets, journey.route.size) / journey.at_percent(1)
     and plan.used_wh == (journey.level + charged - end).ceil_div(3_600_000)
+}
+
+// Without charging, a car at the start of its route can drive this many meters and keep its reserve
+// all the way, and can't drive one more. Beyond the route, the road is level and has `speed_kmh`.
+pub spec fn is_true_range(journey: Journey, speed_kmh: Speed, meters: Int) -> Bool {
+  if journey.level < journey.reserve() { return meters == 0 }
+  any n in 0..=journey.route.size { runs_out_on(journey, speed_kmh, meters, n) }
+}
+
+pub spec fn runs_out_on(journey: Journey, speed_kmh: Speed, meters: Int, n: Int) -> Bool {
+  stretch = journey.route.get(n) else Stretch { meters: 1, speed_kmh }
+  per_meter = driving.drain_per_meter(journey.car, stretch)
+  level = journey.on_arriving([], n)
+  along = meters - start_m(journey.route, n)
+  (every earlier in 0..n { journey.crosses([], earlier) })
+    and 0 <= along
+    and (along < stretch.meters or n == journey.route.size)
+    and level - per_meter * (along + 1) < journey.reserve() <= level - per_meter * along
 }
