@@ -3,7 +3,7 @@
 // function with the code that it judges, `driving.drain_per_meter`.
 import ./cars { Band, Car, Kilowatts, Percent }
 import ./driving
-import ./routes { Stretch }
+import ./routes { Speed, Stretch }
 
 // A car that's `driven_m` along its route, with `level` millijoules in its battery.
 pub spec data Journey {
@@ -17,7 +17,16 @@ pub spec data Journey {
 
 // How far it is from the start of the route to the start of stretch n.
 pub spec fn start_m(route: [Stretch], n: Int) -> Int {
+  claim if 0 <= n <= route.size { result == route[..n].sum(stretch => stretch.meters) }
+
   if n <= 0 or n > route.size { 0 } else { start_m(route, n - 1) + route[n - 1].meters }
+}
+
+// The same road, with each speed that's over the limit brought down to it.
+pub spec fn at_most(route: [Stretch], limit: Speed) -> [Stretch] {
+  route.map(stretch => {
+    if stretch.speed_kmh > limit { Stretch { ..stretch, speed_kmh: limit } } else { stretch }
+  })
 }
 
 pub spec fn Journey.at_percent(self, percent: Int) -> Int { @car.capacity_wh * 36_000 * percent }

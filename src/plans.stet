@@ -68,6 +68,19 @@ pub type Planner {
 }
   claim @charging.is_for(@car)
 
+pub spec fn Planner.is_for(
+  self,
+  car: Car,
+  route: [Stretch],
+  reserve_percent: Percent,
+  stop_minutes: StopMinutes,
+) -> Bool {
+  @car == car
+    and @route == route
+    and @charging.battery.reserve_percent == reserve_percent
+    and @stop_minutes == stop_minutes
+}
+
 // The journey that a planner's outcome has to be true of.
 pub spec fn Planner.journey(self, driven_m: Int, level: Int) -> Journey {
   reserve_percent = @charging.battery.reserve_percent
@@ -133,14 +146,8 @@ pub fn Planner.outcome(self, driven_m: Size, level: Energy) -> Outcome {
   require @is_ready()
 
   // Whatever the search proposes, a plan is offered only once the model has driven it safely.
-  claim if result is :plan(plan) { promises.is_safe(@journey(driven_m, level), plan) }
-  claim if result is :plan(plan) { promises.has_true_stops(@journey(driven_m, level), plan) }
-  claim if result is :plan(plan) { promises.has_true_minutes(@journey(driven_m, level), plan) }
-  claim if result is :plan(plan) { promises.has_true_energy(@journey(driven_m, level), plan) }
+  claim promises.is_true_outcome(@journey(driven_m, level), result)
   claim if result is :plan(plan) { plan.lowest_percent >= @charging.battery.reserve_percent }
-  claim if result is :impossible(impossible) {
-    promises.is_true_impossible(@journey(driven_m, level), impossible)
-  }
 
   spec journey = @journey(driven_m, level)
   parts = parts_left(@route, driven_m)

@@ -2,8 +2,37 @@
 import ./cars { Percent }
 import ./driving
 import ./journeys { Journey, charging_us, start_m }
-import ./plans { Impossible, Plan, Stop }
+import ./plans { Comparison, Impossible, Outcome, Plan, Stop }
 import ./routes { Speed, Stretch }
+
+pub spec fn is_true_outcome(journey: Journey, outcome: Outcome) -> Bool {
+  match outcome {
+    :plan(plan) => is_true_plan(journey, plan)
+    :impossible(impossible) => is_true_impossible(journey, impossible)
+  }
+}
+
+pub spec fn is_true_plan(journey: Journey, plan: Plan) -> Bool {
+  is_safe(journey, plan)
+    and has_true_stops(journey, plan)
+    and has_true_minutes(journey, plan)
+    and has_true_energy(journey, plan)
+}
+
+// Both outcomes are for the same car, place and battery, and the differences are slower from usual.
+pub spec fn is_true_comparison(journey: Journey, max_speed_kmh: Speed, both: Comparison) -> Bool {
+  slowed = Journey { ..journey, route: journeys.at_most(journey.route, max_speed_kmh) }
+  is_true_outcome(journey, both.usual)
+    and is_true_outcome(slowed, both.slower)
+    and if both.usual is :plan(usual) and both.slower is :plan(slower) {
+      both.extra_minutes is some(extra)
+        and usual.minutes + extra == slower.minutes
+        and both.saved_wh is some(saved)
+        and usual.used_wh - saved == slower.used_wh
+    } else {
+      both.extra_minutes is none and both.saved_wh is none
+    }
+}
 
 // The stretch that's named is ahead, and no charging gets the car across it. Filling up at every
 // charger crosses all those before it, and then falls short by the amount that's given.

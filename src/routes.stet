@@ -1,6 +1,7 @@
 // A route, as a panel describes it.
 import json { Json }
 import ./cars
+import ./journeys
 
 pub const max_stretches = 10_000
 pub const max_chargers = 1_000
@@ -28,5 +29,7 @@ fn is_within_limits(route: [Stretch]) -> Bool {
 }
 
 pub fn slowed(route: Route, max_speed_kmh: Speed) -> Route {
+  claim result == journeys.at_most(route, max_speed_kmh)
+
   route.map(stretch => Stretch { ..stretch, speed_kmh: min(stretch.speed_kmh, max_speed_kmh) })
 }
