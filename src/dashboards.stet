@@ -25,6 +25,16 @@ pub type Dashboard {
   claim if @latest is some(reading) { @car is some(car) and reading.battery_wh <= car.capacity_wh }
   claim @calls.size <= max_open_calls
   claim every open in @calls { open.answered <= @reading_count }
+  claim (@latest is none) == (@reading_count == 0)
+  // Each call is about this car, on a route that it has reached, and has an id to itself.
+  claim every open in @calls {
+    @car == open.call.asked.car
+      and @latest is some(reading)
+      and open.call.asked.start_odometer_m <= reading.odometer_m
+  }
+  claim every j in 0..@calls.size {
+    every i in 0..j { @calls[i].call.id != @calls[j].call.id }
+  }
 
 pub fn Dashboard.new() -> Dashboard { Dashboard {} }
 
@@ -40,12 +50,40 @@ pub fn Dashboard.receive(edit self, line: [u8]) -> List<Reply>? {
 
 fn Dashboard.is_owed(self, open: OpenCall) -> Bool { open.answered < @reading_count }
 
+spec fn Dashboard.has_call(self, id: Id, asked: calls.Asked, answered: Int) -> Bool {
+  any open in @calls {
+    open.call.id == id and open.call.asked == asked and open.answered == answered
+  }
+}
+
 pub fn Dashboard.has_work(self) -> Bool { @calls.any(open => @is_owed(open)) }
 
 // Gives a turn to the next call that's owed an answer, and returns its reply if that's ready.
 pub fn Dashboard.work(edit self) -> Reply? {
   // A call holds no reading of its own, so its answer is for the latest, whenever that came.
   claim before Call.work(_, used) { old @latest == used }
+  claim @car == old @car and @latest == old @latest and @reading_count == old @reading_count
+
+  // A reply goes to a call that was owed one, and is true of its question and the latest reading.
+  claim if result is some(reply) {
+    reply.reading == @reading_count and @latest is some(reading) and any open in old @calls {
+      reply.id == open.call.id
+        and @is_owed(open)
+        and open.call.asked.is_answered_by(reply.answer.value, reading)
+        and reply.open == (open.call.asked.question.follow and reply.answer.value is not :arrived)
+    }
+  }
+
+  // No call is lost or changed, or counts as answered without a reply.
+  claim every open in old @calls {
+    if result is some(reply) and reply.id == open.call.id {
+      reply.open == @has_call(open.call.id, open.call.asked, @reading_count)
+    } else {
+      @has_call(open.call.id, open.call.asked, open.answered)
+    }
+  }
+
+  claim @calls.size == old @calls.size - if result?.open == false { 1 } else { 0 }
 
   next = try @calls.find_where(open => @is_owed(open))
   reading = @latest else panic("a call needs a reading to open")
@@ -151,6 +189,8 @@ fn Dashboard.range(self, question: RangeQuestion) -> Range {
 }
 
 fn Dashboard.open(edit self, id: Id, question: PlanQuestion, max_speed_kmh: Speed? = none) {
+  proved require not @is_open(id)
+
   car = @known_car()
   odometer_m = @latest_reading().odometer_m
   start_odometer_m = question.start_odometer_m else odometer_m
