@@ -1,10 +1,14 @@
 // What the server knows about one dashboard, and how it answers that dashboard's panels. Nothing
 // here waits: `receive` takes one line, and `work` does a small piece of one open call.
+part requests
+
 import format
 import ./batteries
 import ./calls { Call }
 import ./cars { Car }
 import ./driving
+import ./journeys { Journey }
+import ./promises
 import ./protocol {
   Answer, Command, Id, PlanQuestion, Range, RangeQuestion, Reading, Refusal, Reply,
 }
@@ -41,6 +45,14 @@ pub fn Dashboard.new() -> Dashboard { Dashboard {} }
 // Returns the replies that are due at once, or none if the line shows that the caller doesn't speak
 // this protocol.
 pub fn Dashboard.receive(edit self, line: [u8]) -> List<Reply>? {
+  claim match protocol.parse(line) {
+    :request(request) => {
+      result is some(replies) and @has_handled(old self, request.id, request.command.value, replies)
+    }
+    :bad_request(id, _) => result is some(replies) and @has_refused(old self, id, replies)
+    :bad_line => result is none and identical(self, old self)
+  }
+
   match protocol.parse(line) {
     :request(request) => @handle(request.id, request.command.value)
     :bad_request(id, message) => [@refuse(id, Refusal { code: :bad_request, message })]
@@ -119,6 +131,8 @@ fn Dashboard.handle(edit self, id: Id, command: Command) -> List<Reply> {
 fn Dashboard.run(edit self, id: Id, command: Command) -> List<Reply> {
   // A refused request changes nothing.
   claim if fails { identical(self, old self) }
+  claim succeeds == (old self).accepts(id, command)
+  claim if succeeds { @has_obeyed(old self, id, command, result) }
 
   if @is_open(id) {
     fail Refusal { code: :id_in_use, message: "an open call has this id" }
