@@ -1,4 +1,4 @@
-import ./routes { Stretch }
+import ./model
 import ./samples { hatchback, road }
 
 fn outcome(route: Route, battery_wh: cars.WattHours, driven_m: Int = 0) -> Outcome {
@@ -123,4 +123,32 @@ test "with no chargers, the range runs out on the stretch that can't be crossed"
       expect 0 <= range - route[..stretch].sum(each => each.meters) < route[stretch].meters
     }
   }
+}
+
+// Returns how many stops the plan has, or none if the trip is impossible.
+fn expect_quickest(scene: model.Scene) -> Int? {
+  var planner = Planner(scene.car, scene.route, scene.reserve_percent, scene.stop_minutes)
+  while not planner.is_ready() { planner.prepare() }
+  found = planner.outcome(scene.driven_m, batteries.from_watt_hours(scene.battery_wh))
+  least = scene.least_stop_us((_, _) => true)
+  expect (found is :impossible(_)) == (least is none)
+
+  :plan(plan) = found else return none
+  as_planned = scene.least_stop_us((stretch, percent) => {
+    percent == (plan.stops.first_where(stop => stop.stretch == stretch)?.leave_percent else 0)
+  })
+
+  expect as_planned == least
+  plan.stops.size
+}
+
+test "no stops are quicker than the plan's, whatever the battery and its curve" (seed: Int) {
+  _ = expect_quickest(model.any_scene(seed, 30))
+}
+
+test "no stops are quicker than the plan's on long routes" {
+  stops = List.filled_by(30, seed => expect_quickest(model.any_scene(seed, 200)))
+
+  // The comparison would show little if the trips were all impossible or easy.
+  expect stops.count(count => (count else 0) >= 5) >= 8 and stops.has(none)
 }

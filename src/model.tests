@@ -1,0 +1,134 @@
+// A plain model of the quickest stops, for any car and route. It works forward from the car, where
+// the search works back from the end, and of the planner's code it only uses the drain per meter.
+import random
+import ./cars { Band, Car, Percent }
+import ./driving
+import ./routes { Stretch }
+
+pub data Scene {
+  car: Car,
+  route: List<Stretch>,
+  reserve_percent: Percent,
+  stop_minutes: Int,
+  driven_m: Size,
+  battery_wh: Int,
+}
+
+fn Scene.one_percent(self) -> Int { @car.capacity_wh * 36_000 }
+
+// The microseconds that it takes to add energy, all within one percent.
+fn Scene.step_us(self, charger_kw: Int, percent: Int, energy: Int) -> Int {
+  band = @car.curve.first_where(band => band.up_to_percent > percent) else panic("no band")
+  energy.ceil_div(min(band.kw, charger_kw))
+}
+
+// Keeps the least time at stops for every level that the car could have, and returns the least that
+// finishes. `allowed(stretch, percent)` says whether it may charge to that, with 0 for not
+// stopping.
+pub fn Scene.least_stop_us(self, allowed: fn(Int, Int) -> Bool) -> Int? {
+  one = @one_percent()
+  var times = Map.of_pairs([(@battery_wh * 3_600_000, 0)]), position = 0
+  for n, stretch in @route {
+    is_ahead = position >= @driven_m
+    position += stretch.meters
+    if position <= @driven_m { continue }
+
+    var leaving =
+      times.filter_map((level, time) => if allowed(n, 0) { (level, time) } else { none })
+    if is_ahead and stretch.charger_kw is some(kw) {
+      // The soonest that the car can be plugged in with each percent.
+      var plugged = List<Int?>.filled(101, none)
+      for level, time in times {
+        percent = level / one
+        if percent == 100 { continue }
+        ready = time + @stop_minutes * 60_000_000 + @step_us(kw, percent, one - level % one)
+        plugged[percent + 1] = min(ready, plugged[percent + 1] else ready)
+      }
+
+      for percent in 1..=100 {
+        time = plugged[percent] else continue
+        if allowed(n, percent) { leaving.push((percent * one, time)) }
+        if percent == 100 { break }
+        ready = time + @step_us(kw, percent, one)
+        plugged[percent + 1] = min(ready, plugged[percent + 1] else ready)
+      }
+    }
+
+    drain = driving.drain_per_meter(@car, stretch) * min(stretch.meters, position - @driven_m)
+    times = Map()
+    for (level, time) in leaving {
+      if min(level, level - drain) < @reserve_percent * one { continue }
+      after = min(level - drain, 100 * one)
+      times[after] = min(time, times.get(after) else time)
+    }
+  }
+
+  times.values().min()
+}
+
+// A number from 1 to `limit`, which is as likely to have few digits as many.
+fn any_size(edit rng: random.Rng, limit: Int) -> Int {
+  F64(limit).pow(rng.float()).round().to_int_clamped(1, limit)
+}
+
+// Any capacity, and from one band to a hundred, which may rise or fall.
+fn any_car(edit rng: random.Rng) -> Car {
+  capacity_wh = any_size(edit rng, cars.max_capacity_wh)
+  widest = any_size(edit rng, 100)
+  var curve = List<Band>(), reached = 0
+  while reached < 100 {
+    reached = min(reached + rng.between(1, widest), 100)
+    curve.push(Band { up_to_percent: reached, kw: any_power(edit rng, capacity_wh) })
+  }
+
+  // The rest is in proportion, so that stretches of any share of the battery can be made.
+  Car {
+    capacity_wh,
+    mass_kg: rng.between(1, 1 + capacity_wh / 25),
+    drag_area_cm2: rng.below(1 + capacity_wh / 10),
+    rolling_n_per_t: rng.between(50, 200),
+    drive_percent: rng.between(50, 100),
+    regen_percent: rng.below(101),
+    accessories_w: rng.below(1 + capacity_wh / 50),
+    curve,
+  }
+}
+
+// It's mostly a power that fills the battery in minutes or hours, so that stopping again competes
+// with charging on.
+fn any_power(edit rng: random.Rng, capacity_wh: Int) -> Int {
+  if rng.below(10) == 0 { return any_size(edit rng, 5_000) }
+  rng.between(1, min(3 + capacity_wh / 300, 5_000))
+}
+
+// A trip that usually needs several stops. The car may be anywhere on it, or right at a charger.
+pub fn any_scene(seed: Int, max_stretches: Int) -> Scene {
+  var rng = random.new(seed)
+  car = any_car(edit rng)
+  reserve_percent = rng.below(if rng.below(10) == 0 { 101 } else { 25 })
+  longest_percent = rng.between(3, 35)
+  route = List.filled_by(rng.between(1, max_stretches), _ => {
+    speed_kmh = rng.between(20, 140)
+    per_meter = driving.drain_per_meter(car, Stretch { meters: 1, speed_kmh })
+    longest = (car.capacity_wh * 36_000 * longest_percent / per_meter).clamp(1, 1_000_000)
+    meters = rng.between(1, longest)
+    steepest = min(meters / 25, 10_000)
+    Stretch {
+      meters,
+      rise_m: if rng.below(2) == 0 { 0 } else { rng.between(-steepest, steepest) },
+      speed_kmh,
+      charger_kw: if rng.below(3) == 0 { none } else { any_power(edit rng, car.capacity_wh) },
+    }
+  })
+
+  at = rng.below(1 + (route.size - 1) / 2)
+  along = if rng.below(2) == 0 { 0 } else { rng.below(route[at].meters) }
+  Scene {
+    car,
+    route,
+    reserve_percent,
+    stop_minutes: any_size(edit rng, if rng.below(10) == 0 { 1_441 } else { 20 }) - 1,
+    driven_m: route[..at].sum(stretch => stretch.meters) + along,
+    battery_wh: rng.below(car.capacity_wh + 1),
+  }
+}
