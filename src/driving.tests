@@ -4,6 +4,8 @@ import ./samples { hatchback, road, textbook_drain }
 test "the drain is the textbook's, rounded up" (
   mass: cars.Mass,
   drag: cars.DragArea,
+  rolling: cars.Rolling,
+  accessories: cars.Watts,
   drive: cars.Efficiency,
   regen: cars.Percent,
   stretch: Stretch,
@@ -12,6 +14,8 @@ test "the drain is the textbook's, rounded up" (
     ..hatchback(),
     mass_kg: mass,
     drag_area_cm2: drag,
+    rolling_n_per_t: rolling,
+    accessories_w: accessories,
     drive_percent: drive,
     regen_percent: regen,
   }

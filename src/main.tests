@@ -1,7 +1,9 @@
 // These tests run the real main on a simulated network and clock.
 import tasks
 import server/scenarios { checkpoint, send_sigterm, wait, write_bytes }
-import ./samples { cancel, car_request, follow, motorway, outline, plan, range, reading, slower }
+import ./samples {
+  cancel, car_request, follow, motorway, outline, plan, range, reading, request, slower,
+}
 
 with scenarios
 
@@ -34,6 +36,48 @@ test "three panels share a connection, and one reading amends both open calls" {
     questions = slower("eco", motorway(300), 80) + plan("nav", motorway(300)) + range("gauge")
     expect outline(send("a", questions + reading("b", 20_000)))
       == ["gauge range 1", "b ok 2", "nav plan 2", "eco comparison 2"]
+  })
+}
+
+// The proofs stop at a reply's value, so this pins each kind of answer as the panels receive it.
+test "README.md's example gets the lines that it shows, and then falls short and arrives" {
+  with_server(() => {
+    route = `[{"meters":150000,"speed_kmh":120},`
+      + `{"name":"Valley","meters":30000,"rise_m":1500,"speed_kmh":70,"charger_kw":150},`
+      + `{"name":"Summit","meters":40000,"rise_m":-1500,"speed_kmh":70}]`
+    trip = "\"reserve_percent\":10,\"route\":{route}"
+    questions = request("nav", "plan", "{trip},\"follow\":true")
+      + request("eco", "slower", "{trip},\"max_speed_kmh\":90")
+      + request("gauge", "range", `"reserve_percent":10,"speed_kmh":120`)
+    expect send("a", car_request("car") + reading("battery", 42_000) + questions).lines() == [
+      `{"type":"ok","id":"car","open":false,"reading":0}`,
+      `{"type":"ok","id":"battery","open":false,"reading":1}`,
+      `{"type":"range","id":"gauge","open":false,"reading":1,"meters":186474}`,
+      `{"type":"plan","id":"nav","open":true,"reading":1,"minutes":143,`
+        + `"driving_minutes":135,"used_wh":38845,"lowest_percent":10,"arrive_percent":14,`
+        + `"stops":[{"stretch":1,"name":"Valley","in_meters":150000,"arrive_percent":21,`
+        + `"leave_percent":31,"minutes":8}]}`,
+      `{"type":"comparison","id":"eco","open":false,"reading":1,"extra_minutes":17,`
+        + `"saved_wh":8542,"usual":{"type":"plan","minutes":143,"driving_minutes":135,`
+        + `"used_wh":38845,"lowest_percent":10,"arrive_percent":14,"stops":[{"stretch":1,`
+        + `"name":"Valley","in_meters":150000,"arrive_percent":21,"leave_percent":31,`
+        + `"minutes":8}]},"slower":{"type":"plan","minutes":160,"driving_minutes":160,`
+        + `"used_wh":30303,"lowest_percent":15,"arrive_percent":19,"stops":[]}}`,
+    ]
+
+    expect send("a", reading("battery", 27_000, 50_000)).lines()[1]
+      == `{"type":"plan","id":"nav","open":true,"reading":2,"minutes":121,`
+        + `"driving_minutes":110,"used_wh":29192,"lowest_percent":10,"arrive_percent":14,`
+        + `"stops":[{"stretch":1,"name":"Valley","in_meters":100000,"arrive_percent":12,`
+        + `"leave_percent":31,"minutes":11}]}`
+
+    // The climb's last 20 km take 8,217 Wh by the textbook, and only 1,000 Wh are above the
+    // reserve.
+    expect send("a", reading("battery", 7_000, 160_000)).lines()[1]
+      == `{"type":"impossible","id":"nav","open":true,"reading":3,"stretch":1,"name":"Valley",`
+        + `"short_wh":7217}`
+    expect send("a", reading("battery", 7_000, 220_000)).lines()[1]
+      == `{"type":"arrived","id":"nav","open":false,"reading":4}`
   })
 }
 
