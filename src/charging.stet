@@ -1,22 +1,18 @@
 // How long charging takes. The power is the curve's or the charger's, whichever is less.
 import ./batteries { Battery, Energy }
-import ./cars { Car, Curve, Kilowatts, Percent }
+import ./cars { Curve, Kilowatts, Percent }
 import ./journeys
 
 // `powers[p]` is the most that the battery takes while it goes from p percent to the next.
-pub type Charging { pub readonly battery: Battery, powers: List<Kilowatts> }
-  where powers.size == 100
-
-pub spec fn Charging.has_curve(self, curve: Curve) -> Bool {
-  every percent in 0..100 { @powers[percent] == journeys.curve_kw(curve, percent) }
-}
-
-pub spec fn Charging.is_for(self, car: Car) -> Bool {
-  @battery.capacity_wh == car.capacity_wh and @has_curve(car.curve)
-}
+pub type Charging {
+  pub readonly battery: Battery,
+  pub readonly curve: ProofOnly<Curve>,
+  powers: List<Kilowatts>,
+} where powers.size == 100
+  claim every percent in 0..100 { @powers[percent] == journeys.curve_kw(@curve, percent) }
 
 pub fn Charging.new(battery: Battery, curve: Curve) -> Charging {
-  claim result.battery == battery and result.has_curve(curve)
+  claim result.battery == battery and result.curve == curve
 
   powers = List.filled_by(100, percent => {
     band = curve.first_where(band => percent < band.up_to_percent)
@@ -24,12 +20,19 @@ pub fn Charging.new(battery: Battery, curve: Curve) -> Charging {
     band.kw
   })
 
-  Charging { battery, powers }
+  Charging { battery, curve: proof_only(curve), powers }
+}
+
+pub spec fn Charging.time_us(self, charger_kw: Kilowatts, from: Int, to_percent: Int) -> Int {
+  journeys.charging_us(@battery.capacity_wh, @curve, charger_kw, from, to_percent)
 }
 
 // The time from `level` to the next whole percent above it.
 pub fn Charging.time_to_next_percent(self, charger_kw: Kilowatts, level: Energy) -> Duration {
   require level < @battery.capacity()
+
+  claim result.micros() == @time_us(charger_kw, level, @battery.percent_of(level) + 1)
+  claim 0s < result <= 20h
 
   percent = @battery.percent_of(level)
   missing = @battery.at_percent(percent + 1) - level
@@ -39,22 +42,11 @@ pub fn Charging.time_to_next_percent(self, charger_kw: Kilowatts, level: Energy)
 }
 
 pub fn Charging.time(self, charger_kw: Kilowatts, from: Energy, to_percent: Percent) -> Duration {
-  claim every car: Car {
-    if @is_for(car) {
-      result.micros() == journeys.charging_us(car, charger_kw, from, to_percent)
-    }
-  }
-
-  claim 0s <= result <= 2000h
+  claim result.micros() == @time_us(charger_kw, from, to_percent)
 
   var total = 0s
   for percent in @battery.percent_of(from)..to_percent {
-    invariant 0 <= total.micros() <= percent * 72_000_000_000
-    invariant every car: Car {
-      if @is_for(car) {
-        total.micros() == journeys.charging_us(car, charger_kw, from, percent)
-      }
-    }
+    invariant total.micros() == @time_us(charger_kw, from, percent) <= percent * 20h.micros()
 
     total += @time_to_next_percent(charger_kw, max(from, @battery.at_percent(percent)))
   }

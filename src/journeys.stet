@@ -1,7 +1,7 @@
 // The model that the claims about answers are written in. It speaks of what a panel sent: a route's
 // stretches, the meters driven and the battery's level. None of it is built, and it shares just one
 // function with the code that it judges, `driving.drain_per_meter`.
-import ./cars { Band, Car, Kilowatts, Percent }
+import ./cars { Band, Capacity, Car, Kilowatts, Percent }
 import ./driving
 import ./routes { Speed, Stretch }
 
@@ -66,12 +66,20 @@ pub spec fn curve_kw(curve: [Band], percent: Int) -> Int {
 
 // The microseconds that it takes to charge from a level to a percent. Each percent goes in at the
 // curve's power or the charger's, whichever is less, and a kilowatt is a millijoule a microsecond.
-pub spec fn charging_us(car: Car, charger_kw: Kilowatts, from: Int, to_percent: Int) -> Int {
-  one_percent = car.capacity_wh * 36_000
+pub spec fn charging_us(
+  capacity_wh: Capacity,
+  curve: [Band],
+  charger_kw: Kilowatts,
+  from: Int,
+  to_percent: Int,
+) -> Int {
+  claim result >= 0
+
+  one_percent = capacity_wh * 36_000
   missing = min(one_percent * to_percent - from, one_percent)
   if to_percent <= 0 or missing <= 0 { return 0 }
-  kw = min(charger_kw, curve_kw(car.curve, to_percent - 1))
-  charging_us(car, charger_kw, from, to_percent - 1) + missing.ceil_div(kw)
+  kw = min(charger_kw, curve_kw(curve, to_percent - 1))
+  charging_us(capacity_wh, curve, charger_kw, from, to_percent - 1) + missing.ceil_div(kw)
 }
 
 // In all that follows, `targets[n]` is the percent that the driver charges to before stretch n.

@@ -66,7 +66,7 @@ pub type Planner {
   stop_minutes: StopMinutes,
   search: Search,
 }
-  claim @charging.is_for(@car)
+  claim @charging.battery.capacity_wh == @car.capacity_wh and @charging.curve == @car.curve
 
 pub spec fn Planner.is_for(
   self,

@@ -75,6 +75,7 @@ pub spec fn has_true_stops(journey: Journey, plan: Plan) -> Bool {
 
 // The minutes are those of the route's speeds and the car's charging curve, each part rounded up.
 pub spec fn has_true_minutes(journey: Journey, plan: Plan) -> Bool {
+  car = journey.car
   plan.driving_minutes == journey.driving_us(journey.route.size).ceil_div(60_000_000)
     and plan.minutes == plan.driving_minutes + plan.stops.sum(stop => stop.minutes)
     and every stop in plan.stops {
@@ -82,7 +83,8 @@ pub spec fn has_true_minutes(journey: Journey, plan: Plan) -> Bool {
       journey.route.get(stop.stretch)?.charger_kw is some(kw)
         and stop.minutes
           == journey.stop_minutes
-            + charging_us(journey.car, kw, level, stop.leave_percent).ceil_div(60_000_000)
+            + charging_us(car.capacity_wh, car.curve, kw, level, stop.leave_percent)
+              .ceil_div(60_000_000)
     }
 }
 

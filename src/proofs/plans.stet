@@ -186,7 +186,9 @@ spec fn describes_stops(
       and offered[i].arrive_percent == stop.from / (car.capacity_wh * 36_000)
       and offered[i].leave_percent == stop.to_percent
       and offered[i].minutes
-        == stop_minutes + charging_us(car, kw, stop.from, stop.to_percent).ceil_div(60_000_000)
+        == stop_minutes
+          + charging_us(car.capacity_wh, car.curve, kw, stop.from, stop.to_percent)
+            .ceil_div(60_000_000)
   }
 }
 
