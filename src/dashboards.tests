@@ -361,3 +361,13 @@ test "cars and roads at the ends of their ranges get their answers" {
   var dashboard = Dashboard.new()
   dashboard.expect_answers(car, route, 0)
 }
+
+// Each stretch takes 1,538 kWh, so the stops come to 35 years, and `forever` is only 31.
+test "a trip is planned however long its charging takes" {
+  stretch = routes.Stretch { meters: 1_000_000, speed_kmh: 400, charger_kw: 1 }
+  var dashboard = Dashboard.new()
+  _ = dashboard.ask(car_request("c", Car { ..hatchback(), capacity_wh: 2_000_000 }))
+  _ = dashboard.ask(reading("b", 0))
+  _ = dashboard.ask(plan("p", List.filled(200, stretch)))
+  expect outline(dashboard.finish()) == ["p plan 1"]
+}

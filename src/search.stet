@@ -79,7 +79,7 @@ fn Search.best_way(self, ahead: [Leg], start: Energy) -> Way? {
         and level < battery.capacity()
         and rows[n][battery.percent_of(level) + 1] is some(plugged) {
       time = @stop_time + @charging.time_to_next_percent(charger_kw, level) + plugged.time
-      if time < (best?.time else forever) {
+      if best is not some(quickest) or time < quickest.time {
         best = Way { time, next: NextStop { leg: n, until: plugged.until } }
       }
     }
