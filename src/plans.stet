@@ -67,6 +67,8 @@ pub type Planner {
   search: Search,
 }
   claim @charging.battery.capacity_wh == @car.capacity_wh and @charging.curve == @car.curve
+  claim identical(@search.charging, @charging) and @search.stop_time == @stop_minutes * 1m
+  claim are_whole_legs(@car, @route, @search.legs)
 
 pub spec fn Planner.is_for(
   self,

@@ -3,9 +3,12 @@
 //
 // None of that depends on where the car is or how full its battery is. So a fresh reading never
 // sets a search back, and a finished search answers for any reading at once.
+part proofs/search
+
 import ./batteries { Energy }
-import ./cars { Percent }
+import ./cars { Kilowatts, Percent }
 import ./charging { Charging }
+import ./routes
 import ./trips { Leg }
 
 // The best that a car can do once it's plugged in: charge until `until`, and spend `time` in all at
@@ -17,14 +20,21 @@ data Plugged { time: Duration, until: Percent }
 type Row = List<Plugged?>
 
 pub type Search {
-  charging: Charging,
-  stop_time: Duration,  // what each stop costs besides charging
-  legs: List<Leg>,
+  pub readonly charging: Charging,
+  pub readonly stop_time: Duration,  // what each stop costs besides charging
+  pub readonly legs: List<Leg>,
   rows: List<Row>,  // one for each leg
   unsolved: Size,   // how many legs at the start have yet to get their rows
 }
+  claim 0s <= @stop_time <= 24h and @unsolved <= @legs.size <= routes.max_stretches
+  claim @rows.size == @legs.size
+  claim every n in @unsolved..@legs.size {
+    @rows.get(n) is some(row) and costs_of(@charging, @stop_time).is_row(@legs[n..], row)
+  }
 
 pub fn Search.new(take charging: Charging, stop_time: Duration, take legs: List<Leg>) -> Search {
+  proved require 0s <= stop_time <= 24h, legs.size <= routes.max_stretches
+
   unsolved = legs.size
   Search { charging, stop_time, legs, rows: List.filled(unsolved, []), unsolved }
 }
@@ -43,11 +53,20 @@ pub fn Search.advance(edit self) {
 }
 
 fn Search.solve(self, leg: Size) -> Row {
+  proved require leg < @legs.size, @has_rows_for(@legs[leg + 1..])
+  claim @costs().is_row(@legs[leg..], result)
+
   charger_kw = @legs[leg].charger_kw else panic("only a charger has a row")
   var row: Row = List.filled(101, none)
-  for percent in reverse 0..=100 {
+  for percent in reverse 0..101 {
+    invariant row.size == 101 and every lower in 0..percent { row[lower] is none }
+    invariant every done in percent..101 {
+      @costs().is_entry(@legs[leg..], charger_kw, done, row[done])
+    }
+
     level = @charging.battery.at_percent(percent)
     if percent < 100 and row[percent + 1] is some(fuller) {
+      proof charge_splits(@costs(), charger_kw, level, percent + 1, fuller.until)
       time = @charging.time_to_next_percent(charger_kw, level) + fuller.time
       row[percent] = Plugged { ..fuller, time }
     }
@@ -71,13 +90,24 @@ data Way { time: Duration, next: NextStop? }
 // Returns the quickest way to finish, for a car that comes to the last legs of the route, `ahead`,
 // with `start` in its battery.
 fn Search.best_way(self, ahead: [Leg], start: Energy) -> Way? {
+  proved require @has_rows_for(ahead)
+  claim @costs().least(ahead, start) == result?.time.micros()
+  claim if result is some(way) { @costs().is_way(ahead, start, way) }
+
   battery = @charging.battery
   rows = @rows.last_items(ahead.size)
   var level = start, best: Way? = none
   for n, leg in ahead {
+    invariant @costs().coast(ahead, start, n) == level
+    invariant @costs().least(ahead, start)
+      == lesser(best?.time.micros(), @costs().least(ahead[n..], level))
+    invariant if best is some(way) { @costs().is_way(ahead, start, way) }
+
+    proof stops_or_passes(@costs(), ahead, n, level, rows[n])
     if leg.charger_kw is some(charger_kw)
         and level < battery.capacity()
         and rows[n][battery.percent_of(level) + 1] is some(plugged) {
+      proof charge_splits(@costs(), charger_kw, level, battery.percent_of(level) + 1, plugged.until)
       time = @stop_time + @charging.time_to_next_percent(charger_kw, level) + plugged.time
       if best is not some(quickest) or time < quickest.time {
         best = Way { time, next: NextStop { leg: n, until: plugged.until } }
@@ -90,12 +120,21 @@ fn Search.best_way(self, ahead: [Leg], start: Energy) -> Way? {
   Way { time: 0s, next: none }
 }
 
+// Whether these are the route's last legs. The first may be partly driven, with its charger passed.
+pub spec fn Search.covers(self, ahead: [Leg]) -> Bool {
+  ahead.size <= @legs.size and every n, leg in ahead {
+    leg == @legs[@legs.size - ahead.size + n] or (n == 0 and leg.charger_kw is none)
+  }
+}
+
 // Returns the percent to charge to before each leg of `ahead`, with 0 for no stop, or none if
 // there's no way to finish. `ahead` is the end of the route, and its first leg may be partly
 // driven.
 pub fn Search.targets(self, ahead: [Leg], start: Energy) -> List<Percent>? {
   require @is_done(), ahead.size <= @legs.size
+  proved require @covers(ahead)
 
+  proof rows_serve(self, ahead)
   battery = @charging.battery
   var targets = List<Percent>.filled(ahead.size, 0), passed = 0, level = start
   while (try @best_way(ahead[passed..], level)).next is some(stop) {

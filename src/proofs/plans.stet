@@ -286,3 +286,10 @@ proof fn has_the_checked_energy(
     ) == itinerary.stops[..count].sum(stop => trip.battery.at_percent(stop.to_percent) - stop.from)
   }
 }
+
+spec fn are_whole_legs(car: Car, route: [Stretch], legs: [Leg]) -> Bool {
+  legs.size == route.size and every n, stretch in route {
+    legs[n].drain == driving.drain_per_meter(car, stretch) * stretch.meters
+      and legs[n].charger_kw == stretch.charger_kw
+  }
+}

@@ -1,0 +1,156 @@
+// What the search works out, as a slow recursion. Times are in microseconds, and none means that
+// the trip can't be finished.
+part of search
+
+spec data Costs { charging: Charging, stop_us: Size }
+
+spec fn costs_of(charging: Charging, stop_time: Duration) -> Costs {
+  Costs { charging, stop_us: max(stop_time.micros(), 0) }
+}
+
+spec fn Search.costs(self) -> Costs { costs_of(@charging, @stop_time) }
+
+spec fn lesser(a: Int?, b: Int?) -> Int? {
+  if a is some(x) and b is some(y) { min(x, y) } else { a else b }
+}
+
+spec fn plus(time: Int, rest: Int?) -> Int? {
+  if rest is some(more) { time + more } else { none }
+}
+
+spec fn Costs.cross(self, leg: Leg, level: Int) -> Int? {
+  battery = @charging.battery
+  if min(level, level - leg.drain) < battery.reserve() { return none }
+  min(level - leg.drain, battery.capacity())
+}
+
+spec fn Costs.at_percent(self, percent: Int) -> Int {
+  @charging.battery.capacity_wh * 36_000 * percent
+}
+
+// The least time at stops, for a car that comes to the first of these legs.
+spec fn Costs.least(self, legs: [Leg], level: Int) -> Int? {
+  decreases (legs.size, 102)
+
+  leg = legs.first() else return 0
+  passing = @least_leaving(legs, level)
+  kw = leg.charger_kw else return passing
+  if not (0 <= level < @at_percent(100)) { return passing }
+  next = level / @at_percent(1) + 1
+  lesser(
+    passing,
+    plus(@stop_us + @charging.time_us(kw, level, next), @least_plugged(legs, kw, next)),
+  )
+}
+
+// The same, for one that's already plugged in there.
+spec fn Costs.least_plugged(self, legs: [Leg], kw: Kilowatts, percent: Int) -> Int? {
+  decreases (legs.size, max(101 - max(percent, 0), 1))
+
+  leaving = @least_leaving(legs, @at_percent(percent))
+  if not (0 <= percent < 100) { return leaving }
+  step = @charging.time_us(kw, @at_percent(percent), percent + 1)
+  lesser(leaving, plus(step, @least_plugged(legs, kw, percent + 1)))
+}
+
+// The same, for one that sets off along the first leg with this level.
+spec fn Costs.least_leaving(self, legs: [Leg], level: Int) -> Int? {
+  decreases (legs.size, 0)
+
+  leg = try legs.first()
+  after = try @cross(leg, level)
+  @least(legs[1..], after)
+}
+
+// No time comes near a Duration's limit: a stop takes at most a day, and a percent 20 hours.
+spec fn longest_us(legs: Int, percents: Int) -> Int {
+  legs * 2_024 * 3_600_000_000 + percents * 72_000_000_000
+}
+
+spec fn Costs.is_entry(self, legs: [Leg], kw: Kilowatts, percent: Int, entry: Plugged?) -> Bool {
+  plugged = entry else return @least_plugged(legs, kw, percent) is none
+  @least_plugged(legs, kw, percent) == plugged.time.micros()
+    and 0 <= plugged.time.micros() <= longest_us(legs.size - 1, 100 - percent)
+    and plugged.until >= percent
+    and plus(
+      @charging.time_us(kw, @at_percent(percent), plugged.until),
+      @least_leaving(legs, @at_percent(plugged.until)),
+    ) == plugged.time.micros()
+}
+
+// Whether this is the row for the first of these legs.
+spec fn Costs.is_row(self, legs: [Leg], row: [Plugged?]) -> Bool {
+  kw = legs.first()?.charger_kw else return true
+  row.size == 101 and every percent in 0..=100 { @is_entry(legs, kw, percent, row[percent]) }
+}
+
+spec fn Search.has_rows_for(self, ahead: [Leg]) -> Bool {
+  ahead.size <= @rows.size and every n in 0..ahead.size {
+    @costs().is_row(ahead[n..], @rows[@rows.size - ahead.size + n])
+  }
+}
+
+// The level after the first `count` legs, with no stop.
+spec fn Costs.coast(self, legs: [Leg], level: Int, count: Int) -> Int? {
+  leg = legs.get(count - 1) else return level
+  reached = try @coast(legs, level, count - 1)
+  @cross(leg, reached)
+}
+
+// Whether going this way takes the time that it says.
+spec fn Costs.is_way(self, legs: [Leg], start: Int, way: Way) -> Bool {
+  stop = way.next else return way.time == 0s and @coast(legs, start, legs.size) is not none
+  kw = legs.get(stop.leg)?.charger_kw else return false
+  level = @coast(legs, start, stop.leg) else return false
+  level < @at_percent(stop.until)
+    and 0 <= way.time.micros() <= longest_us(legs.size, 0)
+    and plus(
+      @stop_us + @charging.time_us(kw, level, stop.until),
+      @least_leaving(legs[stop.leg..], @at_percent(stop.until)),
+    ) == way.time.micros()
+}
+
+// A charge takes as long as its first percent and then the rest.
+proof fn charge_splits(costs: Costs, kw: Kilowatts, level: Int, next: Int, until: Int) {
+  require 0 <= level < costs.at_percent(next), next <= until
+  claim costs.charging.time_us(kw, level, until)
+    == costs.charging.time_us(kw, level, next)
+      + costs.charging.time_us(kw, costs.at_percent(next), until)
+
+  if until > next { charge_splits(costs, kw, level, next, until - 1) }
+}
+
+// At each leg, the car either stops as the row says, or drives on.
+proof fn stops_or_passes(costs: Costs, legs: [Leg], n: Int, level: Energy, row: [Plugged?]) {
+  spec next = level / costs.at_percent(1) + 1
+
+  require 0 <= n < legs.size, costs.is_row(legs[n..], row)
+
+  claim costs.least_leaving(legs[n..], level)
+    == if costs.cross(legs[n], level) is some(after) {
+      costs.least(legs[n + 1..], after)
+    } else {
+      none
+    }
+
+  claim if legs[n].charger_kw is some(kw)
+      and level < costs.at_percent(100)
+      and row[next] is some(plugged) {
+    costs.least(legs[n..], level) == lesser(
+      costs.least_leaving(legs[n..], level),
+      costs.stop_us + costs.charging.time_us(kw, level, next) + plugged.time.micros(),
+    )
+  } else {
+    costs.least(legs[n..], level) == costs.least_leaving(legs[n..], level)
+  }
+}
+
+proof fn rows_serve(search: Search, ahead: [Leg]) {
+  require search.is_done(), search.covers(ahead)
+  claim search.has_rows_for(ahead)
+
+  spec passed = search.legs.size - ahead.size
+  prove every n in 0..ahead.size {
+    ahead[n].charger_kw is none or ahead[n..] == search.legs[passed + n..]
+  }
+}
