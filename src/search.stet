@@ -92,7 +92,7 @@ data Way { time: Duration, next: NextStop? }
 fn Search.best_way(self, ahead: [Leg], start: Energy) -> Way? {
   proved require @has_rows_for(ahead)
   claim @costs().least(ahead, start) == result?.time.micros()
-  claim if result is some(way) { @costs().is_way(ahead, start, way) }
+  claim if result is some(way) { @costs().is_way(ahead, start, way.time.micros(), way.next) }
 
   battery = @charging.battery
   rows = @rows.last_items(ahead.size)
@@ -101,7 +101,7 @@ fn Search.best_way(self, ahead: [Leg], start: Energy) -> Way? {
     invariant @costs().coast(ahead, start, n) == level
     invariant @costs().least(ahead, start)
       == lesser(best?.time.micros(), @costs().least(ahead[n..], level))
-    invariant if best is some(way) { @costs().is_way(ahead, start, way) }
+    invariant if best is some(way) { @costs().is_way(ahead, start, way.time.micros(), way.next) }
 
     proof stops_or_passes(@costs(), ahead, n, level, rows[n])
     if leg.charger_kw is some(charger_kw)
@@ -127,6 +127,23 @@ pub spec fn Search.covers(self, ahead: [Leg]) -> Bool {
   }
 }
 
+// The microseconds spent at stops from leg n on, by a car that comes to it with `level` and charges
+// to these targets. It's none if the car would go below its reserve.
+pub spec fn Search.stopped_us(self, ahead: [Leg], targets: [Percent], n: Int, level: Int) -> Int? {
+  decreases max(ahead.size - n, 0)
+
+  leg = ahead.get(n) else return 0
+  target = targets.get(n) else 0
+  after = try @costs().cross(
+    leg,
+    if leg.charger_kw is none { level } else { max(level, @costs().at_percent(target)) },
+  )
+  rest = try @stopped_us(ahead, targets, n + 1, after)
+  kw = leg.charger_kw else return rest
+  if @costs().at_percent(target) <= level { return rest }
+  @stop_time.micros() + @charging.time_us(kw, level, target) + rest
+}
+
 // Returns the percent to charge to before each leg of `ahead`, with 0 for no stop, or none if
 // there's no way to finish. `ahead` is the end of the route, and its first leg may be partly
 // driven.
@@ -134,10 +151,25 @@ pub fn Search.targets(self, ahead: [Leg], start: Energy) -> List<Percent>? {
   require @is_done(), ahead.size <= @legs.size
   proved require @covers(ahead)
 
+  // They're safe. If any others are, then some are found, and they take no longer.
+  claim if result is some(found) {
+    found.size == ahead.size and @stopped_us(ahead, found, 0, start) is not none
+  }
+
+  claim every other: [Percent] {
+    if @stopped_us(ahead, other, 0, start) is some(time) {
+      result is some(found) and @stopped_us(ahead, found, 0, start) is some(least) and least <= time
+    }
+  }
+
   proof rows_serve(self, ahead)
+  proof least_is_least(self, ahead, start)
   battery = @charging.battery
   var targets = List<Percent>.filled(ahead.size, 0), passed = 0, level = start
   while (try @best_way(ahead[passed..], level)).next is some(stop) {
+    invariant is_on_course(self, ahead, targets, start, passed, level)
+
+    proof stays_on_course(self, ahead, targets, start, passed, level, stop)
     leg = passed + stop.leg
     targets[leg] = stop.until
     level = battery.cross(battery.at_percent(stop.until), ahead[leg].drain)
@@ -145,5 +177,6 @@ pub fn Search.targets(self, ahead: [Leg], start: Energy) -> List<Percent>? {
     passed = leg + 1
   }
 
+  proof coasts(self, ahead, targets, passed, level, ahead.size - passed)
   targets
 }

@@ -98,16 +98,16 @@ spec fn Costs.coast(self, legs: [Leg], level: Int, count: Int) -> Int? {
 }
 
 // Whether going this way takes the time that it says.
-spec fn Costs.is_way(self, legs: [Leg], start: Int, way: Way) -> Bool {
-  stop = way.next else return way.time == 0s and @coast(legs, start, legs.size) is not none
+spec fn Costs.is_way(self, legs: [Leg], start: Int, time: Int, next: NextStop?) -> Bool {
+  stop = next else return time == 0 and @coast(legs, start, legs.size) is not none
   kw = legs.get(stop.leg)?.charger_kw else return false
   level = @coast(legs, start, stop.leg) else return false
   level < @at_percent(stop.until)
-    and 0 <= way.time.micros() <= longest_us(legs.size, 0)
+    and 0 <= time <= longest_us(legs.size, 0)
     and plus(
       @stop_us + @charging.time_us(kw, level, stop.until),
       @least_leaving(legs[stop.leg..], @at_percent(stop.until)),
-    ) == way.time.micros()
+    ) == time
 }
 
 // A charge takes as long as its first percent and then the rest.
@@ -152,5 +152,141 @@ proof fn rows_serve(search: Search, ahead: [Leg]) {
   spec passed = search.legs.size - ahead.size
   prove every n in 0..ahead.size {
     ahead[n].charger_kw is none or ahead[n..] == search.legs[passed + n..]
+  }
+}
+
+spec fn is_at_most(a: Int?, b: Int?) -> Bool { b is not some(y) or (a is some(x) and x <= y) }
+
+proof fn no_charge_is_quicker(
+  costs: Costs,
+  legs: [Leg],
+  kw: Kilowatts,
+  percent: Int,
+  until: Percent,
+) {
+  decreases until - percent
+  require 0 <= percent <= until
+  claim is_at_most(
+    costs.least_plugged(legs, kw, percent),
+    plus(
+      costs.charging.time_us(kw, costs.at_percent(percent), until),
+      costs.least_leaving(legs, costs.at_percent(until)),
+    ),
+  )
+
+  if percent < until {
+    no_charge_is_quicker(costs, legs, kw, percent + 1, until)
+    charge_splits(costs, kw, costs.at_percent(percent), percent + 1, until)
+  }
+}
+
+proof fn none_is_quicker(search: Search, legs: [Leg], targets: [Percent], n: Int, level: Int) {
+  spec costs = search.costs()
+
+  decreases legs.size - n
+  require 0 <= n <= legs.size, level >= 0
+
+  claim is_at_most(costs.least(legs[n..], level), search.stopped_us(legs, targets, n, level))
+
+  if n < legs.size {
+    spec target = targets.get(n) else 0
+    prove legs[n..][1..] == legs[n + 1..]
+    if legs[n].charger_kw is some(kw) and level < costs.at_percent(target) {
+      spec next = level / costs.at_percent(1) + 1
+      charge_splits(costs, kw, level, next, target)
+      no_charge_is_quicker(costs, legs[n..], kw, next, target)
+      if costs.cross(legs[n], costs.at_percent(target)) is some(after) {
+        none_is_quicker(search, legs, targets, n + 1, after)
+      }
+    } else if costs.cross(legs[n], level) is some(after) {
+      none_is_quicker(search, legs, targets, n + 1, after)
+    }
+  }
+}
+
+proof fn least_is_least(search: Search, legs: [Leg], start: Energy) {
+  claim every targets: [Percent] {
+    is_at_most(search.costs().least(legs, start), search.stopped_us(legs, targets, 0, start))
+  } by {
+    none_is_quicker(search, legs, targets, 0, start)
+  }
+}
+
+// Any targets that begin as these do bring the car to leg `passed` with this level, and lose no
+// time on the way.
+spec fn is_on_course(
+  search: Search,
+  legs: [Leg],
+  targets: [Percent],
+  start: Int,
+  passed: Int,
+  level: Int,
+) -> Bool {
+  if not (0 <= passed <= legs.size == targets.size) { return false }
+  in_all = search.costs().least(legs, start)
+  to_come = search.costs().least(legs[passed..], level)
+  spent = (in_all else 0) - (to_come else 0)
+  (in_all is none) == (to_come is none)
+    and (every n in passed..legs.size { targets[n] == 0 })
+    and every whole: [Percent] {
+      if every n in 0..passed { whole.get(n) == targets.get(n) } {
+        search.stopped_us(legs, whole, 0, start)
+          == plus(spent, search.stopped_us(legs, whole, passed, level))
+      }
+    }
+}
+
+// Legs with no stop take no time.
+proof fn coasts(
+  search: Search,
+  legs: [Leg],
+  targets: [Percent],
+  from: Int,
+  level: Energy,
+  count: Int,
+) {
+  require 0 <= from <= from + count <= legs.size
+  require every n in from..from + count { targets.get(n) == 0 }
+  claim if search.costs().coast(legs[from..], level, count) is some(reached) {
+    reached >= 0
+      and search.stopped_us(legs, targets, from, level)
+        == search.stopped_us(legs, targets, from + count, reached)
+  }
+
+  if count > 0 { coasts(search, legs, targets, from, level, count - 1) }
+}
+
+proof fn stays_on_course(
+  search: Search,
+  legs: [Leg],
+  targets: [Percent],
+  start: Int,
+  passed: Int,
+  level: Energy,
+  stop: NextStop,
+) {
+  spec costs = search.costs()
+  spec leg = passed + stop.leg
+  spec longer = targets.with_item_at(leg, stop.until)
+
+  require is_on_course(search, legs, targets, start, passed, level)
+  require costs.least(legs[passed..], level) is some(time)
+    and costs.is_way(legs[passed..], level, time, stop)
+
+  claim costs.cross(legs[leg], costs.at_percent(stop.until)) is some(after)
+    and is_on_course(search, legs, longer, start, leg + 1, after)
+
+  prove legs[passed..][stop.leg..][1..] == legs[leg + 1..]
+  spec reached = costs.cross(legs[leg], costs.at_percent(stop.until)) else 0
+  spec spent = (costs.least(legs, start) else 0) - (costs.least(legs[leg + 1..], reached) else 0)
+  prove every whole: [Percent] {
+    if every n in 0..leg + 1 { whole.get(n) == longer.get(n) } {
+      search.stopped_us(legs, whole, 0, start)
+        == plus(spent, search.stopped_us(legs, whole, leg + 1, reached))
+    }
+  } by {
+    prove every n in 0..passed { whole.get(n) == targets.get(n) }
+    prove whole.get(leg) == stop.until
+    coasts(search, legs, whole, passed, level, stop.leg)
   }
 }
