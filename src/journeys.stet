@@ -103,6 +103,25 @@ pub spec fn Journey.crosses(self, targets: [Percent], n: Int) -> Bool {
   @meters_left(n) == 0 or min(@on_leaving(targets, n), @on_arriving(targets, n + 1)) >= @reserve()
 }
 
+pub spec fn Journey.finishes(self, targets: [Percent]) -> Bool {
+  every n in 0..@route.size { @crosses(targets, n) }
+}
+
+// The microseconds that are spent at stops, from stretch n on.
+pub spec fn Journey.stopped_us(self, targets: [Percent], n: Int) -> Int {
+  decreases max(@route.size - n, 0)
+
+  stretch = @route.get(n) else return 0
+  later = @stopped_us(targets, n + 1)
+  kw = stretch.charger_kw else return later
+  level = @on_arriving(targets, n)
+  if @on_leaving(targets, n) == level { return later }
+  to_percent = @on_leaving(targets, n) / @at_percent(1)
+  @stop_minutes * 60_000_000
+    + charging_us(@car.capacity_wh, @car.curve, kw, level, to_percent)
+    + later
+}
+
 // The lowest level while driving what's left of the first `count` stretches.
 pub spec fn Journey.lowest(self, targets: [Percent], count: Int) -> Int {
   if count <= 0 { return @capacity() }

@@ -151,6 +151,9 @@ pub fn Planner.outcome(self, driven_m: Size, level: Energy) -> Outcome {
   claim promises.is_true_outcome(@journey(driven_m, level), result)
   claim if result is :plan(plan) { plan.lowest_percent >= @charging.battery.reserve_percent }
 
+  // Neither panic below is reached.
+  claim not (Search.targets returned none or Trip.drive returned none)
+
   spec journey = @journey(driven_m, level)
   parts = parts_left(@route, driven_m)
   trip = Trip { battery: @charging.battery, start: level, legs: legs_of(@car, @route, parts) }
@@ -163,10 +166,13 @@ pub fn Planner.outcome(self, driven_m: Size, level: Energy) -> Outcome {
     return :impossible(impossible)
   }
 
+  proof safety_agrees(@search, trip, trips.filling_up(trip), 0)
   targets = @search.targets(trip.legs, level) else panic("the search missed a possible trip")
+  proof safety_agrees(@search, trip, targets, 0)
   itinerary = trip.drive(targets) else panic("the search's stops go below the reserve")
   plan = @describe(parts, trip, itinerary)
   proof is_the_checked_plan(journey, parts, trip, targets, itinerary.stops, plan)
+  proof is_the_quickest_plan(journey, trip, @search, targets, itinerary.stops, plan)
   proof has_the_checked_energy(journey, trip, targets, itinerary, plan)
   :plan(plan)
 }

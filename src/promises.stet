@@ -14,6 +14,7 @@ pub spec fn is_true_outcome(journey: Journey, outcome: Outcome) -> Bool {
 
 pub spec fn is_true_plan(journey: Journey, plan: Plan) -> Bool {
   is_safe(journey, plan)
+    and is_quickest(journey, plan)
     and has_true_stops(journey, plan)
     and has_true_minutes(journey, plan)
     and has_true_energy(journey, plan)
@@ -56,7 +57,15 @@ pub spec fn targets_of(journey: Journey, stops: [Stop]) -> [Percent] {
 
 // A driver who makes just the plan's stops never goes below the reserve.
 pub spec fn is_safe(journey: Journey, plan: Plan) -> Bool {
-  every n in 0..journey.route.size { journey.crosses(targets_of(journey, plan.stops), n) }
+  journey.finishes(targets_of(journey, plan.stops))
+}
+
+// No other safe way to charge to whole percents is quicker. The driving is the same for them all.
+pub spec fn is_quickest(journey: Journey, plan: Plan) -> Bool {
+  time = journey.stopped_us(targets_of(journey, plan.stops), 0)
+  every other: [Percent] {
+    not journey.finishes(other) or time <= journey.stopped_us(other, 0)
+  }
 }
 
 // The stops are in order. Each is at a charger that the car hasn't passed, is where it's said to

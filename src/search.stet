@@ -144,6 +144,12 @@ pub spec fn Search.stopped_us(self, ahead: [Leg], targets: [Percent], n: Int, le
   @stop_time.micros() + @charging.time_us(kw, level, target) + rest
 }
 
+// Whether these targets are safe, and no other safe ones take less time.
+pub spec fn Search.are_quickest(self, ahead: [Leg], targets: [Percent], start: Int) -> Bool {
+  time = @stopped_us(ahead, targets, 0, start) else return false
+  every other: [Percent] { time <= (@stopped_us(ahead, other, 0, start) else time) }
+}
+
 // Returns the percent to charge to before each leg of `ahead`, with 0 for no stop, or none if
 // there's no way to finish. `ahead` is the end of the route, and its first leg may be partly
 // driven.
@@ -151,15 +157,10 @@ pub fn Search.targets(self, ahead: [Leg], start: Energy) -> List<Percent>? {
   require @is_done(), ahead.size <= @legs.size
   proved require @covers(ahead)
 
-  // They're safe. If any others are, then some are found, and they take no longer.
   claim if result is some(found) {
-    found.size == ahead.size and @stopped_us(ahead, found, 0, start) is not none
-  }
-
-  claim every other: [Percent] {
-    if @stopped_us(ahead, other, 0, start) is some(time) {
-      result is some(found) and @stopped_us(ahead, found, 0, start) is some(least) and least <= time
-    }
+    found.size == ahead.size and @are_quickest(ahead, found, start)
+  } else {
+    every targets: [Percent] { @stopped_us(ahead, targets, 0, start) is none }
   }
 
   proof rows_serve(self, ahead)

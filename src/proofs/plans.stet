@@ -26,6 +26,7 @@ spec fn is_trip_of(journey: Journey, trip: Trip) -> Bool {
       journey.meters_left(passed + i) > 0
         and leg.drain == journey.drain(passed + i, journey.meters_left(passed + i))
         and (leg.charger_kw is not none) == journey.can_charge(passed + i)
+        and (leg.charger_kw is none or leg.charger_kw == journey.route[passed + i].charger_kw)
     }
 }
 
@@ -291,5 +292,107 @@ spec fn are_whole_legs(car: Car, route: [Stretch], legs: [Leg]) -> Bool {
   legs.size == route.size and every n, stretch in route {
     legs[n].drain == driving.drain_per_meter(car, stretch) * stretch.meters
       and legs[n].charger_kw == stretch.charger_kw
+  }
+}
+
+spec fn is_search_of(journey: Journey, trip: Trip, search: Search) -> Bool {
+  search.charging.battery == trip.battery
+    and search.charging.curve == journey.car.curve
+    and search.stop_time.micros() == journey.stop_minutes * 60_000_000
+}
+
+// The search takes for safe just what the check does.
+proof fn safety_agrees(search: Search, trip: Trip, by_leg: [Percent], leg: Int) {
+  decreases trip.legs.size - leg
+  require search.charging.battery == trip.battery, 0 <= leg <= trip.legs.size
+  claim (search.stopped_us(trip.legs, by_leg, leg, trips.on_arriving(trip, by_leg, leg))
+      is not none)
+    == every n in leg..trip.legs.size { trips.crosses(trip, by_leg, n) }
+
+  if leg < trip.legs.size { safety_agrees(search, trip, by_leg, leg + 1) }
+}
+
+proof fn stop_times_agree(
+  journey: Journey,
+  by_stretch: [Percent],
+  trip: Trip,
+  by_leg: [Percent],
+  search: Search,
+  n: Int,
+) {
+  spec leg = max(n - (journey.route.size - trip.legs.size), 0)
+
+  decreases journey.route.size - n
+  require is_trip_of(journey, trip),
+    is_search_of(journey, trip, search),
+    0 <= n <= journey.route.size
+  require every m in 0..=journey.route.size {
+    have_same_levels(journey, by_stretch, trip, by_leg, m)
+  }
+
+  claim if search.stopped_us(trip.legs, by_leg, leg, trips.on_arriving(trip, by_leg, leg))
+      is some(time) {
+    time == journey.stopped_us(by_stretch, n)
+  }
+
+  if n < journey.route.size {
+    stop_times_agree(journey, by_stretch, trip, by_leg, search, n + 1)
+    prove have_same_levels(journey, by_stretch, trip, by_leg, n)
+  }
+}
+
+// Any way that the driver could finish is one that the search weighed.
+proof fn was_weighed(journey: Journey, by_stretch: [Percent], trip: Trip, search: Search) {
+  spec passed = journey.route.size - trip.legs.size
+  spec by_leg = by_stretch[min(max(passed, 0), by_stretch.size)..]
+
+  require is_trip_of(journey, trip), is_search_of(journey, trip, search)
+
+  claim if journey.finishes(by_stretch) {
+    search.stopped_us(trip.legs, by_leg, 0, trip.start) == journey.stopped_us(by_stretch, 0)
+  }
+
+  prove every n in 0..=journey.route.size {
+    have_same_levels(journey, by_stretch, trip, by_leg, n)
+  } by {
+    levels_agree(journey, by_stretch, trip, by_leg, n)
+  }
+
+  if journey.finishes(by_stretch) {
+    prove every leg in 0..trip.legs.size { trips.crosses(trip, by_leg, leg) } by {
+      crossings_agree(journey, by_stretch, trip, by_leg, passed + leg)
+    }
+  }
+
+  safety_agrees(search, trip, by_leg, 0)
+  stop_times_agree(journey, by_stretch, trip, by_leg, search, 0)
+}
+
+proof fn is_the_quickest_plan(
+  journey: Journey,
+  trip: Trip,
+  search: Search,
+  by_leg: [Percent],
+  checked: [trips.Stop],
+  plan: Plan,
+) {
+  require is_trip_of(journey, trip), is_search_of(journey, trip, search)
+  require trips.lists_stops(trip, by_leg, checked, trip.legs.size)
+  require are_same_stops(journey.route.size - trip.legs.size, checked, plan.stops)
+  require search.are_quickest(trip.legs, by_leg, trip.start)
+  claim promises.is_quickest(journey, plan)
+
+  spec by_stretch = promises.targets_of(journey, plan.stops)
+  prove every n in 0..=journey.route.size {
+    have_same_levels(journey, by_stretch, trip, by_leg, n)
+  } by {
+    offered_as_checked(journey, trip, by_leg, checked, plan.stops, n)
+  }
+
+  stop_times_agree(journey, by_stretch, trip, by_leg, search, 0)
+  prove every other: [Percent] {
+    not journey.finishes(other) or journey.stopped_us(by_stretch, 0) <= journey.stopped_us(other, 0)
+  } by {
+    was_weighed(journey, other, trip, search)
   }
 }
