@@ -122,7 +122,6 @@ fn parts_left(route: Route, driven_m: Int) -> List<Part> {
   for index, stretch in route {
     invariant end == start_m(route, index)
     invariant parts.is_empty() or end > driven_m
-    invariant are_parts_left(route, driven_m, parts, index)
 
     end += stretch.meters
     if end <= driven_m { continue }

@@ -101,7 +101,6 @@ fn Search.best_way(self, ahead: [Leg], start: Energy) -> Way? {
     invariant @costs().coast(ahead, start, n) == level
     invariant @costs().least(ahead, start)
       == lesser(best?.time.micros(), @costs().least(ahead[n..], level))
-    invariant if best is some(way) { @costs().is_way(ahead, start, way.time.micros(), way.next) }
 
     proof stops_or_passes(@costs(), ahead, n, level, rows[n])
     if leg.charger_kw is some(charger_kw)
@@ -163,11 +162,11 @@ pub fn Search.targets(self, ahead: [Leg], start: Energy) -> List<Percent>? {
     every targets: [Percent] { @stopped_us(ahead, targets, 0, start) is none }
   }
 
-  proof rows_serve(self, ahead)
   proof least_is_least(self, ahead, start)
   battery = @charging.battery
   var targets = List<Percent>.filled(ahead.size, 0), passed = 0, level = start
   while (try @best_way(ahead[passed..], level)).next is some(stop) {
+    // The stops so far are the start of a quickest way.
     invariant is_on_course(self, ahead, targets, start, passed, level)
 
     proof stays_on_course(self, ahead, targets, start, passed, level, stop)

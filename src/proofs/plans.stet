@@ -87,7 +87,6 @@ proof fn crossings_agree(
   claim journey.crosses(by_stretch, n) == (n < passed or trips.crosses(trip, by_leg, n - passed))
 
   levels_agree(journey, by_stretch, trip, by_leg, n)
-  levels_agree(journey, by_stretch, trip, by_leg, n + 1)
 }
 
 proof fn is_blocked_there(journey: Journey, trip: Trip, blocked: Blocked, impossible: Impossible) {
@@ -111,7 +110,6 @@ proof fn is_blocked_there(journey: Journey, trip: Trip, blocked: Blocked, imposs
   }
 
   levels_agree(journey, full, trip, trips.filling_up(trip), n)
-  levels_agree(journey, full, trip, trips.filling_up(trip), n + 1)
 }
 
 // Whether these are the itinerary's stops, one for one.
@@ -281,11 +279,6 @@ proof fn has_the_checked_energy(
   }
 
   lowest_levels_agree(journey, by_stretch, trip, by_leg, journey.route.size)
-  prove every count in 0..=plan.stops.size {
-    plan.stops[..count].sum(
-      stop => journey.at_percent(stop.leave_percent) - journey.on_arriving(by_stretch, stop.stretch)
-    ) == itinerary.stops[..count].sum(stop => trip.battery.at_percent(stop.to_percent) - stop.from)
-  }
 }
 
 spec fn are_whole_legs(car: Car, route: [Stretch], legs: [Leg]) -> Bool {
@@ -352,16 +345,10 @@ proof fn was_weighed(journey: Journey, by_stretch: [Percent], trip: Trip, search
     search.stopped_us(trip.legs, by_leg, 0, trip.start) == journey.stopped_us(by_stretch, 0)
   }
 
-  prove every n in 0..=journey.route.size {
-    have_same_levels(journey, by_stretch, trip, by_leg, n)
-  } by {
-    levels_agree(journey, by_stretch, trip, by_leg, n)
-  }
+  prove every n in 0..=journey.route.size { have_same_levels(journey, by_stretch, trip, by_leg, n) }
 
   if journey.finishes(by_stretch) {
-    prove every leg in 0..trip.legs.size { trips.crosses(trip, by_leg, leg) } by {
-      crossings_agree(journey, by_stretch, trip, by_leg, passed + leg)
-    }
+    prove every leg in 0..trip.legs.size { trips.crosses(trip, by_leg, leg) }
   }
 
   safety_agrees(search, trip, by_leg, 0)

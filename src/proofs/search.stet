@@ -145,16 +145,6 @@ proof fn stops_or_passes(costs: Costs, legs: [Leg], n: Int, level: Energy, row: 
   }
 }
 
-proof fn rows_serve(search: Search, ahead: [Leg]) {
-  require search.is_done(), search.covers(ahead)
-  claim search.has_rows_for(ahead)
-
-  spec passed = search.legs.size - ahead.size
-  prove every n in 0..ahead.size {
-    ahead[n].charger_kw is none or ahead[n..] == search.legs[passed + n..]
-  }
-}
-
 spec fn is_at_most(a: Int?, b: Int?) -> Bool { b is not some(y) or (a is some(x) and x <= y) }
 
 proof fn no_charge_is_quicker(
@@ -190,7 +180,6 @@ proof fn none_is_quicker(search: Search, legs: [Leg], targets: [Percent], n: Int
 
   if n < legs.size {
     spec target = targets.get(n) else 0
-    prove legs[n..][1..] == legs[n + 1..]
     if legs[n].charger_kw is some(kw) and level < costs.at_percent(target) {
       spec next = level / costs.at_percent(1) + 1
       charge_splits(costs, kw, level, next, target)
@@ -276,7 +265,6 @@ proof fn stays_on_course(
   claim costs.cross(legs[leg], costs.at_percent(stop.until)) is some(after)
     and is_on_course(search, legs, longer, start, leg + 1, after)
 
-  prove legs[passed..][stop.leg..][1..] == legs[leg + 1..]
   spec reached = costs.cross(legs[leg], costs.at_percent(stop.until)) else 0
   spec spent = (costs.least(legs, start) else 0) - (costs.least(legs[leg + 1..], reached) else 0)
   prove every whole: [Percent] {
@@ -285,7 +273,6 @@ proof fn stays_on_course(
         == plus(spent, search.stopped_us(legs, whole, leg + 1, reached))
     }
   } by {
-    prove every n in 0..passed { whole.get(n) == targets.get(n) }
     prove whole.get(leg) == stop.until
     coasts(search, legs, whole, passed, level, stop.leg)
   }
