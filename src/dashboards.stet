@@ -13,6 +13,7 @@ import ./protocol {
   Answer, Command, Id, PlanQuestion, Range, RangeQuestion, Reading, Refusal, Reply,
 }
 import ./routes { Speed }
+import ./search
 
 pub const max_open_calls = 8
 
@@ -45,6 +46,9 @@ pub fn Dashboard.new() -> Dashboard { Dashboard {} }
 // Returns the replies that are due at once, or none if the line shows that the caller doesn't speak
 // this protocol.
 pub fn Dashboard.receive(edit self, line: [u8]) -> List<Reply>? {
+  // A line is answered without any searching, so a range question never waits for a whole plan.
+  claim search.Search.solve never called
+
   claim match protocol.parse(line) {
     :request(request) => {
       result is some(replies) and @has_handled(old self, request.id, request.command.value, replies)
@@ -75,6 +79,10 @@ pub fn Dashboard.work(edit self) -> Reply? {
   // A call holds no reading of its own, so its answer is for the latest, whenever that came.
   claim before Call.work(_, used) { old @latest == used }
   claim @car == old @car and @latest == old @latest and @reading_count == old @reading_count
+
+  // A call that's owed an answer gets a turn, and a turn solves one charger at most.
+  claim (Call.work called) == (old self).has_work()
+  claim search.Search.solve.calls.size <= 1
 
   // A reply goes to a call that was owed one, and is true of its question and the latest reading.
   claim if result is some(reply) {

@@ -152,6 +152,15 @@ test "a car that's at the end of the route has arrived" {
   expect outline(dashboard.finish()) == ["p arrived 1"]
 }
 
+test "a panel may say what a stop costs, and then gets fewer stops" {
+  var dashboard = with_reading(6_000)
+  route = [road(150, charger_kw: 150), road(150, charger_kw: 150)]
+  _ = dashboard.ask(plan("p", route))
+  expect dashboard.finish().count(`"leave_percent"`) == 2
+  _ = dashboard.ask(plan("p", route, `,"stop_minutes":30`))
+  expect dashboard.finish().count(`"leave_percent"`) == 1
+}
+
 test "a short call passes a long one" {
   var dashboard = with_reading(60_000)
   _ = dashboard.ask(plan("long", motorway(900)))

@@ -146,11 +146,11 @@ fn legs_of(car: Car, route: Route, parts: [Part]) -> List<Leg> {
 pub fn Planner.outcome(self, driven_m: Size, level: Energy) -> Outcome {
   require @is_ready()
 
-  // Whatever the search proposes, a plan is offered only once the model has driven it safely.
+  // The outcome is true of this route, from the car's place and with this battery.
   claim promises.is_true_outcome(@journey(driven_m, level), result)
   claim if result is :plan(plan) { plan.lowest_percent >= @charging.battery.reserve_percent }
 
-  // Neither panic below is reached.
+  // The search always finds stops for a possible trip, and they always pass the check.
   claim not (Search.targets returned none or Trip.drive returned none)
 
   spec journey = @journey(driven_m, level)
