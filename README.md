@@ -58,27 +58,34 @@ Send the car first, and then a reading.
 - **A plan** is the quickest whose stops each charge to a whole percent. Each stop costs `stop_minutes` (5 by default) besides its charging. `stretch` is a position in the route, from 0, and `in_meters` is the distance from the car.
 - **`impossible`** names the first `stretch` that can't be crossed, even by filling up at every charger. `short_wh` is how far below the reserve it would go.
 - **A comparison** has a `usual` and a `slower` outcome. If both are plans, it also has `extra_minutes` and `saved_wh`, which may be negative.
-- **An `error`** has a `code` and a `message`. A refused request changes nothing: `bad_request`, `no_car`, `different_car`, `no_reading`, `over_capacity`, `stale_reading` (the odometer went back), `id_in_use`, `too_many_calls`, `not_on_route` or `no_such_call`. An error with no `id` closes the connection: `bad_line`, `line_too_long`, `idle`, `server_full` or `shutting_down`.
+- **An `error`** has a `code` and a `message`. A refused request changes nothing: `bad_request`, `no_car`, `different_car`, `no_reading`, `over_capacity`, `stale_reading` (the odometer went back), `id_in_use`, `too_many_calls`, `not_on_route` or `no_such_call`. An error with no `id` closes the connection: `bad_line` (it isn't a JSON object with an id), `line_too_long`, `idle`, `server_full` or `shutting_down`.
 
 A connection may have 8 open calls, and is closed after a minute of silence. A line has at most 2 MiB, and a route at most 10,000 stretches and 1,000 chargers. Such a route takes from 20 ms to plan, up to about 3 s if all of its chargers are within reach of each other. Range questions are answered within 10 ms meanwhile.
 
 ## What's proved, and what's tested
 
-The model gives each stretch an energy cost, from rolling resistance, drag, slope and accessories. The proofs are about the model, given those costs.
+The model gives each meter of a stretch an energy cost, from rolling resistance, drag, slope and accessories. The proofs take those costs as given. They start at a request that has been read from its line, and stop at a reply that has yet to be written as one. src/promises.stet and src/requests.stet say exactly what's promised.
 
 **Proved:**
-- Stops that pass the safety check keep the battery at or above the reserve at both ends of every stretch, and never above its capacity. A climb can't borrow from a later descent. The check passes all stops that are safe.
-- No plan is made without passing that check. So the reserve is *checked on every call*: the search for stops isn't proved, and if it ever proposed unsafe ones, the connection would be dropped.
-- A stretch is found impossible only if no choice of charging crosses it, and all those before it can be crossed.
+- Each answer to a call goes to that call's id, and is worked out for its route, reserve and stop time, from the latest reading's battery and odometer. Each accepted reading leaves every open call owed an answer, and none is dropped without a last reply.
+- A driver who makes just a plan's stops is at or above the reserve on every meter that's left, so a climb can't borrow from a later descent. Each stop is at a charger that the car hasn't passed. The battery never holds more than its capacity, and a reading above that is refused.
+- No other safe way of charging to whole percents is quicker. Times are compared before they're rounded to minutes, with each percent's rounded up to a microsecond.
+- A plan's positions, names, percents, energy and minutes are the model's, and the minutes follow the charging curve.
+- A trip is called impossible only if no charging crosses the stretch that's named, and all those before it can be crossed. Its name and `short_wh` are right. The search finds safe stops for every other trip.
+- All of that holds for both halves of a comparison. The slower half is the same road with only the higher speeds lowered, and `extra_minutes` and `saved_wh` are the differences. A call gets `arrived` just when the odometer has reached the route's end.
+- The range is for the latest reading. The car keeps its reserve for that many meters, and not for one more. It's 0 for a car that's already under its reserve.
+- A request that has been read is carried out if it's valid. A refused one gets one error under its own id, and changes nothing.
+- A line is answered without any searching, and a call's turn solves one charger at most.
 - A descent never gives back more energy than its height is worth.
-- A reading above the capacity is never kept, and a refused request changes nothing.
-- Each accepted reading leaves every open call owed an answer, and a call is always given the latest reading.
+
+**Checked on every call:** the search's stops are still driven through the model before they're offered. Overflow and indexes are guarded, and not all of those guards are proved. One that failed would drop the connection, so tests try cars and routes at the ends of their ranges.
 
 **Only tested:**
-- The energy costs, against the textbook formula, and the range.
-- Finding the car on the route, and turning the checked stops or the blocked stretch into a reply's positions, percents and minutes. A test follows generated plans with separate physics.
-- That the search finds a plan whenever there is one, and the quickest, against a model that tries every choice.
-- That each panel gets its own replies, and that calls, readings and range questions don't hold each other up. test/run.stet tries that on the built server, with the largest requests.
+- The energy costs, against the textbook formula.
+- Reading and writing the JSON, finding the id of a line that's refused, and which code a refusal has.
+- That an answer that's owed does come, even if the connection is closing, and that calls, readings and range questions take fair turns. test/run.stet tries that on the built server, with the largest requests.
+
+Tests also check the proofs' model from outside. One follows generated plans with separate physics, and another compares them with a plain search, for any capacity and curve and up to 200 stretches.
 
 ## The code
 
@@ -88,3 +95,5 @@ The model gives each stretch an energy cost, from rolling resistance, drag, slop
 | protocol, dashboards, calls | The messages, one dashboard's state, and its open calls |
 | plans, search, trips | A trip's outcome, the search that proposes stops, and the check that decides |
 | cars, routes, batteries, driving, charging | The model |
+| journeys, promises, requests | For the claims only: a car on its route, what each answer promises, and what each request does |
+| proofs/ | The lemmas for plans and search |
