@@ -2,10 +2,10 @@
 // the trip can't be finished.
 part of search
 
-spec data Costs { charging: Charging, stop_us: Size }
+spec data Costs { charging: Charging, stop_us: Int }
 
 spec fn costs_of(charging: Charging, stop_time: Duration) -> Costs {
-  Costs { charging, stop_us: max(stop_time.micros(), 0) }
+  Costs { charging, stop_us: stop_time.micros() }
 }
 
 spec fn Search.costs(self) -> Costs { costs_of(@charging, @stop_time) }
