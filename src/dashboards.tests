@@ -220,8 +220,13 @@ test "a canceled call gets its last reply at once, and the others go on" {
   expect outline(dashboard.finish()) == ["q plan 1"]
 }
 
-fn Dashboard.compare(edit self, route: [routes.Stretch], max_speed_kmh: Int) -> plans.Comparison {
-  expect @ask(slower("eco", route, max_speed_kmh)) == ""
+fn Dashboard.compare(
+  edit self,
+  route: [routes.Stretch],
+  max_speed_kmh: Int,
+  more: Str = "",
+) -> plans.Comparison {
+  expect @ask(slower("eco", route, max_speed_kmh, more)) == ""
   :comparison(comparison) = json.decode<Reply>(@finish()).answer.value else panic("no comparison")
   comparison
 }
@@ -254,6 +259,19 @@ test "a stretch that's already slower keeps its speed" {
   var dashboard = with_reading(31_000)
   comparison = dashboard.compare(motorway(300), 120)
   expect comparison.usual == comparison.slower and comparison.extra_minutes == 0
+}
+
+// Up to half full, these chargers are all as quick as each other, so free stops tie. Five of them
+// are enough at either speed.
+test "a plan makes no stops that gain nothing, even if stopping is free" {
+  var dashboard = with_reading(12_000)
+  route = List.filled(120, routes.Stretch { ..road(5, charger_kw: 150), speed_kmh: 120 })
+  comparison = dashboard.compare(route, 118, `,"stop_minutes":0`)
+  expect comparison.usual is :plan(usual) and usual.stops.size == 5
+  expect comparison.slower is :plan(slower_plan) and slower_plan.stops.size == 5
+
+  // The driving takes 5 minutes longer, and the charging 1.4 less. The rest is rounding.
+  expect comparison.extra_minutes == 4
 }
 
 test "a misspelled field of a comparison is refused" {

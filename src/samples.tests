@@ -75,6 +75,6 @@ pub fn follow(id: Str, route: [Stretch]) -> Text { plan(id, route, `,"follow":tr
 
 pub fn cancel(id: Str, call: Str) -> Text { request(id, "cancel", "\"call\":\"{call}\"") }
 
-pub fn slower(id: Str, route: [Stretch], max_speed_kmh: Int) -> Text {
-  plan(id, route, ",\"max_speed_kmh\":{max_speed_kmh}").replace(`"plan"`, `"slower"`)
+pub fn slower(id: Str, route: [Stretch], max_speed_kmh: Int, more: Str = "") -> Text {
+  plan(id, route, ",\"max_speed_kmh\":{max_speed_kmh}{more}").replace(`"plan"`, `"slower"`)
 }
