@@ -1,4 +1,4 @@
-// A plain model of the quickest stops, for any car and route. It works forward from the car, where
+// A plain model of the best stops, for any car and route. It works forward from the car, where
 // the search works back from the end, and of the planner's code it only uses the drain per meter.
 import random
 import ./cars { Band, Car, Percent }
@@ -22,48 +22,53 @@ fn Scene.step_us(self, charger_kw: Int, percent: Int, energy: Int) -> Int {
   energy.ceil_div(min(band.kw, charger_kw))
 }
 
-// Keeps the least time at stops for every level that the car could have, and returns the least that
+// The microseconds spent at stops, and how many there are. Costs are compared in that order.
+pub type Cost = (Int, Int)
+
+// Keeps the least cost for every level that the car could have, and returns the least that
 // finishes. `allowed(stretch, percent)` says whether it may charge to that, with 0 for not
 // stopping.
-pub fn Scene.least_stop_us(self, allowed: fn(Int, Int) -> Bool) -> Int? {
+pub fn Scene.least_cost(self, allowed: fn(Int, Int) -> Bool) -> Cost? {
   one = @one_percent()
-  var times = Map.of_pairs([(@battery_wh * 3_600_000, 0)]), position = 0
+  var costs = Map.of_pairs([(@battery_wh * 3_600_000, (0, 0))]), position = 0
   for n, stretch in @route {
     is_ahead = position >= @driven_m
     position += stretch.meters
     if position <= @driven_m { continue }
 
     var leaving =
-      times.filter_map((level, time) => if allowed(n, 0) { (level, time) } else { none })
+      costs.filter_map((level, cost) => if allowed(n, 0) { (level, cost) } else { none })
     if is_ahead and stretch.charger_kw is some(kw) {
       // The soonest that the car can be plugged in with each percent.
-      var plugged = List<Int?>.filled(101, none)
-      for level, time in times {
+      var plugged = List<Cost?>.filled(101, none)
+      for level, cost in costs {
         percent = level / one
         if percent == 100 { continue }
-        ready = time + @stop_minutes * 60_000_000 + @step_us(kw, percent, one - level % one)
+        (time, stops) = cost
+        first_step = @step_us(kw, percent, one - level % one)
+        ready = (time + @stop_minutes * 60_000_000 + first_step, stops + 1)
         plugged[percent + 1] = min(ready, plugged[percent + 1] else ready)
       }
 
       for percent in 1..=100 {
-        time = plugged[percent] else continue
-        if allowed(n, percent) { leaving.push((percent * one, time)) }
+        (time, stops) = plugged[percent] else continue
+        if allowed(n, percent) { leaving.push((percent * one, (time, stops))) }
         if percent == 100 { break }
-        ready = time + @step_us(kw, percent, one)
+        ready = (time + @step_us(kw, percent, one), stops)
         plugged[percent + 1] = min(ready, plugged[percent + 1] else ready)
       }
     }
 
     drain = driving.drain_per_meter(@car, stretch) * min(stretch.meters, position - @driven_m)
-    times = Map()
-    for (level, time) in leaving {
+    costs = Map()
+    for (level, cost) in leaving {
       if min(level, level - drain) < @reserve_percent * one { continue }
       after = min(level - drain, 100 * one)
-      times[after] = min(time, times.get(after) else time)
+      costs[after] = min(cost, costs.get(after) else cost)
     }
   }
 
-  times.values().min()
+  costs.values().min()
 }
 
 // A number from 1 to `limit`, which is as likely to have few digits as many.

@@ -125,16 +125,17 @@ test "with no chargers, the range runs out on the stretch that can't be crossed"
   }
 }
 
-// Returns how many stops the plan has, or none if the trip is impossible.
+// Expects that no plan is quicker, or as quick with fewer stops. Returns how many stops the plan
+// has, or none if the trip is impossible.
 fn expect_quickest(scene: model.Scene) -> Int? {
   var planner = Planner(scene.car, scene.route, scene.reserve_percent, scene.stop_minutes)
   while not planner.is_ready() { planner.prepare() }
   found = planner.outcome(scene.driven_m, batteries.from_watt_hours(scene.battery_wh))
-  least = scene.least_stop_us((_, _) => true)
+  least = scene.least_cost((_, _) => true)
   expect (found is :impossible(_)) == (least is none)
 
   :plan(plan) = found else return none
-  as_planned = scene.least_stop_us((stretch, percent) => {
+  as_planned = scene.least_cost((stretch, percent) => {
     percent == (plan.stops.first_where(stop => stop.stretch == stretch)?.leave_percent else 0)
   })
 
@@ -144,6 +145,17 @@ fn expect_quickest(scene: model.Scene) -> Int? {
 
 test "no stops are quicker than the plan's, whatever the battery and its curve" (seed: Int) {
   _ = expect_quickest(model.any_scene(seed, 30))
+}
+
+// Many plans are equally quick if the chargers are all alike and stopping is free.
+test "of the quickest plans, the one that's offered has the fewest stops" (seed: Int) {
+  var scene = model.any_scene(seed, 30)
+  scene.stop_minutes = 0
+  for edit stretch in scene.route {
+    if stretch.charger_kw is not none { stretch.charger_kw = scene.car.curve[0].kw }
+  }
+
+  _ = expect_quickest(scene)
 }
 
 test "no stops are quicker than the plan's on long routes" {
