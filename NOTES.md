@@ -3,7 +3,7 @@
 ## Open questions about the spec
 - **Is a car that's already under its reserve offered a plan?** Only if it's standing at a charger, and then the plan charges first. Otherwise the stretch that it's on can't be crossed, even downhill, and the driver has to choose a lower reserve.
 - **How long is a call open?** Until its last reply. That's its first answer, unless the panel asks to follow the trip, and then it's open until it's canceled or the car arrives.
-- **Which plan is offered?** The quickest whose stops each charge to a whole percent, as a driver would set in the car.
+- **Which plan is offered?** The quickest whose stops each charge to a whole percent, as a driver would set in the car. Of several, it's one with the fewest stops.
 - **Who may connect?** Anyone who can reach the port. Connections share nothing and nothing is saved, so there's no sign-in.
 
 ## Rules that must always hold

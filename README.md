@@ -55,7 +55,7 @@ Send the car first, and then a reading.
 - **A route** is a list of stretches, each `{meters, speed_kmh, [rise_m], [charger_kw], [name]}`. A stretch has one slope, so a hill is two of them. Its charger is at its start. The route begins at the latest reading, or at an earlier `start_odometer_m`, and later readings move the car along it.
 - **A reply** has its request's `id`, and may pass earlier ones. `reading` is the number of the reading that it's for, which is always the latest that the server has acknowledged. `open` says whether a call with that id is still open.
 - **A call** (`plan` or `slower`) is open until it's answered. With `"follow":true` it stays open, and is answered again after each reading, until it's canceled or the car has `arrived`. A burst of readings may get just one answer.
-- **A plan** is the quickest whose stops each charge to a whole percent. Each stop costs `stop_minutes` (5 by default) besides its charging. `stretch` is a position in the route, from 0, and `in_meters` is the distance from the car.
+- **A plan** is the quickest whose stops each charge to a whole percent, and of several, one with the fewest stops. Each stop costs `stop_minutes` (5 by default) besides its charging. `stretch` is a position in the route, from 0, and `in_meters` is the distance from the car.
 - **`impossible`** names the first `stretch` that can't be crossed, even by filling up at every charger. `short_wh` is how far below the reserve it would go.
 - **A comparison** has a `usual` and a `slower` outcome. If both are plans, it also has `extra_minutes` and `saved_wh`, which may be negative.
 - **An `error`** has a `code` and a `message`. A refused request changes nothing: `bad_request`, `no_car`, `different_car`, `no_reading`, `over_capacity`, `stale_reading` (the odometer went back), `id_in_use`, `too_many_calls`, `not_on_route` or `no_such_call`. An error with no `id` closes the connection: `bad_line` (it isn't a JSON object with an id), `line_too_long`, `idle`, `server_full` or `shutting_down`.
@@ -82,6 +82,7 @@ The model gives each meter of a stretch an energy cost, from rolling resistance,
 
 **Only tested:**
 - The energy costs, against the textbook formula.
+- That no equally quick plan has fewer stops.
 - Reading and writing the JSON, finding the id of a line that's refused, and which code a refusal has.
 - That an answer that's owed does come, even if the connection is closing, and that calls, readings and range questions take fair turns. test/run.stet tries that on the built server, with the largest requests.
 

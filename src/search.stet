@@ -1,5 +1,6 @@
 // Finds the quickest stops. It works back from the end of the route, one charger at a time, and
-// records how soon the trip can be finished from each percent at each charger.
+// records how soon the trip can be finished from each percent at each charger. Of equally quick
+// ways, it takes one with the fewest stops.
 //
 // None of that depends on where the car is or how full its battery is. So a fresh reading never
 // sets a search back, and a finished search answers for any reading at once.
@@ -12,8 +13,8 @@ import ./routes
 import ./trips { Leg }
 
 // The best that a car can do once it's plugged in: charge until `until`, and spend `time` in all at
-// this and later stops.
-data Plugged { time: Duration, until: Percent }
+// this stop and the `later_stops`.
+data Plugged { time: Duration, later_stops: Int, until: Percent }
 
 // An entry for each percent from 0 to 100, which is none if the trip can't be finished from there.
 // The row of a leg with no charger is empty.
@@ -74,8 +75,11 @@ fn Search.solve(self, leg: Size) -> Row {
     // On a tie it stays plugged in, since charge that's in hand is worth more than charge to come.
     after = @charging.battery.cross(level, @legs[leg].drain) else continue
     way = @best_way(@legs[leg + 1..], after) else continue
-    if row[percent] is some(staying) and staying.time <= way.time { continue }
-    row[percent] = Plugged { time: way.time, until: percent }
+    if row[percent] is some(staying) and not way.beats(staying.time, staying.later_stops) {
+      continue
+    }
+
+    row[percent] = Plugged { time: way.time, later_stops: way.stops, until: percent }
   }
 
   row
@@ -84,8 +88,13 @@ fn Search.solve(self, leg: Size) -> Row {
 // `leg` counts from the start of the legs that were looked at.
 data NextStop { leg: Size, until: Percent }
 
-// `time` is all that's spent at stops, and `next` is none if the car needn't stop again.
-data Way { time: Duration, next: NextStop? }
+// `time` is all that's spent at the `stops`, and `next` is none if the car needn't stop again.
+data Way { time: Duration, stops: Int, next: NextStop? }
+
+// Whether this way is quicker than another, or as quick with fewer stops.
+fn Way.beats(self, time: Duration, stops: Int) -> Bool {
+  @time < time or (@time == time and @stops < stops)
+}
 
 // Returns the quickest way to finish, for a car that comes to the last legs of the route, `ahead`,
 // with `start` in its battery.
@@ -108,15 +117,15 @@ fn Search.best_way(self, ahead: [Leg], start: Energy) -> Way? {
         and rows[n][battery.percent_of(level) + 1] is some(plugged) {
       proof charge_splits(@costs(), charger_kw, level, battery.percent_of(level) + 1, plugged.until)
       time = @stop_time + @charging.time_to_next_percent(charger_kw, level) + plugged.time
-      if best is not some(quickest) or time < quickest.time {
-        best = Way { time, next: NextStop { leg: n, until: plugged.until } }
-      }
+      next = NextStop { leg: n, until: plugged.until }
+      way = Way { time, stops: plugged.later_stops + 1, next }
+      if best is not some(earlier) or way.beats(earlier.time, earlier.stops) { best = way }
     }
 
     level = battery.cross(level, leg.drain) else return best
   }
 
-  Way { time: 0s, next: none }
+  Way { time: 0s, stops: 0, next: none }
 }
 
 // Whether these are the route's last legs. The first may be partly driven, with its charger passed.
