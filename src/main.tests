@@ -151,6 +151,17 @@ test "one panel's repeated field doesn't cost another its plan" {
   })
 }
 
+test "one panel's unusable id doesn't cost another the plan that it follows" {
+  id = each("7", `""`, "\"{"x".repeat(65)}\"")
+  with_server(() => {
+    set_off("a", 60_000)
+    expect outline(send("a", follow("nav", motorway(300)))) == ["nav plan 1 open"]
+    expect send("a", range("gauge").replace(`"gauge"`, id))
+      .starts_with("\{\"type\":\"error\",\"id\":{id},\"open\":false,\"reading\":1,")
+    expect outline(send("a", reading("b", 50_000))) == ["b ok 2", "nav plan 2 open"]
+  })
+}
+
 test "dashboards don't share a car" {
   with_server(() => {
     expect outline(send("a", car_request("c"))) == ["c ok 0"]
