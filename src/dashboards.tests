@@ -94,6 +94,32 @@ test "an object with an id is answered by that id, whatever else is wrong with i
   expect outline(dashboard.ask(range("gauge").replace("}", ",{flaw}}"))) == ["gauge bad_request 1"]
 }
 
+type Copies = Int where 0 <= it <= 100
+
+test "whatever a panel has for an id, it gets one reply under it, and the others go on" (
+  value: json.Tree,
+  copies: Copies,
+  extra: json.Tree?,
+) {
+  id: json.Tree = if value is :text(text) { :text(text.repeat(copies)) } else { value }
+  var question = json.parse(range("gauge")).root().tree()
+  expect question.put("id", id)
+  if extra is some(unknown) { expect question.put("x", unknown) }
+
+  var dashboard = with_reading(60_000)
+  _ = dashboard.ask(plan("another panel's call", motorway(20)))
+  answer = dashboard.ask(question.json())
+  expect (answer == "closed") == (id is :null)
+  if id is not :null {
+    reply = json.parse(answer)
+    is_valid = id is :text(text) and 1 <= text.size <= 64 and extra is none
+    expect reply.at("id").json() == id.json()
+    expect reply.at("code").opt_text() == if is_valid { none } else { "bad_request" }
+  }
+
+  expect outline(dashboard.finish()) == ["another panel's call plan 1"]
+}
+
 test "a name that's cut in the middle of a character is a bad request" {
   var dashboard = with_reading(60_000)
   line = plan("p", [routes.Stretch { ..road(1), name: "é" }]).trim().bytes.replace("é", [0xc3])
