@@ -16,7 +16,7 @@
 7. A plan's minutes count the slower charging of a fuller battery, and no other plan is quicker.
 
 ## Other rules
-- A JSON object with an id is refused under that id, even if it repeats a field or has bytes that aren't UTF-8. If it has several ids, the first counts.
+- A JSON object with an id is refused under that id, even if it repeats a field, has bytes that aren't UTF-8, or its id is too long or isn't a string. If it has several ids, the first counts, and a null is no id.
 - A connection has one car. Any panel may describe it again, but not differently.
 - A charger can be used from exactly the start of its stretch. A meter further on, it's been passed.
 - A plan never changes the route's speeds. A comparison only lowers those above `max_speed_kmh`.

@@ -38,7 +38,7 @@ The range passes the two calls. At 90 km/h the car needs no stop, and the low se
 
 ## The protocol
 
-Each message is one line of JSON, with whole numbers only. A request has a `type`, and an `id` that the panel chooses. Unknown fields are refused. Fields in brackets may be left out.
+Each message is one line of JSON, with whole numbers only. A request has a `type`, and an `id` that the panel chooses, which is a string of 1 to 64 bytes. Unknown fields are refused. Fields in brackets may be left out.
 
 | Request | Fields | Reply |
 |-|-|-|

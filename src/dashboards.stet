@@ -10,7 +10,7 @@ import ./driving
 import ./journeys { Journey }
 import ./promises
 import ./protocol {
-  Answer, Command, Id, PlanQuestion, Range, RangeQuestion, Reading, Refusal, Reply,
+  Answer, Command, GivenId, Id, PlanQuestion, Range, RangeQuestion, Reading, Refusal, Reply,
 }
 import ./routes { Speed }
 import ./search
@@ -87,7 +87,7 @@ pub fn Dashboard.work(edit self) -> Reply? {
   // A reply goes to a call that was owed one, and is true of its question and the latest reading.
   claim if result is some(reply) {
     reply.reading == @reading_count and @latest is some(reading) and any open in old @calls {
-      reply.id == open.call.id
+      reply.id == :valid(open.call.id)
         and @is_owed(open)
         and open.call.asked.is_answered_by(reply.answer.value, reading)
         and reply.open == (open.call.asked.question.follow and reply.answer.value is not :arrived)
@@ -96,7 +96,7 @@ pub fn Dashboard.work(edit self) -> Reply? {
 
   // No call is lost or changed, or counts as answered without a reply.
   claim every open in old @calls {
-    if result is some(reply) and reply.id == open.call.id {
+    if result is some(reply) and reply.id == :valid(open.call.id) {
       reply.open == @has_call(open.call.id, open.call.asked, @reading_count)
     } else {
       @has_call(open.call.id, open.call.asked, open.answered)
@@ -127,13 +127,19 @@ fn Dashboard.find_call(self, id: Id) -> Size? { @calls.find_where(open => open.c
 fn Dashboard.is_open(self, id: Id) -> Bool { @find_call(id) is not none }
 
 fn Dashboard.reply(self, id: Id, take answer: Answer) -> Reply {
-  Reply { id, open: @is_open(id), reading: @reading_count, answer: format.Flat(answer) }
+  Reply { id: :valid(id), open: @is_open(id), reading: @reading_count, answer: format.Flat(answer) }
 }
 
-fn Dashboard.refuse(self, id: Id, refusal: Refusal) -> Reply { @reply(id, :error(refusal)) }
+fn Dashboard.refuse(self, id: GivenId, refusal: Refusal) -> Reply {
+  answer: Answer = :error(refusal)
+  match id {
+    :valid(valid) => @reply(valid, answer)
+    :invalid(_) => Reply { id, open: false, reading: @reading_count, answer: format.Flat(answer) }
+  }
+}
 
 fn Dashboard.handle(edit self, id: Id, command: Command) -> List<Reply> {
-  @run(id, command) catch refusal { [@refuse(id, refusal)] }
+  @run(id, command) catch refusal { [@refuse(:valid(id), refusal)] }
 }
 
 fn Dashboard.run(edit self, id: Id, command: Command) -> List<Reply> {

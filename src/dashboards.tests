@@ -95,29 +95,43 @@ test "an object with an id is answered by that id, whatever else is wrong with i
 }
 
 type Copies = Int where 0 <= it <= 100
+type Value = null | bool(Bool) | number(Int) | text(Text, Copies) | list(List<Int?>) | object(Text)
+
+fn Value.json(self) -> Text {
+  match self {
+    :null => "null"
+    :bool(bool) => json.encode(bool)
+    :number(number) => json.encode(number)
+    :text(text, copies) => json.quote(text.repeat(copies))
+    :list(items) => json.encode(items)
+    :object(name) => "\{{json.quote(name)}:1}"
+  }
+}
 
 test "whatever a panel has for an id, it gets one reply under it, and the others go on" (
-  value: json.Tree,
-  copies: Copies,
-  extra: json.Tree?,
+  id: Value,
+  has_unknown_field: Bool,
 ) {
-  id: json.Tree = if value is :text(text) { :text(text.repeat(copies)) } else { value }
-  var question = json.parse(range("gauge")).root().tree()
-  expect question.put("id", id)
-  if extra is some(unknown) { expect question.put("x", unknown) }
-
+  given = if has_unknown_field { "{id.json()},\"x\":1" } else { id.json() }
   var dashboard = with_reading(60_000)
   _ = dashboard.ask(plan("another panel's call", motorway(20)))
-  answer = dashboard.ask(question.json())
+  answer = dashboard.ask(range("gauge").replace(`"gauge"`, given))
   expect (answer == "closed") == (id is :null)
   if id is not :null {
     reply = json.parse(answer)
-    is_valid = id is :text(text) and 1 <= text.size <= 64 and extra is none
+    is_valid = id is :text(text, copies) and 1 <= text.size * copies <= 64 and not has_unknown_field
     expect reply.at("id").json() == id.json()
     expect reply.at("code").opt_text() == if is_valid { none } else { "bad_request" }
   }
 
   expect outline(dashboard.finish()) == ["another panel's call plan 1"]
+}
+
+test "an id that can't be used comes back as it was written" {
+  var dashboard = with_reading(60_000)
+  id = each("1e999999", `"\ud83d"`, `{"a":1,"a":2}`, "[".repeat(20_000) + "]".repeat(20_000))
+  expect dashboard.ask(range("gauge").replace(`"gauge"`, id))
+    .contains("\"id\":{id},\"open\":false,\"reading\":1,\"code\":\"bad_request\"")
 }
 
 test "a name that's cut in the middle of a character is a bad request" {
@@ -129,7 +143,7 @@ test "a name that's cut in the middle of a character is a bad request" {
 
 test "a line with no id ends the connection" {
   var dashboard = with_car()
-  line = each("", "hello", "[]", `{"type":"car"}`, `{"id":7}`, `{"id":""}`, `{"id":"a"`)
+  line = each("", "hello", "[]", `{"type":"car"}`, `{"id":null}`, `{"id":"a"`)
   expect dashboard.ask(line) == "closed"
 }
 
@@ -360,7 +374,7 @@ test "however the panels take turns, each gets its own answers, for the latest r
       }
       :turn => {
         reply = dashboard.work() else continue
-        id = reply.id else panic("a call's reply has its id")
+        some(:valid(id)) = reply.id else panic("a call's reply has its id")
         edit call = asked.get(id) else panic("nobody is waiting for this reply")
         expect reply.reading == readings and call.answered < readings
         expect reply.answer.value == fresh_answer(call.start_m, battery_wh, odometer_m)

@@ -8,6 +8,26 @@ import ./routes { Route, Speed }
 // A panel picks an id for each request, and the replies carry it back.
 pub type Id = Text where 1 <= it.size <= 64
 
+// What a panel gave as its id. One that's invalid is carried back too, in the request's refusal.
+pub type GivenId = valid(Id) | invalid(json.RawJson)
+
+pub GivenId is Json
+
+pub GivenId is StandIn {
+  fn stand_in(self) -> json.RawJson {
+    match self {
+      :valid(id) => json.encode_raw(id)
+      :invalid(value) => value
+    }
+  }
+
+  // A null is no id, since a reply with one would look like a message about the whole connection.
+  fn from_stand_in(take value: json.RawJson) -> GivenId? {
+    if value.text() == "null" { return none }
+    :valid(json.decode_strict<Id>(value.text()) catch _ { return :invalid(value) })
+  }
+}
+
 pub type Odometer = Int where 0 <= it <= 1_000_000_000_000
 
 pub data Request is Json { id: Id, command: format.Flat<Command> }
@@ -40,7 +60,7 @@ pub data SlowerQuestion { max_speed_kmh: Speed, trip: format.Flat<PlanQuestion> 
 pub data Cancel { call: Id }
 
 pub data Reply is Json {
-  id: Id?,        // none in a message about the whole connection, which then closes
+  id: GivenId?,   // none in a message about the whole connection, which then closes
   open: Bool,     // whether a call with this id is still open
   reading: Int?,  // the number of the latest reading, counting from 1, which any answer is for
   answer: format.Flat<Answer>,
@@ -80,7 +100,7 @@ pub type Code =
   | no_such_call
 
 // What a line turned out to be.
-pub type Line = request(Request) | bad_request(id: Id, reason: Text) | bad_line
+pub type Line = request(Request) | bad_request(id: GivenId, reason: Text) | bad_line
 
 // A misspelled field is refused, since skipping it could turn a hill into level road.
 pub fn parse(line: [u8]) -> Line {
@@ -91,11 +111,13 @@ pub fn parse(line: [u8]) -> Line {
 
 // A line with no id closes the connection for every panel, so this overlooks all that it can:
 // repeated fields, deep nesting and bytes that aren't UTF-8. Of several ids, it takes the first.
-fn id_in(line: [u8]) -> Id? {
+fn id_in(line: [u8]) -> GivenId? {
   lenient = json.Options { allow_duplicates: true, keep_deeper_raw: true }
   document = json.parse_with(line.utf8_lossy(), lenient) catch _ { return none }
   for member in try document.root().as_object() {
-    if member.name == "id" { return Id.of(try member.value.as_text()) }
+    if member.name == "id" {
+      return member.value.decode<GivenId>() catch _ { none }
+    }
   }
 
   none

@@ -12,20 +12,22 @@ spec fn Dashboard.has_handled(
   if was.accepts(id, command) {
     @has_obeyed(was, id, command, replies)
   } else {
-    @has_refused(was, id, replies)
+    @has_refused(was, :valid(id), replies)
   }
 }
 
 // Only the panel that asked hears of a refusal, and nothing changes.
-spec fn Dashboard.has_refused(self, was: Dashboard, id: Id, replies: [Reply]) -> Bool {
+spec fn Dashboard.has_refused(self, was: Dashboard, id: GivenId, replies: [Reply]) -> Bool {
   identical(self, was)
     and replies is [reply]
     and @is_addressed(reply, id)
     and reply.answer.value is :error(_)
 }
 
-spec fn Dashboard.is_addressed(self, reply: Reply, id: Id) -> Bool {
-  reply.id == id and reply.reading == @reading_count and reply.open == @has_id(id)
+spec fn Dashboard.is_addressed(self, reply: Reply, id: GivenId) -> Bool {
+  reply.id == id
+    and reply.reading == @reading_count
+    and reply.open == (id is :valid(valid) and @has_id(valid))
 }
 
 spec fn Dashboard.has_id(self, id: Id) -> Bool {
@@ -63,7 +65,7 @@ spec fn Dashboard.has_obeyed(
   keeps_car = @car == was.car
   keeps_reading = @latest == was.latest and @reading_count == was.reading_count
   keeps_calls = identical(@calls, was.calls)
-  is_ok = replies is [reply] and @is_addressed(reply, id) and reply.answer.value is :ok
+  is_ok = replies is [reply] and @is_addressed(reply, :valid(id)) and reply.answer.value is :ok
   match command {
     :car(car) => @car == car and keeps_reading and keeps_calls and is_ok
     :reading(reading) => {
@@ -76,7 +78,7 @@ spec fn Dashboard.has_obeyed(
     :range(question) => {
       identical(self, was)
         and replies is [reply]
-        and @is_addressed(reply, id)
+        and @is_addressed(reply, :valid(id))
         and @is_range(question, reply.answer.value)
     }
     :plan(question) =>
@@ -92,9 +94,9 @@ spec fn Dashboard.has_obeyed(
         and keeps_reading
         and identical(@calls, was.calls.filter(open => open.call.id != cancel.call))
         and replies is [last, reply]
-        and @is_addressed(last, cancel.call)
+        and @is_addressed(last, :valid(cancel.call))
         and last.answer.value is :canceled
-        and @is_addressed(reply, id)
+        and @is_addressed(reply, :valid(id))
         and reply.answer.value is :ok
     }
   }
