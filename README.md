@@ -60,14 +60,14 @@ Send the car first, and then a reading.
 - **A comparison** has a `usual` and a `slower` outcome. If both are plans, it also has `extra_minutes` and `saved_wh`, which may be negative.
 - **An `error`** has a `code` and a `message`. A refused request changes nothing: `bad_request`, `no_car`, `different_car`, `no_reading`, `over_capacity`, `stale_reading` (the odometer went back), `id_in_use`, `too_many_calls`, `not_on_route` or `no_such_call`. An error with no `id` closes the connection: `bad_line` (it isn't a JSON object with an id), `line_too_long`, `idle`, `server_full` or `shutting_down`.
 
-A connection may have 8 open calls, and is closed after a minute of silence. A line has at most 2 MiB, and a route at most 10,000 stretches and 1,000 chargers. Such a route takes from 20 ms to plan, up to about 3 s if all of its chargers are within reach of each other. Range questions are answered within 10 ms meanwhile.
+A connection may have 8 open calls, and is closed after a minute of silence. A line has at most 2 MiB, and a route at most 10,000 stretches and 1,000 chargers. Such a route takes from 20 ms to plan, up to about 3 s if all of its chargers are within reach of each other. Range questions are usually answered within 10 ms meanwhile, and within about 30 ms behind one of the largest lines.
 
 ## What's proved, and what's tested
 
-The model gives each meter of a stretch an energy cost, from rolling resistance, drag, slope and accessories. The proofs take those costs as given. They start at a request that has been read from its line, and stop at a reply that has yet to be written as one. src/promises.stet and src/requests.stet say exactly what's promised.
+The model gives each meter of a stretch an energy cost, from rolling resistance, drag, slope and accessories. The proofs take those costs as given. They start at a request that has been read from its line, and stop at a reply that has yet to be written as one. They say that an answer is right if it comes. That it does come is only tested. src/promises.stet and src/requests.stet say exactly what's promised.
 
 **Proved:**
-- Each answer to a call goes to that call's id, and is worked out for its route, reserve and stop time, from the latest reading's battery and odometer. Each accepted reading leaves every open call owed an answer, and none is dropped without a last reply.
+- Each answer to a call goes to that call's id, and is worked out for its route, reserve and stop time, from the latest reading's battery and odometer. Each accepted reading leaves every open call owed an answer, and none is dropped without a last reply while the connection lasts.
 - A driver who makes just a plan's stops is at or above the reserve on every meter that's left, so a climb can't borrow from a later descent. Each stop is at a charger that the car hasn't passed. The battery never holds more than its capacity, and a reading above that is refused.
 - No other safe way of charging to whole percents is quicker. Times are compared before they're rounded to minutes, with each percent's rounded up to a microsecond.
 - A plan's positions, names, percents, energy and minutes are the model's, and the minutes follow the charging curve.
@@ -75,7 +75,7 @@ The model gives each meter of a stretch an energy cost, from rolling resistance,
 - All of that holds for both halves of a comparison. The slower half is the same road with only the higher speeds lowered, and `extra_minutes` and `saved_wh` are the differences. A call gets `arrived` just when the odometer has reached the route's end.
 - The range is for the latest reading. The car keeps its reserve for that many meters, and not for one more. It's 0 for a car that's already under its reserve.
 - A request that has been read is carried out if it's valid. A refused one gets one error under its own id, and changes nothing.
-- A line is answered without any searching, and a call's turn solves one charger at most.
+- No search for stops runs while a request is taken in or a range is worked out. A call's turn solves one charger at most.
 - A descent never gives back more energy than its height is worth.
 
 **Checked on every call:** the search's stops are still driven through the model before they're offered. Overflow and indexes are guarded, and not all of those guards are proved. One that failed would drop the connection, so tests try cars and routes at the ends of their ranges.
@@ -83,7 +83,7 @@ The model gives each meter of a stretch an energy cost, from rolling resistance,
 **Only tested:**
 - The energy costs, against the textbook formula.
 - That no equally quick plan has fewer stops.
-- Reading and writing the JSON, finding the id of a line that's refused, and which code a refusal has.
+- Reading and writing the JSON, sending each reply, finding the id of a line that's refused, and which code a refusal has.
 - That an answer that's owed does come, even if the connection is closing, and that calls, readings and range questions take fair turns. test/run.stet tries that on the built server, with the largest requests.
 
 Tests also check the proofs' model from outside. One follows generated plans with separate physics, and another compares them with a plain search, for any capacity and curve and up to 200 stretches.
