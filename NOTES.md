@@ -2,13 +2,7 @@
 
 ## Open questions about the spec
 - **How near does a car have to be to use a charger?** At or before the exact start of its stretch. A real odometer won't match the route to the meter, so a car that's plugged in a meter further on can be told that its trip is impossible. The alternative is a tolerance, which could offer a charger to a car that has just driven past it.
-- **Is a car that's already under its reserve offered a plan?** Only if it's standing at a charger, and then the plan charges first. Otherwise the stretch that it's on can't be crossed, even downhill or 100 m from a charger, and the driver has to choose a lower reserve. The alternative is a plan that's marked as under the reserve, which SPEC.md rules out.
-- **How long is a call open?** Until its last reply. That's its first answer, unless the panel asks to follow the trip, and then it's open until it's canceled or the car arrives.
-- **Which plan is offered?** The quickest whose stops each charge to a whole percent, as a driver would set in the car. Of several, it's one with the fewest stops.
 - **Should a plan's minutes be the sum of its rounded parts?** They are, so that they add up on the screen, but each stop can add nearly a minute. With `stop_minutes` 0 and a tapering curve, the quickest plan for 600 km can have 112 stops, and show 413 minutes for 346. The alternatives are to round the total once, or to refuse a `stop_minutes` of 0.
-- **Is a reading believed however far its odometer has jumped?** Yes. One that's wrongly high ends the followed calls with `arrived`, and the true ones after it are `stale_reading` until the dashboard reconnects. The alternative is a limit on the jump.
-- **Should work stop when a dashboard hangs up?** It goes on, since that looks the same as closing just the sending side. Eight of the largest calls then take up to a minute of a core, and slow other dashboards' plans. The alternative is to drop the answers that are owed at any close.
-- **Who may connect?** Anyone who can reach the port. Connections share nothing and nothing is saved, so there's no sign-in. Each is budgeted 100 MiB, so a server with 24 GiB takes 120, and one caller can hold them all.
 
 ## Rules that must always hold
 1. No plan takes me below my reserve, even at the top of a climb that the descent would pay back.
@@ -27,7 +21,8 @@
 - A curve may rise as well as fall, as real ones do near empty. Charging has no losses, and the accessories use nothing during a stop.
 - Percents are rounded down, and minutes and energy up. A plan's `minutes` is the sum of its rounded parts, and the quickest plan is chosen before rounding.
 - `lowest_percent` is the lowest while driving, so it leaves out a start that's topped up on the spot. `used_wh` is negative if the trip gains energy.
-- A car that's under its reserve has a range of 0.
+- A car that's under its reserve has a range of 0. It gets a plan only if it's at a charger, and the plan charges first. Otherwise the stretch that it's on can't be crossed, even downhill or 100 m before a charger.
 - A range question's route begins where the car is, and its chargers are ignored.
 - An impossible trip doesn't end a call that follows it, since a later reading may make it possible.
+- Answers that are owed are still worked out after a dashboard hangs up, which can slow other dashboards' plans.
 - A dashboard that closes its sending side still gets the answers that it's owed, and so does one that's closed for a bad or overlong line. If the server is stopping, it gets them for about three seconds, and a connection that's still busy then may be reset without `shutting_down`.

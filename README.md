@@ -51,6 +51,7 @@ Each message is one line of JSON, with whole numbers only. A request has a `type
 
 Send the car first, and then a reading.
 
+- **A reading** is believed however far its odometer has jumped. One that's wrongly high ends the followed calls with `arrived`, and makes the true ones after it `stale_reading`. The way back is to reconnect.
 - **A curve** is a list of `{up_to_percent, kw}` that ends at 100. Charging runs at that band's power or the charger's, whichever is less.
 - **A route** is a list of stretches, each `{meters, speed_kmh, [rise_m], [charger_kw], [name]}`. A stretch has one slope, so a hill is two of them. Its charger is at its start. The route begins at the latest reading, or at an earlier `start_odometer_m`, and later readings move the car along it.
 - **A reply** has its request's `id`, and may pass earlier ones. `reading` is the number of the reading that it's for, which is always the latest that the server has acknowledged. `open` says whether a call with that id is still open.
@@ -59,6 +60,8 @@ Send the car first, and then a reading.
 - **`impossible`** names the first `stretch` that can't be crossed, even by filling up at every charger. `short_wh` is how far below the reserve it would go.
 - **A comparison** has a `usual` and a `slower` outcome. If both are plans, it also has `extra_minutes` and `saved_wh`, which may be negative.
 - **An `error`** has a `code` and a `message`. A refused request changes nothing: `bad_request`, `no_car`, `different_car`, `no_reading`, `over_capacity`, `stale_reading` (the odometer went back), `id_in_use`, `too_many_calls`, `not_on_route` or `no_such_call`. An error with no `id` closes the connection: `bad_line` (it isn't a JSON object with an id), `line_too_long`, `idle`, `server_full` or `shutting_down`.
+
+Anyone who can reach the port may connect. There's no sign-in, since connections share nothing and nothing is saved. Each is budgeted 100 MiB, so a server with 24 GiB takes 120, and one caller can hold them all.
 
 A connection may have 8 open calls, and is closed after a minute of silence. A line has at most 2 MiB, and a route at most 10,000 stretches and 1,000 chargers. Such a route takes from 20 ms to plan, up to about 3 s if all of its chargers are within reach of each other. Range questions are usually answered within 10 ms meanwhile, and within about 30 ms behind one of the largest lines.
 
