@@ -305,13 +305,36 @@ test "a stretch that's already slower keeps its speed" {
 // are enough at either speed.
 test "a plan makes no stops that gain nothing, even if stopping is free" {
   var dashboard = with_reading(12_000)
-  route = List.filled(120, routes.Stretch { ..road(5, charger_kw: 150), speed_kmh: 120 })
-  comparison = dashboard.compare(route, 118, `,"stop_minutes":0`)
+  comparison = dashboard.compare(chargers_every_5_km(), 118, `,"stop_minutes":0`)
   expect comparison.usual is :plan(usual) and usual.stops.size == 5
   expect comparison.slower is :plan(slower_plan) and slower_plan.stops.size == 5
 
   // The driving takes 5 minutes longer, and the charging 1.4 less. The rest is rounding.
   expect comparison.extra_minutes == 4
+}
+
+fn chargers_every_5_km() -> List<routes.Stretch> {
+  List.filled(120, routes.Stretch { ..road(5, charger_kw: 150), speed_kmh: 120 })
+}
+
+// Each percent charges more slowly than the last, so the quickest plan has many short stops.
+test "a plan that takes 339.9 minutes shows 340, however many stops it has" {
+  curve = List.filled_by(100, i => cars.Band { up_to_percent: i + 1, kw: 149 - i })
+  var dashboard = Dashboard.new()
+  _ = dashboard.ask(car_request("c", Car { ..hatchback(), curve }))
+  _ = dashboard.ask(reading("b", 30_000))
+  _ = dashboard.ask(plan("p", chargers_every_5_km(), `,"stop_minutes":0`))
+  expect dashboard.finish().contains(`"minutes":340,"driving_minutes":300,`)
+}
+
+test "the cost of driving slower doesn't count the rounding of each stop" {
+  var dashboard = with_reading(30_000)
+  expect dashboard.compare(chargers_every_5_km(), 110) is plans.Comparison {
+    usual: :plan(plans.Plan { minutes: 367, .. }),
+    slower: :plan(plans.Plan { minutes: 387, .. }),
+    extra_minutes: some(20),
+    ..,
+  }
 }
 
 test "a misspelled field of a comparison is refused" {
