@@ -71,6 +71,18 @@ pub fn Scene.least_cost(self, allowed: fn(Int, Int) -> Bool) -> Cost? {
   costs.values().min()
 }
 
+// The minutes that it takes to drive the rest of the route.
+pub fn Scene.driving_minutes(self) -> F64 {
+  var minutes = 0.0, position = 0
+  for stretch in @route {
+    position += stretch.meters
+    meters = (position - @driven_m).clamp(0, stretch.meters)
+    minutes += F64(meters) * 0.06 / F64(stretch.speed_kmh)
+  }
+
+  minutes
+}
+
 // A number from 1 to `limit`, which is as likely to have few digits as many.
 fn any_size(edit rng: random.Rng, limit: Int) -> Int {
   F64(limit).pow(rng.float()).round().to_int_clamped(1, limit)

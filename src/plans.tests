@@ -125,8 +125,8 @@ test "with no chargers, the range runs out on the stretch that can't be crossed"
   }
 }
 
-// Expects that no plan is quicker, or as quick with fewer stops. Returns how many stops the plan
-// has, or none if the trip is impossible.
+// Expects that no plan is quicker, or as quick with fewer stops, and that its minutes are its time.
+// Returns how many stops the plan has, or none if the trip is impossible.
 fn expect_quickest(scene: model.Scene) -> Int? {
   var planner = Planner(scene.car, scene.route, scene.reserve_percent, scene.stop_minutes)
   while not planner.is_ready() { planner.prepare() }
@@ -140,6 +140,11 @@ fn expect_quickest(scene: model.Scene) -> Int? {
   })
 
   expect as_planned == least
+
+  // The planner drops what's under a microsecond from each of up to 200 stretches.
+  (stopped_us, _) = least else panic("it was compared")
+  minutes = scene.driving_minutes() + F64(stopped_us) / 60_000_000.0
+  expect -0.000_004 <= F64(plan.minutes) - minutes < 1.0
   plan.stops.size
 }
 

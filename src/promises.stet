@@ -16,6 +16,7 @@ pub spec fn is_true_plan(journey: Journey, plan: Plan) -> Bool {
   is_safe(journey, plan)
     and is_quickest(journey, plan)
     and has_true_stops(journey, plan)
+    and has_true_total(journey, plan)
     and has_true_minutes(journey, plan)
     and has_true_energy(journey, plan)
 }
@@ -82,11 +83,17 @@ pub spec fn has_true_stops(journey: Journey, plan: Plan) -> Bool {
     }
 }
 
-// The minutes are those of the route's speeds and the car's charging curve, each part rounded up.
+// The plan's minutes are all of its driving and stopping, and less than a minute more.
+pub spec fn has_true_total(journey: Journey, plan: Plan) -> Bool {
+  time =
+    journey.driving_us(journey.route.size) + journey.stopped_us(targets_of(journey, plan.stops), 0)
+  time <= plan.minutes * 60_000_000 < time + 60_000_000
+}
+
+// Each part's minutes are those of the route's speeds or the car's charging curve, rounded up.
 pub spec fn has_true_minutes(journey: Journey, plan: Plan) -> Bool {
   car = journey.car
   plan.driving_minutes == journey.driving_us(journey.route.size).ceil_div(60_000_000)
-    and plan.minutes == plan.driving_minutes + plan.stops.sum(stop => stop.minutes)
     and every stop in plan.stops {
       level = journey.on_arriving(targets_of(journey, plan.stops), stop.stretch)
       journey.route.get(stop.stretch)?.charger_kw is some(kw)
