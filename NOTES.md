@@ -2,7 +2,6 @@
 
 ## Open questions about the spec
 - **How near does a car have to be to use a charger?** At or before the exact start of its stretch. A real odometer won't match the route to the meter, so a car that's plugged in a meter further on can be told that its trip is impossible. The alternative is a tolerance, which could offer a charger to a car that has just driven past it.
-- **Should a plan's minutes be the sum of its rounded parts?** They are, so that they add up on the screen, but each stop can add nearly a minute. With `stop_minutes` 0 and a tapering curve, the quickest plan for 600 km can have 112 stops, and show 413 minutes for 346. The alternatives are to round the total once, or to refuse a `stop_minutes` of 0.
 
 ## Rules that must always hold
 1. No plan takes me below my reserve, even at the top of a climb that the descent would pay back.
@@ -12,6 +11,7 @@
 5. A long call never holds up a range question, and a stream of readings never holds up a plan.
 6. Each panel gets its own answers, and one panel's refused request doesn't disturb the others.
 7. A plan's minutes count the slower charging of a fuller battery, and no other plan is quicker.
+8. A plan's `minutes` is the model's time for it, rounded up by less than a minute.
 
 ## Other rules
 - A JSON object with an id is refused under that id, even if it repeats a field, has bytes that aren't UTF-8, or its id is too long or isn't a string. If it has several ids, the first counts, and a null is no id.
@@ -19,7 +19,7 @@
 - A connection has one car. Any panel may describe it again, but not differently.
 - A plan never changes the route's speeds. A comparison only lowers those above `max_speed_kmh`.
 - A curve may rise as well as fall, as real ones do near empty. Charging has no losses, and the accessories use nothing during a stop.
-- Percents are rounded down, and minutes and energy up. A plan's `minutes` is the sum of its rounded parts, and the quickest plan is chosen before rounding.
+- Percents are rounded down, and minutes and energy up. The quickest plan is chosen before rounding.
 - `lowest_percent` is the lowest while driving, so it leaves out a start that's topped up on the spot. `used_wh` is negative if the trip gains energy.
 - A car that's under its reserve has a range of 0. It gets a plan only if it's at a charger, and the plan charges first. Otherwise the stretch that it's on can't be crossed, even downhill or 100 m before a charger.
 - A range question's route begins where the car is, and its chargers are ignored.

@@ -57,6 +57,7 @@ Send the car first, and then a reading.
 - **A reply** has its request's `id`, and may pass earlier ones. `reading` is the number of the reading that it's for, which is always the latest that the server has acknowledged. `open` says whether a call with that id is still open.
 - **A call** (`plan` or `slower`) is open until it's answered. With `"follow":true` it stays open, and is answered again after each reading, until it's canceled or the car has `arrived`. A burst of readings may get just one answer.
 - **A plan** is the quickest whose stops each charge to a whole percent, and of several, one with the fewest stops. Each stop costs `stop_minutes` (5 by default) besides its charging. `stretch` is a position in the route, from 0, and `in_meters` is the distance from the car.
+- **A plan's `minutes`** is its whole time, driving and stops together, rounded up once. `driving_minutes` and each stop's `minutes` are rounded up by themselves, so they may add up to more.
 - **`impossible`** names the first `stretch` that can't be crossed, even by filling up at every charger. `short_wh` is how far below the reserve it would go.
 - **A comparison** has a `usual` and a `slower` outcome. If both are plans, it also has `extra_minutes` and `saved_wh`, which may be negative.
 - **An `error`** has a `code` and a `message`. A refused request changes nothing: `bad_request`, `no_car`, `different_car`, `no_reading`, `over_capacity`, `stale_reading` (the odometer went back), `id_in_use`, `too_many_calls`, `not_on_route` or `no_such_call`. An error with no `id` closes the connection: `bad_line` (it isn't a JSON object with an id), `line_too_long`, `idle`, `server_full` or `shutting_down`.
@@ -73,7 +74,7 @@ The model gives each meter of a stretch an energy cost, from rolling resistance,
 - Each answer to a call goes to that call's id, and is worked out for its route, reserve and stop time, from the latest reading's battery and odometer. Each accepted reading leaves every open call owed an answer, and none is dropped without a last reply while the connection lasts.
 - A driver who makes just a plan's stops is at or above the reserve on every meter that's left, so a climb can't borrow from a later descent. Each stop is at a charger that the car hasn't passed. The battery never holds more than its capacity, and a reading above that is refused.
 - No other safe way of charging to whole percents is quicker. Times are compared before they're rounded to minutes, with each percent's rounded up to a microsecond.
-- A plan's positions, names, percents, energy and minutes are the model's, and the minutes follow the charging curve.
+- A plan's positions, names, percents, energy and minutes are the model's, and the minutes follow the charging curve. Its `minutes` is its whole time, rounded up by less than a minute. The model counts whole microseconds, and rounds each stretch's down.
 - A trip is called impossible only if no charging crosses the stretch that's named, and all those before it can be crossed. Its name and `short_wh` are right. The search finds safe stops for every other trip.
 - All of that holds for both halves of a comparison. The slower half is the same road with only the higher speeds lowered, and `extra_minutes` and `saved_wh` are the differences. A call gets `arrived` just when the odometer has reached the route's end.
 - The range is for the latest reading. The car keeps its reserve for that many meters, and not for one more. It's 0 for a car that's already under its reserve.

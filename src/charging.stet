@@ -43,6 +43,7 @@ pub fn Charging.time_to_next_percent(self, charger_kw: Kilowatts, level: Energy)
 
 pub fn Charging.time(self, charger_kw: Kilowatts, from: Energy, to_percent: Percent) -> Duration {
   claim result.micros() == @time_us(charger_kw, from, to_percent)
+  claim result <= 2_000h
 
   var total = 0s
   for percent in @battery.percent_of(from)..to_percent {

@@ -19,7 +19,7 @@ pub Outcome is Json { tag = :member("type") }
 
 // Levels are rounded down, and minutes and energy are rounded up.
 pub data Plan {
-  minutes: Int,  // the driving and all the stops
+  minutes: Int,  // the driving and all the stops, rounded once
   driving_minutes: Int,
   used_wh: Int,
   lowest_percent: Percent,
@@ -171,6 +171,7 @@ pub fn Planner.outcome(self, driven_m: Size, level: Energy) -> Outcome {
   itinerary = trip.drive(targets) else panic("the search's stops go below the reserve")
   plan = @describe(parts, trip, itinerary)
   proof is_the_checked_plan(journey, parts, trip, targets, itinerary.stops, plan)
+  proof has_the_checked_total(journey, parts, trip, targets, itinerary.stops, plan)
   proof is_the_quickest_plan(journey, trip, @search, targets, itinerary.stops, plan)
   proof has_the_checked_energy(journey, trip, targets, itinerary, plan)
   :plan(plan)
@@ -178,24 +179,33 @@ pub fn Planner.outcome(self, driven_m: Size, level: Energy) -> Outcome {
 
 fn Planner.describe(self, parts: [Part], trip: Trip, itinerary: Itinerary) -> Plan {
   proved require trip.battery == @charging.battery, parts.size <= routes.max_stretches
+  proved require itinerary.stops.size <= parts.size
   claim describes_stops(@car, @route, @stop_minutes, parts, itinerary.stops, result.stops)
   claim describes_energy(trip, itinerary, result)
   claim result.driving_minutes == parts_us(@route, parts).ceil_div(60_000_000)
-  claim result.minutes == result.driving_minutes + result.stops.sum(stop => stop.minutes)
+  claim describes_total(@car, @route, @stop_minutes, parts, itinerary.stops, result)
 
   battery = trip.battery
-  stops = itinerary.stops.map(stop => {
+  var stops = List<Stop>(), stopped_time = 0s
+  for i, stop in itinerary.stops {
+    invariant describes_stops(@car, @route, @stop_minutes, parts, itinerary.stops[..i], stops)
+    invariant stopped_time.micros()
+      == stops_us(@car, @route, @stop_minutes, parts, itinerary.stops[..i])
+    invariant 0 <= stopped_time.micros() <= i * 2_024 * 3_600_000_000
+
     stretch = parts[stop.leg].stretch
     charger_kw = @route[stretch].charger_kw else panic("a stop is at a charger")
-    Stop {
+    time = @stop_minutes * 1m + @charging.time(charger_kw, stop.from, stop.to_percent)
+    stopped_time += time
+    stops.push(Stop {
       stretch,
       name: @route[stretch].name,
       in_meters: parts[..stop.leg].sum(part => part.meters),
       arrive_percent: battery.percent_of(stop.from),
       leave_percent: stop.to_percent,
-      minutes: @stop_minutes + minutes_up(@charging.time(charger_kw, stop.from, stop.to_percent)),
-    }
-  })
+      minutes: minutes_up(time),
+    })
+  }
 
   var driving_time = 0s
   for i, part in parts {
@@ -205,11 +215,10 @@ fn Planner.describe(self, parts: [Part], trip: Trip, itinerary: Itinerary) -> Pl
     driving_time += driving.time(part.meters, @route[part.stretch].speed_kmh)
   }
 
-  driving_minutes = minutes_up(driving_time)
   charged = itinerary.stops.sum(stop => battery.at_percent(stop.to_percent) - stop.from)
   Plan {
-    minutes: driving_minutes + stops.sum(stop => stop.minutes),
-    driving_minutes,
+    minutes: minutes_up(driving_time + stopped_time),
+    driving_minutes: minutes_up(driving_time),
     used_wh: batteries.watt_hours_up(trip.start + charged - itinerary.end),
     lowest_percent: battery.percent_of(itinerary.lowest),
     arrive_percent: battery.percent_of(itinerary.end),

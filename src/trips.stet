@@ -102,6 +102,7 @@ pub fn Trip.drive(self, targets: [Percent]) -> Itinerary? {
 
   claim (result is not none) == every n in 0..@legs.size { crosses(self, targets, n) }
   claim if result is some(itinerary) { lists_stops(self, targets, itinerary.stops, @legs.size) }
+  claim if result is some(itinerary) { itinerary.stops.size <= @legs.size }
   claim if result is some(itinerary) { itinerary.end == on_arriving(self, targets, @legs.size) }
   claim if result is some(itinerary) { itinerary.lowest == lowest_over(self, targets, @legs.size) }
   claim if result is some(itinerary) {

@@ -207,7 +207,6 @@ proof fn is_the_checked_plan(
     journey.car, journey.route, journey.stop_minutes, parts, checked, plan.stops,
   )
   require plan.driving_minutes == parts_us(journey.route, parts).ceil_div(60_000_000)
-  require plan.minutes == plan.driving_minutes + plan.stops.sum(stop => stop.minutes)
   claim promises.is_safe(journey, plan)
   claim promises.has_true_stops(journey, plan)
   claim promises.has_true_minutes(journey, plan)
@@ -227,6 +226,93 @@ proof fn is_the_checked_plan(
   } by {
     meters_before(journey.route, journey.driven_m, parts, i)
   }
+}
+
+// The microseconds that are spent at these stops.
+spec fn stops_us(
+  car: Car,
+  route: [Stretch],
+  stop_minutes: Int,
+  parts: [Part],
+  checked: [trips.Stop],
+) -> Int {
+  checked.sum(stop => {
+    kw = route.get(parts.get(stop.leg)?.stretch else 0)?.charger_kw else 1
+    stop_minutes * 60_000_000
+      + charging_us(car.capacity_wh, car.curve, kw, stop.from, stop.to_percent)
+  })
+}
+
+spec fn describes_total(
+  car: Car,
+  route: [Stretch],
+  stop_minutes: Int,
+  parts: [Part],
+  checked: [trips.Stop],
+  plan: Plan,
+) -> Bool {
+  time = parts_us(route, parts) + stops_us(car, route, stop_minutes, parts, checked)
+  plan.minutes == time.ceil_div(60_000_000)
+}
+
+// The stops from number i on are those from stretch n on, and take the model's time.
+proof fn stops_add_up(
+  journey: Journey,
+  by_stretch: [Percent],
+  parts: [Part],
+  trip: Trip,
+  by_leg: [Percent],
+  checked: [trips.Stop],
+  n: Int,
+  i: Int,
+) {
+  spec passed = journey.route.size - parts.size
+
+  decreases journey.route.size - n
+  require is_trip_of(journey, trip), parts.size == trip.legs.size
+  require are_parts_left(journey.route, journey.driven_m, parts, journey.route.size)
+  require trips.lists_stops(trip, by_leg, checked, trip.legs.size)
+  require every m in 0..=journey.route.size {
+    have_same_levels(journey, by_stretch, trip, by_leg, m)
+  }
+
+  require 0 <= n <= journey.route.size, 0 <= i <= checked.size
+  require every j, stop in checked { (j < i) == (passed + stop.leg < n) }
+
+  claim journey.stopped_us(by_stretch, n)
+    == stops_us(journey.car, journey.route, journey.stop_minutes, parts, checked[i..])
+
+  if n < journey.route.size {
+    spec next = if checked.get(i)?.leg == n - passed { i + 1 } else { i }
+    stops_add_up(journey, by_stretch, parts, trip, by_leg, checked, n + 1, next)
+    prove have_same_levels(journey, by_stretch, trip, by_leg, n)
+  }
+}
+
+proof fn has_the_checked_total(
+  journey: Journey,
+  parts: [Part],
+  trip: Trip,
+  by_leg: [Percent],
+  checked: [trips.Stop],
+  plan: Plan,
+) {
+  require is_trip_of(journey, trip), parts.size == trip.legs.size
+  require are_parts_left(journey.route, journey.driven_m, parts, journey.route.size)
+  require trips.lists_stops(trip, by_leg, checked, trip.legs.size)
+  require are_same_stops(journey.route.size - parts.size, checked, plan.stops)
+  require describes_total(journey.car, journey.route, journey.stop_minutes, parts, checked, plan)
+  claim promises.has_true_total(journey, plan)
+
+  spec by_stretch = promises.targets_of(journey, plan.stops)
+  prove every n in 0..=journey.route.size {
+    have_same_levels(journey, by_stretch, trip, by_leg, n)
+  } by {
+    offered_as_checked(journey, trip, by_leg, checked, plan.stops, n)
+  }
+
+  driving_times_agree(journey, parts, journey.route.size)
+  stops_add_up(journey, by_stretch, parts, trip, by_leg, checked, 0, 0)
 }
 
 spec fn describes_energy(trip: Trip, itinerary: Itinerary, plan: Plan) -> Bool {
