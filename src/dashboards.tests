@@ -251,6 +251,93 @@ test "a call that follows is answered again for each reading, until the car arri
   expect outline(dashboard.finish()) == ["nav arrived 5"]
 }
 
+fn services() -> List<routes.Stretch> {
+  [road(140), routes.Stretch { ..road(200, charger_kw: 150), name: "Services" }]
+}
+
+fn following(route: [routes.Stretch], battery_wh: Int) -> Dashboard {
+  var dashboard = with_reading(battery_wh)
+  _ = dashboard.ask(follow("nav", route))
+  expect outline(dashboard.finish()) == ["nav plan 1 open"]
+  dashboard
+}
+
+// What the one call that follows the trip is told after this reading.
+fn Dashboard.revised(edit self, battery_wh: Int, odometer_m: Int) -> Answer {
+  _ = @ask(reading("b", battery_wh, odometer_m))
+  json.decode<Reply>(@finish()).answer.value
+}
+
+test "a car that's parked up to 200 m past a charger can use it" {
+  var dashboard = following(services(), 30_000)
+  :plan(parked) = dashboard.revised(8_400, 140_001) else panic("there's no plan")
+  expect (parked.minutes, parked.driving_minutes, parked.used_wh) == (143, 120, 30_630)
+  expect parked.stops == [
+    plans.Stop {
+      stretch: 1,
+      name: "Services",
+      in_meters: 0,
+      arrive_percent: 14,
+      leave_percent: 62,
+      minutes: 23,
+    },
+  ]
+
+  expect dashboard.revised(8_400, 140_200) is :plan(plans.Plan {
+    minutes: 143,
+    used_wh: 30_600,
+    stops: [plans.Stop { in_meters: 0, leave_percent: 61, .. }],
+    ..,
+  })
+
+  expect dashboard.revised(8_400, 140_201)
+    is :impossible(plans.Impossible { stretch: 1, short_wh: 28_199, .. })
+}
+
+test "a car that's under its reserve gets a plan just past a charger, but not just before it" {
+  var dashboard = following(services(), 30_000)
+  expect dashboard.revised(3_000, 139_900)
+    is :impossible(plans.Impossible { stretch: 0, short_wh: 3_016, .. })
+  expect dashboard.revised(3_000, 140_030) is :plan(plans.Plan {
+    minutes: 146,
+    lowest_percent: 10,
+    stops: [plans.Stop { in_meters: 0, arrive_percent: 5, leave_percent: 62, minutes: 26, .. }],
+    ..,
+  })
+}
+
+test "each charger has its own 200 m, even if its stretch has ended" {
+  fast = routes.Stretch { name: "Fast", meters: 50, speed_kmh: 30, charger_kw: 150 }
+  slow = routes.Stretch { ..road(100, charger_kw: 50), name: "Slow" }
+  var dashboard = following([fast, slow], 12_000)
+  expect dashboard.revised(12_000, 200) is :plan(plans.Plan {
+    minutes: 70,
+    stops: [plans.Stop { stretch: 0, in_meters: 0, leave_percent: 36, minutes: 10, .. }],
+    ..,
+  })
+
+  expect dashboard.revised(12_000, 201) is :plan(plans.Plan {
+    minutes: 77,
+    stops: [plans.Stop { stretch: 1, in_meters: 0, leave_percent: 36, minutes: 17, .. }],
+    ..,
+  })
+
+  expect dashboard.revised(12_000, 251)
+    is :impossible(plans.Impossible { stretch: 1, short_wh: 9_285, .. })
+}
+
+test "both halves of a comparison can use the charger that the car is parked at" {
+  var dashboard = with_reading(8_400, 140_001)
+  comparison = dashboard.compare(services(), 80, `,"start_odometer_m":0`)
+  outcome = each(comparison.usual, comparison.slower)
+  expect outcome is :plan(plans.Plan { stops: [plans.Stop { stretch: 1, in_meters: 0, .. }], .. })
+}
+
+test "a car has arrived at the route's end, even within 200 m of a charger" {
+  var dashboard = following([routes.Stretch { meters: 50, speed_kmh: 30, charger_kw: 150 }], 3_000)
+  expect dashboard.revised(3_000, 50) is :arrived
+}
+
 test "a canceled call gets its last reply at once, and the others go on" {
   var dashboard = with_reading(60_000)
   _ = dashboard.ask(plan("p", motorway(100)))
