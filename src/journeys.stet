@@ -41,9 +41,9 @@ pub spec fn Journey.meters_left(self, n: Int) -> Int {
   max(min(start_m(@route, n + 1) - @driven_m, stretch.meters), 0)
 }
 
-// Whether stretch n has a charger that the car hasn't passed.
+// Whether stretch n has a charger that's ahead of the car, or at most 200 m behind it.
 pub spec fn Journey.can_charge(self, n: Int) -> Bool {
-  @route.get(n)?.charger_kw is not none and start_m(@route, n) >= @driven_m
+  @route.get(n)?.charger_kw is not none and @driven_m - start_m(@route, n) <= 200
 }
 
 pub spec fn Journey.drain(self, n: Int, meters: Int) -> Int {

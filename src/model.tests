@@ -32,13 +32,11 @@ pub fn Scene.least_cost(self, allowed: fn(Int, Int) -> Bool) -> Cost? {
   one = @one_percent()
   var costs = Map.of_pairs([(@battery_wh * 3_600_000, (0, 0))]), position = 0
   for n, stretch in @route {
-    is_ahead = position >= @driven_m
+    is_in_reach = position + 200 >= @driven_m
     position += stretch.meters
-    if position <= @driven_m { continue }
-
     var leaving =
       costs.filter_map((level, cost) => if allowed(n, 0) { (level, cost) } else { none })
-    if is_ahead and stretch.charger_kw is some(kw) {
+    if is_in_reach and stretch.charger_kw is some(kw) {
       // The soonest that the car can be plugged in with each percent.
       var plugged = List<Cost?>.filled(101, none)
       for level, cost in costs {
@@ -59,10 +57,11 @@ pub fn Scene.least_cost(self, allowed: fn(Int, Int) -> Bool) -> Cost? {
       }
     }
 
-    drain = driving.drain_per_meter(@car, stretch) * min(stretch.meters, position - @driven_m)
+    meters = (position - @driven_m).clamp(0, stretch.meters)
+    drain = driving.drain_per_meter(@car, stretch) * meters
     costs = Map()
     for (level, cost) in leaving {
-      if min(level, level - drain) < @reserve_percent * one { continue }
+      if meters > 0 and min(level, level - drain) < @reserve_percent * one { continue }
       after = min(level - drain, 100 * one)
       costs[after] = min(cost, costs.get(after) else cost)
     }
@@ -148,4 +147,22 @@ pub fn any_scene(seed: Int, max_stretches: Int) -> Scene {
     driven_m: route[..at].sum(stretch => stretch.meters) + along,
     battery_wh: rng.below(car.capacity_wh + 1),
   }
+}
+
+// A trip with a huddle of short stretches, and the car at or around 200 m past the start of one.
+// Its battery is often so low that it has to charge there.
+pub fn any_parked_scene(seed: Int) -> Scene {
+  var scene = any_scene(seed, 12), rng = random.new(seed +% 1)
+  at = rng.below(scene.route.size)
+  huddle = List.filled_by(rng.between(1, 6), _ => {
+    charger_kw = if rng.below(4) == 0 { none } else { any_power(edit rng, scene.car.capacity_wh) }
+    Stretch { meters: any_size(edit rng, 300), speed_kmh: 30, charger_kw }
+  })
+
+  scene.route = scene.route[..at] + huddle + scene.route[at..]
+  start_m = scene.route[..at + rng.below(huddle.size)].sum(stretch => stretch.meters)
+  past_m = [0, 1, 200, 201, rng.below(250)][rng.below(5)]
+  scene.driven_m = min(start_m + past_m, scene.route.sum(stretch => stretch.meters) - 1)
+  scene.battery_wh /= rng.between(1, 5)
+  scene
 }

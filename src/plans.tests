@@ -40,11 +40,11 @@ test "a plan from partway along covers just what's left" {
   })
 }
 
-test "a charger can be used until the car has passed it" {
-  expect outcome(two_halves(), 9_000, 200_000)
+test "a charger can be used until the car is more than 200 m past it" {
+  expect outcome(two_halves(), 9_000, each(200_000, 200_001, 200_200))
     is :plan(Plan { stops: [Stop { in_meters: 0, .. }], .. })
-  expect outcome(two_halves(), 9_000, 200_001)
-    == :impossible(Impossible { stretch: 1, name: "Halfway", short_wh: 27_630 })
+  expect outcome(two_halves(), 9_000, 200_201)
+    == :impossible(Impossible { stretch: 1, name: "Halfway", short_wh: 27_599 })
 }
 
 test "a pass needs a stop that the same distance and net height wouldn't" {
@@ -88,7 +88,8 @@ test "a driver who follows a plan sees what it promised" (
   var percent = F64(start_wh) / 600.0, position = 0, hours = 0.0, stops_made = 0
   for index, stretch in route {
     if plan.stops.first_where(stop => stop.stretch == index) is some(stop) {
-      expect stretch.charger_kw is not none and stop.in_meters == position - driven_m >= 0
+      expect stretch.charger_kw is not none and position >= driven_m - 200
+      expect stop.in_meters == max(position - driven_m, 0)
       expect F64(stop.arrive_percent) <= percent + 0.000_001
         and percent < F64(stop.leave_percent) + 0.01
       percent = F64(stop.leave_percent)
@@ -161,6 +162,10 @@ test "of the quickest plans, the one that's offered has the fewest stops" (seed:
   }
 
   _ = expect_quickest(scene)
+}
+
+test "a car that's among chargers may use any that's up to 200 m back, and no other" (seed: Int) {
+  _ = expect_quickest(model.any_parked_scene(seed))
 }
 
 test "no stops are quicker than the plan's on long routes" {

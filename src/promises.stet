@@ -69,7 +69,7 @@ pub spec fn is_quickest(journey: Journey, plan: Plan) -> Bool {
   }
 }
 
-// The stops are in order. Each is at a charger that the car hasn't passed, is where it's said to
+// The stops are in order. Each is at a charger that the car can still use, is where it's said to
 // be, and adds something to the level that the car comes with.
 pub spec fn has_true_stops(journey: Journey, plan: Plan) -> Bool {
   (every i in 1..plan.stops.size { plan.stops[i - 1].stretch < plan.stops[i].stretch })
@@ -77,7 +77,7 @@ pub spec fn has_true_stops(journey: Journey, plan: Plan) -> Bool {
       level = journey.on_arriving(targets_of(journey, plan.stops), stop.stretch)
       journey.can_charge(stop.stretch)
         and stop.name == journey.route[stop.stretch].name
-        and stop.in_meters == start_m(journey.route, stop.stretch) - journey.driven_m
+        and stop.in_meters == max(start_m(journey.route, stop.stretch) - journey.driven_m, 0)
         and stop.arrive_percent == level / journey.at_percent(1)
         and level < journey.at_percent(stop.leave_percent)
     }
