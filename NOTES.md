@@ -1,7 +1,7 @@
 # Notes
 
 ## Open questions about the spec
-- **How near does a car have to be to use a charger?** At or before the exact start of its stretch. A real odometer won't match the route to the meter, so a car that's plugged in a meter further on can be told that its trip is impossible. The alternative is a tolerance, which could offer a charger to a car that has just driven past it.
+None.
 
 ## Rules that must always hold
 1. No plan takes me below my reserve, even at the top of a climb that the descent would pay back.
@@ -12,11 +12,13 @@
 6. Each panel gets its own answers, and one panel's refused request doesn't disturb the others.
 7. A plan's minutes count the slower charging of a fuller battery, and no other plan is quicker.
 8. A plan's `minutes` is the model's time for it, rounded up by less than a minute.
+9. Within 200 m past a charger I can still use it. Further on I'm never sent back to it.
 
 ## Other rules
 - A JSON object with an id is refused under that id, even if it repeats a field, has bytes that aren't UTF-8, or its id is too long or isn't a string. If it has several ids, the first counts, and a null is no id.
 - A last line with no newline is dropped without a reply.
 - A connection has one car. Any panel may describe it again, but not differently.
+- Of several chargers that the car is at, a plan uses the one with the most kW, even if the curve makes another as quick. Of equals, it uses the nearest.
 - A plan never changes the route's speeds. A comparison only lowers those above `max_speed_kmh`.
 - A curve may rise as well as fall, as real ones do near empty. Charging has no losses, and the accessories use nothing during a stop.
 - Percents are rounded down, and minutes and energy up. The quickest plan is chosen before rounding.

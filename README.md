@@ -54,6 +54,7 @@ Send the car first, and then a reading.
 - **A reading** is believed however far its odometer has jumped. One that's wrongly high ends the followed calls with `arrived`, and makes the true ones after it `stale_reading`. The way back is to reconnect.
 - **A curve** is a list of `{up_to_percent, kw}` that ends at 100. Charging runs at that band's power or the charger's, whichever is less.
 - **A route** is a list of stretches, each `{meters, speed_kmh, [rise_m], [charger_kw], [name]}`. A stretch has one slope, so a hill is two of them. Its charger is at its start. The route begins at the latest reading, or at an earlier `start_odometer_m`, and later readings move the car along it.
+- **A car is at a charger** from the start of that charger's stretch until it's more than 200 m past that, even if the stretch has ended by then. A reading can't tell parking from driving by, so a car that has just driven past may be offered that charger. A stop there has the charger's own `stretch` and `name`, and `in_meters` 0. The car goes on from where its odometer puts it.
 - **A reply** has its request's `id`, and may pass earlier ones. `reading` is the number of the reading that it's for, which is always the latest that the server has acknowledged. `open` says whether a call with that id is still open.
 - **A call** (`plan` or `slower`) is open until it's answered. With `"follow":true` it stays open, and is answered again after each reading, until it's canceled or the car has `arrived`. A burst of readings may get just one answer.
 - **A plan** is the quickest whose stops each charge to a whole percent, and of several, one with the fewest stops. Each stop costs `stop_minutes` (5 by default) besides its charging. `stretch` is a position in the route, from 0, and `in_meters` is the distance from the car.

@@ -333,6 +333,17 @@ test "both halves of a comparison can use the charger that the car is parked at"
   expect outcome is :plan(plans.Plan { stops: [plans.Stop { stretch: 1, in_meters: 0, .. }], .. })
 }
 
+test "a car that creeps past a charger doesn't set a comparison back" {
+  var dashboard = with_reading(8_400)
+  _ = dashboard.ask(slower("eco", motorway(100), 80))
+
+  // Each half takes a turn for each of its ten chargers.
+  for meter in 1..=21 {
+    _ = dashboard.ask(reading("b", 8_400, meter))
+    expect (dashboard.work() is none) == (meter < 21)
+  }
+}
+
 test "a car has arrived at the route's end, even within 200 m of a charger" {
   var dashboard = following([routes.Stretch { meters: 50, speed_kmh: 30, charger_kw: 150 }], 3_000)
   expect dashboard.revised(3_000, 50) is :arrived

@@ -3,7 +3,7 @@ part proofs/plans
 
 import json { Json }
 import ./batteries { Battery, Energy }
-import ./cars { Car, Percent }
+import ./cars { Car, Kilowatts, Percent }
 import ./charging { Charging }
 import ./driving
 import ./journeys { Journey, charging_us, start_m }
@@ -112,8 +112,32 @@ pub fn Planner.is_ready(self) -> Bool { @search.is_done() }
 // Does a small piece of the work that has to come before the first outcome.
 pub fn Planner.prepare(edit self) { @search.advance() }
 
-// What's left to drive of one stretch.
-data Part { stretch: Size, meters: Meters }
+// No odometer matches a route to the meter, so a car is at a charger until it's further past it.
+const charger_reach_m = 200
+
+data Charger { stretch: Size, kw: Kilowatts }
+
+// The strongest of the chargers that the car is at, and of those the nearest. It's at least as
+// quick as the others at every percent, so no plan needs them.
+fn charger_at(route: Route, driven_m: Int) -> Charger? {
+  var best: Charger? = none, start = 0
+  for index, stretch in route {
+    if start > driven_m { break }
+    if driven_m - start <= charger_reach_m
+        and stretch.charger_kw is some(kw)
+        and kw >= (best?.kw else 0) {
+      best = Charger { stretch: index, kw }
+    }
+
+    start += stretch.meters
+  }
+
+  best
+}
+
+// What's left to drive of one stretch, and where the car can charge before it does. The first
+// part's charger may belong to an earlier stretch.
+data Part { stretch: Size, meters: Meters, charger: Charger? }
 
 fn parts_left(route: Route, driven_m: Int) -> List<Part> {
   claim are_parts_left(route, driven_m, result, route.size)
@@ -125,20 +149,22 @@ fn parts_left(route: Route, driven_m: Int) -> List<Part> {
 
     end += stretch.meters
     if end <= driven_m { continue }
-    parts.push(Part { stretch: index, meters: min(stretch.meters, end - driven_m) })
+    charger = if parts.is_empty() {
+      charger_at(route, driven_m)
+    } else {
+      stretch.charger_kw.map(kw => Charger { stretch: index, kw })
+    }
+
+    parts.push(Part { stretch: index, meters: min(stretch.meters, end - driven_m), charger })
   }
 
   parts
 }
 
 fn legs_of(car: Car, route: Route, parts: [Part]) -> List<Leg> {
-  parts.map(part => {
-    stretch = route[part.stretch]
-    has_passed_start = part.meters < stretch.meters
-    Leg {
-      drain: driving.drain_per_meter(car, stretch) * part.meters,
-      charger_kw: if has_passed_start { none } else { stretch.charger_kw },
-    }
+  parts.map(part => Leg {
+    drain: driving.drain_per_meter(car, route[part.stretch]) * part.meters,
+    charger_kw: part.charger?.kw,
   })
 }
 
@@ -193,9 +219,8 @@ fn Planner.describe(self, parts: [Part], trip: Trip, itinerary: Itinerary) -> Pl
       == stops_us(@car, @route, @stop_minutes, parts, itinerary.stops[..i])
     invariant 0 <= stopped_time.micros() <= i * 2_024 * 3_600_000_000
 
-    stretch = parts[stop.leg].stretch
-    charger_kw = @route[stretch].charger_kw else panic("a stop is at a charger")
-    time = @stop_minutes * 1m + @charging.time(charger_kw, stop.from, stop.to_percent)
+    Charger { stretch, kw } = parts[stop.leg].charger else panic("a stop is at a charger")
+    time = @stop_minutes * 1m + @charging.time(kw, stop.from, stop.to_percent)
     stopped_time += time
     stops.push(Stop {
       stretch,

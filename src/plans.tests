@@ -47,6 +47,13 @@ test "a charger can be used until the car is more than 200 m past it" {
     == :impossible(Impossible { stretch: 1, name: "Halfway", short_wh: 27_599 })
 }
 
+test "of the chargers that the car is at, it's sent to the strongest, and then the nearest" {
+  (powers, chosen) = each(([22, 100, 50], 1), ([100, 22, 50], 0), ([100, 100, 50], 1))
+  huddle = powers.map(kw => Stretch { meters: 50, speed_kmh: 30, charger_kw: kw })
+  :plan(plan) = outcome(huddle + [road(200)], 3_000, 100) else panic("there's no plan")
+  expect plan.stops.map(stop => (stop.stretch, stop.in_meters)) == [(chosen, 0)]
+}
+
 test "a pass needs a stop that the same distance and net height wouldn't" {
   expect outcome([road(20, charger_kw: 50), road(20)], 16_000) is :plan(Plan { stops: [], .. })
   expect outcome([road(20, 1_500, 50), road(20, -1_500)], 16_000) is :plan(Plan {

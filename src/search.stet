@@ -3,7 +3,8 @@
 // ways, it takes one with the fewest stops.
 //
 // None of that depends on where the car is or how full its battery is. So a fresh reading never
-// sets a search back, and a finished search answers for any reading at once.
+// sets a search back, and a finished search answers for any reading at once. Only a charger that
+// the car has just passed has to be solved again, since less road is left after it.
 part proofs/search
 
 import ./batteries { Energy }
@@ -49,21 +50,20 @@ pub fn Search.advance(edit self) {
     return
   }
 
-  @rows[leg] = @solve(leg)
+  @rows[leg] = @solve(@legs[leg..])
   @unsolved = leg
 }
 
-fn Search.solve(self, leg: Size) -> Row {
-  proved require leg < @legs.size, @has_rows_for(@legs[leg + 1..])
-  claim @costs().is_row(@legs[leg..], result)
+// Returns the row for the first of the route's last legs, `ahead`.
+fn Search.solve(self, ahead: [Leg]) -> Row {
+  proved require 0 < ahead.size <= @legs.size, @has_rows_for(ahead[1..], none)
+  claim @costs().is_row(ahead, result)
 
-  charger_kw = @legs[leg].charger_kw else panic("only a charger has a row")
+  charger_kw = ahead[0].charger_kw else panic("only a charger has a row")
   var row: Row = List.filled(101, none)
   for percent in reverse 0..101 {
     invariant row.size == 101 and every lower in 0..percent { row[lower] is none }
-    invariant every done in percent..101 {
-      @costs().is_entry(@legs[leg..], charger_kw, done, row[done])
-    }
+    invariant every done in percent..101 { @costs().is_entry(ahead, charger_kw, done, row[done]) }
 
     level = @charging.battery.at_percent(percent)
     if percent < 100 and row[percent + 1] is some(fuller) {
@@ -73,8 +73,8 @@ fn Search.solve(self, leg: Size) -> Row {
     }
 
     // On a tie it stays plugged in, since charge that's in hand is worth more than charge to come.
-    after = @charging.battery.cross(level, @legs[leg].drain) else continue
-    way = @best_way(@legs[leg + 1..], after) else continue
+    after = @charging.battery.cross(level, ahead[0].drain) else continue
+    way = @best_way(ahead[1..], after) else continue
     if row[percent] is some(staying) and not way.beats(staying.time, staying.later_stops) {
       continue
     }
@@ -97,9 +97,9 @@ fn Way.beats(self, time: Duration, stops: Int) -> Bool {
 }
 
 // Returns the quickest way to finish, for a car that comes to the last legs of the route, `ahead`,
-// with `start` in its battery.
-fn Search.best_way(self, ahead: [Leg], start: Energy) -> Way? {
-  proved require @has_rows_for(ahead)
+// with `start` in its battery. `first_row` stands in for the row that's kept for the first of them.
+fn Search.best_way(self, ahead: [Leg], start: Energy, first_row: Row? = none) -> Way? {
+  proved require @has_rows_for(ahead, first_row)
   claim @costs().least(ahead, start) == result?.time.micros()
   claim if result is some(way) { @costs().is_way(ahead, start, way.time.micros(), way.next) }
 
@@ -111,10 +111,10 @@ fn Search.best_way(self, ahead: [Leg], start: Energy) -> Way? {
     invariant @costs().least(ahead, start)
       == lesser(best?.time.micros(), @costs().least(ahead[n..], level))
 
-    proof stops_or_passes(@costs(), ahead, n, level, rows[n])
+    proof stops_or_passes(@costs(), ahead, n, level, row_of(n, rows, first_row))
     if leg.charger_kw is some(charger_kw)
         and level < battery.capacity()
-        and rows[n][battery.percent_of(level) + 1] is some(plugged) {
+        and row_of(n, rows, first_row)[battery.percent_of(level) + 1] is some(plugged) {
       proof charge_splits(@costs(), charger_kw, level, battery.percent_of(level) + 1, plugged.until)
       time = @stop_time + @charging.time_to_next_percent(charger_kw, level) + plugged.time
       next = NextStop { leg: n, until: plugged.until }
@@ -128,11 +128,14 @@ fn Search.best_way(self, ahead: [Leg], start: Energy) -> Way? {
   Way { time: 0s, stops: 0, next: none }
 }
 
-// Whether these are the route's last legs. The first may be partly driven, with its charger passed.
+fn row_of(n: Size, rows: [Row], first_row: Row?) -> read Row {
+  if n == 0 and first_row is some(row) { row } else { rows[n] }
+}
+
+// Whether these are the route's last legs. The first may be partly driven, and have any charger.
 pub spec fn Search.covers(self, ahead: [Leg]) -> Bool {
-  ahead.size <= @legs.size and every n, leg in ahead {
-    leg == @legs[@legs.size - ahead.size + n] or (n == 0 and leg.charger_kw is none)
-  }
+  ahead.size <= @legs.size
+    and every n in 1..ahead.size { ahead[n] == @legs[@legs.size - ahead.size + n] }
 }
 
 // The microseconds spent at stops from leg n on, by a car that comes to it with `level` and charges
@@ -173,8 +176,17 @@ pub fn Search.targets(self, ahead: [Leg], start: Energy) -> List<Percent>? {
 
   proof least_is_least(self, ahead, start)
   battery = @charging.battery
+  var first_row: Row? = none
+  if ahead.first() is some(first)
+      and first.charger_kw is not none
+      and first != @legs[@legs.size - ahead.size] {
+    first_row = @solve(ahead)
+  }
+
   var targets = List<Percent>.filled(ahead.size, 0), passed = 0, level = start
-  while (try @best_way(ahead[passed..], level)).next is some(stop) {
+  while (try @best_way(ahead[passed..], level, first_row)).next is some(stop) {
+    invariant @has_rows_for(ahead[passed..], first_row)
+
     // The stops so far are the start of a quickest way.
     invariant is_on_course(self, ahead, targets, start, passed, level)
 
@@ -184,6 +196,7 @@ pub fn Search.targets(self, ahead: [Leg], start: Energy) -> List<Percent>? {
     level = battery.cross(battery.at_percent(stop.until), ahead[leg].drain)
       else panic("a row only leaves a charger with enough for its leg")
     passed = leg + 1
+    first_row = none
   }
 
   proof coasts(self, ahead, targets, passed, level, ahead.size - passed)

@@ -3,7 +3,7 @@
 import ./batteries { Battery, Drain, Energy }
 import ./cars { Kilowatts, Percent }
 
-// A stretch, or what's left of the one that the car is on. A charger is at its start.
+// A stretch, or what's left of the one that the car is on. A charger is used before it's driven.
 pub data Leg { drain: Drain, charger_kw: Kilowatts? = none }
 
 pub data Trip { battery: Battery, start: Energy, legs: List<Leg> } where start <= battery.capacity()

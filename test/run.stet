@@ -14,8 +14,9 @@ const car = `{"id":"car","type":"car","capacity_wh":60000,"mass_kg":2000,"drag_a
 
 const range = `{"id":"gauge","type":"range","reserve_percent":10,"speed_kmh":100}`
 
-fn reading(battery_wh: Int) -> Text {
-  "\{\"id\":\"battery\",\"type\":\"reading\",\"battery_wh\":{battery_wh},\"odometer_m\":0}"
+fn reading(battery_wh: Int, odometer_m: Int = 0) -> Text {
+  "\{\"id\":\"battery\",\"type\":\"reading\","
+    + "\"battery_wh\":{battery_wh},\"odometer_m\":{odometer_m}}"
 }
 
 // A route at all of its limits: 10,000 stretches with the longest names, and 1,000 chargers.
@@ -79,6 +80,17 @@ fn questions_pass_a_slow_plan(port: net.Port) {
   client.expect_replies(["battery ok 2", "nav plan 2", "closed"])
 }
 
+// The car is under its reserve, so it only has a plan while it's at the first charger.
+fn a_parked_car_can_charge(port: net.Port) {
+  var client = Client(port)
+  client.send("\{\"id\":\"nav\",\"type\":\"plan\",\"follow\":true,{largest_route(400)}}")
+  client.expect_replies(["nav plan 1"])
+  client.send(reading(3_000, 200))
+  client.expect_replies(["battery ok 2", "nav plan 2"])
+  client.send(reading(3_000, 201))
+  client.expect_replies(["battery ok 3", "nav impossible 3"])
+}
+
 // Each reply has some 2,000 stops, so those that aren't read fill the socket.
 fn everything_is_sent_before_anything_is_read(port: net.Port) {
   var client = Client(port)
@@ -126,6 +138,7 @@ fn main() {
   if Exec.stream(server, :output)?.next() is none { panic("the server didn't start") }
 
   questions_pass_a_slow_plan(port)
+  a_parked_car_can_charge(port)
   everything_is_sent_before_anything_is_read(port)
   a_line_has_a_limit(port)
 

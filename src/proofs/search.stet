@@ -84,9 +84,13 @@ spec fn Costs.is_row(self, legs: [Leg], row: [Plugged?]) -> Bool {
   row.size == 101 and every percent in 0..=100 { @is_entry(legs, kw, percent, row[percent]) }
 }
 
-spec fn Search.has_rows_for(self, ahead: [Leg]) -> Bool {
+spec fn Search.has_rows_for(self, ahead: [Leg], first_row: Row?) -> Bool {
   ahead.size <= @rows.size and every n in 0..ahead.size {
-    @costs().is_row(ahead[n..], @rows[@rows.size - ahead.size + n])
+    if n == 0 and first_row is some(row) {
+      @costs().is_row(ahead, row)
+    } else {
+      @costs().is_row(ahead[n..], @rows[@rows.size - ahead.size + n])
+    }
   }
 }
 
