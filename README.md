@@ -73,25 +73,25 @@ The model gives each meter of a stretch an energy cost, from rolling resistance,
 
 **Proved:**
 - Each answer to a call goes to that call's id, and is worked out for its route, reserve and stop time, from the latest reading's battery and odometer. Each accepted reading leaves every open call owed an answer, and none is dropped without a last reply while the connection lasts.
-- A driver who makes just a plan's stops is at or above the reserve on every meter that's left, so a climb can't borrow from a later descent. Each stop is at a charger that the car hasn't passed. The battery never holds more than its capacity, and a reading above that is refused.
-- No other safe way of charging to whole percents is quicker. Times are compared before they're rounded to minutes, with each percent's rounded up to a microsecond.
+- A driver who makes just a plan's stops is at or above the reserve on every meter that's left, so a climb can't borrow from a later descent. Each stop is at a charger that's ahead of the car, or at most 200 m behind it. The battery never holds more than its capacity, and a reading above that is refused.
+- No other safe way of charging to whole percents is quicker, whichever of those chargers it uses. Times are compared before they're rounded to minutes, with each percent's rounded up to a microsecond.
 - A plan's positions, names, percents, energy and minutes are the model's, and the minutes follow the charging curve. Its `minutes` is its whole time, rounded up by less than a minute. The model counts whole microseconds, and rounds each stretch's down.
-- A trip is called impossible only if no charging crosses the stretch that's named, and all those before it can be crossed. Its name and `short_wh` are right. The search finds safe stops for every other trip.
+- A trip is called impossible only if no charging at those chargers crosses the stretch that's named, and all those before it can be crossed. Its name and `short_wh` are right. The search finds safe stops for every other trip.
 - All of that holds for both halves of a comparison. The slower half is the same road with only the higher speeds lowered, and `extra_minutes` and `saved_wh` are the differences. A call gets `arrived` just when the odometer has reached the route's end.
 - The range is for the latest reading. The car keeps its reserve for that many meters, and not for one more. It's 0 for a car that's already under its reserve.
 - A request that has been read is carried out if it's valid. A refused one gets one error under its own id, and changes nothing.
-- No search for stops runs while a request is taken in or a range is worked out. A call's turn solves one charger at most.
+- No search for stops runs while a request is taken in or a range is worked out. A call's turn solves one charger at most, or one for each half in the turn that answers a comparison.
 - A descent never gives back more energy than its height is worth.
 
 **Checked on every call:** the search's stops are still driven through the model before they're offered. Overflow and indexes are guarded, and not all of those guards are proved. One that failed would drop the connection, so tests try cars and routes at the ends of their ranges.
 
 **Only tested:**
 - The energy costs, against the textbook formula.
-- That no equally quick plan has fewer stops.
+- That no equally quick plan has fewer stops, and which of several chargers in one place wins a tie.
 - Reading and writing the JSON, sending each reply, finding the id of a line that's refused, and which code a refusal has.
 - That an answer that's owed does come, even if the connection is closing, and that calls, readings and range questions take fair turns. test/run.stet tries that on the built server, with the largest requests.
 
-Tests also check the proofs' model from outside. One follows generated plans with separate physics, and another compares them with a plain search, for any capacity and curve and up to 200 stretches.
+Tests also check the proofs' model from outside. One follows generated plans with separate physics, and another compares them with a plain search, for any capacity and curve and up to 200 stretches, and for a car that's among several chargers.
 
 ## The code
 

@@ -80,9 +80,11 @@ pub fn Dashboard.work(edit self) -> Reply? {
   claim before Call.work(_, used) { old @latest == used }
   claim @car == old @car and @latest == old @latest and @reading_count == old @reading_count
 
-  // A call that's owed an answer gets a turn, and a turn solves one charger at most.
+  // A call that's owed an answer gets a turn, and a turn solves one charger at most. The one that
+  // answers a comparison may solve the charger that the car has just passed once for each half.
   claim (Call.work called) == (old self).has_work()
-  claim search.Search.solve.calls.size <= 1
+  claim search.Search.solve.calls.size
+    <= if result?.answer.value is some(:comparison(_)) { 2 } else { 1 }
 
   // A reply goes to a call that was owed one, and is true of its question and the latest reading.
   claim if result is some(reply) {

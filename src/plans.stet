@@ -119,11 +119,14 @@ data Charger { stretch: Size, kw: Kilowatts }
 
 // The strongest of the chargers that the car is at, and of those the nearest. It's at least as
 // quick as the others at every percent, so no plan needs them.
-fn charger_at(route: Route, driven_m: Int) -> Charger? {
+fn charger_at(route: Route, driven_m: Size) -> Charger? {
+  claim is_strongest(route, driven_m, result, route.size)
+
   var best: Charger? = none, start = 0
   for index, stretch in route {
-    if start > driven_m { break }
-    if driven_m - start <= charger_reach_m
+    invariant start == start_m(route, index) and is_strongest(route, driven_m, best, index)
+
+    if 0 <= driven_m - start <= charger_reach_m
         and stretch.charger_kw is some(kw)
         and kw >= (best?.kw else 0) {
       best = Charger { stretch: index, kw }
@@ -139,7 +142,7 @@ fn charger_at(route: Route, driven_m: Int) -> Charger? {
 // part's charger may belong to an earlier stretch.
 data Part { stretch: Size, meters: Meters, charger: Charger? }
 
-fn parts_left(route: Route, driven_m: Int) -> List<Part> {
+fn parts_left(route: Route, driven_m: Size) -> List<Part> {
   claim are_parts_left(route, driven_m, result, route.size)
 
   var parts = List<Part>(), end = 0
@@ -171,6 +174,7 @@ fn legs_of(car: Car, route: Route, parts: [Part]) -> List<Leg> {
 // The outcome for a car that has driven `driven_m` of the route, and has `level` in its battery.
 pub fn Planner.outcome(self, driven_m: Size, level: Energy) -> Outcome {
   require @is_ready()
+  proved require driven_m < start_m(@route, @route.size)
 
   // The outcome is true of this route, from the car's place and with this battery.
   claim promises.is_true_outcome(@journey(driven_m, level), result)
@@ -178,16 +182,17 @@ pub fn Planner.outcome(self, driven_m: Size, level: Energy) -> Outcome {
 
   // The search always finds stops for a possible trip, and they always pass the check.
   claim not (Search.targets returned none or Trip.drive returned none)
+  claim Search.solve.calls.size <= 1
 
   spec journey = @journey(driven_m, level)
   parts = parts_left(@route, driven_m)
   trip = Trip { battery: @charging.battery, start: level, legs: legs_of(@car, @route, parts) }
-  prove is_trip_of(journey, trip)
+  proof makes_the_trip(journey, parts, trip)
   if trip.first_blocked() is some(blocked) {
     stretch = parts[blocked.leg].stretch
     short_wh = batteries.watt_hours_up(blocked.shortfall)
     impossible = Impossible { stretch, name: @route[stretch].name, short_wh }
-    proof is_blocked_there(journey, trip, blocked, impossible)
+    proof is_blocked_there(journey, parts, trip, blocked, impossible)
     return :impossible(impossible)
   }
 
@@ -198,8 +203,8 @@ pub fn Planner.outcome(self, driven_m: Size, level: Energy) -> Outcome {
   plan = @describe(parts, trip, itinerary)
   proof is_the_checked_plan(journey, parts, trip, targets, itinerary.stops, plan)
   proof has_the_checked_total(journey, parts, trip, targets, itinerary.stops, plan)
-  proof is_the_quickest_plan(journey, trip, @search, targets, itinerary.stops, plan)
-  proof has_the_checked_energy(journey, trip, targets, itinerary, plan)
+  proof is_the_quickest_plan(journey, parts, trip, @search, targets, itinerary.stops, plan)
+  proof has_the_checked_energy(journey, parts, trip, targets, itinerary, plan)
   :plan(plan)
 }
 
@@ -215,8 +220,7 @@ fn Planner.describe(self, parts: [Part], trip: Trip, itinerary: Itinerary) -> Pl
   var stops = List<Stop>(), stopped_time = 0s
   for i, stop in itinerary.stops {
     invariant describes_stops(@car, @route, @stop_minutes, parts, itinerary.stops[..i], stops)
-    invariant stopped_time.micros()
-      == stops_us(@car, @route, @stop_minutes, parts, itinerary.stops[..i])
+    invariant stopped_time.micros() == stops_us(@car, @stop_minutes, parts, itinerary.stops[..i])
     invariant 0 <= stopped_time.micros() <= i * 2_024 * 3_600_000_000
 
     Charger { stretch, kw } = parts[stop.leg].charger else panic("a stop is at a charger")

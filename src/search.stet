@@ -168,6 +168,7 @@ pub fn Search.targets(self, ahead: [Leg], start: Energy) -> List<Percent>? {
   require @is_done(), ahead.size <= @legs.size
   proved require @covers(ahead)
 
+  claim Search.solve.calls.size <= 1
   claim if result is some(found) {
     found.size == ahead.size and @are_quickest(ahead, found, start)
   } else {

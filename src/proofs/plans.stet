@@ -1,48 +1,130 @@
 // Why the trip that's checked, which is made of legs, says the same as the driver's journey.
 part of plans
 
+// Whether it's the strongest charger that the car is at, of those on the first `count` stretches.
+spec fn is_strongest(route: [Stretch], driven_m: Int, best: Charger?, count: Int) -> Bool {
+  (best is not some(charger)
+      or (charger.stretch < count
+        and route.get(charger.stretch)?.charger_kw == charger.kw
+        and 0 <= driven_m - start_m(route, charger.stretch) <= 200))
+    and every n in 0..count {
+      not (0 <= driven_m - start_m(route, n) <= 200)
+        or (route.get(n)?.charger_kw else 0) <= (best?.kw else 0)
+    }
+}
+
 // The parts are just the stretches that the car hasn't finished, each with the meters that are
-// left.
+// left and its charger.
 spec fn are_parts_left(route: [Stretch], driven_m: Int, parts: [Part], count: Int) -> Bool {
   passed = count - parts.size
   0 <= passed
     and count <= route.size
     and (every n in 0..passed { start_m(route, n + 1) <= driven_m })
+    and (parts.is_empty() or is_strongest(route, driven_m, parts[0].charger, route.size))
+    and (every i in 1..parts.size {
+      parts[i].charger?.kw == route[passed + i].charger_kw
+        and (parts[i].charger?.stretch else passed + i) == passed + i
+    })
     and every i, part in parts {
       part.stretch == passed + i
         and part.meters == min(route[passed + i].meters, start_m(route, passed + i + 1) - driven_m)
     }
 }
 
-// The trip has the journey's battery, and a leg for each stretch that's left.
-spec fn is_trip_of(journey: Journey, trip: Trip) -> Bool {
+// The stretch that a stop before this leg is named for.
+spec fn stop_stretch(passed: Int, parts: [Part], leg: Int) -> Int {
+  if leg == 0 { parts.first()?.charger?.stretch else passed } else { passed + leg }
+}
+
+// The trip has the journey's battery, and a leg for each stretch that's left. The first leg has the
+// strongest of the chargers that the car can use before it drives on.
+spec fn is_trip_of(journey: Journey, parts: [Part], trip: Trip) -> Bool {
   passed = journey.route.size - trip.legs.size
   passed >= 0
+    and 0 < trip.legs.size == parts.size
+    and 0 <= stop_stretch(passed, parts, 0) <= passed
     and trip.start == journey.level
     and trip.battery.capacity_wh == journey.car.capacity_wh
     and trip.battery.reserve_percent == journey.reserve_percent
-    and (every n in 0..passed { journey.meters_left(n) == 0 and not journey.can_charge(n) })
+    and (every n in 0..passed { journey.meters_left(n) == 0 })
+    and (every n in 0..=passed {
+      not journey.can_charge(n)
+        or (journey.route[n].charger_kw else 0) <= (trip.legs[0].charger_kw else 0)
+    })
     and every i, leg in trip.legs {
+      at = stop_stretch(passed, parts, i)
       journey.meters_left(passed + i) > 0
         and leg.drain == journey.drain(passed + i, journey.meters_left(passed + i))
-        and (leg.charger_kw is not none) == journey.can_charge(passed + i)
-        and (leg.charger_kw is none or leg.charger_kw == journey.route[passed + i].charger_kw)
+        and leg.charger_kw == parts[i].charger?.kw
+        and (leg.charger_kw is not none) == journey.can_charge(at)
+        and (leg.charger_kw is none or leg.charger_kw == journey.route[at].charger_kw)
     }
 }
 
-// Whether the targets for each leg are those for its stretch.
-spec fn are_same_targets(
-  trip: Trip,
-  by_leg: [Percent],
-  passed: Int,
-  by_stretch: [Percent],
-) -> Bool {
-  every i in 0..trip.legs.size {
-    (by_leg.get(i) else 0) == (by_stretch.get(passed + i) else 0)
+proof fn makes_the_trip(journey: Journey, parts: [Part], trip: Trip) {
+  require 0 <= journey.driven_m < start_m(journey.route, journey.route.size)
+  require are_parts_left(journey.route, journey.driven_m, parts, journey.route.size)
+  require trip.start == journey.level, trip.battery.capacity_wh == journey.car.capacity_wh
+  require trip.battery.reserve_percent == journey.reserve_percent, trip.legs.size == parts.size
+  require every i, part in parts {
+    trip.legs[i].drain == journey.drain(part.stretch, part.meters)
+      and trip.legs[i].charger_kw == part.charger?.kw
+  }
+
+  claim is_trip_of(journey, parts, trip)
+
+  spec passed = journey.route.size - parts.size
+  prove parts.size > 0
+  prove start_m(journey.route, passed) <= journey.driven_m < start_m(journey.route, passed + 1)
+  prove every n in passed + 1..=journey.route.size {
+    start_m(journey.route, n) > journey.driven_m
+  } by {
+    starts_rise(journey.route, passed + 1, n)
   }
 }
 
-// Whether the two models have the same levels at the start of stretch n.
+proof fn starts_rise(route: [Stretch], from: Int, to: Int) {
+  require 0 <= from <= to <= route.size
+  claim start_m(route, from) <= start_m(route, to)
+
+  if from < to { starts_rise(route, from, to - 1) }
+}
+
+// The highest target at the chargers that the car can use, up to stretch n.
+spec fn highest_target(journey: Journey, by_stretch: [Percent], n: Int) -> Percent {
+  if n < 0 { return 0 }
+  earlier = highest_target(journey, by_stretch, n - 1)
+  if journey.can_charge(n) { max(earlier, by_stretch.get(n) else 0) } else { earlier }
+}
+
+// The targets for each leg that leave the car with the same levels as these for each stretch.
+spec fn targets_by_leg(journey: Journey, by_stretch: [Percent], trip: Trip) -> [Percent] {
+  passed = journey.route.size - trip.legs.size
+  range_list(0, trip.legs.size).map(leg => {
+    if leg == 0 {
+      highest_target(journey, by_stretch, passed)
+    } else {
+      by_stretch.get(passed + leg) else 0
+    }
+  })
+}
+
+// Charging at several chargers in one place leaves the car with the highest of their targets.
+proof fn charges_merge(journey: Journey, by_stretch: [Percent], parts: [Part], trip: Trip, n: Int) {
+  spec highest = highest_target(journey, by_stretch, n)
+
+  require is_trip_of(journey, parts, trip), 0 <= n <= journey.route.size - trip.legs.size
+
+  claim journey.on_leaving(by_stretch, n) == max(journey.level, journey.at_percent(highest))
+  claim trip.legs[0].charger_kw is not none or highest == 0
+  claim every m in 0..=n {
+    not journey.can_charge(m) or highest >= (by_stretch.get(m) else 0)
+  }
+
+  if n > 0 { charges_merge(journey, by_stretch, parts, trip, n - 1) }
+}
+
+// Whether the two models have the same levels at the start of stretch n, once the car is driving.
 spec fn have_same_levels(
   journey: Journey,
   by_stretch: [Percent],
@@ -51,48 +133,60 @@ spec fn have_same_levels(
   n: Int,
 ) -> Bool {
   leg = n - (journey.route.size - trip.legs.size)
-  journey.on_arriving(by_stretch, n) == trips.on_arriving(trip, by_leg, max(leg, 0))
+  (leg <= 0 or journey.on_arriving(by_stretch, n) == trips.on_arriving(trip, by_leg, leg))
     and (leg < 0 or journey.on_leaving(by_stretch, n) == trips.on_leaving(trip, by_leg, leg))
 }
 
-proof fn levels_agree(
-  journey: Journey,
-  by_stretch: [Percent],
-  trip: Trip,
-  by_leg: [Percent],
-  n: Int,
-) {
+proof fn levels_agree(journey: Journey, by_stretch: [Percent], parts: [Part], trip: Trip, n: Int) {
   spec passed = journey.route.size - trip.legs.size
 
-  require is_trip_of(journey, trip), are_same_targets(trip, by_leg, passed, by_stretch)
-  require 0 <= n <= journey.route.size
+  require is_trip_of(journey, parts, trip), 0 <= n <= journey.route.size
 
-  claim have_same_levels(journey, by_stretch, trip, by_leg, n)
+  claim have_same_levels(journey, by_stretch, trip, targets_by_leg(journey, by_stretch, trip), n)
 
-  if n > 0 { levels_agree(journey, by_stretch, trip, by_leg, n - 1) }
+  if n == passed { charges_merge(journey, by_stretch, parts, trip, n) }
+  if n > passed { levels_agree(journey, by_stretch, parts, trip, n - 1) }
 }
 
 proof fn crossings_agree(
   journey: Journey,
   by_stretch: [Percent],
+  parts: [Part],
   trip: Trip,
-  by_leg: [Percent],
   n: Int,
 ) {
   spec passed = journey.route.size - trip.legs.size
+  spec by_leg = targets_by_leg(journey, by_stretch, trip)
 
-  require is_trip_of(journey, trip), are_same_targets(trip, by_leg, passed, by_stretch)
-  require 0 <= n < journey.route.size
+  require is_trip_of(journey, parts, trip), 0 <= n < journey.route.size
 
   claim journey.crosses(by_stretch, n) == (n < passed or trips.crosses(trip, by_leg, n - passed))
 
-  levels_agree(journey, by_stretch, trip, by_leg, n)
+  levels_agree(journey, by_stretch, parts, trip, n)
+  levels_agree(journey, by_stretch, parts, trip, n + 1)
 }
 
-proof fn is_blocked_there(journey: Journey, trip: Trip, blocked: Blocked, impossible: Impossible) {
+proof fn full_levels_agree(journey: Journey, parts: [Part], trip: Trip, n: Int) {
   spec passed = journey.route.size - trip.legs.size
 
-  require is_trip_of(journey, trip), trips.is_first_blocked(trip, blocked)
+  require is_trip_of(journey, parts, trip), 0 <= n <= journey.route.size
+
+  claim have_same_levels(journey, journey.filling_up(), trip, trips.filling_up(trip), n)
+
+  if n == passed { charges_merge(journey, journey.filling_up(), parts, trip, n) }
+  if n > passed { full_levels_agree(journey, parts, trip, n - 1) }
+}
+
+proof fn is_blocked_there(
+  journey: Journey,
+  parts: [Part],
+  trip: Trip,
+  blocked: Blocked,
+  impossible: Impossible,
+) {
+  spec passed = journey.route.size - trip.legs.size
+
+  require is_trip_of(journey, parts, trip), trips.is_first_blocked(trip, blocked)
   require impossible.stretch == passed + blocked.leg
   require impossible.name == journey.route[impossible.stretch].name
   require impossible.short_wh == blocked.shortfall.ceil_div(3_600_000)
@@ -102,26 +196,49 @@ proof fn is_blocked_there(journey: Journey, trip: Trip, blocked: Blocked, imposs
   spec n = impossible.stretch
   spec full = journey.filling_up()
   prove every targets: [Percent] { not journey.crosses(targets, n) } by {
-    crossings_agree(journey, targets, trip, targets[min(passed, targets.size)..], n)
+    crossings_agree(journey, targets, parts, trip, n)
   }
 
   prove every earlier in 0..n { journey.crosses(full, earlier) } by {
-    crossings_agree(journey, full, trip, trips.filling_up(trip), earlier)
+    full_levels_agree(journey, parts, trip, earlier)
+    full_levels_agree(journey, parts, trip, earlier + 1)
   }
 
-  levels_agree(journey, full, trip, trips.filling_up(trip), n)
+  full_levels_agree(journey, parts, trip, n)
+  full_levels_agree(journey, parts, trip, n + 1)
 }
 
 // Whether these are the itinerary's stops, one for one.
-spec fn are_same_stops(passed: Int, checked: [trips.Stop], offered: [Stop]) -> Bool {
+spec fn are_same_stops(passed: Int, parts: [Part], checked: [trips.Stop], offered: [Stop]) -> Bool {
   offered.size == checked.size and every i, stop in checked {
-    offered[i].stretch == passed + stop.leg and offered[i].leave_percent == stop.to_percent
+    offered[i].stretch == stop_stretch(passed, parts, stop.leg)
+      and offered[i].leave_percent == stop.to_percent
   }
+}
+
+// Whether the levels are the same at stretch n, and any charge before the first leg is made at the
+// stretch that it's named for.
+spec fn is_as_checked(
+  journey: Journey,
+  by_stretch: [Percent],
+  parts: [Part],
+  trip: Trip,
+  by_leg: [Percent],
+  n: Int,
+) -> Bool {
+  passed = journey.route.size - trip.legs.size
+  first = stop_stretch(passed, parts, 0)
+  charged = trips.on_leaving(trip, by_leg, 0)
+  have_same_levels(journey, by_stretch, trip, by_leg, n)
+    and (n > passed
+      or (journey.on_arriving(by_stretch, n) == (if n <= first { trip.start } else { charged })
+        and journey.on_leaving(by_stretch, n) == (if n < first { trip.start } else { charged })))
 }
 
 // A driver who makes the stops that are offered has the levels that were checked.
 proof fn offered_as_checked(
   journey: Journey,
+  parts: [Part],
   trip: Trip,
   by_leg: [Percent],
   checked: [trips.Stop],
@@ -131,13 +248,13 @@ proof fn offered_as_checked(
   spec passed = journey.route.size - trip.legs.size
   spec by_stretch = promises.targets_of(journey, offered)
 
-  require is_trip_of(journey, trip), trips.lists_stops(trip, by_leg, checked, trip.legs.size)
-  require are_same_stops(passed, checked, offered), 0 <= n <= journey.route.size
+  require is_trip_of(journey, parts, trip), trips.lists_stops(trip, by_leg, checked, trip.legs.size)
+  require are_same_stops(passed, parts, checked, offered), 0 <= n <= journey.route.size
 
-  claim have_same_levels(journey, by_stretch, trip, by_leg, n)
+  claim is_as_checked(journey, by_stretch, parts, trip, by_leg, n)
 
   if n > 0 {
-    offered_as_checked(journey, trip, by_leg, checked, offered, n - 1)
+    offered_as_checked(journey, parts, trip, by_leg, checked, offered, n - 1)
   }
 }
 
@@ -177,16 +294,16 @@ spec fn describes_stops(
   offered: [Stop],
 ) -> Bool {
   offered.size == checked.size and every i, stop in checked {
-    parts.get(stop.leg)?.stretch == offered[i].stretch
-      and route.get(offered[i].stretch) is some(stretch)
-      and stretch.charger_kw is some(kw)
+    parts.get(stop.leg)?.charger is some(charger)
+      and offered[i].stretch == charger.stretch
+      and route.get(charger.stretch) is some(stretch)
       and offered[i].name == stretch.name
       and offered[i].in_meters == parts[..stop.leg].sum(each => each.meters)
       and offered[i].arrive_percent == stop.from / (car.capacity_wh * 36_000)
       and offered[i].leave_percent == stop.to_percent
       and offered[i].minutes
         == stop_minutes
-          + charging_us(car.capacity_wh, car.curve, kw, stop.from, stop.to_percent)
+          + charging_us(car.capacity_wh, car.curve, charger.kw, stop.from, stop.to_percent)
             .ceil_div(60_000_000)
   }
 }
@@ -199,7 +316,7 @@ proof fn is_the_checked_plan(
   checked: [trips.Stop],
   plan: Plan,
 ) {
-  require journey.driven_m >= 0, is_trip_of(journey, trip), parts.size == trip.legs.size
+  require journey.driven_m >= 0, is_trip_of(journey, parts, trip)
   require are_parts_left(journey.route, journey.driven_m, parts, journey.route.size)
   require every n in 0..trip.legs.size { trips.crosses(trip, by_leg, n) }
   require trips.lists_stops(trip, by_leg, checked, trip.legs.size)
@@ -214,11 +331,11 @@ proof fn is_the_checked_plan(
   spec passed = journey.route.size - parts.size
   spec by_stretch = promises.targets_of(journey, plan.stops)
   driving_times_agree(journey, parts, journey.route.size)
-  prove are_same_stops(passed, checked, plan.stops)
+  prove are_same_stops(passed, parts, checked, plan.stops)
   prove every n in 0..=journey.route.size {
-    have_same_levels(journey, by_stretch, trip, by_leg, n)
+    is_as_checked(journey, by_stretch, parts, trip, by_leg, n)
   } by {
-    offered_as_checked(journey, trip, by_leg, checked, plan.stops, n)
+    offered_as_checked(journey, parts, trip, by_leg, checked, plan.stops, n)
   }
 
   prove every i in 1..=parts.size {
@@ -229,15 +346,9 @@ proof fn is_the_checked_plan(
 }
 
 // The microseconds that are spent at these stops.
-spec fn stops_us(
-  car: Car,
-  route: [Stretch],
-  stop_minutes: Int,
-  parts: [Part],
-  checked: [trips.Stop],
-) -> Int {
+spec fn stops_us(car: Car, stop_minutes: Int, parts: [Part], checked: [trips.Stop]) -> Int {
   checked.sum(stop => {
-    kw = route.get(parts.get(stop.leg)?.stretch else 0)?.charger_kw else 1
+    kw = parts.get(stop.leg)?.charger?.kw else 1
     stop_minutes * 60_000_000
       + charging_us(car.capacity_wh, car.curve, kw, stop.from, stop.to_percent)
   })
@@ -251,7 +362,7 @@ spec fn describes_total(
   checked: [trips.Stop],
   plan: Plan,
 ) -> Bool {
-  time = parts_us(route, parts) + stops_us(car, route, stop_minutes, parts, checked)
+  time = parts_us(route, parts) + stops_us(car, stop_minutes, parts, checked)
   plan.minutes == time.ceil_div(60_000_000)
 }
 
@@ -269,23 +380,23 @@ proof fn stops_add_up(
   spec passed = journey.route.size - parts.size
 
   decreases journey.route.size - n
-  require is_trip_of(journey, trip), parts.size == trip.legs.size
-  require are_parts_left(journey.route, journey.driven_m, parts, journey.route.size)
+  require is_trip_of(journey, parts, trip)
   require trips.lists_stops(trip, by_leg, checked, trip.legs.size)
   require every m in 0..=journey.route.size {
-    have_same_levels(journey, by_stretch, trip, by_leg, m)
+    is_as_checked(journey, by_stretch, parts, trip, by_leg, m)
   }
 
   require 0 <= n <= journey.route.size, 0 <= i <= checked.size
-  require every j, stop in checked { (j < i) == (passed + stop.leg < n) }
+  require every j, stop in checked { (j < i) == (stop_stretch(passed, parts, stop.leg) < n) }
 
   claim journey.stopped_us(by_stretch, n)
-    == stops_us(journey.car, journey.route, journey.stop_minutes, parts, checked[i..])
+    == stops_us(journey.car, journey.stop_minutes, parts, checked[i..])
 
   if n < journey.route.size {
-    spec next = if checked.get(i)?.leg == n - passed { i + 1 } else { i }
+    spec stops_here = i < checked.size and stop_stretch(passed, parts, checked[i].leg) == n
+    spec next = if stops_here { i + 1 } else { i }
     stops_add_up(journey, by_stretch, parts, trip, by_leg, checked, n + 1, next)
-    prove have_same_levels(journey, by_stretch, trip, by_leg, n)
+    prove is_as_checked(journey, by_stretch, parts, trip, by_leg, n)
   }
 }
 
@@ -297,18 +408,18 @@ proof fn has_the_checked_total(
   checked: [trips.Stop],
   plan: Plan,
 ) {
-  require is_trip_of(journey, trip), parts.size == trip.legs.size
+  require is_trip_of(journey, parts, trip)
   require are_parts_left(journey.route, journey.driven_m, parts, journey.route.size)
   require trips.lists_stops(trip, by_leg, checked, trip.legs.size)
-  require are_same_stops(journey.route.size - parts.size, checked, plan.stops)
+  require are_same_stops(journey.route.size - parts.size, parts, checked, plan.stops)
   require describes_total(journey.car, journey.route, journey.stop_minutes, parts, checked, plan)
   claim promises.has_true_total(journey, plan)
 
   spec by_stretch = promises.targets_of(journey, plan.stops)
   prove every n in 0..=journey.route.size {
-    have_same_levels(journey, by_stretch, trip, by_leg, n)
+    is_as_checked(journey, by_stretch, parts, trip, by_leg, n)
   } by {
-    offered_as_checked(journey, trip, by_leg, checked, plan.stops, n)
+    offered_as_checked(journey, parts, trip, by_leg, checked, plan.stops, n)
   }
 
   driving_times_agree(journey, parts, journey.route.size)
@@ -325,13 +436,14 @@ spec fn describes_energy(trip: Trip, itinerary: Itinerary, plan: Plan) -> Bool {
 proof fn lowest_levels_agree(
   journey: Journey,
   by_stretch: [Percent],
+  parts: [Part],
   trip: Trip,
   by_leg: [Percent],
   count: Int,
 ) {
   spec passed = journey.route.size - trip.legs.size
 
-  require is_trip_of(journey, trip), 0 <= count <= journey.route.size
+  require is_trip_of(journey, parts, trip), 0 <= count <= journey.route.size
   require every n in 0..=journey.route.size {
     have_same_levels(journey, by_stretch, trip, by_leg, n)
   }
@@ -339,32 +451,33 @@ proof fn lowest_levels_agree(
   claim journey.lowest(by_stretch, count) == trips.lowest_over(trip, by_leg, max(count - passed, 0))
 
   if count > 0 {
-    lowest_levels_agree(journey, by_stretch, trip, by_leg, count - 1)
+    lowest_levels_agree(journey, by_stretch, parts, trip, by_leg, count - 1)
   }
 }
 
 proof fn has_the_checked_energy(
   journey: Journey,
+  parts: [Part],
   trip: Trip,
   by_leg: [Percent],
   itinerary: Itinerary,
   plan: Plan,
 ) {
-  require is_trip_of(journey, trip), describes_energy(trip, itinerary, plan)
+  require is_trip_of(journey, parts, trip), describes_energy(trip, itinerary, plan)
   require trips.lists_stops(trip, by_leg, itinerary.stops, trip.legs.size)
-  require are_same_stops(journey.route.size - trip.legs.size, itinerary.stops, plan.stops)
+  require are_same_stops(journey.route.size - trip.legs.size, parts, itinerary.stops, plan.stops)
   require itinerary.end == trips.on_arriving(trip, by_leg, trip.legs.size)
   require itinerary.lowest == trips.lowest_over(trip, by_leg, trip.legs.size)
   claim promises.has_true_energy(journey, plan)
 
   spec by_stretch = promises.targets_of(journey, plan.stops)
   prove every n in 0..=journey.route.size {
-    have_same_levels(journey, by_stretch, trip, by_leg, n)
+    is_as_checked(journey, by_stretch, parts, trip, by_leg, n)
   } by {
-    offered_as_checked(journey, trip, by_leg, itinerary.stops, plan.stops, n)
+    offered_as_checked(journey, parts, trip, by_leg, itinerary.stops, plan.stops, n)
   }
 
-  lowest_levels_agree(journey, by_stretch, trip, by_leg, journey.route.size)
+  lowest_levels_agree(journey, by_stretch, parts, trip, by_leg, journey.route.size)
 }
 
 spec fn are_whole_legs(car: Car, route: [Stretch], legs: [Leg]) -> Bool {
@@ -391,20 +504,21 @@ proof fn safety_agrees(search: Search, trip: Trip, by_leg: [Percent], leg: Int) 
   if leg < trip.legs.size { safety_agrees(search, trip, by_leg, leg + 1) }
 }
 
+// From the second leg on, the search and the journey count the same time at stops.
 proof fn stop_times_agree(
   journey: Journey,
   by_stretch: [Percent],
+  parts: [Part],
   trip: Trip,
   by_leg: [Percent],
   search: Search,
   n: Int,
 ) {
-  spec leg = max(n - (journey.route.size - trip.legs.size), 0)
+  spec leg = n - (journey.route.size - trip.legs.size)
 
   decreases journey.route.size - n
-  require is_trip_of(journey, trip),
-    is_search_of(journey, trip, search),
-    0 <= n <= journey.route.size
+  require is_trip_of(journey, parts, trip), is_search_of(journey, trip, search)
+  require 0 < leg <= trip.legs.size
   require every m in 0..=journey.route.size {
     have_same_levels(journey, by_stretch, trip, by_leg, m)
   }
@@ -415,57 +529,191 @@ proof fn stop_times_agree(
   }
 
   if n < journey.route.size {
-    stop_times_agree(journey, by_stretch, trip, by_leg, search, n + 1)
+    stop_times_agree(journey, by_stretch, parts, trip, by_leg, search, n + 1)
     prove have_same_levels(journey, by_stretch, trip, by_leg, n)
   }
 }
 
-// Any way that the driver could finish is one that the search weighed.
-proof fn was_weighed(journey: Journey, by_stretch: [Percent], trip: Trip, search: Search) {
+// The microseconds that it takes to reach this level with one stop at the first leg's charger.
+spec fn first_stop_us(journey: Journey, trip: Trip, level: Int) -> Int {
+  kw = trip.legs.first()?.charger_kw else return 0
+  if level <= trip.start { return 0 }
+  to_percent = level / journey.at_percent(1)
+  journey.stop_minutes * 60_000_000
+    + charging_us(journey.car.capacity_wh, journey.car.curve, kw, trip.start, to_percent)
+}
+
+// The search's time is that of its first stop, and then the journey's.
+proof fn search_time_splits(
+  journey: Journey,
+  by_stretch: [Percent],
+  parts: [Part],
+  trip: Trip,
+  by_leg: [Percent],
+  search: Search,
+) {
   spec passed = journey.route.size - trip.legs.size
-  spec by_leg = by_stretch[min(max(passed, 0), by_stretch.size)..]
 
-  require is_trip_of(journey, trip), is_search_of(journey, trip, search)
-
-  claim if journey.finishes(by_stretch) {
-    search.stopped_us(trip.legs, by_leg, 0, trip.start) == journey.stopped_us(by_stretch, 0)
+  require is_trip_of(journey, parts, trip), is_search_of(journey, trip, search)
+  require every m in 0..=journey.route.size {
+    have_same_levels(journey, by_stretch, trip, by_leg, m)
   }
 
-  prove every n in 0..=journey.route.size { have_same_levels(journey, by_stretch, trip, by_leg, n) }
+  claim if search.stopped_us(trip.legs, by_leg, 0, trip.start) is some(time) {
+    time
+      == first_stop_us(journey, trip, trips.on_leaving(trip, by_leg, 0))
+        + journey.stopped_us(by_stretch, passed + 1)
+  }
+
+  stop_times_agree(journey, by_stretch, parts, trip, by_leg, search, passed + 1)
+}
+
+// Charging all the way at a strong charger is as quick as finishing at a weaker one.
+proof fn stronger_is_quicker(
+  car: Car,
+  strong_kw: Kilowatts,
+  weak_kw: Kilowatts,
+  from: Int,
+  switch_at: Int,
+  to_percent: Int,
+) {
+  spec one_percent = car.capacity_wh * 36_000
+
+  require weak_kw <= strong_kw, 0 <= from, 0 <= switch_at <= to_percent
+
+  claim charging_us(car.capacity_wh, car.curve, strong_kw, from, to_percent)
+    <= charging_us(car.capacity_wh, car.curve, strong_kw, from, switch_at) + charging_us(
+      car.capacity_wh,
+      car.curve,
+      weak_kw,
+      max(from, one_percent * switch_at),
+      to_percent,
+    )
+
+  if to_percent > switch_at {
+    stronger_is_quicker(car, strong_kw, weak_kw, from, switch_at, to_percent - 1)
+  }
+}
+
+// However the driver uses the chargers that the car is at, one stop at the strongest is as quick.
+proof fn one_stop_is_quickest(
+  journey: Journey,
+  by_stretch: [Percent],
+  parts: [Part],
+  trip: Trip,
+  n: Int,
+) {
+  require is_trip_of(journey, parts, trip), journey.stop_minutes >= 0
+  require 0 <= n <= journey.route.size - trip.legs.size
+
+  claim first_stop_us(journey, trip, journey.on_leaving(by_stretch, n))
+    <= journey.stopped_us(by_stretch, 0) - journey.stopped_us(by_stretch, n + 1)
+
+  spec from = highest_target(journey, by_stretch, n - 1)
+  spec to = highest_target(journey, by_stretch, n)
+  charges_merge(journey, by_stretch, parts, trip, n)
+  if n > 0 {
+    one_stop_is_quickest(journey, by_stretch, parts, trip, n - 1)
+    charges_merge(journey, by_stretch, parts, trip, n - 1)
+  }
+
+  prove journey.on_arriving(by_stretch, n) == max(journey.level, journey.at_percent(from))
+  if journey.can_charge(n)
+      and journey.route[n].charger_kw is some(kw)
+      and trip.legs[0].charger_kw is some(strongest) {
+    stronger_is_quicker(journey.car, strongest, kw, journey.level, from, to)
+  }
+}
+
+// Any way that the driver could finish is no quicker than one that the search weighed.
+proof fn was_weighed(
+  journey: Journey,
+  by_stretch: [Percent],
+  parts: [Part],
+  trip: Trip,
+  search: Search,
+) {
+  spec passed = journey.route.size - trip.legs.size
+  spec by_leg = targets_by_leg(journey, by_stretch, trip)
+
+  require is_trip_of(journey, parts, trip), is_search_of(journey, trip, search)
+
+  claim if journey.finishes(by_stretch) {
+    search.stopped_us(trip.legs, by_leg, 0, trip.start) is some(time)
+      and time <= journey.stopped_us(by_stretch, 0)
+  }
+
+  prove every n in 0..=journey.route.size {
+    have_same_levels(journey, by_stretch, trip, by_leg, n)
+  } by {
+    levels_agree(journey, by_stretch, parts, trip, n)
+  }
 
   if journey.finishes(by_stretch) {
-    prove every leg in 0..trip.legs.size { trips.crosses(trip, by_leg, leg) }
+    prove every leg in 0..trip.legs.size { trips.crosses(trip, by_leg, leg) } by {
+      crossings_agree(journey, by_stretch, parts, trip, passed + leg)
+    }
   }
 
   safety_agrees(search, trip, by_leg, 0)
-  stop_times_agree(journey, by_stretch, trip, by_leg, search, 0)
+  search_time_splits(journey, by_stretch, parts, trip, by_leg, search)
+  one_stop_is_quickest(journey, by_stretch, parts, trip, passed)
+}
+
+// The plan that's offered makes one stop at most before the first leg.
+proof fn offers_one_stop(
+  journey: Journey,
+  by_stretch: [Percent],
+  parts: [Part],
+  trip: Trip,
+  by_leg: [Percent],
+  n: Int,
+) {
+  require is_trip_of(journey, parts, trip), 0 <= n <= journey.route.size - trip.legs.size
+  require every m in 0..=journey.route.size {
+    is_as_checked(journey, by_stretch, parts, trip, by_leg, m)
+  }
+
+  claim first_stop_us(journey, trip, journey.on_leaving(by_stretch, n))
+    == journey.stopped_us(by_stretch, 0) - journey.stopped_us(by_stretch, n + 1)
+
+  if n > 0 {
+    offers_one_stop(journey, by_stretch, parts, trip, by_leg, n - 1)
+  }
+
+  prove is_as_checked(journey, by_stretch, parts, trip, by_leg, n)
 }
 
 proof fn is_the_quickest_plan(
   journey: Journey,
+  parts: [Part],
   trip: Trip,
   search: Search,
   by_leg: [Percent],
   checked: [trips.Stop],
   plan: Plan,
 ) {
-  require is_trip_of(journey, trip), is_search_of(journey, trip, search)
+  spec passed = journey.route.size - trip.legs.size
+
+  require is_trip_of(journey, parts, trip), is_search_of(journey, trip, search)
   require trips.lists_stops(trip, by_leg, checked, trip.legs.size)
-  require are_same_stops(journey.route.size - trip.legs.size, checked, plan.stops)
+  require are_same_stops(passed, parts, checked, plan.stops)
   require search.are_quickest(trip.legs, by_leg, trip.start)
+
   claim promises.is_quickest(journey, plan)
 
   spec by_stretch = promises.targets_of(journey, plan.stops)
   prove every n in 0..=journey.route.size {
-    have_same_levels(journey, by_stretch, trip, by_leg, n)
+    is_as_checked(journey, by_stretch, parts, trip, by_leg, n)
   } by {
-    offered_as_checked(journey, trip, by_leg, checked, plan.stops, n)
+    offered_as_checked(journey, parts, trip, by_leg, checked, plan.stops, n)
   }
 
-  stop_times_agree(journey, by_stretch, trip, by_leg, search, 0)
+  search_time_splits(journey, by_stretch, parts, trip, by_leg, search)
+  offers_one_stop(journey, by_stretch, parts, trip, by_leg, passed)
   prove every other: [Percent] {
     not journey.finishes(other) or journey.stopped_us(by_stretch, 0) <= journey.stopped_us(other, 0)
   } by {
-    was_weighed(journey, other, trip, search)
+    was_weighed(journey, other, parts, trip, search)
   }
 }
