@@ -162,6 +162,34 @@ test "one panel's unusable id doesn't cost another the plan that it follows" {
   })
 }
 
+test "one panel's missing id or blank line doesn't cost another the plan that it follows" {
+  with_server(() => {
+    set_off("a", 30_000)
+    services = [samples.road(140), samples.road(200, charger_kw: 150)]
+    expect outline(send("a", follow("nav", services))) == ["nav plan 1 open"]
+    for line in [
+      `{"type":"range","reserve_percent":10,"speed_kmh":100}`,
+      `{"id":null,"type":"range","reserve_percent":10,"speed_kmh":100}`,
+      `{"type":"reading","battery_wh":1,"odometer_m":5}`,
+    ] {
+      replies = send("a", "{line}\n")
+      expect replies.lines().size == 1
+      expect replies.starts_with(
+        `{"type":"error","id":null,"open":false,"reading":1,"code":"bad_request",`
+      )
+    }
+
+    expect send("a", "\n  \n") == ""
+    expect send("a", range("g")).lines()
+      == [`{"type":"range","id":"g","open":false,"reading":1,"meters":156710}`]
+    expect outline(send("a", reading("b", 29_000, 4))) == ["b ok 2", "nav plan 2 open"]
+
+    last = write_bytes("a", "hello\n", 1s)
+    expect last.bytes().starts_with(`{"type":"error","open":false,"code":"bad_line",`)
+    expect last.is_closed()
+  })
+}
+
 test "dashboards don't share a car" {
   with_server(() => {
     expect outline(send("a", car_request("c"))) == ["c ok 0"]
