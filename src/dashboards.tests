@@ -116,15 +116,56 @@ test "whatever a panel has for an id, it gets one reply under it, and the others
   var dashboard = with_reading(60_000)
   _ = dashboard.ask(plan("another panel's call", motorway(20)))
   answer = dashboard.ask(range("gauge").replace(`"gauge"`, given))
-  expect (answer == "closed") == (id is :null)
-  if id is not :null {
-    reply = json.parse(answer)
-    is_valid = id is :text(text, copies) and 1 <= text.size * copies <= 64 and not has_unknown_field
-    expect reply.at("id").json() == id.json()
-    expect reply.at("code").opt_text() == if is_valid { none } else { "bad_request" }
-  }
-
+  expect answer != "closed"
+  reply = json.parse(answer)
+  is_valid = id is :text(text, copies) and 1 <= text.size * copies <= 64 and not has_unknown_field
+  expect reply.at("id").json() == id.json()
+  expect reply.at("code").opt_text() == if is_valid { none } else { "bad_request" }
   expect outline(dashboard.finish()) == ["another panel's call plan 1"]
+}
+
+// The last two are half a surrogate pair, and "id" with an escape.
+table Name   | written: Str {
+  id         | `"id"`
+  kind       | `"type"`
+  route      | `"route"`
+  empty      | `""`
+  broken     | `"\ud83d"`
+  escaped_id | `"\u0069d"`
+}
+
+type Blank = List<Space>
+
+table Space       | written: Str {
+  space           | " "
+  tab             | "\t"
+  carriage_return | "\r"
+}
+
+fn written(blank: Blank) -> Text { blank.map(space => space.written).join("") }
+
+test "any JSON object gets one reply, under its first id or null, and the others go on" (
+  members: List<(Name, Value)>,
+  padding: Blank,
+) {
+  fields = members.map(((name, value)) => "{name.written}:{value.json()}")
+  gap = written(padding)
+  var dashboard = following(motorway(20), 60_000)
+  replies = dashboard.receive("{gap}\{{fields.join(",{gap}")}}{gap}") else panic("it closed")
+
+  id = members.first_where(((name, _)) => name is :id | :escaped_id)?.1.json() else "null"
+  expect replies.size == 1
+  expect replies[0].line().starts_with("\{\"type\":\"error\",\"id\":{id},")
+  expect dashboard.revised(50_000, 0) is :plan(_)
+}
+
+test "a blank line is skipped, and any other that isn't an object ends the connection" (
+  value: Value,
+  padding: Blank,
+) {
+  var dashboard = following(motorway(20), 60_000)
+  expect dashboard.receive(written(padding))?.size == 0
+  expect (dashboard.receive(written(padding) + value.json()) is none) == (value is not :object(_))
 }
 
 test "an id that can't be used comes back as it was written" {
@@ -141,10 +182,10 @@ test "a name that's cut in the middle of a character is a bad request" {
   expect replies.map(reply => outline(reply.line())) == [["p bad_request 1"]]
 }
 
-test "a line with no id ends the connection" {
+test "a line that isn't a JSON object ends the connection" {
   var dashboard = with_car()
-  line = each("", "hello", "[]", `{"type":"car"}`, `{"id":null}`, `{"id":"a"`)
-  expect dashboard.ask(line) == "closed"
+  line = each("hello", "[]", `{"id":"a"`, "\{} \{}", "\u{b}", "\u{c}", "\u{a0}")
+  expect dashboard.receive(line) is none
 }
 
 fn with_reading(battery_wh: Int, odometer_m: Int = 0) -> Dashboard {
