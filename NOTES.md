@@ -13,9 +13,10 @@ None.
 7. A plan's minutes count the slower charging of a fuller battery, and no other plan is quicker.
 8. A plan's `minutes` is the model's time for it, rounded up by less than a minute.
 9. Within 200 m past a charger I can still use it. Further on I'm never sent back to it.
+10. No JSON object that one panel sends, within the limit on a line, closes the connection for the others.
 
 ## Other rules
-- A JSON object with an id is refused under that id, even if it repeats a field, has bytes that aren't UTF-8, or its id is too long or isn't a string. If it has several ids, the first counts, and a null is no id.
+- A JSON object with an id is refused under that id, even if it repeats a field, has bytes that aren't UTF-8, or its id is too long or isn't a string. If it has several ids, the first counts, even if it's null.
 - A last line with no newline is dropped without a reply.
 - A connection has one car. Any panel may describe it again, but not differently.
 - Of several chargers that the car is at, a plan uses the one with the most kW, even if the curve makes another as quick. Of equals, it uses the nearest.

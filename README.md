@@ -38,7 +38,7 @@ The range passes the two calls. At 90 km/h the car needs no stop, and the low se
 
 ## The protocol
 
-Each message is one line of JSON, with whole numbers only. A request has a `type`, and an `id` that the panel chooses, which is a string of 1 to 64 bytes. Unknown fields are refused. Fields in brackets may be left out.
+Each message is one line of JSON, with whole numbers only. A request has a `type`, and an `id` that the panel chooses, which is a string of 1 to 64 bytes. Unknown fields are refused. Fields in brackets may be left out. A line that's empty, or has only spaces, tabs and carriage returns, is skipped without a reply.
 
 | Request | Fields | Reply |
 |-|-|-|
@@ -61,7 +61,7 @@ Send the car first, and then a reading.
 - **A plan's `minutes`** is its whole time, driving and stops together, rounded up once. `driving_minutes` and each stop's `minutes` are rounded up by themselves, so they may add up to more.
 - **`impossible`** names the first `stretch` that can't be crossed, even by filling up at every charger. `short_wh` is how far below the reserve it would go.
 - **A comparison** has a `usual` and a `slower` outcome. If both are plans, it also has `extra_minutes` and `saved_wh`, which may be negative.
-- **An `error`** has a `code` and a `message`. A refused request changes nothing: `bad_request`, `no_car`, `different_car`, `no_reading`, `over_capacity`, `stale_reading` (the odometer went back), `id_in_use`, `too_many_calls`, `not_on_route` or `no_such_call`. An error with no `id` closes the connection: `bad_line` (it isn't a JSON object with an id), `line_too_long`, `idle`, `server_full` or `shutting_down`.
+- **An `error`** has a `code` and a `message`. A refused request changes nothing: `bad_request`, `no_car`, `different_car`, `no_reading`, `over_capacity`, `stale_reading` (the odometer went back), `id_in_use`, `too_many_calls`, `not_on_route` or `no_such_call`. An object whose `id` is missing or null gets `bad_request` with `"id":null`. An error with no `id` field closes the connection: `bad_line` (it isn't a JSON object), `line_too_long`, `idle`, `server_full` or `shutting_down`.
 
 Anyone who can reach the port may connect. There's no sign-in, since connections share nothing and nothing is saved. Each is budgeted 100 MiB, so a server with 24 GiB takes 120, and one caller can hold them all.
 
@@ -89,6 +89,7 @@ The model gives each meter of a stretch an energy cost, from rolling resistance,
 - The energy costs, against the textbook formula.
 - That no equally quick plan has fewer stops, and which of several chargers in one place wins a tie.
 - Reading and writing the JSON, sending each reply, finding the id of a line that's refused, and which code a refusal has.
+- Telling objects, blank lines and bad lines apart, and so that no object closes the connection.
 - That an answer that's owed does come, even if the connection is closing, and that calls, readings and range questions take fair turns. test/run.stet tries that on the built server, with the largest requests.
 
 Tests also check the proofs' model from outside. One follows generated plans with separate physics, and another compares them with a plain search, for any capacity and curve and up to 200 stretches, and for a car that's among several chargers.

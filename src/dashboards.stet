@@ -54,12 +54,14 @@ pub fn Dashboard.receive(edit self, line: [u8]) -> List<Reply>? {
       result is some(replies) and @has_handled(old self, request.id, request.command.value, replies)
     }
     :bad_request(id, _) => result is some(replies) and @has_refused(old self, id, replies)
+    :blank => result is some(replies) and replies.is_empty() and identical(self, old self)
     :bad_line => result is none and identical(self, old self)
   }
 
   match protocol.parse(line) {
     :request(request) => @handle(request.id, request.command.value)
     :bad_request(id, message) => [@refuse(id, Refusal { code: :bad_request, message })]
+    :blank => []
     :bad_line => none
   }
 }

@@ -8,7 +8,8 @@ import ./routes { Route, Speed }
 // A panel picks an id for each request, and the replies carry it back.
 pub type Id = Text where 1 <= it.size <= 64
 
-// What a panel gave as its id. One that's invalid is carried back too, in the request's refusal.
+// What a panel gave as its id. One that's invalid is carried back too, in the request's refusal,
+// and one that's missing is carried back as null.
 pub type GivenId = valid(Id) | invalid(json.RawJson)
 
 pub GivenId is Json
@@ -21,9 +22,7 @@ pub GivenId is StandIn {
     }
   }
 
-  // A null is no id, since a reply with one would look like a message about the whole connection.
   fn from_stand_in(take value: json.RawJson) -> GivenId? {
-    if value.text() == "null" { return none }
     :valid(json.decode_strict<Id>(value.text()) catch _ { return :invalid(value) })
   }
 }
@@ -100,27 +99,32 @@ pub type Code =
   | no_such_call
 
 // What a line turned out to be.
-pub type Line = request(Request) | bad_request(id: GivenId, reason: Text) | bad_line
+pub type Line = request(Request) | bad_request(id: GivenId, reason: Text) | blank | bad_line
+
+const blanks = ascii_set(" \t\r")
 
 // A misspelled field is refused, since skipping it could turn a hill into level road.
 pub fn parse(line: [u8]) -> Line {
+  if line.all(byte => blanks.has(byte)) { return :blank }
+
   :request(json.decode_strict<Request>(line) catch e {
     return :bad_request(id_in(line) else return :bad_line, e.public_message())
   })
 }
 
-// A line with no id closes the connection for every panel, so this overlooks all that it can:
-// repeated fields, deep nesting and bytes that aren't UTF-8. Of several ids, it takes the first.
+// Returns none if the line isn't a JSON object. That closes the connection for every panel, so this
+// overlooks all that it can: repeated fields, deep nesting and bytes that aren't UTF-8. Of several
+// ids, it takes the first.
 fn id_in(line: [u8]) -> GivenId? {
   lenient = json.Options { allow_duplicates: true, keep_deeper_raw: true }
   document = json.parse_with(line.utf8_lossy(), lenient) catch _ { return none }
   for member in try document.root().as_object() {
     if member.name == "id" {
-      return member.value.decode<GivenId>() catch _ { none }
+      return member.value.decode<GivenId>() catch _ { break }
     }
   }
 
-  none
+  :invalid(json.encode_raw<Id?>(none))
 }
 
 pub fn Reply.line(self) -> Text { "{json.encode(self)}\n" }

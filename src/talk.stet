@@ -28,7 +28,7 @@ pub fn handle_connection(edit connection: listener.Connection) {
   }
 
   finish_work(edit connection, edit dashboard)
-  send(edit connection, protocol.goodbye(:bad_line, "expected a JSON object with an id"))
+  send(edit connection, protocol.goodbye(:bad_line, "expected a JSON object"))
 }
 
 // No more lines will be read, but the panels may still be waiting for their answers.
@@ -37,7 +37,7 @@ fn finish_work(edit connection: listener.Connection, edit dashboard: Dashboard) 
 }
 
 // Takes turns between the lines that have arrived and the open calls, so that neither can hold up
-// the other. It returns at a line that isn't a request.
+// the other. It returns at a line that's neither a JSON object nor blank.
 fn converse(edit connection: listener.Connection, edit dashboard: Dashboard) {
   loop {
     for _ in 0..lines_per_turn {
