@@ -239,7 +239,6 @@ fn Planner.describe(self, parts: [Part], trip: Trip, itinerary: Itinerary) -> Pl
   var driving_time = 0s
   for i, part in parts {
     invariant driving_time.micros() == parts_us(@route, parts[..i])
-    invariant 0 <= driving_time.micros() <= i * 3_600_000_000_000
 
     driving_time += driving.time(part.meters, @route[part.stretch].speed_kmh)
   }

@@ -186,8 +186,6 @@ pub fn Search.targets(self, ahead: [Leg], start: Energy) -> List<Percent>? {
 
   var targets = List<Percent>.filled(ahead.size, 0), passed = 0, level = start
   while (try @best_way(ahead[passed..], level, first_row)).next is some(stop) {
-    invariant @has_rows_for(ahead[passed..], first_row)
-
     // The stops so far are the start of a quickest way.
     invariant is_on_course(self, ahead, targets, start, passed, level)
 

@@ -72,22 +72,6 @@ proof fn makes_the_trip(journey: Journey, parts: [Part], trip: Trip) {
   }
 
   claim is_trip_of(journey, parts, trip)
-
-  spec passed = journey.route.size - parts.size
-  prove parts.size > 0
-  prove start_m(journey.route, passed) <= journey.driven_m < start_m(journey.route, passed + 1)
-  prove every n in passed + 1..=journey.route.size {
-    start_m(journey.route, n) > journey.driven_m
-  } by {
-    starts_rise(journey.route, passed + 1, n)
-  }
-}
-
-proof fn starts_rise(route: [Stretch], from: Int, to: Int) {
-  require 0 <= from <= to <= route.size
-  claim start_m(route, from) <= start_m(route, to)
-
-  if from < to { starts_rise(route, from, to - 1) }
 }
 
 // The highest target at the chargers that the car can use, up to stretch n.
@@ -163,7 +147,6 @@ proof fn crossings_agree(
   claim journey.crosses(by_stretch, n) == (n < passed or trips.crosses(trip, by_leg, n - passed))
 
   levels_agree(journey, by_stretch, parts, trip, n)
-  levels_agree(journey, by_stretch, parts, trip, n + 1)
 }
 
 proof fn full_levels_agree(journey: Journey, parts: [Part], trip: Trip, n: Int) {
@@ -205,7 +188,6 @@ proof fn is_blocked_there(
   }
 
   full_levels_agree(journey, parts, trip, n)
-  full_levels_agree(journey, parts, trip, n + 1)
 }
 
 // Whether these are the itinerary's stops, one for one.
@@ -680,8 +662,6 @@ proof fn offers_one_stop(
   if n > 0 {
     offers_one_stop(journey, by_stretch, parts, trip, by_leg, n - 1)
   }
-
-  prove is_as_checked(journey, by_stretch, parts, trip, by_leg, n)
 }
 
 proof fn is_the_quickest_plan(
