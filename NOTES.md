@@ -10,10 +10,15 @@ None.
 4. Every answer uses my latest battery reading, even one that came after I asked.
 5. A long call never holds up a range question, and a stream of readings never holds up a plan.
 6. Each panel gets its own answers, and one panel's refused request doesn't disturb the others.
-7. A plan's minutes count the slower charging of a fuller battery, and no other plan is quicker.
+7. A plan's minutes count the slower charging of a fuller battery, and no other plan that keeps my reserve and buffer is quicker.
 8. A plan's `minutes` is the model's time for it, rounded up by less than a minute.
 9. Within 200 m past a charger I can still use it. Further on I'm never sent back to it.
 10. No JSON object that one panel sends, within the limit on a line, closes the connection for the others.
+11. Every rule for plans, `impossible`, comparisons and range holds with my extra use added to each meter.
+12. A buffer never makes my trip impossible, and a plan dips into it only as far as no charging could prevent.
+13. Learning never makes a plan bolder. Each plan keeps my reserve with the extra that it used, and with none.
+14. A learning call's answer says which figure it used. That's the latest, unless it changed while the answer was being worked out, and then another answer follows.
+15. Readings that keep changing the figure never hold up a plan or a range question.
 
 ## Other rules
 - A JSON object with an id is refused under that id, even if it repeats a field, has bytes that aren't UTF-8, or its id is too long or isn't a string. If it has several ids, the first counts, even if it's null.
@@ -25,6 +30,9 @@ None.
 - Percents are rounded down, and minutes and energy up. The quickest plan is chosen before rounding.
 - `lowest_percent` is the lowest while driving, so it leaves out a start that's topped up on the spot. `used_wh` is negative if the trip gains energy.
 - A car that's under its reserve has a range of 0. It gets a plan only if it's at a charger, and the plan charges first. Otherwise the stretch that it's on can't be crossed, even downhill or 100 m before a charger.
+- A reserve and a buffer may add up to more than 100 percent. The plan then leaves as much as filling up would.
+- A learned figure replaces the extra that the call was given, even if it's lower.
+- A learning call may be answered twice for one reading, the second time with a newer figure.
 - A range question's route begins where the car is, and its chargers are ignored.
 - An impossible trip doesn't end a call that follows it, since a later reading may make it possible.
 - Answers that are owed are still worked out after a dashboard hangs up, which can slow other dashboards' plans.
