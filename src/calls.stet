@@ -20,6 +20,7 @@ pub spec data Asked {
 pub spec fn Asked.is_answered_by(self, answer: Answer, reading: Reading) -> Bool {
   journey = Journey {
     car: @car,
+    extra_wh_per_km: @question.extra_wh_per_km,
     route: @question.route,
     reserve_percent: @question.reserve_percent,
     stop_minutes: @question.stop_minutes,
@@ -41,6 +42,7 @@ pub spec fn Asked.is_answered_by(self, answer: Answer, reading: Reading) -> Bool
 
 spec fn Asked.is_planned_by(self, planner: Planner, route: [Stretch]) -> Bool {
   planner.is_for(@car, route, @question.reserve_percent, @question.stop_minutes)
+    and planner.extra_wh_per_km == @question.extra_wh_per_km
 }
 
 pub type Call {
@@ -70,16 +72,22 @@ pub fn Call.new(
 ) -> Call {
   claim result.id == id and result.asked == Asked { car, question, start_odometer_m, max_speed_kmh }
 
-  PlanQuestion { route, reserve_percent, stop_minutes, follow, .. } = question
+  PlanQuestion { route, reserve_percent, stop_minutes, follow, extra_wh_per_km, .. } = question
   Call {
     id,
     asked: proof_only(Asked { car, question, start_odometer_m, max_speed_kmh }),
     start_odometer_m,
     length_m: route.sum(stretch => stretch.meters),
     follows: follow,
-    usual: Planner(car, route, reserve_percent, stop_minutes),
+    usual: Planner(car, extra_wh_per_km, route, reserve_percent, stop_minutes),
     slower: max_speed_kmh.map(
-      speed => Planner(car, routes.slowed(route, speed), reserve_percent, stop_minutes)
+      speed => Planner(
+        car,
+        extra_wh_per_km,
+        routes.slowed(route, speed),
+        reserve_percent,
+        stop_minutes,
+      )
     ),
   }
 }

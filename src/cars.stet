@@ -14,6 +14,9 @@ pub type Rolling = Int where 1 <= it <= 1_000
 pub type Efficiency = Int where 1 <= it <= 100
 pub type Watts = Int where 0 <= it <= 100_000
 
+// The watt-hours that each kilometer takes beyond what the model says, as in wind or cold.
+pub type Extra = Int where 0 <= it <= 1_000
+
 // The most power that the battery takes from the end of the previous band up to this percent.
 pub data Band { up_to_percent: Percent, kw: Kilowatts }
 

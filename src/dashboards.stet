@@ -216,8 +216,8 @@ fn Dashboard.take_reading(edit self, reading: Reading) {
 fn Dashboard.range(self, question: RangeQuestion) -> Range {
   car = @known_car()
   level = batteries.from_watt_hours(@latest_reading().battery_wh)
-  meters = driving.range(car, question.reserve_percent, level, question.route, question.speed_kmh)
-  Range { meters }
+  RangeQuestion { reserve_percent, speed_kmh, route, extra_wh_per_km } = question
+  Range { meters: driving.range(car, extra_wh_per_km, reserve_percent, level, route, speed_kmh) }
 }
 
 fn Dashboard.open(edit self, id: Id, question: PlanQuestion, max_speed_kmh: Speed? = none) {

@@ -482,6 +482,47 @@ test "a misspelled field of a comparison is refused" {
   expect dashboard.refusal(slower("eco", [road(9, 900)], 80).replace(good, bad)) == "bad_request"
 }
 
+// What a call that doesn't follow is told.
+fn Dashboard.answer(edit self, line: Str) -> Answer {
+  expect @ask(line) == ""
+  json.decode<Reply>(@finish()).answer.value
+}
+
+test "a range and a plan allow for the extra that the car uses" {
+  var dashboard = with_reading(30_000)
+  expect dashboard.ask(range("r", `,"extra_wh_per_km":30`))
+    == `{"type":"range","id":"r","open":false,"reading":1,"meters":131041}`
+
+  _ = dashboard.ask(plan("p", services(), `,"extra_wh_per_km":10`))
+  reply = dashboard.finish()
+  expect not reply.contains("extra_wh_per_km")
+  expect json.decode<Reply>(reply).answer.value is :plan(plans.Plan {
+    minutes: 230,
+    used_wh: 55_471,
+    stops: [plans.Stop { arrive_percent: 11, leave_percent: 65, minutes: 26, .. }],
+    ..,
+  })
+
+  expect dashboard.answer(plan("p", services(), `,"extra_wh_per_km":30`))
+    is :impossible(plans.Impossible { stretch: 0, short_wh: 1_641, .. })
+}
+
+test "both halves of a comparison have the extra" {
+  var dashboard = with_reading(60_000)
+  expect dashboard.compare([road(200)], 80, `,"extra_wh_per_km":10`) is plans.Comparison {
+    usual: :plan(plans.Plan { used_wh: 32_630, .. }),
+    saved_wh: some(6_417),
+    ..,
+  }
+}
+
+test "an extra is from 0 to 1,000" {
+  var dashboard = with_reading(30_000)
+  more = ",\"extra_wh_per_km\":{each("-1", "1001", "1.5", "null")}"
+  line = each(range("r", more), plan("p", services(), more), slower("s", services(), 90, more))
+  expect dashboard.refusal(line) == "bad_request"
+}
+
 type Panel = nav | eco | gauge
 type Level = Int where 0 <= it <= 61_000
 type Km = Int where 0 <= it <= 40
@@ -551,12 +592,19 @@ test "however the panels take turns, each gets its own answers, for the latest r
   expect asked.all((_, call) => call.follows and call.answered == readings)
 }
 
-fn Dashboard.expect_answers(edit self, car: Car, route: [routes.Stretch], battery_wh: Int) {
+fn Dashboard.expect_answers(
+  edit self,
+  car: Car,
+  route: [routes.Stretch],
+  battery_wh: Int,
+  extra_wh_per_km: cars.Extra,
+) {
   expect outline(@ask(car_request("c", car))) == ["c ok 0"]
   expect outline(@ask(reading("b", battery_wh))) == ["b ok 1"]
-  ahead = range("r").replace("}", ",\"route\":{json.encode(route)}}")
+  extra = ",\"extra_wh_per_km\":{extra_wh_per_km}"
+  ahead = range("r", ",\"route\":{json.encode(route)}{extra}")
   expect outline(@ask(ahead)) == ["r range 1"]
-  _ = @ask(slower("eco", route, 1))
+  _ = @ask(slower("eco", route, 1, extra))
   expect outline(@finish()) == [if route.is_empty() { "eco arrived 1" } else { "eco comparison 1" }]
 }
 
@@ -564,9 +612,10 @@ test "any car on any route gets its answers" (
   car: Car,
   route: routes.Route,
   percent: cars.Percent,
+  extra: cars.Extra,
 ) {
   var dashboard = Dashboard.new()
-  dashboard.expect_answers(car, route, car.capacity_wh * percent / 100)
+  dashboard.expect_answers(car, route, car.capacity_wh * percent / 100, each(0, extra))
 }
 
 test "cars and roads at the ends of their ranges get their answers" {
@@ -588,7 +637,7 @@ test "cars and roads at the ends of their ranges get their answers" {
   stretch = routes.Stretch { meters, rise_m, speed_kmh: each(1, 400) }
   route = [routes.Stretch { ..stretch, charger_kw: 1 }] + List.filled(200, stretch)
   var dashboard = Dashboard.new()
-  dashboard.expect_answers(car, route, 0)
+  dashboard.expect_answers(car, route, 0, each(0, 1_000))
 }
 
 // Each stretch takes 1,538 kWh, so the stops come to 35 years, and `forever` is only 31.

@@ -1,7 +1,7 @@
 // What driving takes from the battery. Forces are in millinewtons, which are millijoules per meter.
 // Every division rounds toward using more energy.
 import ./batteries { Battery, Drain, Energy }
-import ./cars { Car, Percent }
+import ./cars { Car, Extra, Percent }
 import ./journeys { Journey }
 import ./promises
 import ./routes { Meters, Speed, Stretch }
@@ -14,6 +14,9 @@ const drag_divisor = 216
 
 // A watt is 3,600 mJ for each meter at 1 km/h.
 const accessories_factor = 3_600
+
+// A watt-hour for each kilometer is 3,600 mJ for each meter.
+pub const extra_factor = 3_600
 
 pub fn drain_per_meter(car: Car, stretch: Stretch) -> Int {
   // Only a descent gives energy back, and never more than its height is worth.
@@ -33,12 +36,18 @@ pub fn drain_per_meter(car: Car, stretch: Stretch) -> Int {
   motor + (car.accessories_w * accessories_factor).ceil_div(stretch.speed_kmh)
 }
 
+// The extra is the same on every meter, downhill too.
+pub fn drain_with_extra(car: Car, extra_wh_per_km: Extra, stretch: Stretch) -> Int {
+  drain_per_meter(car, stretch) + extra_wh_per_km * extra_factor
+}
+
 pub fn time(meters: Meters, speed_kmh: Speed) -> Duration { 1h * meters / (speed_kmh * 1000) }
 
 // Returns how many meters the car can go without charging before it reaches the reserve: first
 // along the road `ahead`, and after that on level road at `speed_kmh`.
 pub fn range(
   car: Car,
+  extra_wh_per_km: Extra,
   reserve_percent: Percent,
   start: Energy,
   ahead: [Stretch],
@@ -46,6 +55,7 @@ pub fn range(
 ) -> Int {
   spec journey = Journey {
     car,
+    extra_wh_per_km,
     route: ahead,
     reserve_percent,
     stop_minutes: 0,
@@ -63,12 +73,13 @@ pub fn range(
     invariant level >= journey.reserve() and meters >= 0
     invariant every earlier in 0..n { journey.crosses([], earlier) }
 
-    per_meter = drain_per_meter(car, stretch)
+    per_meter = drain_with_extra(car, extra_wh_per_km, stretch)
     level = battery.cross(level, per_meter * stretch.meters)
       else return meters + (level - battery.reserve()) / per_meter
 
     meters += stretch.meters
   }
 
-  meters + (level - battery.reserve()) / drain_per_meter(car, Stretch { meters: 1, speed_kmh })
+  level_road = Stretch { meters: 1, speed_kmh }
+  meters + (level - battery.reserve()) / drain_with_extra(car, extra_wh_per_km, level_road)
 }

@@ -29,7 +29,7 @@ test "the drain is the textbook's, rounded up" (
 expect drain_per_meter(hatchback(), road(1)) == 551_334
 
 fn range_of(watt_hours: cars.WattHours, ahead: [Stretch], speed_kmh: Speed = 100) -> Int {
-  range(hatchback(), 10, from_watt_hours(watt_hours), ahead, speed_kmh)
+  range(hatchback(), 0, 10, from_watt_hours(watt_hours), ahead, speed_kmh)
 }
 
 test "the range ends at the reserve, and is longer at a lower speed" {
@@ -47,4 +47,13 @@ test "the range can end on a climb that the descent would pay back" {
 test "a descent adds range, but not beyond a full battery" {
   expect range_of(6_000, [road(10, -1_000)]) > 20_000
   expect range_of(60_000, [road(10, -1_000)]) == 10_000 + 352_599
+}
+
+// 10 km of this descent give back 2,420 Wh, and level road takes 153.1 Wh for each km.
+test "extra use shortens the range, downhill too, and beyond the route" {
+  start = from_watt_hours(30_000)
+  expect range(hatchback(), 30, 10, start, each([], [road(100)], [road(900)]), 100) == 131_041
+  expect range(hatchback(), 0, 10, start, [road(10, -1_000)], 100) == 182_512
+  expect range(hatchback(), 1_000, 10, start, [road(10, -1_000)], 100) == 24_239
+  expect range(hatchback(), 1_000, 10, start, [road(100, -10_000)], 100) == 31_662
 }

@@ -1,13 +1,14 @@
 // The model that the claims about answers are written in. It speaks of what a panel sent: a route's
 // stretches, the meters driven and the battery's level. None of it is built, and it shares just one
 // function with the code that it judges, `driving.drain_per_meter`.
-import ./cars { Band, Capacity, Car, Kilowatts, Percent }
+import ./cars { Band, Capacity, Car, Extra, Kilowatts, Percent }
 import ./driving
 import ./routes { Speed, Stretch }
 
 // A car that's `driven_m` along its route, with `level` millijoules in its battery.
 pub spec data Journey {
   car: Car,
+  extra_wh_per_km: Extra,
   route: [Stretch],
   reserve_percent: Int,
   stop_minutes: Int,
@@ -46,9 +47,14 @@ pub spec fn Journey.can_charge(self, n: Int) -> Bool {
   @route.get(n)?.charger_kw is not none and @driven_m - start_m(@route, n) <= 200
 }
 
+// A watt-hour is 3,600,000 mJ, and the extra is spread over a kilometer's meters.
+pub spec fn Journey.per_meter(self, stretch: Stretch) -> Int {
+  driving.drain_per_meter(@car, stretch) + @extra_wh_per_km * 3_600
+}
+
 pub spec fn Journey.drain(self, n: Int, meters: Int) -> Int {
   stretch = @route.get(n) else return 0
-  driving.drain_per_meter(@car, stretch) * meters
+  @per_meter(stretch) * meters
 }
 
 // The microseconds that it takes to drive what's left of the first `count` stretches.

@@ -1,7 +1,7 @@
 // A plain model of the best stops, for any car and route. It works forward from the car, where
 // the search works back from the end, and of the planner's code it only uses the drain per meter.
 import random
-import ./cars { Band, Car, Percent }
+import ./cars { Band, Car, Extra, Percent }
 import ./driving
 import ./routes { Stretch }
 
@@ -12,6 +12,7 @@ pub data Scene {
   stop_minutes: Int,
   driven_m: Size,
   battery_wh: Int,
+  extra_wh_per_km: Extra = 0,
 }
 
 fn Scene.one_percent(self) -> Int { @car.capacity_wh * 36_000 }
@@ -58,7 +59,8 @@ pub fn Scene.least_cost(self, allowed: fn(Int, Int) -> Bool) -> Cost? {
     }
 
     meters = (position - @driven_m).clamp(0, stretch.meters)
-    drain = driving.drain_per_meter(@car, stretch) * meters
+    extra = @extra_wh_per_km * 3_600_000 * meters / 1000
+    drain = driving.drain_per_meter(@car, stretch) * meters + extra
     costs = Map()
     for (level, cost) in leaving {
       if meters > 0 and min(level, level - drain) < @reserve_percent * one { continue }
@@ -165,4 +167,11 @@ pub fn any_parked_scene(seed: Int) -> Scene {
   scene.driven_m = min(start_m + past_m, scene.route.sum(stretch => stretch.meters) - 1)
   scene.battery_wh /= rng.between(1, 5)
   scene
+}
+
+// The same trip, in a car that uses up to about half as much again as it should.
+pub fn Scene.with_any_extra(self, seed: Int) -> Scene {
+  var rng = random.new(seed +% 2)
+  usual = driving.drain_per_meter(@car, Stretch { meters: 1, speed_kmh: 80 }) / 3_600
+  Scene { ..self, extra_wh_per_km: rng.between(1, min(1 + usual / 2, 1_000)) }
 }

@@ -3,7 +3,7 @@ part proofs/plans
 
 import json { Json }
 import ./batteries { Battery, Energy }
-import ./cars { Car, Kilowatts, Percent }
+import ./cars { Car, Extra, Kilowatts, Percent }
 import ./charging { Charging }
 import ./driving
 import ./journeys { Journey, charging_us, start_m }
@@ -61,6 +61,7 @@ pub fn compare(usual: Outcome, slower: Outcome) -> Comparison {
 // Plans one route for one car, from anywhere along it.
 pub type Planner {
   car: Car,
+  pub readonly extra_wh_per_km: Extra,
   route: Route,
   charging: Charging,
   stop_minutes: StopMinutes,
@@ -68,7 +69,7 @@ pub type Planner {
 }
   claim @charging.battery.capacity_wh == @car.capacity_wh and @charging.curve == @car.curve
   claim identical(@search.charging, @charging) and @search.stop_time == @stop_minutes * 1m
-  claim are_whole_legs(@car, @route, @search.legs)
+  claim are_whole_legs(@car, @extra_wh_per_km, @route, @search.legs)
 
 pub spec fn Planner.is_for(
   self,
@@ -88,6 +89,7 @@ pub spec fn Planner.journey(self, driven_m: Int, level: Int) -> Journey {
   reserve_percent = @charging.battery.reserve_percent
   Journey {
     car: @car,
+    extra_wh_per_km: @extra_wh_per_km,
     route: @route,
     reserve_percent,
     stop_minutes: @stop_minutes,
@@ -98,13 +100,15 @@ pub spec fn Planner.journey(self, driven_m: Int, level: Int) -> Journey {
 
 pub fn Planner.new(
   car: Car,
+  extra_wh_per_km: Extra,
   route: Route,
   reserve_percent: Percent,
   stop_minutes: StopMinutes,
 ) -> Planner {
   charging = Charging(Battery { capacity_wh: car.capacity_wh, reserve_percent }, car.curve)
-  search = Search(charging, stop_minutes * 1m, legs_of(car, route, parts_left(route, 0)))
-  Planner { car, route, charging, stop_minutes, search }
+  legs = legs_of(car, extra_wh_per_km, route, parts_left(route, 0))
+  search = Search(charging, stop_minutes * 1m, legs)
+  Planner { car, extra_wh_per_km, route, charging, stop_minutes, search }
 }
 
 pub fn Planner.is_ready(self) -> Bool { @search.is_done() }
@@ -164,9 +168,9 @@ fn parts_left(route: Route, driven_m: Size) -> List<Part> {
   parts
 }
 
-fn legs_of(car: Car, route: Route, parts: [Part]) -> List<Leg> {
+fn legs_of(car: Car, extra_wh_per_km: Extra, route: Route, parts: [Part]) -> List<Leg> {
   parts.map(part => Leg {
-    drain: driving.drain_per_meter(car, route[part.stretch]) * part.meters,
+    drain: driving.drain_with_extra(car, extra_wh_per_km, route[part.stretch]) * part.meters,
     charger_kw: part.charger?.kw,
   })
 }
@@ -186,7 +190,8 @@ pub fn Planner.outcome(self, driven_m: Size, level: Energy) -> Outcome {
 
   spec journey = @journey(driven_m, level)
   parts = parts_left(@route, driven_m)
-  trip = Trip { battery: @charging.battery, start: level, legs: legs_of(@car, @route, parts) }
+  legs = legs_of(@car, @extra_wh_per_km, @route, parts)
+  trip = Trip { battery: @charging.battery, start: level, legs }
   proof makes_the_trip(journey, parts, trip)
   if trip.first_blocked() is some(blocked) {
     stretch = parts[blocked.leg].stretch

@@ -1,8 +1,13 @@
 import ./model
 import ./samples { hatchback, road }
 
-fn outcome(route: Route, battery_wh: cars.WattHours, driven_m: Int = 0) -> Outcome {
-  var planner = Planner(hatchback(), route, 10, 5)
+fn outcome(
+  route: Route,
+  battery_wh: cars.WattHours,
+  driven_m: Int = 0,
+  extra_wh_per_km: Extra = 0,
+) -> Outcome {
+  var planner = Planner(hatchback(), extra_wh_per_km, route, 10, 5)
   while not planner.is_ready() { planner.prepare() }
   planner.outcome(driven_m, batteries.from_watt_hours(battery_wh))
 }
@@ -84,13 +89,15 @@ test "a driver who follows a plan sees what it promised" (
   pieces: Pieces,
   start_wh: Level,
   driven: Permille,
+  extra: Extra,
 ) {
+  extra_wh_per_km = each(0, extra / 10, extra)
   route = pieces.map(((km, rise_m, speed_kmh, charger_kw)) => {
     Stretch { meters: km * 1000, rise_m, speed_kmh, charger_kw }
   })
 
   driven_m = route.sum(stretch => stretch.meters) * driven / 1000
-  :plan(plan) = outcome(route, start_wh, driven_m) else return
+  :plan(plan) = outcome(route, start_wh, driven_m, extra_wh_per_km) else return
 
   var percent = F64(start_wh) / 600.0, position = 0, hours = 0.0, stops_made = 0
   for index, stretch in route {
@@ -107,8 +114,8 @@ test "a driver who follows a plan sees what it promised" (
     meters = F64(min(stretch.meters, position - driven_m))
     if meters <= 0.0 { continue }
     expect percent >= 10.0
-    percent =
-      min(percent - samples.textbook_drain(hatchback(), stretch) * meters / 2_160_000.0, 100.0)
+    per_meter = samples.textbook_drain(hatchback(), stretch) + F64(extra_wh_per_km) * 3.6
+    percent = min(percent - per_meter * meters / 2_160_000.0, 100.0)
     expect percent >= 10.0 and percent >= F64(plan.lowest_percent)
     hours += meters / 1000.0 / F64(stretch.speed_kmh)
   }
@@ -121,11 +128,14 @@ test "a driver who follows a plan sees what it promised" (
 test "with no chargers, the range runs out on the stretch that can't be crossed" (
   pieces: Pieces,
   start_wh: Level,
+  extra: Extra,
 ) {
+  extra_wh_per_km = each(0, extra)
   route =
     pieces.map(((km, rise_m, speed_kmh, _)) => Stretch { meters: km * 1000, rise_m, speed_kmh })
-  range = driving.range(hatchback(), 10, batteries.from_watt_hours(start_wh), route, 100)
-  match outcome(route, start_wh) {
+  start = batteries.from_watt_hours(start_wh)
+  range = driving.range(hatchback(), extra_wh_per_km, 10, start, route, 100)
+  match outcome(route, start_wh, 0, extra_wh_per_km) {
     :plan(_) => expect range >= route.sum(stretch => stretch.meters)
     :impossible(Impossible { stretch, .. }) => {
       expect 0 <= range - route[..stretch].sum(each => each.meters) < route[stretch].meters
@@ -136,7 +146,9 @@ test "with no chargers, the range runs out on the stretch that can't be crossed"
 // Expects that no plan is quicker, or as quick with fewer stops, and that its minutes are its time.
 // Returns how many stops the plan has, or none if the trip is impossible.
 fn expect_quickest(scene: model.Scene) -> Int? {
-  var planner = Planner(scene.car, scene.route, scene.reserve_percent, scene.stop_minutes)
+  var planner = Planner(
+    scene.car, scene.extra_wh_per_km, scene.route, scene.reserve_percent, scene.stop_minutes,
+  )
   while not planner.is_ready() { planner.prepare() }
   found = planner.outcome(scene.driven_m, batteries.from_watt_hours(scene.battery_wh))
   least = scene.least_cost((_, _) => true)
@@ -180,4 +192,9 @@ test "no stops are quicker than the plan's on long routes" {
 
   // The comparison would show little if the trips were all impossible or easy.
   expect stops.count(count => (count else 0) >= 5) >= 8 and stops.has(none)
+}
+
+test "no stops are quicker than the plan's for a car that uses more" (seed: Int) {
+  scene = each(model.any_scene(seed, 30), model.any_parked_scene(seed))
+  _ = expect_quickest(scene.with_any_extra(seed))
 }

@@ -1,6 +1,5 @@
 // What each answer promises the driver. The code that answers is proved to keep these promises.
 import ./cars { Percent }
-import ./driving
 import ./journeys { Journey, charging_us, start_m }
 import ./plans { Comparison, Impossible, Outcome, Plan, Stop }
 import ./routes { Speed, Stretch }
@@ -127,7 +126,7 @@ pub spec fn is_true_range(journey: Journey, speed_kmh: Speed, meters: Int) -> Bo
 
 pub spec fn runs_out_on(journey: Journey, speed_kmh: Speed, meters: Int, n: Int) -> Bool {
   stretch = journey.route.get(n) else Stretch { meters: 1, speed_kmh }
-  per_meter = driving.drain_per_meter(journey.car, stretch)
+  per_meter = journey.per_meter(stretch)
   level = journey.on_arriving([], n)
   along = meters - start_m(journey.route, n)
   (every earlier in 0..n { journey.crosses([], earlier) })

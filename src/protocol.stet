@@ -1,7 +1,7 @@
 // The messages on the wire. Each is one line of JSON.
 import format
 import json { Json }
-import ./cars { Car, Percent, WattHours }
+import ./cars { Car, Extra, Percent, WattHours }
 import ./plans { Comparison, Impossible, Plan, StopMinutes }
 import ./routes { Route, Speed }
 
@@ -44,7 +44,12 @@ pub Command is Json { tag = :member("type") }
 pub data Reading { battery_wh: WattHours, odometer_m: Odometer }
 
 // `speed_kmh` is for the level road that's assumed beyond the route.
-pub data RangeQuestion { reserve_percent: Percent, speed_kmh: Speed, route: Route = [] }
+pub data RangeQuestion {
+  reserve_percent: Percent,
+  speed_kmh: Speed,
+  route: Route = [],
+  extra_wh_per_km: Extra = 0,
+}
 
 pub data PlanQuestion {
   reserve_percent: Percent,
@@ -52,6 +57,7 @@ pub data PlanQuestion {
   stop_minutes: StopMinutes = 5,       // what each stop costs besides charging
   start_odometer_m: Odometer? = none,  // where the route began, if not at the latest reading
   follow: Bool = false,                // whether to answer again after each reading
+  extra_wh_per_km: Extra = 0,
 }
 
 pub data SlowerQuestion { max_speed_kmh: Speed, trip: format.Flat<PlanQuestion> }

@@ -108,6 +108,7 @@ spec fn Dashboard.is_range(self, question: RangeQuestion, answer: Answer) -> Boo
   reading = @latest else return false
   journey = Journey {
     car,
+    extra_wh_per_km: question.extra_wh_per_km,
     route: question.route,
     reserve_percent: question.reserve_percent,
     stop_minutes: 0,

@@ -50,7 +50,9 @@ pub fn reading(id: Str, battery_wh: Int, odometer_m: Int = 0) -> Text {
   request(id, "reading", "\"battery_wh\":{battery_wh},\"odometer_m\":{odometer_m}")
 }
 
-pub fn range(id: Str) -> Text { request(id, "range", `"reserve_percent":10,"speed_kmh":100`) }
+pub fn range(id: Str, more: Str = "") -> Text {
+  request(id, "range", `"reserve_percent":10,"speed_kmh":100` + more)
+}
 
 // A level route with a charger every 10 km. Planning it takes a turn for each.
 pub fn motorway(km: Int) -> List<Stretch> { List.filled(km / 10, road(10, charger_kw: 150)) }

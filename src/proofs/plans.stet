@@ -462,9 +462,9 @@ proof fn has_the_checked_energy(
   lowest_levels_agree(journey, by_stretch, parts, trip, by_leg, journey.route.size)
 }
 
-spec fn are_whole_legs(car: Car, route: [Stretch], legs: [Leg]) -> Bool {
+spec fn are_whole_legs(car: Car, extra_wh_per_km: Extra, route: [Stretch], legs: [Leg]) -> Bool {
   legs.size == route.size and every n, stretch in route {
-    legs[n].drain == driving.drain_per_meter(car, stretch) * stretch.meters
+    legs[n].drain == driving.drain_with_extra(car, extra_wh_per_km, stretch) * stretch.meters
       and legs[n].charger_kw == stretch.charger_kw
   }
 }
