@@ -45,7 +45,7 @@ Each message is one line of JSON, with whole numbers only. A request has a `type
 | `car` | `capacity_wh`, `mass_kg`, `drag_area_cm2` (frontal area times drag coefficient), `rolling_n_per_t` (newtons per tonne), `drive_percent` and `regen_percent` (efficiencies), `accessories_w`, `curve` | `ok` |
 | `reading` | `battery_wh`, `odometer_m` | `ok` |
 | `range` | `reserve_percent`, `speed_kmh`, [`route`], [`extra_wh_per_km`] | `range`: the `meters` to the reserve without charging, along the route and then on level road at that speed |
-| `plan` | `reserve_percent`, `route`, [`stop_minutes`], [`start_odometer_m`], [`follow`], [`extra_wh_per_km`] | `plan`, `impossible` or `arrived` |
+| `plan` | `reserve_percent`, `route`, [`stop_minutes`], [`start_odometer_m`], [`follow`], [`extra_wh_per_km`], [`buffer_percent`] | `plan`, `impossible` or `arrived` |
 | `slower` | those of `plan`, and `max_speed_kmh` | `comparison` or `arrived` |
 | `cancel` | `call`, the id of an open call | `canceled` to that call, and then `ok` |
 
@@ -57,10 +57,11 @@ Send the car first, and then a reading.
 - **A car is at a charger** from the start of that charger's stretch until it's more than 200 m past that, even if the stretch has ended by then. A reading can't tell parking from driving by, so a car that has just driven past may be offered that charger. A stop there has the charger's own `stretch` and `name`, and `in_meters` 0. The car goes on from where its odometer puts it.
 - **A reply** has its request's `id`, and may pass earlier ones. `reading` is the number of the reading that it's for, which is always the latest that the server has acknowledged. `open` says whether a call with that id is still open.
 - **A call** (`plan` or `slower`) is open until it's answered. With `"follow":true` it stays open, and is answered again after each reading, until it's canceled or the car has `arrived`. A burst of readings may get just one answer.
-- **A plan** is the quickest whose stops each charge to a whole percent, and of several, one with the fewest stops. Each stop costs `stop_minutes` (5 by default) besides its charging. `stretch` is a position in the route, from 0, and `in_meters` is the distance from the car.
+- **A plan** is the quickest that keeps the reserve and the buffer, and whose stops each charge to a whole percent. Of several, it's one with the fewest stops. Each stop costs `stop_minutes` (5 by default) besides its charging. `stretch` is a position in the route, from 0, and `in_meters` is the distance from the car.
 - **A plan's `minutes`** is its whole time, driving and stops together, rounded up once. `driving_minutes` and each stop's `minutes` are rounded up by themselves, so they may add up to more.
 - **`extra_wh_per_km`** (0 to 1,000, and 0 by default) is what the car uses beyond the model, as in wind or cold. It's added evenly to every meter, downhill too, and also beyond a range question's route.
-- **`impossible`** names the first `stretch` that can't be crossed, even by filling up at every charger. `short_wh` is how far below the reserve it would go.
+- **`buffer_percent`** (0 to 100, and 0 by default) is charge to keep above the reserve. A plan leaves at least the reserve plus the buffer at the end of each stretch that's left. Where even filling up at every charger would leave less, it leaves as much as that would, and the rest of the trip keeps the whole buffer. Each half of a comparison gives way by itself.
+- **`impossible`** names the first `stretch` that can't be crossed, even by filling up at every charger. `short_wh` is how far below the reserve it would go. Neither counts the buffer.
 - **A comparison** has a `usual` and a `slower` outcome. If both are plans, it also has `extra_minutes` and `saved_wh`, which may be negative.
 - **An `error`** has a `code` and a `message`. A refused request changes nothing: `bad_request`, `no_car`, `different_car`, `no_reading`, `over_capacity`, `stale_reading` (the odometer went back), `id_in_use`, `too_many_calls`, `not_on_route` or `no_such_call`. An object whose `id` is missing or null gets `bad_request` with `"id":null`. An error with no `id` field closes the connection: `bad_line` (it isn't a JSON object), `line_too_long`, `idle`, `server_full` or `shutting_down`.
 

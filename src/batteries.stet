@@ -13,7 +13,8 @@ pub fn from_watt_hours(watt_hours: WattHours) -> Energy { watt_hours * per_watt_
 
 pub fn watt_hours_up(energy: Int) -> Int { energy.ceil_div(per_watt_hour) }
 
-pub data Battery { capacity_wh: Capacity, reserve_percent: Percent }
+// The buffer is charge that the driver would like to keep above the reserve, and isn't a limit.
+pub data Battery { capacity_wh: Capacity, reserve_percent: Percent, buffer_percent: Percent = 0 }
 
 pub fn Battery.at_percent(self, percent: Percent) -> Energy {
   claim result * 100 == from_watt_hours(@capacity_wh) * percent
@@ -31,6 +32,9 @@ pub fn Battery.percent_of(self, level: Energy) -> Percent {
 pub fn Battery.capacity(self) -> Energy { from_watt_hours(@capacity_wh) }
 
 pub fn Battery.reserve(self) -> Energy { @at_percent(@reserve_percent) }
+
+// This may be more than the capacity.
+pub fn Battery.reserve_and_buffer(self) -> Int { @reserve() + @at_percent(@buffer_percent) }
 
 // Returns the level at the far end of a stretch, or none if the car would be below the reserve
 // anywhere on it. The level changes steadily along a stretch, so it's lowest at one of the ends.

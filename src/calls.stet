@@ -6,7 +6,7 @@ import ./journeys { Journey }
 import ./promises
 import ./plans { Planner }
 import ./protocol { Answer, Id, Odometer, PlanQuestion, Reading }
-import ./routes { Speed, Stretch }
+import ./routes { Route, Speed, Stretch }
 
 // What a panel asked, which only the proofs remember.
 pub spec data Asked {
@@ -23,6 +23,7 @@ pub spec fn Asked.is_answered_by(self, answer: Answer, reading: Reading) -> Bool
     extra_wh_per_km: @question.extra_wh_per_km,
     route: @question.route,
     reserve_percent: @question.reserve_percent,
+    buffer_percent: @question.buffer_percent,
     stop_minutes: @question.stop_minutes,
     driven_m: reading.odometer_m - @start_odometer_m,
     level: reading.battery_wh * 3_600_000,
@@ -41,8 +42,9 @@ pub spec fn Asked.is_answered_by(self, answer: Answer, reading: Reading) -> Bool
 }
 
 spec fn Asked.is_planned_by(self, planner: Planner, route: [Stretch]) -> Bool {
-  planner.is_for(@car, route, @question.reserve_percent, @question.stop_minutes)
-    and planner.extra_wh_per_km == @question.extra_wh_per_km
+  planner.is_for(
+    @car, route, @question.reserve_percent, @question.buffer_percent, @question.stop_minutes,
+  ) and planner.extra_wh_per_km == @question.extra_wh_per_km
 }
 
 pub type Call {
@@ -72,24 +74,21 @@ pub fn Call.new(
 ) -> Call {
   claim result.id == id and result.asked == Asked { car, question, start_odometer_m, max_speed_kmh }
 
-  PlanQuestion { route, reserve_percent, stop_minutes, follow, extra_wh_per_km, .. } = question
+  route = question.route
   Call {
     id,
     asked: proof_only(Asked { car, question, start_odometer_m, max_speed_kmh }),
     start_odometer_m,
     length_m: route.sum(stretch => stretch.meters),
-    follows: follow,
-    usual: Planner(car, extra_wh_per_km, route, reserve_percent, stop_minutes),
-    slower: max_speed_kmh.map(
-      speed => Planner(
-        car,
-        extra_wh_per_km,
-        routes.slowed(route, speed),
-        reserve_percent,
-        stop_minutes,
-      )
-    ),
+    follows: question.follow,
+    usual: planner_for(car, question, route),
+    slower: max_speed_kmh.map(speed => planner_for(car, question, routes.slowed(route, speed))),
   }
+}
+
+fn planner_for(car: Car, question: PlanQuestion, route: Route) -> Planner {
+  PlanQuestion { extra_wh_per_km, reserve_percent, buffer_percent, stop_minutes, .. } = question
+  Planner(car, extra_wh_per_km, route, reserve_percent, buffer_percent, stop_minutes)
 }
 
 // Does a small piece of the work, and returns the answer for this reading once there is one.

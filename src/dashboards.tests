@@ -523,6 +523,79 @@ test "an extra is from 0 to 1,000" {
   expect dashboard.refusal(line) == "bad_request"
 }
 
+test "a plan keeps the buffer from the first charger on, though the car gets there with less" {
+  var dashboard = with_reading(30_000)
+  expect dashboard.answer(plan("p", services(), `,"buffer_percent":5`)) is :plan(plans.Plan {
+    minutes: 230,
+    lowest_percent: 14,
+    arrive_percent: 15,
+    stops: [plans.Stop { leave_percent: 67, .. }],
+    ..,
+  })
+
+  expect dashboard.answer(plan("p", services(), `,"extra_wh_per_km":30,"buffer_percent":5`))
+    is :impossible(plans.Impossible { stretch: 0, short_wh: 1_641, .. })
+}
+
+fn leave_percents(plan: plans.Plan) -> List<Int> { plan.stops.map(stop => stop.leave_percent) }
+
+test "a buffer gives way on a long gap, and the rest of the trip keeps it" {
+  route = [road(50), road(100, charger_kw: 150), road(340, charger_kw: 50), road(100, 0, 150)]
+  (buffer, leaves, minutes, lowest, arrive) = each(
+    (0, [80, 97, 36], 438, 10, 10),
+    (5, [80, 100, 41], 442, 13, 15),
+    (100, [100, 100, 100], 496, 13, 74),
+  )
+
+  var dashboard = with_reading(30_000)
+  :plan(found) =
+    dashboard.answer(plan("p", route, ",\"buffer_percent\":{buffer}")) else panic("there's no plan")
+  expect leave_percents(found) == leaves and found.minutes == minutes
+  expect (found.lowest_percent, found.arrive_percent) == (lowest, arrive)
+}
+
+fn over_the_summit() -> List<routes.Stretch> {
+  [
+    routes.Stretch { ..road(150), speed_kmh: 120 },
+    routes.Stretch { ..road(30, 1_500, 150), name: "Valley", speed_kmh: 70 },
+    routes.Stretch { ..road(40, -1_500), name: "Summit", speed_kmh: 70 },
+  ]
+}
+
+test "both halves of a comparison keep the buffer, at the summit too" {
+  var dashboard = with_reading(42_000)
+  calm = dashboard.compare(over_the_summit(), 90, `,"buffer_percent":5`)
+  expect calm.usual is :plan(usual) and usual.minutes == 145 and leave_percents(usual) == [36]
+  expect calm.slower is :plan(plans.Plan { minutes: 160, stops: [], .. })
+
+  windy = dashboard.compare(over_the_summit(), 90, `,"buffer_percent":5,"extra_wh_per_km":10`)
+  expect windy.usual is :plan(fast) and fast.minutes == 146 and leave_percents(fast) == [37]
+  expect windy.slower is :plan(slow) and slow.minutes == 167 and leave_percents(slow) == [37]
+  expect windy.extra_minutes == 21 and windy.saved_wh == 8_542
+
+  outcome = each(calm.usual, calm.slower, windy.usual, windy.slower)
+  expect outcome is :plan(plans.Plan { lowest_percent: 15, arrive_percent: 19, .. })
+}
+
+// A full battery crosses this with 13% at 100 km/h, and with 31% at 80.
+test "each half of a comparison gives way by itself" {
+  var dashboard = with_reading(30_000)
+  expect dashboard.compare([road(340, charger_kw: 150)], 80, `,"buffer_percent":10`)
+    is plans.Comparison {
+      usual: :plan(plans.Plan { arrive_percent: 13, .. }),
+      slower: :plan(plans.Plan { arrive_percent: 20, .. }),
+      ..,
+    }
+}
+
+test "a buffer is from 0 to 100 percent, and a range has none" {
+  var dashboard = with_reading(30_000)
+  more = ",\"buffer_percent\":{each(-1, 101)}"
+  line = each(plan("p", services(), more), slower("s", services(), 90, more))
+  expect dashboard.refusal(line) == "bad_request"
+  expect dashboard.refusal(range("r", `,"buffer_percent":0`)) == "bad_request"
+}
+
 type Panel = nav | eco | gauge
 type Level = Int where 0 <= it <= 61_000
 type Km = Int where 0 <= it <= 40
@@ -598,13 +671,14 @@ fn Dashboard.expect_answers(
   route: [routes.Stretch],
   battery_wh: Int,
   extra_wh_per_km: cars.Extra,
+  buffer_percent: cars.Percent,
 ) {
   expect outline(@ask(car_request("c", car))) == ["c ok 0"]
   expect outline(@ask(reading("b", battery_wh))) == ["b ok 1"]
   extra = ",\"extra_wh_per_km\":{extra_wh_per_km}"
   ahead = range("r", ",\"route\":{json.encode(route)}{extra}")
   expect outline(@ask(ahead)) == ["r range 1"]
-  _ = @ask(slower("eco", route, 1, extra))
+  _ = @ask(slower("eco", route, 1, "{extra},\"buffer_percent\":{buffer_percent}"))
   expect outline(@finish()) == [if route.is_empty() { "eco arrived 1" } else { "eco comparison 1" }]
 }
 
@@ -613,9 +687,16 @@ test "any car on any route gets its answers" (
   route: routes.Route,
   percent: cars.Percent,
   extra: cars.Extra,
+  buffer: cars.Percent,
 ) {
   var dashboard = Dashboard.new()
-  dashboard.expect_answers(car, route, car.capacity_wh * percent / 100, each(0, extra))
+  dashboard.expect_answers(
+    car,
+    route,
+    car.capacity_wh * percent / 100,
+    each(0, extra),
+    each(0, buffer),
+  )
 }
 
 test "cars and roads at the ends of their ranges get their answers" {
@@ -637,7 +718,7 @@ test "cars and roads at the ends of their ranges get their answers" {
   stretch = routes.Stretch { meters, rise_m, speed_kmh: each(1, 400) }
   route = [routes.Stretch { ..stretch, charger_kw: 1 }] + List.filled(200, stretch)
   var dashboard = Dashboard.new()
-  dashboard.expect_answers(car, route, 0, each(0, 1_000))
+  dashboard.expect_answers(car, route, 0, each(0, 1_000), each(0, 100))
 }
 
 // Each stretch takes 1,538 kWh, so the stops come to 35 years, and `forever` is only 31.

@@ -58,6 +58,7 @@ pub fn range(
     extra_wh_per_km,
     route: ahead,
     reserve_percent,
+    buffer_percent: 0,
     stop_minutes: 0,
     driven_m: 0,
     level: start,

@@ -11,6 +11,7 @@ pub spec data Journey {
   extra_wh_per_km: Extra,
   route: [Stretch],
   reserve_percent: Int,
+  buffer_percent: Int,
   stop_minutes: Int,
   driven_m: Int,
   level: Int,
@@ -137,6 +138,16 @@ pub spec fn Journey.lowest(self, targets: [Percent], count: Int) -> Int {
 }
 
 pub spec fn Journey.filling_up(self) -> [Percent] { @route.map(_ => Percent(100)) }
+
+// Whether each stretch that's left ends with the reserve and the buffer, or else with as much as
+// filling up at every charger would leave there.
+pub spec fn Journey.keeps_buffer(self, targets: [Percent]) -> Bool {
+  every n in 0..@route.size {
+    @meters_left(n) == 0
+      or @on_arriving(targets, n + 1)
+        >= min(@reserve() + @at_percent(@buffer_percent), @on_arriving(@filling_up(), n + 1))
+  }
+}
 
 // The level when the car has driven `meters` of what's left of stretch n.
 pub spec fn Journey.partway(self, targets: [Percent], n: Int, meters: Int) -> Int {

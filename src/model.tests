@@ -13,6 +13,7 @@ pub data Scene {
   driven_m: Size,
   battery_wh: Int,
   extra_wh_per_km: Extra = 0,
+  buffer_percent: Percent = 0,
 }
 
 fn Scene.one_percent(self) -> Int { @car.capacity_wh * 36_000 }
@@ -32,12 +33,15 @@ pub type Cost = (Int, Int)
 pub fn Scene.least_cost(self, allowed: fn(Int, Int) -> Bool) -> Cost? {
   one = @one_percent()
   var costs = Map.of_pairs([(@battery_wh * 3_600_000, (0, 0))]), position = 0
+  var fullest = @battery_wh * 3_600_000  // for a driver who fills up at every charger
   for n, stretch in @route {
     is_in_reach = position + 200 >= @driven_m
     position += stretch.meters
     var leaving =
       costs.filter_map((level, cost) => if allowed(n, 0) { (level, cost) } else { none })
     if is_in_reach and stretch.charger_kw is some(kw) {
+      fullest = 100 * one
+
       // The soonest that the car can be plugged in with each percent.
       var plugged = List<Cost?>.filled(101, none)
       for level, cost in costs {
@@ -61,10 +65,15 @@ pub fn Scene.least_cost(self, allowed: fn(Int, Int) -> Bool) -> Cost? {
     meters = (position - @driven_m).clamp(0, stretch.meters)
     extra = @extra_wh_per_km * 3_600_000 * meters / 1000
     drain = driving.drain_per_meter(@car, stretch) * meters + extra
+    fullest = min(fullest - drain, 100 * one)
     costs = Map()
     for (level, cost) in leaving {
       if meters > 0 and min(level, level - drain) < @reserve_percent * one { continue }
       after = min(level - drain, 100 * one)
+      if meters > 0 and after < (@reserve_percent + @buffer_percent) * one and after < fullest {
+        continue
+      }
+
       costs[after] = min(cost, costs.get(after) else cost)
     }
   }
@@ -174,4 +183,10 @@ pub fn Scene.with_any_extra(self, seed: Int) -> Scene {
   var rng = random.new(seed +% 2)
   usual = driving.drain_per_meter(@car, Stretch { meters: 1, speed_kmh: 80 }) / 3_600
   Scene { ..self, extra_wh_per_km: rng.between(1, min(1 + usual / 2, 1_000)) }
+}
+
+// The same trip with a buffer, which is often too large to keep everywhere.
+pub fn Scene.with_any_buffer(self, seed: Int) -> Scene {
+  var rng = random.new(seed +% 3)
+  Scene { ..self, buffer_percent: rng.between(1, [10, 50, 100][rng.below(3)]) }
 }

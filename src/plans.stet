@@ -76,22 +76,24 @@ pub spec fn Planner.is_for(
   car: Car,
   route: [Stretch],
   reserve_percent: Percent,
+  buffer_percent: Percent,
   stop_minutes: StopMinutes,
 ) -> Bool {
   @car == car
     and @route == route
     and @charging.battery.reserve_percent == reserve_percent
+    and @charging.battery.buffer_percent == buffer_percent
     and @stop_minutes == stop_minutes
 }
 
 // The journey that a planner's outcome has to be true of.
 pub spec fn Planner.journey(self, driven_m: Int, level: Int) -> Journey {
-  reserve_percent = @charging.battery.reserve_percent
   Journey {
     car: @car,
     extra_wh_per_km: @extra_wh_per_km,
     route: @route,
-    reserve_percent,
+    reserve_percent: @charging.battery.reserve_percent,
+    buffer_percent: @charging.battery.buffer_percent,
     stop_minutes: @stop_minutes,
     driven_m,
     level,
@@ -103,11 +105,15 @@ pub fn Planner.new(
   extra_wh_per_km: Extra,
   route: Route,
   reserve_percent: Percent,
+  buffer_percent: Percent,
   stop_minutes: StopMinutes,
 ) -> Planner {
-  charging = Charging(Battery { capacity_wh: car.capacity_wh, reserve_percent }, car.curve)
-  legs = legs_of(car, extra_wh_per_km, route, parts_left(route, 0))
-  search = Search(charging, stop_minutes * 1m, legs)
+  battery = Battery { capacity_wh: car.capacity_wh, reserve_percent, buffer_percent }
+  charging = Charging(battery, car.curve)
+
+  // The start only matters to the floors before the first charger, which no row depends on.
+  whole = Trip(battery, 0, legs_of(car, extra_wh_per_km, route, parts_left(route, 0)))
+  search = Search(charging, stop_minutes * 1m, whole.legs)
   Planner { car, extra_wh_per_km, route, charging, stop_minutes, search }
 }
 
@@ -190,8 +196,7 @@ pub fn Planner.outcome(self, driven_m: Size, level: Energy) -> Outcome {
 
   spec journey = @journey(driven_m, level)
   parts = parts_left(@route, driven_m)
-  legs = legs_of(@car, @extra_wh_per_km, @route, parts)
-  trip = Trip { battery: @charging.battery, start: level, legs }
+  trip = Trip(@charging.battery, level, legs_of(@car, @extra_wh_per_km, @route, parts))
   proof makes_the_trip(journey, parts, trip)
   if trip.first_blocked() is some(blocked) {
     stretch = parts[blocked.leg].stretch

@@ -7,7 +7,7 @@ fn outcome(
   driven_m: Int = 0,
   extra_wh_per_km: Extra = 0,
 ) -> Outcome {
-  var planner = Planner(hatchback(), extra_wh_per_km, route, 10, 5)
+  var planner = Planner(hatchback(), extra_wh_per_km, route, 10, 0, 5)
   while not planner.is_ready() { planner.prepare() }
   planner.outcome(driven_m, batteries.from_watt_hours(battery_wh))
 }
@@ -143,14 +143,18 @@ test "with no chargers, the range runs out on the stretch that can't be crossed"
   }
 }
 
+fn outcome_of(scene: model.Scene) -> Outcome {
+  model.Scene { car, extra_wh_per_km, route, reserve_percent, buffer_percent, .. } = scene
+  var planner =
+    Planner(car, extra_wh_per_km, route, reserve_percent, buffer_percent, scene.stop_minutes)
+  while not planner.is_ready() { planner.prepare() }
+  planner.outcome(scene.driven_m, batteries.from_watt_hours(scene.battery_wh))
+}
+
 // Expects that no plan is quicker, or as quick with fewer stops, and that its minutes are its time.
 // Returns how many stops the plan has, or none if the trip is impossible.
 fn expect_quickest(scene: model.Scene) -> Int? {
-  var planner = Planner(
-    scene.car, scene.extra_wh_per_km, scene.route, scene.reserve_percent, scene.stop_minutes,
-  )
-  while not planner.is_ready() { planner.prepare() }
-  found = planner.outcome(scene.driven_m, batteries.from_watt_hours(scene.battery_wh))
+  found = outcome_of(scene)
   least = scene.least_cost((_, _) => true)
   expect (found is :impossible(_)) == (least is none)
 
@@ -197,4 +201,25 @@ test "no stops are quicker than the plan's on long routes" {
 test "no stops are quicker than the plan's for a car that uses more" (seed: Int) {
   scene = each(model.any_scene(seed, 30), model.any_parked_scene(seed))
   _ = expect_quickest(scene.with_any_extra(seed))
+}
+
+test "no stops that keep the buffer are quicker than the plan's, or as quick and fewer" (
+  seed: Int,
+) {
+  scene = each(model.any_scene(seed, 30), model.any_parked_scene(seed)).with_any_buffer(seed)
+  _ = expect_quickest(each(scene, scene.with_any_extra(seed), model.Scene {
+    ..scene,
+    stop_minutes: 0,
+  }))
+}
+
+test "a buffer changes neither whether a trip is impossible, nor where, nor by how much" (
+  seed: Int,
+) {
+  scene = each(model.any_scene(seed, 30), model.any_parked_scene(seed))
+  buffered = outcome_of(scene.with_any_buffer(seed))
+  match outcome_of(scene) {
+    :plan(bare) => expect buffered is :plan(plan) and plan.minutes >= bare.minutes
+    :impossible(impossible) => expect buffered == :impossible(impossible)
+  }
 }

@@ -13,6 +13,7 @@ pub spec fn is_true_outcome(journey: Journey, outcome: Outcome) -> Bool {
 
 pub spec fn is_true_plan(journey: Journey, plan: Plan) -> Bool {
   is_safe(journey, plan)
+    and journey.keeps_buffer(targets_of(journey, plan.stops))
     and is_quickest(journey, plan)
     and has_true_stops(journey, plan)
     and has_true_total(journey, plan)
@@ -60,11 +61,13 @@ pub spec fn is_safe(journey: Journey, plan: Plan) -> Bool {
   journey.finishes(targets_of(journey, plan.stops))
 }
 
-// No other safe way to charge to whole percents is quicker. The driving is the same for them all.
+// No other safe way to charge to whole percents that keeps the buffer is quicker. The driving is
+// the same for them all.
 pub spec fn is_quickest(journey: Journey, plan: Plan) -> Bool {
   time = journey.stopped_us(targets_of(journey, plan.stops), 0)
   every other: [Percent] {
-    not journey.finishes(other) or time <= journey.stopped_us(other, 0)
+    not (journey.finishes(other) and journey.keeps_buffer(other))
+      or time <= journey.stopped_us(other, 0)
   }
 }
 

@@ -58,6 +58,7 @@ pub data PlanQuestion {
   start_odometer_m: Odometer? = none,  // where the route began, if not at the latest reading
   follow: Bool = false,                // whether to answer again after each reading
   extra_wh_per_km: Extra = 0,
+  buffer_percent: Percent = 0,  // what to keep above the reserve, where charging can
 }
 
 pub data SlowerQuestion { max_speed_kmh: Speed, trip: format.Flat<PlanQuestion> }

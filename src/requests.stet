@@ -111,6 +111,7 @@ spec fn Dashboard.is_range(self, question: RangeQuestion, answer: Answer) -> Boo
     extra_wh_per_km: question.extra_wh_per_km,
     route: question.route,
     reserve_percent: question.reserve_percent,
+    buffer_percent: 0,
     stop_minutes: 0,
     driven_m: 0,
     level: reading.battery_wh * 3_600_000,

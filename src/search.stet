@@ -5,6 +5,8 @@
 // None of that depends on where the car is or how full its battery is. So a fresh reading never
 // sets a search back, and a finished search answers for any reading at once. Only a charger that
 // the car has just passed has to be solved again, since less road is left after it.
+//
+// A buffer doesn't spoil that, since the floors after a charger are those of a car that filled up.
 part proofs/search
 
 import ./batteries { Energy }
@@ -73,7 +75,7 @@ fn Search.solve(self, ahead: [Leg]) -> Row {
     }
 
     // On a tie it stays plugged in, since charge that's in hand is worth more than charge to come.
-    after = @charging.battery.cross(level, ahead[0].drain) else continue
+    after = ahead[0].cross(@charging.battery, level) else continue
     way = @best_way(ahead[1..], after) else continue
     if row[percent] is some(staying) and not way.beats(staying.time, staying.later_stops) {
       continue
@@ -122,7 +124,7 @@ fn Search.best_way(self, ahead: [Leg], start: Energy, first_row: Row? = none) ->
       if best is not some(earlier) or way.beats(earlier.time, earlier.stops) { best = way }
     }
 
-    level = battery.cross(level, leg.drain) else return best
+    level = leg.cross(battery, level) else return best
   }
 
   Way { time: 0s, stops: 0, next: none }
@@ -132,14 +134,16 @@ fn row_of(n: Size, rows: [Row], first_row: Row?) -> read Row {
   if n == 0 and first_row is some(row) { row } else { rows[n] }
 }
 
-// Whether these are the route's last legs. The first may be partly driven, and have any charger.
+// Whether these are the route's last legs. The first may be partly driven, and have any charger,
+// and those before the next charger may have any floors.
 pub spec fn Search.covers(self, ahead: [Leg]) -> Bool {
-  ahead.size <= @legs.size
-    and every n in 1..ahead.size { ahead[n] == @legs[@legs.size - ahead.size + n] }
+  ahead.size <= @legs.size and every n in 1..ahead.size {
+    ahead[n].charger_kw is none or ahead[n..] == @legs[@legs.size - ahead.size + n..]
+  }
 }
 
 // The microseconds spent at stops from leg n on, by a car that comes to it with `level` and charges
-// to these targets. It's none if the car would go below its reserve.
+// to these targets. It's none if the car would go below its reserve or a floor.
 pub spec fn Search.stopped_us(self, ahead: [Leg], targets: [Percent], n: Int, level: Int) -> Int? {
   decreases max(ahead.size - n, 0)
 
@@ -178,9 +182,7 @@ pub fn Search.targets(self, ahead: [Leg], start: Energy) -> List<Percent>? {
   proof least_is_least(self, ahead, start)
   battery = @charging.battery
   var first_row: Row? = none
-  if ahead.first() is some(first)
-      and first.charger_kw is not none
-      and first != @legs[@legs.size - ahead.size] {
+  if ahead.first()?.charger_kw is not none and ahead != @legs.last_items(ahead.size) {
     first_row = @solve(ahead)
   }
 
@@ -192,7 +194,7 @@ pub fn Search.targets(self, ahead: [Leg], start: Energy) -> List<Percent>? {
     proof stays_on_course(self, ahead, targets, start, passed, level, stop)
     leg = passed + stop.leg
     targets[leg] = stop.until
-    level = battery.cross(battery.at_percent(stop.until), ahead[leg].drain)
+    level = ahead[leg].cross(battery, battery.at_percent(stop.until))
       else panic("a row only leaves a charger with enough for its leg")
     passed = leg + 1
     first_row = none

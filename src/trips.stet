@@ -4,7 +4,14 @@ import ./batteries { Battery, Drain, Energy }
 import ./cars { Kilowatts, Percent }
 
 // A stretch, or what's left of the one that the car is on. A charger is used before it's driven.
-pub data Leg { drain: Drain, charger_kw: Kilowatts? = none }
+// `floor` is the least that a plan may leave at its end, for the sake of the buffer.
+pub data Leg { drain: Drain, charger_kw: Kilowatts? = none, floor: Energy = 0 }
+
+// Returns the level at the leg's end, or none if the car would go below its reserve or the floor.
+pub fn Leg.cross(self, battery: Battery, level: Energy) -> Energy? {
+  after = try battery.cross(level, @drain)
+  if after < @floor { none } else { after }
+}
 
 pub data Trip { battery: Battery, start: Energy, legs: List<Leg> } where start <= battery.capacity()
 
@@ -53,6 +60,39 @@ proof fn filling_up_is_best(trip: Trip, targets: [Percent], n: Int) {
   claim on_leaving(trip, targets, n) <= on_leaving(trip, filling_up(trip), n)
 
   if n > 0 { filling_up_is_best(trip, targets, n - 1) }
+}
+
+// Whether each leg's floor is the reserve and the buffer, or else what filling up at every charger
+// would leave there. That's only negative on a trip that's impossible anyway.
+pub spec fn has_floors(trip: Trip) -> Bool {
+  every n, leg in trip.legs {
+    fullest = on_arriving(trip, filling_up(trip), n + 1)
+    leg.floor == max(min(trip.battery.reserve_and_buffer(), fullest), 0)
+  }
+}
+
+// Gives each of the legs its floor.
+pub fn Trip.new(battery: Battery, start: Energy, take legs: List<Leg>) -> Trip {
+  require start <= battery.capacity()
+
+  claim result.battery == battery and result.start == start and has_floors(result)
+  claim is_same_road(result.legs, old legs)
+
+  var fullest: i128 = start  // The drains of an impossible trip may add up to more than an Int.
+  for edit leg in legs {
+    if leg.charger_kw is not none { fullest = battery.capacity() }
+    fullest = min(fullest - leg.drain, i128(battery.capacity()))
+    leg.floor = Int(fullest.clamp(0, battery.reserve_and_buffer()))
+  }
+
+  Trip { battery, start, legs }
+}
+
+// Whether the legs differ only in their floors.
+pub spec fn is_same_road(legs: [Leg], others: [Leg]) -> Bool {
+  legs.size == others.size and every n, leg in legs {
+    leg.drain == others[n].drain and leg.charger_kw == others[n].charger_kw
+  }
 }
 
 // The legs before it can be crossed, and it can't be, whatever the driver does at the chargers.

@@ -44,3 +44,21 @@ test "an itinerary stops only where there's a charger and something to add" {
   expect itinerary.lowest == percent(15) and itinerary.end == percent(30)
   expect trip(50, legs).drive([30, 100, 69, 0]) is none
 }
+
+fn floors(buffer_percent: Percent, start: Int, legs: [Leg]) -> List<Int> {
+  Trip(Battery { ..battery, buffer_percent }, percent(start), legs).legs
+    .map(leg => leg.floor / percent(1))
+}
+
+test "a floor gives way to what filling up would leave, and only there" {
+  legs = [road(38), charger(50), road(37), road(-5), charger(20)]
+  expect floors(0, 50, legs) == [10, 10, 10, 10, 10]
+  expect floors(5, 50, legs) == [12, 15, 13, 15, 15]
+  expect floors(100, 50, legs) == [12, 50, 13, 18, 80]
+  expect floors(100, 95, [road(-30), road(1)]) == [100, 99]
+}
+
+test "the floors after a charger don't depend on the road before it" {
+  wall = List.filled(20, Leg { drain: 1 << 60 })
+  expect floors(5, 50, wall + [charger(87)]) == List.filled(20, 0) + [13]
+}

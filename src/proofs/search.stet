@@ -21,7 +21,8 @@ spec fn plus(time: Int, rest: Int?) -> Int? {
 spec fn Costs.cross(self, leg: Leg, level: Int) -> Int? {
   battery = @charging.battery
   if min(level, level - leg.drain) < battery.reserve() { return none }
-  min(level - leg.drain, battery.capacity())
+  after = min(level - leg.drain, battery.capacity())
+  if after < leg.floor { none } else { after }
 }
 
 spec fn Costs.at_percent(self, percent: Int) -> Int {
