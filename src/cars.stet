@@ -2,6 +2,7 @@
 import json { Json }
 
 pub const max_capacity_wh = 2_000_000
+pub const max_extra_wh_per_km = 1_000
 
 pub type Percent = Int where 0 <= it <= 100
 pub type WattHours = Int where 0 <= it <= max_capacity_wh
@@ -15,7 +16,7 @@ pub type Efficiency = Int where 1 <= it <= 100
 pub type Watts = Int where 0 <= it <= 100_000
 
 // The watt-hours that each kilometer takes beyond what the model says, as in wind or cold.
-pub type Extra = Int where 0 <= it <= 1_000
+pub type Extra = Int where 0 <= it <= max_extra_wh_per_km
 
 // The most power that the battery takes from the end of the previous band up to this percent.
 pub data Band { up_to_percent: Percent, kw: Kilowatts }

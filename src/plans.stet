@@ -122,9 +122,6 @@ pub fn Planner.is_ready(self) -> Bool { @search.is_done() }
 // Does a small piece of the work that has to come before the first outcome.
 pub fn Planner.prepare(edit self) { @search.advance() }
 
-// No odometer matches a route to the meter, so a car is at a charger until it's further past it.
-const charger_reach_m = 200
-
 data Charger { stretch: Size, kw: Kilowatts }
 
 // The strongest of the chargers that the car is at, and of those the nearest. It's at least as
@@ -136,7 +133,7 @@ fn charger_at(route: Route, driven_m: Size) -> Charger? {
   for index, stretch in route {
     invariant start == start_m(route, index) and is_strongest(route, driven_m, best, index)
 
-    if 0 <= driven_m - start <= charger_reach_m
+    if 0 <= driven_m - start <= routes.charger_reach_m
         and stretch.charger_kw is some(kw)
         and kw >= (best?.kw else 0) {
       best = Charger { stretch: index, kw }

@@ -6,6 +6,9 @@ import ./journeys
 pub const max_stretches = 10_000
 pub const max_chargers = 1_000
 
+// No odometer matches a route to the meter, so a car is at a charger until it's further past it.
+pub const charger_reach_m = 200
+
 pub type Meters = Int where 1 <= it <= 1_000_000
 pub type Rise = Int where -10_000 <= it <= 10_000
 pub type Speed = Int where 1 <= it <= 400

@@ -1,0 +1,57 @@
+// What a learning call should make of its readings, for the claims. None of it is built, and it
+// shares just one function with the code that it judges, `driving.drain_per_meter`.
+import ./cars { Car }
+import ./driving
+import ./journeys { start_m }
+import ./learning { Tally }
+import ./routes { Stretch }
+
+// The way from one reading to the next. Meters count from the start of the route, and levels are in
+// millijoules.
+pub spec data Step {
+  car: Car,
+  route: [Stretch],
+  from_m: Int,
+  to_m: Int,
+  from_level: Int,
+  to_level: Int,
+}
+
+// Whether the car was at stretch n's charger anywhere on the step, ends included.
+pub spec fn Step.is_at_charger(self, n: Int) -> Bool {
+  @route.get(n)?.charger_kw is not none
+    and start_m(@route, n) <= @to_m
+    and @from_m <= start_m(@route, n) + 200
+}
+
+pub spec fn Step.counts(self) -> Bool {
+  @to_m > @from_m and every n in 0..@route.size { not @is_at_charger(n) }
+}
+
+// How much of stretch n the step covers.
+pub spec fn Step.meters_on(self, n: Int) -> Int {
+  max(min(@to_m, start_m(@route, n + 1)) - max(@from_m, start_m(@route, n)), 0)
+}
+
+// What the model, with no extra, leaves after the step's share of the first `count` stretches.
+pub spec fn Step.predicted(self, count: Int) -> Int {
+  stretch = @route.get(count - 1) else return @from_level
+  drain = driving.drain_per_meter(@car, stretch) * @meters_on(count - 1)
+  min(@predicted(count - 1) - drain, @car.capacity_wh * 3_600_000)
+}
+
+// A step that counts is added to the tally. At 20 km, the figure becomes the loss for each km,
+// rounded up and kept within 0 to 1,000, and the count starts afresh.
+pub spec fn Step.is_tallied(self, was: Tally, now: Tally) -> Bool {
+  if not @counts() { return now == was }
+  meters = was.meters + @to_m - @from_m
+  loss = was.loss + @predicted(@route.size) - @to_level
+  if meters < 20_000 {
+    return now.extra_wh_per_km == was.extra_wh_per_km and now.meters == meters and now.loss == loss
+  }
+
+  now.meters == 0
+    and now.loss == 0
+    and (now.extra_wh_per_km == 1_000 or loss <= now.extra_wh_per_km * 3_600 * meters)
+    and (now.extra_wh_per_km == 0 or loss > (now.extra_wh_per_km - 1) * 3_600 * meters)
+}
