@@ -45,7 +45,7 @@ Each message is one line of JSON, with whole numbers only. A request has a `type
 | `car` | `capacity_wh`, `mass_kg`, `drag_area_cm2` (frontal area times drag coefficient), `rolling_n_per_t` (newtons per tonne), `drive_percent` and `regen_percent` (efficiencies), `accessories_w`, `curve` | `ok` |
 | `reading` | `battery_wh`, `odometer_m` | `ok` |
 | `range` | `reserve_percent`, `speed_kmh`, [`route`], [`extra_wh_per_km`] | `range`: the `meters` to the reserve without charging, along the route and then on level road at that speed |
-| `plan` | `reserve_percent`, `route`, [`stop_minutes`], [`start_odometer_m`], [`follow`], [`extra_wh_per_km`], [`buffer_percent`] | `plan`, `impossible` or `arrived` |
+| `plan` | `reserve_percent`, `route`, [`stop_minutes`], [`start_odometer_m`], [`follow`], [`extra_wh_per_km`], [`buffer_percent`], [`learn`] | `plan`, `impossible` or `arrived` |
 | `slower` | those of `plan`, and `max_speed_kmh` | `comparison` or `arrived` |
 | `cancel` | `call`, the id of an open call | `canceled` to that call, and then `ok` |
 
@@ -61,6 +61,7 @@ Send the car first, and then a reading.
 - **A plan's `minutes`** is its whole time, driving and stops together, rounded up once. `driving_minutes` and each stop's `minutes` are rounded up by themselves, so they may add up to more.
 - **`extra_wh_per_km`** (0 to 1,000, and 0 by default) is what the car uses beyond the model, as in wind or cold. It's added evenly to every meter, downhill too, and also beyond a range question's route.
 - **`buffer_percent`** (0 to 100, and 0 by default) is charge to keep above the reserve. A plan leaves at least the reserve plus the buffer at the end of each stretch that's left. Where even filling up at every charger would leave less, it leaves as much as that would, and the rest of the trip keeps the whole buffer. Each half of a comparison gives way by itself.
+- **`"learn":true`** needs `"follow":true`. The call then measures its own extra, starting from the one that it was given, as [Learning](#learning) describes.
 - **`impossible`** names the first `stretch` that can't be crossed, even by filling up at every charger. `short_wh` is how far below the reserve it would go. Neither counts the buffer.
 - **A comparison** has a `usual` and a `slower` outcome. If both are plans, it also has `extra_minutes` and `saved_wh`, which may be negative.
 - **An `error`** has a `code` and a `message`. A refused request changes nothing: `bad_request`, `no_car`, `different_car`, `no_reading`, `over_capacity`, `stale_reading` (the odometer went back), `id_in_use`, `too_many_calls`, `not_on_route` or `no_such_call`. An object whose `id` is missing or null gets `bad_request` with `"id":null`. An error with no `id` field closes the connection: `bad_line` (it isn't a JSON object), `line_too_long`, `idle`, `server_full` or `shutting_down`.
@@ -68,6 +69,18 @@ Send the car first, and then a reading.
 Anyone who can reach the port may connect. There's no sign-in, since connections share nothing and nothing is saved. Each is budgeted 100 MiB, so a server with 24 GiB takes 120, and one caller can hold them all.
 
 A connection may have 8 open calls, and is closed after a minute of silence. A line has at most 2 MiB, and a route at most 10,000 stretches and 1,000 chargers. Such a route takes from 20 ms to plan, up to about 3 s if all of its chargers are within reach of each other. Range questions are usually answered within 10 ms meanwhile, and within about 30 ms behind one of the largest lines.
+
+## Learning
+
+A step runs from one accepted reading to the next, beginning with the latest when the call opens. Each reading of a burst counts, answered or not. A step is left out if the odometer didn't move, or if the car was at one of the route's chargers anywhere on it, ends included, since it may have charged.
+
+For any other step, the model predicts the battery from the earlier reading, at the route's own speeds and with no extra. The prediction never rises above the capacity, but may fall below zero. The step's loss is the prediction minus the later reading, and may be negative. Once the counted steps cover 20 km or more, the extra becomes their total loss per km, rounded up and kept within 0 to 1,000, and counting starts afresh.
+
+Each `plan`, `impossible` or `comparison` reply to such a call has `extra_wh_per_km` at its top level. It's the figure that the reply used, for both halves. Another panel may pass it on, but it changes no other call or range question by itself.
+
+A new figure means planning the route again. If the figure changes while an answer is being worked out, that answer keeps the figure that it began with, though it's still for the latest reading. Another then follows, without waiting for a reading, until one has the latest figure.
+
+Charging somewhere that isn't on the route, or driving at other speeds than the route's, misleads the figure until the next one.
 
 ## What's proved, and what's tested
 

@@ -1,12 +1,14 @@
 // A question about a route, which stays open while its answer is worked out. One that follows the
 // trip stays open after that too.
 import ./batteries
-import ./cars { Car }
+import ./cars { Car, Extra }
 import ./journeys { Journey }
+import ./learning { Learner, Sample, Tally }
 import ./promises
 import ./plans { Planner }
 import ./protocol { Answer, Id, Odometer, PlanQuestion, Reading }
 import ./routes { Route, Speed, Stretch }
+import ./steps { Step }
 
 // What a panel asked, which only the proofs remember.
 pub spec data Asked {
@@ -17,10 +19,12 @@ pub spec data Asked {
 }
 
 // Whether this is a true answer for a car that has the reading's battery, and is at its odometer.
-pub spec fn Asked.is_answered_by(self, answer: Answer, reading: Reading) -> Bool {
+// The extra is the `figure` that a learning call reports, and otherwise the one that was given.
+pub spec fn Asked.is_answered_by(self, answer: Answer, reading: Reading, figure: Extra?) -> Bool {
+  if (figure is not none) != (@question.learn and answer is not :arrived) { return false }
   journey = Journey {
     car: @car,
-    extra_wh_per_km: @question.extra_wh_per_km,
+    extra_wh_per_km: figure else @question.extra_wh_per_km,
     route: @question.route,
     reserve_percent: @question.reserve_percent,
     buffer_percent: @question.buffer_percent,
@@ -44,7 +48,18 @@ pub spec fn Asked.is_answered_by(self, answer: Answer, reading: Reading) -> Bool
 spec fn Asked.is_planned_by(self, planner: Planner, route: [Stretch]) -> Bool {
   planner.is_for(
     @car, route, @question.reserve_percent, @question.buffer_percent, @question.stop_minutes,
-  ) and planner.extra_wh_per_km == @question.extra_wh_per_km
+  ) and (@question.learn or planner.extra_wh_per_km == @question.extra_wh_per_km)
+}
+
+spec fn Asked.step(self, earlier: Reading, later: Reading) -> Step {
+  Step {
+    car: @car,
+    route: @question.route,
+    from_m: earlier.odometer_m - @start_odometer_m,
+    to_m: later.odometer_m - @start_odometer_m,
+    from_level: earlier.battery_wh * 3_600_000,
+    to_level: later.battery_wh * 3_600_000,
+  }
 }
 
 pub type Call {
@@ -55,6 +70,8 @@ pub type Call {
   follows: Bool,
   usual: Planner,
   slower: Planner?,  // only in a comparison
+  learner: Learner?,
+  pub readonly is_under_way: Bool = false,  // whether work on the next answer has begun
 }
   claim @start_odometer_m == @asked.start_odometer_m and @follows == @asked.question.follow
   claim @length_m == journeys.start_m(@asked.question.route, @asked.question.route.size)
@@ -62,6 +79,11 @@ pub type Call {
   claim (@slower is none) == (@asked.max_speed_kmh is none)
   claim if @slower is some(slower) and @asked.max_speed_kmh is some(speed) {
     @asked.is_planned_by(slower, journeys.at_most(@asked.question.route, speed))
+      and slower.extra_wh_per_km == @usual.extra_wh_per_km
+  }
+  claim (@learner is not none) == @asked.question.learn
+  claim if @learner is some(learner) {
+    learner.car == @asked.car and learner.route == @asked.question.route
   }
 
 // With `max_speed_kmh`, the call compares the route as it's given with the route at that speed.
@@ -73,6 +95,7 @@ pub fn Call.new(
   max_speed_kmh: Speed?,
 ) -> Call {
   claim result.id == id and result.asked == Asked { car, question, start_odometer_m, max_speed_kmh }
+  claim result.is_fresh()
 
   route = question.route
   Call {
@@ -83,6 +106,7 @@ pub fn Call.new(
     follows: question.follow,
     usual: planner_for(car, question, route),
     slower: max_speed_kmh.map(speed => planner_for(car, question, routes.slowed(route, speed))),
+    learner: if question.learn { Learner(car, route, question.extra_wh_per_km) } else { none },
   }
 }
 
@@ -91,14 +115,80 @@ fn planner_for(car: Car, question: PlanQuestion, route: Route) -> Planner {
   Planner(car, extra_wh_per_km, route, reserve_percent, buffer_percent, stop_minutes)
 }
 
+// What the call has learned so far, if it learns.
+pub spec fn Call.tally(self) -> Tally? { @learner?.tally }
+
+// Whether no work has begun, and any learning starts from the extra that was given.
+pub spec fn Call.is_fresh(self) -> Bool {
+  given = Tally { extra_wh_per_km: @asked.question.extra_wh_per_km }
+  not @is_under_way and @tally() == if @asked.question.learn { given } else { none }
+}
+
+// Whether the call has tallied this step if it learns, and is otherwise just as it was. So a
+// reading never undoes any work.
+pub spec fn Call.has_learned(self, was: Call, earlier: Reading, later: Reading) -> Bool {
+  before = was.tally() else return identical(self, was)
+  @tally() is some(after)
+    and @asked.step(earlier, later).is_tallied(before, after)
+    and @id == was.id
+    and identical(@asked, was.asked)
+    and @is_under_way == was.is_under_way
+    and identical(@usual, was.usual)
+    and identical(@slower, was.slower)
+}
+
+// Takes in the step from one accepted reading to the next.
+pub fn Call.learn(edit self, earlier: Reading, later: Reading) {
+  proved require @asked.start_odometer_m <= earlier.odometer_m <= later.odometer_m
+  proved require earlier.battery_wh <= @asked.car.capacity_wh
+  claim @has_learned(old self, earlier, later)
+
+  from = @sample(earlier)
+  to = @sample(later)
+  if edit @learner is some(learner) { learner.learn(from, to) }
+}
+
+fn Call.sample(self, reading: Reading) -> Sample {
+  Sample {
+    driven_m: reading.odometer_m - @start_odometer_m,
+    level: batteries.from_watt_hours(reading.battery_wh),
+  }
+}
+
+// The latest figure, if the call learns.
+pub fn Call.figure(self) -> Extra? { @learner?.tally.extra_wh_per_km }
+
+// The figure to report with the answer that `work` has just returned.
+pub fn Call.figure_used(self, answer: Answer) -> Extra? {
+  if @learner is none or answer is :arrived { none } else { @usual.extra_wh_per_km }
+}
+
+spec fn Call.work_left(self) -> Int { @usual.work_left() + (@slower?.work_left() else 0) }
+
 // Does a small piece of the work, and returns the answer for this reading once there is one.
 pub fn Call.work(edit self, reading: Reading) -> Answer? {
-  claim @id == old @id and @asked == old @asked
-  claim if result is some(answer) { @asked.is_answered_by(answer, reading) }
+  claim @id == old @id and @asked == old @asked and @tally() == (old self).tally()
+  claim if result is some(answer) { @asked.is_answered_by(answer, reading, @figure_used(answer)) }
+
+  // An answer uses the figure that was the latest at its first turn, and each turn after that one
+  // brings it nearer.
+  claim result is some(:arrived) or @is_under_way == (result is none)
+  claim if result is not some(:arrived) and @figure() is some(figure) {
+    @usual.extra_wh_per_km == if old @is_under_way { old @usual.extra_wh_per_km } else { figure }
+  }
+
+  claim if old @is_under_way and result is none { 0 <= @work_left() < (old self).work_left() }
 
   driven_m = reading.odometer_m - @start_odometer_m
   if driven_m >= @length_m { return :arrived }
 
+  // If each new figure started the work again, a stream of readings could hold the answer up.
+  if not @is_under_way and @figure() is some(figure) {
+    @usual.set_extra(figure)
+    if edit @slower is some(slower) { slower.set_extra(figure) }
+  }
+
+  @is_under_way = true
   if not @usual.is_ready() {
     @usual.prepare()
     return none
@@ -109,6 +199,7 @@ pub fn Call.work(edit self, reading: Reading) -> Answer? {
     return none
   }
 
+  @is_under_way = false
   level = batteries.from_watt_hours(reading.battery_wh)
   usual = @usual.outcome(driven_m, level)
   if @slower is some(slower) {

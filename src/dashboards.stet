@@ -18,6 +18,7 @@ import ./search
 pub const max_open_calls = 8
 
 // `answered` is the number of the reading that the call last answered for, or 0 if it hasn't yet.
+// An answer that used an earlier figure than the latest doesn't count, so another one follows.
 data OpenCall { call: Call, answered: Int = 0 }
 
 pub type Dashboard {
@@ -68,9 +69,12 @@ pub fn Dashboard.receive(edit self, line: [u8]) -> List<Reply>? {
 
 fn Dashboard.is_owed(self, open: OpenCall) -> Bool { open.answered < @reading_count }
 
-spec fn Dashboard.has_call(self, id: Id, asked: calls.Asked, answered: Int) -> Bool {
+spec fn Dashboard.has_call(self, call: Call, answered: Int) -> Bool {
   any open in @calls {
-    open.call.id == id and open.call.asked == asked and open.answered == answered
+    open.call.id == call.id
+      and open.call.asked == call.asked
+      and open.call.tally() == call.tally()
+      and open.answered == answered
   }
 }
 
@@ -89,21 +93,26 @@ pub fn Dashboard.work(edit self) -> Reply? {
     <= if result?.answer.value is some(:comparison(_)) { 2 } else { 1 }
 
   // A reply goes to a call that was owed one, and is true of its question and the latest reading.
+  // Any figure is the latest, unless the work began before this turn.
   claim if result is some(reply) {
     reply.reading == @reading_count and @latest is some(reading) and any open in old @calls {
       reply.id == :valid(open.call.id)
         and @is_owed(open)
-        and open.call.asked.is_answered_by(reply.answer.value, reading)
+        and open.call.asked.is_answered_by(reply.answer.value, reading, reply.extra_wh_per_km)
+        and (not reply.open
+          or reply.extra_wh_per_km == open.call.figure()
+          or open.call.is_under_way)
         and reply.open == (open.call.asked.question.follow and reply.answer.value is not :arrived)
     }
   }
 
-  // No call is lost or changed, or counts as answered without a reply.
+  // No call is lost or changed, or counts as answered without a reply that has its latest figure.
   claim every open in old @calls {
     if result is some(reply) and reply.id == :valid(open.call.id) {
-      reply.open == @has_call(open.call.id, open.call.asked, @reading_count)
+      is_latest = reply.extra_wh_per_km == open.call.figure()
+      reply.open == @has_call(open.call, if is_latest { @reading_count } else { open.answered })
     } else {
-      @has_call(open.call.id, open.call.asked, open.answered)
+      @has_call(open.call, open.answered)
     }
   }
 
@@ -118,12 +127,13 @@ pub fn Dashboard.work(edit self) -> Reply? {
   }
 
   id = open.call.id
+  extra_wh_per_km = open.call.figure_used(answer)
   if not open.call.ends_with(answer) {
-    open.answered = @reading_count
+    if extra_wh_per_km == open.call.figure() { open.answered = @reading_count }
     @calls.push(take open)
   }
 
-  @reply(id, answer)
+  Reply { ..@reply(id, answer), extra_wh_per_km }
 }
 
 fn Dashboard.find_call(self, id: Id) -> Size? { @calls.find_where(open => open.call.id == id) }
@@ -207,6 +217,10 @@ fn Dashboard.take_reading(edit self, reading: Reading) {
 
   if @latest is some(latest) and reading.odometer_m < latest.odometer_m {
     fail Refusal { code: :stale_reading, message: "the odometer has reached {latest.odometer_m} m" }
+  }
+
+  if @latest is some(earlier) {
+    for edit open in @calls { open.call.learn(earlier, reading) }
   }
 
   @latest = reading

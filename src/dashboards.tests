@@ -596,6 +596,127 @@ test "a buffer is from 0 to 100 percent, and a range has none" {
   expect dashboard.refusal(range("r", `,"buffer_percent":0`)) == "bad_request"
 }
 
+const learns = `,"follow":true,"learn":true`
+
+// Works until there's nothing left to do, and returns each reply's figure and answer.
+fn Dashboard.figures(edit self) -> List<(Int?, Answer)> {
+  @finish().lines().map(line => {
+    reply = json.decode<Reply>(line)
+    (reply.extra_wh_per_km, reply.answer.value)
+  })
+}
+
+fn Dashboard.figures_after(edit self, battery_wh: Int, odometer_m: Int) -> List<(Int?, Answer)> {
+  _ = @ask(reading("b", battery_wh, odometer_m))
+  @figures()
+}
+
+test "a call can only learn if it follows" {
+  var dashboard = with_reading(30_000)
+  more = each(`,"learn":true`, `,"learn":true,"follow":false`, `,"learn":1,"follow":true`)
+  line = each(plan("p", services(), more), slower("s", services(), 90, more))
+  expect dashboard.refusal(line) == "bad_request"
+  expect dashboard.refusal(range("r", `,"learn":false`)) == "bad_request"
+  expect dashboard.answer(plan("p", services(), `,"learn":false`)) is :plan(_)
+}
+
+test "a learning call measures its own extra, which changes no other call or range" {
+  var dashboard = with_reading(40_000)
+  _ = dashboard.ask(plan("learner", services(), learns))
+  _ = dashboard.ask(follow("other", services()))
+  expect dashboard.figures() is [(some(0), :plan(plans.Plan { minutes: 222, .. })), (none, _)]
+  expect dashboard.figures_after(38_150, 10_000)
+    is [(some(0), :plan(plans.Plan { minutes: 217, .. })), (none, _)]
+
+  [(none, :plan(other)), (some(32), :plan(learned))] =
+    dashboard.figures_after(36_300, 20_000) else panic("both calls have a plan")
+  expect (learned.minutes, learned.used_wh) == (219, 59_248) and leave_percents(learned) == [72]
+  expect other.minutes == 211 and leave_percents(other) == [62]
+  expect dashboard.ask(range("r"))
+    == `{"type":"range","id":"r","open":false,"reading":3,"meters":197847}`
+
+  expect dashboard.figures_after(33_500, 40_000)
+    is [(none, _), (some(0), :plan(plans.Plan { minutes: 199, .. }))]
+}
+
+test "standing, charging and refused readings teach nothing, in a burst or one by one" {
+  is_burst = each(false, true)
+  var dashboard = with_reading(40_000)
+  _ = dashboard.ask(plan("p", services(), learns + `,"extra_wh_per_km":10`))
+  expect dashboard.figures() is [(some(10), _)]
+  for (battery_wh, odometer_m) in [
+    (38_150, 10_000),
+    (37_000, 10_000),
+    (12_000, 140_000),
+    (45_000, 140_200),
+    (44_000, 141_000),
+  ] {
+    _ = dashboard.ask(reading("b", battery_wh, odometer_m))
+    if not is_burst { expect dashboard.figures() is [(some(10), _)] }
+  }
+
+  expect dashboard.refusal(reading("b", 60_001, 146_000)) == "over_capacity"
+  expect dashboard.refusal(reading("b", 1, 140_999)) == "stale_reading"
+  expect dashboard.figures_after(42_100, 151_000)
+    is [(some(35), :plan(plans.Plan { used_wh: 35_561, stops: [], .. }))]
+}
+
+test "a full battery loses nothing on a descent, and a figure can make a trip impossible" {
+  var dashboard = with_reading(60_000)
+  _ = dashboard.ask(
+    plan("p", [routes.Stretch { ..road(10, -1_000), speed_kmh: 60 }, road(100)], learns)
+  )
+  expect dashboard.figures() is [(some(0), _)]
+  expect dashboard.figures_after(60_000, 10_000) is [(some(0), _)]
+  expect dashboard.figures_after(58_000, 20_000)
+    is [(some(24), :plan(plans.Plan { used_wh: 15_944, .. }))]
+
+  _ = dashboard.ask(reading("b", 30_000, 40_000))
+  expect dashboard.finish().trim()
+    == `{"type":"impossible","id":"p","open":true,"reading":4,"extra_wh_per_km":1000,`
+      + `"stretch":1,"short_wh":56721}`
+  expect not dashboard.ask(range("p")).contains("extra_wh_per_km")
+  expect dashboard.figures_after(0, 110_000) is [(none, :arrived)]
+}
+
+test "a learning comparison has one figure, at its top level, for both halves" {
+  var dashboard = with_reading(40_000)
+  _ = dashboard.ask(slower("eco", services(), 90, learns + `,"buffer_percent":5`))
+  expect dashboard.figures() is [(some(0), _)]
+  _ = dashboard.ask(reading("b", 36_300, 20_000))
+  line = dashboard.finish()
+  expect line.count("extra_wh_per_km") == 1 and json.parse(line).at("extra_wh_per_km").int() == 32
+
+  :comparison(both) = json.decode<Reply>(line).answer.value else panic("no comparison")
+  expect both.usual is :plan(fast) and fast.minutes == 222 and leave_percents(fast) == [77]
+  expect both.slower is :plan(slow) and slow.minutes == 239 and leave_percents(slow) == [72]
+  expect both.extra_minutes == 17 and both.saved_wh == 5_452
+}
+
+test "learning begins at the latest reading when the call opens, wherever its route began" {
+  var dashboard = with_reading(60_000, 500_000)
+  _ = dashboard.ask(reading("b", 40_000, 530_000))
+  _ = dashboard.ask(plan("p", [road(30, 900), road(100)], learns + `,"start_odometer_m":500000`))
+  expect dashboard.figures_after(36_300, 550_000) is [(some(32), _)]
+}
+
+// The figure goes 22, 47, 22 and so on. The chargers are all beyond the readings.
+test "a figure that keeps changing doesn't set an answer back, and the latest has the last word" {
+  var dashboard = with_reading(60_000), battery_wh = 60_000
+  _ = dashboard.ask(plan("p", [road(300)] + motorway(40), learns))
+
+  // An answer takes six turns: one for each charger, one for the road before them, and its own.
+  for n in 1..=6 {
+    battery_wh -= if n % 2 == 1 { 3_500 } else { 4_000 }
+    _ = dashboard.ask(reading("b", battery_wh, n * 20_000))
+    reply = dashboard.work()
+    expect reply?.extra_wh_per_km == if n == 6 { 22 } else { none }
+    expect reply?.reading == if n == 6 { 7 } else { none }
+  }
+
+  expect dashboard.figures() is [(some(47), _)]
+}
+
 type Panel = nav | eco | gauge
 type Level = Int where 0 <= it <= 61_000
 type Km = Int where 0 <= it <= 40
@@ -663,6 +784,56 @@ test "however the panels take turns, each gets its own answers, for the latest r
 
   expect not dashboard.has_work()
   expect asked.all((_, call) => call.follows and call.answered == readings)
+}
+
+type Loss = Int where 2_900 <= it <= 4_400
+type Event = drive(Loss) | stand | turn
+
+// Each drive is a level 20 km, for which the model says 3,062.97 Wh, and so gives a new figure.
+test "however readings and turns mix, a learning call's answers are true, and end up the latest" (
+  events: List<Event>,
+  compares: Bool,
+) {
+  route = [road(1_000), road(100, charger_kw: 150), road(900, charger_kw: 50)]
+  car = Car { ..hatchback(), capacity_wh: 250_000 }
+  ask = `,"buffer_percent":5,"start_odometer_m":0`
+  line = if compares { slower("p", route, 90, ask) } else { plan("p", route, ask) }
+  var dashboard = Dashboard.new(), battery_wh = 250_000, odometer_m = 0
+  _ = dashboard.ask(car_request("c", car))
+  _ = dashboard.ask(reading("b", battery_wh))
+  _ = dashboard.ask(line.replace(ask, ask + learns))
+
+  // A comparison takes seven turns, and the one that's under way may need another after it.
+  var figure = 0, began_with = 0, turns = 0, last_used: Int? = none
+  for event in events + List.filled(14, Event.turn) {
+    match event {
+      :drive(loss) => if odometer_m < 900_000 {
+        battery_wh -= loss
+        odometer_m += 20_000
+        figure = max((loss * 100 - 306_297).ceil_div(2_000), 0)
+        _ = dashboard.ask(reading("b", battery_wh, odometer_m))
+      }
+      :stand => _ = dashboard.ask(reading("b", battery_wh, odometer_m))
+      :turn => if dashboard.has_work() {
+        if turns == 0 { began_with = figure }
+        turns += 1
+        expect turns <= 7
+        reply = dashboard.work() else continue
+        turns = 0
+        last_used = reply.extra_wh_per_km
+        expect last_used == began_with and dashboard.has_work() == (began_with != figure)
+
+        // It's what a panel would get that passed the figure on.
+        var fresh = Dashboard.new()
+        _ = fresh.ask(car_request("c", car))
+        _ = fresh.ask(reading("b", battery_wh, odometer_m))
+        expect reply.answer.value
+          == fresh.answer(line.replace(ask, "{ask},\"extra_wh_per_km\":{began_with}"))
+      }
+    }
+  }
+
+  expect not dashboard.has_work() and last_used == figure
 }
 
 fn Dashboard.expect_answers(

@@ -110,12 +110,31 @@ pub fn Planner.new(
 ) -> Planner {
   battery = Battery { capacity_wh: car.capacity_wh, reserve_percent, buffer_percent }
   charging = Charging(battery, car.curve)
-
-  // The start only matters to the floors before the first charger, which no row depends on.
-  whole = Trip(battery, 0, legs_of(car, extra_wh_per_km, route, parts_left(route, 0)))
-  search = Search(charging, stop_minutes * 1m, whole.legs)
+  search = new_search(car, extra_wh_per_km, route, charging, stop_minutes)
   Planner { car, extra_wh_per_km, route, charging, stop_minutes, search }
 }
+
+fn new_search(
+  car: Car,
+  extra_wh_per_km: Extra,
+  route: Route,
+  charging: Charging,
+  stop_minutes: StopMinutes,
+) -> Search {
+  // The start only matters to the floors before the first charger, which no row depends on.
+  whole = Trip(charging.battery, 0, legs_of(car, extra_wh_per_km, route, parts_left(route, 0)))
+  Search(charging, stop_minutes * 1m, whole.legs)
+}
+
+// Another extra changes every leg, so the planner then has to be prepared all over again.
+pub fn Planner.set_extra(edit self, extra_wh_per_km: Extra) {
+  if extra_wh_per_km == @extra_wh_per_km { return }
+  @search = new_search(@car, extra_wh_per_km, @route, @charging, @stop_minutes)
+  @extra_wh_per_km = extra_wh_per_km
+}
+
+// No more than this many calls of `prepare` are needed.
+pub spec fn Planner.work_left(self) -> Int { @search.unsolved }
 
 pub fn Planner.is_ready(self) -> Bool { @search.is_done() }
 

@@ -54,12 +54,13 @@ pub data RangeQuestion {
 pub data PlanQuestion {
   reserve_percent: Percent,
   route: Route,
-  stop_minutes: StopMinutes = 5,       // what each stop costs besides charging
+  stop_minutes: StopMinutes = 5,  // what each stop costs besides charging
   start_odometer_m: Odometer? = none,  // where the route began, if not at the latest reading
-  follow: Bool = false,                // whether to answer again after each reading
-  extra_wh_per_km: Extra = 0,
+  follow: Bool = false,  // whether to answer again after each reading
+  extra_wh_per_km: Extra = 0,  // what the car uses beyond the model, or where learning starts
   buffer_percent: Percent = 0,  // what to keep above the reserve, where charging can
-}
+  learn: Bool = false,  // whether to measure the extra from the readings
+} where follow or not learn, "can't learn without following"
 
 pub data SlowerQuestion { max_speed_kmh: Speed, trip: format.Flat<PlanQuestion> }
 
@@ -69,6 +70,8 @@ pub data Reply is Json {
   id: GivenId?,   // none in a message about the whole connection, which then closes
   open: Bool,     // whether a call with this id is still open
   reading: Int?,  // the number of the latest reading, counting from 1, which any answer is for
+  // The figure that a learning call's answer used.
+  extra_wh_per_km: Extra? = none,
   answer: format.Flat<Answer>,
 }
 

@@ -28,6 +28,7 @@ spec fn Dashboard.is_addressed(self, reply: Reply, id: GivenId) -> Bool {
   reply.id == id
     and reply.reading == @reading_count
     and reply.open == (id is :valid(valid) and @has_id(valid))
+    and reply.extra_wh_per_km is none
 }
 
 spec fn Dashboard.has_id(self, id: Id) -> Bool {
@@ -72,7 +73,7 @@ spec fn Dashboard.has_obeyed(
       @latest == reading
         and @reading_count == was.reading_count + 1
         and keeps_car
-        and keeps_calls
+        and @has_taught(was, reading)
         and is_ok
     }
     :range(question) => {
@@ -99,6 +100,16 @@ spec fn Dashboard.has_obeyed(
         and @is_addressed(reply, :valid(id))
         and reply.answer.value is :ok
     }
+  }
+}
+
+// Whether each call that learns has taken in the step to this reading, and nothing else about the
+// calls has changed.
+spec fn Dashboard.has_taught(self, was: Dashboard, reading: Reading) -> Bool {
+  @calls.size == was.calls.size and every i, open in @calls {
+    open.answered == was.calls[i].answered
+      and was.latest is some(earlier)
+      and open.call.has_learned(was.calls[i].call, earlier, reading)
   }
 }
 
@@ -135,5 +146,6 @@ spec fn Dashboard.has_opened(
   identical(@calls[..@calls.size - 1], was.calls)
     and open.call.id == id
     and open.call.asked == calls.Asked { car, question, start_odometer_m, max_speed_kmh }
+    and open.call.is_fresh()
     and open.answered < @reading_count
 }

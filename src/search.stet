@@ -27,8 +27,8 @@ pub type Search {
   pub readonly charging: Charging,
   pub readonly stop_time: Duration,  // what each stop costs besides charging
   pub readonly legs: List<Leg>,
-  rows: List<Row>,  // one for each leg
-  unsolved: Size,   // how many legs at the start have yet to get their rows
+  rows: List<Row>,              // one for each leg
+  pub readonly unsolved: Size,  // how many legs at the start have yet to get their rows
 }
   claim 0s <= @stop_time <= 24h and @unsolved <= @legs.size <= routes.max_stretches
   claim @rows.size == @legs.size
