@@ -34,26 +34,27 @@ fn slow_plan() -> Text { "\{\"id\":\"nav\",\"type\":\"plan\",{largest_route(40)}
 
 type Client { socket: net.Conn, lines: streams.LineReader }
 
-fn Client.new(port: net.Port) -> Client {
+fn Client.new(port: net.Port, capacity_wh: Int = 60_000) -> Client {
   var client = Client {
     socket: net.connect("127.0.0.1", port),
     lines: streams.LineReader.new_fail_fast(4 << 20),
   }
 
-  client.send(car)
-  client.send(reading(60_000))
+  client.send(car.replace("60000", "{capacity_wh}"))
+  client.send(reading(capacity_wh))
   client.expect_replies(["car ok 0", "battery ok 1"])
   client
 }
 
 fn Client.send(self, line: Str) { @socket.add("{line}\n".bytes) }
 
-// Returns the next reply's id, type and reading, or just the code of a last message.
+// Returns the next reply's id, type, reading and any figure, or just the code of a last message.
 fn Client.receive(edit self) -> Text {
   if not @socket.next_line(edit @lines) { return "closed" }
   reply = json.parse(@lines.line())
   id = reply.at("id").opt_text() else return reply.at("code").text()
-  "{id} {reply.at("type").text()} {reply.at("reading").int()}"
+  figure = reply.at("extra_wh_per_km").opt_int().map(extra => " with {extra}") else ""
+  "{id} {reply.at("type").text()} {reply.at("reading").int()}{figure}"
 }
 
 fn Client.expect_replies(edit self, replies: [Str]) {
@@ -118,6 +119,46 @@ fn everything_is_sent_before_anything_is_read(port: net.Port) {
   }
 }
 
+// Each reading changes the figure, which goes 22, 47, 22 and so on, and a new figure means solving
+// 999 chargers that are all within reach of each other.
+fn a_changing_figure_holds_nothing_up(port: net.Port) {
+  far = List<Text>.filled(5, `{"meters":1000000,"speed_kmh":100}`)
+  dense = List<Text>.filled_by(9_990, i => {
+    charger = if i % 10 == 0 { `,"charger_kw":150` } else { "" }
+    "\{\"meters\":40,\"speed_kmh\":100{charger}}"
+  })
+
+  trip = "\"type\":\"plan\",\"reserve_percent\":10,\"route\":[{(far + dense).join(",")}]"
+  var client = Client(port, 2_000_000)
+  began = Clock.monotonic()
+  client.send("\{\"id\":\"once\",{trip}}")
+  client.expect_replies(["once plan 1"])
+  gap = (Clock.monotonic() - began) * 3 / 200
+
+  client.send("\{\"id\":\"nav\",\"follow\":true,\"learn\":true,{trip}}")
+  var battery_wh = 2_000_000, replies = List<Text>()
+  for n in 1..=200 {
+    _ = tasks.sleep(gap)
+    battery_wh -= if n % 2 == 1 { 3_500 } else { 4_000 }
+    client.send(reading(battery_wh, n * 20_000))
+    client.send(range)
+  }
+
+  while not (replies.has("nav plan 201 with 47") and replies.has("gauge range 201")) {
+    reply = client.receive()
+    if reply == "closed" or reply.contains("error") { panic("found {reply}") }
+    replies.push(reply)
+  }
+
+  first_plan = replies.find_where(reply => reply.starts_with("nav")) else panic("there's one")
+  if not replies[first_plan..].has("battery ok 201") { panic("the readings held the plan up") }
+  if not replies[..first_plan].has("gauge range 3") { panic("the plan held the ranges up") }
+
+  // Nothing more is owed once a plan has the latest reading and figure.
+  Net.shutdown(client.socket)
+  client.expect_replies(["closed"])
+}
+
 fn a_line_has_a_limit(port: net.Port) {
   var client = Client(port)
   client.send(range.pad_end(2 << 20))
@@ -140,6 +181,7 @@ fn main() {
   questions_pass_a_slow_plan(port)
   a_parked_car_can_charge(port)
   everything_is_sent_before_anything_is_read(port)
+  a_changing_figure_holds_nothing_up(port)
   a_line_has_a_limit(port)
 
   // A shutdown finishes the answer that's being worked out.
