@@ -139,14 +139,15 @@ pub spec fn Journey.lowest(self, targets: [Percent], count: Int) -> Int {
 
 pub spec fn Journey.filling_up(self) -> [Percent] { @route.map(_ => Percent(100)) }
 
-// Whether each stretch that's left ends with the reserve and the buffer, or else with as much as
+// Whether what's left of stretch n ends with the reserve and the buffer, or else with as much as
 // filling up at every charger would leave there.
+pub spec fn Journey.keeps_buffer_on(self, targets: [Percent], n: Int) -> Bool {
+  least = min(@reserve() + @at_percent(@buffer_percent), @on_arriving(@filling_up(), n + 1))
+  @meters_left(n) == 0 or @on_arriving(targets, n + 1) >= least
+}
+
 pub spec fn Journey.keeps_buffer(self, targets: [Percent]) -> Bool {
-  every n in 0..@route.size {
-    @meters_left(n) == 0
-      or @on_arriving(targets, n + 1)
-        >= min(@reserve() + @at_percent(@buffer_percent), @on_arriving(@filling_up(), n + 1))
-  }
+  every n in 0..@route.size { @keeps_buffer_on(targets, n) }
 }
 
 // The level when the car has driven `meters` of what's left of stretch n.
@@ -165,4 +166,27 @@ pub proof fn no_dip_between_ends(journey: Journey, targets: [Percent], n: Int, m
 pub proof fn never_overfull(journey: Journey, targets: [Percent], n: Int) {
   require journey.level <= journey.capacity()
   claim journey.on_arriving(targets, n) <= journey.on_leaving(targets, n) <= journey.capacity()
+}
+
+// With less extra, the same stops leave at least as much everywhere. The buffer changes no level.
+pub proof fn less_extra_leaves_more(journey: Journey, other: Journey, targets: [Percent], n: Int) {
+  require identical(other, Journey {
+    ..journey,
+    extra_wh_per_km: other.extra_wh_per_km,
+    buffer_percent: other.buffer_percent,
+  })
+
+  require other.extra_wh_per_km <= journey.extra_wh_per_km, 0 <= n <= journey.route.size
+
+  claim other.on_arriving(targets, n) >= journey.on_arriving(targets, n)
+  claim other.on_leaving(targets, n) >= journey.on_leaving(targets, n)
+
+  if n > 0 { less_extra_leaves_more(journey, other, targets, n - 1) }
+}
+
+pub proof fn filling_up_leaves_most(journey: Journey, targets: [Percent], n: Int) {
+  require 0 <= n <= journey.route.size
+  claim journey.on_arriving(targets, n) <= journey.on_arriving(journey.filling_up(), n)
+
+  if n > 0 { filling_up_leaves_most(journey, targets, n - 1) }
 }

@@ -96,11 +96,26 @@ pub fn Learner.learn(edit self, from: Sample, to: Sample) {
 // Returns the level that the model expects at the later reading, which may be below zero. It's none
 // if the car was at a charger on the way, since it may have charged.
 fn Learner.predict(self, from: Sample, to: Sample) -> i128? {
+  spec step = @step(from, to)
+
+  proved require from.level <= @capacity
+  claim (result is none) == any n in 0..@route.size { step.is_at_charger(n) }
+  claim if result is some(predicted) { predicted == step.predicted(@route.size) }
+
   first = @pieces.partition_point(piece => piece.end_m + routes.charger_reach_m <= from.driven_m)
+  proof steps.ignores_earlier(step, first)
   var level: i128 = from.level
   for n in first..@pieces.size {
+    invariant level == step.predicted(n) <= @capacity
+    invariant every earlier in 0..n { not step.is_at_charger(earlier) }
+
     piece = @pieces[n]
-    if piece.start_m > to.driven_m { break }
+    if piece.start_m > to.driven_m {
+      proof steps.ignores_later(step, n)
+      break
+    }
+
+    prove step.is_at_charger(n) == (piece.has_charger and from.driven_m - piece.start_m <= 200)
     if piece.has_charger and from.driven_m - piece.start_m <= routes.charger_reach_m { return none }
 
     meters = max(min(piece.end_m, to.driven_m) - max(piece.start_m, from.driven_m), 0)

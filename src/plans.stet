@@ -70,6 +70,7 @@ pub type Planner {
   claim @charging.battery.capacity_wh == @car.capacity_wh and @charging.curve == @car.curve
   claim identical(@search.charging, @charging) and @search.stop_time == @stop_minutes * 1m
   claim are_whole_legs(@car, @extra_wh_per_km, @route, @search.legs)
+  claim trips.has_floors(whole_trip(@search))
 
 pub spec fn Planner.is_for(
   self,
@@ -121,6 +122,10 @@ fn new_search(
   charging: Charging,
   stop_minutes: StopMinutes,
 ) -> Search {
+  claim identical(result.charging, charging) and result.stop_time == stop_minutes * 1m
+  claim are_whole_legs(car, extra_wh_per_km, route, result.legs)
+  claim trips.has_floors(whole_trip(result))
+
   // The start only matters to the floors before the first charger, which no row depends on.
   whole = Trip(charging.battery, 0, legs_of(car, extra_wh_per_km, route, parts_left(route, 0)))
   Search(charging, stop_minutes * 1m, whole.legs)
@@ -222,12 +227,14 @@ pub fn Planner.outcome(self, driven_m: Size, level: Energy) -> Outcome {
     return :impossible(impossible)
   }
 
+  proof is_covered(journey, parts, trip, @search)
   proof safety_agrees(@search, trip, trips.filling_up(trip), 0)
   targets = @search.targets(trip.legs, level) else panic("the search missed a possible trip")
   proof safety_agrees(@search, trip, targets, 0)
   itinerary = trip.drive(targets) else panic("the search's stops go below the reserve")
   plan = @describe(parts, trip, itinerary)
   proof is_the_checked_plan(journey, parts, trip, targets, itinerary.stops, plan)
+  proof keeps_the_buffer(journey, parts, trip, targets, itinerary.stops, plan)
   proof has_the_checked_total(journey, parts, trip, targets, itinerary.stops, plan)
   proof is_the_quickest_plan(journey, parts, trip, @search, targets, itinerary.stops, plan)
   proof has_the_checked_energy(journey, parts, trip, targets, itinerary, plan)

@@ -1,5 +1,5 @@
 // What each answer promises the driver. The code that answers is proved to keep these promises.
-import ./cars { Percent }
+import ./cars { Extra, Percent }
 import ./journeys { Journey, charging_us, start_m }
 import ./plans { Comparison, Impossible, Outcome, Plan, Stop }
 import ./routes { Speed, Stretch }
@@ -136,4 +136,48 @@ pub spec fn runs_out_on(journey: Journey, speed_kmh: Speed, meters: Int, n: Int)
     and 0 <= along
     and (along < stretch.meters or n == journey.route.size)
     and level - per_meter * (along + 1) < journey.reserve() <= level - per_meter * along
+}
+
+// Whatever extra a plan used, learned or given, it also keeps the reserve with less, or with none.
+pub proof fn is_never_bolder(journey: Journey, plan: Plan, less: Extra) {
+  spec calmer = Journey { ..journey, extra_wh_per_km: less }
+  spec targets = targets_of(journey, plan.stops)
+
+  require is_true_plan(journey, plan), less <= journey.extra_wh_per_km
+
+  claim is_safe(calmer, plan)
+
+  prove targets_of(calmer, plan.stops) == targets
+  prove every n in 0..journey.route.size { calmer.crosses(targets, n) } by {
+    prove journey.crosses(targets, n)
+    journeys.less_extra_leaves_more(journey, calmer, targets, n)
+    journeys.less_extra_leaves_more(journey, calmer, targets, n + 1)
+  }
+}
+
+// A trip that's called impossible couldn't be finished with no buffer either.
+pub proof fn buffer_blocks_nothing(journey: Journey, impossible: Impossible, targets: [Percent]) {
+  spec bare = Journey { ..journey, buffer_percent: 0 }
+
+  require is_true_impossible(journey, impossible)
+
+  claim not bare.finishes(targets)
+
+  prove not journey.crosses(targets, impossible.stretch)
+  journeys.less_extra_leaves_more(bare, journey, targets, impossible.stretch)
+  journeys.less_extra_leaves_more(bare, journey, targets, impossible.stretch + 1)
+  prove not bare.crosses(targets, impossible.stretch)
+}
+
+// Where a plan ends a stretch inside the buffer, no other charging would leave more.
+pub proof fn dips_only_if_forced(journey: Journey, plan: Plan, other: [Percent], n: Int) {
+  spec level = journey.on_arriving(targets_of(journey, plan.stops), n + 1)
+
+  require is_true_plan(journey, plan), journey.meters_left(n) > 0
+
+  claim level >= journey.at_percent(journey.reserve_percent + journey.buffer_percent)
+    or level >= journey.on_arriving(other, n + 1)
+
+  prove journey.keeps_buffer_on(targets_of(journey, plan.stops), n)
+  journeys.filling_up_leaves_most(journey, other, n + 1)
 }

@@ -55,3 +55,30 @@ pub spec fn Step.is_tallied(self, was: Tally, now: Tally) -> Bool {
     and (now.extra_wh_per_km == 1_000 or loss <= now.extra_wh_per_km * 3_600 * meters)
     and (now.extra_wh_per_km == 0 or loss > (now.extra_wh_per_km - 1) * 3_600 * meters)
 }
+
+// The stretches that end before the step begins change nothing, and it's at none of their chargers
+// if they end 200 m before.
+pub proof fn ignores_earlier(step: Step, count: Int) {
+  require 0 <= count <= step.route.size, step.from_level <= step.car.capacity_wh * 3_600_000
+  require count == 0 or start_m(step.route, count) + 200 <= step.from_m
+
+  claim step.predicted(count) == step.from_level
+  claim every n in 0..count { not step.is_at_charger(n) }
+
+  if count > 0 { ignores_earlier(step, count - 1) }
+}
+
+// Nor do those that begin after it ends.
+pub proof fn ignores_later(step: Step, first: Int) {
+  decreases step.route.size - first
+  require 0 <= first <= step.route.size, start_m(step.route, first) > step.to_m
+  require step.predicted(first) <= step.car.capacity_wh * 3_600_000
+
+  claim step.predicted(step.route.size) == step.predicted(first)
+  claim every n in first..step.route.size { not step.is_at_charger(n) }
+
+  if first < step.route.size {
+    prove step.predicted(first + 1) == step.predicted(first)
+    ignores_later(step, first + 1)
+  }
+}

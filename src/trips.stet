@@ -62,12 +62,19 @@ proof fn filling_up_is_best(trip: Trip, targets: [Percent], n: Int) {
   if n > 0 { filling_up_is_best(trip, targets, n - 1) }
 }
 
-// Whether each leg's floor is the reserve and the buffer, or else what filling up at every charger
-// would leave there. That's only negative on a trip that's impossible anyway.
+// The reserve and the buffer, or else what filling up at every charger would leave after leg n.
+// That's only negative on a trip that's impossible anyway.
+pub spec fn floor_of(trip: Trip, n: Int) -> Int {
+  max(min(trip.battery.reserve_and_buffer(), on_arriving(trip, filling_up(trip), n + 1)), 0)
+}
+
 pub spec fn has_floors(trip: Trip) -> Bool {
-  every n, leg in trip.legs {
-    fullest = on_arriving(trip, filling_up(trip), n + 1)
-    leg.floor == max(min(trip.battery.reserve_and_buffer(), fullest), 0)
+  every n, leg in trip.legs { leg.floor == floor_of(trip, n) }
+}
+
+pub spec fn keeps_floors(trip: Trip, targets: [Percent], from: Int) -> Bool {
+  every n in from..trip.legs.size {
+    on_arriving(trip, targets, n + 1) >= (trip.legs.get(n)?.floor else 0)
   }
 }
 
@@ -78,20 +85,64 @@ pub fn Trip.new(battery: Battery, start: Energy, take legs: List<Leg>) -> Trip {
   claim result.battery == battery and result.start == start and has_floors(result)
   claim is_same_road(result.legs, old legs)
 
+  spec given = Trip { battery, start, legs }
   var fullest: i128 = start  // The drains of an impossible trip may add up to more than an Int.
-  for edit leg in legs {
+  for n, edit leg in legs {
+    invariant fullest == on_arriving(given, filling_up(given), n) and is_same_road(legs, given.legs)
+    invariant every done in 0..n { legs[done].floor == floor_of(given, done) }
+
     if leg.charger_kw is not none { fullest = battery.capacity() }
     fullest = min(fullest - leg.drain, i128(battery.capacity()))
     leg.floor = Int(fullest.clamp(0, battery.reserve_and_buffer()))
   }
 
-  Trip { battery, start, legs }
+  trip = Trip { battery, start, legs }
+  prove every n in 0..trip.legs.size { floor_of(trip, n) == floor_of(given, n) } by {
+    full_levels_match(trip, given, 0, n)
+  }
+
+  trip
 }
 
 // Whether the legs differ only in their floors.
 pub spec fn is_same_road(legs: [Leg], others: [Leg]) -> Bool {
   legs.size == others.size and every n, leg in legs {
     leg.drain == others[n].drain and leg.charger_kw == others[n].charger_kw
+  }
+}
+
+// Two trips that set off along the same last legs with the same level have the same levels on them.
+proof fn full_levels_match(trip: Trip, whole: Trip, from: Int, n: Int) {
+  spec passed = whole.legs.size - trip.legs.size
+
+  require trip.battery == whole.battery, passed >= 0, 0 <= from <= n < trip.legs.size
+  require is_same_road(trip.legs[from..], whole.legs[passed + from..])
+  require on_leaving(trip, filling_up(trip), from)
+    == on_leaving(whole, filling_up(whole), passed + from)
+
+  claim on_arriving(trip, filling_up(trip), n + 1)
+    == on_arriving(whole, filling_up(whole), passed + n + 1)
+
+  prove trip.legs[from..][n - from] == trip.legs[n]
+  prove whole.legs[passed + from..][n - from] == whole.legs[passed + n]
+  if n > from { full_levels_match(trip, whole, from, n - 1) }
+}
+
+// From a charger on, the floors don't depend on where the trip began, or with what level.
+pub proof fn floors_match(trip: Trip, whole: Trip, from: Int) {
+  spec passed = whole.legs.size - trip.legs.size
+
+  require trip.battery == whole.battery, passed >= 0, 0 <= from < trip.legs.size
+  require has_floors(trip), has_floors(whole), trip.legs[from].charger_kw is not none
+  require is_same_road(trip.legs[from..], whole.legs[passed + from..])
+
+  claim trip.legs[from..] == whole.legs[passed + from..]
+
+  prove every n in from..trip.legs.size { trip.legs[n] == whole.legs[passed + n] } by {
+    prove trip.legs[from..][0].charger_kw == whole.legs[passed + from..][0].charger_kw
+    full_levels_match(trip, whole, from, n)
+    prove trip.legs[from..][n - from] == trip.legs[n]
+    prove whole.legs[passed + from..][n - from] == whole.legs[passed + n]
   }
 }
 

@@ -46,6 +46,7 @@ spec fn is_trip_of(journey: Journey, parts: [Part], trip: Trip) -> Bool {
     and trip.start == journey.level
     and trip.battery.capacity_wh == journey.car.capacity_wh
     and trip.battery.reserve_percent == journey.reserve_percent
+    and trip.battery.buffer_percent == journey.buffer_percent
     and (every n in 0..passed { journey.meters_left(n) == 0 })
     and (every n in 0..=passed {
       not journey.can_charge(n)
@@ -66,6 +67,7 @@ proof fn makes_the_trip(journey: Journey, parts: [Part], trip: Trip) {
   require are_parts_left(journey.route, journey.driven_m, parts, journey.route.size)
   require trip.start == journey.level, trip.battery.capacity_wh == journey.car.capacity_wh
   require trip.battery.reserve_percent == journey.reserve_percent, trip.legs.size == parts.size
+  require trip.battery.buffer_percent == journey.buffer_percent
   require every i, part in parts {
     trip.legs[i].drain == journey.drain(part.stretch, part.meters)
       and trip.legs[i].charger_kw == part.charger?.kw
@@ -469,19 +471,117 @@ spec fn are_whole_legs(car: Car, extra_wh_per_km: Extra, route: [Stretch], legs:
   }
 }
 
+spec fn whole_trip(search: Search) -> Trip {
+  Trip { battery: search.charging.battery, start: 0, legs: search.legs }
+}
+
+// The rows that were solved for the whole route serve for what's left of it.
+proof fn is_covered(journey: Journey, parts: [Part], trip: Trip, search: Search) {
+  spec passed = journey.route.size - trip.legs.size
+
+  require journey.driven_m >= 0,
+    is_trip_of(journey, parts, trip),
+    search.charging.battery == trip.battery
+  require are_parts_left(journey.route, journey.driven_m, parts, journey.route.size)
+  require are_whole_legs(journey.car, journey.extra_wh_per_km, journey.route, search.legs)
+  require trips.has_floors(trip), trips.has_floors(whole_trip(search))
+
+  claim search.covers(trip.legs)
+
+  prove every n in 1..trip.legs.size {
+    trip.legs[n].drain == search.legs[passed + n].drain
+      and trip.legs[n].charger_kw == search.legs[passed + n].charger_kw
+  } by {
+    prove journey.meters_left(passed + n - 1) > 0
+    prove journey.meters_left(passed + n) == journey.route[passed + n].meters
+  }
+
+  prove every n in 1..trip.legs.size {
+    if trip.legs[n].charger_kw is not none { trip.legs[n..] == search.legs[passed + n..] }
+  } by {
+    if trip.legs[n].charger_kw is not none { trips.floors_match(trip, whole_trip(search), n) }
+  }
+}
+
+// A driver who keeps the reserve keeps the buffer just when the car ends each leg at its floor or
+// above.
+proof fn buffers_agree(
+  journey: Journey,
+  by_stretch: [Percent],
+  parts: [Part],
+  trip: Trip,
+  by_leg: [Percent],
+) {
+  spec passed = journey.route.size - trip.legs.size
+
+  require is_trip_of(journey, parts, trip), trips.has_floors(trip)
+  require every leg in 0..trip.legs.size { trips.crosses(trip, by_leg, leg) }
+  require every n in 0..=journey.route.size {
+    have_same_levels(journey, by_stretch, trip, by_leg, n)
+  }
+
+  claim journey.keeps_buffer(by_stretch) == trips.keeps_floors(trip, by_leg, 0)
+
+  prove every leg in 0..trip.legs.size {
+    journey.keeps_buffer_on(by_stretch, passed + leg)
+      == (trips.on_arriving(trip, by_leg, leg + 1) >= trip.legs[leg].floor)
+  } by {
+    full_levels_agree(journey, parts, trip, passed + leg + 1)
+    prove have_same_levels(journey, by_stretch, trip, by_leg, passed + leg + 1)
+    prove trips.crosses(trip, by_leg, leg)
+  }
+
+  if trips.keeps_floors(trip, by_leg, 0) {
+    prove every n in 0..journey.route.size { journey.keeps_buffer_on(by_stretch, n) } by {
+      if n >= passed {
+        prove trips.on_arriving(trip, by_leg, n - passed + 1) >= trip.legs[n - passed].floor
+      }
+    }
+  }
+}
+
+proof fn keeps_the_buffer(
+  journey: Journey,
+  parts: [Part],
+  trip: Trip,
+  by_leg: [Percent],
+  checked: [trips.Stop],
+  plan: Plan,
+) {
+  spec by_stretch = promises.targets_of(journey, plan.stops)
+
+  require is_trip_of(journey, parts, trip),
+    trips.has_floors(trip),
+    trips.keeps_floors(trip, by_leg, 0)
+  require every leg in 0..trip.legs.size { trips.crosses(trip, by_leg, leg) }
+  require trips.lists_stops(trip, by_leg, checked, trip.legs.size)
+  require are_same_stops(journey.route.size - trip.legs.size, parts, checked, plan.stops)
+
+  claim journey.keeps_buffer(by_stretch)
+
+  prove every n in 0..=journey.route.size {
+    is_as_checked(journey, by_stretch, parts, trip, by_leg, n)
+  } by {
+    offered_as_checked(journey, parts, trip, by_leg, checked, plan.stops, n)
+  }
+
+  buffers_agree(journey, by_stretch, parts, trip, by_leg)
+}
+
 spec fn is_search_of(journey: Journey, trip: Trip, search: Search) -> Bool {
   search.charging.battery == trip.battery
     and search.charging.curve == journey.car.curve
     and search.stop_time.micros() == journey.stop_minutes * 60_000_000
 }
 
-// The search takes for safe just what the check does.
+// The search takes for safe just what the check does, if it also keeps the floors.
 proof fn safety_agrees(search: Search, trip: Trip, by_leg: [Percent], leg: Int) {
   decreases trip.legs.size - leg
   require search.charging.battery == trip.battery, 0 <= leg <= trip.legs.size
   claim (search.stopped_us(trip.legs, by_leg, leg, trips.on_arriving(trip, by_leg, leg))
       is not none)
-    == every n in leg..trip.legs.size { trips.crosses(trip, by_leg, n) }
+    == (trips.keeps_floors(trip, by_leg, leg)
+      and every n in leg..trip.legs.size { trips.crosses(trip, by_leg, n) })
 
   if leg < trip.legs.size { safety_agrees(search, trip, by_leg, leg + 1) }
 }
@@ -607,7 +707,8 @@ proof fn one_stop_is_quickest(
   }
 }
 
-// Any way that the driver could finish is no quicker than one that the search weighed.
+// Any way that the driver could finish with the buffer is no quicker than one that the search
+// weighed.
 proof fn was_weighed(
   journey: Journey,
   by_stretch: [Percent],
@@ -619,8 +720,9 @@ proof fn was_weighed(
   spec by_leg = targets_by_leg(journey, by_stretch, trip)
 
   require is_trip_of(journey, parts, trip), is_search_of(journey, trip, search)
+  require trips.has_floors(trip)
 
-  claim if journey.finishes(by_stretch) {
+  claim if journey.finishes(by_stretch) and journey.keeps_buffer(by_stretch) {
     search.stopped_us(trip.legs, by_leg, 0, trip.start) is some(time)
       and time <= journey.stopped_us(by_stretch, 0)
   }
@@ -635,6 +737,8 @@ proof fn was_weighed(
     prove every leg in 0..trip.legs.size { trips.crosses(trip, by_leg, leg) } by {
       crossings_agree(journey, by_stretch, parts, trip, passed + leg)
     }
+
+    buffers_agree(journey, by_stretch, parts, trip, by_leg)
   }
 
   safety_agrees(search, trip, by_leg, 0)
@@ -678,7 +782,7 @@ proof fn is_the_quickest_plan(
   require is_trip_of(journey, parts, trip), is_search_of(journey, trip, search)
   require trips.lists_stops(trip, by_leg, checked, trip.legs.size)
   require are_same_stops(passed, parts, checked, plan.stops)
-  require search.are_quickest(trip.legs, by_leg, trip.start)
+  require search.are_quickest(trip.legs, by_leg, trip.start), trips.has_floors(trip)
 
   claim promises.is_quickest(journey, plan)
 
@@ -692,7 +796,8 @@ proof fn is_the_quickest_plan(
   search_time_splits(journey, by_stretch, parts, trip, by_leg, search)
   offers_one_stop(journey, by_stretch, parts, trip, by_leg, passed)
   prove every other: [Percent] {
-    not journey.finishes(other) or journey.stopped_us(by_stretch, 0) <= journey.stopped_us(other, 0)
+    not (journey.finishes(other) and journey.keeps_buffer(other))
+      or journey.stopped_us(by_stretch, 0) <= journey.stopped_us(other, 0)
   } by {
     was_weighed(journey, other, parts, trip, search)
   }
