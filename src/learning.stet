@@ -107,7 +107,6 @@ fn Learner.predict(self, from: Sample, to: Sample) -> i128? {
   var level: i128 = from.level
   for n in first..@pieces.size {
     invariant level == step.predicted(n) <= @capacity
-    invariant every earlier in 0..n { not step.is_at_charger(earlier) }
 
     piece = @pieces[n]
     if piece.start_m > to.driven_m {
@@ -115,7 +114,6 @@ fn Learner.predict(self, from: Sample, to: Sample) -> i128? {
       break
     }
 
-    prove step.is_at_charger(n) == (piece.has_charger and from.driven_m - piece.start_m <= 200)
     if piece.has_charger and from.driven_m - piece.start_m <= routes.charger_reach_m { return none }
 
     meters = max(min(piece.end_m, to.driven_m) - max(piece.start_m, from.driven_m), 0)

@@ -147,9 +147,7 @@ pub proof fn is_never_bolder(journey: Journey, plan: Plan, less: Extra) {
 
   claim is_safe(calmer, plan)
 
-  prove targets_of(calmer, plan.stops) == targets
   prove every n in 0..journey.route.size { calmer.crosses(targets, n) } by {
-    prove journey.crosses(targets, n)
     journeys.less_extra_leaves_more(journey, calmer, targets, n)
     journeys.less_extra_leaves_more(journey, calmer, targets, n + 1)
   }
@@ -162,11 +160,6 @@ pub proof fn buffer_blocks_nothing(journey: Journey, impossible: Impossible, tar
   require is_true_impossible(journey, impossible)
 
   claim not bare.finishes(targets)
-
-  prove not journey.crosses(targets, impossible.stretch)
-  journeys.less_extra_leaves_more(bare, journey, targets, impossible.stretch)
-  journeys.less_extra_leaves_more(bare, journey, targets, impossible.stretch + 1)
-  prove not bare.crosses(targets, impossible.stretch)
 }
 
 // Where a plan ends a stretch inside the buffer, no other charging would leave more.
@@ -178,6 +171,5 @@ pub proof fn dips_only_if_forced(journey: Journey, plan: Plan, other: [Percent],
   claim level >= journey.at_percent(journey.reserve_percent + journey.buffer_percent)
     or level >= journey.on_arriving(other, n + 1)
 
-  prove journey.keeps_buffer_on(targets_of(journey, plan.stops), n)
   journeys.filling_up_leaves_most(journey, other, n + 1)
 }

@@ -77,8 +77,5 @@ pub proof fn ignores_later(step: Step, first: Int) {
   claim step.predicted(step.route.size) == step.predicted(first)
   claim every n in first..step.route.size { not step.is_at_charger(n) }
 
-  if first < step.route.size {
-    prove step.predicted(first + 1) == step.predicted(first)
-    ignores_later(step, first + 1)
-  }
+  if first < step.route.size { ignores_later(step, first + 1) }
 }

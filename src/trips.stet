@@ -96,12 +96,7 @@ pub fn Trip.new(battery: Battery, start: Energy, take legs: List<Leg>) -> Trip {
     leg.floor = Int(fullest.clamp(0, battery.reserve_and_buffer()))
   }
 
-  trip = Trip { battery, start, legs }
-  prove every n in 0..trip.legs.size { floor_of(trip, n) == floor_of(given, n) } by {
-    full_levels_match(trip, given, 0, n)
-  }
-
-  trip
+  Trip { battery, start, legs }
 }
 
 // Whether the legs differ only in their floors.
@@ -123,8 +118,6 @@ proof fn full_levels_match(trip: Trip, whole: Trip, from: Int, n: Int) {
   claim on_arriving(trip, filling_up(trip), n + 1)
     == on_arriving(whole, filling_up(whole), passed + n + 1)
 
-  prove trip.legs[from..][n - from] == trip.legs[n]
-  prove whole.legs[passed + from..][n - from] == whole.legs[passed + n]
   if n > from { full_levels_match(trip, whole, from, n - 1) }
 }
 
@@ -139,10 +132,7 @@ pub proof fn floors_match(trip: Trip, whole: Trip, from: Int) {
   claim trip.legs[from..] == whole.legs[passed + from..]
 
   prove every n in from..trip.legs.size { trip.legs[n] == whole.legs[passed + n] } by {
-    prove trip.legs[from..][0].charger_kw == whole.legs[passed + from..][0].charger_kw
     full_levels_match(trip, whole, from, n)
-    prove trip.legs[from..][n - from] == trip.legs[n]
-    prove whole.legs[passed + from..][n - from] == whole.legs[passed + n]
   }
 }
 

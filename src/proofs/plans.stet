@@ -491,9 +491,6 @@ proof fn is_covered(journey: Journey, parts: [Part], trip: Trip, search: Search)
   prove every n in 1..trip.legs.size {
     trip.legs[n].drain == search.legs[passed + n].drain
       and trip.legs[n].charger_kw == search.legs[passed + n].charger_kw
-  } by {
-    prove journey.meters_left(passed + n - 1) > 0
-    prove journey.meters_left(passed + n) == journey.route[passed + n].meters
   }
 
   prove every n in 1..trip.legs.size {
@@ -527,16 +524,6 @@ proof fn buffers_agree(
       == (trips.on_arriving(trip, by_leg, leg + 1) >= trip.legs[leg].floor)
   } by {
     full_levels_agree(journey, parts, trip, passed + leg + 1)
-    prove have_same_levels(journey, by_stretch, trip, by_leg, passed + leg + 1)
-    prove trips.crosses(trip, by_leg, leg)
-  }
-
-  if trips.keeps_floors(trip, by_leg, 0) {
-    prove every n in 0..journey.route.size { journey.keeps_buffer_on(by_stretch, n) } by {
-      if n >= passed {
-        prove trips.on_arriving(trip, by_leg, n - passed + 1) >= trip.legs[n - passed].floor
-      }
-    }
   }
 }
 
