@@ -1,6 +1,6 @@
 # Dashboard Charging Planner
 
-A TCP server that plans an electric car's charging stops. The panels of one dashboard share a connection, and ask for the remaining range, for stops along a route, or for the effect of driving slower. Fresh battery readings amend the calls that are open, and range questions don't wait for them.
+A TCP server that plans an electric car's charging stops. The panels of one dashboard share a connection, and ask for the remaining range, for stops along a route, or for the effect of driving slower. Fresh battery readings amend the calls that are open, and range questions don't wait for them. A plan can allow for a car that uses more than the model says, keep a buffer above the reserve, and learn the extra use from the readings.
 
     stet build
     tmp/main --listen 127.0.0.1:9000
@@ -68,7 +68,7 @@ Send the car first, and then a reading.
 
 Anyone who can reach the port may connect. There's no sign-in, since connections share nothing and nothing is saved. Each is budgeted 100 MiB, so a server with 24 GiB takes 120, and one caller can hold them all.
 
-A connection may have 8 open calls, and is closed after a minute of silence. A line has at most 2 MiB, and a route at most 10,000 stretches and 1,000 chargers. Such a route takes from 20 ms to plan, up to about 3 s if all of its chargers are within reach of each other. Range questions are usually answered within 10 ms meanwhile, and within about 30 ms behind one of the largest lines.
+A connection may have 8 open calls, and is closed after a minute of silence. A line has at most 2 MiB, and a route at most 10,000 stretches and 1,000 chargers. Such a route takes from 20 ms to plan, up to about 3 s if all of its chargers are within reach of each other. A learning call takes that long again for each new figure. Range questions are usually answered within 10 ms meanwhile, and within about 30 ms behind one of the largest lines.
 
 ## Learning
 
@@ -84,16 +84,20 @@ Charging somewhere that isn't on the route, or driving at other speeds than the 
 
 ## What's proved, and what's tested
 
-The model gives each meter of a stretch an energy cost, from rolling resistance, drag, slope and accessories. The proofs take those costs as given. They start at a request that has been read from its line, and stop at a reply that has yet to be written as one. They say that an answer is right if it comes. That it does come is only tested. src/promises.stet and src/requests.stet say exactly what's promised.
+The model gives each meter of a stretch an energy cost, from rolling resistance, drag, slope and accessories. The proofs take those costs as given, and cover adding the extra to them. They start at a request that has been read from its line, and stop at a reply that has yet to be written as one. They say that an answer is right if it comes. That it does come is only tested. src/promises.stet, src/requests.stet and src/steps.stet say exactly what's promised.
 
 **Proved:**
-- Each answer to a call goes to that call's id, and is worked out for its route, reserve and stop time, from the latest reading's battery and odometer. Each accepted reading leaves every open call owed an answer, and none is dropped without a last reply while the connection lasts.
+- Each answer to a call goes to that call's id, and is worked out for its route, reserve, buffer and stop time, from the latest reading's battery and odometer. It uses the extra that was given, or for a learning call the figure that the reply shows. Each accepted reading leaves every open call owed an answer, and none is dropped without a last reply while the connection lasts.
 - A driver who makes just a plan's stops is at or above the reserve on every meter that's left, so a climb can't borrow from a later descent. Each stop is at a charger that's ahead of the car, or at most 200 m behind it. The battery never holds more than its capacity, and a reading above that is refused.
-- No other safe way of charging to whole percents is quicker, whichever of those chargers it uses. Times are compared before they're rounded to minutes, with each percent's rounded up to a microsecond.
+- A plan also keeps the reserve with any smaller extra than it used, or with none.
+- A plan ends each stretch that's left with the reserve and the buffer, or else with as much as any charging could leave there.
+- No other safe way of charging to whole percents that keeps the buffer like that is quicker, whichever of those chargers it uses. Times are compared before they're rounded to minutes, with each percent's rounded up to a microsecond.
 - A plan's positions, names, percents, energy and minutes are the model's, and the minutes follow the charging curve. Its `minutes` is its whole time, rounded up by less than a minute. The model counts whole microseconds, and rounds each stretch's down.
-- A trip is called impossible only if no charging at those chargers crosses the stretch that's named, and all those before it can be crossed. Its name and `short_wh` are right. The search finds safe stops for every other trip.
+- A trip is called impossible only if no charging at those chargers crosses the stretch that's named, and all those before it can be crossed. Its name and `short_wh` are right. The buffer has no part in that. The search finds stops for every other trip, whatever its buffer.
 - All of that holds for both halves of a comparison. The slower half is the same road with only the higher speeds lowered, and `extra_minutes` and `saved_wh` are the differences. A call gets `arrived` just when the odometer has reached the route's end.
-- The range is for the latest reading. The car keeps its reserve for that many meters, and not for one more. It's 0 for a car that's already under its reserve.
+- A learning call starts from the extra that it was given. Each accepted reading is then counted or left out, and the figure worked out, just as [Learning](#learning) says. No other request or call changes a figure.
+- An answer uses the figure that was the latest at its first turn. If that's no longer the latest, its call is still owed an answer. A reading undoes none of the work on an answer, and each later turn leaves less to do.
+- The range is for the latest reading and the question's own extra. The car keeps its reserve for that many meters, and not for one more. It's 0 for a car that's already under its reserve.
 - A request that has been read is carried out if it's valid. A refused one gets one error under its own id, and changes nothing.
 - No search for stops runs while a request is taken in or a range is worked out. A call's turn solves one charger at most, or one for each half in the turn that answers a comparison.
 - A descent never gives back more energy than its height is worth.
@@ -103,11 +107,11 @@ The model gives each meter of a stretch an energy cost, from rolling resistance,
 **Only tested:**
 - The energy costs, against the textbook formula.
 - That no equally quick plan has fewer stops, and which of several chargers in one place wins a tie.
-- Reading and writing the JSON, sending each reply, finding the id of a line that's refused, and which code a refusal has.
+- Reading and writing the JSON, refusing a field that's out of range or out of place, sending each reply, finding the id of a line that's refused, and which code a refusal has.
 - Telling objects, blank lines and bad lines apart, and so that no object closes the connection.
-- That an answer that's owed does come, even if the connection is closing, and that calls, readings and range questions take fair turns. test/run.stet tries that on the built server, with the largest requests.
+- That an answer that's owed does come, even if the connection is closing, and that calls, readings and range questions take fair turns. test/run.stet tries that on the built server, with the largest requests, and with readings that keep changing the figure.
 
-Tests also check the proofs' model from outside. One follows generated plans with separate physics, and another compares them with a plain search, for any capacity and curve and up to 200 stretches, and for a car that's among several chargers.
+Tests also check the proofs' model from outside. One follows generated plans with separate physics, and another compares them with a plain search, for any capacity and curve and up to 200 stretches, for a car that's among several chargers, and with an extra and a buffer. A third compares learned figures with a model that goes a meter at a time.
 
 ## The code
 
@@ -116,6 +120,7 @@ Tests also check the proofs' model from outside. One follows generated plans wit
 | main, talk | The listener, and each connection's turns between lines and work |
 | protocol, dashboards, calls | The messages, one dashboard's state, and its open calls |
 | plans, search, trips | A trip's outcome, the search that proposes stops, and the check that decides |
+| learning | What a call's readings say about its extra |
 | cars, routes, batteries, driving, charging | The model |
-| journeys, promises, requests | For the claims only: a car on its route, what each answer promises, and what each request does |
+| journeys, promises, requests, steps | For the claims only: a car on its route, what each answer promises, what each request does, and what each reading teaches |
 | proofs/ | The lemmas for plans and search |
