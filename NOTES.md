@@ -1,7 +1,7 @@
 # Notes
 
 ## Open questions about the spec
-None.
+- **Should a charge limit give way where it can't be kept?** Its ticket says that a stop charges to the limit at most, and doesn't mention a gap that needs more. Keeping the limit there would call a possible trip impossible (rule 3), or dip into the buffer where charging could prevent it (rule 12). So those rules win, and the plan goes over the limit as little as it can (rule 16). Only a stop's `leave_percent` shows that. If the limit should come before the buffer, or before the trip itself, those rules have to change.
 
 ## Rules that must always hold
 1. No plan takes me below my reserve, even at the top of a climb that the descent would pay back.
@@ -10,7 +10,7 @@ None.
 4. Every answer uses my latest battery reading, even one that came after I asked.
 5. A long call never holds up a range question, and a stream of readings never holds up a plan.
 6. Each panel gets its own answers, and one panel's refused request doesn't disturb the others.
-7. A plan's minutes count the slower charging of a fuller battery, and no other plan that keeps my reserve and buffer is quicker.
+7. A plan's minutes count the slower charging of a fuller battery, and no other plan that keeps my reserve and buffer, and goes no further over my charge limit, is quicker.
 8. A plan's `minutes` is the model's time for it, rounded up by less than a minute.
 9. Within 200 m past a charger I can still use it. Further on I'm never sent back to it.
 10. No JSON object that one panel sends, within the limit on a line, closes the connection for the others.
@@ -19,6 +19,9 @@ None.
 13. Learning never makes a plan bolder. Each plan keeps my reserve with the extra that it used, and with none.
 14. A learning call's answer says which figure it used. That's the latest, unless it changed while the answer was being worked out, and then another answer follows.
 15. Readings that keep changing the figure never hold up a plan or a range question.
+16. No stop charges above my limit if any plan can keep my reserve and buffer without that. Otherwise the stops go over it by as few percent in all as they can.
+17. A limit that my quickest plan already keeps costs me no time.
+18. My limit belongs to my call. It changes no other call, and no range question.
 
 ## Other rules
 - A JSON object with an id is refused under that id, even if it repeats a field, has bytes that aren't UTF-8, or its id is too long or isn't a string. If it has several ids, the first counts, even if it's null.
