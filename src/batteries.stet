@@ -13,8 +13,16 @@ pub fn from_watt_hours(watt_hours: WattHours) -> Energy { watt_hours * per_watt_
 
 pub fn watt_hours_up(energy: Int) -> Int { energy.ceil_div(per_watt_hour) }
 
-// The buffer is charge that the driver would like to keep above the reserve, and isn't a limit.
-pub data Battery { capacity_wh: Capacity, reserve_percent: Percent, buffer_percent: Percent = 0 }
+pub type ChargeLimit = Int where 50 <= it <= 100
+
+// The driver would like to keep the buffer above the reserve, and to unplug by
+// `max_charge_percent`. Neither wish makes a trip impossible.
+pub data Battery {
+  capacity_wh: Capacity,
+  reserve_percent: Percent,
+  buffer_percent: Percent = 0,
+  max_charge_percent: ChargeLimit = 100,
+}
 
 pub fn Battery.at_percent(self, percent: Percent) -> Energy {
   claim result * 100 == from_watt_hours(@capacity_wh) * percent
@@ -35,6 +43,11 @@ pub fn Battery.reserve(self) -> Energy { @at_percent(@reserve_percent) }
 
 // This may be more than the capacity.
 pub fn Battery.reserve_and_buffer(self) -> Int { @reserve() + @at_percent(@buffer_percent) }
+
+// By how many percent a stop that charges this far goes over the driver's limit.
+pub fn Battery.over_limit(self, percent: Percent) -> Percent {
+  max(percent - @max_charge_percent, 0)
+}
 
 // Returns the level at the far end of a stretch, or none if the car would be below the reserve
 // anywhere on it. The level changes steadily along a stretch, so it's lowest at one of the ends.

@@ -7,6 +7,10 @@
 // the car has just passed has to be solved again, since less road is left after it.
 //
 // A buffer doesn't spoil that, since the floors after a charger are those of a car that filled up.
+//
+// Nor does a charge limit. Whether a stop has to go over it depends on the reading, so that's a
+// cost and not a ban: the way that goes over by the fewest percent wins, and time only decides
+// among those.
 part proofs/search
 
 import ./batteries { Energy }
@@ -15,9 +19,9 @@ import ./charging { Charging }
 import ./routes
 import ./trips { Leg }
 
-// The best that a car can do once it's plugged in: charge until `until`, and spend `time` in all at
-// this stop and the `later_stops`.
-data Plugged { time: Duration, later_stops: Int, until: Percent }
+// The best that a car can do once it's plugged in: charge until `until`, and at this stop and the
+// `later_stops` together, go `over` the limit by that many percent and spend `time`.
+data Plugged { over: Int, time: Duration, later_stops: Int, until: Percent }
 
 // An entry for each percent from 0 to 100, which is none if the trip can't be finished from there.
 // The row of a leg with no charger is empty.
@@ -77,11 +81,18 @@ fn Search.solve(self, ahead: [Leg]) -> Row {
     // On a tie it stays plugged in, since charge that's in hand is worth more than charge to come.
     after = ahead[0].cross(@charging.battery, level) else continue
     way = @best_way(ahead[1..], after) else continue
-    if row[percent] is some(staying) and not way.beats(staying.time, staying.later_stops) {
+    leaving = Way { ..way, over: way.over + @charging.battery.over_limit(percent) }
+    if row[percent] is some(staying)
+        and not leaving.beats(staying.over, staying.time, staying.later_stops) {
       continue
     }
 
-    row[percent] = Plugged { time: way.time, later_stops: way.stops, until: percent }
+    row[percent] = Plugged {
+      over: leaving.over,
+      time: way.time,
+      later_stops: way.stops,
+      until: percent,
+    }
   }
 
   row
@@ -90,20 +101,23 @@ fn Search.solve(self, ahead: [Leg]) -> Row {
 // `leg` counts from the start of the legs that were looked at.
 data NextStop { leg: Size, until: Percent }
 
-// `time` is all that's spent at the `stops`, and `next` is none if the car needn't stop again.
-data Way { time: Duration, stops: Int, next: NextStop? }
+// `over` and `time` are the totals of the `stops`, and `next` is none if the car needn't stop
+// again.
+data Way { over: Int, time: Duration, stops: Int, next: NextStop? }
 
-// Whether this way is quicker than another, or as quick with fewer stops.
-fn Way.beats(self, time: Duration, stops: Int) -> Bool {
+// Whether this way goes less far over the limit than another, or else is quicker, or else has fewer
+// stops.
+fn Way.beats(self, over: Int, time: Duration, stops: Int) -> Bool {
+  if @over != over { return @over < over }
   @time < time or (@time == time and @stops < stops)
 }
 
-// Returns the quickest way to finish, for a car that comes to the last legs of the route, `ahead`,
+// Returns the best way to finish, for a car that comes to the last legs of the route, `ahead`,
 // with `start` in its battery. `first_row` stands in for the row that's kept for the first of them.
 fn Search.best_way(self, ahead: [Leg], start: Energy, first_row: Row? = none) -> Way? {
   proved require @has_rows_for(ahead, first_row)
-  claim @costs().least(ahead, start) == result?.time.micros()
-  claim if result is some(way) { @costs().is_way(ahead, start, way.time.micros(), way.next) }
+  claim @costs().least(ahead, start) == price_of(result)
+  claim if result is some(way) { @costs().is_way(ahead, start, way.price(), way.next) }
 
   battery = @charging.battery
   rows = @rows.last_items(ahead.size)
@@ -111,7 +125,7 @@ fn Search.best_way(self, ahead: [Leg], start: Energy, first_row: Row? = none) ->
   for n, leg in ahead {
     invariant @costs().coast(ahead, start, n) == level
     invariant @costs().least(ahead, start)
-      == lesser(best?.time.micros(), @costs().least(ahead[n..], level))
+      == lesser(price_of(best), @costs().least(ahead[n..], level))
 
     proof stops_or_passes(@costs(), ahead, n, level, row_of(n, rows, first_row))
     if leg.charger_kw is some(charger_kw)
@@ -120,14 +134,16 @@ fn Search.best_way(self, ahead: [Leg], start: Energy, first_row: Row? = none) ->
       proof charge_splits(@costs(), charger_kw, level, battery.percent_of(level) + 1, plugged.until)
       time = @stop_time + @charging.time_to_next_percent(charger_kw, level) + plugged.time
       next = NextStop { leg: n, until: plugged.until }
-      way = Way { time, stops: plugged.later_stops + 1, next }
-      if best is not some(earlier) or way.beats(earlier.time, earlier.stops) { best = way }
+      way = Way { over: plugged.over, time, stops: plugged.later_stops + 1, next }
+      if best is not some(earlier) or way.beats(earlier.over, earlier.time, earlier.stops) {
+        best = way
+      }
     }
 
     level = leg.cross(battery, level) else return best
   }
 
-  Way { time: 0s, stops: 0, next: none }
+  Way { over: 0, time: 0s, stops: 0, next: none }
 }
 
 fn row_of(n: Size, rows: [Row], first_row: Row?) -> read Row {
@@ -142,27 +158,35 @@ pub spec fn Search.covers(self, ahead: [Leg]) -> Bool {
   }
 }
 
-// The microseconds spent at stops from leg n on, by a car that comes to it with `level` and charges
-// to these targets. It's none if the car would go below its reserve or a floor.
-pub spec fn Search.stopped_us(self, ahead: [Leg], targets: [Percent], n: Int, level: Int) -> Int? {
+// What some stops come to: the percents by which they go over the limit, and their microseconds.
+pub spec data Price { over: Int, us: Int }
+
+// Whether it goes less far over the limit than the other, or as far and takes no longer.
+pub spec fn Price.is_at_most(self, other: Price) -> Bool {
+  @over < other.over or (@over == other.over and @us <= other.us)
+}
+
+// The price of the stops from leg n on, for a car that comes to it with `level` and charges to
+// these targets. It's none if the car would go below its reserve or a floor.
+pub spec fn Search.price(self, ahead: [Leg], targets: [Percent], n: Int, level: Int) -> Price? {
   decreases max(ahead.size - n, 0)
 
-  leg = ahead.get(n) else return 0
+  leg = ahead.get(n) else return Price { over: 0, us: 0 }
   target = targets.get(n) else 0
   after = try @costs().cross(
     leg,
     if leg.charger_kw is none { level } else { max(level, @costs().at_percent(target)) },
   )
-  rest = try @stopped_us(ahead, targets, n + 1, after)
+  rest = try @price(ahead, targets, n + 1, after)
   kw = leg.charger_kw else return rest
   if @costs().at_percent(target) <= level { return rest }
-  @stop_time.micros() + @charging.time_us(kw, level, target) + rest
+  plus(@costs().over(target), @stop_time.micros() + @charging.time_us(kw, level, target), rest)
 }
 
-// Whether these targets are safe, and no other safe ones take less time.
-pub spec fn Search.are_quickest(self, ahead: [Leg], targets: [Percent], start: Int) -> Bool {
-  time = @stopped_us(ahead, targets, 0, start) else return false
-  every other: [Percent] { time <= (@stopped_us(ahead, other, 0, start) else time) }
+// Whether these targets are safe, and no other safe ones have a lower price.
+pub spec fn Search.are_best(self, ahead: [Leg], targets: [Percent], start: Int) -> Bool {
+  price = @price(ahead, targets, 0, start) else return false
+  every other: [Percent] { price.is_at_most(@price(ahead, other, 0, start) else price) }
 }
 
 // Returns the percent to charge to before each leg of `ahead`, with 0 for no stop, or none if
@@ -174,9 +198,9 @@ pub fn Search.targets(self, ahead: [Leg], start: Energy) -> List<Percent>? {
 
   claim Search.solve.calls.size <= 1
   claim if result is some(found) {
-    found.size == ahead.size and @are_quickest(ahead, found, start)
+    found.size == ahead.size and @are_best(ahead, found, start)
   } else {
-    every targets: [Percent] { @stopped_us(ahead, targets, 0, start) is none }
+    every targets: [Percent] { @price(ahead, targets, 0, start) is none }
   }
 
   proof least_is_least(self, ahead, start)
@@ -188,7 +212,7 @@ pub fn Search.targets(self, ahead: [Leg], start: Energy) -> List<Percent>? {
 
   var targets = List<Percent>.filled(ahead.size, 0), passed = 0, level = start
   while (try @best_way(ahead[passed..], level, first_row)).next is some(stop) {
-    // The stops so far are the start of a quickest way.
+    // The stops so far are the start of a best way.
     invariant is_on_course(self, ahead, targets, start, passed, level)
 
     proof stays_on_course(self, ahead, targets, start, passed, level, stop)

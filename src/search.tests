@@ -13,9 +13,15 @@ fn finished(charging: Charging, stop_time: Duration, legs: [Leg]) -> Search {
 }
 
 // Each leg is the percent that it uses, and its charger's power, or 0 for none.
-fn targets_for(start: Int, stop_time: Duration, route: [(Int, Int)]) -> List<Percent>? {
+fn targets_for(
+  start: Int,
+  stop_time: Duration,
+  route: [(Int, Int)],
+  max_charge_percent: Int = 100,
+) -> List<Percent>? {
   legs = route.map(((used, kw)) => Leg { drain: used * one_percent, charger_kw: Kilowatts.of(kw) })
-  finished(Charging(battery, hatchback().curve), stop_time, legs).targets(legs, start * one_percent)
+  charging = Charging(Battery { ..battery, max_charge_percent }, hatchback().curve)
+  finished(charging, stop_time, legs).targets(legs, start * one_percent)
 }
 
 test "it doesn't stop without need, or charge more than it has to" {
@@ -34,6 +40,27 @@ test "it takes just enough at a weak charger to reach a strong one" {
 }
 
 test "it leaves room for a descent" { expect targets_for(10, 5m, [(-30, 150), (90, 0)]) == [70, 0] }
+
+test "a stop may charge to exactly the limit, and a lower one takes another stop" {
+  expect targets_for(10, 30m, [(40, 150), (40, 150)], 90) == [90, 0]
+  expect targets_for(10, 30m, [(40, 150), (40, 150)], 89) == [50, 50]
+}
+
+test "a limit doesn't keep the car from using what it holds above it" {
+  expect targets_for(95, 0m, [(2, 150), (83, 150)], 50) == [0, 0]
+}
+
+test "it goes over the limit only for a gap that needs it, and no further than that needs" {
+  expect targets_for(10, 5m, [(40, 150), (81, 11), (75, 11)], 80) == [80, 91, 85]
+  expect targets_for(10, 5m, [(2, 150), (81, 11)], 80) == [80, 91]
+  expect targets_for(10, 5m, [(91, 150)], 80) is none
+}
+
+test "it charges before a descent, however slowly, to go less far over the limit after it" {
+  expect targets_for(10, 5m, [(-11, 11), (81, 150)]) == [0, 91]
+  expect targets_for(10, 5m, [(-11, 11), (81, 150)], 80) == [80, 0]
+  expect targets_for(10, 5m, [(-5, 11), (81, 150)], 80) == [86, 0]
+}
 
 type SmallDrain = Int where -400 <= it <= 950  // in tenths of a percent
 type Power = Int where 1 <= it <= 200

@@ -565,8 +565,7 @@ spec fn is_search_of(journey: Journey, trip: Trip, search: Search) -> Bool {
 proof fn safety_agrees(search: Search, trip: Trip, by_leg: [Percent], leg: Int) {
   decreases trip.legs.size - leg
   require search.charging.battery == trip.battery, 0 <= leg <= trip.legs.size
-  claim (search.stopped_us(trip.legs, by_leg, leg, trips.on_arriving(trip, by_leg, leg))
-      is not none)
+  claim (search.price(trip.legs, by_leg, leg, trips.on_arriving(trip, by_leg, leg)) is not none)
     == (trips.keeps_floors(trip, by_leg, leg)
       and every n in leg..trip.legs.size { trips.crosses(trip, by_leg, n) })
 
@@ -592,9 +591,9 @@ proof fn stop_times_agree(
     have_same_levels(journey, by_stretch, trip, by_leg, m)
   }
 
-  claim if search.stopped_us(trip.legs, by_leg, leg, trips.on_arriving(trip, by_leg, leg))
-      is some(time) {
-    time == journey.stopped_us(by_stretch, n)
+  claim if search.price(trip.legs, by_leg, leg, trips.on_arriving(trip, by_leg, leg))
+      is some(price) {
+    price.us == journey.stopped_us(by_stretch, n)
   }
 
   if n < journey.route.size {
@@ -628,8 +627,8 @@ proof fn search_time_splits(
     have_same_levels(journey, by_stretch, trip, by_leg, m)
   }
 
-  claim if search.stopped_us(trip.legs, by_leg, 0, trip.start) is some(time) {
-    time
+  claim if search.price(trip.legs, by_leg, 0, trip.start) is some(price) {
+    price.us
       == first_stop_us(journey, trip, trips.on_leaving(trip, by_leg, 0))
         + journey.stopped_us(by_stretch, passed + 1)
   }
@@ -710,8 +709,8 @@ proof fn was_weighed(
   require trips.has_floors(trip)
 
   claim if journey.finishes(by_stretch) and journey.keeps_buffer(by_stretch) {
-    search.stopped_us(trip.legs, by_leg, 0, trip.start) is some(time)
-      and time <= journey.stopped_us(by_stretch, 0)
+    search.price(trip.legs, by_leg, 0, trip.start) is some(price)
+      and price.us <= journey.stopped_us(by_stretch, 0)
   }
 
   prove every n in 0..=journey.route.size {
@@ -769,7 +768,7 @@ proof fn is_the_quickest_plan(
   require is_trip_of(journey, parts, trip), is_search_of(journey, trip, search)
   require trips.lists_stops(trip, by_leg, checked, trip.legs.size)
   require are_same_stops(passed, parts, checked, plan.stops)
-  require search.are_quickest(trip.legs, by_leg, trip.start), trips.has_floors(trip)
+  require search.are_best(trip.legs, by_leg, trip.start), trips.has_floors(trip)
 
   claim promises.is_quickest(journey, plan)
 

@@ -1,5 +1,5 @@
-// What the search works out, as a slow recursion. Times are in microseconds, and none means that
-// the trip can't be finished.
+// What the search works out, as a slow recursion. A price of none means that the trip can't be
+// finished.
 part of search
 
 spec data Costs { charging: Charging, stop_us: Int }
@@ -10,12 +10,24 @@ spec fn costs_of(charging: Charging, stop_time: Duration) -> Costs {
 
 spec fn Search.costs(self) -> Costs { costs_of(@charging, @stop_time) }
 
-spec fn lesser(a: Int?, b: Int?) -> Int? {
-  if a is some(x) and b is some(y) { min(x, y) } else { a else b }
+spec fn lesser(a: Price?, b: Price?) -> Price? {
+  if is_at_most(a, b) { a } else { b }
 }
 
-spec fn plus(time: Int, rest: Int?) -> Int? {
-  if rest is some(more) { time + more } else { none }
+spec fn is_at_most(a: Price?, b: Price?) -> Bool {
+  b is not some(y) or (a is some(x) and x.is_at_most(y))
+}
+
+spec fn plus(over: Int, us: Int, rest: Price?) -> Price? {
+  if rest is some(more) { Price { over: over + more.over, us: us + more.us } } else { none }
+}
+
+spec fn Plugged.price(self) -> Price { Price { over: @over, us: @time.micros() } }
+
+spec fn Way.price(self) -> Price { Price { over: @over, us: @time.micros() } }
+
+spec fn price_of(way: Way?) -> Price? {
+  if way is some(found) { found.price() } else { none }
 }
 
 spec fn Costs.cross(self, leg: Leg, level: Int) -> Int? {
@@ -29,33 +41,37 @@ spec fn Costs.at_percent(self, percent: Int) -> Int {
   @charging.battery.capacity_wh * 36_000 * percent
 }
 
-// The least time at stops, for a car that comes to the first of these legs.
-spec fn Costs.least(self, legs: [Leg], level: Int) -> Int? {
+spec fn Costs.over(self, percent: Int) -> Int {
+  max(percent - @charging.battery.max_charge_percent, 0)
+}
+
+// The least price of the stops, for a car that comes to the first of these legs.
+spec fn Costs.least(self, legs: [Leg], level: Int) -> Price? {
   decreases (legs.size, 102)
 
-  leg = legs.first() else return 0
+  leg = legs.first() else return Price { over: 0, us: 0 }
   passing = @least_leaving(legs, level)
   kw = leg.charger_kw else return passing
   if not (0 <= level < @at_percent(100)) { return passing }
   next = level / @at_percent(1) + 1
   lesser(
     passing,
-    plus(@stop_us + @charging.time_us(kw, level, next), @least_plugged(legs, kw, next)),
+    plus(0, @stop_us + @charging.time_us(kw, level, next), @least_plugged(legs, kw, next)),
   )
 }
 
 // The same, for one that's already plugged in there.
-spec fn Costs.least_plugged(self, legs: [Leg], kw: Kilowatts, percent: Int) -> Int? {
+spec fn Costs.least_plugged(self, legs: [Leg], kw: Kilowatts, percent: Int) -> Price? {
   decreases (legs.size, max(101 - max(percent, 0), 1))
 
-  leaving = @least_leaving(legs, @at_percent(percent))
+  leaving = plus(@over(percent), 0, @least_leaving(legs, @at_percent(percent)))
   if not (0 <= percent < 100) { return leaving }
   step = @charging.time_us(kw, @at_percent(percent), percent + 1)
-  lesser(leaving, plus(step, @least_plugged(legs, kw, percent + 1)))
+  lesser(leaving, plus(0, step, @least_plugged(legs, kw, percent + 1)))
 }
 
 // The same, for one that sets off along the first leg with this level.
-spec fn Costs.least_leaving(self, legs: [Leg], level: Int) -> Int? {
+spec fn Costs.least_leaving(self, legs: [Leg], level: Int) -> Price? {
   decreases (legs.size, 0)
 
   leg = try legs.first()
@@ -70,13 +86,14 @@ spec fn longest_us(legs: Int, percents: Int) -> Int {
 
 spec fn Costs.is_entry(self, legs: [Leg], kw: Kilowatts, percent: Int, entry: Plugged?) -> Bool {
   plugged = entry else return @least_plugged(legs, kw, percent) is none
-  @least_plugged(legs, kw, percent) == plugged.time.micros()
+  @least_plugged(legs, kw, percent) == plugged.price()
     and 0 <= plugged.time.micros() <= longest_us(legs.size - 1, 100 - percent)
     and plugged.until >= percent
     and plus(
+      @over(plugged.until),
       @charging.time_us(kw, @at_percent(percent), plugged.until),
       @least_leaving(legs, @at_percent(plugged.until)),
-    ) == plugged.time.micros()
+    ) == plugged.price()
 }
 
 // Whether this is the row for the first of these legs.
@@ -102,17 +119,19 @@ spec fn Costs.coast(self, legs: [Leg], level: Int, count: Int) -> Int? {
   @cross(leg, reached)
 }
 
-// Whether going this way takes the time that it says.
-spec fn Costs.is_way(self, legs: [Leg], start: Int, time: Int, next: NextStop?) -> Bool {
-  stop = next else return time == 0 and @coast(legs, start, legs.size) is not none
+// Whether going this way has the price that it says.
+spec fn Costs.is_way(self, legs: [Leg], start: Int, price: Price, next: NextStop?) -> Bool {
+  stop = next
+    else return price == Price { over: 0, us: 0 } and @coast(legs, start, legs.size) is not none
   kw = legs.get(stop.leg)?.charger_kw else return false
   level = @coast(legs, start, stop.leg) else return false
   level < @at_percent(stop.until)
-    and 0 <= time <= longest_us(legs.size, 0)
+    and 0 <= price.us <= longest_us(legs.size, 0)
     and plus(
+      @over(stop.until),
       @stop_us + @charging.time_us(kw, level, stop.until),
       @least_leaving(legs[stop.leg..], @at_percent(stop.until)),
-    ) == time
+    ) == price
 }
 
 // A charge takes as long as its first percent and then the rest.
@@ -143,16 +162,14 @@ proof fn stops_or_passes(costs: Costs, legs: [Leg], n: Int, level: Energy, row: 
       and row[next] is some(plugged) {
     costs.least(legs[n..], level) == lesser(
       costs.least_leaving(legs[n..], level),
-      costs.stop_us + costs.charging.time_us(kw, level, next) + plugged.time.micros(),
+      plus(0, costs.stop_us + costs.charging.time_us(kw, level, next), plugged.price()),
     )
   } else {
     costs.least(legs[n..], level) == costs.least_leaving(legs[n..], level)
   }
 }
 
-spec fn is_at_most(a: Int?, b: Int?) -> Bool { b is not some(y) or (a is some(x) and x <= y) }
-
-proof fn no_charge_is_quicker(
+proof fn no_charge_is_better(
   costs: Costs,
   legs: [Leg],
   kw: Kilowatts,
@@ -164,50 +181,55 @@ proof fn no_charge_is_quicker(
   claim is_at_most(
     costs.least_plugged(legs, kw, percent),
     plus(
+      costs.over(until),
       costs.charging.time_us(kw, costs.at_percent(percent), until),
       costs.least_leaving(legs, costs.at_percent(until)),
     ),
   )
 
   if percent < until {
-    no_charge_is_quicker(costs, legs, kw, percent + 1, until)
+    no_charge_is_better(costs, legs, kw, percent + 1, until)
     charge_splits(costs, kw, costs.at_percent(percent), percent + 1, until)
   }
 }
 
-proof fn none_is_quicker(search: Search, legs: [Leg], targets: [Percent], n: Int, level: Int) {
+proof fn none_is_better(search: Search, legs: [Leg], targets: [Percent], n: Int, level: Int) {
   spec costs = search.costs()
 
   decreases legs.size - n
   require 0 <= n <= legs.size, level >= 0
 
-  claim is_at_most(costs.least(legs[n..], level), search.stopped_us(legs, targets, n, level))
+  claim is_at_most(costs.least(legs[n..], level), search.price(legs, targets, n, level))
 
   if n < legs.size {
     spec target = targets.get(n) else 0
     if legs[n].charger_kw is some(kw) and level < costs.at_percent(target) {
       spec next = level / costs.at_percent(1) + 1
       charge_splits(costs, kw, level, next, target)
-      no_charge_is_quicker(costs, legs[n..], kw, next, target)
+      no_charge_is_better(costs, legs[n..], kw, next, target)
       if costs.cross(legs[n], costs.at_percent(target)) is some(after) {
-        none_is_quicker(search, legs, targets, n + 1, after)
+        none_is_better(search, legs, targets, n + 1, after)
       }
     } else if costs.cross(legs[n], level) is some(after) {
-      none_is_quicker(search, legs, targets, n + 1, after)
+      none_is_better(search, legs, targets, n + 1, after)
     }
   }
 }
 
 proof fn least_is_least(search: Search, legs: [Leg], start: Energy) {
   claim every targets: [Percent] {
-    is_at_most(search.costs().least(legs, start), search.stopped_us(legs, targets, 0, start))
+    is_at_most(search.costs().least(legs, start), search.price(legs, targets, 0, start))
   } by {
-    none_is_quicker(search, legs, targets, 0, start)
+    none_is_better(search, legs, targets, 0, start)
   }
 }
 
-// Any targets that begin as these do bring the car to leg `passed` with this level, and lose no
-// time on the way.
+spec fn difference(a: Price?, b: Price?) -> Price {
+  Price { over: (a?.over else 0) - (b?.over else 0), us: (a?.us else 0) - (b?.us else 0) }
+}
+
+// Any targets that begin as these do bring the car to leg `passed` with this level, and add
+// nothing to the least price on the way.
 spec fn is_on_course(
   search: Search,
   legs: [Leg],
@@ -219,18 +241,18 @@ spec fn is_on_course(
   if not (0 <= passed <= legs.size == targets.size) { return false }
   in_all = search.costs().least(legs, start)
   to_come = search.costs().least(legs[passed..], level)
-  spent = (in_all else 0) - (to_come else 0)
+  spent = difference(in_all, to_come)
   (in_all is none) == (to_come is none)
     and (every n in passed..legs.size { targets[n] == 0 })
     and every whole: [Percent] {
       if every n in 0..passed { whole.get(n) == targets.get(n) } {
-        search.stopped_us(legs, whole, 0, start)
-          == plus(spent, search.stopped_us(legs, whole, passed, level))
+        search.price(legs, whole, 0, start)
+          == plus(spent.over, spent.us, search.price(legs, whole, passed, level))
       }
     }
 }
 
-// Legs with no stop take no time.
+// Legs with no stop cost nothing.
 proof fn coasts(
   search: Search,
   legs: [Leg],
@@ -243,8 +265,8 @@ proof fn coasts(
   require every n in from..from + count { targets.get(n) == 0 }
   claim if search.costs().coast(legs[from..], level, count) is some(reached) {
     reached >= 0
-      and search.stopped_us(legs, targets, from, level)
-        == search.stopped_us(legs, targets, from + count, reached)
+      and search.price(legs, targets, from, level)
+        == search.price(legs, targets, from + count, reached)
   }
 
   if count > 0 { coasts(search, legs, targets, from, level, count - 1) }
@@ -264,18 +286,18 @@ proof fn stays_on_course(
   spec longer = targets.with_item_at(leg, stop.until)
 
   require is_on_course(search, legs, targets, start, passed, level)
-  require costs.least(legs[passed..], level) is some(time)
-    and costs.is_way(legs[passed..], level, time, stop)
+  require costs.least(legs[passed..], level) is some(price)
+    and costs.is_way(legs[passed..], level, price, stop)
 
   claim costs.cross(legs[leg], costs.at_percent(stop.until)) is some(after)
     and is_on_course(search, legs, longer, start, leg + 1, after)
 
   spec reached = costs.cross(legs[leg], costs.at_percent(stop.until)) else 0
-  spec spent = (costs.least(legs, start) else 0) - (costs.least(legs[leg + 1..], reached) else 0)
+  spec spent = difference(costs.least(legs, start), costs.least(legs[leg + 1..], reached))
   prove every whole: [Percent] {
     if every n in 0..leg + 1 { whole.get(n) == longer.get(n) } {
-      search.stopped_us(legs, whole, 0, start)
-        == plus(spent, search.stopped_us(legs, whole, leg + 1, reached))
+      search.price(legs, whole, 0, start)
+        == plus(spent.over, spent.us, search.price(legs, whole, leg + 1, reached))
     }
   } by {
     prove whole.get(leg) == stop.until
