@@ -1,6 +1,6 @@
 # Dashboard Charging Planner
 
-A TCP server that plans an electric car's charging stops. The panels of one dashboard share a connection, and ask for the remaining range, for stops along a route, or for the effect of driving slower. Fresh battery readings amend the calls that are open, and range questions don't wait for them. A plan can allow for a car that uses more than the model says, keep a buffer above the reserve, and learn the extra use from the readings.
+A TCP server that plans an electric car's charging stops. The panels of one dashboard share a connection, and ask for the remaining range, for stops along a route, or for the effect of driving slower. Fresh battery readings amend the calls that are open, and range questions don't wait for them. A plan can allow for a car that uses more than the model says, keep a buffer above the reserve, unplug at a charge limit, and learn the extra use from the readings.
 
     stet build
     tmp/main --listen 127.0.0.1:9000
@@ -45,7 +45,7 @@ Each message is one line of JSON, with whole numbers only. A request has a `type
 | `car` | `capacity_wh`, `mass_kg`, `drag_area_cm2` (frontal area times drag coefficient), `rolling_n_per_t` (newtons per tonne), `drive_percent` and `regen_percent` (efficiencies), `accessories_w`, `curve` | `ok` |
 | `reading` | `battery_wh`, `odometer_m` | `ok` |
 | `range` | `reserve_percent`, `speed_kmh`, [`route`], [`extra_wh_per_km`] | `range`: the `meters` to the reserve without charging, along the route and then on level road at that speed |
-| `plan` | `reserve_percent`, `route`, [`stop_minutes`], [`start_odometer_m`], [`follow`], [`extra_wh_per_km`], [`buffer_percent`], [`learn`] | `plan`, `impossible` or `arrived` |
+| `plan` | `reserve_percent`, `route`, [`stop_minutes`], [`start_odometer_m`], [`follow`], [`extra_wh_per_km`], [`buffer_percent`], [`max_charge_percent`], [`learn`] | `plan`, `impossible` or `arrived` |
 | `slower` | those of `plan`, and `max_speed_kmh` | `comparison` or `arrived` |
 | `cancel` | `call`, the id of an open call | `canceled` to that call, and then `ok` |
 
@@ -57,12 +57,14 @@ Send the car first, and then a reading.
 - **A car is at a charger** from the start of that charger's stretch until it's more than 200 m past that, even if the stretch has ended by then. A reading can't tell parking from driving by, so a car that has just driven past may be offered that charger. A stop there has the charger's own `stretch` and `name`, and `in_meters` 0. The car goes on from where its odometer puts it.
 - **A reply** has its request's `id`, and may pass earlier ones. `reading` is the number of the reading that it's for, which is always the latest that the server has acknowledged. `open` says whether a call with that id is still open.
 - **A call** (`plan` or `slower`) is open until it's answered. With `"follow":true` it stays open, and is answered again after each reading, until it's canceled or the car has `arrived`. A burst of readings may get just one answer.
-- **A plan** is the quickest that keeps the reserve and the buffer, and whose stops each charge to a whole percent. Of several, it's one with the fewest stops. Each stop costs `stop_minutes` (5 by default) besides its charging. `stretch` is a position in the route, from 0, and `in_meters` is the distance from the car.
+- **A plan** is the quickest that keeps the reserve, the buffer and the charge limit, and whose stops each charge to a whole percent. Of several, it's one with the fewest stops. Each stop costs `stop_minutes` (5 by default) besides its charging. `stretch` is a position in the route, from 0, and `in_meters` is the distance from the car.
 - **A plan's `minutes`** is its whole time, driving and stops together, rounded up once. `driving_minutes` and each stop's `minutes` are rounded up by themselves, so they may add up to more.
 - **`extra_wh_per_km`** (0 to 1,000, and 0 by default) is what the car uses beyond the model, as in wind or cold. It's added evenly to every meter, downhill too, and also beyond a range question's route.
 - **`buffer_percent`** (0 to 100, and 0 by default) is charge to keep above the reserve. A plan leaves at least the reserve plus the buffer at the end of each stretch that's left. Where even filling up at every charger would leave less, it leaves as much as that would, and the rest of the trip keeps the whole buffer. Each half of a comparison gives way by itself.
+- **`max_charge_percent`** (50 to 100, and 100 by default) is the most that a stop charges to, so the plan may have more stops, or use other chargers. The battery may hold more, from a reading or a descent, and the plan uses all of it. The limit holds for both halves of a comparison and for every answer to a followed call, and has no part in learning.
+- **The limit gives way** only if no plan within it keeps the reserve and the buffer, as before a long gap between chargers. The percents by which the stops go over it then add up to as little as they can, and the plan is the quickest of those. Only a stop's `leave_percent` shows that it goes over, so a panel should compare that with the limit. Each half of a comparison gives way by itself.
 - **`"learn":true`** needs `"follow":true`. The call then measures its own extra, starting from the one that it was given, as [Learning](#learning) describes.
-- **`impossible`** names the first `stretch` that can't be crossed, even by filling up at every charger. `short_wh` is how far below the reserve it would go. Neither counts the buffer.
+- **`impossible`** names the first `stretch` that can't be crossed, even by filling up at every charger. `short_wh` is how far below the reserve it would go. Neither counts the buffer or the charge limit.
 - **A comparison** has a `usual` and a `slower` outcome. If both are plans, it also has `extra_minutes` and `saved_wh`, which may be negative.
 - **An `error`** has a `code` and a `message`. A refused request changes nothing: `bad_request`, `no_car`, `different_car`, `no_reading`, `over_capacity`, `stale_reading` (the odometer went back), `id_in_use`, `too_many_calls`, `not_on_route` or `no_such_call`. An object whose `id` is missing or null gets `bad_request` with `"id":null`. An error with no `id` field closes the connection: `bad_line` (it isn't a JSON object), `line_too_long`, `idle`, `server_full` or `shutting_down`.
 

@@ -717,6 +717,146 @@ test "a figure that keeps changing doesn't set an answer back, and the latest ha
   expect dashboard.figures() is [(some(47), _)]
 }
 
+fn fast_then_slow() -> List<routes.Stretch> {
+  [
+    road(100),
+    routes.Stretch { ..road(200, charger_kw: 150), name: "Fast" },
+    routes.Stretch { ..road(100, charger_kw: 22), name: "Slow" },
+  ]
+}
+
+fn limit(percent: Int) -> Text { ",\"max_charge_percent\":{percent}" }
+
+// A plan's minutes, and the percents that each of its stops goes from and to.
+fn Answer.summary(self) -> Text {
+  :plan(found) = self else panic("there's no plan")
+  stops =
+    found.stops.map(stop => ", {stop.name else "?"} {stop.arrive_percent}-{stop.leave_percent}")
+  "{found.minutes} min{stops.join("")}"
+}
+
+test "a plan keeps a charge limit, though it takes another stop" {
+  var dashboard = with_reading(30_000)
+  expect dashboard.answer(plan("p", fast_then_slow())).summary() == "280 min, Fast 24-87"
+
+  limited = dashboard.answer(plan("p", fast_then_slow(), limit(80)))
+  expect limited.summary() == "288 min, Fast 24-80, Slow 28-36"
+  expect limited is :plan(found)
+    and found.used_wh == 61_260
+    and found.stops.map(stop => stop.minutes) == [31, 17]
+}
+
+test "a limit that the quickest plan keeps changes nothing, and one percent less does" {
+  var dashboard = with_reading(30_000)
+  unlimited = dashboard.answer(plan("p", fast_then_slow()))
+  expect dashboard.answer(plan("p", fast_then_slow(), limit(each(100, 87)))) == unlimited
+  expect dashboard.answer(plan("p", fast_then_slow(), limit(86))).summary()
+    == "285 min, Fast 24-86, Slow 34-36"
+}
+
+test "a limit is from 50 to 100 percent, and no other request has one" {
+  var dashboard = with_reading(30_000)
+  more = limit(each(49, 101))
+  line = each(plan("p", services(), more), slower("s", services(), 90, more))
+  expect dashboard.refusal(line) == "bad_request"
+
+  other = each(range("r"), reading("b", 1), car_request("c"), cancel("x", "p"))
+  expect dashboard.refusal(other.trim().trim_suffix("}") + limit(80) + "}") == "bad_request"
+}
+
+test "both halves of a comparison have the limit" {
+  var dashboard = with_reading(30_000)
+  high = dashboard.compare(fast_then_slow(), 90, limit(80))
+  expect high.usual is :plan(usual)
+    and dashboard.answer(plan("p", fast_then_slow(), limit(80))) == :plan(usual)
+  expect high.slower is :plan(slowed) and Answer.plan(slowed).summary() == "296 min, Fast 27-79"
+  expect high.extra_minutes == 8
+
+  low = dashboard.compare(fast_then_slow(), 90, limit(70))
+  expect low.usual is :plan(fast) and fast.minutes == 298 and leave_percents(fast) == [70, 36]
+  expect low.slower is :plan(slow) and slow.minutes == 310 and leave_percents(slow) == [70, 33]
+  expect low.saved_wh == 6_815
+}
+
+test "a plan keeps a limit along with a buffer and an extra" {
+  var dashboard = with_reading(30_000)
+  more = `,"buffer_percent":5,"extra_wh_per_km":10`
+  expect dashboard.answer(plan("p", fast_then_slow(), more)).summary() == "292 min, Fast 22-97"
+
+  limited = dashboard.answer(plan("p", fast_then_slow(), more + limit(80)))
+  expect limited.summary() == "305 min, Fast 22-80, Slow 25-43"
+  expect limited is :plan(plans.Plan { lowest_percent: 15, arrive_percent: 15, .. })
+}
+
+test "a plan uses all that a reading and a descent leave above the limit" {
+  var dashboard = with_reading(54_000)
+  route = [routes.Stretch { ..road(20, -1_500), speed_kmh: 60 }, road(250, charger_kw: 150)]
+  expect dashboard.answer(plan("p", route, each("", limit(50))))
+    is :plan(plans.Plan { minutes: 170, used_wh: 34_509, arrive_percent: 32, stops: [], .. })
+}
+
+test "a followed call keeps its limit, which changes no other call or range" {
+  var dashboard = with_reading(30_000)
+  gauge = dashboard.ask(range("r"))
+  _ = dashboard.ask(plan("limited", fast_then_slow(), `,"follow":true` + limit(80)))
+  _ = dashboard.ask(follow("other", fast_then_slow()))
+  expect dashboard.ask(range("r")) == gauge
+  expect outline(dashboard.finish()) == ["limited plan 1 open", "other plan 1 open"]
+
+  [(_, low), (_, other_low)] = dashboard.figures_after(14_000, 100_000) else panic("both answer")
+  expect low.summary() == "228 min, Fast 23-80, Slow 28-36"
+  expect low is :plan(found) and found.stops[0].in_meters == 0
+  expect other_low.summary() == "220 min, Fast 23-87"
+
+  expect dashboard.figures_after(51_000, 100_000).map(((_, answer)) => answer.summary())
+    == ["189 min, Slow 33-36", "188 min, Fast 85-87"]
+}
+
+test "a learning call keeps its limit with each figure" {
+  var dashboard = with_reading(60_000)
+  _ = dashboard.ask(plan("p", fast_then_slow(), learns + limit(80)))
+  expect dashboard.figures() is [(some(0), first)]
+    and first.summary() == "265 min, Fast 74-80, Slow 28-36"
+  expect dashboard.figures_after(56_300, 20_000) is [(some(32), next)]
+    and next.summary() == "282 min, Fast 69-80, Slow 18-41"
+}
+
+// The 340 km take 86.8% of the battery.
+test "a limit gives way on a gap that needs more, and the rest of the trip keeps it" {
+  route = [road(50), road(100, charger_kw: 150), road(340, charger_kw: 50), road(100, 0, 150)]
+  (buffer, leaves) = each((0, [70, 97, 36]), (2, [70, 99, 38]), (5, [70, 100, 41]))
+
+  var dashboard = with_reading(30_000)
+  expect dashboard.answer(plan("p", route, "{limit(70)},\"buffer_percent\":{buffer}"))
+      is :plan(found)
+    and leave_percents(found) == leaves
+}
+
+test "a limit gives way to the buffer, even where the reserve alone would allow it" {
+  (buffer, leave) = each((0, 74), (6, 80), (7, 81))
+  var dashboard = with_reading(30_000)
+  more = "{limit(80)},\"buffer_percent\":{buffer}"
+  expect dashboard.answer(plan("p", [road(250, charger_kw: 150)], more)) is :plan(found)
+    and leave_percents(found) == [leave]
+}
+
+test "a limit has no part in which stretch is impossible, or by how much" {
+  var dashboard = with_reading(30_000)
+  route = [road(340, charger_kw: 150), road(400, charger_kw: 150)]
+  expect dashboard.answer(plan("p", route, each("", limit(50))))
+    == :impossible(plans.Impossible { stretch: 1, name: none, short_wh: 7_260 })
+}
+
+// From the second charger, it takes 86.6% to finish. The descent before it gives back 5.3%.
+test "whether a followed call has to go over its limit depends on the latest reading" {
+  route = [road(20, -1_500, 22), road(300, charger_kw: 150)]
+  var dashboard = with_reading(30_000)
+  _ = dashboard.ask(plan("p", route, `,"follow":true` + limit(85)))
+  expect dashboard.revised(30_000, 0) is :plan(early) and leave_percents(early) == [82]
+  expect dashboard.revised(30_000, 1_000) is :plan(late) and leave_percents(late) == [87]
+  expect dashboard.revised(52_000, 20_000) is :plan(plans.Plan { stops: [], .. })
+}
+
 type Panel = nav | eco | gauge
 type Level = Int where 0 <= it <= 61_000
 type Km = Int where 0 <= it <= 40
@@ -843,13 +983,21 @@ fn Dashboard.expect_answers(
   battery_wh: Int,
   extra_wh_per_km: cars.Extra,
   buffer_percent: cars.Percent,
+  max_charge_percent: batteries.ChargeLimit,
 ) {
   expect outline(@ask(car_request("c", car))) == ["c ok 0"]
   expect outline(@ask(reading("b", battery_wh))) == ["b ok 1"]
   extra = ",\"extra_wh_per_km\":{extra_wh_per_km}"
   ahead = range("r", ",\"route\":{json.encode(route)}{extra}")
   expect outline(@ask(ahead)) == ["r range 1"]
-  _ = @ask(slower("eco", route, 1, "{extra},\"buffer_percent\":{buffer_percent}"))
+  _ = @ask(
+    slower(
+      "eco",
+      route,
+      1,
+      "{extra},\"buffer_percent\":{buffer_percent}{limit(max_charge_percent)}",
+    )
+  )
   expect outline(@finish()) == [if route.is_empty() { "eco arrived 1" } else { "eco comparison 1" }]
 }
 
@@ -859,6 +1007,7 @@ test "any car on any route gets its answers" (
   percent: cars.Percent,
   extra: cars.Extra,
   buffer: cars.Percent,
+  max_charge: batteries.ChargeLimit,
 ) {
   var dashboard = Dashboard.new()
   dashboard.expect_answers(
@@ -867,6 +1016,7 @@ test "any car on any route gets its answers" (
     car.capacity_wh * percent / 100,
     each(0, extra),
     each(0, buffer),
+    each(100, max_charge),
   )
 }
 
@@ -889,7 +1039,7 @@ test "cars and roads at the ends of their ranges get their answers" {
   stretch = routes.Stretch { meters, rise_m, speed_kmh: each(1, 400) }
   route = [routes.Stretch { ..stretch, charger_kw: 1 }] + List.filled(200, stretch)
   var dashboard = Dashboard.new()
-  dashboard.expect_answers(car, route, 0, each(0, 1_000), each(0, 100))
+  dashboard.expect_answers(car, route, 0, each(0, 1_000), each(0, 100), each(50, 100))
 }
 
 // Each stretch takes 1,538 kWh, so the stops come to 35 years, and `forever` is only 31.

@@ -2,7 +2,7 @@
 part proofs/plans
 
 import json { Json }
-import ./batteries { Battery, Energy }
+import ./batteries { Battery, ChargeLimit, Energy }
 import ./cars { Car, Extra, Kilowatts, Percent }
 import ./charging { Charging }
 import ./driving
@@ -78,12 +78,14 @@ pub spec fn Planner.is_for(
   route: [Stretch],
   reserve_percent: Percent,
   buffer_percent: Percent,
+  max_charge_percent: ChargeLimit,
   stop_minutes: StopMinutes,
 ) -> Bool {
   @car == car
     and @route == route
     and @charging.battery.reserve_percent == reserve_percent
     and @charging.battery.buffer_percent == buffer_percent
+    and @charging.battery.max_charge_percent == max_charge_percent
     and @stop_minutes == stop_minutes
 }
 
@@ -107,9 +109,16 @@ pub fn Planner.new(
   route: Route,
   reserve_percent: Percent,
   buffer_percent: Percent,
+  max_charge_percent: ChargeLimit,
   stop_minutes: StopMinutes,
 ) -> Planner {
-  battery = Battery { capacity_wh: car.capacity_wh, reserve_percent, buffer_percent }
+  battery = Battery {
+    capacity_wh: car.capacity_wh,
+    reserve_percent,
+    buffer_percent,
+    max_charge_percent,
+  }
+
   charging = Charging(battery, car.curve)
   search = new_search(car, extra_wh_per_km, route, charging, stop_minutes)
   Planner { car, extra_wh_per_km, route, charging, stop_minutes, search }

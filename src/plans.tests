@@ -7,7 +7,7 @@ fn outcome(
   driven_m: Int = 0,
   extra_wh_per_km: Extra = 0,
 ) -> Outcome {
-  var planner = Planner(hatchback(), extra_wh_per_km, route, 10, 0, 5)
+  var planner = Planner(hatchback(), extra_wh_per_km, route, 10, 0, 100, 5)
   while not planner.is_ready() { planner.prepare() }
   planner.outcome(driven_m, batteries.from_watt_hours(battery_wh))
 }
@@ -146,7 +146,7 @@ test "with no chargers, the range runs out on the stretch that can't be crossed"
 fn outcome_of(scene: model.Scene) -> Outcome {
   model.Scene { car, extra_wh_per_km, route, reserve_percent, buffer_percent, .. } = scene
   var planner =
-    Planner(car, extra_wh_per_km, route, reserve_percent, buffer_percent, scene.stop_minutes)
+    Planner(car, extra_wh_per_km, route, reserve_percent, buffer_percent, 100, scene.stop_minutes)
   while not planner.is_ready() { planner.prepare() }
   planner.outcome(scene.driven_m, batteries.from_watt_hours(scene.battery_wh))
 }

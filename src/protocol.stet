@@ -1,6 +1,7 @@
 // The messages on the wire. Each is one line of JSON.
 import format
 import json { Json }
+import ./batteries { ChargeLimit }
 import ./cars { Car, Extra, Percent, WattHours }
 import ./plans { Comparison, Impossible, Plan, StopMinutes }
 import ./routes { Route, Speed }
@@ -59,6 +60,7 @@ pub data PlanQuestion {
   follow: Bool = false,  // whether to answer again after each reading
   extra_wh_per_km: Extra = 0,  // what the car uses beyond the model, or where learning starts
   buffer_percent: Percent = 0,  // what to keep above the reserve, where charging can
+  max_charge_percent: ChargeLimit = 100,  // where to unplug at the latest, if the trip allows
   learn: Bool = false,  // whether to measure the extra from the readings
 } where follow or not learn, "can't learn without following"
 
