@@ -1,6 +1,7 @@
 // A plain model of the best stops, for any car and route. It works forward from the car, where
 // the search works back from the end, and of the planner's code it only uses the drain per meter.
 import random
+import ./batteries { ChargeLimit }
 import ./cars { Band, Car, Extra, Percent }
 import ./driving
 import ./routes { Stretch }
@@ -14,6 +15,7 @@ pub data Scene {
   battery_wh: Int,
   extra_wh_per_km: Extra = 0,
   buffer_percent: Percent = 0,
+  max_charge_percent: ChargeLimit = 100,
 }
 
 fn Scene.one_percent(self) -> Int { @car.capacity_wh * 36_000 }
@@ -24,15 +26,16 @@ fn Scene.step_us(self, charger_kw: Int, percent: Int, energy: Int) -> Int {
   energy.ceil_div(min(band.kw, charger_kw))
 }
 
-// The microseconds spent at stops, and how many there are. Costs are compared in that order.
-pub type Cost = (Int, Int)
+// The percents by which the stops go over the limit, the microseconds spent at them, and how many
+// there are. Costs are compared in that order.
+pub type Cost = (Int, Int, Int)
 
 // Keeps the least cost for every level that the car could have, and returns the least that
 // finishes. `allowed(stretch, percent)` says whether it may charge to that, with 0 for not
 // stopping.
 pub fn Scene.least_cost(self, allowed: fn(Int, Int) -> Bool) -> Cost? {
   one = @one_percent()
-  var costs = Map.of_pairs([(@battery_wh * 3_600_000, (0, 0))]), position = 0
+  var costs = Map.of_pairs([(@battery_wh * 3_600_000, (0, 0, 0))]), position = 0
   var fullest = @battery_wh * 3_600_000  // for a driver who fills up at every charger
   for n, stretch in @route {
     is_in_reach = position + 200 >= @driven_m
@@ -47,17 +50,18 @@ pub fn Scene.least_cost(self, allowed: fn(Int, Int) -> Bool) -> Cost? {
       for level, cost in costs {
         percent = level / one
         if percent == 100 { continue }
-        (time, stops) = cost
+        (over, time, stops) = cost
         first_step = @step_us(kw, percent, one - level % one)
-        ready = (time + @stop_minutes * 60_000_000 + first_step, stops + 1)
+        ready = (over, time + @stop_minutes * 60_000_000 + first_step, stops + 1)
         plugged[percent + 1] = min(ready, plugged[percent + 1] else ready)
       }
 
       for percent in 1..=100 {
-        (time, stops) = plugged[percent] else continue
-        if allowed(n, percent) { leaving.push((percent * one, (time, stops))) }
+        (over, time, stops) = plugged[percent] else continue
+        unplugged = (over + max(percent - @max_charge_percent, 0), time, stops)
+        if allowed(n, percent) { leaving.push((percent * one, unplugged)) }
         if percent == 100 { break }
-        ready = (time + @step_us(kw, percent, one), stops)
+        ready = (over, time + @step_us(kw, percent, one), stops)
         plugged[percent + 1] = min(ready, plugged[percent + 1] else ready)
       }
     }
@@ -189,4 +193,10 @@ pub fn Scene.with_any_extra(self, seed: Int) -> Scene {
 pub fn Scene.with_any_buffer(self, seed: Int) -> Scene {
   var rng = random.new(seed +% 3)
   Scene { ..self, buffer_percent: rng.between(1, [10, 50, 100][rng.below(3)]) }
+}
+
+// The same trip with a charge limit, which is often too low for some of its gaps.
+pub fn Scene.with_any_limit(self, seed: Int) -> Scene {
+  var rng = random.new(seed +% 4)
+  Scene { ..self, max_charge_percent: rng.between(50, [60, 99][rng.below(2)]) }
 }

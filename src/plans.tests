@@ -145,13 +145,22 @@ test "with no chargers, the range runs out on the stretch that can't be crossed"
 
 fn outcome_of(scene: model.Scene) -> Outcome {
   model.Scene { car, extra_wh_per_km, route, reserve_percent, buffer_percent, .. } = scene
-  var planner =
-    Planner(car, extra_wh_per_km, route, reserve_percent, buffer_percent, 100, scene.stop_minutes)
+  var planner = Planner(
+    car, extra_wh_per_km, route, reserve_percent, buffer_percent, scene.max_charge_percent,
+    scene.stop_minutes,
+  )
   while not planner.is_ready() { planner.prepare() }
   planner.outcome(scene.driven_m, batteries.from_watt_hours(scene.battery_wh))
 }
 
-// Expects that no plan is quicker, or as quick with fewer stops, and that its minutes are its time.
+// What the model says that a driver who makes just the plan's stops spends on them.
+fn cost_of(scene: model.Scene, plan: Plan) -> model.Cost? {
+  scene.least_cost((stretch, percent) => {
+    percent == (plan.stops.first_where(stop => stop.stretch == stretch)?.leave_percent else 0)
+  })
+}
+
+// Expects that no plan costs less in the model, and that the plan's minutes are its time.
 // Returns how many stops the plan has, or none if the trip is impossible.
 fn expect_quickest(scene: model.Scene) -> Int? {
   found = outcome_of(scene)
@@ -159,14 +168,10 @@ fn expect_quickest(scene: model.Scene) -> Int? {
   expect (found is :impossible(_)) == (least is none)
 
   :plan(plan) = found else return none
-  as_planned = scene.least_cost((stretch, percent) => {
-    percent == (plan.stops.first_where(stop => stop.stretch == stretch)?.leave_percent else 0)
-  })
-
-  expect as_planned == least
+  expect cost_of(scene, plan) == least
 
   // The planner drops what's under a microsecond from each of up to 200 stretches.
-  (stopped_us, _) = least else panic("it was compared")
+  (_, stopped_us, _) = least else panic("it was compared")
   minutes = scene.driving_minutes() + F64(stopped_us) / 60_000_000.0
   expect -0.000_004 <= F64(plan.minutes) - minutes < 1.0
   plan.stops.size
@@ -222,4 +227,53 @@ test "a buffer changes neither whether a trip is impossible, nor where, nor by h
     :plan(bare) => expect buffered is :plan(plan) and plan.minutes >= bare.minutes
     :impossible(impossible) => expect buffered == :impossible(impossible)
   }
+}
+
+// A car that's anywhere or among chargers, with or without a buffer and an extra.
+fn any_limited_scene(seed: Int) -> model.Scene {
+  scene = each(model.any_scene(seed, 30), model.any_parked_scene(seed)).with_any_limit(seed)
+  each(scene, scene.with_any_buffer(seed).with_any_extra(seed))
+}
+
+test "no stops go less far over the limit than the plan's, or as far and are quicker or fewer" (
+  seed: Int,
+) {
+  scene = any_limited_scene(seed)
+  _ = expect_quickest(each(scene, model.Scene { ..scene, stop_minutes: 0 }))
+}
+
+fn Plan.keeps(self, limit: ChargeLimit) -> Bool { @stops.all(stop => stop.leave_percent <= limit) }
+
+type Limited = impossible | free | binds | gives_way
+
+// The ticket's own rule: the model is forbidden to charge above the limit, and weighs nothing.
+fn expect_limit_kept(scene: model.Scene) -> Limited {
+  limit = scene.max_charge_percent
+  unlimited = model.Scene { ..scene, max_charge_percent: 100 }
+  found = outcome_of(scene)
+  usual = outcome_of(unlimited)
+  :plan(quickest) = usual else {
+    expect found == usual
+    return :impossible
+  }
+
+  :plan(plan) = found else panic("the limit made the trip impossible")
+  if quickest.keeps(limit) {
+    expect plan == quickest
+    return :free
+  }
+
+  least = unlimited.least_cost((_, percent) => percent <= limit) else return :gives_way
+  expect plan.keeps(limit) and cost_of(unlimited, plan) == least
+  :binds
+}
+
+test "a limit is kept if it can be, blocks no trip, and changes no plan that keeps it" (seed: Int) {
+  _ = expect_limit_kept(any_limited_scene(seed))
+}
+
+test "a limit is kept on long routes, and the drawn trips have every kind of outcome" {
+  kinds =
+    List.filled_by(60, seed => expect_limit_kept(model.any_scene(seed, 100).with_any_limit(seed)))
+  for kind in Limited.all { expect kinds.count(found => found == kind) >= 3 }
 }
