@@ -20,8 +20,9 @@ import ./routes
 import ./trips { Leg }
 
 // The best that a car can do once it's plugged in: charge until `until`, and at this stop and the
-// `later_stops` together, go `over` the limit by that many percent and spend `time`.
-data Plugged { over: Int, time: Duration, later_stops: Int, until: Percent }
+// `later_stops` together, go `over` the limit by that many percent and spend `time`. The counts are
+// narrow, since the rows are a large part of a connection's memory.
+data Plugged { over: i32, time: Duration, later_stops: i32, until: Percent }
 
 // An entry for each percent from 0 to 100, which is none if the trip can't be finished from there.
 // The row of a leg with no charger is empty.
@@ -81,7 +82,7 @@ fn Search.solve(self, ahead: [Leg]) -> Row {
     // On a tie it stays plugged in, since charge that's in hand is worth more than charge to come.
     after = ahead[0].cross(@charging.battery, level) else continue
     way = @best_way(ahead[1..], after) else continue
-    leaving = Way { ..way, over: way.over + @charging.battery.over_limit(percent) }
+    leaving = Way { ..way, over: way.over + i32(@charging.battery.over_limit(percent)) }
     if row[percent] is some(staying)
         and not leaving.beats(staying.over, staying.time, staying.later_stops) {
       continue
@@ -103,11 +104,11 @@ data NextStop { leg: Size, until: Percent }
 
 // `over` and `time` are the totals of the `stops`, and `next` is none if the car needn't stop
 // again.
-data Way { over: Int, time: Duration, stops: Int, next: NextStop? }
+data Way { over: i32, time: Duration, stops: i32, next: NextStop? }
 
 // Whether this way goes less far over the limit than another, or else is quicker, or else has fewer
 // stops.
-fn Way.beats(self, over: Int, time: Duration, stops: Int) -> Bool {
+fn Way.beats(self, over: i32, time: Duration, stops: i32) -> Bool {
   if @over != over { return @over < over }
   @time < time or (@time == time and @stops < stops)
 }
