@@ -28,6 +28,7 @@ pub spec fn Asked.is_answered_by(self, answer: Answer, reading: Reading, figure:
     route: @question.route,
     reserve_percent: @question.reserve_percent,
     buffer_percent: @question.buffer_percent,
+    max_charge_percent: @question.max_charge_percent,
     stop_minutes: @question.stop_minutes,
     driven_m: reading.odometer_m - @start_odometer_m,
     level: reading.battery_wh * 3_600_000,

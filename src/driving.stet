@@ -59,6 +59,7 @@ pub fn range(
     route: ahead,
     reserve_percent,
     buffer_percent: 0,
+    max_charge_percent: 100,
     stop_minutes: 0,
     driven_m: 0,
     level: start,

@@ -12,6 +12,7 @@ pub spec data Journey {
   route: [Stretch],
   reserve_percent: Int,
   buffer_percent: Int,
+  max_charge_percent: Int,
   stop_minutes: Int,
   driven_m: Int,
   level: Int,
@@ -129,6 +130,17 @@ pub spec fn Journey.stopped_us(self, targets: [Percent], n: Int) -> Int {
     + later
 }
 
+// The percents by which the stops go over the charge limit, added up from stretch n on.
+pub spec fn Journey.over_limit(self, targets: [Percent], n: Int) -> Int {
+  decreases max(@route.size - n, 0)
+  claim result >= 0
+
+  if not (0 <= n < @route.size) { return 0 }
+  later = @over_limit(targets, n + 1)
+  if @on_leaving(targets, n) == @on_arriving(targets, n) { return later }
+  max(@on_leaving(targets, n) / @at_percent(1) - @max_charge_percent, 0) + later
+}
+
 // The lowest level while driving what's left of the first `count` stretches.
 pub spec fn Journey.lowest(self, targets: [Percent], count: Int) -> Int {
   if count <= 0 { return @capacity() }
@@ -168,12 +180,14 @@ pub proof fn never_overfull(journey: Journey, targets: [Percent], n: Int) {
   claim journey.on_arriving(targets, n) <= journey.on_leaving(targets, n) <= journey.capacity()
 }
 
-// With less extra, the same stops leave at least as much everywhere. The buffer changes no level.
+// With less extra, the same stops leave at least as much everywhere. The buffer and the limit
+// change no level.
 pub proof fn less_extra_leaves_more(journey: Journey, other: Journey, targets: [Percent], n: Int) {
   require identical(other, Journey {
     ..journey,
     extra_wh_per_km: other.extra_wh_per_km,
     buffer_percent: other.buffer_percent,
+    max_charge_percent: other.max_charge_percent,
   })
 
   require other.extra_wh_per_km <= journey.extra_wh_per_km, 0 <= n <= journey.route.size

@@ -97,6 +97,7 @@ pub spec fn Planner.journey(self, driven_m: Int, level: Int) -> Journey {
     route: @route,
     reserve_percent: @charging.battery.reserve_percent,
     buffer_percent: @charging.battery.buffer_percent,
+    max_charge_percent: @charging.battery.max_charge_percent,
     stop_minutes: @stop_minutes,
     driven_m,
     level,

@@ -61,13 +61,15 @@ pub spec fn is_safe(journey: Journey, plan: Plan) -> Bool {
   journey.finishes(targets_of(journey, plan.stops))
 }
 
-// No other safe way to charge to whole percents that keeps the buffer is quicker. The driving is
-// the same for them all.
+// Any other safe way to charge to whole percents that keeps the buffer goes further over the charge
+// limit, or else as far and is no quicker. The driving is the same for them all.
 pub spec fn is_quickest(journey: Journey, plan: Plan) -> Bool {
+  over = journey.over_limit(targets_of(journey, plan.stops), 0)
   time = journey.stopped_us(targets_of(journey, plan.stops), 0)
   every other: [Percent] {
     not (journey.finishes(other) and journey.keeps_buffer(other))
-      or time <= journey.stopped_us(other, 0)
+      or over < journey.over_limit(other, 0)
+      or (over == journey.over_limit(other, 0) and time <= journey.stopped_us(other, 0))
   }
 }
 

@@ -123,6 +123,7 @@ spec fn Dashboard.is_range(self, question: RangeQuestion, answer: Answer) -> Boo
     route: question.route,
     reserve_percent: question.reserve_percent,
     buffer_percent: 0,
+    max_charge_percent: 100,
     stop_minutes: 0,
     driven_m: 0,
     level: reading.battery_wh * 3_600_000,

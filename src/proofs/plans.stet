@@ -47,6 +47,7 @@ spec fn is_trip_of(journey: Journey, parts: [Part], trip: Trip) -> Bool {
     and trip.battery.capacity_wh == journey.car.capacity_wh
     and trip.battery.reserve_percent == journey.reserve_percent
     and trip.battery.buffer_percent == journey.buffer_percent
+    and trip.battery.max_charge_percent == journey.max_charge_percent
     and (every n in 0..passed { journey.meters_left(n) == 0 })
     and (every n in 0..=passed {
       not journey.can_charge(n)
@@ -68,6 +69,7 @@ proof fn makes_the_trip(journey: Journey, parts: [Part], trip: Trip) {
   require trip.start == journey.level, trip.battery.capacity_wh == journey.car.capacity_wh
   require trip.battery.reserve_percent == journey.reserve_percent, trip.legs.size == parts.size
   require trip.battery.buffer_percent == journey.buffer_percent
+  require trip.battery.max_charge_percent == journey.max_charge_percent
   require every i, part in parts {
     trip.legs[i].drain == journey.drain(part.stretch, part.meters)
       and trip.legs[i].charger_kw == part.charger?.kw
@@ -572,8 +574,8 @@ proof fn safety_agrees(search: Search, trip: Trip, by_leg: [Percent], leg: Int) 
   if leg < trip.legs.size { safety_agrees(search, trip, by_leg, leg + 1) }
 }
 
-// From the second leg on, the search and the journey count the same time at stops.
-proof fn stop_times_agree(
+// From the second leg on, the search and the journey put the same price on the stops.
+proof fn prices_agree(
   journey: Journey,
   by_stretch: [Percent],
   parts: [Part],
@@ -594,10 +596,11 @@ proof fn stop_times_agree(
   claim if search.price(trip.legs, by_leg, leg, trips.on_arriving(trip, by_leg, leg))
       is some(price) {
     price.us == journey.stopped_us(by_stretch, n)
+      and price.over == journey.over_limit(by_stretch, n)
   }
 
   if n < journey.route.size {
-    stop_times_agree(journey, by_stretch, parts, trip, by_leg, search, n + 1)
+    prices_agree(journey, by_stretch, parts, trip, by_leg, search, n + 1)
     prove have_same_levels(journey, by_stretch, trip, by_leg, n)
   }
 }
@@ -611,8 +614,14 @@ spec fn first_stop_us(journey: Journey, trip: Trip, level: Int) -> Int {
     + charging_us(journey.car.capacity_wh, journey.car.curve, kw, trip.start, to_percent)
 }
 
-// The search's time is that of its first stop, and then the journey's.
-proof fn search_time_splits(
+// How far that stop goes over the limit.
+spec fn first_stop_over(journey: Journey, level: Int) -> Int {
+  if level <= journey.level { return 0 }
+  max(level / journey.at_percent(1) - journey.max_charge_percent, 0)
+}
+
+// The search's price is that of its first stop, and then the journey's.
+proof fn search_price_splits(
   journey: Journey,
   by_stretch: [Percent],
   parts: [Part],
@@ -629,11 +638,14 @@ proof fn search_time_splits(
 
   claim if search.price(trip.legs, by_leg, 0, trip.start) is some(price) {
     price.us
-      == first_stop_us(journey, trip, trips.on_leaving(trip, by_leg, 0))
-        + journey.stopped_us(by_stretch, passed + 1)
+        == first_stop_us(journey, trip, trips.on_leaving(trip, by_leg, 0))
+          + journey.stopped_us(by_stretch, passed + 1)
+      and price.over
+        == first_stop_over(journey, trips.on_leaving(trip, by_leg, 0))
+          + journey.over_limit(by_stretch, passed + 1)
   }
 
-  stop_times_agree(journey, by_stretch, parts, trip, by_leg, search, passed + 1)
+  prices_agree(journey, by_stretch, parts, trip, by_leg, search, passed + 1)
 }
 
 // Charging all the way at a strong charger is as quick as finishing at a weaker one.
@@ -693,7 +705,25 @@ proof fn one_stop_is_quickest(
   }
 }
 
-// Any way that the driver could finish with the buffer is no quicker than one that the search
+// Nor does that one stop go further over the limit.
+proof fn one_stop_is_least_over(
+  journey: Journey,
+  by_stretch: [Percent],
+  parts: [Part],
+  trip: Trip,
+  n: Int,
+) {
+  require is_trip_of(journey, parts, trip), 0 <= n <= journey.route.size - trip.legs.size
+
+  claim first_stop_over(journey, journey.on_leaving(by_stretch, n))
+    <= journey.over_limit(by_stretch, 0) - journey.over_limit(by_stretch, n + 1)
+
+  if n > 0 {
+    one_stop_is_least_over(journey, by_stretch, parts, trip, n - 1)
+  }
+}
+
+// Any way that the driver could finish with the buffer is no better than one that the search
 // weighed.
 proof fn was_weighed(
   journey: Journey,
@@ -711,6 +741,7 @@ proof fn was_weighed(
   claim if journey.finishes(by_stretch) and journey.keeps_buffer(by_stretch) {
     search.price(trip.legs, by_leg, 0, trip.start) is some(price)
       and price.us <= journey.stopped_us(by_stretch, 0)
+      and price.over <= journey.over_limit(by_stretch, 0)
   }
 
   prove every n in 0..=journey.route.size {
@@ -728,8 +759,9 @@ proof fn was_weighed(
   }
 
   safety_agrees(search, trip, by_leg, 0)
-  search_time_splits(journey, by_stretch, parts, trip, by_leg, search)
+  search_price_splits(journey, by_stretch, parts, trip, by_leg, search)
   one_stop_is_quickest(journey, by_stretch, parts, trip, passed)
+  one_stop_is_least_over(journey, by_stretch, parts, trip, passed)
 }
 
 // The plan that's offered makes one stop at most before the first leg.
@@ -748,6 +780,8 @@ proof fn offers_one_stop(
 
   claim first_stop_us(journey, trip, journey.on_leaving(by_stretch, n))
     == journey.stopped_us(by_stretch, 0) - journey.stopped_us(by_stretch, n + 1)
+  claim first_stop_over(journey, journey.on_leaving(by_stretch, n))
+    == journey.over_limit(by_stretch, 0) - journey.over_limit(by_stretch, n + 1)
 
   if n > 0 {
     offers_one_stop(journey, by_stretch, parts, trip, by_leg, n - 1)
@@ -779,11 +813,13 @@ proof fn is_the_quickest_plan(
     offered_as_checked(journey, parts, trip, by_leg, checked, plan.stops, n)
   }
 
-  search_time_splits(journey, by_stretch, parts, trip, by_leg, search)
+  search_price_splits(journey, by_stretch, parts, trip, by_leg, search)
   offers_one_stop(journey, by_stretch, parts, trip, by_leg, passed)
   prove every other: [Percent] {
     not (journey.finishes(other) and journey.keeps_buffer(other))
-      or journey.stopped_us(by_stretch, 0) <= journey.stopped_us(other, 0)
+      or journey.over_limit(by_stretch, 0) < journey.over_limit(other, 0)
+      or (journey.over_limit(by_stretch, 0) == journey.over_limit(other, 0)
+        and journey.stopped_us(by_stretch, 0) <= journey.stopped_us(other, 0))
   } by {
     was_weighed(journey, other, parts, trip, search)
   }

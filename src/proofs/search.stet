@@ -88,6 +88,7 @@ spec fn Costs.is_entry(self, legs: [Leg], kw: Kilowatts, percent: Int, entry: Pl
   plugged = entry else return @least_plugged(legs, kw, percent) is none
   @least_plugged(legs, kw, percent) == plugged.price()
     and 0 <= plugged.time.micros() <= longest_us(legs.size - 1, 100 - percent)
+    and plugged.over >= 0
     and plugged.until >= percent
     and plus(
       @over(plugged.until),
@@ -126,6 +127,7 @@ spec fn Costs.is_way(self, legs: [Leg], start: Int, price: Price, next: NextStop
   kw = legs.get(stop.leg)?.charger_kw else return false
   level = @coast(legs, start, stop.leg) else return false
   level < @at_percent(stop.until)
+    and price.over >= 0
     and 0 <= price.us <= longest_us(legs.size, 0)
     and plus(
       @over(stop.until),
