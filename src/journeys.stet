@@ -204,3 +204,62 @@ pub proof fn filling_up_leaves_most(journey: Journey, targets: [Percent], n: Int
 
   if n > 0 { filling_up_leaves_most(journey, targets, n - 1) }
 }
+
+pub proof fn within_limit_is_never_over(journey: Journey, targets: [Percent], n: Int) {
+  decreases journey.route.size - n
+  require 0 <= n <= journey.route.size, journey.max_charge_percent >= 0
+  require every target in targets { target <= journey.max_charge_percent }
+
+  claim journey.over_limit(targets, n) == 0
+
+  if n < journey.route.size { within_limit_is_never_over(journey, targets, n + 1) }
+}
+
+// The stop at stretch n is part of the total from any stretch before it.
+pub proof fn each_stop_counts(journey: Journey, targets: [Percent], from: Int, n: Int) {
+  decreases n - from
+  require 0 <= from <= n < journey.route.size, n < targets.size, journey.can_charge(n)
+  require journey.on_arriving(targets, n) < journey.at_percent(targets[n])
+
+  claim targets[n] - journey.max_charge_percent <= journey.over_limit(targets, from)
+
+  if from < n { each_stop_counts(journey, targets, from + 1, n) }
+}
+
+// The same stops are as safe and take as long, whatever the limit.
+pub proof fn limit_changes_no_drive(journey: Journey, other: Journey, targets: [Percent]) {
+  require identical(other, Journey { ..journey, max_charge_percent: other.max_charge_percent })
+
+  claim other.finishes(targets) == journey.finishes(targets)
+  claim other.keeps_buffer(targets) == journey.keeps_buffer(targets)
+  claim other.stopped_us(targets, 0) == journey.stopped_us(targets, 0)
+  claim other.driving_us(journey.route.size) == journey.driving_us(journey.route.size)
+
+  prove every n in 0..=journey.route.size {
+    other.on_arriving(targets, n) == journey.on_arriving(targets, n)
+      and other.on_arriving(journey.filling_up(), n) == journey.on_arriving(journey.filling_up(), n)
+  } by {
+    less_extra_leaves_more(journey, other, targets, n)
+    less_extra_leaves_more(other, journey, targets, n)
+    less_extra_leaves_more(journey, other, journey.filling_up(), n)
+    less_extra_leaves_more(other, journey, journey.filling_up(), n)
+  }
+
+  limit_changes_no_time(journey, other, targets, 0)
+}
+
+proof fn limit_changes_no_time(journey: Journey, other: Journey, targets: [Percent], n: Int) {
+  spec size = journey.route.size
+
+  decreases size - n
+  require identical(other, Journey { ..journey, max_charge_percent: other.max_charge_percent })
+  require 0 <= n <= size
+  require every m in 0..=size {
+    other.on_arriving(targets, m) == journey.on_arriving(targets, m)
+  }
+
+  claim other.stopped_us(targets, n) == journey.stopped_us(targets, n)
+  claim other.driving_us(size - n) == journey.driving_us(size - n)
+
+  if n < size { limit_changes_no_time(journey, other, targets, n + 1) }
+}

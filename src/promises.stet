@@ -175,3 +175,63 @@ pub proof fn dips_only_if_forced(journey: Journey, plan: Plan, other: [Percent],
 
   journeys.filling_up_leaves_most(journey, other, n + 1)
 }
+
+// If the reserve and the buffer can be kept within the limit at all, then no stop goes over it, and
+// no other way to keep all three is quicker.
+pub proof fn keeps_limit_if_it_can(journey: Journey, plan: Plan, other: [Percent]) {
+  spec targets = targets_of(journey, plan.stops)
+
+  require is_true_plan(journey, plan), journey.max_charge_percent >= 0
+  require journey.finishes(other), journey.keeps_buffer(other)
+  require every target in other { target <= journey.max_charge_percent }
+
+  claim every stop in plan.stops { stop.leave_percent <= journey.max_charge_percent }
+  claim journey.stopped_us(targets, 0) <= journey.stopped_us(other, 0)
+
+  journeys.within_limit_is_never_over(journey, other, 0)
+  prove every i in 0..plan.stops.size {
+    plan.stops[i].leave_percent <= journey.max_charge_percent
+  } by {
+    is_its_target(journey, plan.stops, i)
+    journeys.each_stop_counts(journey, targets, 0, plan.stops[i].stretch)
+  }
+}
+
+proof fn is_its_target(journey: Journey, stops: [Stop], i: Int) {
+  require every j in 1..stops.size { stops[j - 1].stretch < stops[j].stretch }
+  require 0 <= i < stops.size, stops[i].stretch < journey.route.size
+
+  claim targets_of(journey, stops)[stops[i].stretch] == stops[i].leave_percent
+}
+
+// A limit that the quickest plan already keeps costs no time.
+pub proof fn kept_limit_is_free(journey: Journey, plan: Plan, quickest: Plan) {
+  spec unlimited = Journey { ..journey, max_charge_percent: 100 }
+  spec ours = targets_of(journey, plan.stops)
+  spec theirs = targets_of(journey, quickest.stops)
+
+  require is_true_plan(journey, plan),
+    is_true_plan(unlimited, quickest),
+    journey.max_charge_percent >= 0
+  require journey.route.size <= routes.max_stretches
+  require every stop in quickest.stops { stop.leave_percent <= journey.max_charge_percent }
+
+  claim journey.stopped_us(ours, 0) == unlimited.stopped_us(theirs, 0)
+  claim plan.minutes == quickest.minutes
+
+  journeys.limit_changes_no_drive(journey, unlimited, ours)
+  journeys.limit_changes_no_drive(journey, unlimited, theirs)
+  journeys.within_limit_is_never_over(journey, theirs, 0)
+  journeys.within_limit_is_never_over(unlimited, ours, 0)
+}
+
+// A trip that's called impossible couldn't be finished with no limit either.
+pub proof fn limit_blocks_nothing(journey: Journey, impossible: Impossible, targets: [Percent]) {
+  spec unlimited = Journey { ..journey, max_charge_percent: 100 }
+
+  require is_true_impossible(journey, impossible)
+
+  claim not unlimited.finishes(targets)
+
+  journeys.limit_changes_no_drive(journey, unlimited, targets)
+}
