@@ -2,7 +2,7 @@
 //
 // It's run with the program's path in PROGRAM and a free port in PORT.
 import exec
-import json
+import json { Json }
 import net
 import settings
 import streams
@@ -31,6 +31,9 @@ fn largest_route(meters: Int) -> Text {
 
 // It's only 400 km long, so nearly every charger is within reach of every other.
 fn slow_plan() -> Text { "\{\"id\":\"nav\",\"type\":\"plan\",{largest_route(40)}}" }
+
+data Stop { leave_percent: Int }
+data Plan is Json { stops: List<Stop> }
 
 type Client { socket: net.Conn, lines: streams.LineReader }
 
@@ -90,6 +93,22 @@ fn a_parked_car_can_charge(port: net.Port) {
   client.expect_replies(["battery ok 2", "nav plan 2"])
   client.send(reading(3_000, 201))
   client.expect_replies(["battery ok 3", "nav impossible 3"])
+}
+
+// Half a battery is plenty for 4 km between chargers, but 300 km take 87 percent with the reserve.
+fn a_limit_gives_way_only_to_long_gaps(port: net.Port) {
+  var client = Client(port)
+  for (meters, expected) in [(400, 50), (30_000, 87)] {
+    client.send(
+      "\{\"id\":\"nav\",\"type\":\"plan\",\"max_charge_percent\":50,{largest_route(meters)}}"
+    )
+    client.expect_replies(["nav plan 1"])
+    stops = json.decode<Plan>(client.lines.line()).stops
+    highest = stops.map(stop => stop.leave_percent).max() else panic("there's no stop")
+    if highest != expected {
+      panic("expected to charge to {expected}, but found {highest}")
+    }
+  }
 }
 
 // Each reply has some 2,000 stops, so those that aren't read fill the socket.
@@ -180,6 +199,7 @@ fn main() {
 
   questions_pass_a_slow_plan(port)
   a_parked_car_can_charge(port)
+  a_limit_gives_way_only_to_long_gaps(port)
   everything_is_sent_before_anything_is_read(port)
   a_changing_figure_holds_nothing_up(port)
   a_line_has_a_limit(port)
