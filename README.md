@@ -89,17 +89,19 @@ Charging somewhere that isn't on the route, or driving at other speeds than the 
 The model gives each meter of a stretch an energy cost, from rolling resistance, drag, slope and accessories. The proofs take those costs as given, and cover adding the extra to them. They start at a request that has been read from its line, and stop at a reply that has yet to be written as one. They say that an answer is right if it comes. That it does come is only tested. src/promises.stet, src/requests.stet and src/steps.stet say exactly what's promised.
 
 **Proved:**
-- Each answer to a call goes to that call's id, and is worked out for its route, reserve, buffer and stop time, from the latest reading's battery and odometer. It uses the extra that was given, or for a learning call the figure that the reply shows. Each accepted reading leaves every open call owed an answer, and none is dropped without a last reply while the connection lasts.
+- Each answer to a call goes to that call's id, and is worked out for its route, reserve, buffer, charge limit and stop time, from the latest reading's battery and odometer. It uses the extra that was given, or for a learning call the figure that the reply shows. Each accepted reading leaves every open call owed an answer, and none is dropped without a last reply while the connection lasts.
 - A driver who makes just a plan's stops is at or above the reserve on every meter that's left, so a climb can't borrow from a later descent. Each stop is at a charger that's ahead of the car, or at most 200 m behind it. The battery never holds more than its capacity, and a reading above that is refused.
 - A plan also keeps the reserve with any smaller extra than it used, or with none.
 - A plan ends each stretch that's left with the reserve and the buffer, or else with as much as any charging could leave there.
-- No other safe way of charging to whole percents that keeps the buffer like that is quicker, whichever of those chargers it uses. Times are compared before they're rounded to minutes, with each percent's rounded up to a microsecond.
+- No stop charges above the limit if any safe way of charging to whole percents keeps both the limit and the buffer. Otherwise no safe way that keeps the buffer goes over it by fewer percent in all.
+- A limit that the quickest plan already keeps costs no time.
+- No other safe way of charging to whole percents that keeps the buffer like that, and goes no further over the limit, is quicker, whichever of those chargers it uses. Times are compared before they're rounded to minutes, with each percent's rounded up to a microsecond.
 - A plan's positions, names, percents, energy and minutes are the model's, and the minutes follow the charging curve. Its `minutes` is its whole time, rounded up by less than a minute. The model counts whole microseconds, and rounds each stretch's down.
-- A trip is called impossible only if no charging at those chargers crosses the stretch that's named, and all those before it can be crossed. Its name and `short_wh` are right. The buffer has no part in that. The search finds stops for every other trip, whatever its buffer.
+- A trip is called impossible only if no charging at those chargers crosses the stretch that's named, and all those before it can be crossed. Its name and `short_wh` are right. The buffer and the limit have no part in that. The search finds stops for every other trip, whatever its buffer and limit.
 - All of that holds for both halves of a comparison. The slower half is the same road with only the higher speeds lowered, and `extra_minutes` and `saved_wh` are the differences. A call gets `arrived` just when the odometer has reached the route's end.
 - A learning call starts from the extra that it was given. Each accepted reading is then counted or left out, and the figure worked out, just as [Learning](#learning) says. No other request or call changes a figure.
 - An answer uses the figure that was the latest at its first turn. If that's no longer the latest, its call is still owed an answer. A reading undoes none of the work on an answer, and each later turn leaves less to do.
-- The range is for the latest reading and the question's own extra. The car keeps its reserve for that many meters, and not for one more. It's 0 for a car that's already under its reserve.
+- The range is for the latest reading and the question's own extra. The car keeps its reserve for that many meters, and not for one more. It's 0 for a car that's already under its reserve. No call's limit has a part in it.
 - A request that has been read is carried out if it's valid. A refused one gets one error under its own id, and changes nothing.
 - No search for stops runs while a request is taken in or a range is worked out. A call's turn solves one charger at most, or one for each half in the turn that answers a comparison.
 - A descent never gives back more energy than its height is worth.
@@ -108,12 +110,12 @@ The model gives each meter of a stretch an energy cost, from rolling resistance,
 
 **Only tested:**
 - The energy costs, against the textbook formula.
-- That no equally quick plan has fewer stops, and which of several chargers in one place wins a tie.
+- That no equally quick plan has fewer stops, which of several chargers in one place wins a tie, and that a limit which the quickest plan keeps leaves its very stops unchanged.
 - Reading and writing the JSON, refusing a field that's out of range or out of place, sending each reply, finding the id of a line that's refused, and which code a refusal has.
 - Telling objects, blank lines and bad lines apart, and so that no object closes the connection.
 - That an answer that's owed does come, even if the connection is closing, and that calls, readings and range questions take fair turns. test/run.stet tries that on the built server, with the largest requests, and with readings that keep changing the figure.
 
-Tests also check the proofs' model from outside. One follows generated plans with separate physics, and another compares them with a plain search, for any capacity and curve and up to 200 stretches, for a car that's among several chargers, and with an extra and a buffer. A third compares learned figures with a model that goes a meter at a time.
+Tests also check the proofs' model from outside. One follows generated plans with separate physics, and another compares them with a plain search, for any capacity and curve and up to 200 stretches, for a car that's among several chargers, and with an extra, a buffer and a limit. A third compares learned figures with a model that goes a meter at a time.
 
 ## The code
 
