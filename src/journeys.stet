@@ -234,32 +234,4 @@ pub proof fn limit_changes_no_drive(journey: Journey, other: Journey, targets: [
   claim other.keeps_buffer(targets) == journey.keeps_buffer(targets)
   claim other.stopped_us(targets, 0) == journey.stopped_us(targets, 0)
   claim other.driving_us(journey.route.size) == journey.driving_us(journey.route.size)
-
-  prove every n in 0..=journey.route.size {
-    other.on_arriving(targets, n) == journey.on_arriving(targets, n)
-      and other.on_arriving(journey.filling_up(), n) == journey.on_arriving(journey.filling_up(), n)
-  } by {
-    less_extra_leaves_more(journey, other, targets, n)
-    less_extra_leaves_more(other, journey, targets, n)
-    less_extra_leaves_more(journey, other, journey.filling_up(), n)
-    less_extra_leaves_more(other, journey, journey.filling_up(), n)
-  }
-
-  limit_changes_no_time(journey, other, targets, 0)
-}
-
-proof fn limit_changes_no_time(journey: Journey, other: Journey, targets: [Percent], n: Int) {
-  spec size = journey.route.size
-
-  decreases size - n
-  require identical(other, Journey { ..journey, max_charge_percent: other.max_charge_percent })
-  require 0 <= n <= size
-  require every m in 0..=size {
-    other.on_arriving(targets, m) == journey.on_arriving(targets, m)
-  }
-
-  claim other.stopped_us(targets, n) == journey.stopped_us(targets, n)
-  claim other.driving_us(size - n) == journey.driving_us(size - n)
-
-  if n < size { limit_changes_no_time(journey, other, targets, n + 1) }
 }

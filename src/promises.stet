@@ -222,7 +222,6 @@ pub proof fn kept_limit_is_free(journey: Journey, plan: Plan, quickest: Plan) {
   journeys.limit_changes_no_drive(journey, unlimited, ours)
   journeys.limit_changes_no_drive(journey, unlimited, theirs)
   journeys.within_limit_is_never_over(journey, theirs, 0)
-  journeys.within_limit_is_never_over(unlimited, ours, 0)
 }
 
 // A trip that's called impossible couldn't be finished with no limit either.
@@ -233,5 +232,6 @@ pub proof fn limit_blocks_nothing(journey: Journey, impossible: Impossible, targ
 
   claim not unlimited.finishes(targets)
 
+  // The limit only decides among the ways that finish.
   journeys.limit_changes_no_drive(journey, unlimited, targets)
 }
