@@ -86,34 +86,39 @@ Charging somewhere that isn't on the route, or driving at other speeds than the 
 
 ## What's proved, and what's tested
 
-The model gives each meter of a stretch an energy cost, from rolling resistance, drag, slope and accessories. The proofs take those costs as given, and cover adding the extra to them. They start at a request that has been read from its line, and stop at a reply that has yet to be written as one. They say that an answer is right if it comes. That it does come is only tested. src/promises.stet, src/requests.stet and src/steps.stet say exactly what's promised.
+The proofs are about a model, which gives each meter an energy cost from rolling resistance, drag, slope and accessories, and then adds the extra. A car that uses more than that can still go below its reserve.
 
-**Proved:**
-- Each answer to a call goes to that call's id, and is worked out for its route, reserve, buffer, charge limit and stop time, from the latest reading's battery and odometer. It uses the extra that was given, or for a learning call the figure that the reply shows. Each accepted reading leaves every open call owed an answer, and none is dropped without a last reply while the connection lasts.
-- A driver who makes just a plan's stops is at or above the reserve on every meter that's left, so a climb can't borrow from a later descent. Each stop is at a charger that's ahead of the car, or at most 200 m behind it. The battery never holds more than its capacity, and a reading above that is refused.
-- A plan also keeps the reserve with any smaller extra than it used, or with none.
+They start at a request that has been read from its line, and stop before its reply is written. They say that an answer is right if it comes, and not that it comes, or how soon. src/promises.stet, src/requests.stet and src/steps.stet say exactly what's promised.
+
+**Proved about plans,** and about both halves of a comparison:
+- A driver who makes just a plan's stops is at or above the reserve on every meter that's left, so a climb can't borrow from a later descent. That also holds with a smaller extra than the plan used, or with none.
+- The battery never holds more than its capacity, and a descent never gives back more energy than its height is worth.
+- Each stop is at a charger that's ahead of the car, or at most 200 m behind it.
 - A plan ends each stretch that's left with the reserve and the buffer, or else with as much as any charging could leave there.
-- No stop charges above the limit if any safe way of charging to whole percents keeps both the limit and the buffer. Otherwise no safe way that keeps the buffer goes over it by fewer percent in all.
-- A limit that the quickest plan already keeps costs no time.
-- No other safe way of charging to whole percents that keeps the buffer like that, and goes no further over the limit, is quicker, whichever of those chargers it uses. Times are compared before they're rounded to minutes, with each percent's rounded up to a microsecond.
-- A plan's positions, names, percents, energy and minutes are the model's, and the minutes follow the charging curve. Its `minutes` is its whole time, rounded up by less than a minute. The model counts whole microseconds, and rounds each stretch's down.
-- A trip is called impossible only if no charging at those chargers crosses the stretch that's named, and all those before it can be crossed. Its name and `short_wh` are right. The buffer and the limit have no part in that. The search finds stops for every other trip, whatever its buffer and limit.
-- All of that holds for both halves of a comparison. The slower half is the same road with only the higher speeds lowered, and `extra_minutes` and `saved_wh` are the differences. A call gets `arrived` just when the odometer has reached the route's end.
-- A learning call starts from the extra that it was given. Each accepted reading is then counted or left out, and the figure worked out, just as [Learning](#learning) says. No other request or call changes a figure.
-- An answer uses the figure that was the latest at its first turn. If that's no longer the latest, its call is still owed an answer. A reading undoes none of the work on an answer, and each later turn leaves less to do.
-- The range is for the latest reading and the question's own extra. The car keeps its reserve for that many meters, and not for one more. It's 0 for a car that's already under its reserve. No call's limit has a part in it.
-- A request that has been read is carried out if it's valid. A refused one gets one error under its own id, and changes nothing.
-- No search for stops runs while a request is taken in or a range is worked out. A call's turn solves one charger at most, or one for each half in the turn that answers a comparison.
-- A descent never gives back more energy than its height is worth.
+- No stop charges above the limit if the reserve and the buffer can be kept without that. Otherwise the stops do go over it, by as few percent in all as they can.
+- No other way of charging to whole percents is quicker, among those that keep the reserve and the buffer and go no further over the limit. So a limit that the quickest plan already keeps costs no time.
+- A plan's positions, names, percents, energy and minutes are the model's, and the minutes follow the charging curve. Its `minutes` is its whole time, rounded up by less than a minute. Plans are compared in microseconds, before that rounding.
+- A trip is called impossible only if no charging gets the car across the stretch that's named, and all those before it can be crossed. Its name and `short_wh` are right. Stops are found for every other trip, whatever its buffer and limit.
 
-**Checked on every call:** the search's stops are still driven through the model before they're offered. Overflow and indexes are guarded, and not all of those guards are proved. One that failed would drop the connection, so tests try cars and routes at the ends of their ranges.
+**Proved about requests and replies:**
+- Each answer goes to the call that asked, and is for the latest reading's battery and odometer. It uses that call's own route, reserve, buffer, charge limit, stop time and extra. For a learning call, the extra is the figure that the reply shows.
+- Each accepted reading leaves every open call owed an answer, and no call is dropped without a last reply while the connection lasts. An answer is `arrived` just when the odometer has reached the route's end.
+- A comparison's slower half is the same road with only the higher speeds lowered, and `extra_minutes` and `saved_wh` are the differences.
+- A learning call's figure starts at the extra that it was given, and is measured from the readings as [Learning](#learning) says. No other request or call changes it. That the answers then take up the latest figure is only tested.
+- The range is for the latest reading and the question's own extra. The car keeps its reserve for that many meters, and not for one more. It's 0 for a car that's already under its reserve. No call's limit has a part in it.
+- A valid request is carried out. A refused one, such as a reading above the capacity, gets one error under its own id and changes nothing.
+- Planning is done in turns, and never as part of taking in a request or working out a range. A turn works out the choices at one charger at most, or at one for each half of a comparison. A reading undoes none of that work.
+
+**Checked on every call:** a plan's stops are driven through the model once more before they're offered. Arithmetic and list positions are checked as the server runs, and not all of those checks are proved to pass. One that failed would drop the connection, so tests try cars and routes at the ends of their ranges.
 
 **Only tested:**
 - The energy costs, against the textbook formula.
-- That no equally quick plan has fewer stops, which of several chargers in one place wins a tie, and that a limit which the quickest plan keeps leaves its very stops unchanged.
-- Reading and writing the JSON, refusing a field that's out of range or out of place, sending each reply, finding the id of a line that's refused, and which code a refusal has.
-- Telling objects, blank lines and bad lines apart, and so that no object closes the connection.
-- That an answer that's owed does come, even if the connection is closing, and that calls, readings and range questions take fair turns. test/run.stet tries that on the built server, with the largest requests, and with readings that keep changing the figure.
+- That no equally quick plan has fewer stops, which of several chargers in one place wins a tie, and that a limit which the quickest plan keeps changes none of its stops.
+- That a learning call's answer uses the latest figure, or else is followed by one that does.
+- Reading and writing the JSON, the defaults for fields that are left out, refusing a field that's out of range or out of place, sending each reply, finding the id of a line that's refused, and which code a refusal has.
+- That a blank line is skipped, and that no JSON object closes the connection.
+- That an answer that's owed does come, even if the connection is closing, and that a call keeps its progress from one turn to the next.
+- That calls, readings and range questions all get their turns. test/run.stet tries that on the built server, with the largest requests, and with readings that keep changing the figure. Fast readings can still hold up a very large plan while other calls are followed, as [REVIEWS.md](REVIEWS.md) shows.
 
 Tests also check the proofs' model from outside. One follows generated plans with separate physics, and another compares them with a plain search, for any capacity and curve and up to 200 stretches, for a car that's among several chargers, and with an extra, a buffer and a limit. A third compares learned figures with a model that goes a meter at a time.
 
