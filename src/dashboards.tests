@@ -717,6 +717,40 @@ test "a figure that keeps changing doesn't set an answer back, and the latest ha
   expect dashboard.figures() is [(some(47), _)]
 }
 
+// A dashboard that has one learning call, and has had its first answer.
+fn learning_from(battery_wh: Int, line: Str) -> Dashboard {
+  var dashboard = with_reading(battery_wh)
+  _ = dashboard.ask(line)
+  expect dashboard.figures().size == 1
+  dashboard
+}
+
+fn learns_from(extra_wh_per_km: Int) -> Text { "{learns},\"extra_wh_per_km\":{extra_wh_per_km}" }
+
+// The figure that the one learning plan has after this reading, and what its stops charge to.
+fn Dashboard.learned(edit self, battery_wh: Int, odometer_m: Int) -> (Int, List<Int>) {
+  [(some(figure), :plan(found))] =
+    @figures_after(battery_wh, odometer_m) else panic("there's no plan")
+  (figure, leave_percents(found))
+}
+
+test "a car learns its extra though its readings come faster than its odometer ticks" {
+  (more, tick_m) = each((learns_from(47), 100), (learns, 100), (learns_from(47), 1_000))
+  var dashboard = learning_from(40_000, plan("p", services(), more))
+  for n in 1..1_200 {
+    _ = dashboard.learned(40_000 - 5 * n, 25 * n / tick_m * tick_m)
+  }
+
+  expect dashboard.learned(34_000, 30_000) == (47, [77])
+}
+
+test "energy that's used while parked raises the figure" {
+  var dashboard = learning_from(40_000, plan("p", services(), learns))
+  _ = dashboard.learned(38_150, 10_000)
+  _ = dashboard.learned(37_150, 10_000)
+  expect dashboard.learned(35_300, 20_000) == (82, [89])
+}
+
 fn fast_then_slow() -> List<routes.Stretch> {
   [
     road(100),
