@@ -751,6 +751,34 @@ test "energy that's used while parked raises the figure" {
   expect dashboard.learned(35_300, 20_000) == (82, [89])
 }
 
+type Used = Int where 0 <= it <= 400
+type Tick = Int where 0 <= it <= 2_000
+type Moves = List<(Used, Tick?)> where it.size <= 40
+
+// This knows nothing of steps. It compares all that the battery lost with what the road takes.
+test "all the energy that a car uses goes into its figure, wherever its readings fall" (
+  moves: Moves,
+  compares: Bool,
+) {
+  line = if compares {
+    slower("p", [road(100)], 90, learns)
+  } else {
+    plan("p", [road(100)], learns)
+  }
+
+  var dashboard = learning_from(60_000, line), battery_wh = 60_000, odometer_m = 0
+  for (used_wh, tick_m) in moves {
+    battery_wh -= used_wh
+    odometer_m = min(odometer_m + (tick_m else 0), 19_999)
+    _ = dashboard.ask(reading("b", battery_wh, odometer_m))
+  }
+
+  // The model says 3,062.97 Wh for the 20 km.
+  battery_wh -= 3_063
+  figure = ((60_000 - battery_wh) * 100 - 306_297).ceil_div(2_000)
+  expect dashboard.figures_after(battery_wh, 20_000).map(((found, _)) => found) == [figure]
+}
+
 fn fast_then_slow() -> List<routes.Stretch> {
   [
     road(100),
