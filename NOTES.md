@@ -22,6 +22,7 @@
 16. No stop charges above my limit if any plan can keep my reserve and buffer without that. Otherwise the stops go over it by as few percent in all as they can.
 17. A limit that my quickest plan already keeps costs me no time.
 18. My limit belongs to my call. It changes no other call, and no range question.
+19. All the energy that I use on a counted step goes into my figure, however many readings came while the odometer stood.
 
 ## Other rules
 - A JSON object with an id is refused under that id, even if it repeats a field, has bytes that aren't UTF-8, or its id is too long or isn't a string. If it has several ids, the first counts, even if it's null.

@@ -74,9 +74,11 @@ A connection may have 8 open calls, and is closed after a minute of silence. A l
 
 ## Learning
 
-A step runs from one accepted reading to the next, beginning with the latest when the call opens. Each reading of a burst counts, answered or not. A step is left out if the odometer didn't move, or if the car was at one of the route's chargers anywhere on it, ends included, since it may have charged.
+A step runs from its first reading to the next accepted one whose odometer is further on, which begins the next step. The first begins at the latest reading when the call opens. Each reading of a burst counts, answered or not. One at the same odometer neither ends a step nor begins one, so no energy is missed between an odometer's ticks. Energy that's used while parked away from a charger raises the figure too.
 
-For any other step, the model predicts the battery from the earlier reading, at the route's own speeds and with no extra. The prediction never rises above the capacity, but may fall below zero. The step's loss is the prediction minus the later reading, and may be negative. Once the counted steps cover 20 km or more, the extra becomes their total loss per km, rounded up and kept within 0 to 1,000, and counting starts afresh.
+A step is left out if the car was at one of the route's chargers anywhere on it, ends included, since it may have charged.
+
+For any other step, the model predicts the battery from its first reading, at the route's own speeds and with no extra. The prediction never rises above the capacity, but may fall below zero. The step's loss is the prediction minus its last reading, and may be negative. Once the counted steps cover 20 km or more, the extra becomes their total loss per km, rounded up and kept within 0 to 1,000, and counting starts afresh.
 
 Each `plan`, `impossible` or `comparison` reply to such a call has `extra_wh_per_km` at its top level. It's the figure that the reply used, for both halves. Another panel may pass it on, but it changes no other call or range question by itself.
 

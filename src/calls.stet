@@ -53,13 +53,13 @@ spec fn Asked.is_planned_by(self, planner: Planner, route: [Stretch]) -> Bool {
   ) and (@question.learn or planner.extra_wh_per_km == @question.extra_wh_per_km)
 }
 
-spec fn Asked.step(self, earlier: Reading, later: Reading) -> Step {
+spec fn Asked.step(self, first: Sample, later: Reading) -> Step {
   Step {
     car: @car,
     route: @question.route,
-    from_m: earlier.odometer_m - @start_odometer_m,
+    from_m: first.driven_m,
     to_m: later.odometer_m - @start_odometer_m,
-    from_level: earlier.battery_wh * 3_600_000,
+    from_level: first.level,
     to_level: later.battery_wh * 3_600_000,
   }
 }
@@ -95,11 +95,15 @@ pub fn Call.new(
   question: PlanQuestion,
   start_odometer_m: Odometer,
   max_speed_kmh: Speed?,
+  latest: Reading,
 ) -> Call {
+  proved require start_odometer_m <= latest.odometer_m, latest.battery_wh <= car.capacity_wh
+
   claim result.id == id and result.asked == Asked { car, question, start_odometer_m, max_speed_kmh }
-  claim result.is_fresh()
+  claim result.is_fresh(latest)
 
   route = question.route
+  first = sample_of(latest, start_odometer_m)
   Call {
     id,
     asked: proof_only(Asked { car, question, start_odometer_m, max_speed_kmh }),
@@ -108,7 +112,11 @@ pub fn Call.new(
     follows: question.follow,
     usual: planner_for(car, question, route),
     slower: max_speed_kmh.map(speed => planner_for(car, question, routes.slowed(route, speed))),
-    learner: if question.learn { Learner(car, route, question.extra_wh_per_km) } else { none },
+    learner: if question.learn {
+      Learner(car, route, question.extra_wh_per_km, first)
+    } else {
+      none
+    },
   }
 }
 
@@ -130,18 +138,21 @@ fn planner_for(car: Car, question: PlanQuestion, route: Route) -> Planner {
 // What the call has learned so far, if it learns.
 pub spec fn Call.tally(self) -> Tally? { @learner?.tally }
 
-// Whether no work has begun, and any learning starts from the extra that was given.
-pub spec fn Call.is_fresh(self) -> Bool {
-  given = Tally { extra_wh_per_km: @asked.question.extra_wh_per_km }
-  not @is_under_way and @tally() == if @asked.question.learn { given } else { none }
+// Whether no work has begun, and any learning starts from the given extra and this reading.
+pub spec fn Call.is_fresh(self, latest: Reading) -> Bool {
+  if @is_under_way { return false }
+  tally = @tally() else return not @asked.question.learn
+  tally == Tally { extra_wh_per_km: @asked.question.extra_wh_per_km, first: tally.first }
+    and tally.first.driven_m == latest.odometer_m - @asked.start_odometer_m
+    and tally.first.level == latest.battery_wh * 3_600_000
 }
 
-// Whether the call has tallied this step if it learns, and is otherwise just as it was. So a
+// Whether the call has tallied this reading if it learns, and is otherwise just as it was. So a
 // reading never undoes any work.
-pub spec fn Call.has_learned(self, was: Call, earlier: Reading, later: Reading) -> Bool {
+pub spec fn Call.has_learned(self, was: Call, reading: Reading) -> Bool {
   before = was.tally() else return identical(self, was)
   @tally() is some(after)
-    and @asked.step(earlier, later).is_tallied(before, after)
+    and @asked.step(before.first, reading).is_tallied(before, after)
     and @id == was.id
     and identical(@asked, was.asked)
     and @is_under_way == was.is_under_way
@@ -149,20 +160,18 @@ pub spec fn Call.has_learned(self, was: Call, earlier: Reading, later: Reading) 
     and identical(@slower, was.slower)
 }
 
-// Takes in the step from one accepted reading to the next.
-pub fn Call.learn(edit self, earlier: Reading, later: Reading) {
-  proved require @asked.start_odometer_m <= earlier.odometer_m <= later.odometer_m
-  proved require earlier.battery_wh <= @asked.car.capacity_wh
-  claim @has_learned(old self, earlier, later)
+// Takes in the next accepted reading.
+pub fn Call.learn(edit self, reading: Reading) {
+  proved require @asked.start_odometer_m <= reading.odometer_m
+  proved require reading.battery_wh <= @asked.car.capacity_wh
+  claim @has_learned(old self, reading)
 
-  from = @sample(earlier)
-  to = @sample(later)
-  if edit @learner is some(learner) { learner.learn(from, to) }
+  if edit @learner is some(learner) { learner.learn(sample_of(reading, @start_odometer_m)) }
 }
 
-fn Call.sample(self, reading: Reading) -> Sample {
+fn sample_of(reading: Reading, start_odometer_m: Odometer) -> Sample {
   Sample {
-    driven_m: reading.odometer_m - @start_odometer_m,
+    driven_m: reading.odometer_m - start_odometer_m,
     level: batteries.from_watt_hours(reading.battery_wh),
   }
 }

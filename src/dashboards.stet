@@ -219,10 +219,7 @@ fn Dashboard.take_reading(edit self, reading: Reading) {
     fail Refusal { code: :stale_reading, message: "the odometer has reached {latest.odometer_m} m" }
   }
 
-  if @latest is some(earlier) {
-    for edit open in @calls { open.call.learn(earlier, reading) }
-  }
-
+  for edit open in @calls { open.call.learn(reading) }
   @latest = reading
   @reading_count += 1
 }
@@ -238,7 +235,8 @@ fn Dashboard.open(edit self, id: Id, question: PlanQuestion, max_speed_kmh: Spee
   proved require not @is_open(id)
 
   car = @known_car()
-  odometer_m = @latest_reading().odometer_m
+  latest = @latest_reading()
+  odometer_m = latest.odometer_m
   start_odometer_m = question.start_odometer_m else odometer_m
   if start_odometer_m > odometer_m {
     fail Refusal { code: :not_on_route, message: "the odometer has only reached {odometer_m} m" }
@@ -248,7 +246,7 @@ fn Dashboard.open(edit self, id: Id, question: PlanQuestion, max_speed_kmh: Spee
     fail Refusal { code: :too_many_calls, message: "at most {max_open_calls} calls may be open" }
   }
 
-  @calls.push(OpenCall { call: Call(id, car, question, start_odometer_m, max_speed_kmh) })
+  @calls.push(OpenCall { call: Call(id, car, question, start_odometer_m, max_speed_kmh, latest) })
 }
 
 fn Dashboard.cancel(edit self, id: Id) {

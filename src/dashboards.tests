@@ -639,7 +639,7 @@ test "a learning call measures its own extra, which changes no other call or ran
     is [(none, _), (some(0), :plan(plans.Plan { minutes: 199, .. }))]
 }
 
-test "standing, charging and refused readings teach nothing, in a burst or one by one" {
+test "a step with a charger and refused readings teach nothing, in a burst or one by one" {
   is_burst = each(false, true)
   var dashboard = with_reading(40_000)
   _ = dashboard.ask(plan("p", services(), learns + `,"extra_wh_per_km":10`))

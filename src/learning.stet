@@ -9,9 +9,17 @@ import ./steps { Step }
 // How far the counted steps have to cover to give a new figure.
 const sample_m = 20_000
 
+// A reading, by how far along the route it was taken.
+pub data Sample { driven_m: Size, level: Energy }
+
 // The latest figure, and the meters and the loss of the steps that have counted since. On a route
 // that no car could drive, a loss may not fit in an Int.
-pub data Tally { extra_wh_per_km: Extra, meters: Size = 0, loss: i128 = 0 }
+pub data Tally {
+  extra_wh_per_km: Extra,
+  meters: Size = 0,
+  loss: i128 = 0,
+  first: Sample,  // where the step that's under way began
+}
 
 fn Tally.add(edit self, meters: Size, loss: i128) {
   @meters += meters
@@ -19,11 +27,10 @@ fn Tally.add(edit self, meters: Size, loss: i128) {
   if @meters < sample_m { return }
 
   rounded_up = -(-@loss).floor_div(@meters * driving.extra_factor)
-  self = Tally { extra_wh_per_km: Int(rounded_up.clamp(0, cars.max_extra_wh_per_km)) }
+  @extra_wh_per_km = Int(rounded_up.clamp(0, cars.max_extra_wh_per_km))
+  @meters = 0
+  @loss = 0
 }
-
-// A reading, by how far along the route it was taken.
-pub data Sample { driven_m: Size, level: Energy }
 
 // A stretch with its place on the route, so that a step finds its own without passing the rest.
 data Piece { start_m: Int, end_m: Int, drain_per_meter: Int, has_charger: Bool }
@@ -36,6 +43,7 @@ pub type Learner {
   pieces: List<Piece>,
 }
   claim @capacity == @car.capacity_wh * 3_600_000 and @pieces.size == @route.size
+  claim @tally.first.level <= @capacity
   claim every n, piece in @pieces { is_piece_of(@car, @route, n, piece) }
 
 spec fn is_piece_of(car: Car, route: [routes.Stretch], n: Int, piece: Piece) -> Bool {
@@ -46,8 +54,11 @@ spec fn is_piece_of(car: Car, route: [routes.Stretch], n: Int, piece: Piece) -> 
     and piece.has_charger == (stretch.charger_kw is not none)
 }
 
-pub fn Learner.new(car: Car, route: Route, extra_wh_per_km: Extra) -> Learner {
-  claim result.car == car and result.route == route and result.tally == Tally { extra_wh_per_km }
+pub fn Learner.new(car: Car, route: Route, extra_wh_per_km: Extra, first: Sample) -> Learner {
+  proved require first.level <= car.capacity_wh * 3_600_000
+
+  claim result.car == car and result.route == route
+  claim result.tally == Tally { extra_wh_per_km, first }
 
   var pieces = List<Piece>(), start_m = 0
   for stretch in route {
@@ -64,7 +75,7 @@ pub fn Learner.new(car: Car, route: Route, extra_wh_per_km: Extra) -> Learner {
   Learner {
     car: proof_only(car),
     route: proof_only(route),
-    tally: Tally { extra_wh_per_km },
+    tally: Tally { extra_wh_per_km, first },
     capacity: batteries.from_watt_hours(car.capacity_wh),
     pieces,
   }
@@ -81,14 +92,16 @@ pub spec fn Learner.step(self, from: Sample, to: Sample) -> Step {
   }
 }
 
-// Takes in the step from one reading to the next.
-pub fn Learner.learn(edit self, from: Sample, to: Sample) {
-  proved require from.driven_m <= to.driven_m, from.level <= @car.capacity_wh * 3_600_000
+// Takes in the next reading, which ends the step that's under way if the car has moved.
+pub fn Learner.learn(edit self, to: Sample) {
+  proved require to.level <= @car.capacity_wh * 3_600_000
 
   claim @car == old @car and @route == old @route
-  claim @step(from, to).is_tallied(old @tally, @tally)
+  claim @step(old @tally.first, to).is_tallied(old @tally, @tally)
 
-  if to.driven_m == from.driven_m { return }
+  from = @tally.first
+  if to.driven_m <= from.driven_m { return }
+  @tally.first = to
   predicted = @predict(from, to) else return
   @tally.add(to.driven_m - from.driven_m, predicted - to.level)
 }

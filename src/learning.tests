@@ -11,9 +11,9 @@ fn figures(
 ) -> List<Int> {
   taken =
     readings.map(((wh, driven_m)) => Sample { driven_m, level: batteries.from_watt_hours(wh) })
-  var learner = Learner(car, route, given), found = List<Int>()
-  for i in 1..taken.size {
-    learner.learn(taken[i - 1], taken[i])
+  var learner = Learner(car, route, given, taken[0]), found = List<Int>()
+  for sample in taken[1..] {
+    learner.learn(sample)
     found.push(learner.tally.extra_wh_per_km)
   }
 
@@ -36,8 +36,8 @@ test "a gain offsets a loss, and the figure stays within 0 to 1,000" {
   expect figures([road(100)], [(40_000, 0), (60_000, 20_000), (0, 40_000)]) == [0, 1_000]
 }
 
-test "what's lost while the car stands still isn't counted" {
-  expect figures([road(100)], [(50_000, 0), (40_000, 0), (36_300, 20_000)]) == [7, 32]
+test "what's lost while the car stands still counts once it moves" {
+  expect figures([road(100)], [(50_000, 0), (40_000, 0), (36_300, 20_000)]) == [7, 532]
 }
 
 test "a step is left out if it touches a charger's 200 m" {
@@ -58,8 +58,9 @@ test "the prediction stops at the capacity, but not at zero" {
   expect figures([road(10, -1_000), road(10)], [(60_000, 0), (58_000, 20_000)]) == [24]
 
   // The first step gains 531 Wh, by ending at 0 where the model says less.
-  readings = [(1_000, 0), (0, 10_000), (5_000, 10_000), (2_000, 20_000)]
-  expect figures([road(100)], readings) == [7, 7, 47]
+  // The second passes a charger.
+  readings = [(1_000, 0), (0, 10_000), (5_000, 12_000), (2_000, 22_000)]
+  expect figures([road(11), road(100, charger_kw: 150)], readings) == [7, 7, 47]
 }
 
 test "one step may cover the hungriest route" {
@@ -81,9 +82,9 @@ fn plain_figures(route: Route, readings: [(Int, Int)], car: Car) -> List<Int> {
     start += stretch.meters
   }
 
-  var figure = 7, counted = 0, loss = 0, found = List<Int>()
+  var figure = 7, counted = 0, loss = 0, found = List<Int>(), first = 0
   for i in 1..readings.size {
-    (from_wh, from_m) = readings[i - 1]
+    (from_wh, from_m) = readings[first]
     (to_wh, to_m) = readings[i]
     if to_m > from_m and not is_at_charger[from_m..to_m + 1].has(true) {
       var level = from_wh * 3_600_000
@@ -92,6 +93,7 @@ fn plain_figures(route: Route, readings: [(Int, Int)], car: Car) -> List<Int> {
       loss += level - to_wh * 3_600_000
     }
 
+    if to_m > from_m { first = i }
     if counted >= 20_000 {
       figure = (loss * 1000).ceil_div(counted * 3_600_000).clamp(0, 1_000)
       counted = 0

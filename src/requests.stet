@@ -103,13 +103,11 @@ spec fn Dashboard.has_obeyed(
   }
 }
 
-// Whether each call that learns has taken in the step to this reading, and nothing else about the
-// calls has changed.
+// Whether each call that learns has taken in this reading, and nothing else about the calls has
+// changed.
 spec fn Dashboard.has_taught(self, was: Dashboard, reading: Reading) -> Bool {
   @calls.size == was.calls.size and every i, open in @calls {
-    open.answered == was.calls[i].answered
-      and was.latest is some(earlier)
-      and open.call.has_learned(was.calls[i].call, earlier, reading)
+    open.answered == was.calls[i].answered and open.call.has_learned(was.calls[i].call, reading)
   }
 }
 
@@ -147,6 +145,6 @@ spec fn Dashboard.has_opened(
   identical(@calls[..@calls.size - 1], was.calls)
     and open.call.id == id
     and open.call.asked == calls.Asked { car, question, start_odometer_m, max_speed_kmh }
-    and open.call.is_fresh()
+    and open.call.is_fresh(reading)
     and open.answered < @reading_count
 }

@@ -6,8 +6,8 @@ import ./journeys { start_m }
 import ./learning { Tally }
 import ./routes { Stretch }
 
-// The way from one reading to the next. Meters count from the start of the route, and levels are in
-// millijoules.
+// The way from a step's first reading to a later one. Meters count from the start of the route, and
+// levels are in millijoules.
 pub spec data Step {
   car: Car,
   route: [Stretch],
@@ -25,7 +25,7 @@ pub spec fn Step.is_at_charger(self, n: Int) -> Bool {
 }
 
 pub spec fn Step.counts(self) -> Bool {
-  @to_m > @from_m and every n in 0..@route.size { not @is_at_charger(n) }
+  every n in 0..@route.size { not @is_at_charger(n) }
 }
 
 // How much of stretch n the step covers.
@@ -40,10 +40,14 @@ pub spec fn Step.predicted(self, count: Int) -> Int {
   min(@predicted(count - 1) - drain, @car.capacity_wh * 3_600_000)
 }
 
+// A reading that's further on ends the step and begins the next, and any other does neither.
+//
 // A step that counts is added to the tally. At 20 km, the figure becomes the loss for each km,
 // rounded up and kept within 0 to 1,000, and the count starts afresh.
 pub spec fn Step.is_tallied(self, was: Tally, now: Tally) -> Bool {
-  if not @counts() { return now == was }
+  if @to_m <= @from_m { return now == was }
+  if now.first.driven_m != @to_m or now.first.level != @to_level { return false }
+  if not @counts() { return now == Tally { ..was, first: now.first } }
   meters = was.meters + @to_m - @from_m
   loss = was.loss + @predicted(@route.size) - @to_level
   if meters < 20_000 {
