@@ -779,6 +779,51 @@ test "all the energy that a car uses goes into its figure, wherever its readings
   expect dashboard.figures_after(battery_wh, 20_000).map(((found, _)) => found) == [figure]
 }
 
+fn fast_road() -> List<routes.Stretch> {
+  [road(60), road(240, charger_kw: 150)].map(stretch => routes.Stretch {
+    ..stretch,
+    speed_kmh: 120,
+  })
+}
+
+// The figure that the one learning comparison has after this reading, its usual outcome, and what
+// its slower plan's stops charge to.
+fn Dashboard.compared(
+  edit self,
+  battery_wh: Int,
+  odometer_m: Int,
+) -> (Int, plans.Outcome, List<Int>) {
+  [(some(figure), :comparison(both))] =
+    @figures_after(battery_wh, odometer_m) else panic("there's no comparison")
+  :plan(slowed) = both.slower else panic("there's no slower plan")
+  (figure, both.usual, leave_percents(slowed))
+}
+
+test "a comparison keeps its figure for a driver who takes its advice" {
+  var dashboard = learning_from(30_000, slower("eco", fast_road(), 90, learns_from(47)))
+  usual: plans.Outcome = :impossible(plans.Impossible { stretch: 1, name: none, short_wh: 3_614 })
+  for (battery_wh, odometer_m) in [(26_340, 20_000), (22_680, 40_000), (19_020, 60_000)] {
+    expect dashboard.compared(battery_wh, odometer_m) == (47, usual, [84])
+  }
+}
+
+test "a comparison's figure may rise, and then stays" {
+  var dashboard = learning_from(30_000, slower("eco", fast_road(), 90, learns_from(47)))
+  expect dashboard.compared(24_800, 20_000) is (67, _, [92])
+  expect dashboard.compared(21_140, 40_000) is (67, _, [92])
+}
+
+test "a comparison counts afresh after a lower result" {
+  var dashboard = learning_from(30_000, slower("eco", fast_road(), 90, learns_from(47)))
+  expect dashboard.compared(26_340, 20_000) is (47, _, _)
+  expect dashboard.compared(21_140, 40_000) is (67, _, _)
+}
+
+test "a plan's figure may fall" {
+  var dashboard = learning_from(30_000, plan("p", fast_road(), learns_from(47)))
+  expect dashboard.learned(26_340, 20_000) is (0, _)
+}
+
 fn fast_then_slow() -> List<routes.Stretch> {
   [
     road(100),
