@@ -87,6 +87,10 @@ pub type Call {
   claim if @learner is some(learner) {
     learner.car == @asked.car and learner.route == @asked.question.route
   }
+  // A comparison never plans with less than the extra that it was given, or than it last used.
+  claim if @asked.max_speed_kmh is not none and @learner is some(learner) {
+    @asked.question.extra_wh_per_km <= @usual.extra_wh_per_km <= learner.tally.extra_wh_per_km
+  }
 
 // With `max_speed_kmh`, the call compares the route as it's given with the route at that speed.
 pub fn Call.new(
@@ -184,12 +188,20 @@ pub fn Call.figure_used(self, answer: Answer) -> Extra? {
   if @learner is none or answer is :arrived { none } else { @usual.extra_wh_per_km }
 }
 
+// No answer that's still to come has a lower figure than this.
+pub spec fn Call.least_figure(self) -> Int {
+  claim if @asked.max_speed_kmh is not none { result >= @asked.question.extra_wh_per_km }
+
+  if @asked.max_speed_kmh is none { 0 } else { @usual.extra_wh_per_km }
+}
+
 spec fn Call.work_left(self) -> Int { @usual.work_left() + (@slower?.work_left() else 0) }
 
 // Does a small piece of the work, and returns the answer for this reading once there is one.
 pub fn Call.work(edit self, reading: Reading) -> Answer? {
   claim @id == old @id and @asked == old @asked and @tally() == (old self).tally()
   claim if result is some(answer) { @asked.is_answered_by(answer, reading, @figure_used(answer)) }
+  claim @least_figure() >= (old self).least_figure()
 
   // An answer uses the figure that was the latest at its first turn, and each turn after that one
   // brings it nearer.

@@ -116,6 +116,24 @@ pub fn Dashboard.work(edit self) -> Reply? {
     }
   }
 
+  // A comparison's figure is never lower than in an earlier answer, or than the extra it was given.
+  claim every was in old @calls {
+    every open in @calls {
+      if open.call.id == was.call.id { open.call.least_figure() >= was.call.least_figure() }
+    }
+  }
+
+  claim if result is some(reply) and reply.extra_wh_per_km is some(figure) {
+    (every was in old @calls {
+      if reply.id == :valid(was.call.id) { figure >= was.call.least_figure() }
+    })
+      and every open in @calls {
+        if reply.id == :valid(open.call.id) and open.call.asked.max_speed_kmh is not none {
+          open.call.least_figure() == figure
+        }
+      }
+  }
+
   claim @calls.size == old @calls.size - if result?.open == false { 1 } else { 0 }
 
   next = try @calls.find_where(open => @is_owed(open))
