@@ -23,6 +23,7 @@
 17. A limit that my quickest plan already keeps costs me no time.
 18. My limit belongs to my call. It changes no other call, and no range question.
 19. All the energy that I use on a counted step goes into my figure, however many readings came while the odometer stood.
+20. No answer to a learning comparison has a lower figure than an earlier one, or than the extra that I gave.
 
 ## Other rules
 - A JSON object with an id is refused under that id, even if it repeats a field, has bytes that aren't UTF-8, or its id is too long or isn't a string. If it has several ids, the first counts, even if it's null.
@@ -35,7 +36,7 @@
 - `lowest_percent` is the lowest while driving, so it leaves out a start that's topped up on the spot. `used_wh` is negative if the trip gains energy.
 - A car that's under its reserve has a range of 0. It gets a plan only if it's at a charger, and the plan charges first. Otherwise the stretch that it's on can't be crossed, even downhill or 100 m before a charger.
 - A reserve and a buffer may add up to more than 100 percent. The plan then leaves as much as filling up would.
-- A learned figure replaces the extra that the call was given, even if it's lower.
+- A `plan`'s learned figure replaces the extra that it was given, even if it's lower.
 - A learning call may be answered twice for one reading, the second time with a newer figure.
 - A range question's route begins where the car is, and its chargers are ignored.
 - An impossible trip doesn't end a call that follows it, since a later reading may make it possible.

@@ -80,11 +80,13 @@ A step is left out if the car was at one of the route's chargers anywhere on it,
 
 For any other step, the model predicts the battery from its first reading, at the route's own speeds and with no extra. The prediction never rises above the capacity, but may fall below zero. The step's loss is the prediction minus its last reading, and may be negative. Once the counted steps cover 20 km or more, the extra becomes their total loss per km, rounded up and kept within 0 to 1,000, and counting starts afresh.
 
+A `plan`'s figure may fall, but a comparison's never does, since readings don't say whether the driver has taken its advice. A lower result leaves it as it was, and counting still starts afresh. The way to a lower figure is to ask again. Driving slower than the route says can still hide a rise in extra use.
+
 Each `plan`, `impossible` or `comparison` reply to such a call has `extra_wh_per_km` at its top level. It's the figure that the reply used, for both halves. Another panel may pass it on, but it changes no other call or range question by itself.
 
 A new figure means planning the route again. If the figure changes while an answer is being worked out, that answer keeps the figure that it began with, though it's still for the latest reading. Another then follows, without waiting for a reading, until one has the latest figure.
 
-Charging somewhere that isn't on the route, or driving at other speeds than the route's, misleads the figure until the next one.
+Charging somewhere that isn't on the route, or driving at other speeds than the route's, misleads the figure. A comparison keeps one that's too high.
 
 ## What's proved, and what's tested
 
@@ -107,6 +109,7 @@ They start at a request that has been read from its line, and stop before its re
 - Each accepted reading leaves every open call owed an answer, and no call is dropped without a last reply while the connection lasts. An answer is `arrived` just when the odometer has reached the route's end.
 - A comparison's slower half is the same road with only the higher speeds lowered, and `extra_minutes` and `saved_wh` are the differences.
 - A learning call's figure starts at the extra that it was given, and is measured from the readings as [Learning](#learning) says. No other request or call changes it. That the answers then take up the latest figure is only tested.
+- No answer to a learning comparison has a lower figure than an earlier one, or than the extra that it was given.
 - The range is for the latest reading and the question's own extra. The car keeps its reserve for that many meters, and not for one more. It's 0 for a car that's already under its reserve. No call's limit has a part in it.
 - A valid request is carried out. A refused one, such as a reading above the capacity, gets one error under its own id and changes nothing.
 - Planning is done in turns, and never as part of taking in a request or working out a range. A turn works out the choices at one charger at most, or at one for each half of a comparison. A reading undoes none of that work.

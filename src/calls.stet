@@ -85,7 +85,9 @@ pub type Call {
   }
   claim (@learner is not none) == @asked.question.learn
   claim if @learner is some(learner) {
-    learner.car == @asked.car and learner.route == @asked.question.route
+    learner.car == @asked.car
+      and learner.route == @asked.question.route
+      and learner.may_fall == (@asked.max_speed_kmh is none)
   }
   // A comparison never plans with less than the extra that it was given, or than it last used.
   claim if @asked.max_speed_kmh is not none and @learner is some(learner) {
@@ -108,6 +110,10 @@ pub fn Call.new(
 
   route = question.route
   first = sample_of(latest, start_odometer_m)
+
+  // A driver who takes a comparison's advice uses less than the route's speeds predict, and
+  // readings can't tell that from a lower extra.
+  may_fall = max_speed_kmh is none
   Call {
     id,
     asked: proof_only(Asked { car, question, start_odometer_m, max_speed_kmh }),
@@ -117,7 +123,7 @@ pub fn Call.new(
     usual: planner_for(car, question, route),
     slower: max_speed_kmh.map(speed => planner_for(car, question, routes.slowed(route, speed))),
     learner: if question.learn {
-      Learner(car, route, question.extra_wh_per_km, first)
+      Learner(car, route, question.extra_wh_per_km, first, may_fall)
     } else {
       none
     },
@@ -156,7 +162,8 @@ pub spec fn Call.is_fresh(self, latest: Reading) -> Bool {
 pub spec fn Call.has_learned(self, was: Call, reading: Reading) -> Bool {
   before = was.tally() else return identical(self, was)
   @tally() is some(after)
-    and @asked.step(before.first, reading).is_tallied(before, after)
+    and @asked.step(before.first, reading)
+      .is_tallied(before, after, may_fall: @asked.max_speed_kmh is none)
     and @id == was.id
     and identical(@asked, was.asked)
     and @is_under_way == was.is_under_way

@@ -1057,7 +1057,7 @@ test "however readings and turns mix, a learning call's answers are true, and en
       :drive(loss) => if odometer_m < 900_000 {
         battery_wh -= loss
         odometer_m += 20_000
-        figure = max((loss * 100 - 306_297).ceil_div(2_000), 0)
+        figure = max((loss * 100 - 306_297).ceil_div(2_000), if compares { figure } else { 0 })
         _ = dashboard.ask(reading("b", battery_wh, odometer_m))
       }
       :stand => _ = dashboard.ask(reading("b", battery_wh, odometer_m))

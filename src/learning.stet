@@ -21,13 +21,14 @@ pub data Tally {
   first: Sample,  // where the step that's under way began
 }
 
-fn Tally.add(edit self, meters: Size, loss: i128) {
+fn Tally.add(edit self, meters: Size, loss: i128, may_fall: Bool) {
   @meters += meters
   @loss += loss
   if @meters < sample_m { return }
 
   rounded_up = -(-@loss).floor_div(@meters * driving.extra_factor)
-  @extra_wh_per_km = Int(rounded_up.clamp(0, cars.max_extra_wh_per_km))
+  least = if may_fall { 0 } else { @extra_wh_per_km }
+  @extra_wh_per_km = Int(rounded_up.clamp(least, cars.max_extra_wh_per_km))
   @meters = 0
   @loss = 0
 }
@@ -38,6 +39,7 @@ data Piece { start_m: Int, end_m: Int, drain_per_meter: Int, has_charger: Bool }
 pub type Learner {
   pub readonly car: ProofOnly<Car>,
   pub readonly route: ProofOnly<Route>,
+  pub readonly may_fall: Bool,  // whether a lower result replaces the figure
   pub readonly tally: Tally,
   capacity: Energy,
   pieces: List<Piece>,
@@ -54,10 +56,16 @@ spec fn is_piece_of(car: Car, route: [routes.Stretch], n: Int, piece: Piece) -> 
     and piece.has_charger == (stretch.charger_kw is not none)
 }
 
-pub fn Learner.new(car: Car, route: Route, extra_wh_per_km: Extra, first: Sample) -> Learner {
+pub fn Learner.new(
+  car: Car,
+  route: Route,
+  extra_wh_per_km: Extra,
+  first: Sample,
+  may_fall: Bool,
+) -> Learner {
   proved require first.level <= car.capacity_wh * 3_600_000
 
-  claim result.car == car and result.route == route
+  claim result.car == car and result.route == route and result.may_fall == may_fall
   claim result.tally == Tally { extra_wh_per_km, first }
 
   var pieces = List<Piece>(), start_m = 0
@@ -75,6 +83,7 @@ pub fn Learner.new(car: Car, route: Route, extra_wh_per_km: Extra, first: Sample
   Learner {
     car: proof_only(car),
     route: proof_only(route),
+    may_fall,
     tally: Tally { extra_wh_per_km, first },
     capacity: batteries.from_watt_hours(car.capacity_wh),
     pieces,
@@ -96,14 +105,14 @@ pub spec fn Learner.step(self, from: Sample, to: Sample) -> Step {
 pub fn Learner.learn(edit self, to: Sample) {
   proved require to.level <= @car.capacity_wh * 3_600_000
 
-  claim @car == old @car and @route == old @route
-  claim @step(old @tally.first, to).is_tallied(old @tally, @tally)
+  claim @car == old @car and @route == old @route and @may_fall == old @may_fall
+  claim @step(old @tally.first, to).is_tallied(old @tally, @tally, @may_fall)
 
   from = @tally.first
   if to.driven_m <= from.driven_m { return }
   @tally.first = to
   predicted = @predict(from, to) else return
-  @tally.add(to.driven_m - from.driven_m, predicted - to.level)
+  @tally.add(to.driven_m - from.driven_m, predicted - to.level, @may_fall)
 }
 
 // Returns the level that the model expects at the later reading, which may be below zero. It's none

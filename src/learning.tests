@@ -8,10 +8,11 @@ fn figures(
   readings: [(Int, Int)],
   given: Extra = 7,
   car: Car = hatchback(),
+  may_fall: Bool = true,
 ) -> List<Int> {
   taken =
     readings.map(((wh, driven_m)) => Sample { driven_m, level: batteries.from_watt_hours(wh) })
-  var learner = Learner(car, route, given, taken[0]), found = List<Int>()
+  var learner = Learner(car, route, given, taken[0], may_fall), found = List<Int>()
   for sample in taken[1..] {
     learner.learn(sample)
     found.push(learner.tally.extra_wh_per_km)
@@ -70,7 +71,7 @@ test "one step may cover the hungriest route" {
 }
 
 // A plain model, which goes a meter at a time. `meters` has the drain of each.
-fn plain_figures(route: Route, readings: [(Int, Int)], car: Car) -> List<Int> {
+fn plain_figures(route: Route, readings: [(Int, Int)], car: Car, may_fall: Bool) -> List<Int> {
   meters =
     route.flat_map(stretch => List.filled(stretch.meters, driving.drain_per_meter(car, stretch)))
   var is_at_charger = List.filled(meters.size + 201, false), start = 0
@@ -95,7 +96,8 @@ fn plain_figures(route: Route, readings: [(Int, Int)], car: Car) -> List<Int> {
 
     if to_m > from_m { first = i }
     if counted >= 20_000 {
-      figure = (loss * 1000).ceil_div(counted * 3_600_000).clamp(0, 1_000)
+      measured = (loss * 1000).ceil_div(counted * 3_600_000).clamp(0, 1_000)
+      if may_fall or measured > figure { figure = measured }
       counted = 0
       loss = 0
     }
@@ -130,5 +132,7 @@ test "the figures are those of a plain model, on hills and among chargers" (seed
     start_m += stretch.meters
   }
 
-  expect figures(route, readings) == plain_figures(route, readings, hatchback())
+  may_fall = each(true, false)
+  expect figures(route, readings, may_fall: may_fall)
+    == plain_figures(route, readings, hatchback(), may_fall)
 }

@@ -43,8 +43,9 @@ pub spec fn Step.predicted(self, count: Int) -> Int {
 // A reading that's further on ends the step and begins the next, and any other does neither.
 //
 // A step that counts is added to the tally. At 20 km, the figure becomes the loss for each km,
-// rounded up and kept within 0 to 1,000, and the count starts afresh.
-pub spec fn Step.is_tallied(self, was: Tally, now: Tally) -> Bool {
+// rounded up and kept within 0 to 1,000, and the count starts afresh. Unless the figure `may_fall`,
+// a lower result leaves it as it was.
+pub spec fn Step.is_tallied(self, was: Tally, now: Tally, may_fall: Bool) -> Bool {
   if @to_m <= @from_m { return now == was }
   if now.first.driven_m != @to_m or now.first.level != @to_level { return false }
   if not @counts() { return now == Tally { ..was, first: now.first } }
@@ -54,10 +55,12 @@ pub spec fn Step.is_tallied(self, was: Tally, now: Tally) -> Bool {
     return now.extra_wh_per_km == was.extra_wh_per_km and now.meters == meters and now.loss == loss
   }
 
+  least = if may_fall { 0 } else { was.extra_wh_per_km }
   now.meters == 0
     and now.loss == 0
+    and now.extra_wh_per_km >= least
     and (now.extra_wh_per_km == 1_000 or loss <= now.extra_wh_per_km * 3_600 * meters)
-    and (now.extra_wh_per_km == 0 or loss > (now.extra_wh_per_km - 1) * 3_600 * meters)
+    and (now.extra_wh_per_km == least or loss > (now.extra_wh_per_km - 1) * 3_600 * meters)
 }
 
 // The stretches that end before the step begins change nothing, and it's at none of their chargers
