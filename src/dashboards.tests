@@ -779,6 +779,38 @@ test "all the energy that a car uses goes into its figure, wherever its readings
   expect dashboard.figures_after(battery_wh, 20_000).map(((found, _)) => found) == [figure]
 }
 
+fn after_20_km() -> Dashboard {
+  var dashboard = learning_from(40_000, plan("p", services(), learns_from(47)))
+  expect dashboard.learned(36_000, 20_000) == (47, [77])
+  dashboard
+}
+
+test "a top-up off the route leaves the figure alone, and the next step counts" {
+  var dashboard = after_20_km()
+  expect dashboard.learned(40_000, 40_000) is (47, [77])
+  expect dashboard.learned(36_300, 60_000) == (32, [72])
+}
+
+test "a top-up is a rise of more than 1 percent" {
+  (battery_wh, figure) = each((36_601, 47), (36_600, 0))
+  var dashboard = after_20_km()
+  expect dashboard.learned(battery_wh, 40_000).0 == figure
+}
+
+test "a top-up while the odometer stands leaves its whole step out" {
+  var dashboard = after_20_km()
+  _ = dashboard.learned(40_000, 20_000)
+  expect dashboard.learned(32_000, 60_000).0 == 47
+}
+
+// The model predicts 53,778.3 Wh at the bottom.
+test "a descent's gain is a top-up only if it's over 1 percent more than the model's" {
+  (battery_wh, figure) = each((53_000, 39), (54_378, 0), (54_379, 47))
+  route = [routes.Stretch { ..road(20, -1_500), speed_kmh: 60 }, road(100)]
+  var dashboard = learning_from(50_000, plan("p", route, learns_from(47)))
+  expect dashboard.learned(battery_wh, 20_000).0 == figure
+}
+
 fn fast_road() -> List<routes.Stretch> {
   [road(60), road(240, charger_kw: 150)].map(stretch => routes.Stretch {
     ..stretch,
