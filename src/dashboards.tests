@@ -811,6 +811,31 @@ test "a descent's gain is a top-up only if it's over 1 percent more than the mod
   expect dashboard.learned(battery_wh, 20_000).0 == figure
 }
 
+type TopUp = Int where 601 <= it <= 5_000
+type Hop = Int where 1 <= it <= 9
+
+// A top-up is seen while the car is parked, or only once it has driven on.
+type Errand = drive(Hop) | top_up(TopUp) | top_up_and_drive(TopUp, Hop)
+type Errands = List<Errand> where it.size <= 30
+
+// The car always uses 200 Wh/km, which is 46.85 more than the model says.
+test "no top-up that shows changes what a car learns" (errands: Errands) {
+  var battery_wh = 54_000, odometer_m = 0
+  var dashboard = learning_from(battery_wh, plan("p", [road(1_000)], learns_from(47)))
+  for errand in errands {
+    (added_wh, km) = match errand {
+      :drive(km) => (0, km)
+      :top_up(wh) => (wh, 0)
+      :top_up_and_drive(wh, km) => (wh + 200 * km, km)
+    }
+
+    if battery_wh + added_wh > 60_000 { continue }
+    battery_wh += added_wh - 200 * km
+    odometer_m += km * 1000
+    expect dashboard.figures_after(battery_wh, odometer_m) is [(some(47), _)]
+  }
+}
+
 fn fast_road() -> List<routes.Stretch> {
   [road(60), road(240, charger_kw: 150)].map(stretch => routes.Stretch {
     ..stretch,
