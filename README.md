@@ -76,9 +76,9 @@ A connection may have 8 open calls, and is closed after a minute of silence. A l
 
 A step runs from its first reading to the next accepted one whose odometer is further on, which begins the next step. The first begins at the latest reading when the call opens. Each reading of a burst counts, answered or not. One at the same odometer neither ends a step nor begins one, so no energy is missed between an odometer's ticks. Energy that's used while parked away from a charger raises the figure too.
 
-A step is left out if the car was at one of the route's chargers anywhere on it, ends included, since it may have charged.
+A step is left out if the car was at one of the route's chargers anywhere on it, ends included, since it may have charged. It's also left out if it shows a top-up: a reading that's more than 1 percent of the capacity above both the step's first reading and the model's prediction for that place. That may be its last reading, or one where the odometer stood.
 
-For any other step, the model predicts the battery from its first reading, at the route's own speeds and with no extra. The prediction never rises above the capacity, but may fall below zero. The step's loss is the prediction minus its last reading, and may be negative. Once the counted steps cover 20 km or more, the extra becomes their total loss per km, rounded up and kept within 0 to 1,000, and counting starts afresh.
+The model predicts the battery from the step's first reading, at the route's own speeds and with no extra. The prediction never rises above the capacity, but may fall below zero. A step's loss is the prediction minus its last reading, and may be negative. Once the counted steps cover 20 km or more, the extra becomes their total loss per km, rounded up and kept within 0 to 1,000, and counting starts afresh.
 
 A `plan`'s figure may fall, but a comparison's never does, since readings don't say whether the driver has taken its advice. A lower result leaves it as it was, and counting still starts afresh. The way to a lower figure is to ask again. Driving slower than the route says can still hide a rise in extra use.
 
@@ -86,7 +86,7 @@ Each `plan`, `impossible` or `comparison` reply to such a call has `extra_wh_per
 
 A new figure means planning the route again. If the figure changes while an answer is being worked out, that answer keeps the figure that it began with, though it's still for the latest reading. Another then follows, without waiting for a reading, until one has the latest figure.
 
-Charging somewhere that isn't on the route, or driving at other speeds than the route's, misleads the figure. A comparison keeps one that's too high.
+A top-up off the route that doesn't show in that way still misleads the figure, and so does driving at other speeds than the route's. A comparison keeps one that's too high.
 
 ## What's proved, and what's tested
 

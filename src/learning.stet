@@ -18,7 +18,8 @@ pub data Tally {
   extra_wh_per_km: Extra,
   meters: Size = 0,
   loss: i128 = 0,
-  first: Sample,  // where the step that's under way began
+  first: Sample,                   // where the step that's under way began
+  may_have_charged: Bool = false,  // whether a reading on that step has ruled it out
 }
 
 fn Tally.add(edit self, meters: Size, loss: i128, may_fall: Bool) {
@@ -109,10 +110,28 @@ pub fn Learner.learn(edit self, to: Sample) {
   claim @step(old @tally.first, to).is_tallied(old @tally, @tally, @may_fall)
 
   from = @tally.first
-  if to.driven_m <= from.driven_m { return }
+  loss = @loss(from, to)
+  if to.driven_m <= from.driven_m {
+    if loss is none { @tally.may_have_charged = true }
+    return
+  }
+
+  if not @tally.may_have_charged and loss is some(counted) {
+    @tally.add(to.driven_m - from.driven_m, counted, @may_fall)
+  }
+
   @tally.first = to
-  predicted = @predict(from, to) else return
-  @tally.add(to.driven_m - from.driven_m, predicted - to.level, @may_fall)
+  @tally.may_have_charged = false
+}
+
+// Returns how far the later reading is below the model's prediction, or none if the car may have
+// charged. A descent can raise the battery too, so a top-up has to beat the prediction as well.
+fn Learner.loss(self, from: Sample, to: Sample) -> i128? {
+  proved require from.level <= @capacity
+
+  predicted = try @predict(from, to)
+  is_top_up = to.level > max(predicted, i128(from.level)) + @capacity / 100
+  if is_top_up { none } else { predicted - to.level }
 }
 
 // Returns the level that the model expects at the later reading, which may be below zero. It's none

@@ -33,12 +33,18 @@ test "counting starts afresh, with nothing left over from a long step" {
 }
 
 test "a gain offsets a loss, and the figure stays within 0 to 1,000" {
-  expect figures([road(100)], [(40_000, 0), (41_000, 10_000), (36_300, 20_000)]) == [7, 32]
-  expect figures([road(100)], [(40_000, 0), (60_000, 20_000), (0, 40_000)]) == [0, 1_000]
+  expect figures([road(100)], [(40_000, 0), (40_600, 10_000), (36_300, 20_000)]) == [7, 32]
+  expect figures([road(100)], [(60_000, 0), (60_000, 20_000), (0, 40_000)]) == [0, 1_000]
 }
 
 test "what's lost while the car stands still counts once it moves" {
   expect figures([road(100)], [(50_000, 0), (40_000, 0), (36_300, 20_000)]) == [7, 532]
+}
+
+test "a top-up leaves its step out even if it's used up again, or comes a little at a time" {
+  (early_wh, late_wh) = each((40_601, 40_000), (40_300, 40_601))
+  readings = [(40_000, 0), (early_wh, 0), (late_wh, 0), (36_000, 20_000), (32_300, 40_000)]
+  expect figures([road(100)], readings) == [7, 7, 7, 32]
 }
 
 test "a step is left out if it touches a charger's 200 m" {
@@ -87,9 +93,15 @@ fn plain_figures(route: Route, readings: [(Int, Int)], car: Car, may_fall: Bool)
   for i in 1..readings.size {
     (from_wh, from_m) = readings[first]
     (to_wh, to_m) = readings[i]
-    if to_m > from_m and not is_at_charger[from_m..to_m + 1].has(true) {
-      var level = from_wh * 3_600_000
-      for drain in meters[from_m..to_m] { level = min(level - drain, car.capacity_wh * 3_600_000) }
+    var level = from_wh * 3_600_000
+    for drain in meters[from_m..to_m] { level = min(level - drain, car.capacity_wh * 3_600_000) }
+    has_top_up = readings[first..i + 1].any(((wh, at_m)) => {
+      expected = if at_m == from_m { from_wh * 3_600_000 } else { level }
+      (wh - from_wh) * 100 > car.capacity_wh
+        and (wh * 3_600_000 - expected) * 100 > car.capacity_wh * 3_600_000
+    })
+
+    if to_m > from_m and not has_top_up and not is_at_charger[from_m..to_m + 1].has(true) {
       counted += to_m - from_m
       loss += level - to_wh * 3_600_000
     }
@@ -120,12 +132,14 @@ test "the figures are those of a plain model, on hills and among chargers" (seed
     }
   })
 
-  // Many readings are at a full battery, or at the edges of a stretch's first 200 m.
+  // Many readings are at a full battery, at the edges of a stretch's first 200 m, or about 1
+  // percent above the last.
   var readings = List<(Int, Int)>(), start_m = 0, wh = 60_000
   for stretch in route {
     for past_m in [0, 0, 200, 201, rng.below(stretch.meters)].sorted() {
       if rng.below(6) > 0 or past_m >= stretch.meters { continue }
-      wh = if rng.below(20) == 0 { 60_000 } else { (wh - rng.between(-200, 900)).clamp(0, 60_000) }
+      used = if rng.below(8) == 0 { -rng.between(598, 602) } else { rng.between(-200, 900) }
+      wh = if rng.below(20) == 0 { 60_000 } else { (wh - used).clamp(0, 60_000) }
       readings.push((wh, start_m + past_m))
     }
 

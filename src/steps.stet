@@ -24,8 +24,14 @@ pub spec fn Step.is_at_charger(self, n: Int) -> Bool {
     and @from_m <= start_m(@route, n) + 200
 }
 
-pub spec fn Step.counts(self) -> Bool {
-  every n in 0..@route.size { not @is_at_charger(n) }
+// Whether the later reading is more than 1 percent above both the first and the model's prediction.
+pub spec fn Step.shows_top_up(self) -> Bool {
+  one_percent = @car.capacity_wh * 36_000
+  @to_level - @from_level > one_percent and @to_level - @predicted(@route.size) > one_percent
+}
+
+pub spec fn Step.may_have_charged(self) -> Bool {
+  @shows_top_up() or any n in 0..@route.size { @is_at_charger(n) }
 }
 
 // How much of stretch n the step covers.
@@ -40,15 +46,23 @@ pub spec fn Step.predicted(self, count: Int) -> Int {
   min(@predicted(count - 1) - drain, @car.capacity_wh * 3_600_000)
 }
 
-// A reading that's further on ends the step and begins the next, and any other does neither.
+// A reading that's further on ends the step and begins the next, and any other does neither. The
+// step is left out if any of them shows that the car may have charged.
 //
 // A step that counts is added to the tally. At 20 km, the figure becomes the loss for each km,
 // rounded up and kept within 0 to 1,000, and the count starts afresh. Unless the figure `may_fall`,
 // a lower result leaves it as it was.
 pub spec fn Step.is_tallied(self, was: Tally, now: Tally, may_fall: Bool) -> Bool {
-  if @to_m <= @from_m { return now == was }
-  if now.first.driven_m != @to_m or now.first.level != @to_level { return false }
-  if not @counts() { return now == Tally { ..was, first: now.first } }
+  is_left_out = was.may_have_charged or @may_have_charged()
+  if @to_m <= @from_m { return now == Tally { ..was, may_have_charged: is_left_out } }
+  if now.first.driven_m != @to_m or now.first.level != @to_level or now.may_have_charged {
+    return false
+  }
+
+  if is_left_out {
+    return now == Tally { ..was, first: now.first, may_have_charged: false }
+  }
+
   meters = was.meters + @to_m - @from_m
   loss = was.loss + @predicted(@route.size) - @to_level
   if meters < 20_000 {
