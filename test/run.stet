@@ -178,6 +178,108 @@ fn a_changing_figure_holds_nothing_up(port: net.Port) {
   client.expect_replies(["closed"])
 }
 
+// A route of 10,000 stretches, with a 150 kW charger on every tenth.
+fn even_route(meters: Int) -> Text {
+  stretches = List.filled_by(10_000, i => {
+    charger = if i % 10 == 0 { `,"charger_kw":150` } else { "" }
+    "\{\"meters\":{meters},\"speed_kmh\":100{charger}}"
+  })
+
+  "\"reserve_percent\":10,\"route\":[{stretches.join(",")}]"
+}
+
+const plan_fields = `"type":"plan"`
+const slower_fields = `"type":"slower","max_speed_kmh":90`
+
+// What the other panels do while one waits for its answer. Each asks again once it's answered.
+data Load {
+  meters: Int,  // the length of each stretch of their route
+  followed: Int = 0,
+  gauges: Int = 0,
+  readings: Int = 0,  // how many are on their way at once
+  reading_gap: Duration = 0s,
+}
+
+// A dashboard whose car is parked, at the first charger if it has followed calls.
+fn parked(port: net.Port, load: Load) -> Client {
+  var client = Client(port)
+  client.send(reading(30_000))
+  client.expect_replies(["battery ok 2"])
+  for n in 0..load.followed {
+    client.send("\{\"id\":\"eco{n}\",\"follow\":true,{slower_fields},{even_route(load.meters)}}")
+    client.expect_replies(["eco{n} comparison 2"])
+  }
+
+  client.send(reading(30_000, if load.followed > 0 { 50 } else { 0 }))
+  for _ in 0..=load.followed { _ = client.receive() }
+  client
+}
+
+// Returns the reply to a call that's made under this load. It may take ten times as long as without
+// the load, plus a second, and meanwhile no other panel may wait a second for its next reply.
+fn answer_under(port: net.Port, load: Load, fields: Str, meters: Int) -> Text {
+  question = "\{\"id\":\"nav\",\"start_odometer_m\":0,{fields},{even_route(meters)}}"
+  gauge = "\"type\":\"range\",\"speed_kmh\":100,{even_route(load.meters)}}"
+  var client = parked(port, load)
+  asked = Clock.monotonic()
+  client.send(question)
+  _ = client.receive()
+  began = Clock.monotonic()
+  alone = began - asked
+
+  var heard = Map<Text, MonotonicTime>(), taken = 0
+  client.send(question)
+  for n in 0..load.followed { heard["eco{n}"] = began }
+  for n in 0..load.gauges {
+    client.send("\{\"id\":\"gauge{n}\",{gauge}")
+    heard["gauge{n}"] = began
+  }
+
+  for _ in 0..load.readings {
+    client.send(reading(30_000, 50))
+    heard["battery"] = began
+  }
+
+  loop {
+    reply = client.receive()
+    now = Clock.monotonic()
+    if now - began > alone * 10 + 1s { panic("{load} held up an answer that takes {alone} alone") }
+    for id, at in heard {
+      if now - at > 1s { panic("{id} was held up under {load}") }
+    }
+
+    match reply.words().list() {
+      ["nav", "plan" | "comparison", number] if number == "{3 + taken}" => {
+        return client.lines.line().utf8_lossy()
+      }
+      [id, "comparison", _] if id != "nav" => heard[id] = now
+      [id, "range", _] if json.parse(client.lines.line()).at("meters").int() == 156_710 => {
+        heard[id] = now
+        client.send("\{\"id\":\"{id}\",{gauge}")
+      }
+      ["battery", "ok", _] => {
+        heard["battery"] = now
+        taken += 1
+        _ = tasks.sleep(max(began + load.reading_gap * taken - now, 0s))
+        rise_wh = if load.gauges > 0 { 0 } else { (now - began) / 100ms }
+        client.send(reading(30_000 + rise_wh, 50))
+      }
+      else => panic("found {reply}")
+    }
+  }
+}
+
+fn readings_dont_hold_up_a_plan(port: net.Port) {
+  load = Load { meters: 40, followed: 7, readings: 1, reading_gap: 10ms }
+  _ = answer_under(port, load, plan_fields, 40)
+}
+
+fn ranges_dont_hold_up_a_plan(port: net.Port) {
+  reply = answer_under(port, Load { meters: 400, gauges: 3 }, plan_fields, 400)
+  minutes = json.parse(reply).at("minutes").int()
+  if minutes != 2_820 { panic("expected 2820 minutes, but found {minutes}") }
+}
+
 fn a_line_has_a_limit(port: net.Port) {
   var client = Client(port)
   client.send(range.pad_end(2 << 20))
@@ -202,6 +304,8 @@ fn main() {
   a_limit_gives_way_only_to_long_gaps(port)
   everything_is_sent_before_anything_is_read(port)
   a_changing_figure_holds_nothing_up(port)
+  readings_dont_hold_up_a_plan(port)
+  ranges_dont_hold_up_a_plan(port)
   a_line_has_a_limit(port)
 
   // A shutdown finishes the answer that's being worked out.
