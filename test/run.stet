@@ -280,6 +280,18 @@ fn ranges_dont_hold_up_a_plan(port: net.Port) {
   if minutes != 2_820 { panic("expected 2820 minutes, but found {minutes}") }
 }
 
+// The followed calls have some 2,000 stops to list for each reading, and the call that's timed has
+// turns that are either short or very short.
+fn no_load_holds_up_a_call(port: net.Port) {
+  for followed in [0, 7] {
+    for (gauges, readings) in [(0, 1), (0, 200), (6, 0), (3, 200)] {
+      load = Load { meters: 30_000, followed, gauges, readings }
+      _ = answer_under(port, load, plan_fields, 400)
+      _ = answer_under(port, load, slower_fields, 30_000)
+    }
+  }
+}
+
 fn a_line_has_a_limit(port: net.Port) {
   var client = Client(port)
   client.send(range.pad_end(2 << 20))
@@ -304,6 +316,7 @@ fn main() {
   a_limit_gives_way_only_to_long_gaps(port)
   everything_is_sent_before_anything_is_read(port)
   a_changing_figure_holds_nothing_up(port)
+  no_load_holds_up_a_call(port)
   readings_dont_hold_up_a_plan(port)
   ranges_dont_hold_up_a_plan(port)
   a_line_has_a_limit(port)
