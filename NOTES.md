@@ -8,7 +8,7 @@
 2. My battery never holds more than its capacity, whether from a charger, a descent or a reading.
 3. I'm told that a trip is impossible only if it is, and then I'm told the first stretch that can't be crossed.
 4. Every answer uses my latest battery reading, even one that came after I asked.
-5. A long call never holds up a range question, and a stream of readings never holds up a plan.
+5. Readings and range questions never hold up a plan, and a plan never holds them up. However fast they come, a plan or comparison takes at most about ten times as long as without them, plus a second, and every followed call keeps getting answers.
 6. Each panel gets its own answers, and one panel's refused request doesn't disturb the others.
 7. A plan's minutes count the slower charging of a fuller battery, and no other plan that keeps my reserve and buffer, and goes no further over my charge limit, is quicker.
 8. A plan's `minutes` is the model's time for it, rounded up by less than a minute.

@@ -72,6 +72,8 @@ Anyone who can reach the port may connect. There's no sign-in, since connections
 
 A connection may have 8 open calls, and is closed after a minute of silence. A line has at most 2 MiB, and a route at most 10,000 stretches and 1,000 chargers. Such a route takes from 20 ms to plan, up to about 3 s if all of its chargers are within reach of each other. A learning call takes that long again for each new figure. Range questions are usually answered within 10 ms meanwhile, and within about 30 ms behind one of the largest lines.
 
+The open calls and the incoming lines share a connection's time. However fast readings or range questions come, a plan or comparison takes at most about ten times as long as without them, plus a second, and followed calls keep getting answers. Lines that come faster than their share allows wait in order, so a new request also waits for those that were sent before it.
+
 ## Learning
 
 A step runs from its first reading to the next accepted one whose odometer is further on, which begins the next step. The first begins at the latest reading when the call opens. Each reading of a burst counts, answered or not. One at the same odometer neither ends a step nor begins one, so no energy is missed between an odometer's ticks. Energy that's used while parked away from a charger raises the figure too.
@@ -123,7 +125,7 @@ They start at a request that has been read from its line, and stop before its re
 - Reading and writing the JSON, the defaults for fields that are left out, refusing a field that's out of range or out of place, sending each reply, finding the id of a line that's refused, and which code a refusal has.
 - That a blank line is skipped, and that no JSON object closes the connection.
 - That an answer that's owed does come, even if the connection is closing, and that a call keeps its progress from one turn to the next.
-- That calls, readings and range questions all get their turns. test/run.stet tries that on the built server, with the largest requests, and with readings that keep changing the figure. Fast readings can still hold up a very large plan while other calls are followed, as [REVIEWS.md](REVIEWS.md) shows.
+- That calls, readings and range questions all get their share of the time. test/run.stet times that on the built server, with the largest requests, followed calls, floods of readings and range questions, and readings that keep changing the figure.
 
 Tests also check the proofs' model from outside. One follows generated plans with separate physics, and another compares them with a plain search, for any capacity and curve and up to 200 stretches, for a car that's among several chargers, and with an extra, a buffer and a limit. A third compares learned figures with a model that goes a meter at a time.
 
@@ -132,7 +134,7 @@ Tests also check the proofs' model from outside. One follows generated plans wit
 | In src/ | |
 |-|-|
 | main, talk | The listener, and each connection's turns between lines and work |
-| protocol, dashboards, calls | The messages, one dashboard's state, and its open calls |
+| protocol, dashboards, calls, turns | The messages, one dashboard's state, its open calls, and how they share its time |
 | plans, search, trips | A trip's outcome, the search that proposes stops, and the check that decides |
 | learning | What a call's readings say about its extra |
 | cars, routes, batteries, driving, charging | The model |

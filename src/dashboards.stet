@@ -1,6 +1,6 @@
 // What the server knows about one dashboard, and how it answers that dashboard's panels. Nothing
 // here waits: `receive` takes one line, and `work` does a small piece of one open call.
-part requests
+part requests, turns
 
 import format
 import ./batteries
@@ -19,13 +19,14 @@ pub const max_open_calls = 8
 
 // `answered` is the number of the reading that the call last answered for, or 0 if it hasn't yet.
 // An answer that used an earlier figure than the latest doesn't count, so another one follows.
-data OpenCall { call: Call, answered: Int = 0 }
+data OpenCall { call: Call, answered: Int = 0, share: Share = Share {} }
 
 pub type Dashboard {
   car: Car? = none,
   latest: Reading? = none,
   reading_count: Size = 0,
-  calls: List<OpenCall> = [],  // the open ones, in the order that they get their turns
+  calls: List<OpenCall> = [],  // the open ones, with the last to have had a turn at the end
+  shares: Shares = Shares {},
 }
   // No reading that's kept says that the battery holds more than it can.
   claim if @latest is some(reading) { @car is some(car) and reading.battery_wh <= car.capacity_wh }
@@ -136,7 +137,7 @@ pub fn Dashboard.work(edit self) -> Reply? {
 
   claim @calls.size == old @calls.size - if result?.open == false { 1 } else { 0 }
 
-  next = try @calls.find_where(open => @is_owed(open))
+  next = try @next_call()
   reading = @latest else panic("a call needs a reading to open")
   var open = @calls.remove(next)
   answer = open.call.work(reading) else {

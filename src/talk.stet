@@ -6,7 +6,6 @@ import ./dashboards { Dashboard }
 import ./protocol
 
 const max_line_size = 2 << 20  // The longest route fits, with a name on each stretch.
-const lines_per_turn = 32
 const never_woken = tasks.Notify.new()
 
 pub const options: listener.Options = listener.Options {
@@ -40,10 +39,13 @@ fn finish_work(edit connection: listener.Connection, edit dashboard: Dashboard) 
 // the other. It returns at a line that's neither a JSON object nor blank.
 fn converse(edit connection: listener.Connection, edit dashboard: Dashboard) {
   loop {
-    for _ in 0..lines_per_turn {
-      line = next_line(edit connection, may_wait: not dashboard.has_work()) else break
+    while dashboard.may_read() {
+      has_work = dashboard.has_work()
+      began = Clock.monotonic()
+      line = next_line(edit connection, may_wait: not has_work) else break
       replies = dashboard.receive(line) else return
       for reply in replies { send(edit connection, reply.line()) }
+      if has_work { dashboard.count_line(Clock.monotonic() - began) }
     }
 
     work(edit connection, edit dashboard)
@@ -61,7 +63,10 @@ fn next_line(edit connection: listener.Connection, may_wait: Bool) -> List<u8>? 
 }
 
 fn work(edit connection: listener.Connection, edit dashboard: Dashboard) {
-  if dashboard.work() is some(reply) { send(edit connection, reply.line()) }
+  began = Clock.monotonic()
+  reply = dashboard.work()
+  if reply is some(ready) { send(edit connection, ready.line()) }
+  dashboard.count_turn(Clock.monotonic() - began, reply)
 
   // Other dashboards get their turns here. Only the end of a shutdown's time cancels this task.
   if not tasks.yield_now() { fail listener.EndReason.draining }

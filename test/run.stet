@@ -316,9 +316,9 @@ fn main() {
   a_limit_gives_way_only_to_long_gaps(port)
   everything_is_sent_before_anything_is_read(port)
   a_changing_figure_holds_nothing_up(port)
-  no_load_holds_up_a_call(port)
   readings_dont_hold_up_a_plan(port)
   ranges_dont_hold_up_a_plan(port)
+  no_load_holds_up_a_call(port)
   a_line_has_a_limit(port)
 
   // A shutdown finishes the answer that's being worked out.
