@@ -452,6 +452,18 @@ test "a plan makes no stops that gain nothing, even if stopping is free" {
   expect comparison.extra_minutes == 4
 }
 
+test "free stops are as few as they can be, whatever the chargers' power" {
+  (count, km, kw, minutes, stops) =
+    each((8, 50, 22, 342, 1), (8, 50, 110, 261, 3), (120, 5, 22, 546, 2), (120, 5, 70, 419, 4))
+  var dashboard = with_reading(30_000)
+  line = plan("p", List.filled(count, road(km, charger_kw: kw)), `,"stop_minutes":0`)
+  :plan(found) = dashboard.answer(line) else panic("there's no plan")
+  expect (found.minutes, found.stops.size) == (minutes, stops)
+  if found.stops is [only] {
+    expect (only.stretch, only.arrive_percent, only.leave_percent) == (3, 11, 74)
+  }
+}
+
 fn chargers_every_5_km() -> List<routes.Stretch> {
   List.filled(120, routes.Stretch { ..road(5, charger_kw: 150), speed_kmh: 120 })
 }
