@@ -16,17 +16,18 @@ pub data Scene {
   extra_wh_per_km: Extra = 0,
   buffer_percent: Percent = 0,
   max_charge_percent: ChargeLimit = 100,
+  ticks_per_us: Int = 1,  // Times are exact if every power divides this.
 }
 
 fn Scene.one_percent(self) -> Int { @car.capacity_wh * 36_000 }
 
-// The microseconds that it takes to add energy, all within one percent.
-fn Scene.step_us(self, charger_kw: Int, percent: Int, energy: Int) -> Int {
+// The ticks that it takes to add energy, all within one percent.
+fn Scene.step_ticks(self, charger_kw: Int, percent: Int, energy: Int) -> Int {
   band = @car.curve.first_where(band => band.up_to_percent > percent) else panic("no band")
-  energy.ceil_div(min(band.kw, charger_kw))
+  (energy * @ticks_per_us).ceil_div(min(band.kw, charger_kw))
 }
 
-// The percents by which the stops go over the limit, the microseconds spent at them, and how many
+// The percents by which the stops go over the limit, the ticks spent at them, and how many
 // there are. Costs are compared in that order.
 pub type Cost = (Int, Int, Int)
 
@@ -51,8 +52,8 @@ pub fn Scene.least_cost(self, allowed: fn(Int, Int) -> Bool) -> Cost? {
         percent = level / one
         if percent == 100 { continue }
         (over, time, stops) = cost
-        first_step = @step_us(kw, percent, one - level % one)
-        ready = (over, time + @stop_minutes * 60_000_000 + first_step, stops + 1)
+        first_step = @step_ticks(kw, percent, one - level % one)
+        ready = (over, time + @stop_minutes * 60_000_000 * @ticks_per_us + first_step, stops + 1)
         plugged[percent + 1] = min(ready, plugged[percent + 1] else ready)
       }
 
@@ -61,7 +62,7 @@ pub fn Scene.least_cost(self, allowed: fn(Int, Int) -> Bool) -> Cost? {
         unplugged = (over + max(percent - @max_charge_percent, 0), time, stops)
         if allowed(n, percent) { leaving.push((percent * one, unplugged)) }
         if percent == 100 { break }
-        ready = (over, time + @step_us(kw, percent, one), stops)
+        ready = (over, time + @step_ticks(kw, percent, one), stops)
         plugged[percent + 1] = min(ready, plugged[percent + 1] else ready)
       }
     }
@@ -199,4 +200,18 @@ pub fn Scene.with_any_buffer(self, seed: Int) -> Scene {
 pub fn Scene.with_any_limit(self, seed: Int) -> Scene {
   var rng = random.new(seed +% 4)
   Scene { ..self, max_charge_percent: rng.between(50, [60, 99][rng.below(2)]) }
+}
+
+// The same trip in exact times. It has just one or two powers, so that many plans tie, and most
+// of them leave a remainder in microseconds.
+pub fn Scene.with_exact_times(self, seed: Int) -> Scene {
+  var rng = random.new(seed +% 5), scene = self
+  powers = List.filled_by(rng.between(1, 2), _ => rng.between(7, 350))
+  for edit band in scene.car.curve { band.kw = powers[rng.below(powers.size)] }
+  for edit stretch in scene.route {
+    if stretch.charger_kw is not none { stretch.charger_kw = powers[rng.below(powers.size)] }
+  }
+
+  for kw in powers { scene.ticks_per_us *= kw }
+  scene
 }

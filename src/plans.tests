@@ -192,6 +192,23 @@ test "of the quickest plans, the one that's offered has the fewest stops" (seed:
   _ = expect_quickest(scene)
 }
 
+// Here the model rounds nothing, so it sees ties that microseconds hide.
+test "no plan that's exactly as quick has fewer stops, and each saved costs a millisecond at most" (
+  seed: Int,
+) {
+  drawn = each(model.any_scene(seed, 30), model.any_parked_scene(seed).with_any_limit(seed))
+  scene = model.Scene { ..drawn.with_exact_times(seed), stop_minutes: each(0, drawn.stop_minutes) }
+  :plan(plan) = outcome_of(scene) else return
+  (least_over, least_time, its_stops) =
+    scene.least_cost((_, _) => true) else panic("the trip is impossible")
+  (over, time, stops) = cost_of(scene, plan) else panic("the plan isn't safe")
+  expect over == least_over and stops <= its_stops
+
+  // The planner compares whole microseconds, so it may see up to one too many in each percent.
+  rounding_us = its_stops * 100
+  expect time - least_time <= ((its_stops - stops) * 1_000 + rounding_us) * scene.ticks_per_us
+}
+
 test "a car that's among chargers may use any that's up to 200 m back, and no other" (seed: Int) {
   _ = expect_quickest(model.any_parked_scene(seed))
 }
