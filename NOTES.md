@@ -10,7 +10,7 @@
 4. Every answer uses my latest battery reading, even one that came after I asked.
 5. Readings and range questions never hold up a plan, and a plan never holds them up. However fast they come, a plan or comparison takes at most about ten times as long as without them, plus a second, and every followed call keeps getting answers.
 6. Each panel gets its own answers, and one panel's refused request doesn't disturb the others.
-7. A plan's minutes count the slower charging of a fuller battery, and no other plan that keeps my reserve and buffer, and goes no further over my charge limit, is quicker.
+7. A plan's minutes count the slower charging of a fuller battery, and no other plan that keeps my reserve and buffer, and goes no further over my charge limit, is quicker by more than a millisecond for each stop that it adds. Of plans that are exactly as quick, I get one with the fewest stops, whatever the chargers' power.
 8. A plan's `minutes` is the model's time for it, rounded up by less than a minute.
 9. Within 200 m past a charger I can still use it. Further on I'm never sent back to it.
 10. No JSON object that one panel sends, within the limit on a line, closes the connection for the others.

@@ -57,7 +57,7 @@ Send the car first, and then a reading.
 - **A car is at a charger** from the start of that charger's stretch until it's more than 200 m past that, even if the stretch has ended by then. A reading can't tell parking from driving by, so a car that has just driven past may be offered that charger. A stop there has the charger's own `stretch` and `name`, and `in_meters` 0. The car goes on from where its odometer puts it.
 - **A reply** has its request's `id`, and may pass earlier ones. `reading` is the number of the reading that it's for, which is always the latest that the server has acknowledged. `open` says whether a call with that id is still open.
 - **A call** (`plan` or `slower`) is open until it's answered. With `"follow":true` it stays open, and is answered again after each reading, until it's canceled or the car has `arrived`. A burst of readings may get just one answer.
-- **A plan** is the quickest that keeps the reserve, the buffer and the charge limit, and whose stops each charge to a whole percent. Of several, it's one with the fewest stops. Each stop costs `stop_minutes` (5 by default) besides its charging. `stretch` is a position in the route, from 0, and `in_meters` is the distance from the car.
+- **A plan** is the quickest that keeps the reserve, the buffer and the charge limit, and whose stops each charge to a whole percent. Of several, it's one with the fewest stops. Each stop that's saved may cost up to a millisecond, so that rounding doesn't add needless ones. Each stop costs `stop_minutes` (5 by default) besides its charging. `stretch` is a position in the route, from 0, and `in_meters` is the distance from the car.
 - **A plan's `minutes`** is its whole time, driving and stops together, rounded up once. `driving_minutes` and each stop's `minutes` are rounded up by themselves, so they may add up to more.
 - **`extra_wh_per_km`** (0 to 1,000, and 0 by default) is what the car uses beyond the model, as in wind or cold. It's added evenly to every meter, downhill too, and also beyond a range question's route.
 - **`buffer_percent`** (0 to 100, and 0 by default) is charge to keep above the reserve. A plan leaves at least the reserve plus the buffer at the end of each stretch that's left. Where even filling up at every charger would leave less, it leaves as much as that would, and the rest of the trip keeps the whole buffer. Each half of a comparison gives way by itself.
@@ -102,8 +102,8 @@ They start at a request that has been read from its line, and stop before its re
 - Each stop is at a charger that's ahead of the car, or at most 200 m behind it.
 - A plan ends each stretch that's left with the reserve and the buffer, or else with as much as any charging could leave there.
 - No stop charges above the limit if the reserve and the buffer can be kept without that. Otherwise the stops do go over it, by as few percent in all as they can.
-- No other way of charging to whole percents is quicker, among those that keep the reserve and the buffer and go no further over the limit. So a limit that the quickest plan already keeps costs no time.
-- A plan's positions, names, percents, energy and minutes are the model's, and the minutes follow the charging curve. Its `minutes` is its whole time, rounded up by less than a minute. Plans are compared in microseconds, before that rounding.
+- No other way of charging to whole percents is quicker by more than a millisecond for each stop that it adds, among those that keep the reserve and the buffer and go no further over the limit. Any with fewer stops is over 0.9 ms slower. A limit that the plan would keep anyway costs no time.
+- A plan's positions, names, percents, energy and minutes are the model's, and the minutes follow the charging curve. Its `minutes` is its whole time, rounded up by less than a minute. Plans are compared before that rounding, with each percent's charging time rounded up to a microsecond.
 - A trip is called impossible only if no charging gets the car across the stretch that's named, and all those before it can be crossed. Its name and `short_wh` are right. Stops are found for every other trip, whatever its buffer and limit.
 
 **Proved about requests and replies:**
@@ -120,7 +120,8 @@ They start at a request that has been read from its line, and stop before its re
 
 **Only tested:**
 - The energy costs, against the textbook formula.
-- That no equally quick plan has fewer stops, which of several chargers in one place wins a tie, and that a limit which the quickest plan keeps changes none of its stops.
+- That those microseconds don't add up to 0.9 ms between two plans that are exactly as quick, and so hide one with fewer stops. A search in exact fractions checks that, with up to 1,000 chargers.
+- Which of several chargers in one place wins a tie, and that a limit which the quickest plan keeps changes none of its stops.
 - That a learning call's answer uses the latest figure, or else is followed by one that does.
 - Reading and writing the JSON, the defaults for fields that are left out, refusing a field that's out of range or out of place, sending each reply, finding the id of a line that's refused, and which code a refusal has.
 - That a blank line is skipped, and that no JSON object closes the connection.

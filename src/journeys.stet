@@ -130,6 +130,15 @@ pub spec fn Journey.stopped_us(self, targets: [Percent], n: Int) -> Int {
     + later
 }
 
+// How many stops there are, from stretch n on.
+pub spec fn Journey.stop_count(self, targets: [Percent], n: Int) -> Int {
+  decreases max(@route.size - n, 0)
+
+  if not (0 <= n < @route.size) { return 0 }
+  later = @stop_count(targets, n + 1)
+  if @on_leaving(targets, n) == @on_arriving(targets, n) { later } else { later + 1 }
+}
+
 // The percents by which the stops go over the charge limit, added up from stretch n on.
 pub spec fn Journey.over_limit(self, targets: [Percent], n: Int) -> Int {
   decreases max(@route.size - n, 0)
@@ -233,5 +242,6 @@ pub proof fn limit_changes_no_drive(journey: Journey, other: Journey, targets: [
   claim other.finishes(targets) == journey.finishes(targets)
   claim other.keeps_buffer(targets) == journey.keeps_buffer(targets)
   claim other.stopped_us(targets, 0) == journey.stopped_us(targets, 0)
+  claim other.stop_count(targets, 0) == journey.stop_count(targets, 0)
   claim other.driving_us(journey.route.size) == journey.driving_us(journey.route.size)
 }

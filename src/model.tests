@@ -16,7 +16,8 @@ pub data Scene {
   extra_wh_per_km: Extra = 0,
   buffer_percent: Percent = 0,
   max_charge_percent: ChargeLimit = 100,
-  ticks_per_us: Int = 1,  // Times are exact if every power divides this.
+  ticks_per_us: Int = 1,   // Times are exact if every power divides this.
+  handicap_us: Int = 900,  // what each stop counts for, beyond its time
 }
 
 fn Scene.one_percent(self) -> Int { @car.capacity_wh * 36_000 }
@@ -27,7 +28,7 @@ fn Scene.step_ticks(self, charger_kw: Int, percent: Int, energy: Int) -> Int {
   (energy * @ticks_per_us).ceil_div(min(band.kw, charger_kw))
 }
 
-// The percents by which the stops go over the limit, the ticks spent at them, and how many
+// The percents by which the stops go over the limit, the ticks that they count for, and how many
 // there are. Costs are compared in that order.
 pub type Cost = (Int, Int, Int)
 
@@ -36,6 +37,7 @@ pub type Cost = (Int, Int, Int)
 // stopping.
 pub fn Scene.least_cost(self, allowed: fn(Int, Int) -> Bool) -> Cost? {
   one = @one_percent()
+  stop_ticks = (@stop_minutes * 60_000_000 + @handicap_us) * @ticks_per_us
   var costs = Map.of_pairs([(@battery_wh * 3_600_000, (0, 0, 0))]), position = 0
   var fullest = @battery_wh * 3_600_000  // for a driver who fills up at every charger
   for n, stretch in @route {
@@ -53,7 +55,7 @@ pub fn Scene.least_cost(self, allowed: fn(Int, Int) -> Bool) -> Cost? {
         if percent == 100 { continue }
         (over, time, stops) = cost
         first_step = @step_ticks(kw, percent, one - level % one)
-        ready = (over, time + @stop_minutes * 60_000_000 * @ticks_per_us + first_step, stops + 1)
+        ready = (over, time + stop_ticks + first_step, stops + 1)
         plugged[percent + 1] = min(ready, plugged[percent + 1] else ready)
       }
 
@@ -202,10 +204,10 @@ pub fn Scene.with_any_limit(self, seed: Int) -> Scene {
   Scene { ..self, max_charge_percent: rng.between(50, [60, 99][rng.below(2)]) }
 }
 
-// The same trip in exact times. It has just one or two powers, so that many plans tie, and most
-// of them leave a remainder in microseconds.
+// The same trip in exact times, with no handicap. It has just one or two powers, so that many plans
+// tie, and most of them leave a remainder in microseconds.
 pub fn Scene.with_exact_times(self, seed: Int) -> Scene {
-  var rng = random.new(seed +% 5), scene = self
+  var rng = random.new(seed +% 5), scene = Scene { ..self, handicap_us: 0 }
   powers = List.filled_by(rng.between(1, 2), _ => rng.between(7, 350))
   for edit band in scene.car.curve { band.kw = powers[rng.below(powers.size)] }
   for edit stretch in scene.route {

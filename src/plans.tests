@@ -171,7 +171,8 @@ fn expect_quickest(scene: model.Scene) -> Int? {
   expect cost_of(scene, plan) == least
 
   // The planner drops what's under a microsecond from each of up to 200 stretches.
-  (_, stopped_us, _) = least else panic("it was compared")
+  (_, counted_us, stops) = least else panic("it was compared")
+  stopped_us = counted_us - stops * scene.handicap_us
   minutes = scene.driving_minutes() + F64(stopped_us) / 60_000_000.0
   expect -0.000_004 <= F64(plan.minutes) - minutes < 1.0
   plan.stops.size
@@ -192,12 +193,8 @@ test "of the quickest plans, the one that's offered has the fewest stops" (seed:
   _ = expect_quickest(scene)
 }
 
-// Here the model rounds nothing, so it sees ties that microseconds hide.
-test "no plan that's exactly as quick has fewer stops, and each saved costs a millisecond at most" (
-  seed: Int,
-) {
-  drawn = each(model.any_scene(seed, 30), model.any_parked_scene(seed).with_any_limit(seed))
-  scene = model.Scene { ..drawn.with_exact_times(seed), stop_minutes: each(0, drawn.stop_minutes) }
+// For a scene whose model rounds nothing, and so sees ties that microseconds hide.
+fn expect_fewest_stops(scene: model.Scene) {
   :plan(plan) = outcome_of(scene) else return
   (least_over, least_time, its_stops) =
     scene.least_cost((_, _) => true) else panic("the trip is impossible")
@@ -207,6 +204,30 @@ test "no plan that's exactly as quick has fewer stops, and each saved costs a mi
   // The planner compares whole microseconds, so it may see up to one too many in each percent.
   rounding_us = its_stops * 100
   expect time - least_time <= ((its_stops - stops) * 1_000 + rounding_us) * scene.ticks_per_us
+}
+
+test "no plan that's exactly as quick has fewer stops, and each saved costs a millisecond at most" (
+  seed: Int,
+) {
+  drawn = each(model.any_scene(seed, 30), model.any_parked_scene(seed).with_any_limit(seed))
+  expect_fewest_stops(model.Scene {
+    ..drawn.with_exact_times(seed),
+    stop_minutes: each(0, drawn.stop_minutes),
+  })
+}
+
+test "the rounding of hundreds of stops doesn't add up to a needless one" {
+  (kw, km) = each((22, 160), (110, 50), (70, 75))
+  expect_fewest_stops(model.Scene {
+    car: hatchback(),
+    route: List.filled_by(1_000, n => road(km - n % 3 * 7, charger_kw: kw)),
+    reserve_percent: 10,
+    stop_minutes: 0,
+    driven_m: 0,
+    battery_wh: 30_000,
+    ticks_per_us: kw * 60,
+    handicap_us: 0,
+  })
 }
 
 test "a car that's among chargers may use any that's up to 200 m back, and no other" (seed: Int) {

@@ -62,15 +62,30 @@ pub spec fn is_safe(journey: Journey, plan: Plan) -> Bool {
 }
 
 // Any other safe way to charge to whole percents that keeps the buffer goes further over the charge
-// limit, or else as far and is no quicker. The driving is the same for them all.
+// limit, or else as far and is no better. The driving is the same for them all.
 pub spec fn is_quickest(journey: Journey, plan: Plan) -> Bool {
-  over = journey.over_limit(targets_of(journey, plan.stops), 0)
-  time = journey.stopped_us(targets_of(journey, plan.stops), 0)
+  ours = targets_of(journey, plan.stops)
+  over = journey.over_limit(ours, 0)
   every other: [Percent] {
     not (journey.finishes(other) and journey.keeps_buffer(other))
       or over < journey.over_limit(other, 0)
-      or (over == journey.over_limit(other, 0) and time <= journey.stopped_us(other, 0))
+      or (over == journey.over_limit(other, 0) and stops_as_well(journey, ours, other))
   }
+}
+
+pub spec fn stops_as_well(journey: Journey, ours: [Percent], other: [Percent]) -> Bool {
+  is_as_good(
+    journey.stopped_us(ours, 0),
+    journey.stop_count(ours, 0),
+    journey.stopped_us(other, 0),
+    journey.stop_count(other, 0),
+  )
+}
+
+// The quicker is better, if each stop counts 900 microseconds more. On a tie, fewer stops are.
+pub spec fn is_as_good(us: Int, stops: Int, other_us: Int, other_stops: Int) -> Bool {
+  us + 900 * stops < other_us + 900 * other_stops
+    or (us + 900 * stops == other_us + 900 * other_stops and stops <= other_stops)
 }
 
 // The stops are in order. Each is at a charger that the car can still use, is where it's said to
@@ -176,8 +191,21 @@ pub proof fn dips_only_if_forced(journey: Journey, plan: Plan, other: [Percent],
   journeys.filling_up_leaves_most(journey, other, n + 1)
 }
 
+// Of the other ways that are allowed, none with fewer stops is as quick, or even nearly, and none
+// is quicker by more than a millisecond for each stop that it adds.
+pub proof fn makes_no_needless_stop(journey: Journey, plan: Plan, other: [Percent]) {
+  spec ours = targets_of(journey, plan.stops)
+  spec added = journey.stop_count(other, 0) - journey.stop_count(ours, 0)
+  spec gain = journey.stopped_us(ours, 0) - journey.stopped_us(other, 0)
+
+  require is_true_plan(journey, plan), journey.finishes(other), journey.keeps_buffer(other)
+  require journey.over_limit(other, 0) <= journey.over_limit(ours, 0)
+
+  claim if added < 0 { gain < -900 } else { gain <= 1_000 * added }
+}
+
 // If the reserve and the buffer can be kept within the limit at all, then no stop goes over it, and
-// no other way to keep all three is quicker.
+// no other way to keep all three is better.
 pub proof fn keeps_limit_if_it_can(journey: Journey, plan: Plan, other: [Percent]) {
   spec targets = targets_of(journey, plan.stops)
 
@@ -186,7 +214,7 @@ pub proof fn keeps_limit_if_it_can(journey: Journey, plan: Plan, other: [Percent
   require every target in other { target <= journey.max_charge_percent }
 
   claim every stop in plan.stops { stop.leave_percent <= journey.max_charge_percent }
-  claim journey.stopped_us(targets, 0) <= journey.stopped_us(other, 0)
+  claim stops_as_well(journey, targets, other)
 
   journeys.within_limit_is_never_over(journey, other, 0)
   prove every i in 0..plan.stops.size {

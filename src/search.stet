@@ -1,6 +1,6 @@
 // Finds the quickest stops. It works back from the end of the route, one charger at a time, and
-// records how soon the trip can be finished from each percent at each charger. Of equally quick
-// ways, it takes one with the fewest stops.
+// records how soon the trip can be finished from each percent at each charger. It only takes a way
+// with more stops if each of them gains more than rounding could.
 //
 // None of that depends on where the car is or how full its battery is. So a fresh reading never
 // sets a search back, and a finished search answers for any reading at once. Only a charger that
@@ -16,8 +16,13 @@ part proofs/search
 import ./batteries { Energy }
 import ./cars { Kilowatts, Percent }
 import ./charging { Charging }
+import ./promises
 import ./routes
 import ./trips { Leg }
+
+// Each percent's time is rounded up to a microsecond, so a needless stop can seem to gain a few. A
+// stop has to gain more than this, which leaves room in a millisecond for its own rounding.
+const least_gain = 900us
 
 // The best that a car can do once it's plugged in: charge until `until`, and at this stop and the
 // `later_stops` together, go `over` the limit by that many percent and spend `time`. The counts are
@@ -106,11 +111,13 @@ data NextStop { leg: Size, until: Percent }
 // again.
 data Way { over: i32, time: Duration, stops: i32, next: NextStop? }
 
-// Whether this way goes less far over the limit than another, or else is quicker, or else has fewer
-// stops.
+// Whether this way goes less far over the limit than another, or else is quicker once each stop has
+// paid its `least_gain`, or else has fewer stops.
 fn Way.beats(self, over: i32, time: Duration, stops: i32) -> Bool {
   if @over != over { return @over < over }
-  @time < time or (@time == time and @stops < stops)
+  gain = (time - @time).micros()
+  needed = (Int(@stops) - Int(stops)) * least_gain.micros()
+  gain > needed or (gain == needed and @stops < stops)
 }
 
 // Returns the best way to finish, for a car that comes to the last legs of the route, `ahead`,
@@ -159,12 +166,14 @@ pub spec fn Search.covers(self, ahead: [Leg]) -> Bool {
   }
 }
 
-// What some stops come to: the percents by which they go over the limit, and their microseconds.
-pub spec data Price { over: Int, us: Int }
+// What some stops come to: the percents by which they go over the limit, their microseconds, and
+// how many there are.
+pub spec data Price { over: Int, us: Int, stops: Int }
 
-// Whether it goes less far over the limit than the other, or as far and takes no longer.
+// Whether it goes less far over the limit than the other, or as far and is as good on time.
 pub spec fn Price.is_at_most(self, other: Price) -> Bool {
-  @over < other.over or (@over == other.over and @us <= other.us)
+  @over < other.over
+    or (@over == other.over and promises.is_as_good(@us, @stops, other.us, other.stops))
 }
 
 // The price of the stops from leg n on, for a car that comes to it with `level` and charges to
@@ -172,7 +181,7 @@ pub spec fn Price.is_at_most(self, other: Price) -> Bool {
 pub spec fn Search.price(self, ahead: [Leg], targets: [Percent], n: Int, level: Int) -> Price? {
   decreases max(ahead.size - n, 0)
 
-  leg = ahead.get(n) else return Price { over: 0, us: 0 }
+  leg = ahead.get(n) else return Price { over: 0, us: 0, stops: 0 }
   target = targets.get(n) else 0
   after = try @costs().cross(
     leg,
@@ -181,7 +190,7 @@ pub spec fn Search.price(self, ahead: [Leg], targets: [Percent], n: Int, level: 
   rest = try @price(ahead, targets, n + 1, after)
   kw = leg.charger_kw else return rest
   if @costs().at_percent(target) <= level { return rest }
-  plus(@costs().over(target), @stop_time.micros() + @charging.time_us(kw, level, target), rest)
+  plus(@costs().over(target), @stop_time.micros() + @charging.time_us(kw, level, target), 1, rest)
 }
 
 // Whether these targets are safe, and no other safe ones have a lower price.

@@ -62,6 +62,18 @@ test "it charges before a descent, however slowly, to go less far over the limit
   expect targets_for(10, 5m, [(-5, 11), (81, 150)], 80) == [86, 0]
 }
 
+// At 5,000 kW and 4,999, a percent takes 432,000 and 432,087 microseconds.
+test "another stop is made to gain a millisecond, but not to gain much less" {
+  (used, expected) = each((10, [21, 0]), (12, [11, 22]))
+  charging = Charging(battery, [Band { up_to_percent: 100, kw: 5_000 }])
+  legs = [
+    Leg { drain: one_percent, charger_kw: 4_999 },
+    Leg { drain: used * one_percent, charger_kw: 5_000 },
+  ]
+
+  expect finished(charging, 0s, legs).targets(legs, 10 * one_percent) == expected
+}
+
 type SmallDrain = Int where -400 <= it <= 950  // in tenths of a percent
 type Power = Int where 1 <= it <= 200
 type Tenths = Int where 0 <= it <= 1000
@@ -108,11 +120,12 @@ test "the stops are safe, and as quick as any others" (
   charging = Charging(Battery { ..battery, reserve_percent: reserve }, curve)
   legs = route.map(((drain, kw)) => Leg { drain: drain * tenth, charger_kw: kw })
   search = finished(charging, stop_minutes * 1m, legs)
+  counted = stop_minutes * 1m + 900us  // A stop has to gain that much.
 
   // The one search has to serve wherever the car has got to.
   for passed in 0..=legs.size {
     trip = Trip { battery: charging.battery, start: start * tenth, legs: legs[passed..] }
-    least = least_seconds(route[passed..], start, reserve, powers, F64(stop_minutes * 60))
+    least = least_seconds(route[passed..], start, reserve, powers, counted.float_seconds())
     targets = search.targets(trip.legs, trip.start)
     expect (targets is none) == (least is none)
     expect (targets is none) == (trip.first_blocked() is not none)
@@ -121,7 +134,7 @@ test "the stops are safe, and as quick as any others" (
     var time = 0s
     for stop in itinerary.stops {
       kw = trip.legs[stop.leg].charger_kw else panic("there's no charger")
-      time += stop_minutes * 1m + charging.time(kw, stop.from, stop.to_percent)
+      time += counted + charging.time(kw, stop.from, stop.to_percent)
     }
 
     // Each percent's time is rounded up to a microsecond.

@@ -597,6 +597,7 @@ proof fn prices_agree(
       is some(price) {
     price.us == journey.stopped_us(by_stretch, n)
       and price.over == journey.over_limit(by_stretch, n)
+      and price.stops == journey.stop_count(by_stretch, n)
   }
 
   if n < journey.route.size {
@@ -618,6 +619,10 @@ spec fn first_stop_us(journey: Journey, trip: Trip, level: Int) -> Int {
 spec fn first_stop_over(journey: Journey, level: Int) -> Int {
   if level <= journey.level { return 0 }
   max(level / journey.at_percent(1) - journey.max_charge_percent, 0)
+}
+
+spec fn first_stop_count(journey: Journey, level: Int) -> Int {
+  if level <= journey.level { 0 } else { 1 }
 }
 
 // The search's price is that of its first stop, and then the journey's.
@@ -643,6 +648,9 @@ proof fn search_price_splits(
       and price.over
         == first_stop_over(journey, trips.on_leaving(trip, by_leg, 0))
           + journey.over_limit(by_stretch, passed + 1)
+      and price.stops
+        == first_stop_count(journey, trips.on_leaving(trip, by_leg, 0))
+          + journey.stop_count(by_stretch, passed + 1)
   }
 
   prices_agree(journey, by_stretch, parts, trip, by_leg, search, passed + 1)
@@ -705,7 +713,7 @@ proof fn one_stop_is_quickest(
   }
 }
 
-// Nor does that one stop go further over the limit.
+// Nor does that one stop go further over the limit, or make for more stops.
 proof fn one_stop_is_least_over(
   journey: Journey,
   by_stretch: [Percent],
@@ -717,6 +725,8 @@ proof fn one_stop_is_least_over(
 
   claim first_stop_over(journey, journey.on_leaving(by_stretch, n))
     <= journey.over_limit(by_stretch, 0) - journey.over_limit(by_stretch, n + 1)
+  claim first_stop_count(journey, journey.on_leaving(by_stretch, n))
+    <= journey.stop_count(by_stretch, 0) - journey.stop_count(by_stretch, n + 1)
 
   if n > 0 {
     one_stop_is_least_over(journey, by_stretch, parts, trip, n - 1)
@@ -742,6 +752,7 @@ proof fn was_weighed(
     search.price(trip.legs, by_leg, 0, trip.start) is some(price)
       and price.us <= journey.stopped_us(by_stretch, 0)
       and price.over <= journey.over_limit(by_stretch, 0)
+      and price.stops <= journey.stop_count(by_stretch, 0)
   }
 
   prove every n in 0..=journey.route.size {
@@ -782,6 +793,8 @@ proof fn offers_one_stop(
     == journey.stopped_us(by_stretch, 0) - journey.stopped_us(by_stretch, n + 1)
   claim first_stop_over(journey, journey.on_leaving(by_stretch, n))
     == journey.over_limit(by_stretch, 0) - journey.over_limit(by_stretch, n + 1)
+  claim first_stop_count(journey, journey.on_leaving(by_stretch, n))
+    == journey.stop_count(by_stretch, 0) - journey.stop_count(by_stretch, n + 1)
 
   if n > 0 {
     offers_one_stop(journey, by_stretch, parts, trip, by_leg, n - 1)
@@ -819,7 +832,7 @@ proof fn is_the_quickest_plan(
     not (journey.finishes(other) and journey.keeps_buffer(other))
       or journey.over_limit(by_stretch, 0) < journey.over_limit(other, 0)
       or (journey.over_limit(by_stretch, 0) == journey.over_limit(other, 0)
-        and journey.stopped_us(by_stretch, 0) <= journey.stopped_us(other, 0))
+        and promises.stops_as_well(journey, by_stretch, other))
   } by {
     was_weighed(journey, other, parts, trip, search)
   }

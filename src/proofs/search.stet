@@ -18,13 +18,19 @@ spec fn is_at_most(a: Price?, b: Price?) -> Bool {
   b is not some(y) or (a is some(x) and x.is_at_most(y))
 }
 
-spec fn plus(over: Int, us: Int, rest: Price?) -> Price? {
-  if rest is some(more) { Price { over: over + more.over, us: us + more.us } } else { none }
+spec fn plus(over: Int, us: Int, stops: Int, rest: Price?) -> Price? {
+  if rest is some(more) {
+    Price { over: over + more.over, us: us + more.us, stops: stops + more.stops }
+  } else {
+    none
+  }
 }
 
-spec fn Plugged.price(self) -> Price { Price { over: @over, us: @time.micros() } }
+spec fn Plugged.price(self) -> Price {
+  Price { over: @over, us: @time.micros(), stops: @later_stops }
+}
 
-spec fn Way.price(self) -> Price { Price { over: @over, us: @time.micros() } }
+spec fn Way.price(self) -> Price { Price { over: @over, us: @time.micros(), stops: @stops } }
 
 spec fn price_of(way: Way?) -> Price? {
   if way is some(found) { found.price() } else { none }
@@ -49,14 +55,14 @@ spec fn Costs.over(self, percent: Int) -> Int {
 spec fn Costs.least(self, legs: [Leg], level: Int) -> Price? {
   decreases (legs.size, 102)
 
-  leg = legs.first() else return Price { over: 0, us: 0 }
+  leg = legs.first() else return Price { over: 0, us: 0, stops: 0 }
   passing = @least_leaving(legs, level)
   kw = leg.charger_kw else return passing
   if not (0 <= level < @at_percent(100)) { return passing }
   next = level / @at_percent(1) + 1
   lesser(
     passing,
-    plus(0, @stop_us + @charging.time_us(kw, level, next), @least_plugged(legs, kw, next)),
+    plus(0, @stop_us + @charging.time_us(kw, level, next), 1, @least_plugged(legs, kw, next)),
   )
 }
 
@@ -64,10 +70,10 @@ spec fn Costs.least(self, legs: [Leg], level: Int) -> Price? {
 spec fn Costs.least_plugged(self, legs: [Leg], kw: Kilowatts, percent: Int) -> Price? {
   decreases (legs.size, max(101 - max(percent, 0), 1))
 
-  leaving = plus(@over(percent), 0, @least_leaving(legs, @at_percent(percent)))
+  leaving = plus(@over(percent), 0, 0, @least_leaving(legs, @at_percent(percent)))
   if not (0 <= percent < 100) { return leaving }
   step = @charging.time_us(kw, @at_percent(percent), percent + 1)
-  lesser(leaving, plus(0, step, @least_plugged(legs, kw, percent + 1)))
+  lesser(leaving, plus(0, step, 0, @least_plugged(legs, kw, percent + 1)))
 }
 
 // The same, for one that sets off along the first leg with this level.
@@ -89,10 +95,12 @@ spec fn Costs.is_entry(self, legs: [Leg], kw: Kilowatts, percent: Int, entry: Pl
   @least_plugged(legs, kw, percent) == plugged.price()
     and 0 <= plugged.time.micros() <= longest_us(legs.size - 1, 100 - percent)
     and plugged.over >= 0
+    and plugged.later_stops >= 0
     and plugged.until >= percent
     and plus(
       @over(plugged.until),
       @charging.time_us(kw, @at_percent(percent), plugged.until),
+      0,
       @least_leaving(legs, @at_percent(plugged.until)),
     ) == plugged.price()
 }
@@ -123,15 +131,18 @@ spec fn Costs.coast(self, legs: [Leg], level: Int, count: Int) -> Int? {
 // Whether going this way has the price that it says.
 spec fn Costs.is_way(self, legs: [Leg], start: Int, price: Price, next: NextStop?) -> Bool {
   stop = next
-    else return price == Price { over: 0, us: 0 } and @coast(legs, start, legs.size) is not none
+    else return price == Price { over: 0, us: 0, stops: 0 }
+      and @coast(legs, start, legs.size) is not none
   kw = legs.get(stop.leg)?.charger_kw else return false
   level = @coast(legs, start, stop.leg) else return false
   level < @at_percent(stop.until)
     and price.over >= 0
+    and price.stops >= 0
     and 0 <= price.us <= longest_us(legs.size, 0)
     and plus(
       @over(stop.until),
       @stop_us + @charging.time_us(kw, level, stop.until),
+      1,
       @least_leaving(legs[stop.leg..], @at_percent(stop.until)),
     ) == price
 }
@@ -164,7 +175,7 @@ proof fn stops_or_passes(costs: Costs, legs: [Leg], n: Int, level: Energy, row: 
       and row[next] is some(plugged) {
     costs.least(legs[n..], level) == lesser(
       costs.least_leaving(legs[n..], level),
-      plus(0, costs.stop_us + costs.charging.time_us(kw, level, next), plugged.price()),
+      plus(0, costs.stop_us + costs.charging.time_us(kw, level, next), 1, plugged.price()),
     )
   } else {
     costs.least(legs[n..], level) == costs.least_leaving(legs[n..], level)
@@ -185,6 +196,7 @@ proof fn no_charge_is_better(
     plus(
       costs.over(until),
       costs.charging.time_us(kw, costs.at_percent(percent), until),
+      0,
       costs.least_leaving(legs, costs.at_percent(until)),
     ),
   )
@@ -227,7 +239,11 @@ proof fn least_is_least(search: Search, legs: [Leg], start: Energy) {
 }
 
 spec fn difference(a: Price?, b: Price?) -> Price {
-  Price { over: (a?.over else 0) - (b?.over else 0), us: (a?.us else 0) - (b?.us else 0) }
+  Price {
+    over: (a?.over else 0) - (b?.over else 0),
+    us: (a?.us else 0) - (b?.us else 0),
+    stops: (a?.stops else 0) - (b?.stops else 0),
+  }
 }
 
 // Any targets that begin as these do bring the car to leg `passed` with this level, and add
@@ -249,7 +265,7 @@ spec fn is_on_course(
     and every whole: [Percent] {
       if every n in 0..passed { whole.get(n) == targets.get(n) } {
         search.price(legs, whole, 0, start)
-          == plus(spent.over, spent.us, search.price(legs, whole, passed, level))
+          == plus(spent.over, spent.us, spent.stops, search.price(legs, whole, passed, level))
       }
     }
 }
@@ -299,7 +315,7 @@ proof fn stays_on_course(
   prove every whole: [Percent] {
     if every n in 0..leg + 1 { whole.get(n) == longer.get(n) } {
       search.price(legs, whole, 0, start)
-        == plus(spent.over, spent.us, search.price(legs, whole, leg + 1, reached))
+        == plus(spent.over, spent.us, spent.stops, search.price(legs, whole, leg + 1, reached))
     }
   } by {
     prove whole.get(leg) == stop.until
