@@ -1,7 +1,7 @@
 # Notes
 
 ## Open questions about the spec
-- **Should a charge limit give way where it can't be kept?** Its ticket says that a stop charges to the limit at most, and doesn't mention a gap that needs more. Keeping the limit there would call a possible trip impossible (rule 3), or dip into the buffer where charging could prevent it (rule 12). So those rules win, and the plan goes over the limit as little as it can (rule 16). Only a stop's `leave_percent` shows that. If the limit should come before the buffer, or before the trip itself, those rules have to change.
+None.
 
 ## Rules that must always hold
 1. No plan takes me below my reserve, even at the top of a climb that the descent would pay back.
@@ -36,8 +36,12 @@
 - `lowest_percent` is the lowest while driving, so it leaves out a start that's topped up on the spot. `used_wh` is negative if the trip gains energy.
 - A car that's under its reserve has a range of 0. It gets a plan only if it's at a charger, and the plan charges first. Otherwise the stretch that it's on can't be crossed, even downhill or 100 m before a charger.
 - A reserve and a buffer may add up to more than 100 percent. The plan then leaves as much as filling up would.
+- A charge limit gives way to the reserve and the buffer, and only `leave_percent` shows that.
+- A learning call that has measured nothing reports the extra that it was given.
+- A figure is rounded up, so a car that matches the model may get 1.
 - A `plan`'s learned figure replaces the extra that it was given, even if it's lower.
 - A learning call may be answered twice for one reading, the second time with a newer figure.
+- A call's first answer gets more of the connection's time than later ones do. While a large plan is worked out, followed calls may skip more readings than usual.
 - A range question's route begins where the car is, and its chargers are ignored.
 - An impossible trip doesn't end a call that follows it, since a later reading may make it possible.
 - Answers that are owed are still worked out after a dashboard hangs up, which can slow other dashboards' plans.
