@@ -1,7 +1,7 @@
 import json
 import ./samples {
-  cancel, car_request, follow, hatchback, motorway, outline, plan, range, reading, request, road,
-  slower,
+  CallOptions, cancel, car_request, follow, hatchback, learns, motorway, outline, plan, range,
+  reading, request, road, slower, with_field,
 }
 import ./routes
 import ./plans
@@ -62,7 +62,7 @@ test "a range question uses the latest reading" {
 test "a range question may give the road ahead, which can't be steeper than a wall" {
   var dashboard = with_car()
   _ = dashboard.ask(reading("b", 12_000))
-  hill = range("r").replace("}", `,"route":[{"meters":10000,"rise_m":1000,"speed_kmh":100}]}`)
+  hill = range("r", [road(10, 1_000)])
   expect dashboard.ask(hill) == `{"type":"range","id":"r","open":false,"reading":1,"meters":7908}`
   expect dashboard.refusal(hill.replace("10000", "999")) == "bad_request"
 }
@@ -91,7 +91,7 @@ test "an object with an id is answered by that id, whatever else is wrong with i
     "\"x\":{"[".repeat(20_000)}{"]".repeat(20_000)}",
   )
 
-  expect outline(dashboard.ask(range("gauge").replace("}", ",{flaw}}"))) == ["gauge bad_request 1"]
+  expect outline(dashboard.ask(with_field(range("gauge"), flaw))) == ["gauge bad_request 1"]
 }
 
 type Copies = Int where 0 <= it <= 100
@@ -214,7 +214,7 @@ test "a reading amends a call at any point in its work, and doesn't set it back"
 
   var fresh = with_reading(7_000)
   _ = fresh.ask(reading("b", 7_000, 30_000))
-  _ = fresh.ask(plan("p", motorway(100), `,"start_odometer_m":0`))
+  _ = fresh.ask(plan("p", motorway(100), CallOptions { start_odometer_m: 0 }))
   expect dashboard.work()?.line() == fresh.finish()
 }
 
@@ -222,14 +222,17 @@ test "a route begins where the car is, unless it says that it began earlier" {
   var dashboard = with_reading(60_000, 500_000)
   _ = dashboard.ask(plan("p", [road(100)]))
   expect dashboard.finish().contains(`"minutes":60,`)
-  _ = dashboard.ask(plan("p", [road(100)], `,"start_odometer_m":450000`))
+  _ = dashboard.ask(plan("p", [road(100)], CallOptions { start_odometer_m: 450_000 }))
   expect dashboard.finish().contains(`"minutes":30,`)
-  expect dashboard.refusal(plan("p", [road(100)], `,"start_odometer_m":500001`)) == "not_on_route"
+  expect dashboard.refusal(plan("p", [road(100)], CallOptions { start_odometer_m: 500_001 }))
+    == "not_on_route"
 }
 
 test "a car that's at the end of the route has arrived" {
   var dashboard = with_reading(0, 100_000)
-  _ = dashboard.ask(each(plan("p", []), plan("p", [road(100)], `,"start_odometer_m":0`)))
+  _ = dashboard.ask(
+    each(plan("p", []), plan("p", [road(100)], CallOptions { start_odometer_m: 0 }))
+  )
   expect outline(dashboard.finish()) == ["p arrived 1"]
 }
 
@@ -238,7 +241,7 @@ test "a panel may say what a stop costs, and then gets fewer stops" {
   route = [road(150, charger_kw: 150), road(150, charger_kw: 150)]
   _ = dashboard.ask(plan("p", route))
   expect dashboard.finish().count(`"leave_percent"`) == 2
-  _ = dashboard.ask(plan("p", route, `,"stop_minutes":30`))
+  _ = dashboard.ask(plan("p", route, CallOptions { stop_minutes: 30 }))
   expect dashboard.finish().count(`"leave_percent"`) == 1
 }
 
@@ -369,7 +372,7 @@ test "each charger has its own 200 m, even if its stretch has ended" {
 
 test "both halves of a comparison can use the charger that the car is parked at" {
   var dashboard = with_reading(8_400, 140_001)
-  comparison = dashboard.compare(services(), 80, `,"start_odometer_m":0`)
+  comparison = dashboard.compare(services(), 80, CallOptions { start_odometer_m: 0 })
   outcome = each(comparison.usual, comparison.slower)
   expect outcome is :plan(plans.Plan { stops: [plans.Stop { stretch: 1, in_meters: 0, .. }], .. })
 }
@@ -403,9 +406,9 @@ fn Dashboard.compare(
   edit self,
   route: [routes.Stretch],
   max_speed_kmh: Int,
-  more: Str = "",
+  options: CallOptions = CallOptions {},
 ) -> plans.Comparison {
-  expect @ask(slower("eco", route, max_speed_kmh, more)) == ""
+  expect @ask(slower("eco", route, max_speed_kmh, options)) == ""
   :comparison(comparison) = json.decode<Reply>(@finish()).answer.value else panic("no comparison")
   comparison
 }
@@ -444,7 +447,7 @@ test "a stretch that's already slower keeps its speed" {
 // are enough at either speed.
 test "a plan makes no stops that gain nothing, even if stopping is free" {
   var dashboard = with_reading(12_000)
-  comparison = dashboard.compare(chargers_every_5_km(), 118, `,"stop_minutes":0`)
+  comparison = dashboard.compare(chargers_every_5_km(), 118, CallOptions { stop_minutes: 0 })
   expect comparison.usual is :plan(usual) and usual.stops.size == 5
   expect comparison.slower is :plan(slower_plan) and slower_plan.stops.size == 5
 
@@ -456,7 +459,7 @@ test "free stops are as few as they can be, whatever the chargers' power" {
   (count, km, kw, minutes, stops) =
     each((8, 50, 22, 342, 1), (8, 50, 110, 261, 3), (120, 5, 22, 546, 2), (120, 5, 70, 419, 4))
   var dashboard = with_reading(30_000)
-  line = plan("p", List.filled(count, road(km, charger_kw: kw)), `,"stop_minutes":0`)
+  line = plan("p", List.filled(count, road(km, charger_kw: kw)), CallOptions { stop_minutes: 0 })
   :plan(found) = dashboard.answer(line) else panic("there's no plan")
   expect (found.minutes, found.stops.size) == (minutes, stops)
   if found.stops is [only] {
@@ -474,7 +477,7 @@ test "a plan that takes 339.9 minutes shows 340, however many stops it has" {
   var dashboard = Dashboard.new()
   _ = dashboard.ask(car_request("c", Car { ..hatchback(), curve }))
   _ = dashboard.ask(reading("b", 30_000))
-  _ = dashboard.ask(plan("p", chargers_every_5_km(), `,"stop_minutes":0`))
+  _ = dashboard.ask(plan("p", chargers_every_5_km(), CallOptions { stop_minutes: 0 }))
   expect dashboard.finish().contains(`"minutes":340,"driving_minutes":300,`)
 }
 
@@ -502,10 +505,10 @@ fn Dashboard.answer(edit self, line: Str) -> Answer {
 
 test "a range and a plan allow for the extra that the car uses" {
   var dashboard = with_reading(30_000)
-  expect dashboard.ask(range("r", `,"extra_wh_per_km":30`))
+  expect dashboard.ask(range("r", extra_wh_per_km: 30))
     == `{"type":"range","id":"r","open":false,"reading":1,"meters":131041}`
 
-  _ = dashboard.ask(plan("p", services(), `,"extra_wh_per_km":10`))
+  _ = dashboard.ask(plan("p", services(), CallOptions { extra_wh_per_km: 10 }))
   reply = dashboard.finish()
   expect not reply.contains("extra_wh_per_km")
   expect json.decode<Reply>(reply).answer.value is :plan(plans.Plan {
@@ -515,38 +518,42 @@ test "a range and a plan allow for the extra that the car uses" {
     ..,
   })
 
-  expect dashboard.answer(plan("p", services(), `,"extra_wh_per_km":30`))
+  expect dashboard.answer(plan("p", services(), CallOptions { extra_wh_per_km: 30 }))
     is :impossible(plans.Impossible { stretch: 0, short_wh: 1_641, .. })
 }
 
 test "both halves of a comparison have the extra" {
   var dashboard = with_reading(60_000)
-  expect dashboard.compare([road(200)], 80, `,"extra_wh_per_km":10`) is plans.Comparison {
-    usual: :plan(plans.Plan { used_wh: 32_630, .. }),
-    saved_wh: some(6_417),
-    ..,
-  }
+  expect dashboard.compare([road(200)], 80, CallOptions { extra_wh_per_km: 10 })
+    is plans.Comparison {
+      usual: :plan(plans.Plan { used_wh: 32_630, .. }),
+      saved_wh: some(6_417),
+      ..,
+    }
 }
 
 test "an extra is from 0 to 1,000" {
   var dashboard = with_reading(30_000)
-  more = ",\"extra_wh_per_km\":{each("-1", "1001", "1.5", "null")}"
-  line = each(range("r", more), plan("p", services(), more), slower("s", services(), 90, more))
-  expect dashboard.refusal(line) == "bad_request"
+  extra = each("-1", "1001", "1.5", "null")
+  line = each(range("r"), plan("p", services()), slower("s", services(), 90))
+  expect dashboard.refusal(with_field(line, "\"extra_wh_per_km\":{extra}")) == "bad_request"
 }
 
 test "a plan keeps the buffer from the first charger on, though the car gets there with less" {
   var dashboard = with_reading(30_000)
-  expect dashboard.answer(plan("p", services(), `,"buffer_percent":5`)) is :plan(plans.Plan {
-    minutes: 230,
-    lowest_percent: 14,
-    arrive_percent: 15,
-    stops: [plans.Stop { leave_percent: 67, .. }],
-    ..,
-  })
+  expect dashboard.answer(plan("p", services(), CallOptions { buffer_percent: 5 }))
+    is :plan(plans.Plan {
+      minutes: 230,
+      lowest_percent: 14,
+      arrive_percent: 15,
+      stops: [plans.Stop { leave_percent: 67, .. }],
+      ..,
+    })
 
-  expect dashboard.answer(plan("p", services(), `,"extra_wh_per_km":30,"buffer_percent":5`))
-    is :impossible(plans.Impossible { stretch: 0, short_wh: 1_641, .. })
+  expect dashboard.answer(plan("p", services(), CallOptions {
+    extra_wh_per_km: 30,
+    buffer_percent: 5,
+  })) is :impossible(plans.Impossible { stretch: 0, short_wh: 1_641, .. })
 }
 
 fn leave_percents(plan: plans.Plan) -> List<Int> { plan.stops.map(stop => stop.leave_percent) }
@@ -560,8 +567,8 @@ test "a buffer gives way on a long gap, and the rest of the trip keeps it" {
   )
 
   var dashboard = with_reading(30_000)
-  :plan(found) =
-    dashboard.answer(plan("p", route, ",\"buffer_percent\":{buffer}")) else panic("there's no plan")
+  :plan(found) = dashboard.answer(plan("p", route, CallOptions { buffer_percent: buffer }))
+    else panic("there's no plan")
   expect leave_percents(found) == leaves and found.minutes == minutes
   expect (found.lowest_percent, found.arrive_percent) == (lowest, arrive)
 }
@@ -576,11 +583,12 @@ fn over_the_summit() -> List<routes.Stretch> {
 
 test "both halves of a comparison keep the buffer, at the summit too" {
   var dashboard = with_reading(42_000)
-  calm = dashboard.compare(over_the_summit(), 90, `,"buffer_percent":5`)
+  calm = dashboard.compare(over_the_summit(), 90, CallOptions { buffer_percent: 5 })
   expect calm.usual is :plan(usual) and usual.minutes == 145 and leave_percents(usual) == [36]
   expect calm.slower is :plan(plans.Plan { minutes: 160, stops: [], .. })
 
-  windy = dashboard.compare(over_the_summit(), 90, `,"buffer_percent":5,"extra_wh_per_km":10`)
+  windy =
+    dashboard.compare(over_the_summit(), 90, CallOptions { buffer_percent: 5, extra_wh_per_km: 10 })
   expect windy.usual is :plan(fast) and fast.minutes == 146 and leave_percents(fast) == [37]
   expect windy.slower is :plan(slow) and slow.minutes == 167 and leave_percents(slow) == [37]
   expect windy.extra_minutes == 21 and windy.saved_wh == 8_542
@@ -592,7 +600,7 @@ test "both halves of a comparison keep the buffer, at the summit too" {
 // A full battery crosses this with 13% at 100 km/h, and with 31% at 80.
 test "each half of a comparison gives way by itself" {
   var dashboard = with_reading(30_000)
-  expect dashboard.compare([road(340, charger_kw: 150)], 80, `,"buffer_percent":10`)
+  expect dashboard.compare([road(340, charger_kw: 150)], 80, CallOptions { buffer_percent: 10 })
     is plans.Comparison {
       usual: :plan(plans.Plan { arrive_percent: 13, .. }),
       slower: :plan(plans.Plan { arrive_percent: 20, .. }),
@@ -602,13 +610,11 @@ test "each half of a comparison gives way by itself" {
 
 test "a buffer is from 0 to 100 percent, and a range has none" {
   var dashboard = with_reading(30_000)
-  more = ",\"buffer_percent\":{each(-1, 101)}"
-  line = each(plan("p", services(), more), slower("s", services(), 90, more))
+  options = CallOptions { buffer_percent: each(-1, 101) }
+  line = each(plan("p", services(), options), slower("s", services(), 90, options))
   expect dashboard.refusal(line) == "bad_request"
-  expect dashboard.refusal(range("r", `,"buffer_percent":0`)) == "bad_request"
+  expect dashboard.refusal(with_field(range("r"), `"buffer_percent":0`)) == "bad_request"
 }
-
-const learns = `,"follow":true,"learn":true`
 
 // Works until there's nothing left to do, and returns each reply's figure and answer.
 fn Dashboard.figures(edit self) -> List<(Int?, Answer)> {
@@ -625,11 +631,13 @@ fn Dashboard.figures_after(edit self, battery_wh: Int, odometer_m: Int) -> List<
 
 test "a call can only learn if it follows" {
   var dashboard = with_reading(30_000)
-  more = each(`,"learn":true`, `,"learn":true,"follow":false`, `,"learn":1,"follow":true`)
-  line = each(plan("p", services(), more), slower("s", services(), 90, more))
-  expect dashboard.refusal(line) == "bad_request"
-  expect dashboard.refusal(range("r", `,"learn":false`)) == "bad_request"
-  expect dashboard.answer(plan("p", services(), `,"learn":false`)) is :plan(_)
+  (follows, learn) =
+    each((none, `"learn":true`), (some(false), `"learn":true`), (some(true), `"learn":1`))
+  options = CallOptions { follow: follows }
+  line = each(plan("p", services(), options), slower("s", services(), 90, options))
+  expect dashboard.refusal(with_field(line, learn)) == "bad_request"
+  expect dashboard.refusal(with_field(range("r"), `"learn":false`)) == "bad_request"
+  expect dashboard.answer(plan("p", services(), CallOptions { learn: false })) is :plan(_)
 }
 
 test "a learning call measures its own extra, which changes no other call or range" {
@@ -654,7 +662,7 @@ test "a learning call measures its own extra, which changes no other call or ran
 test "a step with a charger and refused readings teach nothing, in a burst or one by one" {
   is_burst = each(false, true)
   var dashboard = with_reading(40_000)
-  _ = dashboard.ask(plan("p", services(), learns + `,"extra_wh_per_km":10`))
+  _ = dashboard.ask(plan("p", services(), CallOptions { ..learns, extra_wh_per_km: 10 }))
   expect dashboard.figures() is [(some(10), _)]
   for (battery_wh, odometer_m) in [
     (38_150, 10_000),
@@ -693,7 +701,7 @@ test "a full battery loses nothing on a descent, and a figure can make a trip im
 
 test "a learning comparison has one figure, at its top level, for both halves" {
   var dashboard = with_reading(40_000)
-  _ = dashboard.ask(slower("eco", services(), 90, learns + `,"buffer_percent":5`))
+  _ = dashboard.ask(slower("eco", services(), 90, CallOptions { ..learns, buffer_percent: 5 }))
   expect dashboard.figures() is [(some(0), _)]
   _ = dashboard.ask(reading("b", 36_300, 20_000))
   line = dashboard.finish()
@@ -708,7 +716,11 @@ test "a learning comparison has one figure, at its top level, for both halves" {
 test "learning begins at the latest reading when the call opens, wherever its route began" {
   var dashboard = with_reading(60_000, 500_000)
   _ = dashboard.ask(reading("b", 40_000, 530_000))
-  _ = dashboard.ask(plan("p", [road(30, 900), road(100)], learns + `,"start_odometer_m":500000`))
+  _ = dashboard.ask(plan("p", [road(30, 900), road(100)], CallOptions {
+    ..learns,
+    start_odometer_m: 500_000,
+  }))
+
   expect dashboard.figures_after(36_300, 550_000) is [(some(32), _)]
 }
 
@@ -737,7 +749,7 @@ fn learning_from(battery_wh: Int, line: Str) -> Dashboard {
   dashboard
 }
 
-fn learns_from(extra_wh_per_km: Int) -> Text { "{learns},\"extra_wh_per_km\":{extra_wh_per_km}" }
+fn learns_from(extra_wh_per_km: Int) -> CallOptions { CallOptions { ..learns, extra_wh_per_km } }
 
 // The figure that the one learning plan has after this reading, and what its stops charge to.
 fn Dashboard.learned(edit self, battery_wh: Int, odometer_m: Int) -> (Int, List<Int>) {
@@ -747,8 +759,8 @@ fn Dashboard.learned(edit self, battery_wh: Int, odometer_m: Int) -> (Int, List<
 }
 
 test "a car learns its extra though its readings come faster than its odometer ticks" {
-  (more, tick_m) = each((learns_from(47), 100), (learns, 100), (learns_from(47), 1_000))
-  var dashboard = learning_from(40_000, plan("p", services(), more))
+  (options, tick_m) = each((learns_from(47), 100), (learns, 100), (learns_from(47), 1_000))
+  var dashboard = learning_from(40_000, plan("p", services(), options))
   for n in 1..1_200 {
     _ = dashboard.learned(40_000 - 5 * n, 25 * n / tick_m * tick_m)
   }
@@ -763,6 +775,10 @@ test "energy that's used while parked raises the figure" {
   expect dashboard.learned(35_300, 20_000) == (82, [89])
 }
 
+fn plan_or_slower(compares: Bool, route: [routes.Stretch], options: CallOptions) -> Text {
+  if compares { slower("p", route, 90, options) } else { plan("p", route, options) }
+}
+
 type Used = Int where 0 <= it <= 400
 type Tick = Int where 0 <= it <= 2_000
 type Moves = List<(Used, Tick?)> where it.size <= 40
@@ -772,12 +788,7 @@ test "all the energy that a car uses goes into its figure, wherever its readings
   moves: Moves,
   compares: Bool,
 ) {
-  line = if compares {
-    slower("p", [road(100)], 90, learns)
-  } else {
-    plan("p", [road(100)], learns)
-  }
-
+  line = plan_or_slower(compares, [road(100)], learns)
   var dashboard = learning_from(60_000, line), battery_wh = 60_000, odometer_m = 0
   for (used_wh, tick_m) in moves {
     battery_wh -= used_wh
@@ -901,7 +912,7 @@ fn fast_then_slow() -> List<routes.Stretch> {
   ]
 }
 
-fn limit(percent: Int) -> Text { ",\"max_charge_percent\":{percent}" }
+fn limit(percent: Int) -> CallOptions { CallOptions { max_charge_percent: percent } }
 
 // A plan's minutes, and the percents that each of its stops goes from and to.
 fn Answer.summary(self) -> Text {
@@ -932,12 +943,12 @@ test "a limit that the quickest plan keeps changes nothing, and one percent less
 
 test "a limit is from 50 to 100 percent, and no other request has one" {
   var dashboard = with_reading(30_000)
-  more = limit(each(49, 101))
-  line = each(plan("p", services(), more), slower("s", services(), 90, more))
+  options = limit(each(49, 101))
+  line = each(plan("p", services(), options), slower("s", services(), 90, options))
   expect dashboard.refusal(line) == "bad_request"
 
   other = each(range("r"), reading("b", 1), car_request("c"), cancel("x", "p"))
-  expect dashboard.refusal(other.trim().trim_suffix("}") + limit(80) + "}") == "bad_request"
+  expect dashboard.refusal(with_field(other, `"max_charge_percent":80`)) == "bad_request"
 }
 
 test "both halves of a comparison have the limit" {
@@ -956,10 +967,11 @@ test "both halves of a comparison have the limit" {
 
 test "a plan keeps a limit along with a buffer and an extra" {
   var dashboard = with_reading(30_000)
-  more = `,"buffer_percent":5,"extra_wh_per_km":10`
-  expect dashboard.answer(plan("p", fast_then_slow(), more)).summary() == "292 min, Fast 22-97"
+  options = CallOptions { buffer_percent: 5, extra_wh_per_km: 10 }
+  expect dashboard.answer(plan("p", fast_then_slow(), options)).summary() == "292 min, Fast 22-97"
 
-  limited = dashboard.answer(plan("p", fast_then_slow(), more + limit(80)))
+  limited =
+    dashboard.answer(plan("p", fast_then_slow(), CallOptions { ..options, max_charge_percent: 80 }))
   expect limited.summary() == "305 min, Fast 22-80, Slow 25-43"
   expect limited is :plan(plans.Plan { lowest_percent: 15, arrive_percent: 15, .. })
 }
@@ -967,14 +979,18 @@ test "a plan keeps a limit along with a buffer and an extra" {
 test "a plan uses all that a reading and a descent leave above the limit" {
   var dashboard = with_reading(54_000)
   route = [routes.Stretch { ..road(20, -1_500), speed_kmh: 60 }, road(250, charger_kw: 150)]
-  expect dashboard.answer(plan("p", route, each("", limit(50))))
+  expect dashboard.answer(plan("p", route, each(CallOptions {}, limit(50))))
     is :plan(plans.Plan { minutes: 170, used_wh: 34_509, arrive_percent: 32, stops: [], .. })
 }
 
 test "a followed call keeps its limit, which changes no other call or range" {
   var dashboard = with_reading(30_000)
   gauge = dashboard.ask(range("r"))
-  _ = dashboard.ask(plan("limited", fast_then_slow(), `,"follow":true` + limit(80)))
+  _ = dashboard.ask(plan("limited", fast_then_slow(), CallOptions {
+    follow: true,
+    max_charge_percent: 80,
+  }))
+
   _ = dashboard.ask(follow("other", fast_then_slow()))
   expect dashboard.ask(range("r")) == gauge
   expect outline(dashboard.finish()) == ["limited plan 1 open", "other plan 1 open"]
@@ -990,7 +1006,7 @@ test "a followed call keeps its limit, which changes no other call or range" {
 
 test "a learning call keeps its limit with each figure" {
   var dashboard = with_reading(60_000)
-  _ = dashboard.ask(plan("p", fast_then_slow(), learns + limit(80)))
+  _ = dashboard.ask(plan("p", fast_then_slow(), CallOptions { ..learns, max_charge_percent: 80 }))
   expect dashboard.figures() is [(some(0), first)]
     and first.summary() == "265 min, Fast 74-80, Slow 28-36"
   expect dashboard.figures_after(56_300, 20_000) is [(some(32), next)]
@@ -1003,23 +1019,24 @@ test "a limit gives way on a gap that needs more, and the rest of the trip keeps
   (buffer, leaves) = each((0, [70, 97, 36]), (2, [70, 99, 38]), (5, [70, 100, 41]))
 
   var dashboard = with_reading(30_000)
-  expect dashboard.answer(plan("p", route, "{limit(70)},\"buffer_percent\":{buffer}"))
-      is :plan(found)
-    and leave_percents(found) == leaves
+  expect dashboard.answer(plan("p", route, CallOptions {
+    max_charge_percent: 70,
+    buffer_percent: buffer,
+  })) is :plan(found) and leave_percents(found) == leaves
 }
 
 test "a limit gives way to the buffer, even where the reserve alone would allow it" {
   (buffer, leave) = each((0, 74), (6, 80), (7, 81))
   var dashboard = with_reading(30_000)
-  more = "{limit(80)},\"buffer_percent\":{buffer}"
-  expect dashboard.answer(plan("p", [road(250, charger_kw: 150)], more)) is :plan(found)
+  options = CallOptions { max_charge_percent: 80, buffer_percent: buffer }
+  expect dashboard.answer(plan("p", [road(250, charger_kw: 150)], options)) is :plan(found)
     and leave_percents(found) == [leave]
 }
 
 test "a limit has no part in which stretch is impossible, or by how much" {
   var dashboard = with_reading(30_000)
   route = [road(340, charger_kw: 150), road(400, charger_kw: 150)]
-  expect dashboard.answer(plan("p", route, each("", limit(50))))
+  expect dashboard.answer(plan("p", route, each(CallOptions {}, limit(50))))
     == :impossible(plans.Impossible { stretch: 1, name: none, short_wh: 7_260 })
 }
 
@@ -1027,7 +1044,7 @@ test "a limit has no part in which stretch is impossible, or by how much" {
 test "whether a followed call has to go over its limit depends on the latest reading" {
   route = [road(20, -1_500, 22), road(300, charger_kw: 150)]
   var dashboard = with_reading(30_000)
-  _ = dashboard.ask(plan("p", route, `,"follow":true` + limit(85)))
+  _ = dashboard.ask(plan("p", route, CallOptions { follow: true, max_charge_percent: 85 }))
   expect dashboard.revised(30_000, 0) is :plan(early) and leave_percents(early) == [82]
   expect dashboard.revised(30_000, 1_000) is :plan(late) and leave_percents(late) == [87]
   expect dashboard.revised(52_000, 20_000) is :plan(plans.Plan { stops: [], .. })
@@ -1043,7 +1060,7 @@ fn hilly() -> List<routes.Stretch> { [road(30, 900, 50), road(30, -900), road(40
 // What a dashboard that had only this reading would say, apart from the envelope.
 fn fresh_answer(start_m: Int, battery_wh: Int, odometer_m: Int) -> Answer {
   var fresh = with_reading(battery_wh, odometer_m)
-  _ = fresh.ask(plan("p", hilly(), ",\"start_odometer_m\":{start_m}"))
+  _ = fresh.ask(plan("p", hilly(), CallOptions { start_odometer_m: start_m }))
   loop {
     if fresh.work() is some(reply) { return reply.answer.value }
   }
@@ -1061,7 +1078,7 @@ test "however the panels take turns, each gets its own answers, for the latest r
   for step in steps + List.filled(12, Step.turn) {
     match step {
       :ask(panel, follows) => {
-        replies = outline(dashboard.ask(plan(panel.name, hilly(), ",\"follow\":{follows}")))
+        replies = outline(dashboard.ask(plan(panel.name, hilly(), CallOptions { follow: follows })))
         expect replies
           == if asked.has(panel.name) { ["{panel.name} id_in_use {readings} open"] } else { [] }
         _ = asked.get_or_insert(panel.name, Asked { start_m: odometer_m, follows })
@@ -1112,12 +1129,15 @@ test "however readings and turns mix, a learning call's answers are true, and en
 ) {
   route = [road(1_000), road(100, charger_kw: 150), road(900, charger_kw: 50)]
   car = Car { ..hatchback(), capacity_wh: 250_000 }
-  ask = `,"buffer_percent":5,"start_odometer_m":0`
-  line = if compares { slower("p", route, 90, ask) } else { plan("p", route, ask) }
+  options = CallOptions { buffer_percent: 5, start_odometer_m: 0 }
   var dashboard = Dashboard.new(), battery_wh = 250_000, odometer_m = 0
   _ = dashboard.ask(car_request("c", car))
   _ = dashboard.ask(reading("b", battery_wh))
-  _ = dashboard.ask(line.replace(ask, ask + learns))
+  _ = dashboard.ask(plan_or_slower(compares, route, CallOptions {
+    ..options,
+    follow: true,
+    learn: true,
+  }))
 
   // A comparison takes seven turns, and the one that's under way may need another after it.
   var figure = 0, began_with = 0, turns = 0, last_used: Int? = none
@@ -1143,8 +1163,8 @@ test "however readings and turns mix, a learning call's answers are true, and en
         var fresh = Dashboard.new()
         _ = fresh.ask(car_request("c", car))
         _ = fresh.ask(reading("b", battery_wh, odometer_m))
-        expect reply.answer.value
-          == fresh.answer(line.replace(ask, "{ask},\"extra_wh_per_km\":{began_with}"))
+        passed_on = CallOptions { ..options, extra_wh_per_km: began_with }
+        expect reply.answer.value == fresh.answer(plan_or_slower(compares, route, passed_on))
       }
     }
   }
@@ -1259,17 +1279,9 @@ fn Dashboard.expect_answers(
 ) {
   expect outline(@ask(car_request("c", car))) == ["c ok 0"]
   expect outline(@ask(reading("b", battery_wh))) == ["b ok 1"]
-  extra = ",\"extra_wh_per_km\":{extra_wh_per_km}"
-  ahead = range("r", ",\"route\":{json.encode(route)}{extra}")
-  expect outline(@ask(ahead)) == ["r range 1"]
-  _ = @ask(
-    slower(
-      "eco",
-      route,
-      1,
-      "{extra},\"buffer_percent\":{buffer_percent}{limit(max_charge_percent)}",
-    )
-  )
+  expect outline(@ask(range("r", route, extra_wh_per_km))) == ["r range 1"]
+  options = CallOptions { extra_wh_per_km, buffer_percent, max_charge_percent }
+  _ = @ask(slower("eco", route, 1, options))
   expect outline(@finish()) == [if route.is_empty() { "eco arrived 1" } else { "eco comparison 1" }]
 }
 

@@ -1,5 +1,6 @@
 // Sample values and request lines, for the other tests.
-import json
+import format
+import json { Json }
 import ./cars { Band, Car }
 import ./routes { Stretch }
 
@@ -26,6 +27,9 @@ pub fn road(km: Int, rise_m: Int = 0, charger_kw: cars.Kilowatts? = none) -> Str
   Stretch { meters: km * 1000, rise_m, speed_kmh: 100, charger_kw }
 }
 
+// A level route with a charger every 10 km. Planning it takes a turn for each.
+pub fn motorway(km: Int) -> List<Stretch> { List.filled(km / 10, road(10, charger_kw: 150)) }
+
 // The textbook formula, in joules per meter.
 pub fn textbook_drain(car: Car, stretch: Stretch) -> F64 {
   speed = F64(stretch.speed_kmh) / 3.6
@@ -42,25 +46,66 @@ pub fn request(id: Str, kind: Str, fields: Str) -> Text {
   "\{\"id\":\"{id}\",\"type\":\"{kind}\",{fields}}\n"
 }
 
-pub fn car_request(id: Str, car: Car = hatchback()) -> Text {
-  request(id, "car", json.encode(car).trim_prefix("\{").trim_suffix("}"))
-}
+fn fields_of<T: Json>(record: T) -> Text { json.encode(record).trim_prefix("\{").trim_suffix("}") }
+
+pub fn car_request(id: Str, car: Car = hatchback()) -> Text { request(id, "car", fields_of(car)) }
 
 pub fn reading(id: Str, battery_wh: Int, odometer_m: Int = 0) -> Text {
   request(id, "reading", "\"battery_wh\":{battery_wh},\"odometer_m\":{odometer_m}")
 }
 
-pub fn range(id: Str, more: Str = "") -> Text {
-  request(id, "range", `"reserve_percent":10,"speed_kmh":100` + more)
+data RangeFields is Json {
+  reserve_percent: Int = 10,
+  speed_kmh: Int = 100,
+  route: List<Stretch>?,
+  extra_wh_per_km: Int?,
 }
 
-// A level route with a charger every 10 km. Planning it takes a turn for each.
-pub fn motorway(km: Int) -> List<Stretch> { List.filled(km / 10, road(10, charger_kw: 150)) }
-
-// `more` is any other fields, each after a comma.
-pub fn plan(id: Str, route: [Stretch], more: Str = "") -> Text {
-  request(id, "plan", "\"reserve_percent\":10,\"route\":{json.encode(route)}{more}")
+pub fn range(id: Str, route: List<Stretch>? = none, extra_wh_per_km: Int? = none) -> Text {
+  request(id, "range", fields_of(RangeFields { route, extra_wh_per_km }))
 }
+
+// An option that's none is left out of the line, and so gets the server's default. The numbers have
+// no ranges, so that a test can send one that's refused.
+pub data CallOptions {
+  stop_minutes: Int? = none,
+  start_odometer_m: Int? = none,
+  follow: Bool? = none,
+  extra_wh_per_km: Int? = none,
+  buffer_percent: Int? = none,
+  max_charge_percent: Int? = none,
+  learn: Bool? = none,
+}
+
+pub const learns: CallOptions = CallOptions { follow: true, learn: true }
+
+data CallFields is Json {
+  reserve_percent: Int = 10,
+  route: List<Stretch>,
+  max_speed_kmh: Int? = none,
+  options: format.Flat<CallOptions>,
+}
+
+pub fn plan(id: Str, route: [Stretch], options: CallOptions = CallOptions {}) -> Text {
+  request(id, "plan", fields_of(CallFields { route, options: format.Flat(options) }))
+}
+
+pub fn follow(id: Str, route: [Stretch]) -> Text { plan(id, route, CallOptions { follow: true }) }
+
+pub fn slower(
+  id: Str,
+  route: [Stretch],
+  max_speed_kmh: Int,
+  options: CallOptions = CallOptions {},
+) -> Text {
+  fields = CallFields { route, max_speed_kmh, options: format.Flat(options) }
+  request(id, "slower", fields_of(fields))
+}
+
+pub fn cancel(id: Str, call: Str) -> Text { request(id, "cancel", "\"call\":\"{call}\"") }
+
+// Adds a field as it's written, such as `"learn":1`, for a line that no valid request would have.
+pub fn with_field(line: Str, field: Str) -> Text { "{line.trim().trim_suffix("}")},{field}}\n" }
 
 // Shortens each line of replies to its id, its type or error code, the reading that it's for, and
 // whether its call is still open.
@@ -71,12 +116,4 @@ pub fn outline(replies: Str) -> List<Text> {
     id = reply.at("id").opt_text() else return kind
     "{id} {kind} {reply.at("reading").int()}{if reply.at("open").bool() { " open" } else { "" }}"
   })
-}
-
-pub fn follow(id: Str, route: [Stretch]) -> Text { plan(id, route, `,"follow":true`) }
-
-pub fn cancel(id: Str, call: Str) -> Text { request(id, "cancel", "\"call\":\"{call}\"") }
-
-pub fn slower(id: Str, route: [Stretch], max_speed_kmh: Int, more: Str = "") -> Text {
-  plan(id, route, ",\"max_speed_kmh\":{max_speed_kmh}{more}").replace(`"plan"`, `"slower"`)
 }
