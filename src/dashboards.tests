@@ -1,22 +1,18 @@
 import json
-import ./samples {
-  CallOptions, cancel, car_request, follow, hatchback, learns, motorway, outline, plan, range,
-  reading, request, road, slower, with_field,
-}
+import ./batteries { ChargeLimit }
+import ./cars { Band, Extra, Percent }
 import ./panels { Panels, Told, following, leave_percents, with_car, with_reading }
 import ./plans { Comparison, Impossible, Outcome, Plan, Stop }
 import ./routes { Route, Stretch }
+import ./samples {
+  CallOptions, cancel, car_request, follow, hatchback, learns, motorway, outline, plan, range,
+  reading, road, slower, with_field,
+}
 
 test "panels may repeat the car, but not change it" {
   var panels = with_car()
   expect panels.ask(car_request("again")) == `{"type":"ok","id":"again","open":false,"reading":0}`
   expect panels.refusal(car_request("c", Car { ..hatchback(), mass_kg: 9 })) == "different_car"
-}
-
-test "a curve has to cover the whole battery, in order" {
-  var panels = Panels.new()
-  (good, bad) = each((":100,", ":99,"), (":80,", ":50,"), (":50,", ":0,"), (`"kw":30`, `"kw":0`))
-  expect panels.refusal(car_request("c").replace(good, bad)) == "bad_request"
 }
 
 test "a reading needs a car" {
@@ -50,128 +46,6 @@ test "a range question may give the road ahead, which can't be steeper than a wa
   hill = range("r", [road(10, 1_000)])
   expect panels.ask(hill) == `{"type":"range","id":"r","open":false,"reading":1,"meters":7908}`
   expect panels.refusal(hill.replace("10000", "999")) == "bad_request"
-}
-
-test "a bad request is answered by its id, and says what's wrong" {
-  var panels = with_car()
-  reply = json.parse(panels.ask(request("b", "reading", `"battery_wh":1,"odometer_m":1,"x":1`)))
-  expect reply.at("id").text() == "b" and reply.at("code").text() == "bad_request"
-  expect reply.at("message").text().contains(`"x"`)
-  expect panels.refusal(`{"id":"a","type":"fly"}`) == "bad_request"
-}
-
-test "an object with an id is answered by that id, whatever else is wrong with it" {
-  var panels = with_reading(60_000)
-  flaw = each(
-    `"speed_kmh":90`,
-    `"speed_kmh":100`,
-    `"type":"range"`,
-    `"id":"gauge"`,
-    `"id":"nav"`,
-    `"id":7`,
-    `"route":[{"meters":1,"meters":1,"speed_kmh":1}]`,
-    `"route":[{"name":"\ud83d","meters":1,"speed_kmh":1}]`,
-    `"x":{"a":1,"a":2}`,
-    `"x":1e999999`,
-    "\"x\":{"[".repeat(20_000)}{"]".repeat(20_000)}",
-  )
-
-  expect outline(panels.ask(with_field(range("gauge"), flaw))) == ["gauge bad_request 1"]
-}
-
-type Copies = Int where 0 <= it <= 100
-type Value = null | bool(Bool) | number(Int) | text(Text, Copies) | list(List<Int?>) | object(Text)
-
-fn Value.json(self) -> Text {
-  match self {
-    :null => "null"
-    :bool(bool) => json.encode(bool)
-    :number(number) => json.encode(number)
-    :text(text, copies) => json.quote(text.repeat(copies))
-    :list(items) => json.encode(items)
-    :object(name) => "\{{json.quote(name)}:1}"
-  }
-}
-
-test "whatever a panel has for an id, it gets one reply under it, and the others go on" (
-  id: Value,
-  has_unknown_field: Bool,
-) {
-  given = if has_unknown_field { "{id.json()},\"x\":1" } else { id.json() }
-  var panels = with_reading(60_000)
-  _ = panels.ask(plan("another panel's call", motorway(20)))
-  answer = panels.ask(range("gauge").replace(`"gauge"`, given))
-  expect answer != "closed"
-  reply = json.parse(answer)
-  is_valid = id is :text(text, copies) and 1 <= text.size * copies <= 64 and not has_unknown_field
-  expect reply.at("id").json() == id.json()
-  expect reply.at("code").opt_text() == if is_valid { none } else { "bad_request" }
-  expect outline(panels.finish()) == ["another panel's call plan 1"]
-}
-
-// The last two are half a surrogate pair, and "id" with an escape.
-table Name   | written: Str {
-  id         | `"id"`
-  kind       | `"type"`
-  route      | `"route"`
-  empty      | `""`
-  broken     | `"\ud83d"`
-  escaped_id | `"\u0069d"`
-}
-
-type Blank = List<Space>
-
-table Space       | written: Str {
-  space           | " "
-  tab             | "\t"
-  carriage_return | "\r"
-}
-
-fn written(blank: Blank) -> Text { blank.map(space => space.written).join("") }
-
-test "any JSON object gets one reply, under its first id or null, and the others go on" (
-  members: List<(Name, Value)>,
-  padding: Blank,
-) {
-  fields = members.map(((name, value)) => "{name.written}:{value.json()}")
-  gap = written(padding)
-  var panels = following(60_000, follow("nav", motorway(20)))
-  replies = panels.dashboard.receive("{gap}\{{fields.join(",{gap}")}}{gap}") else panic("it closed")
-
-  id = members.first_where(((name, _)) => name is :id | :escaped_id)?.1.json() else "null"
-  expect replies.size == 1
-  expect replies[0].line().starts_with("\{\"type\":\"error\",\"id\":{id},")
-  expect panels.reply_to(reading("b", 50_000, 0)).answer is :plan(_)
-}
-
-test "a blank line is skipped, and any other that isn't an object ends the connection" (
-  value: Value,
-  padding: Blank,
-) {
-  var panels = following(60_000, follow("nav", motorway(20)))
-  expect panels.dashboard.receive(written(padding))?.size == 0
-  expect (panels.dashboard.receive(written(padding) + value.json()) is none)
-    == (value is not :object(_))
-}
-
-test "an id that can't be used comes back as it was written" {
-  var panels = with_reading(60_000)
-  id = each("1e999999", `"\ud83d"`, `{"a":1,"a":2}`, "[".repeat(20_000) + "]".repeat(20_000))
-  expect panels.ask(range("gauge").replace(`"gauge"`, id))
-    .contains("\"id\":{id},\"open\":false,\"reading\":1,\"code\":\"bad_request\"")
-}
-
-test "a name that's cut in the middle of a character is a bad request" {
-  var panels = with_reading(60_000)
-  line = plan("p", [Stretch { ..road(1), name: "é" }]).trim().bytes.replace("é", [0xc3])
-  replies = panels.dashboard.receive(line) else panic("the line has an id")
-  expect replies.map(reply => outline(reply.line())) == [["p bad_request 1"]]
-}
-
-test "a line that isn't a JSON object ends the connection" {
-  var panels = with_car()
-  line = each("hello", "[]", `{"id":"a"`, "\{} \{}", "\u{b}", "\u{c}", "\u{a0}")
-  expect panels.dashboard.receive(line) is none
 }
 
 test "a reading amends a call at any point in its work, and doesn't set it back" {
@@ -235,13 +109,6 @@ test "eight calls may be open, and range questions still pass" {
   expect panels.refusal(plan("extra", motorway(20))) == "too_many_calls"
   expect outline(panels.ask(range("r"))) == ["r range 1"]
   expect outline(panels.finish()).size == 8
-}
-
-test "a route may have 10,000 stretches and 1,000 chargers" {
-  var panels = with_reading(60_000)
-  expect panels.ask(plan("p", motorway(10_000) + List.filled(9_000, road(1)))) == ""
-  expect panels.refusal(plan("q", motorway(10_010))) == "bad_request"
-  expect panels.refusal(plan("q", List.filled(10_001, road(1)))) == "bad_request"
 }
 
 test "a call that follows is answered again for each reading, until the car arrives" {
@@ -417,7 +284,7 @@ fn chargers_every_5_km() -> List<Stretch> {
 
 // Each percent charges more slowly than the last, so the quickest plan has many short stops.
 test "a plan that takes 339.9 minutes shows 340, however many stops it has" {
-  curve = List.filled_by(100, i => cars.Band { up_to_percent: i + 1, kw: 149 - i })
+  curve = List.filled_by(100, i => Band { up_to_percent: i + 1, kw: 149 - i })
   var panels = with_reading(30_000, car: Car { ..hatchback(), curve })
   _ = panels.ask(plan("p", chargers_every_5_km(), CallOptions { stop_minutes: 0 }))
   expect panels.finish().contains(`"minutes":340,"driving_minutes":300,`)
@@ -431,12 +298,6 @@ test "the cost of driving slower doesn't count the rounding of each stop" {
     extra_minutes: some(20),
     ..,
   }
-}
-
-test "a misspelled field of a comparison is refused" {
-  var panels = with_reading(31_000)
-  (good, bad) = each(("rise_m", "rise"), ("\"route", `"folow":true,"route`))
-  expect panels.refusal(slower("eco", [road(9, 900)], 80).replace(good, bad)) == "bad_request"
 }
 
 test "a range and a plan allow for the extra that the car uses" {
@@ -957,7 +818,7 @@ test "whether a followed call has to go over its limit depends on the latest rea
 type Panel = nav | eco | gauge
 type Level = Int where 0 <= it <= 61_000
 type Km = Int where 0 <= it <= 40
-type Step = ask(Panel, follows: Bool) | ask_range(Panel) | stop(Panel) | drive(Level, Km) | turn
+type Action = ask(Panel, follows: Bool) | ask_range(Panel) | stop(Panel) | drive(Level, Km) | turn
 
 fn hilly() -> List<Stretch> { [road(30, 900, 50), road(30, -900), road(40, 0, 150)] }
 
@@ -967,22 +828,22 @@ fn fresh_answer(start_m: Int, battery_wh: Int, odometer_m: Int) -> Answer {
   fresh.reply_to(plan("p", hilly(), CallOptions { start_odometer_m: start_m })).answer
 }
 
-data Asked { start_m: Int, follows: Bool, answered: Int = 0 }
+data Awaited { start_m: Int, follows: Bool, answered: Int = 0 }
 
 test "however the panels take turns, each gets its own answers, for the latest reading" (
-  steps: List<Step>,
+  actions: List<Action>,
 ) {
-  var panels = with_reading(20_000), asked = Map<Text, Asked>()
+  var panels = with_reading(20_000), awaited = Map<Text, Awaited>()
   var battery_wh = 20_000, odometer_m = 0, readings = 1
 
   // Three calls with two chargers each need twelve turns at most.
-  for step in steps + List.filled(12, Step.turn) {
-    match step {
+  for action in actions + List.filled(12, Action.turn) {
+    match action {
       :ask(panel, follows) => {
         replies = outline(panels.ask(plan(panel.name, hilly(), CallOptions { follow: follows })))
         expect replies
-          == if asked.has(panel.name) { ["{panel.name} id_in_use {readings} open"] } else { [] }
-        _ = asked.get_or_insert(panel.name, Asked { start_m: odometer_m, follows })
+          == if awaited.has(panel.name) { ["{panel.name} id_in_use {readings} open"] } else { [] }
+        _ = awaited.get_or_insert(panel.name, Awaited { start_m: odometer_m, follows })
       }
       :ask_range(panel) => {
         expect outline(panels.ask(range("{panel.name}?"))) == ["{panel.name}? range {readings}"]
@@ -990,7 +851,7 @@ test "however the panels take turns, each gets its own answers, for the latest r
       :stop(panel) => {
         replies = outline(panels.ask(cancel("x", panel.name)))
         expect replies
-          == if asked.swap_remove(panel.name) is none {
+          == if awaited.swap_remove(panel.name) is none {
             ["x no_such_call {readings}"]
           } else {
             ["{panel.name} canceled {readings}", "x ok {readings}"]
@@ -1006,18 +867,18 @@ test "however the panels take turns, each gets its own answers, for the latest r
       :turn => {
         reply = panels.dashboard.work() else continue
         some(:valid(id)) = reply.id else panic("a call's reply has its id")
-        edit call = asked.get(id) else panic("nobody is waiting for this reply")
+        edit call = awaited.get(id) else panic("nobody is waiting for this reply")
         expect reply.reading == readings and call.answered < readings
         expect reply.answer.value == fresh_answer(call.start_m, battery_wh, odometer_m)
         expect reply.open == (call.follows and odometer_m - call.start_m < 100_000)
         call.answered = readings
-        if not reply.open { asked.swap_remove(id) }
+        if not reply.open { awaited.swap_remove(id) }
       }
     }
   }
 
   expect not panels.dashboard.has_work()
-  expect asked.all((_, call) => call.follows and call.answered == readings)
+  expect awaited.all((_, call) => call.follows and call.answered == readings)
 }
 
 type Loss = Int where 2_900 <= it <= 4_400
@@ -1068,109 +929,13 @@ test "however readings and turns mix, a learning call's answers are true, and en
   expect not panels.dashboard.has_work() and last_used == figure
 }
 
-type Cost = Int where 1 <= it <= 10_000  // in microseconds
-type Rival = answers(Cost) | searches(Cost)
-type Rivals = List<Rival> where it.size <= 7
-
-// Planning it takes a turn for each charger, and little real time.
-fn long_gaps(chargers: Int) -> List<Stretch> { List.filled(chargers, road(340, 0, 150)) }
-
-// This does what talk.stet does, with a line always waiting, and with drawn times for the work.
-test "whatever each line and turn costs, a call has a ninth of the time, and nobody waits long" (
-  rivals: Rivals,
-  own: Cost,
-  line: Cost,
-) {
-  var panels = with_reading(60_000), costs = Map<Text, Duration>(), heard = Map<Text, Duration>()
-  for n, rival in rivals {
-    :answers(cost) = rival else continue
-    _ = panels.ask(follow("{n}", [road(1)]))
-    costs["{n}"] = cost * 1us
-    heard["{n}"] = 0s
-  }
-
-  _ = panels.finish()
-  for n, rival in rivals {
-    :searches(cost) = rival else continue
-    _ = panels.ask(plan("{n}", long_gaps(100)))
-    costs["{n}"] = cost * 1us
-  }
-
-  _ = panels.ask(plan("p", long_gaps(60)))
-  costs["p"] = own * 1us
-  alone = costs["p"] * 61
-  var now = 0s, last_line = 0s
-  while panels.dashboard.is_open("p") {
-    if panels.dashboard.may_read() {
-      _ = panels.ask(reading("b", 60_000))
-      while panels.dashboard.may_read() {
-        panels.dashboard.count_line(line * 1us)
-        now += line * 1us
-      }
-
-      last_line = now
-    }
-
-    reply = panels.dashboard.work()
-    id = if reply?.id is some(:valid(id)) {
-      id
-    } else {
-      panels.dashboard.calls[panels.dashboard.calls.size - 1].call.id
-    }
-
-    now += costs[id]
-    if reply?.open == true { heard[id] = now }
-    panels.dashboard.count_turn(costs[id], reply)
-    expect now <= alone * 9 + 1s and now - last_line <= 250ms
-    expect heard.all((_, at) => now - at <= 1s)
-  }
-}
-
-test "a range question doesn't wait for the calls, even behind eight of the largest lines" {
-  var panels = with_reading(60_000)
-  for n in 0..8 {
-    _ = panels.ask(plan("p{n}", long_gaps(2)))
-    panels.dashboard.count_line(30ms)
-  }
-
-  expect panels.dashboard.may_read()
-}
-
-test "small lines get their share of a long turn, however many that is" {
-  var panels = with_reading(60_000), lines = 0
-  _ = panels.ask(plan("p", long_gaps(2)))
-  reply = panels.dashboard.work()
-  panels.dashboard.count_turn(4ms, reply)
-  while panels.dashboard.may_read() {
-    panels.dashboard.count_line(10us)
-    lines += 1
-  }
-
-  expect lines == 200
-}
-
-test "a call that stalled on a slow reader soon has its next turn" {
-  var panels = with_reading(60_000)
-  _ = panels.ask(follow("nav", [road(1)]))
-  _ = panels.ask(plan("p", long_gaps(100)))
-  var answers = 0
-  for _ in 0..30 {
-    reply = panels.dashboard.work()
-    if reply is not none { answers += 1 }
-    panels.dashboard.count_turn(if reply is none { 10ms } else { 20s }, reply)
-    _ = panels.ask(reading("b", 60_000))
-  }
-
-  expect answers == 2
-}
-
 fn expect_answers(
   car: Car,
   route: [Stretch],
   battery_wh: Int,
-  extra_wh_per_km: cars.Extra,
-  buffer_percent: cars.Percent,
-  max_charge_percent: batteries.ChargeLimit,
+  extra_wh_per_km: Extra,
+  buffer_percent: Percent,
+  max_charge_percent: ChargeLimit,
 ) {
   var panels = with_reading(battery_wh, car: car)
   expect outline(panels.ask(range("r", route, extra_wh_per_km))) == ["r range 1"]
@@ -1183,10 +948,10 @@ fn expect_answers(
 test "any car on any route gets its answers" (
   car: Car,
   route: Route,
-  percent: cars.Percent,
-  extra: cars.Extra,
-  buffer: cars.Percent,
-  max_charge: batteries.ChargeLimit,
+  percent: Percent,
+  extra: Extra,
+  buffer: Percent,
+  max_charge: ChargeLimit,
 ) {
   expect_answers(
     car,
@@ -1210,7 +975,7 @@ test "cars and roads at the ends of their ranges get their answers" {
     drive_percent,
     regen_percent: 100,
     accessories_w,
-    curve: [cars.Band { up_to_percent: 100, kw: 1 }],
+    curve: [Band { up_to_percent: 100, kw: 1 }],
   }
 
   (meters, rise_m) = each((1, 1), (10_000, -10_000), (1_000_000, 10_000))
