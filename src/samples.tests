@@ -30,6 +30,14 @@ pub fn road(km: Int, rise_m: Int = 0, charger_kw: cars.Kilowatts? = none) -> Str
 // A level route with a charger every 10 km. Planning it takes a turn for each.
 pub fn motorway(km: Int) -> List<Stretch> { List.filled(km / 10, road(10, charger_kw: 150)) }
 
+pub fn services() -> List<Stretch> {
+  [road(140), Stretch { ..road(200, charger_kw: 150), name: "Services" }]
+}
+
+pub fn chargers_every_5_km() -> List<Stretch> {
+  List.filled(120, Stretch { ..road(5, charger_kw: 150), speed_kmh: 120 })
+}
+
 // The textbook formula, in joules per meter.
 pub fn textbook_drain(car: Car, stretch: Stretch) -> F64 {
   speed = F64(stretch.speed_kmh) / 3.6
