@@ -1,9 +1,9 @@
 // A dashboard's car, readings and open calls. The tests in answers/ check what the answers say.
-import ./panels { Panels, with_car, with_reading }
+import ./panels { Panels, following, with_car, with_reading }
 import ./routes { Stretch }
 import ./samples {
   CallOptions, cancel, car_request, follow, hatchback, motorway, outline, plan, range, reading,
-  road,
+  road, services,
 }
 
 test "panels may repeat the car, but not change it" {
@@ -97,6 +97,15 @@ test "a call that follows is answered again for each reading, until the car arri
 
   _ = panels.ask(reading("b", 6_500, 400_000))
   expect outline(panels.finish()) == ["nav arrived 5"]
+}
+
+test "an odometer's jump is believed" {
+  var panels = following(40_000, follow("nav", services()))
+  expect outline(panels.ask(reading("b", 39_000, 9_000_000))) == ["b ok 2"]
+  expect outline(panels.finish()) == ["nav arrived 2"]
+  expect panels.refusal(reading("b", 38_000, 10_000)) == "stale_reading"
+  expect panels.ask(range("r"))
+    == `{"type":"range","id":"r","open":false,"reading":2,"meters":215477}`
 }
 
 test "a canceled call gets its last reply at once, and the others go on" {

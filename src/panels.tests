@@ -69,12 +69,17 @@ pub fn Panels.reply_to(edit self, line: Str) -> Told {
   replies[0]
 }
 
-// A call's reply without its envelope. Only a learning call has a `figure`.
+// A reply without its envelope. Only a learning call has a `figure`.
 pub data Told { answer: Answer, figure: Int? }
 
 pub fn Told.new(line: Str) -> Told {
   reply = json.decode<Reply>(line)
   Told { answer: reply.answer.value, figure: reply.extra_wh_per_km }
+}
+
+pub fn Told.meters(self) -> Int {
+  :range(range) = @answer else panic("there's no range")
+  range.meters
 }
 
 pub fn Told.plan(self) -> Plan {

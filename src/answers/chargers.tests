@@ -2,7 +2,7 @@
 import ../panels { following, with_reading }
 import ../plans { Impossible, Plan, Stop }
 import ../routes { Stretch }
-import ../samples { CallOptions, follow, motorway, reading, road, services, slower }
+import ../samples { CallOptions, follow, motorway, plan, reading, road, services, slower }
 
 test "a car that's parked up to 200 m past a charger can use it" {
   var panels = following(30_000, follow("nav", services()))
@@ -85,4 +85,14 @@ test "a car has arrived at the route's end, even within 200 m of a charger" {
   var panels =
     following(3_000, follow("nav", [Stretch { meters: 50, speed_kmh: 30, charger_kw: 150 }]))
   expect panels.reply_to(reading("b", 3_000, 50)).answer is :arrived
+}
+
+test "the strongest charger wins, though the curve makes another as quick" {
+  (odometer_m, name) = each((100, "Far"), (201, "Near"))
+  far = Stretch { name: "Far", meters: 100, speed_kmh: 30, charger_kw: 350 }
+  near = Stretch { ..road(100, charger_kw: 150), name: "Near" }
+  var panels = with_reading(12_000, odometer_m)
+  stops = panels.reply_to(plan("p", [far, near], CallOptions { start_odometer_m: 0 })).plan().stops
+  expect stops is [Stop { in_meters: 0, arrive_percent: 20, leave_percent: 36, minutes: 10, .. }]
+  expect stops[0].name == name
 }

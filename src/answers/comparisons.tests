@@ -1,6 +1,6 @@
 // The effect of driving slower.
 import ../panels { with_reading }
-import ../plans { Comparison, Plan }
+import ../plans { Comparison, Impossible, Plan }
 import ../samples { chargers_every_5_km, motorway, road, slower }
 
 test "driving slower takes longer and saves energy" {
@@ -37,5 +37,17 @@ test "the cost of driving slower doesn't count the rounding of each stop" {
     slower: :plan(Plan { minutes: 387, .. }),
     extra_minutes: some(20),
     ..,
+  }
+}
+
+test "crawling uses more energy, and can make a trip impossible" {
+  var panels = with_reading(30_000)
+  expect panels.reply_to(slower("eco", [road(100)], 4)).comparison()
+    is Comparison { extra_minutes: some(1_440), saved_wh: some(-2_756), .. }
+  expect panels.reply_to(slower("eco", [road(100)], 2)).comparison() is Comparison {
+    usual: :plan(Plan { minutes: 60, .. }),
+    slower: :impossible(Impossible { short_wh: 6_560, .. }),
+    extra_minutes: none,
+    saved_wh: none,
   }
 }

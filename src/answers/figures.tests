@@ -5,8 +5,8 @@ import ../panels { Panels, Told, following, leave_percents, with_reading }
 import ../plans { Impossible, Outcome, Plan }
 import ../routes { Stretch }
 import ../samples {
-  CallOptions, follow, hatchback, learns, motorway, plan, range, reading, road, services, slower,
-  with_field,
+  CallOptions, cancel, outline, follow, hatchback, learns, motorway, plan, range, reading, road,
+  services, slower, with_field,
 }
 
 fn learns_from(extra_wh_per_km: Int) -> CallOptions { CallOptions { ..learns, extra_wh_per_km } }
@@ -268,6 +268,19 @@ test "a comparison counts afresh after a lower result" {
     told = panels.reply_to(reading("b", battery_wh, odometer_m))
     expect told.figure == figure and told.comparison().slower is :plan(_)
   }
+}
+
+test "asking again lowers a comparison's figure" {
+  var panels = following(40_000, slower("eco", services(), 90, learns_from(47)), "comparison")
+  kept = panels.reply_to(reading("b", 36_300, 20_000))
+  expect kept.figure == 47 and kept.slower_stops() == [72]
+
+  expect outline(panels.ask(cancel("x", "eco"))) == ["eco canceled 2", "x ok 2"]
+  options = CallOptions { ..learns, start_odometer_m: 0 }
+  again = panels.reply_to(slower("eco", services(), 90, options))
+  expect again.figure == 0 and again.slower_stops() == [56]
+  measured = panels.reply_to(reading("b", 32_600, 40_000))
+  expect measured.figure == 32 and measured.slower_stops() == [67]
 }
 
 test "a plan's figure may fall" {

@@ -44,3 +44,19 @@ test "a plan that takes 339.9 minutes shows 340, however many stops it has" {
   _ = panels.ask(plan("p", chargers_every_5_km(), CallOptions { stop_minutes: 0 }))
   expect panels.finish().contains(`"minutes":340,"driving_minutes":300,`)
 }
+
+test "a curve that's slow near empty moves the charging earlier" {
+  slow_near_empty: List<Band> = [
+    Band { up_to_percent: 20, kw: 20 },
+    Band { up_to_percent: 80, kw: 120 },
+    Band { up_to_percent: 100, kw: 30 },
+  ]
+
+  (curve, percents) = each((hatchback().curve, "20-62, 10-62"), (slow_near_empty, "20-71, 19-62"))
+  var panels = with_reading(12_000, car: Car { ..hatchback(), curve })
+  route = [road(200, charger_kw: 50), road(200, charger_kw: 150)]
+  found = panels.reply_to(plan("p", route)).plan()
+  expect found.stops.map(stop => "{stop.arrive_percent}-{stop.leave_percent}").join(", ")
+    == percents
+  expect found.minutes == 300
+}
