@@ -2,49 +2,93 @@
 //
 // It's run with the program's path in PROGRAM and a free port in PORT.
 import exec
+import format
 import json { Json }
 import net
 import settings
 import streams
 import tasks
 
-const car = `{"id":"car","type":"car","capacity_wh":60000,"mass_kg":2000,"drag_area_cm2":6480,`
-  + `"rolling_n_per_t":90,"drive_percent":90,"regen_percent":60,"accessories_w":500,`
-  + `"curve":[{"up_to_percent":50,"kw":120},{"up_to_percent":100,"kw":30}]}`
+// The requests are declared apart from the server's own types, as another client's would be.
+data Request is Json { id: Text, body: format.Flat<Body> }
 
-const range = `{"id":"gauge","type":"range","reserve_percent":10,"speed_kmh":100}`
+type Body = car(Car) | reading(Reading) | range(Range) | plan(Call) | slower(Call)
+Body is Json { tag = :member("type") }
+
+data Band { up_to_percent: Int, kw: Int }
+
+data Car {
+  capacity_wh: Int = 60_000,
+  mass_kg: Int = 2_000,
+  drag_area_cm2: Int = 6_480,
+  rolling_n_per_t: Int = 90,
+  drive_percent: Int = 90,
+  regen_percent: Int = 60,
+  accessories_w: Int = 500,
+  curve: List<Band> = [Band { up_to_percent: 50, kw: 120 }, Band { up_to_percent: 100, kw: 30 }],
+}
+
+data Reading { battery_wh: Int, odometer_m: Int }
+data Stretch { name: Text? = none, meters: Int, speed_kmh: Int = 100, charger_kw: Int? = none }
+data Range { reserve_percent: Int = 10, speed_kmh: Int = 100, route: List<Stretch>? }
+
+data Call {
+  reserve_percent: Int = 10,
+  route: List<Stretch>,
+  max_speed_kmh: Int? = none,
+  start_odometer_m: Int? = none,
+  max_charge_percent: Int? = none,
+  follow: Bool? = none,
+  learn: Bool? = none,
+}
+
+fn request(id: Str, take body: Body) -> Text {
+  json.encode(Request { id, body: format.Flat(body) })
+}
 
 fn reading(battery_wh: Int, odometer_m: Int = 0) -> Text {
-  "\{\"id\":\"battery\",\"type\":\"reading\","
-    + "\"battery_wh\":{battery_wh},\"odometer_m\":{odometer_m}}"
+  request("battery", :reading(Reading { battery_wh, odometer_m }))
 }
 
-// A route at all of its limits: 10,000 stretches with the longest names, and 1,000 chargers.
-fn largest_route(meters: Int) -> Text {
-  stretches = List.filled_by(10_000, i => {
-    charger = if i % 10 == 0 { ",\"charger_kw\":{50 + i % 70}" } else { "" }
-    "\{\"name\":\"{"n".repeat(100)}\",\"meters\":{meters},\"speed_kmh\":100{charger}}"
-  })
-
-  "\"reserve_percent\":10,\"route\":[{stretches.join(",")}]"
+fn range(id: Str = "gauge", route: List<Stretch>? = none) -> Text {
+  request(id, :range(Range { route }))
 }
 
-// It's only 400 km long, so nearly every charger is within reach of every other.
-fn slow_plan() -> Text { "\{\"id\":\"nav\",\"type\":\"plan\",{largest_route(40)}}" }
+fn plan(route: [Stretch]) -> Text { request("nav", :plan(Call { route })) }
+
+fn followed_comparison(id: Str, route: [Stretch]) -> Text {
+  request(id, :slower(Call { route, max_speed_kmh: 90, follow: true }))
+}
+
+// A route of 10,000 stretches that are this long, with a 150 kW charger on every tenth.
+fn even_route(meters: Int) -> List<Stretch> {
+  List.filled_by(10_000, i => Stretch { meters, charger_kw: if i % 10 == 0 { 150 } else { none } })
+}
+
+// The same route at all of its limits, since it has the longest names. Its chargers' powers vary.
+fn largest_route(meters: Int) -> List<Stretch> {
+  var route = even_route(meters)
+  for i, edit stretch in route {
+    stretch.name = "n".repeat(100)
+    if stretch.charger_kw is not none { stretch.charger_kw = 50 + i % 70 }
+  }
+
+  route
+}
 
 data Stop { leave_percent: Int }
 data Plan is Json { stops: List<Stop> }
 
 type Client { socket: net.Conn, lines: streams.LineReader }
 
-fn Client.new(port: net.Port, capacity_wh: Int = 60_000) -> Client {
+fn Client.new(port: net.Port, car: Car = Car {}) -> Client {
   var client = Client {
     socket: net.connect("127.0.0.1", port),
     lines: streams.LineReader.new_fail_fast(4 << 20),
   }
 
-  client.send(car.replace("60000", "{capacity_wh}"))
-  client.send(reading(capacity_wh))
+  client.send(request("car", :car(car)))
+  client.send(reading(car.capacity_wh))
   client.expect_replies(["car ok 0", "battery ok 1"])
   client
 }
@@ -67,15 +111,16 @@ fn Client.expect_replies(edit self, replies: [Str]) {
   }
 }
 
+// The route is only 400 km long, so nearly every charger is within reach of every other.
 fn questions_pass_a_slow_plan(port: net.Port) {
   var client = Client(port)
-  client.send(slow_plan())
+  client.send(plan(largest_route(40)))
   _ = tasks.sleep(30ms)  // The plan is under way by now, so the rest isn't read along with it.
-  client.send(range)
+  client.send(range())
   client.expect_replies(["gauge range 1"])
 
   var other = Client(port)
-  other.send(range)
+  other.send(range())
   other.expect_replies(["gauge range 1"])
 
   // A dashboard that has finished sending still gets its answers.
@@ -87,7 +132,7 @@ fn questions_pass_a_slow_plan(port: net.Port) {
 // The car is under its reserve, so it only has a plan while it's at the first charger.
 fn a_parked_car_can_charge(port: net.Port) {
   var client = Client(port)
-  client.send("\{\"id\":\"nav\",\"type\":\"plan\",\"follow\":true,{largest_route(400)}}")
+  client.send(request("nav", :plan(Call { route: largest_route(400), follow: true })))
   client.expect_replies(["nav plan 1"])
   client.send(reading(3_000, 200))
   client.expect_replies(["battery ok 2", "nav plan 2"])
@@ -99,9 +144,8 @@ fn a_parked_car_can_charge(port: net.Port) {
 fn a_limit_gives_way_only_to_long_gaps(port: net.Port) {
   var client = Client(port)
   for (meters, expected) in [(400, 50), (30_000, 87)] {
-    client.send(
-      "\{\"id\":\"nav\",\"type\":\"plan\",\"max_charge_percent\":50,{largest_route(meters)}}"
-    )
+    route = largest_route(meters)
+    client.send(request("nav", :plan(Call { route, max_charge_percent: 50 })))
     client.expect_replies(["nav plan 1"])
     stops = json.decode<Plan>(client.lines.line()).stops
     highest = stops.map(stop => stop.leave_percent).max() else panic("there's no stop")
@@ -115,20 +159,14 @@ fn a_limit_gives_way_only_to_long_gaps(port: net.Port) {
 fn everything_is_sent_before_anything_is_read(port: net.Port) {
   var client = Client(port)
   route = largest_route(30_000)
-  for n in 0..8 {
-    client.send(
-      "\{\"id\":\"{n}\",\"type\":\"slower\",\"max_speed_kmh\":90,\"follow\":true,{route}}"
-    )
-  }
+  for n in 0..8 { client.send(followed_comparison("{n}", route)) }
 
   for _ in 0..8 {
     _ = tasks.sleep(100ms)
     client.send(reading(50_000))
   }
 
-  for _ in 0..6 {
-    client.send(range.replace("}", ",{route.cut(',').1 else panic("no route")}}"))
-  }
+  for _ in 0..6 { client.send(range("gauge", route)) }
 
   var waiting = Set.of(List.filled_by(8, n => "{n} comparison 9"))
   while not waiting.is_empty() {
@@ -141,26 +179,21 @@ fn everything_is_sent_before_anything_is_read(port: net.Port) {
 // Each reading changes the figure, which goes 22, 47, 22 and so on, and a new figure means solving
 // 999 chargers that are all within reach of each other.
 fn a_changing_figure_holds_nothing_up(port: net.Port) {
-  far = List<Text>.filled(5, `{"meters":1000000,"speed_kmh":100}`)
-  dense = List<Text>.filled_by(9_990, i => {
-    charger = if i % 10 == 0 { `,"charger_kw":150` } else { "" }
-    "\{\"meters\":40,\"speed_kmh\":100{charger}}"
-  })
-
-  trip = "\"type\":\"plan\",\"reserve_percent\":10,\"route\":[{(far + dense).join(",")}]"
-  var client = Client(port, 2_000_000)
+  route = List.filled(5, Stretch { meters: 1_000_000 }) + even_route(40)[..9_990]
+  once = request("once", :plan(Call { route }))
+  var client = Client(port, Car { capacity_wh: 2_000_000 })
   began = Clock.monotonic()
-  client.send("\{\"id\":\"once\",{trip}}")
+  client.send(once)
   client.expect_replies(["once plan 1"])
   gap = (Clock.monotonic() - began) * 3 / 200
 
-  client.send("\{\"id\":\"nav\",\"follow\":true,\"learn\":true,{trip}}")
+  client.send(request("nav", :plan(Call { route, follow: true, learn: true })))
   var battery_wh = 2_000_000, replies = List<Text>()
   for n in 1..=200 {
     _ = tasks.sleep(gap)
     battery_wh -= if n % 2 == 1 { 3_500 } else { 4_000 }
     client.send(reading(battery_wh, n * 20_000))
-    client.send(range)
+    client.send(range())
   }
 
   while not (replies.has("nav plan 201 with 47") and replies.has("gauge range 201")) {
@@ -178,19 +211,6 @@ fn a_changing_figure_holds_nothing_up(port: net.Port) {
   client.expect_replies(["closed"])
 }
 
-// A route of 10,000 stretches, with a 150 kW charger on every tenth.
-fn even_route(meters: Int) -> Text {
-  stretches = List.filled_by(10_000, i => {
-    charger = if i % 10 == 0 { `,"charger_kw":150` } else { "" }
-    "\{\"meters\":{meters},\"speed_kmh\":100{charger}}"
-  })
-
-  "\"reserve_percent\":10,\"route\":[{stretches.join(",")}]"
-}
-
-const plan_fields = `"type":"plan"`
-const slower_fields = `"type":"slower","max_speed_kmh":90`
-
 // What the other panels do while one waits for its answer. Each asks again once it's answered.
 data Load {
   meters: Int,  // the length of each stretch of their route
@@ -206,7 +226,7 @@ fn parked(port: net.Port, load: Load) -> Client {
   client.send(reading(30_000))
   client.expect_replies(["battery ok 2"])
   for n in 0..load.followed {
-    client.send("\{\"id\":\"eco{n}\",\"follow\":true,{slower_fields},{even_route(load.meters)}}")
+    client.send(followed_comparison("eco{n}", even_route(load.meters)))
     client.expect_replies(["eco{n} comparison 2"])
   }
 
@@ -217,9 +237,14 @@ fn parked(port: net.Port, load: Load) -> Client {
 
 // Returns the reply to a call that's made under this load. It may take ten times as long as without
 // the load, plus a second, and meanwhile no other panel may wait a second for its next reply.
-fn answer_under(port: net.Port, load: Load, fields: Str, meters: Int) -> Text {
-  question = "\{\"id\":\"nav\",\"start_odometer_m\":0,{fields},{even_route(meters)}}"
-  gauge = "\"type\":\"range\",\"speed_kmh\":100,{even_route(load.meters)}}"
+fn answer_under(port: net.Port, load: Load, call: Body) -> Text {
+  // The large lines are written beforehand, so that the time that's measured is the server's.
+  question = request("nav", call)
+  gauges = Map.of(
+    List.filled_by(load.gauges, n => "gauge{n}"),
+    id => (id, range(id, even_route(load.meters))),
+  )
+
   var client = parked(port, load)
   asked = Clock.monotonic()
   client.send(question)
@@ -230,9 +255,9 @@ fn answer_under(port: net.Port, load: Load, fields: Str, meters: Int) -> Text {
   var heard = Map<Text, MonotonicTime>(), taken = 0
   client.send(question)
   for n in 0..load.followed { heard["eco{n}"] = began }
-  for n in 0..load.gauges {
-    client.send("\{\"id\":\"gauge{n}\",{gauge}")
-    heard["gauge{n}"] = began
+  for id, line in gauges {
+    client.send(line)
+    heard[id] = began
   }
 
   for _ in 0..load.readings {
@@ -255,7 +280,7 @@ fn answer_under(port: net.Port, load: Load, fields: Str, meters: Int) -> Text {
       [id, "comparison", _] if id != "nav" => heard[id] = now
       [id, "range", _] if json.parse(client.lines.line()).at("meters").int() == 156_710 => {
         heard[id] = now
-        client.send("\{\"id\":\"{id}\",{gauge}")
+        client.send(gauges[id])
       }
       ["battery", "ok", _] => {
         heard["battery"] = now
@@ -269,13 +294,18 @@ fn answer_under(port: net.Port, load: Load, fields: Str, meters: Int) -> Text {
   }
 }
 
+// The call that's timed. Its route begins at 0, wherever the car is parked.
+fn timed_call(meters: Int, max_speed_kmh: Int? = none) -> Call {
+  Call { route: even_route(meters), max_speed_kmh, start_odometer_m: 0 }
+}
+
 fn readings_dont_hold_up_a_plan(port: net.Port) {
   load = Load { meters: 40, followed: 7, readings: 1, reading_gap: 10ms }
-  _ = answer_under(port, load, plan_fields, 40)
+  _ = answer_under(port, load, :plan(timed_call(40)))
 }
 
 fn ranges_dont_hold_up_a_plan(port: net.Port) {
-  reply = answer_under(port, Load { meters: 400, gauges: 3 }, plan_fields, 400)
+  reply = answer_under(port, Load { meters: 400, gauges: 3 }, :plan(timed_call(400)))
   minutes = json.parse(reply).at("minutes").int()
   if minutes != 2_820 { panic("expected 2820 minutes, but found {minutes}") }
 }
@@ -286,20 +316,20 @@ fn no_load_holds_up_a_call(port: net.Port) {
   for followed in [0, 7] {
     for (gauges, readings) in [(0, 1), (0, 200), (6, 0), (3, 200)] {
       load = Load { meters: 30_000, followed, gauges, readings }
-      _ = answer_under(port, load, plan_fields, 400)
-      _ = answer_under(port, load, slower_fields, 30_000)
+      _ = answer_under(port, load, :plan(timed_call(400)))
+      _ = answer_under(port, load, :slower(timed_call(30_000, max_speed_kmh: 90)))
     }
   }
 }
 
 fn a_line_has_a_limit(port: net.Port) {
   var client = Client(port)
-  client.send(range.pad_end(2 << 20))
+  client.send(range().pad_end(2 << 20))
   client.expect_replies(["gauge range 1"])
 
   // The plan takes far longer than the next line does to arrive, and is still answered.
-  client.send("\{\"id\":\"nav\",\"type\":\"plan\",{largest_route(400)}}")
-  client.send(range.pad_end((2 << 20) + 1))
+  client.send(plan(largest_route(400)))
+  client.send(range().pad_end((2 << 20) + 1))
   client.expect_replies(["nav plan 1", "line_too_long", "closed"])
 }
 
@@ -323,8 +353,8 @@ fn main() {
 
   // A shutdown finishes the answer that's being worked out.
   var client = Client(port)
-  client.send("\{\"id\":\"nav\",\"type\":\"plan\",{largest_route(400)}}")
-  client.send(range)
+  client.send(plan(largest_route(400)))
+  client.send(range())
   client.expect_replies(["gauge range 1"])
   if exec.stop(server, :term, 10s) is not :exited(0) { panic("the server didn't stop cleanly") }
   client.expect_replies(["nav plan 1", "shutting_down", "closed"])
