@@ -111,6 +111,11 @@ fn Client.expect_replies(edit self, replies: [Str]) {
   }
 }
 
+fn expect_minutes(reply: [u8], expected: Int) {
+  minutes = json.parse(reply).at("minutes").int()
+  if minutes != expected { panic("expected {expected} minutes, but found {minutes}") }
+}
+
 // The route is only 400 km long, so nearly every charger is within reach of every other.
 fn questions_pass_a_slow_plan(port: net.Port) {
   var client = Client(port)
@@ -306,8 +311,7 @@ fn readings_dont_hold_up_a_plan(port: net.Port) {
 
 fn ranges_dont_hold_up_a_plan(port: net.Port) {
   reply = answer_under(port, Load { meters: 400, gauges: 3 }, :plan(timed_call(400)))
-  minutes = json.parse(reply).at("minutes").int()
-  if minutes != 2_820 { panic("expected 2820 minutes, but found {minutes}") }
+  expect_minutes(reply, 2_820)
 }
 
 // The followed calls have some 2,000 stops to list for each reading, and the call that's timed has
@@ -333,6 +337,20 @@ fn a_line_has_a_limit(port: net.Port) {
   client.expect_replies(["nav plan 1", "line_too_long", "closed"])
 }
 
+fn a_last_line_needs_its_newline(port: net.Port) {
+  curve = [(50, 120), (80, 60), (100, 30)].map(((up_to_percent, kw)) => Band { up_to_percent, kw })
+  var client = Client(port, Car { curve })
+  client.send(reading(40_000))
+  client.expect_replies(["battery ok 2"])
+
+  client.send(plan([Stretch { meters: 140_000 }, Stretch { meters: 200_000, charger_kw: 150 }]))
+  client.socket.add(range().bytes)
+  Net.shutdown(client.socket)
+  client.expect_replies(["nav plan 2"])
+  expect_minutes(client.lines.line(), 222)
+  client.expect_replies(["closed"])
+}
+
 fn main() {
   program = Env.get("PROGRAM") else panic("PROGRAM isn't set")
   port = settings.port("PORT") else panic("PORT isn't set")
@@ -350,6 +368,7 @@ fn main() {
   ranges_dont_hold_up_a_plan(port)
   no_load_holds_up_a_call(port)
   a_line_has_a_limit(port)
+  a_last_line_needs_its_newline(port)
 
   // A shutdown finishes the answer that's being worked out.
   var client = Client(port)
