@@ -1,4 +1,4 @@
-// The battery's two limits: it can't hold more than its capacity, and mustn't go below the reserve.
+// The energy in a battery, and what a stretch of road does to it.
 import ./cars { Capacity, Percent, WattHours }
 
 // Energy is counted in millijoules, so that a watt-hour and a percent are both whole numbers.
@@ -13,16 +13,7 @@ pub fn from_watt_hours(watt_hours: WattHours) -> Energy { watt_hours * per_watt_
 
 pub fn watt_hours_up(energy: Int) -> Int { energy.ceil_div(per_watt_hour) }
 
-pub type ChargeLimit = Int where 50 <= it <= 100
-
-// The driver would like to keep the buffer above the reserve, and to unplug by
-// `max_charge_percent`. Neither wish makes a trip impossible.
-pub data Battery {
-  capacity_wh: Capacity,
-  reserve_percent: Percent,
-  buffer_percent: Percent = 0,
-  max_charge_percent: ChargeLimit = 100,
-}
+pub data Battery { capacity_wh: Capacity }
 
 pub fn Battery.at_percent(self, percent: Percent) -> Energy {
   claim result * 100 == from_watt_hours(@capacity_wh) * percent
@@ -39,23 +30,14 @@ pub fn Battery.percent_of(self, level: Energy) -> Percent {
 
 pub fn Battery.capacity(self) -> Energy { from_watt_hours(@capacity_wh) }
 
-pub fn Battery.reserve(self) -> Energy { @at_percent(@reserve_percent) }
-
-// This may be more than the capacity.
-pub fn Battery.reserve_and_buffer(self) -> Int { @reserve() + @at_percent(@buffer_percent) }
-
-// By how many percent a stop that charges this far goes over the driver's limit.
-pub fn Battery.over_limit(self, percent: Percent) -> Percent {
-  max(percent - @max_charge_percent, 0)
-}
-
 // Returns the level at the far end of a stretch, or none if the car would be below the reserve
 // anywhere on it. The level changes steadily along a stretch, so it's lowest at one of the ends.
-pub fn Battery.cross(self, level: Energy, drain: Drain) -> Energy? {
-  claim (result is none) == (level < @reserve() or level - drain < @reserve())
-  claim if result is some(after) { @reserve() <= after <= @capacity() }
+pub fn Battery.cross(self, level: Energy, drain: Drain, reserve_percent: Percent) -> Energy? {
+  claim (result is none) == (min(level, level - drain) < @at_percent(reserve_percent))
+  claim if result is some(after) { @at_percent(reserve_percent) <= after <= @capacity() }
 
-  if level < @reserve() or level - drain < @reserve() { return none }
+  reserve = @at_percent(reserve_percent)
+  if level < reserve or level - drain < reserve { return none }
 
   // A full battery takes nothing more from a descent. The brakes turn the rest into heat.
   min(level - drain, @capacity())

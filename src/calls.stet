@@ -47,10 +47,8 @@ pub spec fn Asked.is_answered_by(self, answer: Answer, reading: Reading, figure:
 }
 
 spec fn Asked.is_planned_by(self, planner: Planner, route: [Stretch]) -> Bool {
-  planner.is_for(
-    @car, route, @question.reserve_percent, @question.buffer_percent, @question.max_charge_percent,
-    @question.stop_minutes,
-  ) and (@question.learn or planner.extra_wh_per_km == @question.extra_wh_per_km)
+  planner.is_for(@car, route, @question.wishes())
+    and (@question.learn or planner.extra_wh_per_km == @question.extra_wh_per_km)
 }
 
 spec fn Asked.step(self, first: Sample, later: Reading) -> Step {
@@ -131,18 +129,7 @@ pub fn Call.new(
 }
 
 fn planner_for(car: Car, question: PlanQuestion, route: Route) -> Planner {
-  PlanQuestion {
-    extra_wh_per_km,
-    reserve_percent,
-    buffer_percent,
-    max_charge_percent,
-    stop_minutes,
-    ..,
-  } = question
-
-  Planner(
-    car, extra_wh_per_km, route, reserve_percent, buffer_percent, max_charge_percent, stop_minutes,
-  )
+  Planner(car, question.extra_wh_per_km, route, question.wishes())
 }
 
 // What the call has learned so far, if it learns.

@@ -1,7 +1,7 @@
 import ./samples { hatchback }
 
 fn time(charger_kw: Kilowatts, from_wh: cars.WattHours, to_percent: Percent) -> Duration {
-  charging = Charging(Battery { capacity_wh: 60_000, reserve_percent: 10 }, hatchback().curve)
+  charging = Charging(Battery { capacity_wh: 60_000 }, hatchback().curve)
   charging.time(charger_kw, batteries.from_watt_hours(from_wh), to_percent)
 }
 

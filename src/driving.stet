@@ -67,8 +67,9 @@ pub fn range(
 
   claim promises.is_true_range(journey, speed_kmh, result)
 
-  battery = Battery { capacity_wh: car.capacity_wh, reserve_percent }
-  if start < battery.reserve() { return 0 }
+  battery = Battery { capacity_wh: car.capacity_wh }
+  reserve = battery.at_percent(reserve_percent)
+  if start < reserve { return 0 }
   var level = start, meters = 0
   for n, stretch in ahead {
     invariant level == journey.on_arriving([], n) and meters == journeys.start_m(ahead, n)
@@ -76,12 +77,12 @@ pub fn range(
     invariant every earlier in 0..n { journey.crosses([], earlier) }
 
     per_meter = drain_with_extra(car, extra_wh_per_km, stretch)
-    level = battery.cross(level, per_meter * stretch.meters)
-      else return meters + (level - battery.reserve()) / per_meter
+    level = battery.cross(level, per_meter * stretch.meters, reserve_percent)
+      else return meters + (level - reserve) / per_meter
 
     meters += stretch.meters
   }
 
   level_road = Stretch { meters: 1, speed_kmh }
-  meters + (level - battery.reserve()) / drain_with_extra(car, extra_wh_per_km, level_road)
+  meters + (level - reserve) / drain_with_extra(car, extra_wh_per_km, level_road)
 }

@@ -1,10 +1,10 @@
 // A plain model of the best stops, for any car and route. It works forward from the car, where
 // the search works back from the end, and of the planner's code it only uses the drain per meter.
 import random
-import ./batteries { ChargeLimit }
 import ./cars { Band, Car, Extra, Percent }
 import ./driving
 import ./routes { Stretch }
+import ./wishes { ChargeLimit }
 
 pub data Scene {
   car: Car,

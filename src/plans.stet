@@ -2,7 +2,7 @@
 part proofs/plans
 
 import json { Json }
-import ./batteries { Battery, ChargeLimit, Energy }
+import ./batteries { Battery, Energy }
 import ./cars { Car, Extra, Kilowatts, Percent }
 import ./charging { Charging }
 import ./driving
@@ -11,8 +11,7 @@ import ./promises
 import ./routes { Meters, Name, Route, Stretch }
 import ./search { Search }
 import ./trips { Blocked, Itinerary, Leg, Trip }
-
-pub type StopMinutes = Int where 0 <= it <= 24 * 60
+import ./wishes { Wishes }
 
 pub type Outcome = plan(Plan) | impossible(Impossible)
 pub Outcome is Json { tag = :member("type") }
@@ -64,29 +63,16 @@ pub type Planner {
   pub readonly extra_wh_per_km: Extra,
   route: Route,
   charging: Charging,
-  stop_minutes: StopMinutes,
+  wishes: Wishes,
   search: Search,
 }
   claim @charging.battery.capacity_wh == @car.capacity_wh and @charging.curve == @car.curve
-  claim identical(@search.charging, @charging) and @search.stop_time == @stop_minutes * 1m
+  claim identical(@search.charging, @charging) and @search.wishes == @wishes
   claim are_whole_legs(@car, @extra_wh_per_km, @route, @search.legs)
   claim trips.has_floors(whole_trip(@search))
 
-pub spec fn Planner.is_for(
-  self,
-  car: Car,
-  route: [Stretch],
-  reserve_percent: Percent,
-  buffer_percent: Percent,
-  max_charge_percent: ChargeLimit,
-  stop_minutes: StopMinutes,
-) -> Bool {
-  @car == car
-    and @route == route
-    and @charging.battery.reserve_percent == reserve_percent
-    and @charging.battery.buffer_percent == buffer_percent
-    and @charging.battery.max_charge_percent == max_charge_percent
-    and @stop_minutes == stop_minutes
+pub spec fn Planner.is_for(self, car: Car, route: [Stretch], wishes: Wishes) -> Bool {
+  @car == car and @route == route and @wishes == wishes
 }
 
 // The journey that a planner's outcome has to be true of.
@@ -95,34 +81,19 @@ pub spec fn Planner.journey(self, driven_m: Int, level: Int) -> Journey {
     car: @car,
     extra_wh_per_km: @extra_wh_per_km,
     route: @route,
-    reserve_percent: @charging.battery.reserve_percent,
-    buffer_percent: @charging.battery.buffer_percent,
-    max_charge_percent: @charging.battery.max_charge_percent,
-    stop_minutes: @stop_minutes,
+    reserve_percent: @wishes.reserve_percent,
+    buffer_percent: @wishes.buffer_percent,
+    max_charge_percent: @wishes.max_charge_percent,
+    stop_minutes: @wishes.stop_minutes,
     driven_m,
     level,
   }
 }
 
-pub fn Planner.new(
-  car: Car,
-  extra_wh_per_km: Extra,
-  route: Route,
-  reserve_percent: Percent,
-  buffer_percent: Percent,
-  max_charge_percent: ChargeLimit,
-  stop_minutes: StopMinutes,
-) -> Planner {
-  battery = Battery {
-    capacity_wh: car.capacity_wh,
-    reserve_percent,
-    buffer_percent,
-    max_charge_percent,
-  }
-
-  charging = Charging(battery, car.curve)
-  search = new_search(car, extra_wh_per_km, route, charging, stop_minutes)
-  Planner { car, extra_wh_per_km, route, charging, stop_minutes, search }
+pub fn Planner.new(car: Car, extra_wh_per_km: Extra, route: Route, wishes: Wishes) -> Planner {
+  charging = Charging(Battery { capacity_wh: car.capacity_wh }, car.curve)
+  search = new_search(car, extra_wh_per_km, route, charging, wishes)
+  Planner { car, extra_wh_per_km, route, charging, wishes, search }
 }
 
 fn new_search(
@@ -130,21 +101,23 @@ fn new_search(
   extra_wh_per_km: Extra,
   route: Route,
   charging: Charging,
-  stop_minutes: StopMinutes,
+  wishes: Wishes,
 ) -> Search {
-  claim identical(result.charging, charging) and result.stop_time == stop_minutes * 1m
+  claim identical(result.charging, charging) and result.wishes == wishes
   claim are_whole_legs(car, extra_wh_per_km, route, result.legs)
   claim trips.has_floors(whole_trip(result))
 
+  legs = legs_of(car, extra_wh_per_km, route, parts_left(route, 0))
+
   // The start only matters to the floors before the first charger, which no row depends on.
-  whole = Trip(charging.battery, 0, legs_of(car, extra_wh_per_km, route, parts_left(route, 0)))
-  Search(charging, stop_minutes * 1m, whole.legs)
+  whole = Trip(charging.battery, wishes, 0, legs)
+  Search(charging, wishes, whole.legs)
 }
 
 // Another extra changes every leg, so the planner then has to be prepared all over again.
 pub fn Planner.set_extra(edit self, extra_wh_per_km: Extra) {
   if extra_wh_per_km == @extra_wh_per_km { return }
-  @search = new_search(@car, extra_wh_per_km, @route, @charging, @stop_minutes)
+  @search = new_search(@car, extra_wh_per_km, @route, @charging, @wishes)
   @extra_wh_per_km = extra_wh_per_km
 }
 
@@ -219,7 +192,7 @@ pub fn Planner.outcome(self, driven_m: Size, level: Energy) -> Outcome {
 
   // The outcome is true of this route, from the car's place and with this battery.
   claim promises.is_true_outcome(@journey(driven_m, level), result)
-  claim if result is :plan(plan) { plan.lowest_percent >= @charging.battery.reserve_percent }
+  claim if result is :plan(plan) { plan.lowest_percent >= @wishes.reserve_percent }
 
   // The search always finds stops for a possible trip, and they always pass the check.
   claim not (Search.targets returned none or Trip.drive returned none)
@@ -227,7 +200,7 @@ pub fn Planner.outcome(self, driven_m: Size, level: Energy) -> Outcome {
 
   spec journey = @journey(driven_m, level)
   parts = parts_left(@route, driven_m)
-  trip = Trip(@charging.battery, level, legs_of(@car, @extra_wh_per_km, @route, parts))
+  trip = Trip(@charging.battery, @wishes, level, legs_of(@car, @extra_wh_per_km, @route, parts))
   proof makes_the_trip(journey, parts, trip)
   if trip.first_blocked() is some(blocked) {
     stretch = parts[blocked.leg].stretch
@@ -254,20 +227,28 @@ pub fn Planner.outcome(self, driven_m: Size, level: Energy) -> Outcome {
 fn Planner.describe(self, parts: [Part], trip: Trip, itinerary: Itinerary) -> Plan {
   proved require trip.battery == @charging.battery, parts.size <= routes.max_stretches
   proved require itinerary.stops.size <= parts.size
-  claim describes_stops(@car, @route, @stop_minutes, parts, itinerary.stops, result.stops)
+  claim describes_stops(@car, @route, @wishes.stop_minutes, parts, itinerary.stops, result.stops)
   claim describes_energy(trip, itinerary, result)
   claim result.driving_minutes == parts_us(@route, parts).ceil_div(60_000_000)
-  claim describes_total(@car, @route, @stop_minutes, parts, itinerary.stops, result)
+  claim describes_total(@car, @route, @wishes.stop_minutes, parts, itinerary.stops, result)
 
   battery = trip.battery
   var stops = List<Stop>(), stopped_time = 0s
   for i, stop in itinerary.stops {
-    invariant describes_stops(@car, @route, @stop_minutes, parts, itinerary.stops[..i], stops)
-    invariant stopped_time.micros() == stops_us(@car, @stop_minutes, parts, itinerary.stops[..i])
+    invariant describes_stops(
+      @car,
+      @route,
+      @wishes.stop_minutes,
+      parts,
+      itinerary.stops[..i],
+      stops,
+    )
+    invariant stopped_time.micros()
+      == stops_us(@car, @wishes.stop_minutes, parts, itinerary.stops[..i])
     invariant 0 <= stopped_time.micros() <= i * 2_024 * 3_600_000_000
 
     Charger { stretch, kw } = parts[stop.leg].charger else panic("a stop is at a charger")
-    time = @stop_minutes * 1m + @charging.time(kw, stop.from, stop.to_percent)
+    time = @wishes.stop_time() + @charging.time(kw, stop.from, stop.to_percent)
     stopped_time += time
     stops.push(Stop {
       stretch,

@@ -1,5 +1,6 @@
 import ./model
-import ./samples { hatchback, road }
+import ./samples { hatchback, road, usual_wishes }
+import ./wishes { ChargeLimit }
 
 fn outcome(
   route: Route,
@@ -7,7 +8,7 @@ fn outcome(
   driven_m: Int = 0,
   extra_wh_per_km: Extra = 0,
 ) -> Outcome {
-  var planner = Planner(hatchback(), extra_wh_per_km, route, 10, 0, 100, 5)
+  var planner = Planner(hatchback(), extra_wh_per_km, route, usual_wishes)
   while not planner.is_ready() { planner.prepare() }
   planner.outcome(driven_m, batteries.from_watt_hours(battery_wh))
 }
@@ -144,11 +145,9 @@ test "with no chargers, the range runs out on the stretch that can't be crossed"
 }
 
 fn outcome_of(scene: model.Scene) -> Outcome {
-  model.Scene { car, extra_wh_per_km, route, reserve_percent, buffer_percent, .. } = scene
-  var planner = Planner(
-    car, extra_wh_per_km, route, reserve_percent, buffer_percent, scene.max_charge_percent,
-    scene.stop_minutes,
-  )
+  model.Scene { reserve_percent, buffer_percent, max_charge_percent, stop_minutes, .. } = scene
+  wishes = Wishes { reserve_percent, buffer_percent, max_charge_percent, stop_minutes }
+  var planner = Planner(scene.car, scene.extra_wh_per_km, scene.route, wishes)
   while not planner.is_ready() { planner.prepare() }
   planner.outcome(scene.driven_m, batteries.from_watt_hours(scene.battery_wh))
 }

@@ -1,10 +1,10 @@
 // The messages on the wire. Each is one line of JSON.
 import format
 import json { Json }
-import ./batteries { ChargeLimit }
 import ./cars { Car, Extra, Percent, WattHours }
-import ./plans { Comparison, Impossible, Plan, StopMinutes }
+import ./plans { Comparison, Impossible, Plan }
 import ./routes { Route, Speed }
+import ./wishes { ChargeLimit, StopMinutes, Wishes }
 
 // A panel picks an id for each request, and the replies carry it back.
 pub type Id = Text where 1 <= it.size <= 64
@@ -55,14 +55,19 @@ pub data RangeQuestion {
 pub data PlanQuestion {
   reserve_percent: Percent,
   route: Route,
-  stop_minutes: StopMinutes = 5,  // what each stop costs besides charging
+  stop_minutes: StopMinutes = 5,
   start_odometer_m: Odometer? = none,  // where the route began, if not at the latest reading
   follow: Bool = false,  // whether to answer again after each reading
   extra_wh_per_km: Extra = 0,  // what the car uses beyond the model, or where learning starts
-  buffer_percent: Percent = 0,  // what to keep above the reserve, where charging can
-  max_charge_percent: ChargeLimit = 100,  // where to unplug at the latest, if the trip allows
+  buffer_percent: Percent = 0,
+  max_charge_percent: ChargeLimit = 100,
   learn: Bool = false,  // whether to measure the extra from the readings
 } where follow or not learn, "can't learn without following"
+
+pub fn PlanQuestion.wishes(self) -> Wishes {
+  PlanQuestion { reserve_percent, buffer_percent, max_charge_percent, stop_minutes, .. } = self
+  Wishes { reserve_percent, buffer_percent, max_charge_percent, stop_minutes }
+}
 
 pub data SlowerQuestion { max_speed_kmh: Speed, trip: format.Flat<PlanQuestion> }
 

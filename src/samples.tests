@@ -3,6 +3,7 @@ import format
 import json { Json }
 import ./cars { Band, Car }
 import ./routes { Stretch }
+import ./wishes { Wishes }
 
 // A family car with a 60 kWh battery.
 pub fn hatchback() -> Car {
@@ -20,6 +21,14 @@ pub fn hatchback() -> Car {
       Band { up_to_percent: 100, kw: 30 },
     ],
   }
+}
+
+// What a call with a reserve of 10 percent and no options asks for.
+pub const usual_wishes: Wishes = Wishes {
+  reserve_percent: 10,
+  buffer_percent: 0,
+  max_charge_percent: 100,
+  stop_minutes: 5,
 }
 
 // A stretch that's driven at 100 km/h.

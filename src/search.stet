@@ -19,6 +19,7 @@ import ./charging { Charging }
 import ./promises
 import ./routes
 import ./trips { Leg }
+import ./wishes { Wishes }
 
 // Each percent's time is rounded up to a microsecond, so a needless stop can seem to gain a few. A
 // stop has to gain more than this, which leaves room in a millisecond for its own rounding.
@@ -35,22 +36,22 @@ type Row = List<Plugged?>
 
 pub type Search {
   pub readonly charging: Charging,
-  pub readonly stop_time: Duration,  // what each stop costs besides charging
+  pub readonly wishes: Wishes,
   pub readonly legs: List<Leg>,
   rows: List<Row>,              // one for each leg
   pub readonly unsolved: Size,  // how many legs at the start have yet to get their rows
 }
-  claim 0s <= @stop_time <= 24h and @unsolved <= @legs.size <= routes.max_stretches
+  claim @unsolved <= @legs.size <= routes.max_stretches
   claim @rows.size == @legs.size
   claim every n in @unsolved..@legs.size {
-    @rows.get(n) is some(row) and costs_of(@charging, @stop_time).is_row(@legs[n..], row)
+    @rows.get(n) is some(row) and costs_of(@charging, @wishes).is_row(@legs[n..], row)
   }
 
-pub fn Search.new(take charging: Charging, stop_time: Duration, take legs: List<Leg>) -> Search {
-  proved require 0s <= stop_time <= 24h, legs.size <= routes.max_stretches
+pub fn Search.new(take charging: Charging, wishes: Wishes, take legs: List<Leg>) -> Search {
+  proved require legs.size <= routes.max_stretches
 
   unsolved = legs.size
-  Search { charging, stop_time, legs, rows: List.filled(unsolved, []), unsolved }
+  Search { charging, wishes, legs, rows: List.filled(unsolved, []), unsolved }
 }
 
 pub fn Search.is_done(self) -> Bool { @unsolved == 0 }
@@ -85,9 +86,9 @@ fn Search.solve(self, ahead: [Leg]) -> Row {
     }
 
     // On a tie it stays plugged in, since charge that's in hand is worth more than charge to come.
-    after = ahead[0].cross(@charging.battery, level) else continue
+    after = @cross(ahead[0], level) else continue
     way = @best_way(ahead[1..], after) else continue
-    leaving = Way { ..way, over: way.over + i32(@charging.battery.over_limit(percent)) }
+    leaving = Way { ..way, over: way.over + i32(@wishes.over_limit(percent)) }
     if row[percent] is some(staying)
         and not leaving.beats(staying.over, staying.time, staying.later_stops) {
       continue
@@ -142,7 +143,7 @@ fn Search.best_way(self, ahead: [Leg], start: Energy, first_row: Row? = none) ->
         and level < battery.capacity()
         and row_of(n, rows, first_row)[battery.percent_of(level) + 1] is some(plugged) {
       proof charge_splits(@costs(), charger_kw, level, battery.percent_of(level) + 1, plugged.until)
-      time = @stop_time + @charging.time_to_next_percent(charger_kw, level) + plugged.time
+      time = @wishes.stop_time() + @charging.time_to_next_percent(charger_kw, level) + plugged.time
       next = NextStop { leg: n, until: plugged.until }
       way = Way { over: plugged.over, time, stops: plugged.later_stops + 1, next }
       if best is not some(earlier) or way.beats(earlier.over, earlier.time, earlier.stops) {
@@ -150,10 +151,14 @@ fn Search.best_way(self, ahead: [Leg], start: Energy, first_row: Row? = none) ->
       }
     }
 
-    level = leg.cross(battery, level) else return best
+    level = @cross(leg, level) else return best
   }
 
   Way { over: 0, time: 0s, stops: 0, next: none }
+}
+
+fn Search.cross(self, leg: Leg, level: Energy) -> Energy? {
+  leg.cross(@charging.battery, level, @wishes.reserve_percent)
 }
 
 fn row_of(n: Size, rows: [Row], first_row: Row?) -> read Row {
@@ -192,7 +197,7 @@ pub spec fn Search.price(self, ahead: [Leg], targets: [Percent], n: Int, level: 
   rest = try @price(ahead, targets, n + 1, after)
   kw = leg.charger_kw else return rest
   if @costs().at_percent(target) <= level { return rest }
-  plus(@costs().over(target), @stop_time.micros() + @charging.time_us(kw, level, target), 1, rest)
+  plus(@costs().over(target), @costs().stop_us() + @charging.time_us(kw, level, target), 1, rest)
 }
 
 // Whether these targets are safe, and no other safe ones have a lower price.
@@ -230,7 +235,7 @@ pub fn Search.targets(self, ahead: [Leg], start: Energy) -> List<Percent>? {
     proof stays_on_course(self, ahead, targets, start, passed, level, stop)
     leg = passed + stop.leg
     targets[leg] = stop.until
-    level = ahead[leg].cross(battery, battery.at_percent(stop.until))
+    level = @cross(ahead[leg], battery.at_percent(stop.until))
       else panic("a row only leaves a charger with enough for its leg")
     passed = leg + 1
     first_row = none

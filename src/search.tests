@@ -1,13 +1,13 @@
 import ./batteries { Battery }
 import ./cars { Band, Kilowatts }
-import ./samples { hatchback }
+import ./samples { hatchback, usual_wishes }
 import ./trips { Trip }
 
-const battery: Battery = Battery { capacity_wh: 60_000, reserve_percent: 10 }
+const battery: Battery = Battery { capacity_wh: 60_000 }
 const one_percent = 600 * 3_600_000
 
-fn finished(charging: Charging, stop_time: Duration, legs: [Leg]) -> Search {
-  var search = Search(charging, stop_time, legs)
+fn finished(charging: Charging, wishes: Wishes, legs: [Leg]) -> Search {
+  var search = Search(charging, wishes, legs)
   while not search.is_done() { search.advance() }
   search
 }
@@ -15,51 +15,52 @@ fn finished(charging: Charging, stop_time: Duration, legs: [Leg]) -> Search {
 // Each leg is the percent that it uses, and its charger's power, or 0 for none.
 fn targets_for(
   start: Int,
-  stop_time: Duration,
+  stop_minutes: Int,
   route: [(Int, Int)],
   max_charge_percent: Int = 100,
 ) -> List<Percent>? {
   legs = route.map(((used, kw)) => Leg { drain: used * one_percent, charger_kw: Kilowatts.of(kw) })
-  charging = Charging(Battery { ..battery, max_charge_percent }, hatchback().curve)
-  finished(charging, stop_time, legs).targets(legs, start * one_percent)
+  wishes = Wishes { ..usual_wishes, max_charge_percent, stop_minutes }
+  charging = Charging(battery, hatchback().curve)
+  finished(charging, wishes, legs).targets(legs, start * one_percent)
 }
 
 test "it doesn't stop without need, or charge more than it has to" {
-  expect targets_for(90, 5m, [(40, 150), (40, 150)]) == [0, 0]
-  expect targets_for(60, 5m, [(40, 0), (40, 150)]) == [0, 50]
-  expect targets_for(60, 5m, [(40, 0), (91, 150)]) is none
+  expect targets_for(90, 5, [(40, 150), (40, 150)]) == [0, 0]
+  expect targets_for(60, 5, [(40, 0), (40, 150)]) == [0, 50]
+  expect targets_for(60, 5, [(40, 0), (91, 150)]) is none
 }
 
 test "two short stops beat filling up, unless stopping is slow" {
-  expect targets_for(10, 5m, [(40, 150), (40, 150)]) == [50, 50]
-  expect targets_for(10, 30m, [(40, 150), (40, 150)]) == [90, 0]
+  expect targets_for(10, 5, [(40, 150), (40, 150)]) == [50, 50]
+  expect targets_for(10, 30, [(40, 150), (40, 150)]) == [90, 0]
 }
 
 test "it takes just enough at a weak charger to reach a strong one" {
-  expect targets_for(10, 5m, [(5, 11), (40, 150)]) == [15, 50]
+  expect targets_for(10, 5, [(5, 11), (40, 150)]) == [15, 50]
 }
 
-test "it leaves room for a descent" { expect targets_for(10, 5m, [(-30, 150), (90, 0)]) == [70, 0] }
+test "it leaves room for a descent" { expect targets_for(10, 5, [(-30, 150), (90, 0)]) == [70, 0] }
 
 test "a stop may charge to exactly the limit, and a lower one takes another stop" {
-  expect targets_for(10, 30m, [(40, 150), (40, 150)], 90) == [90, 0]
-  expect targets_for(10, 30m, [(40, 150), (40, 150)], 89) == [50, 50]
+  expect targets_for(10, 30, [(40, 150), (40, 150)], 90) == [90, 0]
+  expect targets_for(10, 30, [(40, 150), (40, 150)], 89) == [50, 50]
 }
 
 test "a limit doesn't keep the car from using what it holds above it" {
-  expect targets_for(95, 0m, [(2, 150), (83, 150)], 50) == [0, 0]
+  expect targets_for(95, 0, [(2, 150), (83, 150)], 50) == [0, 0]
 }
 
 test "it goes over the limit only for a gap that needs it, and no further than that needs" {
-  expect targets_for(10, 5m, [(40, 150), (81, 11), (75, 11)], 80) == [80, 91, 85]
-  expect targets_for(10, 5m, [(2, 150), (81, 11)], 80) == [80, 91]
-  expect targets_for(10, 5m, [(91, 150)], 80) is none
+  expect targets_for(10, 5, [(40, 150), (81, 11), (75, 11)], 80) == [80, 91, 85]
+  expect targets_for(10, 5, [(2, 150), (81, 11)], 80) == [80, 91]
+  expect targets_for(10, 5, [(91, 150)], 80) is none
 }
 
 test "it charges before a descent, however slowly, to go less far over the limit after it" {
-  expect targets_for(10, 5m, [(-11, 11), (81, 150)]) == [0, 91]
-  expect targets_for(10, 5m, [(-11, 11), (81, 150)], 80) == [80, 0]
-  expect targets_for(10, 5m, [(-5, 11), (81, 150)], 80) == [86, 0]
+  expect targets_for(10, 5, [(-11, 11), (81, 150)]) == [0, 91]
+  expect targets_for(10, 5, [(-11, 11), (81, 150)], 80) == [80, 0]
+  expect targets_for(10, 5, [(-5, 11), (81, 150)], 80) == [86, 0]
 }
 
 // At 5,000 kW and 4,999, a percent takes 432,000 and 432,087 microseconds.
@@ -71,7 +72,8 @@ test "another stop is made to gain a millisecond, but not to gain much less" {
     Leg { drain: used * one_percent, charger_kw: 5_000 },
   ]
 
-  expect finished(charging, 0s, legs).targets(legs, 10 * one_percent) == expected
+  wishes = Wishes { ..usual_wishes, stop_minutes: 0 }
+  expect finished(charging, wishes, legs).targets(legs, 10 * one_percent) == expected
 }
 
 type SmallDrain = Int where -400 <= it <= 950  // in tenths of a percent
@@ -117,14 +119,15 @@ test "the stops are safe, and as quick as any others" (
   stop_minutes: Reserve,
 ) {
   curve = List.filled_by(4, i => Band { up_to_percent: 25 * (i + 1), kw: powers[i] })
-  charging = Charging(Battery { ..battery, reserve_percent: reserve }, curve)
+  wishes = Wishes { ..usual_wishes, reserve_percent: reserve, stop_minutes }
+  charging = Charging(battery, curve)
   legs = route.map(((drain, kw)) => Leg { drain: drain * tenth, charger_kw: kw })
-  search = finished(charging, stop_minutes * 1m, legs)
+  search = finished(charging, wishes, legs)
   counted = stop_minutes * 1m + 900us  // A stop has to gain that much.
 
   // The one search has to serve wherever the car has got to.
   for passed in 0..=legs.size {
-    trip = Trip { battery: charging.battery, start: start * tenth, legs: legs[passed..] }
+    trip = Trip { battery, wishes, start: start * tenth, legs: legs[passed..] }
     least = least_seconds(route[passed..], start, reserve, powers, counted.float_seconds())
     targets = search.targets(trip.legs, trip.start)
     expect (targets is none) == (least is none)

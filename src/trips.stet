@@ -2,18 +2,22 @@
 // they're driven through the model here before anyone is offered them.
 import ./batteries { Battery, Drain, Energy }
 import ./cars { Kilowatts, Percent }
+import ./wishes { Wishes }
 
 // A stretch, or what's left of the one that the car is on. A charger is used before it's driven.
 // `floor` is the least that a plan may leave at its end, for the sake of the buffer.
 pub data Leg { drain: Drain, charger_kw: Kilowatts? = none, floor: Energy = 0 }
 
 // Returns the level at the leg's end, or none if the car would go below its reserve or the floor.
-pub fn Leg.cross(self, battery: Battery, level: Energy) -> Energy? {
-  after = try battery.cross(level, @drain)
+pub fn Leg.cross(self, battery: Battery, level: Energy, reserve_percent: Percent) -> Energy? {
+  after = try battery.cross(level, @drain, reserve_percent)
   if after < @floor { none } else { after }
 }
 
-pub data Trip { battery: Battery, start: Energy, legs: List<Leg> } where start <= battery.capacity()
+pub data Trip { battery: Battery, wishes: Wishes, start: Energy, legs: List<Leg> }
+  where start <= battery.capacity()
+
+fn Trip.reserve(self) -> Energy { @wishes.reserve(@battery) }
 
 // The model. `targets[n]` is the percent to charge to before leg n, if it has a charger.
 
@@ -38,7 +42,7 @@ pub spec fn on_leaving(trip: Trip, targets: [Percent], n: Int) -> Int {
 }
 
 pub spec fn crosses(trip: Trip, targets: [Percent], n: Int) -> Bool {
-  reserve = trip.battery.reserve()
+  reserve = trip.reserve()
   on_leaving(trip, targets, n) >= reserve and on_arriving(trip, targets, n + 1) >= reserve
 }
 
@@ -65,7 +69,8 @@ proof fn filling_up_is_best(trip: Trip, targets: [Percent], n: Int) {
 // The reserve and the buffer, or else what filling up at every charger would leave after leg n.
 // That's only negative on a trip that's impossible anyway.
 pub spec fn floor_of(trip: Trip, n: Int) -> Int {
-  max(min(trip.battery.reserve_and_buffer(), on_arriving(trip, filling_up(trip), n + 1)), 0)
+  wished = trip.wishes.reserve_and_buffer(trip.battery)
+  max(min(wished, on_arriving(trip, filling_up(trip), n + 1)), 0)
 }
 
 pub spec fn has_floors(trip: Trip) -> Bool {
@@ -79,13 +84,13 @@ pub spec fn keeps_floors(trip: Trip, targets: [Percent], from: Int) -> Bool {
 }
 
 // Gives each of the legs its floor.
-pub fn Trip.new(battery: Battery, start: Energy, take legs: List<Leg>) -> Trip {
+pub fn Trip.new(battery: Battery, wishes: Wishes, start: Energy, take legs: List<Leg>) -> Trip {
   require start <= battery.capacity()
 
-  claim result.battery == battery and result.start == start and has_floors(result)
-  claim is_same_road(result.legs, old legs)
+  claim result.battery == battery and result.wishes == wishes and result.start == start
+  claim has_floors(result) and is_same_road(result.legs, old legs)
 
-  spec given = Trip { battery, start, legs }
+  spec given = Trip { battery, wishes, start, legs }
   var fullest: i128 = start  // The drains of an impossible trip may add up to more than an Int.
   for n, edit leg in legs {
     invariant fullest == on_arriving(given, filling_up(given), n) and is_same_road(legs, given.legs)
@@ -93,10 +98,10 @@ pub fn Trip.new(battery: Battery, start: Energy, take legs: List<Leg>) -> Trip {
 
     if leg.charger_kw is not none { fullest = battery.capacity() }
     fullest = min(fullest - leg.drain, i128(battery.capacity()))
-    leg.floor = Int(fullest.clamp(0, battery.reserve_and_buffer()))
+    leg.floor = Int(fullest.clamp(0, wishes.reserve_and_buffer(battery)))
   }
 
-  Trip { battery, start, legs }
+  Trip { battery, wishes, start, legs }
 }
 
 // Whether the legs differ only in their floors.
@@ -126,6 +131,7 @@ pub proof fn floors_match(trip: Trip, whole: Trip, from: Int) {
   spec passed = whole.legs.size - trip.legs.size
 
   require trip.battery == whole.battery, passed >= 0, 0 <= from < trip.legs.size
+  require trip.wishes == whole.wishes
   require has_floors(trip), has_floors(whole), trip.legs[from].charger_kw is not none
   require is_same_road(trip.legs[from..], whole.legs[passed + from..])
 
@@ -143,7 +149,7 @@ pub spec fn is_first_blocked(trip: Trip, blocked: Blocked) -> Bool {
   blocked.leg < trip.legs.size
     and (every n in 0..blocked.leg { crosses(trip, full, n) })
     and (every targets: [Percent] { not crosses(trip, targets, blocked.leg) })
-    and blocked.shortfall == trip.battery.reserve() - lowest
+    and blocked.shortfall == trip.reserve() - lowest
 }
 
 // Returns the first leg that can't be crossed, or none if the trip is possible.
@@ -156,12 +162,12 @@ pub fn Trip.first_blocked(self) -> Blocked? {
     invariant level == on_arriving(self, filling_up(self), n)
 
     if leg.charger_kw is not none { level = @battery.capacity() }
-    level = @battery.cross(level, leg.drain) else {
+    level = @battery.cross(level, leg.drain, @wishes.reserve_percent) else {
       prove every targets: [Percent] { not crosses(self, targets, n) } by {
         filling_up_is_best(self, targets, n)
       }
 
-      return Blocked { leg: n, shortfall: @battery.reserve() - min(level, level - leg.drain) }
+      return Blocked { leg: n, shortfall: @reserve() - min(level, level - leg.drain) }
     }
   }
 
@@ -187,14 +193,14 @@ pub fn Trip.drive(self, targets: [Percent]) -> Itinerary? {
   claim if result is some(itinerary) { itinerary.end == on_arriving(self, targets, @legs.size) }
   claim if result is some(itinerary) { itinerary.lowest == lowest_over(self, targets, @legs.size) }
   claim if result is some(itinerary) {
-    itinerary.lowest >= @battery.reserve()
+    itinerary.lowest >= @reserve()
       and every n in 1..=@legs.size { itinerary.lowest <= on_arriving(self, targets, n) }
   }
 
   // Nobody is stranded: by the end of each leg, the energy that the car started with and has taken
   // on covers the road so far and the reserve. So a climb can't borrow from a later descent.
   claim if result is some(itinerary) {
-    every n in 1..=@legs.size { balance(self, itinerary.stops, n) >= @battery.reserve() }
+    every n in 1..=@legs.size { balance(self, itinerary.stops, n) >= @reserve() }
   }
 
   var stops = List<Stop>(), level = @start, lowest = @battery.capacity()
@@ -203,7 +209,7 @@ pub fn Trip.drive(self, targets: [Percent]) -> Itinerary? {
     invariant lowest == lowest_over(self, targets, n)
     invariant lists_stops(self, targets, stops, n)
     invariant level <= balance(self, stops, n)
-    invariant every done in 1..=n { balance(self, stops, done) >= @battery.reserve() }
+    invariant every done in 1..=n { balance(self, stops, done) >= @reserve() }
 
     target = @battery.at_percent(targets[n])
     if leg.charger_kw is not none and target > level {
@@ -211,7 +217,7 @@ pub fn Trip.drive(self, targets: [Percent]) -> Itinerary? {
       level = target
     }
 
-    after = try @battery.cross(level, leg.drain)
+    after = try @battery.cross(level, leg.drain, @wishes.reserve_percent)
     lowest = min(lowest, min(level, after))
     level = after
   }

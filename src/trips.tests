@@ -1,5 +1,7 @@
+import ./samples { usual_wishes }
+
 // A battery of 100 Wh, so that a percent is a watt-hour.
-const battery: Battery = Battery { capacity_wh: 100, reserve_percent: 10 }
+const battery: Battery = Battery { capacity_wh: 100 }
 
 fn percent(n: Int) -> Int { n * 3_600_000 }
 
@@ -7,7 +9,9 @@ fn road(drain: Int) -> Leg { Leg { drain: percent(drain) } }
 
 fn charger(drain: Int) -> Leg { Leg { drain: percent(drain), charger_kw: 50 } }
 
-fn trip(start: Int, legs: [Leg]) -> Trip { Trip { battery, start: percent(start), legs } }
+fn trip(start: Int, legs: [Leg]) -> Trip {
+  Trip { battery, wishes: usual_wishes, start: percent(start), legs }
+}
 
 test "a trip may touch the reserve, but not go under it" {
   expect trip(50, [road(40)]).first_blocked() is none
@@ -46,7 +50,7 @@ test "an itinerary stops only where there's a charger and something to add" {
 }
 
 fn floors(buffer_percent: Percent, start: Int, legs: [Leg]) -> List<Int> {
-  Trip(Battery { ..battery, buffer_percent }, percent(start), legs).legs
+  Trip(battery, Wishes { ..usual_wishes, buffer_percent }, percent(start), legs).legs
     .map(leg => leg.floor / percent(1))
 }
 

@@ -1,9 +1,9 @@
 // No valid car or route makes the planner panic.
-import ../batteries { ChargeLimit }
 import ../cars { Band, Car, Extra, Percent }
 import ../panels { with_reading }
 import ../routes { Route, Stretch }
 import ../samples { CallOptions, hatchback, outline, plan, range, slower }
+import ../wishes { ChargeLimit }
 
 fn expect_answers(
   car: Car,

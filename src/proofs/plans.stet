@@ -45,9 +45,9 @@ spec fn is_trip_of(journey: Journey, parts: [Part], trip: Trip) -> Bool {
     and 0 <= stop_stretch(passed, parts, 0) <= passed
     and trip.start == journey.level
     and trip.battery.capacity_wh == journey.car.capacity_wh
-    and trip.battery.reserve_percent == journey.reserve_percent
-    and trip.battery.buffer_percent == journey.buffer_percent
-    and trip.battery.max_charge_percent == journey.max_charge_percent
+    and trip.wishes.reserve_percent == journey.reserve_percent
+    and trip.wishes.buffer_percent == journey.buffer_percent
+    and trip.wishes.max_charge_percent == journey.max_charge_percent
     and (every n in 0..passed { journey.meters_left(n) == 0 })
     and (every n in 0..=passed {
       not journey.can_charge(n)
@@ -67,9 +67,9 @@ proof fn makes_the_trip(journey: Journey, parts: [Part], trip: Trip) {
   require 0 <= journey.driven_m < start_m(journey.route, journey.route.size)
   require are_parts_left(journey.route, journey.driven_m, parts, journey.route.size)
   require trip.start == journey.level, trip.battery.capacity_wh == journey.car.capacity_wh
-  require trip.battery.reserve_percent == journey.reserve_percent, trip.legs.size == parts.size
-  require trip.battery.buffer_percent == journey.buffer_percent
-  require trip.battery.max_charge_percent == journey.max_charge_percent
+  require trip.wishes.reserve_percent == journey.reserve_percent, trip.legs.size == parts.size
+  require trip.wishes.buffer_percent == journey.buffer_percent
+  require trip.wishes.max_charge_percent == journey.max_charge_percent
   require every i, part in parts {
     trip.legs[i].drain == journey.drain(part.stretch, part.meters)
       and trip.legs[i].charger_kw == part.charger?.kw
@@ -474,16 +474,15 @@ spec fn are_whole_legs(car: Car, extra_wh_per_km: Extra, route: [Stretch], legs:
 }
 
 spec fn whole_trip(search: Search) -> Trip {
-  Trip { battery: search.charging.battery, start: 0, legs: search.legs }
+  Trip { battery: search.charging.battery, wishes: search.wishes, start: 0, legs: search.legs }
 }
 
 // The rows that were solved for the whole route serve for what's left of it.
 proof fn is_covered(journey: Journey, parts: [Part], trip: Trip, search: Search) {
   spec passed = journey.route.size - trip.legs.size
 
-  require journey.driven_m >= 0,
-    is_trip_of(journey, parts, trip),
-    search.charging.battery == trip.battery
+  require journey.driven_m >= 0, is_trip_of(journey, parts, trip)
+  require search.charging.battery == trip.battery, search.wishes == trip.wishes
   require are_parts_left(journey.route, journey.driven_m, parts, journey.route.size)
   require are_whole_legs(journey.car, journey.extra_wh_per_km, journey.route, search.legs)
   require trips.has_floors(trip), trips.has_floors(whole_trip(search))
@@ -560,13 +559,15 @@ proof fn keeps_the_buffer(
 spec fn is_search_of(journey: Journey, trip: Trip, search: Search) -> Bool {
   search.charging.battery == trip.battery
     and search.charging.curve == journey.car.curve
-    and search.stop_time.micros() == journey.stop_minutes * 60_000_000
+    and search.wishes == trip.wishes
+    and search.wishes.stop_minutes == journey.stop_minutes
 }
 
 // The search takes for safe just what the check does, if it also keeps the floors.
 proof fn safety_agrees(search: Search, trip: Trip, by_leg: [Percent], leg: Int) {
   decreases trip.legs.size - leg
-  require search.charging.battery == trip.battery, 0 <= leg <= trip.legs.size
+  require search.charging.battery == trip.battery, search.wishes == trip.wishes
+  require 0 <= leg <= trip.legs.size
   claim (search.price(trip.legs, by_leg, leg, trips.on_arriving(trip, by_leg, leg)) is not none)
     == (trips.keeps_floors(trip, by_leg, leg)
       and every n in leg..trip.legs.size { trips.crosses(trip, by_leg, n) })

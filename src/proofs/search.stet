@@ -2,13 +2,13 @@
 // finished.
 part of search
 
-spec data Costs { charging: Charging, stop_us: Int }
+spec data Costs { charging: Charging, wishes: Wishes }
 
-spec fn costs_of(charging: Charging, stop_time: Duration) -> Costs {
-  Costs { charging, stop_us: stop_time.micros() }
-}
+spec fn costs_of(charging: Charging, wishes: Wishes) -> Costs { Costs { charging, wishes } }
 
-spec fn Search.costs(self) -> Costs { costs_of(@charging, @stop_time) }
+spec fn Search.costs(self) -> Costs { costs_of(@charging, @wishes) }
+
+spec fn Costs.stop_us(self) -> Int { @wishes.stop_minutes * 60_000_000 }
 
 spec fn lesser(a: Price?, b: Price?) -> Price? {
   if is_at_most(a, b) { a } else { b }
@@ -38,7 +38,7 @@ spec fn price_of(way: Way?) -> Price? {
 
 spec fn Costs.cross(self, leg: Leg, level: Int) -> Int? {
   battery = @charging.battery
-  if min(level, level - leg.drain) < battery.reserve() { return none }
+  if min(level, level - leg.drain) < @wishes.reserve(battery) { return none }
   after = min(level - leg.drain, battery.capacity())
   if after < leg.floor { none } else { after }
 }
@@ -47,9 +47,7 @@ spec fn Costs.at_percent(self, percent: Int) -> Int {
   @charging.battery.capacity_wh * 36_000 * percent
 }
 
-spec fn Costs.over(self, percent: Int) -> Int {
-  max(percent - @charging.battery.max_charge_percent, 0)
-}
+spec fn Costs.over(self, percent: Int) -> Int { max(percent - @wishes.max_charge_percent, 0) }
 
 // The least price of the stops, for a car that comes to the first of these legs.
 spec fn Costs.least(self, legs: [Leg], level: Int) -> Price? {
@@ -62,7 +60,7 @@ spec fn Costs.least(self, legs: [Leg], level: Int) -> Price? {
   next = level / @at_percent(1) + 1
   lesser(
     passing,
-    plus(0, @stop_us + @charging.time_us(kw, level, next), 1, @least_plugged(legs, kw, next)),
+    plus(0, @stop_us() + @charging.time_us(kw, level, next), 1, @least_plugged(legs, kw, next)),
   )
 }
 
@@ -141,7 +139,7 @@ spec fn Costs.is_way(self, legs: [Leg], start: Int, price: Price, next: NextStop
     and 0 <= price.us <= longest_us(legs.size, 0)
     and plus(
       @over(stop.until),
-      @stop_us + @charging.time_us(kw, level, stop.until),
+      @stop_us() + @charging.time_us(kw, level, stop.until),
       1,
       @least_leaving(legs[stop.leg..], @at_percent(stop.until)),
     ) == price
@@ -175,7 +173,7 @@ proof fn stops_or_passes(costs: Costs, legs: [Leg], n: Int, level: Energy, row: 
       and row[next] is some(plugged) {
     costs.least(legs[n..], level) == lesser(
       costs.least_leaving(legs[n..], level),
-      plus(0, costs.stop_us + costs.charging.time_us(kw, level, next), 1, plugged.price()),
+      plus(0, costs.stop_us() + costs.charging.time_us(kw, level, next), 1, plugged.price()),
     )
   } else {
     costs.least(legs[n..], level) == costs.least_leaving(legs[n..], level)
