@@ -1,16 +1,14 @@
-// Finds the quickest stops. It works back from the end of the route, one charger at a time, and
-// records how soon the trip can be finished from each percent at each charger. It only takes a way
-// with more stops if each of them gains more than rounding could.
+// Finds the best stops, among those that keep the reserve and each leg's floor. It compares:
+//   1. The percents by which the stops go over the charge limit. That's a cost and not a ban, since
+//      whether a stop has to go over depends on the reading.
+//   2. Their time, where each stop has to gain more than rounding could.
+//   3. How many stops there are.
 //
-// None of that depends on where the car is or how full its battery is. So a fresh reading never
-// sets a search back, and a finished search answers for any reading at once. Only a charger that
-// the car has just passed has to be solved again, since less road is left after it.
-//
-// A buffer doesn't spoil that, since the floors after a charger are those of a car that filled up.
-//
-// Nor does a charge limit. Whether a stop has to go over it depends on the reading, so that's a
-// cost and not a ban: the way that goes over by the fewest percent wins, and time only decides
-// among those.
+// It works back from the end of the route, one charger at a time, and records the best way to
+// finish from each percent at each charger. None of that depends on where the car is or how full
+// its battery is, since the floors after a charger are those of a car that filled up there. So a
+// fresh reading never sets a search back, and a finished search answers for any reading at once.
+// Only a charger that the car has just passed is solved again, since less road is left after it.
 part proofs/search
 
 import ./batteries { Energy }
@@ -25,10 +23,28 @@ import ./wishes { Wishes }
 // stop has to gain more than this, which leaves room in a millisecond for its own rounding.
 const least_gain = 900us
 
-// The best that a car can do once it's plugged in: charge until `until`, and at this stop and the
-// `later_stops` together, go `over` the limit by that many percent and spend `time`. The counts are
-// narrow, since the rows are a large part of a connection's memory.
-data Plugged { over: i32, time: Duration, later_stops: i32, until: Percent }
+// What some stops come to: the percents by which they go `over` the limit, how many there are, and
+// their time. The counts are narrow, since the rows are a large part of a connection's memory.
+data Totals { over: i32, stops: i32, time: Duration }
+
+const no_stops: Totals = Totals { over: 0, stops: 0, time: 0s }
+
+// Whether these go less far over the limit than the others, or else are quicker once each stop has
+// paid its `least_gain`, or else have fewer stops.
+fn Totals.beats(self, other: Totals) -> Bool {
+  if @over != other.over { return @over < other.over }
+
+  // This shortcut saves a tenth of a search's time.
+  if @stops == other.stops { return @time < other.time }
+
+  gain = (other.time - @time).micros()
+  needed = (Int(@stops) - Int(other.stops)) * least_gain.micros()
+  gain > needed or (gain == needed and @stops < other.stops)
+}
+
+// The best that a car can do once it's plugged in, which is to charge to `until`. The totals have
+// the rest of this charge and all the later stops. They don't count this stop or its stop time.
+data Plugged { totals: Totals, until: Percent }
 
 // An entry for each percent from 0 to 100, which is none if the trip can't be finished from there.
 // The row of a leg with no charger is empty.
@@ -81,24 +97,18 @@ fn Search.solve(self, ahead: [Leg]) -> Row {
     level = @charging.battery.at_percent(percent)
     if percent < 100 and row[percent + 1] is some(fuller) {
       proof charge_splits(@costs(), charger_kw, level, percent + 1, fuller.until)
-      time = @charging.time_to_next_percent(charger_kw, level) + fuller.time
-      row[percent] = Plugged { ..fuller, time }
+      var staying = fuller
+      staying.totals.time += @charging.time_to_next_percent(charger_kw, level)
+      row[percent] = staying
     }
+
+    after = @cross(ahead[0], level) else continue
+    var leaving = @best_way(ahead[1..], after)?.totals else continue
+    leaving.over += i32(@wishes.over_limit(percent))
 
     // On a tie it stays plugged in, since charge that's in hand is worth more than charge to come.
-    after = @cross(ahead[0], level) else continue
-    way = @best_way(ahead[1..], after) else continue
-    leaving = Way { ..way, over: way.over + i32(@wishes.over_limit(percent)) }
-    if row[percent] is some(staying)
-        and not leaving.beats(staying.over, staying.time, staying.later_stops) {
-      continue
-    }
-
-    row[percent] = Plugged {
-      over: leaving.over,
-      time: way.time,
-      later_stops: way.stops,
-      until: percent,
+    if row[percent] is not some(staying) or leaving.beats(staying.totals) {
+      row[percent] = Plugged { totals: leaving, until: percent }
     }
   }
 
@@ -108,27 +118,15 @@ fn Search.solve(self, ahead: [Leg]) -> Row {
 // `leg` counts from the start of the legs that were looked at.
 data NextStop { leg: Size, until: Percent }
 
-// `over` and `time` are the totals of the `stops`, and `next` is none if the car needn't stop
-// again.
-data Way { over: i32, time: Duration, stops: i32, next: NextStop? }
-
-// Whether this way goes less far over the limit than another, or else is quicker once each stop has
-// paid its `least_gain`, or else has fewer stops.
-fn Way.beats(self, over: i32, time: Duration, stops: i32) -> Bool {
-  if @over != over { return @over < over }
-  if @stops == stops { return @time < time }  // This shortcut saves a tenth of a search's time.
-
-  gain = (time - @time).micros()
-  needed = (Int(@stops) - Int(stops)) * least_gain.micros()
-  gain > needed or (gain == needed and @stops < stops)
-}
+// A way to finish the trip. `next` is none if the car needn't stop again.
+data Way { totals: Totals, next: NextStop? }
 
 // Returns the best way to finish, for a car that comes to the last legs of the route, `ahead`,
 // with `start` in its battery. `first_row` stands in for the row that's kept for the first of them.
 fn Search.best_way(self, ahead: [Leg], start: Energy, first_row: Row? = none) -> Way? {
   proved require @has_rows_for(ahead, first_row)
   claim @costs().least(ahead, start) == price_of(result)
-  claim if result is some(way) { @costs().is_way(ahead, start, way.price(), way.next) }
+  claim if result is some(way) { @costs().is_way(ahead, start, way.totals.price(), way.next) }
 
   battery = @charging.battery
   rows = @rows.last_items(ahead.size)
@@ -143,18 +141,18 @@ fn Search.best_way(self, ahead: [Leg], start: Energy, first_row: Row? = none) ->
         and level < battery.capacity()
         and row_of(n, rows, first_row)[battery.percent_of(level) + 1] is some(plugged) {
       proof charge_splits(@costs(), charger_kw, level, battery.percent_of(level) + 1, plugged.until)
-      time = @wishes.stop_time() + @charging.time_to_next_percent(charger_kw, level) + plugged.time
-      next = NextStop { leg: n, until: plugged.until }
-      way = Way { over: plugged.over, time, stops: plugged.later_stops + 1, next }
-      if best is not some(earlier) or way.beats(earlier.over, earlier.time, earlier.stops) {
-        best = way
+      var totals = plugged.totals
+      totals.stops += 1
+      totals.time += @wishes.stop_time() + @charging.time_to_next_percent(charger_kw, level)
+      if best is not some(earlier) or totals.beats(earlier.totals) {
+        best = Way { totals, next: NextStop { leg: n, until: plugged.until } }
       }
     }
 
     level = @cross(leg, level) else return best
   }
 
-  Way { over: 0, time: 0s, stops: 0, next: none }
+  Way { totals: no_stops, next: none }
 }
 
 fn Search.cross(self, leg: Leg, level: Energy) -> Energy? {
@@ -173,8 +171,8 @@ pub spec fn Search.covers(self, ahead: [Leg]) -> Bool {
   }
 }
 
-// What some stops come to: the percents by which they go over the limit, their microseconds, and
-// how many there are.
+// What some stops come to, for the claims: the percents by which they go over the limit, their
+// microseconds, and how many there are. It's kept apart from `Totals`, which it judges.
 pub spec data Price { over: Int, us: Int, stops: Int }
 
 // Whether it goes less far over the limit than the other, or as far and is as good on time.

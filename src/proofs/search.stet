@@ -26,14 +26,10 @@ spec fn plus(over: Int, us: Int, stops: Int, rest: Price?) -> Price? {
   }
 }
 
-spec fn Plugged.price(self) -> Price {
-  Price { over: @over, us: @time.micros(), stops: @later_stops }
-}
-
-spec fn Way.price(self) -> Price { Price { over: @over, us: @time.micros(), stops: @stops } }
+spec fn Totals.price(self) -> Price { Price { over: @over, us: @time.micros(), stops: @stops } }
 
 spec fn price_of(way: Way?) -> Price? {
-  if way is some(found) { found.price() } else { none }
+  if way is some(found) { found.totals.price() } else { none }
 }
 
 spec fn Costs.cross(self, leg: Leg, level: Int) -> Int? {
@@ -90,17 +86,17 @@ spec fn longest_us(legs: Int, percents: Int) -> Int {
 
 spec fn Costs.is_entry(self, legs: [Leg], kw: Kilowatts, percent: Int, entry: Plugged?) -> Bool {
   plugged = entry else return @least_plugged(legs, kw, percent) is none
-  @least_plugged(legs, kw, percent) == plugged.price()
-    and 0 <= plugged.time.micros() <= longest_us(legs.size - 1, 100 - percent)
-    and plugged.over >= 0
-    and plugged.later_stops >= 0
+  @least_plugged(legs, kw, percent) == plugged.totals.price()
+    and 0 <= plugged.totals.time.micros() <= longest_us(legs.size - 1, 100 - percent)
+    and plugged.totals.over >= 0
+    and plugged.totals.stops >= 0
     and plugged.until >= percent
     and plus(
       @over(plugged.until),
       @charging.time_us(kw, @at_percent(percent), plugged.until),
       0,
       @least_leaving(legs, @at_percent(plugged.until)),
-    ) == plugged.price()
+    ) == plugged.totals.price()
 }
 
 // Whether this is the row for the first of these legs.
@@ -173,7 +169,7 @@ proof fn stops_or_passes(costs: Costs, legs: [Leg], n: Int, level: Energy, row: 
       and row[next] is some(plugged) {
     costs.least(legs[n..], level) == lesser(
       costs.least_leaving(legs[n..], level),
-      plus(0, costs.stop_us() + costs.charging.time_us(kw, level, next), 1, plugged.price()),
+      plus(0, costs.stop_us() + costs.charging.time_us(kw, level, next), 1, plugged.totals.price()),
     )
   } else {
     costs.least(legs[n..], level) == costs.least_leaving(legs[n..], level)
