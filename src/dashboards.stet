@@ -19,14 +19,14 @@ pub const max_open_calls = 8
 
 // `answered` is the number of the reading that the call last answered for, or 0 if it hasn't yet.
 // An answer that used an earlier figure than the latest doesn't count, so another one follows.
-data OpenCall { call: Call, answered: Int = 0, share: Share = Share {} }
+data OpenCall { call: Call, answered: Int = 0, share: Share }
 
 pub type Dashboard {
   car: Car? = none,
   latest: Reading? = none,
   reading_count: Size = 0,
-  calls: List<OpenCall> = [],  // the open ones, with the last to have had a turn at the end
-  shares: Shares = Shares {},
+  calls: List<OpenCall> = [],
+  schedule: Schedule = Schedule {},
 }
   // No reading that's kept says that the battery holds more than it can.
   claim if @latest is some(reading) { @car is some(car) and reading.battery_wh <= car.capacity_wh }
@@ -139,17 +139,16 @@ pub fn Dashboard.work(edit self) -> Reply? {
 
   next = try @next_call()
   reading = @latest else panic("a call needs a reading to open")
-  var open = @calls.remove(next)
-  answer = open.call.work(reading) else {
-    @calls.push(open)
-    return none
-  }
+  @begin_turn(next)
+  edit open = @calls[next]
+  answer = try open.call.work(reading)
 
   id = open.call.id
   extra_wh_per_km = open.call.figure_used(answer)
-  if not open.call.ends_with(answer) {
-    if extra_wh_per_km == open.call.figure() { open.answered = @reading_count }
-    @calls.push(take open)
+  if open.call.ends_with(answer) {
+    _ = @calls.remove(next)
+  } else if extra_wh_per_km == open.call.figure() {
+    open.answered = @reading_count
   }
 
   Reply { ..@reply(id, answer), extra_wh_per_km }
@@ -265,7 +264,8 @@ fn Dashboard.open(edit self, id: Id, question: PlanQuestion, max_speed_kmh: Spee
     fail Refusal { code: :too_many_calls, message: "at most {max_open_calls} calls may be open" }
   }
 
-  @calls.push(OpenCall { call: Call(id, car, question, start_odometer_m, max_speed_kmh, latest) })
+  call = Call(id, car, question, start_odometer_m, max_speed_kmh, latest)
+  @calls.push(OpenCall { call, share: Share { place: @place_at_back() } })
 }
 
 fn Dashboard.cancel(edit self, id: Id) {

@@ -66,7 +66,7 @@ fn work(edit connection: listener.Connection, edit dashboard: Dashboard) {
   began = Clock.monotonic()
   reply = dashboard.work()
   if reply is some(ready) { send(edit connection, ready.line()) }
-  dashboard.count_turn(Clock.monotonic() - began, reply)
+  dashboard.count_turn(Clock.monotonic() - began, replies: reply is not none)
 
   // Other dashboards get their turns here. Only the end of a shutdown's time cancels this task.
   if not tasks.yield_now() { fail listener.EndReason.draining }

@@ -3,6 +3,10 @@
 //
 // Each call that's owed an answer has a share, and the lines together have another. So readings and
 // range questions, with all the work that they cause, leave a call at least a ninth of its pace.
+//
+// `may_read` and `next_call` decide what comes next, and `count_line` and `count_turn` are then
+// told how long it took. A share that wasn't used, by the lines or a call, can't be saved for
+// later.
 part of dashboards
 
 // How far the lines may get ahead of their share, so that even a few of the largest don't wait. No
@@ -20,14 +24,16 @@ const slice = 10ms
 const longest_counted = 100ms
 
 // Times count from when the dashboard last had no work.
-data Shares {
-  least_used: Duration = 0s,  // by the calls that are owed an answer
-  lines_ahead: Duration = 0s,
+data Schedule {
+  last_turn: Id? = none,       // the call that had it
+  baseline: Duration = 0s,     // A call that has used less than this counts on from here.
+  lines_ahead: Duration = 0s,  // how much more than their share the lines have had
   lines_since_turn: Size = 0,
 }
 
-// `used` is the time that has counted against a call's share.
-data Share { used: Duration = 0s, has_replied: Bool = false }
+// The calls queue for their turns in the order of their `place`. One goes to the back when it
+// opens, and again at each of its turns. `used` is the time that has counted against its share.
+data Share { place: Int, used: Duration = 0s, has_replied: Bool = false }
 
 // A call's first answer gets a double share, since its panel has nothing to show until then. Calls
 // that only answer each new reading have just one turn to wait for, and get a quarter each.
@@ -37,57 +43,88 @@ fn Share.counted(self, took: Duration, replies: Bool) -> Duration {
 
 // Whether a line that has arrived comes before the next call's turn.
 pub fn Dashboard.may_read(self) -> Bool {
-  Shares { lines_ahead, lines_since_turn, .. } = @shares
+  Schedule { lines_ahead, lines_since_turn, .. } = @schedule
   not @has_work()
     or lines_ahead < 0s
     or (lines_ahead < lines_head_start and lines_since_turn < lines_per_turn)
 }
 
-// The position of the call whose turn is next.
+// The position of the call whose turn is next. The one at the back of the queue goes on with its
+// slice. Otherwise it's the first in the queue that's due.
 fn Dashboard.next_call(self) -> Size? {
   claim (result is not none) == @has_work()
   claim if result is some(next) { next < @calls.size and @is_owed(@calls[next]) }
 
   least = try @least_used()
-  if @calls.last() is some(last)
-      and @is_owed(last)
-      and short_call < last.share.used < least + slice {
-    return @calls.size - 1
+  if @calls.find_max_by(open => open.share.place) is some(back)
+      and @is_owed(@calls[back])
+      and short_call < @calls[back].share.used < least + slice {
+    return back
   }
 
-  @calls.find_where(open => @is_owed(open) and open.share.used <= max(least, short_call))
+  var first: Size? = none
+  for n, open in @calls {
+    invariant first is not none or every earlier in @calls[..n] { not @is_due(earlier, least) }
+
+    if not @is_due(open, least) { continue }
+    if first is not some(other) or open.share.place < @calls[other].share.place { first = n }
+  }
+
+  first
 }
 
+// Whether a call is owed an answer, and either is still short or has used the `least` time.
+fn Dashboard.is_due(self, open: OpenCall, least: Duration) -> Bool {
+  @is_owed(open) and open.share.used <= max(least, short_call)
+}
+
+// The least time that has counted against any call that's owed an answer.
 fn Dashboard.least_used(self) -> Duration? {
   @calls.filter_map(open => if @is_owed(open) { open.share.used } else { none }).min()
 }
 
-// Counts the time that a line and its replies took while a call was waiting.
-pub fn Dashboard.count_line(edit self, took: Duration) {
-  @shares.lines_ahead += min(took, longest_counted)
-  @shares.lines_since_turn += 1
+fn Dashboard.place_at_back(self) -> Int {
+  (@calls.max_by(open => open.share.place)?.share.place else 0) + 1
 }
 
-// Counts the time that the last call of `work` took, along with sending the reply that it returned.
-// A share that wasn't used, by the lines or by a call, can't be saved for later.
-pub fn Dashboard.count_turn(edit self, took: Duration, reply: Reply?) {
-  var counted = min(took, longest_counted)
-  if reply?.open != false and edit @calls.last() is some(open) {
-    counted = open.share.counted(took, replies: reply is not none)
-    open.share.used = max(open.share.used, @shares.least_used) + counted
-    if reply is not none { open.share.has_replied = true }
-  }
+fn Dashboard.begin_turn(edit self, position: Size) {
+  @schedule.last_turn = @calls[position].call.id
+  @calls[position].share.place = @place_at_back()
+}
 
-  least = @least_used() else {
-    @shares = Shares {}
-    for edit open in @calls { open.share.used = 0s }
-    return
-  }
+// Counts the time that a line and its replies took while a call was waiting.
+pub fn Dashboard.count_line(edit self, took: Duration) {
+  @schedule.lines_ahead += min(took, longest_counted)
+  @schedule.lines_since_turn += 1
+}
 
-  // The lines get what an average call does. One that has just been answered is no longer owed.
-  sharers = @calls.count(open => @is_owed(open)) + if reply is none { 0 } else { 1 }
-  @shares = Shares {
-    least_used: max(@shares.least_used, least),
-    lines_ahead: max(@shares.lines_ahead, 0s) - counted / sharers,
-  }
+// Counts the time that the last turn took. If it `replies`, that includes sending the reply.
+pub fn Dashboard.count_turn(edit self, took: Duration, replies: Bool) {
+  counted = @debit_call(took, replies)
+  least = @least_used() else return @reset_schedule()
+  @schedule.baseline = max(@schedule.baseline, least)
+  @credit_lines(counted, replies)
+}
+
+// Counts the last turn against the call that had it, unless that has ended. Returns the time that
+// the turn counts for.
+fn Dashboard.debit_call(edit self, took: Duration, replies: Bool) -> Duration {
+  edit open = @calls.first_where(open => @schedule.last_turn == open.call.id)
+    else return min(took, longest_counted)
+  counted = open.share.counted(took, replies)
+  open.share.used = max(open.share.used, @schedule.baseline) + counted
+  if replies { open.share.has_replied = true }
+  counted
+}
+
+// The lines get what an average call does. One that has just been answered is no longer owed.
+fn Dashboard.credit_lines(edit self, counted: Duration, replies: Bool) {
+  sharers = @calls.count(open => @is_owed(open)) + if replies { 1 } else { 0 }
+  @schedule.lines_ahead = max(@schedule.lines_ahead, 0s) - counted / sharers
+  @schedule.lines_since_turn = 0
+}
+
+fn Dashboard.reset_schedule(edit self) {
+  @schedule = Schedule {}
+  for edit open in @calls { open.share.used = 0s }
 }

@@ -46,15 +46,11 @@ test "whatever each line and turn costs, a call has a ninth of the time, and nob
     }
 
     reply = panels.dashboard.work()
-    id = if reply?.id is some(:valid(id)) {
-      id
-    } else {
-      panels.dashboard.calls[panels.dashboard.calls.size - 1].call.id
-    }
-
+    id = panels.dashboard.schedule.last_turn else panic("a call had the turn")
+    if reply is some(ready) { expect ready.id == :valid(id) }
     now += costs[id]
     if reply?.open == true { heard[id] = now }
-    panels.dashboard.count_turn(costs[id], reply)
+    panels.dashboard.count_turn(costs[id], replies: reply is not none)
     expect now <= alone * 9 + 1s and now - last_line <= 250ms
     expect heard.all((_, at) => now - at <= 1s)
   }
@@ -74,7 +70,7 @@ test "small lines get their share of a long turn, however many that is" {
   var panels = with_reading(60_000), lines = 0
   _ = panels.ask(plan("p", long_gaps(2)))
   reply = panels.dashboard.work()
-  panels.dashboard.count_turn(4ms, reply)
+  panels.dashboard.count_turn(4ms, replies: reply is not none)
   while panels.dashboard.may_read() {
     panels.dashboard.count_line(10us)
     lines += 1
@@ -91,7 +87,7 @@ test "a call that stalled on a slow reader soon has its next turn" {
   for _ in 0..30 {
     reply = panels.dashboard.work()
     if reply is not none { answers += 1 }
-    panels.dashboard.count_turn(if reply is none { 10ms } else { 20s }, reply)
+    panels.dashboard.count_turn(if reply is none { 10ms } else { 20s }, replies: reply is not none)
     _ = panels.ask(reading("b", 60_000))
   }
 
