@@ -219,7 +219,7 @@ pub fn Planner.outcome(self, driven_m: Size, level: Energy) -> Outcome {
   proof is_the_checked_plan(journey, parts, trip, targets, itinerary.stops, plan)
   proof keeps_the_buffer(journey, parts, trip, targets, itinerary.stops, plan)
   proof has_the_checked_total(journey, parts, trip, targets, itinerary.stops, plan)
-  proof is_the_quickest_plan(journey, parts, trip, @search, targets, itinerary.stops, plan)
+  proof is_the_best_plan(journey, parts, trip, @search, targets, itinerary.stops, plan)
   proof has_the_checked_energy(journey, parts, trip, targets, itinerary, plan)
   :plan(plan)
 }

@@ -161,7 +161,7 @@ fn cost_of(scene: model.Scene, plan: Plan) -> model.Cost? {
 
 // Expects that no plan costs less in the model, and that the plan's minutes are its time.
 // Returns how many stops the plan has, or none if the trip is impossible.
-fn expect_quickest(scene: model.Scene) -> Int? {
+fn expect_best(scene: model.Scene) -> Int? {
   found = outcome_of(scene)
   least = scene.least_cost((_, _) => true)
   expect (found is :impossible(_)) == (least is none)
@@ -178,7 +178,7 @@ fn expect_quickest(scene: model.Scene) -> Int? {
 }
 
 test "no stops are quicker than the plan's, whatever the battery and its curve" (seed: Int) {
-  _ = expect_quickest(model.any_scene(seed, 30))
+  _ = expect_best(model.any_scene(seed, 30))
 }
 
 // Many plans are equally quick if the chargers are all alike and stopping is free.
@@ -189,7 +189,7 @@ test "of the quickest plans, the one that's offered has the fewest stops" (seed:
     if stretch.charger_kw is not none { stretch.charger_kw = scene.car.curve[0].kw }
   }
 
-  _ = expect_quickest(scene)
+  _ = expect_best(scene)
 }
 
 // For a scene whose model rounds nothing, and so sees ties that microseconds hide.
@@ -230,11 +230,11 @@ test "the rounding of hundreds of stops doesn't add up to a needless one" {
 }
 
 test "a car that's among chargers may use any that's up to 200 m back, and no other" (seed: Int) {
-  _ = expect_quickest(model.any_parked_scene(seed))
+  _ = expect_best(model.any_parked_scene(seed))
 }
 
 test "no stops are quicker than the plan's on long routes" {
-  stops = List.filled_by(30, seed => expect_quickest(model.any_scene(seed, 200)))
+  stops = List.filled_by(30, seed => expect_best(model.any_scene(seed, 200)))
 
   // The comparison would show little if the trips were all impossible or easy.
   expect stops.count(count => (count else 0) >= 5) >= 8 and stops.has(none)
@@ -242,17 +242,14 @@ test "no stops are quicker than the plan's on long routes" {
 
 test "no stops are quicker than the plan's for a car that uses more" (seed: Int) {
   scene = each(model.any_scene(seed, 30), model.any_parked_scene(seed))
-  _ = expect_quickest(scene.with_any_extra(seed))
+  _ = expect_best(scene.with_any_extra(seed))
 }
 
 test "no stops that keep the buffer are quicker than the plan's, or as quick and fewer" (
   seed: Int,
 ) {
   scene = each(model.any_scene(seed, 30), model.any_parked_scene(seed)).with_any_buffer(seed)
-  _ = expect_quickest(each(scene, scene.with_any_extra(seed), model.Scene {
-    ..scene,
-    stop_minutes: 0,
-  }))
+  _ = expect_best(each(scene, scene.with_any_extra(seed), model.Scene { ..scene, stop_minutes: 0 }))
 }
 
 test "a buffer changes neither whether a trip is impossible, nor where, nor by how much" (
@@ -276,14 +273,14 @@ test "no stops go less far over the limit than the plan's, or as far and are qui
   seed: Int,
 ) {
   scene = any_limited_scene(seed)
-  _ = expect_quickest(each(scene, model.Scene { ..scene, stop_minutes: 0 }))
+  _ = expect_best(each(scene, model.Scene { ..scene, stop_minutes: 0 }))
 }
 
 fn Plan.keeps(self, limit: ChargeLimit) -> Bool { @stops.all(stop => stop.leave_percent <= limit) }
 
 type Limited = impossible | free | binds | gives_way
 
-// The ticket's own rule: the model is forbidden to charge above the limit, and weighs nothing.
+// Here the limit is a ban and not a cost, since the model may never charge above it.
 fn expect_limit_kept(scene: model.Scene) -> Limited {
   limit = scene.max_charge_percent
   unlimited = model.Scene { ..scene, max_charge_percent: 100 }

@@ -14,7 +14,7 @@ pub spec fn is_true_outcome(journey: Journey, outcome: Outcome) -> Bool {
 pub spec fn is_true_plan(journey: Journey, plan: Plan) -> Bool {
   is_safe(journey, plan)
     and journey.keeps_buffer(targets_of(journey, plan.stops))
-    and is_quickest(journey, plan)
+    and is_best(journey, plan)
     and has_true_stops(journey, plan)
     and has_true_total(journey, plan)
     and has_true_minutes(journey, plan)
@@ -63,7 +63,7 @@ pub spec fn is_safe(journey: Journey, plan: Plan) -> Bool {
 
 // Any other safe way to charge to whole percents that keeps the buffer goes further over the charge
 // limit, or else as far and is no better. The driving is the same for them all.
-pub spec fn is_quickest(journey: Journey, plan: Plan) -> Bool {
+pub spec fn is_best(journey: Journey, plan: Plan) -> Bool {
   ours = targets_of(journey, plan.stops)
   over = journey.over_limit(ours, 0)
   every other: [Percent] {
@@ -82,10 +82,14 @@ pub spec fn stops_as_well(journey: Journey, ours: [Percent], other: [Percent]) -
   )
 }
 
-// The quicker is better, if each stop counts 900 microseconds more. On a tie, fewer stops are.
+// What each stop counts for beyond its time. The search has its own copy, which this one judges.
+const stop_handicap_us = 900
+
+// The quicker is better, once each stop has its handicap. On a tie, fewer stops are.
 pub spec fn is_as_good(us: Int, stops: Int, other_us: Int, other_stops: Int) -> Bool {
-  us + 900 * stops < other_us + 900 * other_stops
-    or (us + 900 * stops == other_us + 900 * other_stops and stops <= other_stops)
+  ours = us + stop_handicap_us * stops
+  theirs = other_us + stop_handicap_us * other_stops
+  ours < theirs or (ours == theirs and stops <= other_stops)
 }
 
 // The stops are in order. Each is at a charger that the car can still use, is where it's said to
@@ -201,7 +205,7 @@ pub proof fn makes_no_needless_stop(journey: Journey, plan: Plan, other: [Percen
   require is_true_plan(journey, plan), journey.finishes(other), journey.keeps_buffer(other)
   require journey.over_limit(other, 0) <= journey.over_limit(ours, 0)
 
-  claim if added < 0 { gain < -900 } else { gain <= 1_000 * added }
+  claim if added < 0 { gain < -stop_handicap_us } else { gain <= 1_000 * added }
 }
 
 // If the reserve and the buffer can be kept within the limit at all, then no stop goes over it, and

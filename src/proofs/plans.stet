@@ -715,7 +715,7 @@ proof fn one_stop_is_quickest(
 }
 
 // Nor does that one stop go further over the limit, or make for more stops.
-proof fn one_stop_is_least_over(
+proof fn one_stop_is_fewest_and_least_over(
   journey: Journey,
   by_stretch: [Percent],
   parts: [Part],
@@ -730,7 +730,7 @@ proof fn one_stop_is_least_over(
     <= journey.stop_count(by_stretch, 0) - journey.stop_count(by_stretch, n + 1)
 
   if n > 0 {
-    one_stop_is_least_over(journey, by_stretch, parts, trip, n - 1)
+    one_stop_is_fewest_and_least_over(journey, by_stretch, parts, trip, n - 1)
   }
 }
 
@@ -773,7 +773,7 @@ proof fn was_weighed(
   safety_agrees(search, trip, by_leg, 0)
   search_price_splits(journey, by_stretch, parts, trip, by_leg, search)
   one_stop_is_quickest(journey, by_stretch, parts, trip, passed)
-  one_stop_is_least_over(journey, by_stretch, parts, trip, passed)
+  one_stop_is_fewest_and_least_over(journey, by_stretch, parts, trip, passed)
 }
 
 // The plan that's offered makes one stop at most before the first leg.
@@ -802,7 +802,7 @@ proof fn offers_one_stop(
   }
 }
 
-proof fn is_the_quickest_plan(
+proof fn is_the_best_plan(
   journey: Journey,
   parts: [Part],
   trip: Trip,
@@ -818,7 +818,7 @@ proof fn is_the_quickest_plan(
   require are_same_stops(passed, parts, checked, plan.stops)
   require search.are_best(trip.legs, by_leg, trip.start), trips.has_floors(trip)
 
-  claim promises.is_quickest(journey, plan)
+  claim promises.is_best(journey, plan)
 
   spec by_stretch = promises.targets_of(journey, plan.stops)
   prove every n in 0..=journey.route.size {
