@@ -198,29 +198,25 @@ pub fn Planner.outcome(self, driven_m: Size, level: Energy) -> Outcome {
   claim not (Search.targets returned none or Trip.drive returned none)
   claim Search.solve.calls.size <= 1
 
-  spec journey = @journey(driven_m, level)
   parts = parts_left(@route, driven_m)
   trip = Trip(@charging.battery, @wishes, level, legs_of(@car, @extra_wh_per_km, @route, parts))
-  proof makes_the_trip(journey, parts, trip)
+  spec models = Models { journey: @journey(driven_m, level), parts, trip }
+  proof models.agree_as_built()
   if trip.first_blocked() is some(blocked) {
     stretch = parts[blocked.leg].stretch
     short_wh = batteries.watt_hours_up(blocked.shortfall)
     impossible = Impossible { stretch, name: @route[stretch].name, short_wh }
-    proof is_blocked_there(journey, parts, trip, blocked, impossible)
+    proof models.is_blocked_there(blocked, impossible)
     return :impossible(impossible)
   }
 
-  proof is_covered(journey, parts, trip, @search)
+  proof models.is_covered(@search)
   proof safety_agrees(@search, trip, trips.filling_up(trip), 0)
   targets = @search.targets(trip.legs, level) else panic("the search missed a possible trip")
   proof safety_agrees(@search, trip, targets, 0)
   itinerary = trip.drive(targets) else panic("the search's stops go below the reserve")
   plan = @describe(parts, trip, itinerary)
-  proof is_the_checked_plan(journey, parts, trip, targets, itinerary.stops, plan)
-  proof keeps_the_buffer(journey, parts, trip, targets, itinerary.stops, plan)
-  proof has_the_checked_total(journey, parts, trip, targets, itinerary.stops, plan)
-  proof is_the_best_plan(journey, parts, trip, @search, targets, itinerary.stops, plan)
-  proof has_the_checked_energy(journey, parts, trip, targets, itinerary, plan)
+  proof models.keeps_the_promises(@search, Offer { by_leg: targets, itinerary, plan })
   :plan(plan)
 }
 
