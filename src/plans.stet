@@ -1,5 +1,11 @@
 // Turns a route and a reading into what the driver is told.
 part proofs/plans
+part proofs/plans/models
+part proofs/plans/levels
+part proofs/plans/stops
+part proofs/plans/sums
+part proofs/plans/prices
+part proofs/plans/best
 
 import json { Json }
 import ./batteries { Battery, Energy }
