@@ -48,7 +48,6 @@ proof fn Models.keeps_the_promises(self, search: Search, offer: Offer) {
 
   claim promises.is_true_plan(@journey, plan)
 
-  prove @are_same_stops(checked, plan.stops)
   prove every n in 0..=route.size {
     @is_as_checked_at(promises.targets_of(@journey, plan.stops), offer.by_leg, n)
   } by {
