@@ -234,6 +234,15 @@ fn Planner.describe(self, parts: [Part], trip: Trip, itinerary: Itinerary) -> Pl
   claim result.driving_minutes == parts_us(@route, parts).ceil_div(60_000_000)
   claim describes_total(@car, @route, @wishes.stop_minutes, parts, itinerary.stops, result)
 
+  var driving_time = 0s, meters_to = List.filled(parts.size + 1, 0)
+  for i, part in parts {
+    invariant driving_time.micros() == parts_us(@route, parts[..i])
+    invariant every n in 0..=i { meters_to[n] == parts[..n].sum(each => each.meters) }
+
+    driving_time += driving.time(part.meters, @route[part.stretch].speed_kmh)
+    meters_to[i + 1] = meters_to[i] + part.meters
+  }
+
   battery = trip.battery
   var stops = List<Stop>(), stopped_time = 0s
   for i, stop in itinerary.stops {
@@ -255,18 +264,11 @@ fn Planner.describe(self, parts: [Part], trip: Trip, itinerary: Itinerary) -> Pl
     stops.push(Stop {
       stretch,
       name: @route[stretch].name,
-      in_meters: parts[..stop.leg].sum(part => part.meters),
+      in_meters: meters_to[stop.leg],
       arrive_percent: battery.percent_of(stop.from),
       leave_percent: stop.to_percent,
       minutes: minutes_up(time),
     })
-  }
-
-  var driving_time = 0s
-  for i, part in parts {
-    invariant driving_time.micros() == parts_us(@route, parts[..i])
-
-    driving_time += driving.time(part.meters, @route[part.stretch].speed_kmh)
   }
 
   charged = itinerary.stops.sum(stop => battery.at_percent(stop.to_percent) - stop.from)
